@@ -1,0 +1,40 @@
+# Notes
+
+## Open questions
+- **What is "a pattern", when it scores only once?** Here it's one block: a size, at one place in one quilt. So the same design sewn somewhere else scores again, and so does a larger block around one that has scored.
+- **Should a block of one color score?** It does look the same when it's mirrored, so it scores, but at the lowest rate. Otherwise the best play would be a blank sheet.
+- **Whose day is "each day", for people in several time zones?** Each quilt has one time zone, which its curator chooses, and its days end at midnight there.
+- **Who is a colleague?** Anyone who can reach the server and confirm an email address. So someone with two addresses counts as two people. To go by invitation only, set `anyone_may_join` to false in share/joining.stet.
+
+## Rules that must always hold
+
+### Who may see and do what
+- A visitor who hasn't signed in sees no quilt and no name, and changes nothing.
+- A member sees every quilt, who sewed each patch, and the scores. They may sew into any quilt that isn't bound.
+- A curator is a member who may also start quilts, invite members and disable them. An admin is a curator who also gives out roles.
+- Only a quilt's own curator may rename, bind or discard it. So may an admin, in case that curator has left.
+- Only curators and admins see other people's email addresses.
+
+### Sewing
+- Nobody sews in someone else's name.
+- A patch is a plain square or two triangles, in the quilt's own colors, and it lies inside the quilt.
+- The first person to sew into a space keeps it. A patch is never changed or removed.
+- Someone who loses a space, or is refused for any other reason, keeps their allowance.
+- Nobody sews more patches into a quilt in a day than it allows.
+- A quilt's size, colors, allowance and time zone never change.
+
+### Scoring
+- Every finished square block that looks the same when it's mirrored or turned scores as its last patch is sewn, if at least two people contributed to it. Nothing else scores.
+- A pattern scores only once, and its points never change.
+- Everyone who has a patch in a pattern is credited, and nobody else is.
+
+### Binding
+- A bound quilt stays in the gallery as it was. It gets no more patches or points, and can't be renamed, reopened or discarded.
+- Nobody's work is thrown away: a quilt that has a patch can't be discarded.
+
+## Other rules
+- A quilt has 4 to 16 rows and columns, 2 to 6 colors, and an allowance of 1 to 12 patches a day.
+- Each quilt has its own allowance, and what isn't used in a day is lost.
+- The two triangles of a patch have different colors, since otherwise it's a plain square.
+- A quilt can be bound while it has empty spaces, but not before its first patch. A full one waits for its curator.
+- People with the same points share a place.
