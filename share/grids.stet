@@ -1,0 +1,104 @@
+// The spaces of a quilt, what's in them, and the square blocks that they make up.
+import ./designs { Design }
+import ./plans { max_side, Plan }
+
+// Rows and columns count from 0, at the top left. People are shown them counting from 1.
+pub type Position = Int where 0 <= it < max_side, "That space isn't in this quilt."
+pub data Space { row: Position, column: Position }
+
+pub Space is Ordered
+
+pub fn Space.is_inside(self, plan: Plan) -> Bool { @row < plan.rows and @column < plan.columns }
+
+spec fn Space.is_before(self, row: Int, column: Int) -> Bool {
+  @row < row or (@row == row and @column < column)
+}
+
+pub data Piece { design: Design, sewer_id: Text }
+
+// An empty space has no entry.
+pub type Grid = Map<Space, Piece>
+
+pub type BlockSize = Int where 2 <= it <= max_side
+
+pub data Block { top: Position, left: Position, size: BlockSize }
+  where top + size <= max_side and left + size <= max_side
+
+pub Block is Ordered
+
+pub fn Block.covers(self, space: Space) -> Bool {
+  @top <= space.row < @top + @size and @left <= space.column < @left + @size
+}
+
+pub fn Block.spaces(self) -> List<Space> {
+  claim every space: Space { result.has(space) == @covers(space) }
+
+  var spaces = List<Space>()
+  for row in @top..@top + @size {
+    invariant every space: Space { spaces.has(space) == (@covers(space) and space.row < row) }
+
+    for column in @left..@left + @size {
+      invariant every space: Space {
+        spaces.has(space) == (@covers(space) and space.is_before(row, column))
+      }
+
+      spaces.push(Space { row, column })
+    }
+  }
+
+  spaces
+}
+
+pub fn Block.is_finished(self, grid: Grid) -> Bool {
+  claim result == (every space: Space {
+    if @covers(space) { grid.has(space) }
+  })
+
+  for row in @top..@top + @size {
+    invariant every space: Space {
+      if @covers(space) and space.row < row { grid.has(space) }
+    }
+
+    for column in @left..@left + @size {
+      invariant every space: Space {
+        if @covers(space) and space.is_before(row, column) { grid.has(space) }
+      }
+
+      if not grid.has(Space { row, column }) { return false }
+    }
+  }
+
+  true
+}
+
+// The blocks that cover a space in a quilt of the largest size, smallest first. In a smaller quilt,
+// those that hang over the edge are simply never finished.
+pub fn blocks_around(space: Space) -> List<Block> {
+  claim every block: Block { result.has(block) == block.covers(space) }
+
+  var blocks = List<Block>()
+  for size in 2..=max_side {
+    invariant lists_up_to(blocks, space, size, 0, 0)
+
+    for top in max(0, space.row - size + 1)..=min(space.row, max_side - size) {
+      invariant lists_up_to(blocks, space, size, top, 0)
+
+      for left in max(0, space.column - size + 1)..=min(space.column, max_side - size) {
+        invariant lists_up_to(blocks, space, size, top, left)
+
+        blocks.push(Block { top, left, size })
+      }
+    }
+  }
+
+  blocks
+}
+
+// Whether `blocks` has just those around `space` that come before the one with this size and place.
+spec fn lists_up_to(blocks: [Block], space: Space, size: Int, top: Int, left: Int) -> Bool {
+  every block: Block {
+    corner = Space { row: block.top, column: block.left }
+    is_earlier = block.size < size or (block.size == size and corner.is_before(top, left))
+    blocks.has(block) == (block.covers(space) and is_earlier)
+  }
+}
