@@ -1,0 +1,92 @@
+// Which blocks score, and for whom. The server scores with this, and the page previews with it.
+import ./designs { Cut }
+import ./grids { Block, blocks_around, Grid, Piece, Space }
+import ./symmetry { looks_same, symmetries_of, Symmetry }
+
+// `shares` has the number of patches that each contributor sewed, by their id, and each of those
+// earns `rate` points.
+pub data Pattern { block: Block, symmetries: List<Symmetry>, rate: Int, shares: Map<Text, Int> }
+  where shares.size >= 2 and symmetries.size >= 1
+
+pub fn Pattern.points_for(self, sewer_id: Str) -> Int { @rate * (@shares.get(sewer_id) else 0) }
+pub fn Pattern.points(self) -> Int { @rate * @shares.values().sum() }
+
+// The rule of the game, which the code below is proved to follow.
+pub spec fn deserves_to_score(grid: Grid, block: Block) -> Bool {
+  is_full = every space: Space {
+    if block.covers(space) { grid.has(space) }
+  }
+
+  is_symmetric = any symmetry: Symmetry { looks_same(grid, block, symmetry) }
+  is_shared = any one: Text {
+    any other: Text {
+      one != other and contributed(grid, block, one) and contributed(grid, block, other)
+    }
+  }
+
+  is_full and is_symmetric and is_shared
+}
+
+spec fn contributed(grid: Grid, block: Block, sewer_id: Text) -> Bool {
+  any space: Space {
+    block.covers(space) and grid.get(space)?.sewer_id == sewer_id
+  }
+}
+
+// The patterns that the patch in this space is part of, smallest first. If it has only just been
+// sewn, they're all new, since none of those blocks was finished without it.
+pub fn patterns_around(grid: Grid, space: Space) -> List<Pattern> {
+  claim every pattern in result {
+    pattern.block.covers(space) and deserves_to_score(grid, pattern.block)
+  }
+
+  claim every block: Block {
+    if block.covers(space) and deserves_to_score(grid, block) {
+      result.any(pattern => pattern.block == block)
+    }
+  }
+
+  blocks_around(space).filter_map(block => pattern_in(grid, block))
+}
+
+pub fn pattern_in(grid: Grid, block: Block) -> Pattern? {
+  claim (result is not none) == deserves_to_score(grid, block)
+  claim if result is some(pattern) { pattern.block == block }
+
+  // Nobody who helped goes without points, and nobody else gets any.
+  claim if result is some(pattern) {
+    every id: Text { (pattern.points_for(id) > 0) == contributed(grid, block, id) }
+  }
+
+  if not block.is_finished(grid) { return none }
+  symmetries = symmetries_of(grid, block)
+  if symmetries.is_empty() { return none }
+  shares = shares_of(grid, block)
+  if shares.size < 2 { return none }
+
+  // A block of one color has every symmetry, without anyone having tried.
+  rate = if is_one_color(grid, block) { 1 } else { symmetries.size }
+  Pattern { block, symmetries, rate, shares }
+}
+
+fn shares_of(grid: Grid, block: Block) -> Map<Text, Int> {
+  claim every id: Text { result.has(id) == contributed(grid, block, id) }
+  claim every _, count in result { count > 0 }
+
+  var shares = Map<Text, Int>()
+  spaces = block.spaces()
+  for done, space in spaces {
+    invariant every id: Text {
+      shares.has(id) == (any i in 0..done { grid.get(spaces[i])?.sewer_id == id })
+    }
+
+    if grid.get(space) is some(piece) { shares.get_or_insert(piece.sewer_id, 0) += 1 }
+  }
+
+  shares
+}
+
+fn is_one_color(grid: Grid, block: Block) -> Bool {
+  corner = grid.get(Space { row: block.top, column: block.left })?.design
+  corner?.cut == Cut.plain and block.spaces().all(space => grid.get(space)?.design == corner)
+}
