@@ -3,11 +3,13 @@ import avatar { Avatar }
 import icons { Icon }
 import router
 import ../../src/account
+import ./cloth { FabricPrints }
 import ./sign_in { SignInAgain }
 
 // Goes around every screen.
 pub view Layout(children: view()) {
   <title>"The Traveling Quilt"</title>
+  <FabricPrints/>
   if Server.session_ended { <SignInAgain/> }
 
   // An invisible screen keeps its typing and its scroll position.
