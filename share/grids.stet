@@ -1,4 +1,5 @@
 // The spaces of a quilt, what's in them, and the square blocks that they make up.
+import json { Json }
 import ./designs { Design }
 import ./plans { max_side, Plan }
 
@@ -6,7 +7,7 @@ import ./plans { max_side, Plan }
 pub type Position = Int where 0 <= it < max_side, "That space isn't in this quilt."
 pub data Space { row: Position, column: Position }
 
-pub Space is Ordered
+pub Space is Json, Ordered
 
 pub fn Space.is_inside(self, plan: Plan) -> Bool { @row < plan.rows and @column < plan.columns }
 

@@ -6,13 +6,14 @@ import ./main { play }
 import ./people { invited }
 
 // This finds each export by itself, and fails if a member can see or change what's another's, or
-// use what's only for curators. Quilts are meant for every member to see.
+// use what's only for curators. Quilts are meant for every member to see and sew.
 test "each route keeps users apart" with scenarios {
   set_time_limit(5m)
   access_test.run(play, set_up_users, [
     :shared("/_calls/account/join"),
     :shared("/_calls/reset/*"),
     :shared("/_calls/quilts/*"),
+    :shared("/_calls/sewing/*"),
   ])
 }
 

@@ -1,8 +1,10 @@
 // The rules of the game, which `State.rules` applies to every change. Each compares the saved rows
 // as they were before the change with how they are after it.
 import server/saved_state { Tx }
+import ../share/grids { Space }
+import ./days
 import ./roles { Role }
-import ./state { State }
+import ./state { Patch, Quilt, State }
 
 // ## Quilts
 
@@ -17,5 +19,41 @@ pub fn curators_start(before: State, after: State, tx: Tx) -> Bool {
 pub fn terms_stay(before: State, after: State) -> Bool {
   after.quilts.all_changes(before.quilts, (_, old_quilt, new_quilt) => {
     old_quilt is none or new_quilt is none or old_quilt?.plan == new_quilt?.plan
+  })
+}
+
+// ## Patches
+
+pub fn patches_stay(before: State, after: State) -> Bool {
+  after.patches.all_old_rows(before.patches, _ => false)
+}
+
+pub fn patches_are_signed(before: State, after: State, tx: Tx) -> Bool {
+  all_new_patches(before, after, (_, quilt, _, patch) => {
+    patch.sewer_id == tx.user_id and patch.day == days.day_at(quilt.plan, tx.now)
+  })
+}
+
+pub fn patches_fit(before: State, after: State) -> Bool {
+  all_new_patches(before, after, (_, quilt, space, patch) => {
+    space.is_inside(quilt.plan) and patch.design.is_made_of(quilt.plan.palette)
+  })
+}
+
+pub fn within_allowance(before: State, after: State) -> Bool {
+  all_new_patches(before, after, (id, quilt, _, patch) => {
+    after.sewn_on(id, patch.sewer_id, patch.day) <= quilt.plan.allowance
+  })
+}
+
+// `is_allowed` is given the quilt's id first. A patch that has no quilt is never allowed.
+fn all_new_patches(
+  before: State,
+  after: State,
+  is_allowed: fn(Text, Quilt, Space, Patch) -> Bool,
+) -> Bool {
+  after.patches.all_changes(before.patches, ((id, space), _, new_patch) => {
+    patch = new_patch else return true
+    after.quilts.get(id) is some(quilt) and is_allowed(id, quilt, space, patch)
   })
 }

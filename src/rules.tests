@@ -1,7 +1,8 @@
 // These tests break each rule on purpose. The mutations never do, so nothing else would notice if a
 // rule were weakened or removed.
+import time
+import ../share/grids { design }
 import ../share/plans { Plan }
-import ./state { Quilt }
 
 fn quilt_of(curator_id: Str) -> Quilt {
   plan = Plan { rows: 4, columns: 5, palette: [:linen, :indigo], allowance: 2, time_zone: "UTC" }
@@ -42,4 +43,56 @@ test "a quilt's terms never change" {
   generous.plan.allowance = 3
   expect broken(started(), "cora", :admin, db => db.quilts.put("spring", generous))
     == "a quilt's terms never change"
+}
+
+// Saves a patch without any of the mutation's checks.
+fn force_patch(
+  edit db: State,
+  sewer_id: Str,
+  row: Int,
+  column: Int,
+  sketch: Str = "L",
+  sewn_at: Moment = Moment.epoch(),
+) {
+  number = db.patches.size() + 1
+  patch = Patch { design: design(sketch), sewer_id, sewn_at, day: time.date(sewn_at), number }
+  db.patches.put(("spring", Space { row, column }), patch)
+}
+
+// Ann has sewn both of today's patches, in the top left corner.
+fn begun() -> State {
+  var db = started()
+  for column in 0..2 { force_patch(edit db, "ann", 0, column) }
+  db
+}
+
+test "not even an admin can replace or remove a patch" {
+  rule = "the first to sew into a space keeps it"
+  expect broken(begun(), "bo", :admin, db => force_patch(edit db, "bo", 0, 0)) == rule
+  expect broken(
+    begun(),
+    "ann",
+    :admin,
+    db => db.patches.remove(("spring", Space { row: 0, column: 0 })),
+  ) == rule
+}
+
+test "nobody sews in another's name, or on another day" {
+  rule = "a patch has its sewer's name and today's date"
+  tomorrow = Moment.epoch() + 24h
+  expect broken(begun(), "ann", :member, db => force_patch(edit db, "bo", 3, 4)) == rule
+  expect broken(begun(), "ann", :member, db => force_patch(edit db, "ann", 3, 4, sewn_at: tomorrow))
+    == rule
+}
+
+test "a patch is inside its quilt, and in its colors" {
+  (row, column, sketch) = each((4, 0, "L"), (0, 5, "L"), (3, 4, "L/C"), (3, 4, "C%L"))
+  expect broken(begun(), "bo", :member, db => force_patch(edit db, "bo", row, column, sketch))
+    == "a patch fits its quilt"
+}
+
+test "nobody goes over their allowance" {
+  expect broken(begun(), "bo", :member, db => force_patch(edit db, "bo", 3, 4)) is none
+  expect broken(begun(), "ann", :member, db => force_patch(edit db, "ann", 3, 4))
+    == "nobody goes over their allowance"
 }

@@ -1,8 +1,11 @@
 // What the server saves, and the rules that it follows. Rows are held in memory, and each change is
 // synced to a log on disk before the reply is sent.
+import time
 import server/members
 import server/saved_state
 import server/store
+import ../share/designs { Design }
+import ../share/grids { Space }
 import ../share/plans { Plan, Title }
 import ./roles { Role }
 import ./rules
@@ -13,14 +16,33 @@ pub type UserName = Text
 
 pub data Quilt { title: Title, plan: Plan, curator_id: Text, started_at: Moment }
 
+// `day` is the date in the quilt's time zone, and `number` is 1 for the quilt's first patch.
+pub data Patch { design: Design, sewer_id: Text, sewn_at: Moment, day: time.Date, number: Int }
+
+// By quilt, sewer and day.
+pub data PatchIndexes { daily: store.Index<(Text, Text, time.Date)> }
+
+pub PatchIndexes is store.Indexes<(Text, Space), Patch> {
+  fn add_keys(edit self, place: (Text, Space), patch: Patch) {
+    @daily.add((place.0, patch.sewer_id, patch.day))
+  }
+}
+
 // Every member may see all of these rows, so none is private.
 pub type State {
   // By user id. These are shown to others, and email addresses aren't.
   pub names: store.Table<Text, UserName> = store.Table(),
   pub quilts: store.Table<Text, Quilt> = store.Table(),  // by id
+
+  // By quilt and space, so a space can't hold two.
+  pub patches: store.Table<(Text, Space), Patch, store.InMemory, PatchIndexes> = store.Table(),
 }
 
 pub State is store.Tables
+
+pub fn State.sewn_on(self, quilt_id: Str, sewer_id: Str, day: time.Date) -> Int {
+  @patches.count_by(it => it.daily, (quilt_id, sewer_id, day))
+}
 
 pub const database = saved_state.Database<State>.new()
 
@@ -44,7 +66,7 @@ pub State is saved_state.Stored {
   // nothing is saved. A rule that has a `proved require` is also proved for every mutation.
   fn rules(before: State, after: State, edit tx: saved_state.Tx) {
     // A new table won't compile until it's listed here, as a reminder to give it rules.
-    State { names, quilts: _ } = after
+    State { names, quilts: _, patches: _ } = after
 
     only_own_name = names.all_changes(before.names, (member_id, _, _) => member_id == tx.user_id)
     tx.guard_rule(
@@ -58,5 +80,22 @@ pub State is saved_state.Stored {
 
     kept_plans = tx.keeps_rule("a quilt's terms never change", rules.terms_stay(before, after))
     proved require kept_plans
+
+    kept_patches =
+      tx.keeps_rule("the first to sew into a space keeps it", rules.patches_stay(before, after))
+    proved require kept_patches
+
+    kept_signatures = tx.keeps_rule(
+      "a patch has its sewer's name and today's date",
+      rules.patches_are_signed(before, after, tx),
+    )
+    proved require kept_signatures
+
+    kept_fit = tx.keeps_rule("a patch fits its quilt", rules.patches_fit(before, after))
+    proved require kept_fit
+
+    kept_allowances =
+      tx.keeps_rule("nobody goes over their allowance", rules.within_allowance(before, after))
+    proved require kept_allowances
   }
 }

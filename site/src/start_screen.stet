@@ -30,6 +30,7 @@ view StartScreen() at "/start" in Shell {
     </hgroup>
   </header>
   <div class="start">
+    // allow(unchecked-edit): The fields only suggest values for a new quilt.
     <form
       class="card"
       on.submit={

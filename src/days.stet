@@ -1,0 +1,16 @@
+// A quilt's days, which end at midnight in its time zone.
+import time
+import tzdata
+import zone { Zone }
+import ../share/plans { Plan }
+
+pub fn day_at(plan: Plan, moment: Moment) -> time.Date { zone_of(plan).to_local(moment).date }
+
+pub fn next_midnight(plan: Plan, now: Moment) -> Moment {
+  tomorrow = day_at(plan, now).plus_days(1) else panic("the calendar runs to the year 9999")
+  zone_of(plan).start_of_day(tomorrow)
+}
+
+fn zone_of(plan: Plan) -> Zone {
+  tzdata.load(plan.time_zone) else panic("a quilt is only started in a zone that exists")
+}

@@ -1,0 +1,101 @@
+import calls { ExportCall }
+import tasks
+import server/scenarios { anonymous, kill, start, TestClient, wait }
+import ../share/designs { plain }
+import ../share/grids { design }
+import ./account { joined }
+import ./curating { curator, small_plan }
+import ./main { play }
+
+with scenarios
+
+// Returns the id of a quilt of 4 rows and 5 columns, which Cora has started.
+pub fn new_quilt(allowance: Int = 3, time_zone: Str = "UTC") -> Text {
+  curator("Cora").send(Server.curating.start("Spring", small_plan(allowance, time_zone)))
+}
+
+pub fn sewing_of(id: Str, row: Int, column: Int, sketch: Str = "L") -> ExportCall<()> {
+  Server.sewing.sew(id, Space { row, column }, design(sketch))
+}
+
+pub fn left_for(member: TestClient, id: Str) -> Int { member.send(Server.sewing.basket(id)).left }
+
+test "each person has their own allowance in each quilt, and it doesn't build up" {
+  play(() => {
+    (ann, bo, id) = (joined("Ann"), joined("Bo"), new_quilt(allowance: 2))
+    other_id = curator("Di").send(Server.curating.start("Fall", small_plan()))
+    for column in 0..2 { ann.send(sewing_of(id, 0, column)) }
+    expect ann.send(sewing_of(id, 0, 2)) fails e and e.message.contains("all of today's patches")
+    expect (left_for(ann, id), left_for(bo, id), left_for(ann, other_id)) == (0, 2, 3)
+    wait(72h)
+    expect (left_for(ann, id), left_for(bo, id)) == (2, 2)
+  })
+}
+
+test "new patches come at midnight in the quilt's time zone, and not in UTC" {
+  play(() => {
+    // A scene starts at 09:00 UTC, which is 18:00 in Tokyo.
+    (ann, id) = (joined("Ann"), new_quilt(allowance: 1, time_zone: "Asia/Tokyo"))
+    ann.send(sewing_of(id, 0, 0))
+    expect ann.send(Server.sewing.basket(id)).refills_at == time.parse("2027-03-01T15:00:00Z")
+    wait(5h + 58m)
+    expect ann.send(sewing_of(id, 0, 1)) fails e and e.message.contains("all of today's patches")
+    wait(2m)
+    ann.send(sewing_of(id, 0, 1))
+    wait(10h)
+    expect left_for(ann, id) == 0
+  })
+}
+
+test "the day that the clocks go forward is an hour short" {
+  morning = time.parse("2027-03-14T05:00:00Z") else never
+  expect days.next_midnight(small_plan(time_zone: "America/New_York"), morning) == morning + 23h
+}
+
+test "a patch that's refused says why, and costs nothing" {
+  play(() => {
+    (ann, bo, id) = (joined("Ann"), joined("Bo"), new_quilt())
+    bo.send(sewing_of(id, 3, 4))
+    in_teal = Server.sewing.sew(id, Space { row: 0, column: 0 }, plain(:teal))
+    expect ann.send(in_teal) fails e and e.message == "Use only this quilt's colors."
+    expect ann.send(sewing_of(id, 4, 0)) fails e and e.message == "That space isn't in this quilt."
+    expect ann.send(sewing_of(id, 0, 5)) fails e and e.message == "That space isn't in this quilt."
+    expect ann.send(sewing_of(id, 3, 4)) fails e and e.message.starts_with("Bo already sewed")
+    expect bo.send(sewing_of(id, 3, 4)) fails e and e.message.starts_with("You already sewed")
+    expect ann.send(sewing_of("nothing", 0, 0)) fails e and e.kind is :not_found
+    expect anonymous().send(sewing_of(id, 0, 0)) fails e and e.kind is :signed_out
+    expect (left_for(ann, id), left_for(bo, id)) == (3, 2)
+  })
+}
+
+test "of four people who race for a space, one gets it and the rest keep their patches" {
+  play(() => {
+    id = new_quilt()
+    members = ["Ann", "Bo", "Cy", "Di"].map(name => joined(name))
+    replies =
+      simulate(only: [], () => tasks.map_index(4, i => members[i].post_call(sewing_of(id, 1, 1))))
+    expect replies.count(reply => reply.status() == 200) == 1
+    for i, member in members {
+      expect left_for(member, id) == if replies[i].status() == 200 { 2 } else { 3 }
+    }
+  })
+}
+
+test "sending five patches at once doesn't get past an allowance of three" {
+  play(() => {
+    (ann, id) = (joined("Ann"), new_quilt())
+    replies = simulate(only: [], () => tasks.map_index(5, i => ann.post_call(sewing_of(id, 0, i))))
+    expect replies.count(reply => reply.status() == 200) == 3
+  })
+}
+
+test "a restart forgets neither a patch nor what it cost" {
+  play(() => {
+    (ann, bo, id) = (joined("Ann"), joined("Bo"), new_quilt())
+    ann.send(sewing_of(id, 0, 0))
+    kill()
+    start([])
+    expect bo.send(sewing_of(id, 0, 0)) fails e and e.message.starts_with("Ann already sewed")
+    expect left_for(ann, id) == 2
+  })
+}
