@@ -25,7 +25,7 @@ pub type BlockSize = Int where 2 <= it <= max_side
 pub data Block { top: Position, left: Position, size: BlockSize }
   where top + size <= max_side and left + size <= max_side
 
-pub Block is Ordered
+pub Block is Json, Ordered
 
 pub fn Block.covers(self, space: Space) -> Bool {
   @top <= space.row < @top + @size and @left <= space.column < @left + @size

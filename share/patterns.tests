@@ -1,5 +1,4 @@
 import ./designs { pieced }
-import ./fabrics { Fabric }
 import ./grids { sketched }
 import ./symmetry { seen_by_eye }
 

@@ -2,6 +2,7 @@
 // as they were before the change with how they are after it.
 import server/saved_state { Tx }
 import ../share/grids { Space }
+import ../share/patterns { pattern_in, patterns_around }
 import ./days
 import ./roles { Role }
 import ./state { Patch, Quilt, State }
@@ -55,5 +56,25 @@ fn all_new_patches(
   after.patches.all_changes(before.patches, ((id, space), _, new_patch) => {
     patch = new_patch else return true
     after.quilts.get(id) is some(quilt) and is_allowed(id, quilt, space, patch)
+  })
+}
+
+// ## Scores
+
+pub fn scores_stay(before: State, after: State) -> Bool {
+  after.scores.all_old_rows(before.scores, _ => false)
+}
+
+pub fn scores_are_earned(before: State, after: State) -> Bool {
+  after.scores.all_changes(before.scores, ((id, block), _, new_score) => {
+    score = new_score else return true
+    is_new = block.covers(score.last_space) and not before.patches.has((id, score.last_space))
+    is_new and pattern_in(after.grid(id), block) == score.pattern
+  })
+}
+
+pub fn no_pattern_is_missed(before: State, after: State) -> Bool {
+  all_new_patches(before, after, (id, _, space, _) => {
+    patterns_around(after.grid(id), space).all(pattern => after.scores.has((id, pattern.block)))
   })
 }

@@ -1,8 +1,9 @@
 // These tests break each rule on purpose. The mutations never do, so nothing else would notice if a
 // rule were weakened or removed.
 import time
-import ../share/grids { design }
+import ../share/grids { Block, design }
 import ../share/plans { Plan }
+import ./state { Score }
 
 fn quilt_of(curator_id: Str) -> Quilt {
   plan = Plan { rows: 4, columns: 5, palette: [:linen, :indigo], allowance: 2, time_zone: "UTC" }
@@ -95,4 +96,40 @@ test "nobody goes over their allowance" {
   expect broken(begun(), "bo", :member, db => force_patch(edit db, "bo", 3, 4)) is none
   expect broken(begun(), "ann", :member, db => force_patch(edit db, "ann", 3, 4))
     == "nobody goes over their allowance"
+}
+
+const corner = Block { top: 0, left: 0, size: 2 }
+
+// Bo finishes the corner block, which then mirrors left to right.
+fn finish_corner(edit db: State, rate: Int = 1) {
+  for column in 0..2 { force_patch(edit db, "bo", 1, column, "I") }
+  var pattern = pattern_in(db.grid("spring"), corner) else never
+  pattern.rate = rate
+  db.scores.put(("spring", corner), Score { pattern, last_space: Space { row: 1, column: 1 } })
+}
+
+test "a pattern scores what it has earned, and can't be skipped" {
+  expect broken(begun(), "bo", :member, db => finish_corner(edit db)) is none
+  expect broken(begun(), "bo", :member, db => finish_corner(edit db, rate: 2))
+    == "only a newly finished pattern scores"
+  skipped = broken(begun(), "bo", :member, db => {
+    finish_corner(edit db)
+    db.scores.remove(("spring", corner))
+  })
+
+  expect skipped == "no pattern is missed"
+}
+
+test "a score isn't removed, or copied to another block" {
+  var before = begun()
+  finish_corner(edit before)
+  score = before.scores.get(("spring", corner)) else never
+  expect broken(before, "bo", :admin, db => db.scores.remove(("spring", corner)))
+    == "a score never changes"
+  expect broken(
+    before,
+    "bo",
+    :admin,
+    db => db.scores.put(("spring", Block { ..corner, left: 1 }), score),
+  ) == "only a newly finished pattern scores"
 }

@@ -4,10 +4,11 @@ import time
 import server/backend { Now, Tx, User }
 import ../share/designs { Design }
 import ../share/grids { Space }
+import ../share/patterns { Pattern, patterns_around }
 import ./access
 import ./account
 import ./days
-import ./state { Patch, Quilt, State }
+import ./state { Patch, Quilt, Score, State }
 
 // What someone has left to sew into one quilt today.
 pub data Basket { left: Int, refills_at: Moment }
@@ -20,6 +21,8 @@ export query basket(user: User, db: State, now: Now, id: Text) -> Basket {
   }
 }
 
+// Returns the patterns that the patch has finished.
+//
 // Changes are made one at a time, so of two people who want a space, the second finds it taken. The
 // allowance is a count of saved patches, so a refusal can't use any of it.
 // allow(mass-assignment): The sewer chooses both the row and the column.
@@ -30,7 +33,7 @@ export mutation sew(
   id: Text,
   space: Space,
   design: Design,
-) {
+) -> List<Pattern> {
   quilt = access.quilt(db, user, id)
   day = days.day_at(quilt.plan, tx.now)
   patch = Patch {
@@ -43,6 +46,13 @@ export mutation sew(
 
   check_patch(db, id, quilt, space, patch)
   db.patches.insert((id, space), patch)
+
+  finished = patterns_around(db.grid(id), space)
+  for pattern in finished {
+    db.scores.insert((id, pattern.block), Score { pattern, last_space: space })
+  }
+
+  finished
 }
 
 // The rules would all hold if every patch were refused, so this claims exactly when one is taken.

@@ -2,10 +2,12 @@ import calls { ExportCall }
 import tasks
 import server/scenarios { anonymous, kill, start, TestClient, wait }
 import ../share/designs { plain }
-import ../share/grids { design }
+import ../share/grids { design, sketched }
+import ../share/history { patterns_of }
 import ./account { joined }
 import ./curating { curator, small_plan }
 import ./main { play }
+import ./quilts
 
 with scenarios
 
@@ -14,8 +16,19 @@ pub fn new_quilt(allowance: Int = 3, time_zone: Str = "UTC") -> Text {
   curator("Cora").send(Server.curating.start("Spring", small_plan(allowance, time_zone)))
 }
 
-pub fn sewing_of(id: Str, row: Int, column: Int, sketch: Str = "L") -> ExportCall<()> {
+pub fn sewing_of(id: Str, row: Int, column: Int, sketch: Str = "L") -> ExportCall<List<Pattern>> {
   Server.sewing.sew(id, Space { row, column }, design(sketch))
+}
+
+pub fn sew_one(member: TestClient, id: Str, row: Int, column: Int, sketch: Str = "L") {
+  _ = member.send(sewing_of(id, row, column, sketch))
+}
+
+// Sews a sketch in reading order. Its sewers a, b and c are the first three of `members`.
+pub fn sew_all(members: [TestClient], id: Str, rows: [Str]) {
+  for space, piece in sketched(rows) {
+    _ = members[piece.sewer_id[0] - 'a'].send(Server.sewing.sew(id, space, piece.design))
+  }
 }
 
 pub fn left_for(member: TestClient, id: Str) -> Int { member.send(Server.sewing.basket(id)).left }
@@ -24,7 +37,7 @@ test "each person has their own allowance in each quilt, and it doesn't build up
   play(() => {
     (ann, bo, id) = (joined("Ann"), joined("Bo"), new_quilt(allowance: 2))
     other_id = curator("Di").send(Server.curating.start("Fall", small_plan()))
-    for column in 0..2 { ann.send(sewing_of(id, 0, column)) }
+    for column in 0..2 { sew_one(ann, id, 0, column) }
     expect ann.send(sewing_of(id, 0, 2)) fails e and e.message.contains("all of today's patches")
     expect (left_for(ann, id), left_for(bo, id), left_for(ann, other_id)) == (0, 2, 3)
     wait(72h)
@@ -36,12 +49,12 @@ test "new patches come at midnight in the quilt's time zone, and not in UTC" {
   play(() => {
     // A scene starts at 09:00 UTC, which is 18:00 in Tokyo.
     (ann, id) = (joined("Ann"), new_quilt(allowance: 1, time_zone: "Asia/Tokyo"))
-    ann.send(sewing_of(id, 0, 0))
+    sew_one(ann, id, 0, 0)
     expect ann.send(Server.sewing.basket(id)).refills_at == time.parse("2027-03-01T15:00:00Z")
     wait(5h + 58m)
     expect ann.send(sewing_of(id, 0, 1)) fails e and e.message.contains("all of today's patches")
     wait(2m)
-    ann.send(sewing_of(id, 0, 1))
+    sew_one(ann, id, 0, 1)
     wait(10h)
     expect left_for(ann, id) == 0
   })
@@ -55,7 +68,7 @@ test "the day that the clocks go forward is an hour short" {
 test "a patch that's refused says why, and costs nothing" {
   play(() => {
     (ann, bo, id) = (joined("Ann"), joined("Bo"), new_quilt())
-    bo.send(sewing_of(id, 3, 4))
+    sew_one(bo, id, 3, 4)
     in_teal = Server.sewing.sew(id, Space { row: 0, column: 0 }, plain(:teal))
     expect ann.send(in_teal) fails e and e.message == "Use only this quilt's colors."
     expect ann.send(sewing_of(id, 4, 0)) fails e and e.message == "That space isn't in this quilt."
@@ -92,10 +105,63 @@ test "sending five patches at once doesn't get past an allowance of three" {
 test "a restart forgets neither a patch nor what it cost" {
   play(() => {
     (ann, bo, id) = (joined("Ann"), joined("Bo"), new_quilt())
-    ann.send(sewing_of(id, 0, 0))
+    sew_one(ann, id, 0, 0)
     kill()
     start([])
     expect bo.send(sewing_of(id, 0, 0)) fails e and e.message.starts_with("Ann already sewed")
     expect left_for(ann, id) == 2
+  })
+}
+
+// ## Scoring
+
+// The size and the points of each pattern, oldest first.
+fn scored(member: TestClient, id: Str) -> List<(Int, Int)> {
+  history = member.send(Server.quilts.one(id)).history
+  patterns_of(history).map(pattern => (Int(pattern.block.size), pattern.points()))
+}
+
+test "a pattern scores with its last patch, and not again as the quilt grows round it" {
+  play(() => {
+    (members, id) = ([joined("Ann"), joined("Bo")], new_quilt(allowance: 12))
+    sew_all(members, id, ["aL/I aL%I", "aI%L"])
+    expect scored(members[0], id).is_empty()
+    expect members[1].send(sewing_of(id, 1, 1, "I/L")).map(it => it.points()) == [24]
+
+    // Two halves of the diamond now mirror too, each with the cherry patches beside it.
+    sew_all(members, id, [". . aC", ". . aC", "aC aC"])
+    expect scored(members[0], id) == [(2, 24), (2, 4), (2, 4)]
+    sew_one(members[0], id, 2, 2, "C")
+    expect scored(members[0], id) == [(2, 24), (2, 4), (2, 4), (2, 4), (3, 9)]
+  })
+}
+
+test "a block by one person doesn't score, whatever others sew in that place in another quilt" {
+  play(() => {
+    (members, id) = ([joined("Ann"), joined("Bo")], new_quilt(allowance: 12))
+    other_id = curator("Di").send(Server.curating.start("Fall", small_plan()))
+    sew_all(members, other_id, ["bL/I"])
+    sew_all(members, id, ["aL/I aL%I bC", "aI%L aI/L"])
+    expect scored(members[0], id).is_empty() and scored(members[0], other_id).is_empty()
+  })
+}
+
+test "two people who sew a block's last two patches at once score it once" {
+  play(() => {
+    (members, id) = ([joined("Ann"), joined("Bo")], new_quilt())
+    sew_all(members, id, ["aI aI"])
+    _ = simulate(only: [], () => tasks.map_index(2, i => members[i].post_call(sewing_of(id, 1, i))))
+    expect scored(members[0], id) == [(2, 4)]
+  })
+}
+
+test "a patch and its score are saved once, even if the server crashes or its disk fails" {
+  play(() => {
+    (members, id) = ([joined("Ann"), joined("Bo")], new_quilt())
+    sew_all(members, id, ["aI aI", "aL"])
+    same_call = members[1].with_header("idempotency-key", "last-patch")
+    _ = simulate(() => same_call.post_call(sewing_of(id, 1, 1)))
+    sew_one(same_call, id, 1, 1)
+    expect scored(members[0], id) == [(2, 4)] and left_for(members[1], id) == 2
   })
 }

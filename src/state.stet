@@ -5,7 +5,8 @@ import server/members
 import server/saved_state
 import server/store
 import ../share/designs { Design }
-import ../share/grids { Space }
+import ../share/grids { Block, Grid, Piece, Space }
+import ../share/patterns { Pattern }
 import ../share/plans { Plan, Title }
 import ./roles { Role }
 import ./rules
@@ -28,6 +29,9 @@ pub PatchIndexes is store.Indexes<(Text, Space), Patch> {
   }
 }
 
+// A pattern is saved with its points, so a later change to the scoring won't rewrite the gallery.
+pub data Score { pattern: Pattern, last_space: Space }
+
 // Every member may see all of these rows, so none is private.
 pub type State {
   // By user id. These are shown to others, and email addresses aren't.
@@ -36,12 +40,25 @@ pub type State {
 
   // By quilt and space, so a space can't hold two.
   pub patches: store.Table<(Text, Space), Patch, store.InMemory, PatchIndexes> = store.Table(),
+
+  // By quilt and block, so a block can't score twice.
+  pub scores: store.Table<(Text, Block), Score> = store.Table(),
 }
 
 pub State is store.Tables
 
 pub fn State.sewn_on(self, quilt_id: Str, sewer_id: Str, day: time.Date) -> Int {
   @patches.count_by(it => it.daily, (quilt_id, sewer_id, day))
+}
+
+pub fn State.grid(self, quilt_id: Str) -> Grid {
+  var grid = Grid()
+  for row in @patches.all().under(quilt_id) {
+    Patch { design, sewer_id, .. } = row.value()
+    grid[row.key().1] = Piece { design, sewer_id }
+  }
+
+  grid
 }
 
 pub const database = saved_state.Database<State>.new()
@@ -66,7 +83,7 @@ pub State is saved_state.Stored {
   // nothing is saved. A rule that has a `proved require` is also proved for every mutation.
   fn rules(before: State, after: State, edit tx: saved_state.Tx) {
     // A new table won't compile until it's listed here, as a reminder to give it rules.
-    State { names, quilts: _, patches: _ } = after
+    State { names, quilts: _, patches: _, scores: _ } = after
 
     only_own_name = names.all_changes(before.names, (member_id, _, _) => member_id == tx.user_id)
     tx.guard_rule(
@@ -97,5 +114,11 @@ pub State is saved_state.Stored {
     kept_allowances =
       tx.keeps_rule("nobody goes over their allowance", rules.within_allowance(before, after))
     proved require kept_allowances
+
+    kept_scores = tx.keeps_rule("a score never changes", rules.scores_stay(before, after))
+    proved require kept_scores
+
+    tx.guard_rule("only a newly finished pattern scores", rules.scores_are_earned(before, after))
+    tx.guard_rule("no pattern is missed", rules.no_pattern_is_missed(before, after))
   }
 }

@@ -1,0 +1,22 @@
+// A quilt's history is its patches, in the order that they were sewn. The picture and the scores
+// are both worked out from that, so the start of a history gives the quilt as it was then.
+import ./grids { Grid, Piece, Space }
+import ./patterns { Pattern }
+
+// `sewer` is a name, and `patterns` are those that this patch finished.
+pub data Entry {
+  key number: Int,
+  space: Space,
+  piece: Piece,
+  sewer: Text,
+  sewn_at: Moment,
+  patterns: List<Pattern>,
+}
+
+pub fn grid_of(history: [Entry]) -> Grid { Map.of(history, entry => (entry.space, entry.piece)) }
+pub fn patterns_of(history: [Entry]) -> List<Pattern> { history.flat_map(entry => entry.patterns) }
+
+// The name of everyone who has sewn, by id.
+pub fn names_in(history: [Entry]) -> Map<Text, Text> {
+  Map.of(history, entry => (entry.piece.sewer_id, entry.sewer))
+}
