@@ -10,6 +10,7 @@
 h1 { font-size: 2.25rem }
 h2 { font-size: 1.35rem }
 .brand { font-family: var(--font-heading); font-size: 1.2rem }
+.quilt-cards { display: grid; grid-template-columns: repeat(auto-fill, minmax(min(19rem, 100%), 1fr)); gap: 1.5rem; padding: 0; list-style: none }
 .short-form { max-width: 28rem }
 
 .sign-in { width: 100%; max-width: 24rem; margin-inline: auto }

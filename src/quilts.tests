@@ -1,10 +1,12 @@
-import test_tabs { open_tab }
-import server/scenarios { anonymous }
-import ./account { join_by_form }
+import test_tabs { BrowserTab, css, open_tab }
+import server/scenarios { anonymous, TestClient }
+import ./account { join_by_form, joined }
 import ./main { play }
+import ./sewing { new_quilt, sew_all }
 
-test "a newcomer is told that there's no quilt yet, and a visitor sees nothing"
-    with scenarios, test_tabs {
+with scenarios, test_tabs
+
+test "a newcomer is told that there's no quilt yet, and a visitor sees nothing" {
   play(() => {
     expect anonymous().send(Server.quilts.in_progress()) fails e and e.kind is :signed_out
     tab = open_tab("/")
@@ -12,5 +14,60 @@ test "a newcomer is told that there's no quilt yet, and a visitor sees nothing"
     expect tab.is_visible("Nothing is on the frame")
     open_tab("/").click("Sign out")
     expect tab.is_visible("Sign in")
+    expect anonymous().send(Server.quilts.one(new_quilt())) fails e and e.kind is :signed_out
+  })
+}
+
+// Ann, Bo and Cy, and a quilt with two patterns. A diamond has earned Ann 18 points and Bo 6, and a
+// mirror to its right has earned Ann 1 and Bo 3. Cy's patch is in neither.
+pub fn quilt_under_way() -> (List<TestClient>, Text) {
+  (members, id) = (["Ann", "Bo", "Cy"].map(name => joined(name)), new_quilt(allowance: 4))
+  sew_all(members, id, [". aL/I aL%I bC", ". aI%L bI/L bC", "", "cC"])
+  (members, id)
+}
+
+// The x, y and width of a rectangle in a drawing, where a patch is 40 wide.
+pub fn drawn_at(tab: BrowserTab, selector: Str) -> Text {
+  ["x", "y", "width"].map(name => tab.attribute(css(selector), name) else "").join(" ")
+}
+
+test "the first screen shows each quilt's progress, and what's left of the reader's allowance" {
+  play(() => {
+    (members, _) = quilt_under_way()
+    tab = members[2].open_tab("/")
+    expect tab.texts(css(".quilt-card p"))
+      == ["7 of 20 patches · 2 patterns · 3 quilters", "3 patches left today"]
+    expect tab.count(css(".quilt-card .patch")) == 7
+    expect members[0].open_tab("/").is_visible("1 patch left today")
+  })
+}
+
+test "a quilt's screen draws its patches, outlines its patterns and adds them up" {
+  play(() => {
+    (members, _) = quilt_under_way()
+    tab = members[2].open_tab("/")
+    tab.click("Spring")
+    expect tab.texts(css(".totals dd")) == ["7 of 20", "2", "28"]
+    for (place, corners) in [("40 0", "0,0 40,0 0,40"), ("80 0", "0,0 40,0 40,40")] {
+      patch: Text = ".board .patch[transform='translate({place})']"
+      expect tab.attribute(css("{patch} polygon"), "points") == corners
+      expect tab.attribute(css("{patch} polygon"), "fill") == "url(#fabric-linen)"
+      expect tab.attribute(css("{patch} rect"), "fill") == "url(#fabric-indigo)"
+    }
+
+    expect tab.count(css(".outline")) == 2
+    expect drawn_at(tab, ".outline .thread[x='44']") == "44 4 72"
+    expect drawn_at(tab, ".outline .thread[x='84']") == "84 4 72"
+  })
+}
+
+test "the arrow keys move over the quilt, and a patch says who sewed it" {
+  play(() => {
+    (members, id) = quilt_under_way()
+    tab = members[2].open_tab("/quilts/{id}")
+    tab.focus("Row 1, column 1: empty")
+    for key in ["up", "left", "right", "right", "right", "down", "enter"] { tab.press(key) }
+    expect tab.is_focused("Row 2, column 4: plain cherry, by Bo")
+    expect tab.has_text(css(".patch-label"), "Row 2, column 4 was sewn by Bo")
   })
 }

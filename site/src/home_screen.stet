@@ -1,7 +1,11 @@
 // The first screen, with the quilts that are still being sewn.
+import ../../share/history { names_in, patterns_of }
 import ../../src/account
-import ../../src/quilts
+import ../../src/quilts { ShownQuilt }
+import ../../src/sewing
 import ./layout { Shell }
+import ./quilt_card { QuiltCard }
+import ./wording
 
 view HomeScreen() at "/" in Shell {
   live open = await Server.quilts.in_progress()
@@ -21,6 +25,25 @@ view HomeScreen() at "/" in Shell {
     </div>
   }
   <ul class="quilt-cards">
-    for quilt in @open { <li><h2>{quilt.title}</h2></li> }
+    for quilt in @open { <OpenQuilt quilt={quilt}/> }
   </ul>
+}
+
+view OpenQuilt(quilt: ShownQuilt) {
+  live basket = Server.sewing.basket(quilt.id)
+
+  (sewn, spaces) = (quilt.history.size, quilt.plan.space_count())
+  patterns = wording.patterns(patterns_of(quilt.history).size)
+  quilters = names_in(quilt.history).size.with_noun("quilter", "quilters")
+
+  <QuiltCard quilt={quilt}>
+    <p class="muted">"{sewn} of {spaces} patches · {patterns} · {quilters}"</p>
+    if sewn == spaces {
+      <p class="badge success">"Ready to be bound"</p>
+    } else if @basket?.left == 0 {
+      <p class="badge">"You're done for today"</p>
+    } else if @basket is some(basket) {
+      <p class="badge primary">"{wording.patches(basket.left)} left today"</p>
+    }
+  </QuiltCard>
 }

@@ -34,8 +34,8 @@ view StartScreen() at "/start" in Shell {
     <form
       class="card"
       on.submit={
-        _ = await Server.curating.start(form)
-        router.push("/")
+        id = await Server.curating.start(form)
+        router.push("/quilts/{id}")
       }
     >
       <Field label="Title" name="title" required autocomplete="off" placeholder="Winter Stars"/>
