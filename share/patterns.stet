@@ -49,6 +49,14 @@ pub fn patterns_around(grid: Grid, space: Space) -> List<Pattern> {
   blocks_around(space).filter_map(block => pattern_in(grid, block))
 }
 
+// What sewing this piece would score, which is nothing if the space is taken.
+pub fn would_finish(grid: Grid, space: Space, piece: Piece) -> List<Pattern> {
+  if grid.has(space) { return [] }
+  var sewn = copy grid
+  sewn[space] = piece
+  patterns_around(sewn, space)
+}
+
 pub fn pattern_in(grid: Grid, block: Block) -> Pattern? {
   claim (result is not none) == deserves_to_score(grid, block)
   claim if result is some(pattern) { pattern.block == block }

@@ -3,7 +3,7 @@
   position: relative;
   width: min(100%, max(100dvh - 17rem, 26rem) * var(--columns) / var(--rows));
   margin-inline: auto;
-  border: .6rem solid var(--binding, light-dark(#c49a6c, #6b5036));
+  border: .6rem solid var(--binding, var(--wood));
   border-radius: .5rem;
   box-shadow: 0 .5rem 1.5rem -.5rem #2b1a0e66;
 }

@@ -7,5 +7,5 @@
 .swatch { flex: none; width: var(--swatch, 2rem); height: var(--swatch, 2rem); border-radius: 3px }
 
 .cloth { display: block; width: 100%; height: 100%; overflow: visible }
-.backing { fill: light-dark(#e3ded7, #2a2624) }
-.basting { fill: none; stroke: light-dark(#b5ab9d, #57504a); stroke-width: .6; stroke-dasharray: 2.5 }
+.backing { fill: var(--backing) }
+.basting { fill: none; stroke: var(--basting); stroke-width: .6; stroke-dasharray: 2.5 }

@@ -7,7 +7,7 @@ h2 a::after { content: ""; position: absolute; inset: 0 }
 .hanging {
   box-sizing: content-box;
   width: min(100% - .8rem, 16rem * var(--columns) / var(--rows));
-  border: .4rem solid var(--binding, light-dark(#c49a6c, #6b5036));
+  border: .4rem solid var(--binding, var(--wood));
   border-radius: .35rem;
   box-shadow: 0 .35rem .9rem -.35rem #2b1a0e77;
 }

@@ -1,35 +1,76 @@
 // One quilt.
 import locale
 import widgets/relative_time { RelativeTime }
-import ../../share/grids { Space }
-import ../../share/history { Entry, patterns_of }
+import ../../share/grids { Piece, Space }
+import ../../share/history { Entry, grid_of, patterns_of }
+import ../../share/patterns { would_finish }
+import ../../src/account
 import ../../src/quilts { ShownQuilt }
+import ../../src/sewing
 import ./board { Board }
-import ./cloth { Swatch }
+import ./cloth { PatchShape, Swatch }
+import ./cutting { Cutting }
 import ./layout { Shell }
 import ./marks { Outline }
+import ./sewing_table { SewingTable }
 import ./wording
 
 view QuiltScreen(id: Text) at "/quilts/{id}" in Shell {
   live quilt = await Server.quilts.one(id)
+  live basket = await Server.sewing.basket(id)
+  live my_id = await Server.account.my_id()
+  live grid = grid_of(@quilt.history)
+
+  // The space that was clicked last. If it was empty then, the patch in hand is pinned there too.
   var chosen: Space? = none
+  var pinned: Space? = none
+  var cutting = Cutting(@quilt.plan.palette)
+  live piece = Piece { design: @cutting.design(), sewer_id: @my_id }
+  live trial = if @pinned is some(space) and not @grid.has(space) and @basket.left > 0 {
+    @pinned
+  } else {
+    none
+  }
+
+  live preview = if @trial is some(space) { would_finish(@grid, space, @piece) } else { [] }
+
+  fn choose(space: Space) {
+    @chosen = space
+    @pinned = if @grid.has(space) or @basket.left == 0 { none } else { space }
+  }
 
   <title>{@quilt.title}</title>
   <Heading quilt={@quilt}/>
   <div class="workroom">
     <div class="frame">
-      <Board
-        plan={@quilt.plan}
-        history={@quilt.history}
-        chosen={@chosen}
-        on.choose={@chosen = value}
-      >
+      <Board plan={@quilt.plan} history={@quilt.history} chosen={@chosen} on.choose={choose(value)}>
         for pattern in patterns_of(@quilt.history) key pattern.block {
           <Outline block={pattern.block}/>
+        }
+        if @trial is some(space) { <PatchShape design={@piece.design} space={space}/> }
+        for pattern in @preview key pattern.block {
+          <Outline block={pattern.block} is_preview={true}/>
         }
       </Board>
       if @quilt.history.first_where(it => it.space == @chosen) is some(entry) {
         <PatchLabel entry={entry}/>
+      }
+    </div>
+    <div class="stack">
+      if @quilt.history.size == @quilt.plan.space_count() {
+        <p class="alert success">
+          "Every space is filled. Now {@quilt.curator} can bind the quilt."
+        </p>
+      } else {
+        <SewingTable
+          quilt={@quilt}
+          basket={@basket}
+          my_id={@my_id}
+          cutting={edit @cutting}
+          pinned={@pinned}
+          preview={@preview}
+          on.sewn={if @pinned == value { @pinned = none }}
+        />
       }
     </div>
   </div>
