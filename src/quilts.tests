@@ -71,3 +71,17 @@ test "the arrow keys move over the quilt, and a patch says who sewed it" {
     expect tab.has_text(css(".patch-label"), "Row 2, column 4 was sewn by Bo")
   })
 }
+
+test "the scores credit each contributor, and a name lights up that person's patches" {
+  play(() => {
+    (members, id) = quilt_under_way()
+    tab = members[2].open_tab("/quilts/{id}")
+
+    // After the place come the initial, the name, the patches, the patterns and the points.
+    expect tab.texts(css("tbody tr")) == ["1 A Ann 3 2 19", "2 B Bo 3 2 9", "3 C Cy 1 0 0"]
+    tab.click("Show Cy's patches")
+    expect tab.attribute(css(".shade"), "d") == "M0 0H200V160H0zM0 120h40v40h-40z"
+    tab.click("Show Cy's patches")
+    expect tab.count(css(".shade")) == 0
+  })
+}

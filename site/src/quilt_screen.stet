@@ -12,7 +12,9 @@ import ./cloth { PatchShape, Swatch }
 import ./cutting { Cutting }
 import ./layout { Shell }
 import ./marks { Outline }
+import ./scoreboard { Scoreboard }
 import ./sewing_table { SewingTable }
+import ./spotlight { Beam, Spotlight }
 import ./wording
 
 view QuiltScreen(id: Text) at "/quilts/{id}" in Shell {
@@ -24,6 +26,7 @@ view QuiltScreen(id: Text) at "/quilts/{id}" in Shell {
   // The space that was clicked last. If it was empty then, the patch in hand is pinned there too.
   var chosen: Space? = none
   var pinned: Space? = none
+  var spotlight: Spotlight? = none
   var cutting = Cutting(@quilt.plan.palette)
   live piece = Piece { design: @cutting.design(), sewer_id: @my_id }
   live trial = if @pinned is some(space) and not @grid.has(space) and @basket.left > 0 {
@@ -36,6 +39,7 @@ view QuiltScreen(id: Text) at "/quilts/{id}" in Shell {
 
   fn choose(space: Space) {
     @chosen = space
+    @spotlight = none
     @pinned = if @grid.has(space) or @basket.left == 0 { none } else { space }
   }
 
@@ -50,6 +54,9 @@ view QuiltScreen(id: Text) at "/quilts/{id}" in Shell {
         if @trial is some(space) { <PatchShape design={@piece.design} space={space}/> }
         for pattern in @preview key pattern.block {
           <Outline block={pattern.block} is_preview={true}/>
+        }
+        if @spotlight is some(spotlight) {
+          <Beam spotlight={spotlight} plan={@quilt.plan} grid={@grid}/>
         }
       </Board>
       if @quilt.history.first_where(it => it.space == @chosen) is some(entry) {
@@ -72,6 +79,7 @@ view QuiltScreen(id: Text) at "/quilts/{id}" in Shell {
           on.sewn={if @pinned == value { @pinned = none }}
         />
       }
+      <Scoreboard history={@quilt.history} spotlight={edit @spotlight}/>
     </div>
   </div>
 }

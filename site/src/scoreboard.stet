@@ -1,0 +1,41 @@
+// The table of who has scored what.
+import avatar { Avatar }
+import extra/data_table
+import ../../share/history { Entry }
+import ../../share/standings { standings }
+import ./spotlight { Spotlight, toggled }
+
+pub view Scoreboard(history: [Entry], edit spotlight: Spotlight?) {
+  live columns = [
+    data_table.column("place", "#"),
+    data_table.column("name", "Quilter", cell_class: "wrap"),
+    data_table.column("patches", "Patches"),
+    data_table.column("patterns", "Patterns"),
+    data_table.column("points", "Points"),
+  ]
+  live table = data_table.table(standings(history), row => row.id, @columns)
+
+  if history.is_empty() {
+    <p class="empty">"Nobody has sewn anything yet. The first patch could be yours."</p>
+  } else {
+    <data_table.Table table={@table} label="Scores" class="scoreboard">
+      view cell(row, field) {
+        if field == "name" {
+          <button
+            class="plain quilter"
+            aria-label="Show {row.name}'s patches"
+            aria-pressed={@spotlight == Spotlight.quilter(row.id)}
+            on.click={@spotlight = toggled(@spotlight, :quilter(row.id))}
+          >
+            <Avatar name={row.name}/>
+            <span>{row.name}</span>
+          </button>
+        } else {
+          "{@table.cell_text(row, field)}"
+        }
+      }
+    </data_table.Table>
+    if @table.page_count > 1 { <data_table.Footer table={@table}/> }
+    <small class="muted">"Pick a name to see that person's patches."</small>
+  }
+}

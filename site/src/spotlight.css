@@ -1,0 +1,1 @@
+.shade { fill: var(--background); fill-opacity: .78; fill-rule: evenodd }
