@@ -1,4 +1,4 @@
-import test_tabs { BrowserTab, css, open_tab }
+import test_tabs { BrowserTab, css, in_row, open_tab, role }
 import server/scenarios { anonymous, TestClient }
 import ./account { join_by_form, joined }
 import ./main { play }
@@ -83,5 +83,34 @@ test "the scores credit each contributor, and a name lights up that person's pat
     expect tab.attribute(css(".shade"), "d") == "M0 0H200V160H0zM0 120h40v40h-40z"
     tab.click("Show Cy's patches")
     expect tab.count(css(".shade")) == 0
+  })
+}
+
+test "each pattern lists its credits, and shows its symmetries on the quilt" {
+  play(() => {
+    (members, id) = quilt_under_way()
+    tab = members[2].open_tab("/quilts/{id}")
+    tab.click(role(:tab, "Patterns"))
+    expect tab.texts(css(".patterns li")) == [
+      "2×2 at row 1, column 3 Bo +3 and Ann +1 4 points",
+      "2×2 at row 1, column 2 Ann +18 and Bo +6 24 points",
+    ]
+    expect tab.count(css(".symmetries button")) == 1 + 6
+    tab.click(in_row("4 points", "Mirrors top to bottom"))
+    expect drawn_at(tab, ".gap") == "80 0 80" and tab.attribute(css(".sign"), "d") == "M0 8H16"
+  })
+}
+
+test "the journal has the newest patch first, wherever it lies" {
+  play(() => {
+    (members, id) = quilt_under_way()
+    sew_all(members, id, ["cL"])
+    tab = members[2].open_tab("/quilts/{id}")
+    tab.click("Journal")
+    expect tab.texts(css(".journal p"))[..3]
+      == ["Cy sewed row 1, column 1", "Cy sewed row 4, column 1", "Bo sewed row 2, column 4"]
+    expect tab.texts(css(".journal .badge")) == ["1 pattern", "1 pattern"]
+    tab.click("Find patch 1")
+    expect tab.has_text(css(".patch-label"), "Row 1, column 2 was sewn by Ann")
   })
 }

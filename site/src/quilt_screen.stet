@@ -11,8 +11,8 @@ import ./board { Board }
 import ./cloth { PatchShape, Swatch }
 import ./cutting { Cutting }
 import ./layout { Shell }
+import ./ledger { Ledger }
 import ./marks { Outline }
-import ./scoreboard { Scoreboard }
 import ./sewing_table { SewingTable }
 import ./spotlight { Beam, Spotlight }
 import ./wording
@@ -79,7 +79,7 @@ view QuiltScreen(id: Text) at "/quilts/{id}" in Shell {
           on.sewn={if @pinned == value { @pinned = none }}
         />
       }
-      <Scoreboard history={@quilt.history} spotlight={edit @spotlight}/>
+      <Ledger history={@quilt.history} spotlight={edit @spotlight} on.choose={choose(value)}/>
     </div>
   </div>
 }

@@ -1,9 +1,11 @@
 // Picks out part of a quilt, by dimming the rest.
-import ../../share/grids { Grid, Space }
+import ../../share/grids { Block, Grid, Space }
 import ../../share/plans { Plan }
+import ../../share/symmetry { Symmetry }
 import ./cloth { unit }
+import ./demonstration { Demonstration }
 
-pub type Spotlight = quilter(id: Text)
+pub type Spotlight = quilter(id: Text) | pattern(Block, Symmetry)
 
 // Picking what's already lit turns the light off.
 pub fn toggled(current: Spotlight?, picked: Spotlight) -> Spotlight? {
@@ -16,6 +18,10 @@ pub view Beam(spotlight: Spotlight, plan: Plan, grid: Grid) {
       plan={plan}
       lit={grid.keys().filter(it => grid.get(it)?.sewer_id == id)}
     />
+    :pattern(block, symmetry) => {
+      <Shade plan={plan} lit={block.spaces()}/>
+      <Demonstration key={(block, symmetry)} grid={grid} block={block} symmetry={symmetry}/>
+    }
   }
 }
 

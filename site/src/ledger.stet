@@ -1,0 +1,114 @@
+// The tabs beside a quilt: its scores, its patterns and its journal.
+import locale
+import widgets/relative_time { RelativeTime }
+import widgets/tabs
+import ../../share/grids { Space }
+import ../../share/history { Entry, names_in, patterns_of }
+import ../../share/patterns { Pattern }
+import ./cloth { Swatch }
+import ./demonstration { SymmetryIcon }
+import ./scoreboard { Scoreboard }
+import ./spotlight { Spotlight, toggled }
+import ./wording
+
+table Tab  | label: Str {
+  scores   | "Scores"
+  patterns | "Patterns"
+  journal  | "Journal"
+}
+
+pub view Ledger(history: [Entry], edit spotlight: Spotlight?, on.choose: Space) {
+  var selected = Tab.scores
+
+  <div class="ledger">
+    <tabs.Tabs
+      id="ledger"
+      aria-label="About this quilt"
+      items={Tab.all}
+      selected={@selected}
+      on.select={@selected = value}
+    >
+      view label(tab) { {tab.label} }
+    </tabs.Tabs>
+    <tabs.Panel id="ledger">
+      match @selected {
+        :scores => <Scoreboard history={history} spotlight={edit @spotlight}/>
+        :patterns => <PatternList history={history} spotlight={edit @spotlight}/>
+        :journal => <Journal history={history} on.choose={on.choose(value)}/>
+      }
+    </tabs.Panel>
+  </div>
+}
+
+view PatternList(history: [Entry], edit spotlight: Spotlight?) {
+  live names = names_in(history)
+  live newest_first = patterns_of(history).reversed()
+
+  if @newest_first.is_empty() {
+    <p class="empty">"No patterns yet. It takes two people and a 2×2 block to make the first."</p>
+  }
+  <ul class="list patterns">
+    for pattern in @newest_first key pattern.block {
+      <PatternRow pattern={pattern} names={@names} spotlight={edit @spotlight}/>
+    }
+  </ul>
+}
+
+view PatternRow(pattern: Pattern, names: Map<Text, Text>, edit spotlight: Spotlight?) {
+  block = pattern.block
+  corner = wording.place(Space { row: block.top, column: block.left }).lower_ascii()
+  credits = pattern.shares.keys()
+    .sorted_by(id => -pattern.points_for(id))
+    .map(id => "{names.get(id) else ""} +{pattern.points_for(id)}")
+
+  <li>
+    <div>
+      <strong>"{wording.size(block)} at {corner}"</strong>
+      <small>{locale.list(credits)}</small>
+      <div class="symmetries">
+        for symmetry in pattern.symmetries {
+          shown = Spotlight.pattern(block, symmetry)
+          <button
+            class="ghost icon small"
+            aria-label={symmetry.label}
+            data-tip={symmetry.label}
+            aria-pressed={@spotlight == shown}
+            on.click={@spotlight = toggled(@spotlight, shown)}
+          >
+            <SymmetryIcon symmetry={symmetry}/>
+          </button>
+        }
+      </div>
+    </div>
+    <span class="badge">{wording.points(pattern.points())}</span>
+  </li>
+}
+
+view Journal(history: [Entry], on.choose: Space) {
+  if history.is_empty() {
+    <p class="empty">"Each patch will be listed here as it's sewn."</p>
+  }
+  <ul class="list journal">
+    for entry in history.reversed() {
+      <li>
+        <button
+          class="plain"
+          aria-label="Find patch {entry.number}"
+          data-tip="Find it on the quilt"
+          on.click={on.choose(entry.space)}
+        >
+          <Swatch design={entry.piece.design}/>
+        </button>
+        <div>
+          <p>
+            <strong>{entry.sewer}</strong> " sewed {wording.place(entry.space).lower_ascii()}"
+          </p>
+          <small><RelativeTime at={entry.sewn_at} is_past={true}/></small>
+        </div>
+        if not entry.patterns.is_empty() {
+          <span class="badge warning">{wording.patterns(entry.patterns.size)}</span>
+        }
+      </li>
+    }
+  </ul>
+}
