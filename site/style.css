@@ -4,7 +4,7 @@
 
 :root {
   --font-heading: "Iowan Old Style", "Palatino Linotype", Palatino, Georgia, "Liberation Serif", serif;
-  --background: #fbf7f0;
+  --background: light-dark(#fbf7f0, #1b1817);
   --backing: #e3ded7;
   --basting: #b5ab9d;
   --wood: #c49a6c;
@@ -12,7 +12,7 @@
 }
 
 @media screen and (prefers-color-scheme: dark) {
-  :root { --background: #1b1817; --backing: #2a2624; --basting: #57504a; --wood: #6b5036; --highlight: #40351a }
+  :root { --backing: #2a2624; --basting: #57504a; --wood: #6b5036; --highlight: #40351a }
 }
 
 h1 { font-size: 2.25rem }

@@ -1,14 +1,54 @@
 // Who may see and do what. Queries and mutations get their quilts from these functions, and don't
 // test the user themselves.
 import calls
-import server/backend { User }
+import server/backend { Tx, User }
+import server/store
+import ./roles { Role }
 import ./state { Quilt, State }
 
-// Every member may see every quilt, so having a `User` is enough. The newest come first.
+// ## Seeing
+// Every member may see every quilt, so having a `User` is enough.
+
+pub fn quilt(db: State, _user: User, id: Str) -> Quilt { find(db, id) }
+
+// The newest come first.
 pub fn open_quilts(db: State, _user: User) -> List<(Text, Quilt)> {
-  db.quilts.all().reversed().to_list()
+  db.quilts.all_by(it => it.open_since).reversed().to_list()
 }
 
-pub fn quilt(db: State, _user: User, id: Str) -> Quilt {
-  db.quilts.get(id) else fail calls.not_found("There's no such quilt.")
+// The last to be bound come first.
+pub fn bound_quilts(db: State, _user: User, cursor: Str) -> store.Page<(Text, Quilt)> {
+  db.quilts.all_by(it => it.bound_at).reversed().page(cursor, 12, (id, bound) => some((id, bound)))
+}
+
+// ## Changing
+
+// Every member may sew into a quilt until it's bound.
+pub fn quilt_to_sew(db: State, _user: User, id: Str) -> Quilt { find_open(db, id) }
+
+pub fn quilt_to_manage(db: State, tx: Tx, id: Str) -> Quilt {
+  found = find_open(db, id)
+  if not may_manage(tx.user_id, tx.role, found) {
+    fail calls.forbidden("Only this quilt's own curator, or an admin, can do that.")
+  }
+
+  found
+}
+
+// Managing a quilt is renaming, binding or discarding it.
+pub fn may_manage(user_id: Str, rank: Int, managed: Quilt) -> Bool {
+  rank >= Role.admin.rank() or (rank >= Role.curator.rank() and managed.curator_id == user_id)
+}
+
+fn find(db: State, id: Str) -> Quilt {
+  db.quilts.get(id) else fail calls.not_found("There's no such quilt. It may have been discarded.")
+}
+
+fn find_open(db: State, id: Str) -> Quilt {
+  found = find(db, id)
+  if found.binding is not none {
+    fail calls.invalid("This quilt has been bound, so it can't change any more.")
+  }
+
+  found
 }

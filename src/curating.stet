@@ -1,9 +1,10 @@
 // What curators do to quilts.
-import calls
+import calls { Edit, Seen }
 import tzdata
 import server/backend { Staff, Tx }
-import ../share/plans { Plan, Title }
-import ./state { Quilt, State }
+import ../share/plans { Dedication, Plan, Title }
+import ./access
+import ./state { Binding, Quilt, State }
 
 // Returns the new quilt's id.
 export mutation start(
@@ -25,4 +26,48 @@ export mutation start(
 // This leaves out names such as EST, which ignore daylight saving time.
 export query time_zones(_curator: Staff, _db: State) -> List<Text> {
   tzdata.names().filter(name => name == "UTC" or (name.has('/') and not name.starts_with("Etc/")))
+}
+
+export mutation rename(
+  _curator: Staff,
+  edit db: State,
+  edit tx: Tx,
+  id: Text,
+  title: Edit<Title>,
+) -> Title {
+  var quilt = access.quilt_to_manage(db, tx, id)
+  quilt.title = title.over(quilt.title)
+  db.quilts.put(id, quilt)
+  quilt.title
+}
+
+// Binding is final, so it's refused if a patch has come that the curator hasn't seen. Patches are
+// only ever added, so their count is enough to tell.
+export mutation bind(
+  _curator: Staff,
+  edit db: State,
+  edit tx: Tx,
+  id: Text,
+  seen_patches: Seen<Int>,
+  dedication: Dedication,
+) {
+  var quilt = access.quilt_to_manage(db, tx, id)
+  patch_count = db.patches.count_under(id)
+  seen_patches.check_unchanged(patch_count)
+  if patch_count == 0 {
+    fail calls.invalid("There's nothing to bind until someone sews a patch.")
+  }
+
+  quilt.binding = Binding { binder_id: tx.user_id, bound_at: tx.now, dedication }
+  db.quilts.put(id, quilt)
+}
+
+// For a quilt that was started by mistake.
+export mutation discard(_curator: Staff, edit db: State, edit tx: Tx, id: Text) {
+  _ = access.quilt_to_manage(db, tx, id)
+  if db.patches.count_under(id) > 0 {
+    fail calls.invalid("Someone has sewn into this quilt, so it can't be discarded.")
+  }
+
+  db.quilts.remove(id)
 }

@@ -1,9 +1,12 @@
+import calls { ExportCall }
+import tasks
 import test_tabs { css }
 import server/scenarios { TestClient }
-import ./account { joined }
+import ./account { joined, signed_in }
 import ./main { play }
 import ./people { invited }
 import ./quilts
+import ./sewing { left_for, sew_one, sewing_of }
 
 pub fn curator(name: Str) -> TestClient { invited(name, :curator).0 }
 
@@ -30,7 +33,7 @@ test "a curator starts a quilt with a size, colors, an allowance and a time zone
     tab.click("Put it on the frame")
 
     [quilt] = cora.send(Server.quilts.in_progress()) else never
-    expect quilt.title == "Spring" and quilt.curator == "Cora"
+    expect quilt.title == "Spring" and tab.address() == "/quilts/{quilt.id}"
     expect quilt.plan == Plan {
       rows: 6,
       columns: 9,
@@ -63,5 +66,79 @@ test "a member can't start a quilt" with scenarios, test_tabs {
     ann = joined("Ann")
     expect not ann.open_tab("/").is_visible("Start a quilt")
     expect ann.send(Server.curating.start("Mine", small_plan())) fails e and e.kind is :forbidden
+  })
+}
+
+// ## Binding, renaming and discarding
+
+pub fn binding_of(id: Str, seen_patches: Int) -> ExportCall<()> {
+  Server.curating.bind(id, Seen.of(seen_patches), "")
+}
+
+// Returns the id of a new quilt that has one patch.
+pub fn begun_by(cora: TestClient, title: Title = "Spring") -> Text {
+  id = cora.send(Server.curating.start(title, small_plan()))
+  sew_one(cora, id, 0, 0)
+  id
+}
+
+test "only its own curator or an admin manages a quilt" with scenarios {
+  play(() => {
+    cora = curator("Cora")
+    id = begun_by(cora)
+    for other in [curator("Di"), joined("Ann")] {
+      expect not other.send(Server.quilts.may_manage(id))
+      expect other.send(binding_of(id, 1)) fails e and e.kind is :forbidden
+      expect other.send(Server.curating.discard(id)) fails e and e.kind is :forbidden
+      expect other.send(Server.curating.rename(id, Edit.of("Spring", "Mine"))) fails e
+        and e.kind is :forbidden
+    }
+
+    manager = if each(true, false) { cora } else { signed_in("admin") }
+    expect manager.send(Server.quilts.may_manage(id))
+    manager.send(binding_of(id, 1))
+  })
+}
+
+test "a bound quilt moves to the gallery, and refuses every change" with scenarios {
+  play(() => {
+    cora = curator("Cora")
+    id = begun_by(cora)
+    cora.send(binding_of(id, 1))
+    expect cora.send(Server.quilts.in_progress()).is_empty()
+    expect cora.send(Server.quilts.gallery(none)).quilts.map(it => it.id) == [id]
+
+    refusal = "This quilt has been bound, so it can't change any more."
+    expect cora.send(sewing_of(id, 1, 1)) fails e and e.message == refusal
+    expect cora.send(binding_of(id, 1)) fails e and e.message == refusal
+    expect cora.send(Server.curating.discard(id)) fails e and e.message == refusal
+    expect cora.send(Server.curating.rename(id, Edit.of("Spring", "Fall"))) fails e
+      and e.message == refusal
+  })
+}
+
+test "an empty quilt can be discarded but not bound, and a begun one can't be discarded"
+    with scenarios {
+  play(() => {
+    cora = curator("Cora")
+    (begun, empty) = (begun_by(cora), cora.send(Server.curating.start("Oops", small_plan())))
+    expect cora.send(binding_of(empty, 0)) fails e and e.message.contains("nothing to bind")
+    expect cora.send(Server.curating.discard(begun)) fails e and e.message.contains("has sewn")
+    cora.send(Server.curating.discard(empty))
+    expect cora.send(Server.quilts.in_progress()).map(it => it.id) == [begun]
+  })
+}
+
+test "if a patch and the binding come at once, just one of them is saved" with scenarios {
+  play(() => {
+    (cora, ann) = (curator("Cora"), joined("Ann"))
+    id = begun_by(cora)
+    replies = simulate(only: [], () => tasks.map_index(2, i => {
+      if i == 0 { ann.post_call(sewing_of(id, 1, 1)) } else { cora.post_call(binding_of(id, 1)) }
+    }))
+
+    is_bound = ann.send(Server.quilts.one(id)).label is not none
+    expect replies.map(reply => reply.status() == 200) == [not is_bound, is_bound]
+    expect left_for(ann, id) == if is_bound { 3 } else { 2 }
   })
 }

@@ -1,9 +1,10 @@
 // The quilts, as every member sees them.
 import server/backend { User }
 import ../share/grids { Piece, Space }
-import ../share/history { Entry }
+import ../share/history { Entry, patterns_of }
 import ../share/patterns { Pattern }
 import ../share/plans { Plan, Title }
+import ../share/standings { Standing, standings }
 import ./access
 import ./account
 import ./state { State }
@@ -14,11 +15,38 @@ pub data ShownQuilt {
   plan: Plan,
   curator: Text,
   started_at: Moment,
+  label: Label?,
   history: List<Entry>,
 }
 
-export query in_progress(user: User, db: State) -> List<ShownQuilt> {
-  access.open_quilts(db, user).map(((id, quilt)) => shown(db, id, quilt))
+// A quilt gets its label when it's bound.
+pub data Label { binder: Text, bound_at: Moment, dedication: Text }
+
+// As much of a quilt as a list needs.
+pub data Summary {
+  key id: Text,
+  title: Title,
+  plan: Plan,
+  label: Label?,
+  pieces: List<(Space, Piece)>,
+  pattern_count: Int,
+  standings: List<Standing>,
+}
+
+// `next` is what to pass as `before` for the following page, if there is one.
+pub data GalleryPage { quilts: List<Summary>, next: Text? }
+
+export query in_progress(user: User, db: State) -> List<Summary> {
+  access.open_quilts(db, user).map(((id, quilt)) => summary(db, id, quilt))
+}
+
+export query gallery(user: User, db: State, before: Text?) -> GalleryPage {
+  page = access.bound_quilts(db, user, before else "")
+  GalleryPage { quilts: page.items.map(((id, quilt)) => summary(db, id, quilt)), next: page.next }
+}
+
+export query may_manage(user: User, db: State, id: Text) -> Bool {
+  access.may_manage(user.id, user.role, access.quilt(db, user, id))
 }
 
 export query one(user: User, db: State, id: Text) -> ShownQuilt {
@@ -32,8 +60,27 @@ fn shown(db: State, id: Str, quilt: state.Quilt) -> ShownQuilt {
     plan: quilt.plan,
     curator: account.name_of(db, quilt.curator_id),
     started_at: quilt.started_at,
+    label: label_of(db, quilt),
     history: history_of(db, id),
   }
+}
+
+fn summary(db: State, id: Str, quilt: state.Quilt) -> Summary {
+  entries = history_of(db, id)
+  Summary {
+    id,
+    title: quilt.title,
+    plan: quilt.plan,
+    label: label_of(db, quilt),
+    pieces: entries.map(entry => (entry.space, entry.piece)),
+    pattern_count: patterns_of(entries).size,
+    standings: standings(entries),
+  }
+}
+
+fn label_of(db: State, quilt: state.Quilt) -> Label? {
+  state.Binding { binder_id, bound_at, dedication } = try quilt.binding
+  Label { binder: account.name_of(db, binder_id), bound_at, dedication }
 }
 
 fn history_of(db: State, id: Str) -> List<Entry> {

@@ -23,6 +23,28 @@ pub fn terms_stay(before: State, after: State) -> Bool {
   })
 }
 
+pub fn curators_manage(before: State, after: State, tx: Tx) -> Bool {
+  after.quilts.all_old_rows(before.quilts, quilt => {
+    tx.role >= if quilt.curator_id == tx.user_id { Role.curator.rank() } else { Role.admin.rank() }
+  })
+}
+
+pub fn bound_quilts_stay(before: State, after: State) -> Bool {
+  after.quilts.all_old_rows(before.quilts, quilt => quilt.binding is none)
+    and after.patches.all_changes(before.patches, ((id, _), _, _) => not is_bound(before, id))
+    and after.scores.all_changes(before.scores, ((id, _), _, _) => not is_bound(before, id))
+}
+
+fn is_bound(db: State, id: Str) -> Bool {
+  db.quilts.get(id) is some(quilt) and quilt.binding is not none
+}
+
+pub fn sewn_quilts_stay(before: State, after: State) -> Bool {
+  after.quilts.all_changes(before.quilts, (id, _, new_quilt) => {
+    new_quilt is not none or after.patches.count_under(id) == 0
+  })
+}
+
 // ## Patches
 
 pub fn patches_stay(before: State, after: State) -> Bool {

@@ -3,7 +3,7 @@
 import time
 import ../share/grids { Block, design }
 import ../share/plans { Plan }
-import ./state { Score }
+import ./state { Binding, Score }
 
 fn quilt_of(curator_id: Str) -> Quilt {
   plan = Plan { rows: 4, columns: 5, palette: [:linen, :indigo], allowance: 2, time_zone: "UTC" }
@@ -132,4 +132,32 @@ test "a score isn't removed, or copied to another block" {
     :admin,
     db => db.scores.put(("spring", Block { ..corner, left: 1 }), score),
   ) == "only a newly finished pattern scores"
+}
+
+fn force_binding(edit db: State) {
+  binding = Binding { binder_id: "cora", bound_at: Moment.epoch(), dedication: "" }
+  db.quilts.put("spring", Quilt { ..quilt_of("cora"), binding })
+}
+
+test "only its own curator or an admin changes a quilt" {
+  rule = "only its curator or an admin changes a quilt"
+  expect broken(begun(), "cora", :curator, force_binding) is none
+  expect broken(begun(), "di", :admin, force_binding) is none
+  expect broken(begun(), "di", :curator, force_binding) == rule
+  expect broken(begun(), "cora", :member, force_binding) == rule
+}
+
+test "a bound quilt isn't reopened, removed or sewn into" {
+  rule = "a bound quilt never changes"
+  var bound = begun()
+  force_binding(edit bound)
+  expect broken(bound, "cora", :admin, db => db.quilts.put("spring", quilt_of("cora"))) == rule
+  expect broken(bound, "cora", :admin, db => db.quilts.remove("spring")) == rule
+  expect broken(bound, "cora", :admin, db => force_patch(edit db, "cora", 3, 4)) == rule
+}
+
+test "a quilt can only be discarded before its first patch" {
+  expect broken(started(), "cora", :curator, db => db.quilts.remove("spring")) is none
+  expect broken(begun(), "cora", :admin, db => db.quilts.remove("spring"))
+    == "a quilt with a patch isn't discarded"
 }

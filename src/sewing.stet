@@ -34,7 +34,7 @@ export mutation sew(
   space: Space,
   design: Design,
 ) -> List<Pattern> {
-  quilt = access.quilt(db, user, id)
+  quilt = access.quilt_to_sew(db, user, id)
   day = days.day_at(quilt.plan, tx.now)
   patch = Patch {
     design,

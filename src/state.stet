@@ -7,7 +7,7 @@ import server/store
 import ../share/designs { Design }
 import ../share/grids { Block, Grid, Piece, Space }
 import ../share/patterns { Pattern }
-import ../share/plans { Plan, Title }
+import ../share/plans { Dedication, Plan, Title }
 import ./roles { Role }
 import ./rules
 
@@ -15,7 +15,27 @@ import ./rules
 pub type UserName = Text
   where not it.is_blank() and it.char_count() <= 100, "Enter a name of up to 100 characters."
 
-pub data Quilt { title: Title, plan: Plan, curator_id: Text, started_at: Moment }
+pub data Quilt {
+  title: Title,
+  plan: Plan,
+  curator_id: Text,
+  started_at: Moment,
+  binding: Binding? = none,
+}
+
+pub data Binding { binder_id: Text, bound_at: Moment, dedication: Dedication }
+
+// A quilt is in one of these or the other.
+pub data QuiltIndexes { open_since: store.Index<Moment>, bound_at: store.Index<Moment> }
+
+pub QuiltIndexes is store.Indexes<Text, Quilt> {
+  fn add_keys(edit self, _id: Text, quilt: Quilt) {
+    match quilt.binding {
+      none => @open_since.add(quilt.started_at)
+      some(binding) => @bound_at.add(binding.bound_at)
+    }
+  }
+}
 
 // `day` is the date in the quilt's time zone, and `number` is 1 for the quilt's first patch.
 pub data Patch { design: Design, sewer_id: Text, sewn_at: Moment, day: time.Date, number: Int }
@@ -36,7 +56,7 @@ pub data Score { pattern: Pattern, last_space: Space }
 pub type State {
   // By user id. These are shown to others, and email addresses aren't.
   pub names: store.Table<Text, UserName> = store.Table(),
-  pub quilts: store.Table<Text, Quilt> = store.Table(),  // by id
+  pub quilts: store.Table<Text, Quilt, store.InMemory, QuiltIndexes> = store.Table(),  // by id
 
   // By quilt and space, so a space can't hold two.
   pub patches: store.Table<(Text, Space), Patch, store.InMemory, PatchIndexes> = store.Table(),
@@ -97,6 +117,20 @@ pub State is saved_state.Stored {
 
     kept_plans = tx.keeps_rule("a quilt's terms never change", rules.terms_stay(before, after))
     proved require kept_plans
+
+    kept_managers = tx.keeps_rule(
+      "only its curator or an admin changes a quilt",
+      rules.curators_manage(before, after, tx),
+    )
+    proved require kept_managers
+
+    kept_gallery =
+      tx.keeps_rule("a bound quilt never changes", rules.bound_quilts_stay(before, after))
+    proved require kept_gallery
+
+    kept_work =
+      tx.keeps_rule("a quilt with a patch isn't discarded", rules.sewn_quilts_stay(before, after))
+    proved require kept_work
 
     kept_patches =
       tx.keeps_rule("the first to sew into a space keeps it", rules.patches_stay(before, after))

@@ -1,7 +1,6 @@
 // The first screen, with the quilts that are still being sewn.
-import ../../share/history { names_in, patterns_of }
 import ../../src/account
-import ../../src/quilts { ShownQuilt }
+import ../../src/quilts { Summary }
 import ../../src/sewing
 import ./layout { Shell }
 import ./quilt_card { QuiltCard }
@@ -29,12 +28,12 @@ view HomeScreen() at "/" in Shell {
   </ul>
 }
 
-view OpenQuilt(quilt: ShownQuilt) {
+view OpenQuilt(quilt: Summary) {
   live basket = Server.sewing.basket(quilt.id)
 
-  (sewn, spaces) = (quilt.history.size, quilt.plan.space_count())
-  patterns = wording.patterns(patterns_of(quilt.history).size)
-  quilters = names_in(quilt.history).size.with_noun("quilter", "quilters")
+  (sewn, spaces) = (quilt.pieces.size, quilt.plan.space_count())
+  patterns = wording.patterns(quilt.pattern_count)
+  quilters = quilt.standings.size.with_noun("quilter", "quilters")
 
   <QuiltCard quilt={quilt}>
     <p class="muted">"{sewn} of {spaces} patches · {patterns} · {quilters}"</p>
