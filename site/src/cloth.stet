@@ -1,6 +1,6 @@
 // Draws fabrics, patches and whole grids, in SVG.
 import ../../share/designs { Design }
-import ../../share/fabrics { Fabric }
+import ../../share/fabrics { Fabric, Palette }
 import ../../share/grids { Grid, Space }
 
 // The width of a patch, in a drawing's own coordinates.
@@ -16,6 +16,13 @@ table print_of(fabric: Fabric) -> Str {
   :sage or :charcoal         => "M0 5h10M5 0v10"
 }
 
+fn is_pale(fabric: Fabric) -> Bool { fabric is :linen | :marigold | :rose | :sky | :sage }
+
+// A quilt is bound in one of its own colors, and in a dark one if it has any.
+pub fn binding_color(palette: Palette) -> Literal {
+  (palette.last_where(fabric => not is_pale(fabric)) else palette[1]).color
+}
+
 // The layout draws this once, and every other drawing refers to it.
 pub view FabricPrints() {
   <svg class="prints" aria-hidden="true">
@@ -23,11 +30,7 @@ pub view FabricPrints() {
       for fabric in Fabric.all {
         <pattern id="fabric-{fabric.name}" width="10" height="10" patternUnits="userSpaceOnUse">
           <rect x="-1" y="-1" width="12" height="12" fill={fabric.color}/>
-          <path
-            class="print"
-            class.on-pale={fabric is :linen | :marigold | :rose | :sky | :sage}
-            d={print_of(fabric)}
-          />
+          <path class="print" class.on-pale={is_pale(fabric)} d={print_of(fabric)}/>
         </pattern>
       }
     </defs>

@@ -33,7 +33,7 @@ view OpenQuilt(quilt: Summary) {
 
   (sewn, spaces) = (quilt.pieces.size, quilt.plan.space_count())
   patterns = wording.patterns(quilt.pattern_count)
-  quilters = quilt.standings.size.with_noun("quilter", "quilters")
+  quilters = wording.quilters(quilt.standings.size)
 
   <QuiltCard quilt={quilt}>
     <p class="muted">"{sewn} of {spaces} patches · {patterns} · {quilters}"</p>

@@ -2,6 +2,7 @@
 import avatar { Avatar }
 import icons { Icon }
 import router
+import widgets/dialog
 import widgets/toasts
 import widgets/tooltips
 import ../../src/account
@@ -28,7 +29,6 @@ pub view Lobby(children: view()) in Layout { <main class="flow narrow">children(
 pub view Shell(children: view()) in Layout {
   live name = await Server.account.my_name()
   live is_curator = await Server.account.is_curator()
-  live section = router.segments().first() else ""
 
   task live { await Server.follow_changes() }
 
@@ -36,13 +36,10 @@ pub view Shell(children: view()) in Layout {
     <header>
       <a class="brand" href="/">"The Traveling Quilt"</a>
       <nav>
-        <a href="/" aria-current={if @section == "" { "page" }}>
-          <Icon name={icons.scissors}/>"On the frame"
-        </a>
+        <NavLink section="" icon={icons.scissors}>"On the frame"</NavLink>
+        <NavLink section="gallery" icon={icons.images}>"Gallery"</NavLink>
         if @is_curator {
-          <a href="/people" aria-current={if @section == "people" { "page" }}>
-            <Icon name={icons.users}/>"People"
-          </a>
+          <NavLink section="people" icon={icons.users}>"People"</NavLink>
         }
       </nav>
       <div class="row">
@@ -54,8 +51,17 @@ pub view Shell(children: view()) in Layout {
     </header>
     <main class="flow">children()</main>
   </div>
+  <dialog.ConfirmDialog/>
   <toasts.ToastList/>
   <tooltips.Tooltips/>
+}
+
+view NavLink(section: Str, icon: icons.Drawing, children: view()) {
+  live is_current = (router.segments().first() else "") == section
+
+  <a href="/{section}" aria-current={if @is_current { "page" }}>
+    <Icon name={icon}/>children()
+  </a>
 }
 
 // An input and its label. If what's typed is refused, Stet puts the reason after the label, inside

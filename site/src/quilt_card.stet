@@ -1,11 +1,16 @@
 // A quilt in a list.
 import ../../src/quilts { Summary }
-import ./cloth { Cloth }
+import ./cloth { binding_color, Cloth }
 
 pub view QuiltCard(quilt: Summary, children: view()) {
   <li class="card quilt-card">
     <div class="wall">
-      <div class="hanging" style.--columns={quilt.plan.columns} style.--rows={quilt.plan.rows}>
+      <div
+        class="hanging"
+        style.--binding={if quilt.label is not none { binding_color(quilt.plan.palette) }}
+        style.--columns={quilt.plan.columns}
+        style.--rows={quilt.plan.rows}
+      >
         <Cloth
           grid={Map.of(quilt.pieces, it => it)}
           rows={quilt.plan.rows}

@@ -1,0 +1,83 @@
+// The arrangement that open and bound quilts share: the board, and a column beside it.
+import widgets/relative_time { RelativeTime }
+import ../../share/grids { Space }
+import ../../share/history { Entry, grid_of, patterns_of }
+import ../../share/plans { Plan }
+import ./board { Board }
+import ./cloth { Swatch }
+import ./ledger { Ledger }
+import ./marks { Outline }
+import ./spotlight { Beam, Spotlight }
+import ./wording
+
+// `overlay` is drawn on the quilt, `controls` under it, and the children at the top of the column.
+pub view Display(
+  plan: Plan,
+  history: [Entry],
+  on.choose: Space,
+  overlay: view(),
+  controls: view(),
+  children: view(),
+  ...div,
+) {
+  var chosen: Space? = none
+  var spotlight: Spotlight? = none
+  var shows_outlines = true
+
+  fn choose(space: Space) {
+    @chosen = space
+    @spotlight = none
+    on.choose(space)
+  }
+
+  // On a phone, the quilt may have been scrolled away to reach the lists.
+  task reveal_spotlight {
+    restart on @spotlight
+
+    if @spotlight is not none { Window.scroll_into_view("frame") }
+  }
+
+  <div class="display" ...>
+    <div id="frame">
+      <Board plan={plan} history={history} chosen={@chosen} on.choose={choose(value)}>
+        if @shows_outlines and @spotlight is none {
+          for pattern in patterns_of(history) key pattern.block { <Outline block={pattern.block}/> }
+        }
+        overlay()
+        if @spotlight is some(spotlight) {
+          <Beam spotlight={spotlight} plan={plan} grid={grid_of(history)}/>
+        }
+      </Board>
+      <div class="row controls">
+        <label>
+          <input type="checkbox" role="switch" checked={edit @shows_outlines}/>"Outline patterns"
+        </label>
+        controls()
+      </div>
+      if history.first_where(it => it.space == @chosen) is some(entry) {
+        <PatchLabel entry={entry}/>
+      }
+    </div>
+    <div class="beside">
+      children()
+      <Ledger
+        history={history}
+        spotlight={edit @spotlight}
+        on.choose={
+          choose(value)
+          Window.scroll_into_view("frame")
+        }
+      />
+    </div>
+  </div>
+}
+
+view PatchLabel(entry: Entry) {
+  <div class="patch-label" role="status">
+    <Swatch design={entry.piece.design}/>
+    <p>
+      "{wording.place(entry.space)} was sewn by " <strong>{entry.sewer}</strong> ", "
+      <RelativeTime at={entry.sewn_at} is_past={true}/> "."
+    </p>
+  </div>
+}

@@ -1,0 +1,95 @@
+// A curator's tools and the gallery, through the page.
+import test_tabs { becomes_true, css, wait }
+import server/scenarios { kill, start }
+import ./account { joined, signed_in }
+import ./curating { begun_by, binding_of, curator }
+import ./main { play }
+import ./quilts { quilt_under_way }
+import ./sewing { new_quilt, sew_all, sew_one }
+
+with scenarios, test_tabs
+
+test "the curator binds a quilt, which stays in the gallery with its scores after a restart" {
+  play(() => {
+    (members, id) = quilt_under_way()
+    (cora, cy) = (signed_in("cora").open_tab("/quilts/{id}"), members[2].open_tab("/quilts/{id}"))
+    expect not cy.is_visible("Bind the quilt")
+    cora.click("Bind the quilt")
+    expect cora.is_visible("13 spaces will stay empty.")
+    cora.type("Dedication (optional)", "For Di")
+    cora.click("Bind it")
+    expect becomes_true(3s, () => cy.is_visible("For Di"))
+    expect not cy.is_visible("Sew it in") and not cora.is_visible("Rename")
+
+    kill()
+    start([])
+    cy.visit("/gallery")
+    expect cy.texts(css(".quilt-card p"))
+      == ["Mar 1, 2027 · 2 patterns · 3 quilters", "Top score: Ann, with 19 points"]
+    cy.click("Spring")
+    expect cy.is_visible("Sewn by 3 quilters, and bound by Cora on Mar 1, 2027.")
+    expect cy.texts(css("tbody tr")) == ["1 A Ann 3 2 19", "2 B Bo 3 2 9", "3 C Cy 1 0 0"]
+  })
+}
+
+test "a curator is stopped once if a patch comes while they're deciding to bind" {
+  play(() => {
+    (members, id) = quilt_under_way()
+    tab = signed_in("cora").open_tab("/quilts/{id}")
+    tab.click("Bind the quilt")
+    sew_one(members[2], id, 3, 4)
+    wait(3s)
+    tab.click("Bind it")
+    expect tab.has_text(css("dialog"), "has changed since")
+      and tab.is_visible("12 spaces will stay empty.")
+    wait(1s)
+    tab.click("Bind it")
+    expect tab.count(css(".quilt-label")) == 1
+  })
+}
+
+test "a curator renames a quilt, and discards it while it's empty" {
+  play(() => {
+    id = new_quilt()
+    tab = signed_in("cora").open_tab("/quilts/{id}")
+    tab.click("Rename")
+    tab.type("Title", "Summer")
+    tab.click("Save")
+    expect tab.texts(css("h1")) == ["Summer"]
+    tab.click("Discard")
+    tab.click("Discard it")
+    expect tab.address() == "/" and tab.is_visible("Nothing is on the frame")
+    tab.click("Gallery")
+    expect tab.is_visible("The walls are bare")
+  })
+}
+
+test "a full quilt waits for its curator, and a tie names everyone in it" {
+  play(() => {
+    (members, id) = ([joined("Ann"), joined("Bo")], new_quilt(allowance: 10))
+    sew_all(members, id, ["aL aL aL aL aL", "aL aL aL aL aL", "bL bL bL bL bL", "bL bL bL bL bL"])
+    tab = members[0].open_tab("/")
+    expect tab.is_visible("Ready to be bound")
+    signed_in("cora").send(binding_of(id, 20))
+    tab.visit("/gallery")
+
+    // Across the middle lie four 2×2 blocks, six 3×3 and two 4×4, which have 102 patches in all.
+    expect tab.is_visible("Top score: Ann and Bo, with 51 points")
+  })
+}
+
+test "the gallery is in the order of binding, and its second page starts where the first ends" {
+  play(() => {
+    cora = curator("Cora")
+    ids = List.filled_by(14, number => begun_by(cora, "{number}"))
+    for id in ids.reversed() {
+      cora.send(binding_of(id, 1))
+      wait(1s)
+    }
+
+    tab = cora.open_tab("/gallery")
+    expect tab.texts(css(".quilt-card h2")) == List.filled_by(12, number => "{number}")
+    tab.click("Older quilts")
+    expect tab.texts(css(".quilt-card h2")) == ["12", "13"] and tab.is_visible("Nobody scored")
+  })
+}
