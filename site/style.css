@@ -5,8 +5,8 @@
 :root {
   --font-heading: "Iowan Old Style", "Palatino Linotype", Palatino, Georgia, "Liberation Serif", serif;
   --background: light-dark(#fbf7f0, #1b1817);
-  --backing: #e3ded7;
-  --basting: #b5ab9d;
+  --backing: #d6d4d2;
+  --basting: #a39e97;
   --wood: #c49a6c;
   --highlight: #fff3c9;
 }
@@ -16,7 +16,7 @@
 }
 
 h1 { font-size: 2.25rem }
-h2 { font-size: 1.35rem }
+h2 { font: 600 1.4rem/1.2 var(--font-heading) }
 .brand { font-family: var(--font-heading); font-size: 1.2rem }
 .quilt-cards { display: grid; grid-template-columns: repeat(auto-fill, minmax(min(19rem, 100%), 1fr)); gap: 1.5rem; padding: 0; list-style: none }
 .short-form { max-width: 28rem }

@@ -1,5 +1,5 @@
 // A curator's tools and the gallery, through the page.
-import test_tabs { becomes_true, css, wait }
+import test_tabs { becomes_true, css, role, wait }
 import server/scenarios { kill, start }
 import ./account { joined, signed_in }
 import ./curating { begun_by, binding_of, curator }
@@ -75,6 +75,10 @@ test "a full quilt waits for its curator, and a tie names everyone in it" {
 
     // Across the middle lie four 2×2 blocks, six 3×3 and two 4×4, which have 102 patches in all.
     expect tab.is_visible("Top score: Ann and Bo, with 51 points")
+    tab.click("Spring")
+    tab.click(role(:tab, "Patterns"))
+    tab.click("Show older patterns")
+    expect tab.count(css(".patterns li")) == 12
   })
 }
 

@@ -114,3 +114,19 @@ test "the journal has the newest patch first, wherever it lies" {
     expect tab.has_text(css(".patch-label"), "Row 1, column 2 was sewn by Ann")
   })
 }
+
+test "the five newest patterns are outlined, unless the reader asks for others" {
+  play(() => {
+    (members, id) = ([joined("Ann"), joined("Bo")], new_quilt(allowance: 12))
+
+    // The diamond comes first. Then there's a mirror at its side, and five blocks of cherry.
+    sew_all(members, id, ["aL/I aL%I aC bC aC", "aI%L bI/L aC bC aC", ". . bC bC aC"])
+    tab = members[0].open_tab("/quilts/{id}")
+    diamond = css(".outline .thread[x='4'][y='4']")
+    expect tab.count(css(".outline")) == 5 and tab.count(diamond) == 0
+    for (choice, outlines, diamonds) in [("Best", 5, 1), ("All", 7, 1), ("Off", 0, 0)] {
+      tab.click(choice)
+      expect tab.count(css(".outline")) == outlines and tab.count(diamond) == diamonds
+    }
+  })
+}

@@ -1,7 +1,7 @@
 // Draws fabrics, patches and whole grids, in SVG.
 import ../../share/designs { Design }
 import ../../share/fabrics { Fabric, Palette }
-import ../../share/grids { Grid, Space }
+import ../../share/grids { Block, Grid, Space }
 
 // The width of a patch, in a drawing's own coordinates.
 pub const unit = 40
@@ -68,6 +68,26 @@ pub view PatchShape(design: Design, space: Space, ...g) {
 pub view Swatch(design: Design, ...svg) {
   <svg class="swatch" viewBox="0 0 {unit} {unit}" aria-hidden="true" ...>
     <PatchShape design={design} space={Space { row: 0, column: 0 }}/>
+  </svg>
+}
+
+pub view BlockShape(grid: Grid, block: Block) {
+  for space in block.spaces() key space {
+    piece = grid.get(space) else continue
+    <PatchShape design={piece.design} space={space}/>
+  }
+}
+
+// One block by itself.
+pub view BlockPicture(grid: Grid, block: Block) {
+  side = block.size * unit
+
+  <svg
+    class="swatch"
+    viewBox="{block.left * unit} {block.top * unit} {side} {side}"
+    aria-hidden="true"
+  >
+    <BlockShape grid={grid} block={block}/>
   </svg>
 }
 

@@ -1,7 +1,7 @@
 // Shows what a symmetry means.
 import ../../share/grids { Block, Grid }
 import ../../share/symmetry { Symmetry }
-import ./cloth { PatchShape, unit }
+import ./cloth { BlockShape, unit }
 
 // The block lifts off the quilt, flips or turns, and lands looking the same.
 pub view Demonstration(grid: Grid, block: Block, symmetry: Symmetry) {
@@ -9,10 +9,7 @@ pub view Demonstration(grid: Grid, block: Block, symmetry: Symmetry) {
 
   <rect class="gap" x={x} y={y} width={side} height={side}/>
   <g class="moving {symmetry.name}">
-    for space in block.spaces() key space {
-      piece = grid.get(space) else continue
-      <PatchShape design={piece.design} space={space}/>
-    }
+    <BlockShape grid={grid} block={block}/>
   </g>
   <svg x={x} y={y} width={side} height={side} viewBox="0 0 16 16">
     <path class="sign-shadow" d={sign(symmetry)}/>

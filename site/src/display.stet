@@ -7,6 +7,7 @@ import ./board { Board }
 import ./cloth { Swatch }
 import ./ledger { Ledger }
 import ./marks { Outline }
+import ./outlining { Outlining, OutliningChoice }
 import ./spotlight { Beam, Spotlight }
 import ./wording
 
@@ -14,6 +15,7 @@ import ./wording
 pub view Display(
   plan: Plan,
   history: [Entry],
+  first_outlining: Outlining,
   on.choose: Space,
   overlay: view(),
   controls: view(),
@@ -22,7 +24,7 @@ pub view Display(
 ) {
   var chosen: Space? = none
   var spotlight: Spotlight? = none
-  var shows_outlines = true
+  var outlined = first_outlining
 
   fn choose(space: Space) {
     @chosen = space
@@ -39,9 +41,16 @@ pub view Display(
 
   <div class="display" ...>
     <div id="frame">
-      <Board plan={plan} history={history} chosen={@chosen} on.choose={choose(value)}>
-        if @shows_outlines and @spotlight is none {
-          for pattern in patterns_of(history) key pattern.block { <Outline block={pattern.block}/> }
+      <Board
+        plan={plan}
+        history={history}
+        chosen={if @spotlight is none { @chosen } else { none }}
+        on.choose={choose(value)}
+      >
+        if @spotlight is none {
+          for pattern in @outlined.pick(patterns_of(history)) key pattern.block {
+            <Outline block={pattern.block}/>
+          }
         }
         overlay()
         if @spotlight is some(spotlight) {
@@ -49,9 +58,7 @@ pub view Display(
         }
       </Board>
       <div class="row controls">
-        <label>
-          <input type="checkbox" role="switch" checked={edit @shows_outlines}/>"Outline patterns"
-        </label>
+        <OutliningChoice chosen={edit @outlined}/>
         controls()
       </div>
       if history.first_where(it => it.space == @chosen) is some(entry) {
@@ -76,8 +83,8 @@ view PatchLabel(entry: Entry) {
   <div class="patch-label" role="status">
     <Swatch design={entry.piece.design}/>
     <p>
-      "{wording.place(entry.space)} was sewn by " <strong>{entry.sewer}</strong> ", "
-      <RelativeTime at={entry.sewn_at} is_past={true}/> "."
+      "{wording.place(entry.space)} was sewn by " <strong>{entry.sewer}</strong>
+      <span class="muted">" · " <RelativeTime at={entry.sewn_at} is_past={true}/></span>
     </p>
   </div>
 }

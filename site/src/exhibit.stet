@@ -12,6 +12,7 @@ pub view Exhibit(quilt: ShownQuilt, label: Label) {
   <Display
     plan={quilt.plan}
     history={quilt.history}
+    first_outlining={:best}
     style.--binding={binding_color(quilt.plan.palette)}
   >
     <div class="quilt-label">

@@ -1,3 +1,4 @@
 .list { max-height: 26rem; overflow-y: auto; overflow-wrap: anywhere }
 .symmetries { display: flex; gap: .15rem; margin-top: .25rem }
-.journal button { flex: none; width: auto }
+.patterns { --swatch: 4rem }
+li > button { flex: none; width: auto }

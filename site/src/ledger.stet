@@ -2,10 +2,10 @@
 import locale
 import widgets/relative_time { RelativeTime }
 import widgets/tabs
-import ../../share/grids { Space }
-import ../../share/history { Entry, names_in, patterns_of }
+import ../../share/grids { Grid, Space }
+import ../../share/history { Entry, grid_of, names_in, patterns_of }
 import ../../share/patterns { Pattern }
-import ./cloth { Swatch }
+import ./cloth { BlockPicture, Swatch }
 import ./demonstration { SymmetryIcon }
 import ./scoreboard { Scoreboard }
 import ./spotlight { Spotlight, toggled }
@@ -41,20 +41,27 @@ pub view Ledger(history: [Entry], edit spotlight: Spotlight?, on.choose: Space) 
 }
 
 view PatternList(history: [Entry], edit spotlight: Spotlight?) {
+  live grid = grid_of(history)
   live names = names_in(history)
   live newest_first = patterns_of(history).reversed()
+
+  // A large quilt can have over a thousand, and each row has a picture.
+  var limit = 10
 
   if @newest_first.is_empty() {
     <p class="empty">"No patterns yet. It takes two people and a 2×2 block to make the first."</p>
   }
   <ul class="list patterns">
-    for pattern in @newest_first key pattern.block {
-      <PatternRow pattern={pattern} names={@names} spotlight={edit @spotlight}/>
+    for pattern in @newest_first[..min(@limit, @newest_first.size)] key pattern.block {
+      <PatternRow pattern={pattern} grid={@grid} names={@names} spotlight={edit @spotlight}/>
+    }
+    if @newest_first.size > @limit {
+      <li><button class="link" on.click={@limit += 20}>"Show older patterns"</button></li>
     }
   </ul>
 }
 
-view PatternRow(pattern: Pattern, names: Map<Text, Text>, edit spotlight: Spotlight?) {
+view PatternRow(pattern: Pattern, grid: Grid, names: Map<Text, Text>, edit spotlight: Spotlight?) {
   block = pattern.block
   corner = wording.place(Space { row: block.top, column: block.left }).lower_ascii()
   credits = pattern.shares.keys()
@@ -62,6 +69,13 @@ view PatternRow(pattern: Pattern, names: Map<Text, Text>, edit spotlight: Spotli
     .map(id => "{names.get(id) else ""} +{pattern.points_for(id)}")
 
   <li>
+    <button
+      class="plain"
+      aria-label="Show the {wording.size(block)} at {corner}"
+      on.click={@spotlight = toggled(@spotlight, :pattern(block, pattern.symmetries[0]))}
+    >
+      <BlockPicture grid={grid} block={block}/>
+    </button>
     <div>
       <strong>"{wording.size(block)} at {corner}"</strong>
       <small>{locale.list(credits)}</small>

@@ -11,3 +11,4 @@ h2 a::after { content: ""; position: absolute; inset: 0 }
   border-radius: .35rem;
   box-shadow: 0 .35rem .9rem -.35rem #2b1a0e77;
 }
+.quilt-card > :global(*) { margin-top: 0 }

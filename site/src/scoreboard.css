@@ -1,3 +1,4 @@
 .scoreboard { margin-bottom: .5rem }
-.quilter { display: flex; align-items: center; gap: .5rem; text-align: start; overflow-wrap: anywhere }
+.quilter { display: flex; align-items: center; gap: .5rem; text-align: start; overflow-wrap: break-word }
 .quilter[aria-pressed=true] { color: var(--primary-text); font-weight: 600; background: none }
+.place { flex: none; min-width: 1.1rem; font: 600 1.1rem var(--font-heading) }

@@ -7,11 +7,10 @@ import ./spotlight { Spotlight, toggled }
 
 pub view Scoreboard(history: [Entry], edit spotlight: Spotlight?) {
   live columns = [
-    data_table.column("place", "#"),
-    data_table.column("name", "Quilter", cell_class: "wrap"),
-    data_table.column("patches", "Patches"),
-    data_table.column("patterns", "Patterns"),
-    data_table.column("points", "Points"),
+    data_table.column("name", "Quilter", sortable: false, cell_class: "wrap"),
+    data_table.column("patches", "Patches", sortable: false, cell_class: "wide-only"),
+    data_table.column("patterns", "Patterns", sortable: false, cell_class: "wide-only"),
+    data_table.column("points", "Points", sortable: false, cell_class: "card-top"),
   ]
   live table = data_table.table(standings(history), row => row.id, @columns)
 
@@ -27,6 +26,7 @@ pub view Scoreboard(history: [Entry], edit spotlight: Spotlight?) {
             aria-pressed={@spotlight == Spotlight.quilter(row.id)}
             on.click={@spotlight = toggled(@spotlight, :quilter(row.id))}
           >
+            <span class="place">{row.place}</span>
             <Avatar name={row.name}/>
             <span>{row.name}</span>
           </button>

@@ -10,3 +10,4 @@
 
 .forecast { display: flex; align-items: center; min-height: 3.6rem; padding: .4rem .75rem; border: 1px dashed var(--input); border-radius: var(--radius); overflow-wrap: anywhere }
 .forecast.scoring { background: var(--highlight); font-weight: 600 }
+.sewing-table > button, .forecast { margin: 0 }

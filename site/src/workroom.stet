@@ -25,6 +25,7 @@ pub view Workroom(quilt: ShownQuilt, basket: Basket, my_id: Str) {
   <Display
     plan={quilt.plan}
     history={quilt.history}
+    first_outlining={:newest}
     on.choose={@pinned = if may_sew(value) { value } else { none }}
   >
     view overlay() {
