@@ -96,3 +96,15 @@ test "a page that's left open says when new patches come, and then offers them" 
     expect becomes_true(1m, () => tab.is_visible("1 of 1 left today"))
   })
 }
+
+test "hints mark where the reader could score" {
+  play(() => {
+    (members, id) = ([joined("Ann"), joined("Bo")], new_quilt())
+    sew_all(members, id, [". aL/I aL%I", ". aI%L"])
+    (ann, bo) = (members[0].open_tab("/quilts/{id}"), members[1].open_tab("/quilts/{id}"))
+    expect bo.count(css(".sparkle")) == 0
+    for tab in [ann, bo] { tab.click("Show where I could score") }
+    expect bo.attribute(css(".sparkle"), "transform") == "translate(80 40)"
+    expect ann.count(css(".sparkle")) == 0 and ann.has_text(css(".controls"), "Nowhere yet")
+  })
+}

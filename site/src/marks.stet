@@ -1,5 +1,5 @@
 // What's drawn over a quilt's patches.
-import ../../share/grids { Block }
+import ../../share/grids { Block, Space }
 import ./cloth { unit }
 
 // A line of stitches round a block. Smaller blocks are stitched further in, so that nested ones can
@@ -13,4 +13,12 @@ pub view Outline(block: Block, is_preview: Bool = false) {
     <rect class="shadow" x={x} y={y} width={side} height={side} rx="2"/>
     <rect class="thread" x={x} y={y} width={side} height={side} rx="2"/>
   </g>
+}
+
+pub view Sparkle(space: Space) {
+  <path
+    class="sparkle"
+    transform="translate({space.column * unit} {space.row * unit})"
+    d="M20 9q1.5 9.5 11 11q-9.5 1.5-11 11q-1.5-9.5-11-11q9.5-1.5 11-11z"
+  />
 }

@@ -1,14 +1,16 @@
 // A quilt that's still on the frame, with the means to sew into it.
 import ../../share/grids { Piece, Space }
 import ../../share/history { grid_of }
+import ../../share/openings { openings }
 import ../../share/patterns { would_finish }
 import ../../src/quilts { ShownQuilt }
 import ../../src/sewing { Basket }
 import ./cloth { PatchShape }
 import ./cutting { Cutting }
 import ./display { Display }
-import ./marks { Outline }
+import ./marks { Outline, Sparkle }
 import ./sewing_table { SewingTable }
+import ./wording
 
 pub view Workroom(quilt: ShownQuilt, basket: Basket, my_id: Str) {
   live grid = grid_of(quilt.history)
@@ -20,6 +22,9 @@ pub view Workroom(quilt: ShownQuilt, basket: Basket, my_id: Str) {
   live trial = if @pinned is some(space) and may_sew(space) { @pinned } else { none }
   live preview = if @trial is some(space) { would_finish(@grid, space, @piece) } else { [] }
 
+  var wants_hints = false
+  live hints = if @wants_hints { openings(quilt.plan, @grid, my_id) } else { [] }
+
   fn may_sew(space: Space) -> Bool { basket.left > 0 and not @grid.has(space) }
 
   <Display
@@ -28,7 +33,9 @@ pub view Workroom(quilt: ShownQuilt, basket: Basket, my_id: Str) {
     first_outlining={:newest}
     on.choose={@pinned = if may_sew(value) { value } else { none }}
   >
+    view controls() { <HintSwitch is_on={edit @wants_hints} hints={@hints}/> }
     view overlay() {
+      for space in @hints key space { <Sparkle space={space}/> }
       if @trial is some(space) { <PatchShape design={@piece.design} space={space}/> }
       for pattern in @preview key pattern.block {
         <Outline block={pattern.block} is_preview={true}/>
@@ -48,4 +55,17 @@ pub view Workroom(quilt: ShownQuilt, basket: Basket, my_id: Str) {
       />
     }
   </Display>
+}
+
+view HintSwitch(edit is_on: Bool, hints: [Space]) {
+  <label>
+    <input type="checkbox" role="switch" checked={edit @is_on}/>"Show where I could score"
+  </label>
+  <p role="status" class="muted" class.sr-only={not @is_on or not hints.is_empty()}>
+    if @is_on and hints.is_empty() {
+      "Nowhere yet, so set something up for a colleague."
+    } else {
+      {hints.map(space => wording.place(space)).join(". ")}
+    }
+  </p>
 }
