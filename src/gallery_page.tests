@@ -97,3 +97,22 @@ test "the gallery is in the order of binding, and its second page starts where t
     expect tab.texts(css(".quilt-card h2")) == ["12", "13"] and tab.is_visible("Nobody scored")
   })
 }
+
+test "a replay shows the quilt and its scores as they were after each patch" {
+  play(() => {
+    (members, id) = quilt_under_way()
+    signed_in("cora").send(binding_of(id, 7))
+    tab = members[0].open_tab("/quilts/{id}")
+    tab.click("Replay")
+    wait(600ms)
+    expect tab.count(css(".board .patch")) == 2
+
+    tab.type("Patches shown", "5")
+    wait(1s)
+    expect tab.is_visible("Patch 5 of 7, by Bo on Mar 1, 2027")
+    expect tab.texts(css("tbody tr")) == ["1 A Ann 3 1 18", "2 B Bo 2 1 6"]
+    tab.click("Replay")
+    wait(5s)
+    expect tab.count(css(".board .patch")) == 7 and tab.is_visible("Replay")
+  })
+}

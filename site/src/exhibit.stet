@@ -1,5 +1,7 @@
-// A bound quilt, with its label.
+// A bound quilt, with its label and a replay of how it grew.
+import icons { Icon }
 import locale
+import ../../share/history { Entry }
 import ../../share/standings { standings }
 import ../../src/quilts { Label, ShownQuilt }
 import ./cloth { binding_color }
@@ -8,13 +10,15 @@ import ./wording
 
 pub view Exhibit(quilt: ShownQuilt, label: Label) {
   live scores = standings(quilt.history)
+  var shown: Int = quilt.history.size
 
   <Display
     plan={quilt.plan}
-    history={quilt.history}
+    history={quilt.history[..@shown]}
     first_outlining={:best}
     style.--binding={binding_color(quilt.plan.palette)}
   >
+    view controls() { <Replay history={quilt.history} shown={edit @shown}/> }
     <div class="quilt-label">
       if not label.dedication.is_blank() { <p class="dedication">{label.dedication}</p> }
       <p>
@@ -23,4 +27,42 @@ pub view Exhibit(quilt: ShownQuilt, label: Label) {
       <p><strong>{wording.top_score(@scores)}</strong></p>
     </div>
   </Display>
+}
+
+// `shown` is how many of the patches are on the board.
+view Replay(history: [Entry], edit shown: Int) {
+  action play() {
+    restart if running
+
+    if @shown == history.size { @shown = 0 }
+    while @shown < history.size {
+      await sleep(250ms)
+      @shown += 1
+    }
+  }
+
+  <div class="replay">
+    <button on.click={if play.running { play.stop() } else { play() }}>
+      if play.running {
+        <Icon name={icons.pause}/> "Pause"
+      } else {
+        <Icon name={icons.play}/> "Replay"
+      }
+    </button>
+    <input
+      type="range"
+      aria-label="Patches shown"
+      min="0"
+      max={history.size}
+      value={edit @shown}
+      on.input={play.stop()}
+    />
+    <small class="muted">
+      if history[..@shown].last() is some(entry) {
+        "Patch {entry.number} of {history.size}, by {entry.sewer} on {locale.moment_date(entry.sewn_at)}"
+      } else {
+        "The empty frame"
+      }
+    </small>
+  </div>
 }

@@ -15,7 +15,7 @@ pub view Scoreboard(history: [Entry], edit spotlight: Spotlight?) {
   live table = data_table.table(standings(history), row => row.id, @columns)
 
   if history.is_empty() {
-    <p class="empty">"Nobody has sewn anything yet. The first patch could be yours."</p>
+    <p class="empty">"Nobody has sewn anything yet."</p>
   } else {
     <data_table.Table table={@table} label="Scores" class="scoreboard">
       view cell(row, field) {
