@@ -28,6 +28,10 @@
 - A pattern scores only once, and its points never change.
 - Everyone who has a patch in a pattern is credited, and nobody else is.
 
+### Notes
+- A note can only be left with a patch, as it's sewn, and nobody can reword it.
+- Only its writer, the quilt's curator or an admin can remove a note. They can even once the quilt is bound.
+
 ### Binding
 - A bound quilt stays in the gallery as it was. It gets no more patches or points, and can't be renamed, reopened or discarded.
 - Nobody's work is thrown away: a quilt that has a patch can't be discarded.
@@ -35,6 +39,7 @@
 ## Other rules
 - A quilt has 4 to 16 rows and columns, 2 to 6 colors, and an allowance of 1 to 12 patches a day.
 - Each quilt has its own allowance, and what isn't used in a day is lost.
+- A title has up to 60 characters, a note 140 and a dedication 200.
 - The two triangles of a patch have different colors, since otherwise it's a plain square.
 - A quilt can be bound while it has empty spaces, but not before its first patch. A full one waits for its curator.
 - People with the same points share a place.

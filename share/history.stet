@@ -10,6 +10,7 @@ pub data Entry {
   piece: Piece,
   sewer: Text,
   sewn_at: Moment,
+  note: Text? = none,
   patterns: List<Pattern>,
 }
 

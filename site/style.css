@@ -17,6 +17,7 @@
 
 h1 { font-size: 2.25rem }
 h2 { font: 600 1.4rem/1.2 var(--font-heading) }
+q { font: italic 1.05rem var(--font-heading) }
 .brand { font-family: var(--font-heading); font-size: 1.2rem }
 .quilt-cards { display: grid; grid-template-columns: repeat(auto-fill, minmax(min(19rem, 100%), 1fr)); gap: 1.5rem; padding: 0; list-style: none }
 .short-form { max-width: 28rem }

@@ -3,6 +3,7 @@
 import calls
 import server/backend { Tx, User }
 import server/store
+import ../share/grids { Space }
 import ./roles { Role }
 import ./state { Quilt, State }
 
@@ -35,7 +36,14 @@ pub fn quilt_to_manage(db: State, tx: Tx, id: Str) -> Quilt {
   found
 }
 
-// Managing a quilt is renaming, binding or discarding it.
+pub fn check_may_remove_note(db: State, tx: Tx, id: Str, space: Space) {
+  is_writer = db.patches.get((id, space))?.sewer_id == tx.user_id
+  if not is_writer and not may_manage(tx.user_id, tx.role, find(db, id)) {
+    fail calls.forbidden("Only its writer or the quilt's curator can remove a note.")
+  }
+}
+
+// Managing a quilt is renaming, binding or discarding it, or removing other people's notes.
 pub fn may_manage(user_id: Str, rank: Int, managed: Quilt) -> Bool {
   rank >= Role.admin.rank() or (rank >= Role.curator.rank() and managed.curator_id == user_id)
 }

@@ -1,9 +1,13 @@
 import server/access_test { Customer }
 import server/scenarios { anonymous }
 import server/two_worlds
+import ../share/grids { design, Space }
 import ./account { joined, signed_in }
+import ./curating { small_plan }
 import ./main { play }
+import ./notes
 import ./people { invited }
+import ./sewing { sew_one }
 
 // This finds each export by itself, and fails if a member can see or change what's another's, or
 // use what's only for curators. Quilts are meant for every member to see and sew.
@@ -29,6 +33,11 @@ test "only curators can tell what a member's email address is" with scenarios {
       () => admin.post_call(Server.people.invite("Ann", "ann@example.com", :member)),
       () => admin.post_call(Server.people.invite("Ann", "amy@example.com", :member)),
     )
+
+    // The test can't make up arguments for these by itself.
+    starting = Server.curating.start("Spring", small_plan())
+    _ = bo.post_call(starting)
+    sew_one(bo, admin.send(starting), 0, 0)
   })
 }
 
@@ -45,6 +54,12 @@ fn set_up_users(name: Str) -> Customer {
   expect signed_out.post("/_calls/sign_out", "").status() == 204
   ((curator, _), (leaver, leaver_id)) =
     (invited("curator-{name}", :curator), invited("left-{name}", :curator))
+  id = curator.send(Server.curating.start("Spring", small_plan()))
+  for column in 0..2 {
+    _ = user.send(Server.sewing.sew(id, Space { row: 0, column }, design("L"), "From {name}"))
+  }
+
+  user.send(Server.notes.remove(id, Space { row: 0, column: 0 }))
   Customer {
     people: [user],
     staff: [copy admin, copy curator],  // They may see every user's data.

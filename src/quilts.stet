@@ -98,6 +98,7 @@ fn history_of(db: State, id: Str) -> List<Entry> {
       piece: Piece { design: patch.design, sewer_id: patch.sewer_id },
       sewer: account.name_of(db, patch.sewer_id),
       sewn_at: patch.sewn_at,
+      note: db.notes.get((id, space)),
       patterns: finished.swap_remove(space) else [],
     })
   }

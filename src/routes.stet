@@ -4,6 +4,7 @@ import server/http
 import ./account
 import ./account_mail
 import ./curating
+import ./notes
 import ./people
 import ./quilts
 import ./reset
@@ -21,6 +22,7 @@ pub fn config() -> http.Config {
 pub fn add(edit router: backend.Router) {
   account.add_routes(edit router)
   curating.add_routes(edit router)
+  notes.add_routes(edit router)
   people.add_routes(edit router)
   quilts.add_routes(edit router)
   reset.add_routes(edit router)

@@ -24,9 +24,12 @@ pub fn terms_stay(before: State, after: State) -> Bool {
 }
 
 pub fn curators_manage(before: State, after: State, tx: Tx) -> Bool {
-  after.quilts.all_old_rows(before.quilts, quilt => {
-    tx.role >= if quilt.curator_id == tx.user_id { Role.curator.rank() } else { Role.admin.rank() }
-  })
+  after.quilts.all_old_rows(before.quilts, quilt => is_in_charge(tx, quilt))
+}
+
+// access.stet decides this too. They're written separately, so that one slip can't change both.
+fn is_in_charge(tx: Tx, quilt: Quilt) -> Bool {
+  tx.role >= if quilt.curator_id == tx.user_id { Role.curator.rank() } else { Role.admin.rank() }
 }
 
 pub fn bound_quilts_stay(before: State, after: State) -> Bool {
@@ -78,6 +81,17 @@ fn all_new_patches(
   after.patches.all_changes(before.patches, ((id, space), _, new_patch) => {
     patch = new_patch else return true
     after.quilts.get(id) is some(quilt) and is_allowed(id, quilt, space, patch)
+  })
+}
+
+// ## Notes
+
+// A note comes with its writer's patch. Only they, the quilt's curator or an admin can remove it.
+pub fn notes_are_genuine(before: State, after: State, tx: Tx) -> Bool {
+  after.notes.all_changes(before.notes, (place, _, new_note) => {
+    is_writer = after.patches.get(place)?.sewer_id == tx.user_id
+    if new_note is not none { return is_writer and not before.patches.has(place) }
+    is_writer or (before.quilts.get(place.0) is some(quilt) and is_in_charge(tx, quilt))
   })
 }
 

@@ -161,3 +161,14 @@ test "a quilt can only be discarded before its first patch" {
   expect broken(begun(), "cora", :admin, db => db.quilts.remove("spring"))
     == "a quilt with a patch isn't discarded"
 }
+
+test "nobody rewords a note, adds one later, or removes one that isn't theirs to remove" {
+  rule = "nobody tampers with a note"
+  [noted, bare] = [0, 1].map(column => (Text("spring"), Space { row: 0, column })) else never
+  var before = begun()
+  before.notes.put(noted, "Hello")
+  expect broken(before, "ann", :admin, db => db.notes.put(noted, "Goodbye")) == rule
+  expect broken(before, "ann", :admin, db => db.notes.put(bare, "Hello")) == rule
+  expect broken(before, "di", :curator, db => db.notes.remove(noted)) == rule
+  expect broken(before, each("ann", "cora"), :curator, db => db.notes.remove(noted)) is none
+}

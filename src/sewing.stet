@@ -10,6 +10,8 @@ import ./account
 import ./days
 import ./state { Patch, Quilt, Score, State }
 
+pub type Note = state.Note
+
 // What someone has left to sew into one quilt today.
 pub data Basket { left: Int, refills_at: Moment }
 
@@ -33,6 +35,7 @@ export mutation sew(
   id: Text,
   space: Space,
   design: Design,
+  note: Note = "",
 ) -> List<Pattern> {
   quilt = access.quilt_to_sew(db, user, id)
   day = days.day_at(quilt.plan, tx.now)
@@ -46,6 +49,7 @@ export mutation sew(
 
   check_patch(db, id, quilt, space, patch)
   db.patches.insert((id, space), patch)
+  if not note.is_blank() { db.notes.insert((id, space), note) }
 
   finished = patterns_around(db.grid(id), space)
   for pattern in finished {

@@ -15,6 +15,8 @@ import ./rules
 pub type UserName = Text
   where not it.is_blank() and it.char_count() <= 100, "Enter a name of up to 100 characters."
 
+pub type Note = Text where it.char_count() <= 140, "Keep your note to 140 characters."
+
 pub data Quilt {
   title: Title,
   plan: Plan,
@@ -63,6 +65,9 @@ pub type State {
 
   // By quilt and block, so a block can't score twice.
   pub scores: store.Table<(Text, Block), Score> = store.Table(),
+
+  // By quilt and space. They're kept apart from the patches, which can never change.
+  pub notes: store.Table<(Text, Space), Note> = store.Table(),
 }
 
 pub State is store.Tables
@@ -103,7 +108,7 @@ pub State is saved_state.Stored {
   // nothing is saved. A rule that has a `proved require` is also proved for every mutation.
   fn rules(before: State, after: State, edit tx: saved_state.Tx) {
     // A new table won't compile until it's listed here, as a reminder to give it rules.
-    State { names, quilts: _, patches: _, scores: _ } = after
+    State { names, quilts: _, patches: _, scores: _, notes: _ } = after
 
     only_own_name = names.all_changes(before.names, (member_id, _, _) => member_id == tx.user_id)
     tx.guard_rule(
@@ -148,6 +153,10 @@ pub State is saved_state.Stored {
     kept_allowances =
       tx.keeps_rule("nobody goes over their allowance", rules.within_allowance(before, after))
     proved require kept_allowances
+
+    kept_notes =
+      tx.keeps_rule("nobody tampers with a note", rules.notes_are_genuine(before, after, tx))
+    proved require kept_notes
 
     kept_scores = tx.keeps_rule("a score never changes", rules.scores_stay(before, after))
     proved require kept_scores

@@ -3,7 +3,6 @@
 #frame { gap: .75rem; scroll-margin-top: 4.5rem }
 .beside { gap: 1rem }
 .controls { --gap: .5rem 1.5rem; justify-content: center }
-.patch-label { --swatch: 1.5rem; display: flex; justify-content: center; align-items: center; gap: .6rem; overflow-wrap: anywhere }
 
 @media (min-width: 56rem) {
   .display { grid-template-columns: minmax(0, 1fr) 28rem }

@@ -1,18 +1,17 @@
 // The arrangement that open and bound quilts share: the board, and a column beside it.
-import widgets/relative_time { RelativeTime }
 import ../../share/grids { Space }
 import ../../share/history { Entry, grid_of, patterns_of }
 import ../../share/plans { Plan }
 import ./board { Board }
-import ./cloth { Swatch }
 import ./ledger { Ledger }
 import ./marks { Outline }
 import ./outlining { Outlining, OutliningChoice }
+import ./patch_label { PatchLabel }
 import ./spotlight { Beam, Spotlight }
-import ./wording
 
 // `overlay` is drawn on the quilt, `controls` under it, and the children at the top of the column.
 pub view Display(
+  quilt_id: Str,
   plan: Plan,
   history: [Entry],
   first_outlining: Outlining,
@@ -62,7 +61,7 @@ pub view Display(
         controls()
       </div>
       if history.first_where(it => it.space == @chosen) is some(entry) {
-        <PatchLabel entry={entry}/>
+        <PatchLabel quilt_id={quilt_id} entry={entry}/>
       }
     </div>
     <div class="beside">
@@ -76,15 +75,5 @@ pub view Display(
         }
       />
     </div>
-  </div>
-}
-
-view PatchLabel(entry: Entry) {
-  <div class="patch-label" role="status">
-    <Swatch design={entry.piece.design}/>
-    <p>
-      "{wording.place(entry.space)} was sewn by " <strong>{entry.sewer}</strong>
-      <span class="muted">" · " <RelativeTime at={entry.sewn_at} is_past={true}/></span>
-    </p>
   </div>
 }

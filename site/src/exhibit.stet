@@ -13,6 +13,7 @@ pub view Exhibit(quilt: ShownQuilt, label: Label) {
   var shown: Int = quilt.history.size
 
   <Display
+    quilt_id={quilt.id}
     plan={quilt.plan}
     history={quilt.history[..@shown]}
     first_outlining={:best}

@@ -117,6 +117,7 @@ view Journal(history: [Entry], on.choose: Space) {
           <p>
             <strong>{entry.sewer}</strong> " sewed {wording.place(entry.space).lower_ascii()}"
           </p>
+          if entry.note is some(note) { <q>{note}</q> }
           <small><RelativeTime at={entry.sewn_at} is_past={true}/></small>
         </div>
         if not entry.patterns.is_empty() {

@@ -1,5 +1,5 @@
 .sewing-table { display: grid; grid-template-columns: minmax(0, 1fr); gap: .75rem }
-.sewing-table > button { justify-self: stretch }
+.sewing-table > * { margin: 0 }
 
 .choices { display: grid; grid-template-columns: 2.75rem repeat(6, minmax(0, 2.5rem)); gap: .6rem; align-items: center }
 .choice { --swatch: 100%; position: relative; display: flex; aspect-ratio: 1; border-radius: 3px }
@@ -10,4 +10,4 @@
 
 .forecast { display: flex; align-items: center; min-height: 3.6rem; padding: .4rem .75rem; border: 1px dashed var(--input); border-radius: var(--radius); overflow-wrap: anywhere }
 .forecast.scoring { background: var(--highlight); font-weight: 600 }
-.sewing-table > button, .forecast { margin: 0 }
+input[name=note] { width: 100% }

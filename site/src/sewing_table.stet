@@ -7,7 +7,7 @@ import ../../share/fabrics { Fabric }
 import ../../share/grids { Space }
 import ../../share/patterns { Pattern }
 import ../../src/quilts { ShownQuilt }
-import ../../src/sewing { Basket }
+import ../../src/sewing { Basket, Note }
 import ./cloth { Swatch }
 import ./cutting { Cutting, Shape }
 import ./wording
@@ -23,27 +23,16 @@ pub view SewingTable(
   on.sewn: Space,
 ) {
   live occupant = quilt.history.first_where(entry => entry.space == pinned)
+  live is_ready = pinned is not none and @occupant is none
 
-  fn sew() {
+  fn sew(note: Note) {
     space = pinned else return
-    finished = await Server.sewing.sew(quilt.id, space, @cutting.design())
-    toasts.show(
-      if finished.is_empty() {
-        "Your patch is sewn."
-      } else {
-        "You finished {haul(finished, my_id)}!"
-      },
-      kind: :success,
-    )
+    finished = await Server.sewing.sew(quilt.id, space, @cutting.design(), note)
+    toasts.show(confirmation(finished, my_id), kind: :success)
     await on.sewn(space)
   }
 
-  <form
-    class="card sewing-table"
-    aria-label="Your patch"
-    data-never-store=""
-    on.submit={await sew()}
-  >
+  <div class="card sewing-table">
     <div class="row">
       <h2>"Your patch"</h2>
       <span class="badge end" class.primary={basket.left > 0}>
@@ -60,7 +49,7 @@ pub view SewingTable(
       <p class="forecast" class.scoring={not preview.is_empty()} role="status">
         if @occupant is some(first) and first.piece.sewer_id != my_id {
           "{first.sewer} got there first. You keep your patch, so pick another space."
-        } else if pinned is none or @occupant is not none {
+        } else if not @is_ready {
           "Pick an empty space on the quilt to try this patch there."
         } else if preview.is_empty() {
           "It won't score here yet, but someone could build on it."
@@ -68,11 +57,35 @@ pub view SewingTable(
           "Here it finishes {haul(preview, my_id)}."
         }
       </p>
-      <button class="primary" disabled={pinned is none or @occupant is not none}>
-        "Sew it in"
-      </button>
+      <SewingForm is_ready={@is_ready} on.sew={await sew(value.note)}/>
     }
+  </div>
+}
+
+data Message { note: Note }
+
+view SewingForm(is_ready: Bool, on.sew: Message) {
+  <form
+    class="row"
+    on.submit={
+      await on.sew(form)
+      form.reset()
+    }
+  >
+    <div>
+      <input
+        name="note"
+        aria-label="Note"
+        placeholder="Leave a note, if you like"
+        autocomplete="off"
+      />
+    </div>
+    <button class="primary" disabled={not is_ready}>"Sew it in"</button>
   </form>
+}
+
+fn confirmation(finished: [Pattern], my_id: Str) -> Text {
+  if finished.is_empty() { "Your patch is sewn." } else { "You finished {haul(finished, my_id)}!" }
 }
 
 fn haul(patterns: [Pattern], my_id: Str) -> Text {

@@ -28,6 +28,7 @@ pub view Workroom(quilt: ShownQuilt, basket: Basket, my_id: Str) {
   fn may_sew(space: Space) -> Bool { basket.left > 0 and not @grid.has(space) }
 
   <Display
+    quilt_id={quilt.id}
     plan={quilt.plan}
     history={quilt.history}
     first_outlining={:newest}

@@ -1,0 +1,12 @@
+// Removing the note that someone left with a patch. Unlike the patch, it can always be taken back,
+// even from a bound quilt, since people may regret what they wrote.
+import server/backend { Tx }
+import ../share/grids { Space }
+import ./access
+import ./state { State }
+
+// allow(mass-assignment): The space only says which note is meant.
+export mutation remove(edit db: State, edit tx: Tx, id: Text, space: Space) {
+  access.check_may_remove_note(db, tx, id, space)
+  db.notes.remove((id, space))
+}
