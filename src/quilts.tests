@@ -130,3 +130,16 @@ test "the five newest patterns are outlined, unless the reader asks for others" 
     }
   })
 }
+
+test "the guide works out its examples" {
+  play(() => {
+    tab = joined("Ann").open_tab("/")
+    tab.click("How to play")
+    expect tab.texts(css(".examples li")) == [
+      "Cottage 1 symmetry × 4 patches = 4 points",
+      "Pinwheel 2 symmetries × 4 patches = 8 points",
+      "Bow tie 3 symmetries × 4 patches = 12 points",
+      "Diamond 6 symmetries × 4 patches = 24 points",
+    ]
+  })
+}

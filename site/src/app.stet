@@ -4,12 +4,13 @@ import site
 import ./layout { Layout }
 import ./account_screen
 import ./gallery_screen
+import ./guide_screen
 import ./home_screen
 import ./people_screen
 import ./quilt_screen
 import ./reset_screens
-import ./sign_in { SignInForm }
 import ./start_screen
+import ./welcome { Welcome }
 
 // The page's settings, which an ordinary app leaves as they are.
 const config = site.Config {}
@@ -17,13 +18,13 @@ const config = site.Config {}
 // This takes a screen's place if there's no such address, or if a query that the screen awaits is
 // refused.
 view ErrorPage(error: CallError) at else in Layout {
-  <main class="flow narrow">
-    // If a session has just ended, the layout is already offering a sign-in.
-    if error.kind is :signed_out and not Server.session_ended {
-      <SignInForm/>
-    } else {
+  // If a session has just ended, the layout is already offering a sign-in.
+  if error.kind is :signed_out and not Server.session_ended {
+    <Welcome/>
+  } else {
+    <main class="flow narrow">
       <h1>{error.message}</h1>
       <a href="/">"Go to the quilts"</a>
-    }
-  </main>
+    </main>
+  }
 }

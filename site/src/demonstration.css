@@ -3,6 +3,7 @@
 .sign-shadow { stroke: #2b1a0e; stroke-width: 6px }
 .sign { stroke: #ffd75e; stroke-width: 3px }
 
+.symmetries { display: flex; gap: .15rem; margin-top: .25rem }
 .symmetry-icon { width: 1.35rem; height: 1.35rem; fill: none; stroke: currentColor; stroke-width: 1.3; stroke-linecap: round }
 .symmetry-icon rect { stroke-opacity: .3 }
 

@@ -17,7 +17,23 @@ pub view Demonstration(grid: Grid, block: Block, symmetry: Symmetry) {
   </svg>
 }
 
-pub view SymmetryIcon(symmetry: Symmetry) {
+pub view SymmetryButtons(symmetries: [Symmetry], shown: Symmetry?, on.pick: Symmetry) {
+  <div class="symmetries">
+    for symmetry in symmetries {
+      <button
+        class="ghost icon small"
+        aria-label={symmetry.label}
+        data-tip={symmetry.label}
+        aria-pressed={shown == symmetry}
+        on.click={on.pick(symmetry)}
+      >
+        <SymmetryIcon symmetry={symmetry}/>
+      </button>
+    }
+  </div>
+}
+
+view SymmetryIcon(symmetry: Symmetry) {
   <svg class="symmetry-icon" viewBox="-1 -1 18 18" aria-hidden="true">
     <rect x="1" y="1" width="14" height="14" rx="1.5"/>
     <path d={sign(symmetry)}/>

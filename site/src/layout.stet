@@ -34,10 +34,13 @@ pub view Shell(children: view()) in Layout {
 
   <div class="shell">
     <header>
-      <a class="brand" href="/">"The Traveling Quilt"</a>
+      <a class="brand" href="/">
+        <img src="/icon.svg" alt="" width="24" height="24"/>"The Traveling Quilt"
+      </a>
       <nav>
         <NavLink section="" icon={icons.scissors}>"On the frame"</NavLink>
         <NavLink section="gallery" icon={icons.images}>"Gallery"</NavLink>
+        <NavLink section="guide" icon={icons.book_open}>"How to play"</NavLink>
         if @is_curator {
           <NavLink section="people" icon={icons.users}>"People"</NavLink>
         }

@@ -6,7 +6,7 @@ import ../../share/grids { Grid, Space }
 import ../../share/history { Entry, grid_of, names_in, patterns_of }
 import ../../share/patterns { Pattern }
 import ./cloth { BlockPicture, Swatch }
-import ./demonstration { SymmetryIcon }
+import ./demonstration { SymmetryButtons }
 import ./scoreboard { Scoreboard }
 import ./spotlight { Spotlight, toggled }
 import ./wording
@@ -79,20 +79,13 @@ view PatternRow(pattern: Pattern, grid: Grid, names: Map<Text, Text>, edit spotl
     <div>
       <strong>"{wording.size(block)} at {corner}"</strong>
       <small>{locale.list(credits)}</small>
-      <div class="symmetries">
-        for symmetry in pattern.symmetries {
-          shown = Spotlight.pattern(block, symmetry)
-          <button
-            class="ghost icon small"
-            aria-label={symmetry.label}
-            data-tip={symmetry.label}
-            aria-pressed={@spotlight == shown}
-            on.click={@spotlight = toggled(@spotlight, shown)}
-          >
-            <SymmetryIcon symmetry={symmetry}/>
-          </button>
+      <SymmetryButtons
+        symmetries={pattern.symmetries}
+        shown={
+          if @spotlight is some(:pattern(lit, symmetry)) and lit == block { symmetry } else { none }
         }
-      </div>
+        on.pick={@spotlight = toggled(@spotlight, :pattern(block, value))}
+      />
     </div>
     <span class="badge">{wording.points(pattern.points())}</span>
   </li>

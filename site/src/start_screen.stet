@@ -3,13 +3,13 @@ import locale
 import router
 import text_search
 import widgets/combobox
-import ../../share/designs { Cut, pieced, plain }
+import ../../share/designs { plain }
 import ../../share/fabrics { Fabric }
-import ../../share/grids { Grid, Piece, Space }
 import ../../share/plans { Allowance, Side }
 import ../../src/curating
 import ./cloth { Cloth, Swatch }
 import ./layout { Field, Shell }
+import ./samples { barn_raising }
 
 const first_colors: List<Fabric> = [:linen, :cherry, :indigo]
 
@@ -128,31 +128,10 @@ view Preview(rows: Side, columns: Side, allowance: Allowance, colors: [Fabric]) 
 
   <figure>
     <div class="sampler">
-      <Cloth grid={sampler(rows, columns, colors)} rows={rows} columns={columns}/>
+      <Cloth grid={barn_raising(rows, columns, colors)} rows={rows} columns={columns}/>
     </div>
     <figcaption class="muted">
       "One way it could turn out. Five people could fill its {rows * columns} spaces in {@days.with_noun("day", "days")}."
     </figcaption>
   </figure>
-}
-
-// Diamonds that spread from the middle, which quilters call Barn Raising.
-fn sampler(rows: Side, columns: Side, colors: [Fabric]) -> Grid {
-  var grid = Grid()
-  if colors.is_empty() { return grid }
-  for row in 0..rows {
-    for column in 0..columns {
-      ring = steps_from_middle(row, rows) + steps_from_middle(column, columns)
-      cut: Cut = if (row < rows / 2) == (column < columns / 2) { :rising } else { :falling }
-      (inner, outer) = (colors[ring % colors.size], colors[(ring + 1) % colors.size])
-      design = if row < rows / 2 { pieced(cut, outer, inner) } else { pieced(cut, inner, outer) }
-      grid[Space { row, column }] = Piece { design, sewer_id: "" }
-    }
-  }
-
-  grid
-}
-
-fn steps_from_middle(position: Int, side: Side) -> Int {
-  max(position - side / 2, side / 2 - 1 - position)
 }
