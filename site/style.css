@@ -12,7 +12,7 @@
 }
 
 @media screen and (prefers-color-scheme: dark) {
-  :root { --backing: #2a2624; --basting: #57504a; --wood: #6b5036; --highlight: #40351a }
+  :root { --backing: #100e0d; --basting: #57504a; --wood: #6b5036; --highlight: #40351a }
 }
 
 h1 { font-size: 2.25rem }

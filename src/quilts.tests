@@ -98,6 +98,8 @@ test "each pattern lists its credits, and shows its symmetries on the quilt" {
     expect tab.count(css(".symmetries button")) == 1 + 6
     tab.click(in_row("4 points", "Mirrors top to bottom"))
     expect drawn_at(tab, ".gap") == "80 0 80" and tab.attribute(css(".sign"), "d") == "M0 8H16"
+    tab.click("Journal")
+    expect tab.count(css(".shade")) == 0
   })
 }
 

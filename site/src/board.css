@@ -1,7 +1,7 @@
 /* The quilt is as wide as it can be while its whole height stays in the window. */
 .board {
   position: relative;
-  width: min(100%, max(100dvh - 17rem, 26rem) * var(--columns) / var(--rows));
+  width: min(100%, max(100dvh - 18.5rem, 26rem) * var(--columns) / var(--rows));
   margin-inline: auto;
   border: .6rem solid var(--binding, var(--wood));
   border-radius: .5rem;

@@ -26,7 +26,10 @@ pub view Ledger(history: [Entry], edit spotlight: Spotlight?, on.choose: Space) 
       aria-label="About this quilt"
       items={Tab.all}
       selected={@selected}
-      on.select={@selected = value}
+      on.select={
+        @selected = value
+        @spotlight = none
+      }
     >
       view label(tab) { {tab.label} }
     </tabs.Tabs>
