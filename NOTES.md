@@ -43,3 +43,4 @@
 - The two triangles of a patch have different colors, since otherwise it's a plain square.
 - A quilt can be bound while it has empty spaces, but not before its first patch. A full one waits for its curator.
 - People with the same points share a place.
+- People can change their name, and every quilt then shows the new one, even if it's bound.

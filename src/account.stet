@@ -1,5 +1,5 @@
 // Joining, signing in, and a user's own account.
-import calls
+import calls { Edit }
 import server/backend { Password, Session, User }
 import ../share/joining { anyone_may_join }
 import ./account_mail
@@ -12,6 +12,12 @@ pub fn name_of(db: State, user_id: Str) -> Text { db.names.get(user_id) else "" 
 
 export query my_id(user: User, _db: State) -> Text { user.id }
 export query my_name(user: User, db: State) -> Text { name_of(db, user.id) }
+
+export mutation rename(user: User, edit db: State, name: Edit<UserName>) -> UserName {
+  new_name = name.over(db.names.get(user.id) else panic("every account has a name"))
+  db.names.put(user.id, new_name)
+  new_name
+}
 
 export query is_curator(user: User) -> Bool { user.role >= Role.curator.rank() }
 export query is_admin(user: User) -> Bool { user.role >= Role.admin.rank() }
