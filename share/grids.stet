@@ -15,7 +15,7 @@ spec fn Space.is_before(self, row: Int, column: Int) -> Bool {
   @row < row or (@row == row and @column < column)
 }
 
-pub data Piece { design: Design, sewer_id: Text }
+pub data Piece { design: Design, quilter_id: Text }
 
 // An empty space has no entry.
 pub type Grid = Map<Space, Piece>

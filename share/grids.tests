@@ -17,14 +17,14 @@ fn fabric(letter: u8) -> Fabric {
   }
 }
 
-// Reads rows such as "aL bL/I .". Each patch is its sewer's initial and a design, and a dot is an
+// Reads rows such as "aL bL/I .". Each patch is its quilter's initial and a design, and a dot is an
 // empty space.
 pub fn sketched(rows: [Str]) -> Grid {
   var grid = Grid()
   for row, line in rows {
     for column, word in line.words().list() {
       if word == "." { continue }
-      grid[Space { row, column }] = Piece { design: design(word[1..]), sewer_id: word[..1] }
+      grid[Space { row, column }] = Piece { design: design(word[1..]), quilter_id: word[..1] }
     }
   }
 

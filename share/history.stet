@@ -3,12 +3,12 @@
 import ./grids { Grid, Piece, Space }
 import ./patterns { Pattern }
 
-// `sewer` is a name, and `patterns` are those that this patch finished.
+// `quilter` is a name, and `patterns` are those that this patch finished.
 pub data Entry {
   key number: Int,
   space: Space,
   piece: Piece,
-  sewer: Text,
+  quilter: Text,
   sewn_at: Moment,
   note: Text? = none,
   patterns: List<Pattern>,
@@ -19,5 +19,5 @@ pub fn patterns_of(history: [Entry]) -> List<Pattern> { history.flat_map(entry =
 
 // The name of everyone who has sewn, by id.
 pub fn names_in(history: [Entry]) -> Map<Text, Text> {
-  Map.of(history, entry => (entry.piece.sewer_id, entry.sewer))
+  Map.of(history, entry => (entry.piece.quilter_id, entry.quilter))
 }

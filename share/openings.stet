@@ -7,8 +7,8 @@ import ./patterns { pattern_in }
 import ./plans { Plan }
 
 // The empty spaces in which this person could finish a pattern with one patch.
-pub fn openings(plan: Plan, grid: Grid, sewer_id: Str) -> List<Space> {
-  pieces = designs_in(plan.palette).map(design => Piece { design, sewer_id })
+pub fn openings(plan: Plan, grid: Grid, quilter_id: Str) -> List<Space> {
+  pieces = designs_in(plan.palette).map(design => Piece { design, quilter_id })
   var found = List<Space>(), scratch = copy grid
   for row in 0..plan.rows {
     for column in 0..plan.columns {

@@ -1,6 +1,6 @@
 import ./grids { sketched }
 
-fn places(rows: [Str], sewer_id: Str) -> List<Text> {
+fn places(rows: [Str], quilter_id: Str) -> List<Text> {
   plan = Plan {
     rows: 4,
     columns: 5,
@@ -9,7 +9,7 @@ fn places(rows: [Str], sewer_id: Str) -> List<Text> {
     time_zone: "UTC",
   }
 
-  openings(plan, sketched(rows), sewer_id).map(space => "{space.row} {space.column}")
+  openings(plan, sketched(rows), quilter_id).map(space => "{space.row} {space.column}")
 }
 
 test "a block that one person began is an opening only for others" {

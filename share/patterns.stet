@@ -8,7 +8,7 @@ import ./symmetry { looks_same, symmetries_of, Symmetry }
 pub data Pattern { block: Block, symmetries: List<Symmetry>, rate: Int, shares: Map<Text, Int> }
   where shares.size >= 2 and symmetries.size >= 1
 
-pub fn Pattern.points_for(self, sewer_id: Str) -> Int { @rate * (@shares.get(sewer_id) else 0) }
+pub fn Pattern.points_for(self, quilter_id: Str) -> Int { @rate * (@shares.get(quilter_id) else 0) }
 pub fn Pattern.points(self) -> Int { @rate * @shares.values().sum() }
 
 // The rule of the game, which the code below is proved to follow.
@@ -27,9 +27,9 @@ pub spec fn deserves_to_score(grid: Grid, block: Block) -> Bool {
   is_full and is_symmetric and is_shared
 }
 
-spec fn contributed(grid: Grid, block: Block, sewer_id: Text) -> Bool {
+spec fn contributed(grid: Grid, block: Block, quilter_id: Text) -> Bool {
   any space: Space {
-    block.covers(space) and grid.get(space)?.sewer_id == sewer_id
+    block.covers(space) and grid.get(space)?.quilter_id == quilter_id
   }
 }
 
@@ -85,10 +85,10 @@ fn shares_of(grid: Grid, block: Block) -> Map<Text, Int> {
   spaces = block.spaces()
   for done, space in spaces {
     invariant every id: Text {
-      shares.has(id) == (any i in 0..done { grid.get(spaces[i])?.sewer_id == id })
+      shares.has(id) == (any i in 0..done { grid.get(spaces[i])?.quilter_id == id })
     }
 
-    if grid.get(space) is some(piece) { shares.get_or_insert(piece.sewer_id, 0) += 1 }
+    if grid.get(space) is some(piece) { shares.get_or_insert(piece.quilter_id, 0) += 1 }
   }
 
   shares

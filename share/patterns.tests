@@ -6,7 +6,7 @@ fn whole(rows: [Str]) -> Pattern? {
   pattern_in(sketched(rows), Block { top: 0, left: 0, size: rows.size })
 }
 
-test "each patch earns its sewer a point for each symmetry" {
+test "each patch earns its quilter a point for each symmetry" {
   diamond = whole(["aL/I aL%I", "aI%L bI/L"]) else never
   expect ["a", "b", "c"].map(id => diamond.points_for(id)) == [18, 6, 0]
   expect diamond.points() == 24
@@ -49,8 +49,8 @@ fn altered(alterations: [(Near, Near, Alteration)]) -> Grid {
     var piece = grid.swap_remove(space) else continue
     match alteration {
       :hole => continue
-      :other_hand => piece.sewer_id = "b"
-      :indigo => piece = Piece { design: designs.plain(:indigo), sewer_id: "c" }
+      :other_hand => piece.quilter_id = "b"
+      :indigo => piece = Piece { design: designs.plain(:indigo), quilter_id: "c" }
       :triangles(cut, true) => piece.design = pieced(cut, :linen, :indigo)
       :triangles(cut, false) => piece.design = pieced(cut, :indigo, :linen)
     }
@@ -75,7 +75,7 @@ test "the patterns are those that a search of every block's picture finds" (
         .filter(it => 0 <= it.row - block.top < size and 0 <= it.column - block.left < size)
       if inside.size < size * size or not inside.has(Space { row, column }) { continue }
       shares: List<Int> =
-        ["a", "b", "c"].map(id => inside.count(it => grid.get(it)?.sewer_id == id))
+        ["a", "b", "c"].map(id => inside.count(it => grid.get(it)?.quilter_id == id))
       symmetries = seen_by_eye(grid, block)
       if not shares.has(size * size) and not symmetries.is_empty() {
         expected.push((block, symmetries, shares))

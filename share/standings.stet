@@ -20,7 +20,7 @@ pub fn standings(history: [Entry]) -> List<Standing> {
   ranked(names_in(history).map((id, name) => Standing {
     id,
     name,
-    patches: history.count(entry => entry.piece.sewer_id == id),
+    patches: history.count(entry => entry.piece.quilter_id == id),
     patterns: scored.count(pattern => pattern.shares.has(id)),
     points: scored.sum(pattern => pattern.points_for(id)),
   }))

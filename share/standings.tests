@@ -11,7 +11,7 @@ fn played(rows: [Str]) -> List<Entry> {
       number: grid.size,
       space,
       piece,
-      sewer: "Sam",
+      quilter: "Sam",
       sewn_at: Moment.epoch(),
       patterns: finished,
     })
@@ -27,10 +27,10 @@ test "people who tie share a place, and the next place is skipped" {
 }
 
 test "every point and every patch belongs to exactly one person" (
-  sewers: [u8; 9],
+  quilters: [u8; 9],
   are_dark: [Bool; 9],
 ) {
-  words = List.filled_by(9, i => "{sewers[i] % 3}{if are_dark[i] { "I" } else { "L" }}")
+  words = List.filled_by(9, i => "{quilters[i] % 3}{if are_dark[i] { "I" } else { "L" }}")
   rows = [0, 3, 6].map(first => words[first..first + 3].join(" "))
   entries = played([rows[0], rows[1], rows[2]])
   expect standings(entries).sum(it => it.points) == patterns_of(entries).sum(it => it.points())

@@ -37,7 +37,7 @@ pub fn quilt_to_manage(db: State, tx: Tx, id: Str) -> Quilt {
 }
 
 pub fn check_may_remove_note(db: State, tx: Tx, id: Str, space: Space) {
-  is_writer = db.patches.get((id, space))?.sewer_id == tx.user_id
+  is_writer = db.patches.get((id, space))?.quilter_id == tx.user_id
   if not is_writer and not may_manage(tx.user_id, tx.role, find(db, id)) {
     fail calls.forbidden("Only its writer or the quilt's curator can remove a note.")
   }

@@ -95,8 +95,8 @@ fn history_of(db: State, id: Str) -> List<Entry> {
     entries.push(Entry {
       number: patch.number,
       space,
-      piece: Piece { design: patch.design, sewer_id: patch.sewer_id },
-      sewer: account.name_of(db, patch.sewer_id),
+      piece: Piece { design: patch.design, quilter_id: patch.quilter_id },
+      quilter: account.name_of(db, patch.quilter_id),
       sewn_at: patch.sewn_at,
       note: db.notes.get((id, space)),
       patterns: finished.swap_remove(space) else [],

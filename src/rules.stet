@@ -56,7 +56,7 @@ pub fn patches_stay(before: State, after: State) -> Bool {
 
 pub fn patches_are_signed(before: State, after: State, tx: Tx) -> Bool {
   all_new_patches(before, after, (_, quilt, _, patch) => {
-    patch.sewer_id == tx.user_id and patch.day == days.day_at(quilt.plan, tx.now)
+    patch.quilter_id == tx.user_id and patch.day == days.day_at(quilt.plan, tx.now)
   })
 }
 
@@ -68,7 +68,7 @@ pub fn patches_fit(before: State, after: State) -> Bool {
 
 pub fn within_allowance(before: State, after: State) -> Bool {
   all_new_patches(before, after, (id, quilt, _, patch) => {
-    after.sewn_on(id, patch.sewer_id, patch.day) <= quilt.plan.allowance
+    after.sewn_on(id, patch.quilter_id, patch.day) <= quilt.plan.allowance
   })
 }
 
@@ -89,7 +89,7 @@ fn all_new_patches(
 // A note comes with its writer's patch. Only they, the quilt's curator or an admin can remove it.
 pub fn notes_are_genuine(before: State, after: State, tx: Tx) -> Bool {
   after.notes.all_changes(before.notes, (place, _, new_note) => {
-    is_writer = after.patches.get(place)?.sewer_id == tx.user_id
+    is_writer = after.patches.get(place)?.quilter_id == tx.user_id
     if new_note is not none { return is_writer and not before.patches.has(place) }
     is_writer or (before.quilts.get(place.0) is some(quilt) and is_in_charge(tx, quilt))
   })

@@ -49,14 +49,14 @@ test "a quilt's terms never change" {
 // Saves a patch without any of the mutation's checks.
 fn force_patch(
   edit db: State,
-  sewer_id: Str,
+  quilter_id: Str,
   row: Int,
   column: Int,
   sketch: Str = "L",
   sewn_at: Moment = Moment.epoch(),
 ) {
   number = db.patches.size() + 1
-  patch = Patch { design: design(sketch), sewer_id, sewn_at, day: time.date(sewn_at), number }
+  patch = Patch { design: design(sketch), quilter_id, sewn_at, day: time.date(sewn_at), number }
   db.patches.put(("spring", Space { row, column }), patch)
 }
 
@@ -79,7 +79,7 @@ test "not even an admin can replace or remove a patch" {
 }
 
 test "nobody sews in another's name, or on another day" {
-  rule = "a patch has its sewer's name and today's date"
+  rule = "a patch has its quilter's name and today's date"
   tomorrow = Moment.epoch() + 24h
   expect broken(begun(), "ann", :member, db => force_patch(edit db, "bo", 3, 4)) == rule
   expect broken(begun(), "ann", :member, db => force_patch(edit db, "ann", 3, 4, sewn_at: tomorrow))

@@ -27,7 +27,7 @@ export query basket(user: User, db: State, now: Now, id: Text) -> Basket {
 //
 // Changes are made one at a time, so of two people who want a space, the second finds it taken. The
 // allowance is a count of saved patches, so a refusal can't use any of it.
-// allow(mass-assignment): The sewer chooses both the row and the column.
+// allow(mass-assignment): The quilter chooses both the row and the column.
 export mutation sew(
   user: User,
   edit db: State,
@@ -41,7 +41,7 @@ export mutation sew(
   day = days.day_at(quilt.plan, tx.now)
   patch = Patch {
     design,
-    sewer_id: tx.user_id,
+    quilter_id: tx.user_id,
     sewn_at: tx.now,
     day,
     number: db.patches.count_under(id) + 1,
@@ -66,7 +66,7 @@ fn check_patch(db: State, id: Str, quilt: Quilt, space: Space, patch: Patch) {
       and space.column < quilt.plan.columns
       and patch.design.is_made_of(quilt.plan.palette)
       and not db.patches.has((id, space))
-      and db.sewn_on(id, patch.sewer_id, patch.day) < quilt.plan.allowance)
+      and db.sewn_on(id, patch.quilter_id, patch.day) < quilt.plan.allowance)
 
   if not space.is_inside(quilt.plan) { fail calls.invalid("That space isn't in this quilt.") }
   if not patch.design.is_made_of(quilt.plan.palette) {
@@ -74,11 +74,16 @@ fn check_patch(db: State, id: Str, quilt: Quilt, space: Space, patch: Patch) {
   }
 
   if db.patches.get((id, space)) is some(first) {
-    who = if first.sewer_id == patch.sewer_id { "You" } else { account.name_of(db, first.sewer_id) }
+    who = if first.quilter_id == patch.quilter_id {
+      "You"
+    } else {
+      account.name_of(db, first.quilter_id)
+    }
+
     fail calls.invalid("{who} already sewed into that space. You keep your patch, so pick another.")
   }
 
-  if db.sewn_on(id, patch.sewer_id, patch.day) >= quilt.plan.allowance {
+  if db.sewn_on(id, patch.quilter_id, patch.day) >= quilt.plan.allowance {
     fail calls.invalid("You've sewn all of today's patches into this quilt. Come back tomorrow.")
   }
 }

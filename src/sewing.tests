@@ -24,10 +24,10 @@ pub fn sew_one(member: TestClient, id: Str, row: Int, column: Int, sketch: Str =
   _ = member.send(sewing_of(id, row, column, sketch))
 }
 
-// Sews a sketch in reading order. Its sewers a, b and c are the first three of `members`.
+// Sews a sketch in reading order. Its quilters a, b and c are the first three of `members`.
 pub fn sew_all(members: [TestClient], id: Str, rows: [Str]) {
   for space, piece in sketched(rows) {
-    _ = members[piece.sewer_id[0] - 'a'].send(Server.sewing.sew(id, space, piece.design))
+    _ = members[piece.quilter_id[0] - 'a'].send(Server.sewing.sew(id, space, piece.design))
   }
 }
 

@@ -40,14 +40,14 @@ pub QuiltIndexes is store.Indexes<Text, Quilt> {
 }
 
 // `day` is the date in the quilt's time zone, and `number` is 1 for the quilt's first patch.
-pub data Patch { design: Design, sewer_id: Text, sewn_at: Moment, day: time.Date, number: Int }
+pub data Patch { design: Design, quilter_id: Text, sewn_at: Moment, day: time.Date, number: Int }
 
-// By quilt, sewer and day.
+// By quilt, quilter and day.
 pub data PatchIndexes { daily: store.Index<(Text, Text, time.Date)> }
 
 pub PatchIndexes is store.Indexes<(Text, Space), Patch> {
   fn add_keys(edit self, place: (Text, Space), patch: Patch) {
-    @daily.add((place.0, patch.sewer_id, patch.day))
+    @daily.add((place.0, patch.quilter_id, patch.day))
   }
 }
 
@@ -72,15 +72,15 @@ pub type State {
 
 pub State is store.Tables
 
-pub fn State.sewn_on(self, quilt_id: Str, sewer_id: Str, day: time.Date) -> Int {
-  @patches.count_by(it => it.daily, (quilt_id, sewer_id, day))
+pub fn State.sewn_on(self, quilt_id: Str, quilter_id: Str, day: time.Date) -> Int {
+  @patches.count_by(it => it.daily, (quilt_id, quilter_id, day))
 }
 
 pub fn State.grid(self, quilt_id: Str) -> Grid {
   var grid = Grid()
   for row in @patches.all().under(quilt_id) {
-    Patch { design, sewer_id, .. } = row.value()
-    grid[row.key().1] = Piece { design, sewer_id }
+    Patch { design, quilter_id, .. } = row.value()
+    grid[row.key().1] = Piece { design, quilter_id }
   }
 
   grid
@@ -142,7 +142,7 @@ pub State is saved_state.Stored {
     proved require kept_patches
 
     kept_signatures = tx.keeps_rule(
-      "a patch has its sewer's name and today's date",
+      "a patch has its quilter's name and today's date",
       rules.patches_are_signed(before, after, tx),
     )
     proved require kept_signatures

@@ -44,7 +44,7 @@ pub view Board(plan: Plan, history: [Entry], chosen: Space?, on.choose: Space, c
 
 fn contents(found: Entry?) -> Text {
   entry = found else return "empty"
-  "{entry.piece.design.description()}, by {entry.sewer}"
+  "{entry.piece.design.description()}, by {entry.quilter}"
 }
 
 // Where a key leads, or none if it isn't one that moves.

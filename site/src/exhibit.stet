@@ -60,7 +60,7 @@ view Replay(history: [Entry], edit shown: Int) {
     />
     <small class="muted">
       if history[..@shown].last() is some(entry) {
-        "Patch {entry.number} of {history.size}, by {entry.sewer} on {locale.moment_date(entry.sewn_at)}"
+        "Patch {entry.number} of {history.size}, by {entry.quilter} on {locale.moment_date(entry.sewn_at)}"
       } else {
         "The empty frame"
       }

@@ -111,7 +111,7 @@ view Journal(history: [Entry], on.choose: Space) {
         </button>
         <div>
           <p>
-            <strong>{entry.sewer}</strong> " sewed {wording.place(entry.space).lower_ascii()}"
+            <strong>{entry.quilter}</strong> " sewed {wording.place(entry.space).lower_ascii()}"
           </p>
           if entry.note is some(note) { <q>{note}</q> }
           <small><RelativeTime at={entry.sewn_at} is_past={true}/></small>

@@ -27,12 +27,12 @@ pub view PatchLabel(quilt_id: Str, entry: Entry) {
     <Swatch design={entry.piece.design}/>
     <div>
       <div>
-        "{wording.place(entry.space)} was sewn by " <strong>{entry.sewer}</strong>
+        "{wording.place(entry.space)} was sewn by " <strong>{entry.quilter}</strong>
         <span class="muted">" · " <RelativeTime at={entry.sewn_at} is_past={true}/></span>
       </div>
       if entry.note is some(note) {
         <q>{note}</q>
-        if @my_id == entry.piece.sewer_id or @may_manage == true {
+        if @my_id == entry.piece.quilter_id or @may_manage == true {
           <button class="link small" on.click={await remove_note()}>"Remove note"</button>
         }
       }

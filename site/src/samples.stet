@@ -15,7 +15,7 @@ pub table Sample | label: Str {
 pub fn Sample.grid(self) -> Grid {
   var grid = Grid()
   for i, design in @designs() {
-    grid[Space { row: i / 2, column: i % 2 }] = Piece { design, sewer_id: "{i}" }
+    grid[Space { row: i / 2, column: i % 2 }] = Piece { design, quilter_id: "{i}" }
   }
 
   grid
@@ -48,7 +48,7 @@ pub fn barn_raising(rows: Side, columns: Side, colors: [Fabric]) -> Grid {
       cut: Cut = if (row < rows / 2) == (column < columns / 2) { :rising } else { :falling }
       (inner, outer) = (colors[ring % colors.size], colors[(ring + 1) % colors.size])
       design = if row < rows / 2 { pieced(cut, outer, inner) } else { pieced(cut, inner, outer) }
-      grid[Space { row, column }] = Piece { design, sewer_id: "" }
+      grid[Space { row, column }] = Piece { design, quilter_id: "" }
     }
   }
 

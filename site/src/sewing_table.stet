@@ -47,8 +47,8 @@ pub view SewingTable(
     } else {
       <Choices palette={quilt.plan.palette} cutting={edit @cutting}/>
       <p class="forecast" class.scoring={not preview.is_empty()} role="status">
-        if @occupant is some(first) and first.piece.sewer_id != my_id {
-          "{first.sewer} got there first. You keep your patch, so pick another space."
+        if @occupant is some(first) and first.piece.quilter_id != my_id {
+          "{first.quilter} got there first. You keep your patch, so pick another space."
         } else if not @is_ready {
           "Pick an empty space on the quilt to try this patch there."
         } else if preview.is_empty() {

@@ -16,7 +16,7 @@ pub view Beam(spotlight: Spotlight, plan: Plan, grid: Grid) {
   match spotlight {
     :quilter(id) => <Shade
       plan={plan}
-      lit={grid.keys().filter(it => grid.get(it)?.sewer_id == id)}
+      lit={grid.keys().filter(it => grid.get(it)?.quilter_id == id)}
     />
     :pattern(block, symmetry) => {
       <Shade plan={plan} lit={block.spaces()}/>

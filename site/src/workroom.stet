@@ -15,7 +15,7 @@ import ./wording
 pub view Workroom(quilt: ShownQuilt, basket: Basket, my_id: Str) {
   live grid = grid_of(quilt.history)
   var cutting = Cutting(quilt.plan.palette)
-  live piece = Piece { design: @cutting.design(), sewer_id: my_id }
+  live piece = Piece { design: @cutting.design(), quilter_id: my_id }
 
   // Where they mean to sew. It was empty when they chose it, but someone may have filled it since.
   var pinned: Space? = none
