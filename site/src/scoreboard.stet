@@ -28,8 +28,10 @@ pub view Scoreboard(history: [Entry], edit spotlight: Spotlight?) {
           >
             <span class="place">{row.place}</span>
             <Avatar name={row.name}/>
-            <span>{row.name}</span>
+            <span class="name">{row.name}</span>
           </button>
+        } else if field == "points" {
+          <strong>{row.points.with_commas()}</strong>
         } else {
           "{@table.cell_text(row, field)}"
         }

@@ -9,6 +9,7 @@ import ./cloth { PatchShape }
 import ./cutting { Cutting }
 import ./display { Display }
 import ./marks { Outline, Sparkle }
+import ./outlining { Outlining }
 import ./sewing_table { SewingTable }
 import ./wording
 
@@ -38,7 +39,7 @@ pub view Workroom(quilt: ShownQuilt, basket: Basket, my_id: Str) {
     view overlay() {
       for space in @hints key space { <Sparkle space={space}/> }
       if @trial is some(space) { <PatchShape design={@piece.design} space={space}/> }
-      for pattern in @preview key pattern.block {
+      for pattern in Outlining.best.pick(@preview) key pattern.block {
         <Outline block={pattern.block} is_preview={true}/>
       }
     }
