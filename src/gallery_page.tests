@@ -70,12 +70,15 @@ test "a full quilt waits for its curator, and a tie names everyone in it" {
     sew_all(members, id, ["aL aL aL aL aL", "aL aL aL aL aL", "bL bL bL bL bL", "bL bL bL bL bL"])
     tab = members[0].open_tab("/")
     expect tab.is_visible("Ready to be bound")
-    signed_in("cora").send(binding_of(id, 20))
+    tab.click("Spring")
+    expect tab.is_visible("Every space is filled. Now Cora can bind the quilt.")
+    signed_in("admin").send(binding_of(id, 20))
     tab.visit("/gallery")
 
     // Across the middle lie four 2×2 blocks, six 3×3 and two 4×4, which have 102 patches in all.
     expect tab.is_visible("Top score: Ann and Bo, with 51 points")
     tab.click("Spring")
+    expect tab.has_text(css(".quilt-label"), "bound by Admin")
     tab.click(role(:tab, "Patterns"))
     tab.click("Show older patterns")
     expect tab.count(css(".patterns li")) == 12

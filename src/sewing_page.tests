@@ -21,6 +21,8 @@ test "a member tries a patch, sees what it would score, and sews it for everyone
     bo.click("Indigo")
     expect bo.is_visible("Here it finishes 1 pattern worth 24 points, 6 of them yours.")
     expect bo.count(css(".preview-outline")) == 1 and left_for(members[1], id) == 3
+    tried = css(".board g[transform='translate(40 40)'] polygon")
+    expect bo.attribute(tried, "fill") == "url(#fabric-indigo)"
 
     bo.click("Sew it in")
     expect bo.is_visible("You finished 1 pattern worth 24 points, 6 of them yours!")
@@ -90,7 +92,9 @@ test "a page that's left open says when new patches come, and then offers them" 
   play(() => {
     (ann, id) = (joined("Ann"), new_quilt(allowance: 1, time_zone: "Asia/Tokyo"))
     sew_one(ann, id, 0, 0)
-    tab = ann.open_tab("/quilts/{id}")
+    tab = ann.open_tab("/")
+    expect tab.is_visible("You're done for today")
+    tab.click("Spring")
     expect tab.has_text(css(".refill"), "3:00") and not tab.is_visible("Sew it in")
     wait(6h)
     expect becomes_true(1m, () => tab.is_visible("1 of 1 left today"))

@@ -53,6 +53,8 @@ table paint(fabric: Fabric) -> Literal {
   :charcoal => "url(#fabric-charcoal)"
 }
 
+expect Fabric.all.all(fabric => "{paint(fabric)}" == "url(#fabric-{fabric.name})")
+
 // The lower fabric fills the square, and the upper triangle lies on it.
 pub view PatchShape(design: Design, space: Space, ...g) {
   <g transform="translate({space.column * unit} {space.row * unit})" ...>
