@@ -2,7 +2,7 @@
 
 ## Open questions
 - **What is "a pattern", when it scores only once?** Here it's one block: a size, at one place in one quilt. So the same design sewn somewhere else scores again, and so does a larger block around one that has scored.
-- **Should a block of one color score?** It does look the same when it's mirrored, so it scores, but at the lowest rate. Otherwise the best play would be a blank sheet.
+- **Should a block of one color score?** It does look the same when it's mirrored, so it scores, but at the lowest rate. Otherwise the best play would be a blank sheet. A checkerboard still scores very highly, since every block of it is a pattern. Scoring each design only once would stop that.
 - **Whose day is "each day", for people in several time zones?** Each quilt has one time zone, which its curator chooses, and its days end at midnight there.
 - **Who is a colleague?** Anyone who can reach the server and confirm an email address. So someone with two addresses counts as two people. To go by invitation only, set `anyone_may_join` to false in share/joining.stet.
 
@@ -42,5 +42,7 @@
 - A title has up to 60 characters, a note 140 and a dedication 200.
 - The two triangles of a patch have different colors, since otherwise it's a plain square.
 - A quilt can be bound while it has empty spaces, but not before its first patch. A full one waits for its curator.
+- Binding is refused once if a patch has come since the curator opened the dialog.
+- Five patterns are outlined at first: the newest on an open quilt, and the best on a bound one. The reader can ask for all or none.
 - People with the same points share a place.
 - People can change their name, and every quilt then shows the new one, even if it's bound.
