@@ -1,7 +1,7 @@
 // Which blocks score, and for whom. The server scores with this, and the page previews with it.
 import ./designs { Cut }
 import ./grids { Block, blocks_around, Grid, Piece, Space }
-import ./symmetry { looks_same, symmetries_of, Symmetry }
+import ./symmetry { is_symmetric, symmetries_of, Symmetry }
 
 // `shares` has the number of patches that each contributor sewed, by their id, and each of those
 // earns `rate` points.
@@ -17,14 +17,16 @@ pub spec fn deserves_to_score(grid: Grid, block: Block) -> Bool {
     if block.covers(space) { grid.has(space) }
   }
 
-  is_symmetric = any symmetry: Symmetry { looks_same(grid, block, symmetry) }
-  is_shared = any one: Text {
+  has_symmetry = any symmetry: Symmetry { is_symmetric(grid, block, symmetry) }
+  is_full and has_symmetry and is_shared(grid, block)
+}
+
+spec fn is_shared(grid: Grid, block: Block) -> Bool {
+  any one: Text {
     any other: Text {
       one != other and contributed(grid, block, one) and contributed(grid, block, other)
     }
   }
-
-  is_full and is_symmetric and is_shared
 }
 
 spec fn contributed(grid: Grid, block: Block, quilter_id: Text) -> Bool {
@@ -80,6 +82,7 @@ pub fn pattern_in(grid: Grid, block: Block) -> Pattern? {
 fn shares_of(grid: Grid, block: Block) -> Map<Text, Int> {
   claim every id: Text { result.has(id) == contributed(grid, block, id) }
   claim every _, count in result { count > 0 }
+  claim (result.size >= 2) == is_shared(grid, block)
 
   var shares = Map<Text, Int>()
   spaces = block.spaces()
@@ -89,6 +92,10 @@ fn shares_of(grid: Grid, block: Block) -> Map<Text, Int> {
     }
 
     if grid.get(space) is some(piece) { shares.get_or_insert(piece.quilter_id, 0) += 1 }
+  }
+
+  prove if shares.size >= 2 {
+    contributed(grid, block, shares.keys()[0]) and contributed(grid, block, shares.keys()[1])
   }
 
   shares

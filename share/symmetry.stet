@@ -1,5 +1,8 @@
 // The ways in which a square block can look the same when it's mirrored or turned.
+part symmetry_proof
+
 import ./designs { Edge }
+import ./fabrics { Fabric }
 import ./grids { Block, Grid, Space }
 
 // A block that survives a quarter turn one way survives it the other way too, so that counts once.
@@ -13,13 +16,20 @@ pub table Symmetry | label: Str {
 }
 
 pub fn symmetries_of(grid: Grid, block: Block) -> List<Symmetry> {
-  claim every symmetry: Symmetry { result.has(symmetry) == looks_same(grid, block, symmetry) }
+  claim result == Symmetry.all.filter(symmetry => is_symmetric(grid, block, symmetry))
+  claim every symmetry: Symmetry { result.has(symmetry) == is_symmetric(grid, block, symmetry) }
+
+  prove every symmetry: Symmetry {
+    looks_same(grid, block, symmetry) == is_symmetric(grid, block, symmetry)
+  } by {
+    edges_decide_the_picture(grid, block, symmetry)
+  }
 
   Symmetry.all.filter(symmetry => looks_same(grid, block, symmetry))
 }
 
 // Whether every edge of every patch would land on an edge of the same fabric.
-pub fn looks_same(grid: Grid, block: Block, symmetry: Symmetry) -> Bool {
+fn looks_same(grid: Grid, block: Block, symmetry: Symmetry) -> Bool {
   every row in block.top..block.top + block.size {
     every column in block.left..block.left + block.size {
       matches_image(grid, block, symmetry, Space { row, column })
@@ -65,25 +75,44 @@ fn moved_edge(symmetry: Symmetry, edge: Edge) -> Edge {
   destinations[Int(edge)]
 }
 
-// ## The same moves in plane geometry
-// A slip in either list of moves would score the wrong blocks, so they're held to the textbook.
+// ## What a symmetry means
+// The code above compares edges by two lists of moves. It's held to this definition, which has only
+// the colors of a picture and plane geometry.
 
-pub proof fn moves_match_geometry(symmetry: Symmetry, block: Block, space: Space, edge: Edge) {
-  require block.covers(space)
-  claim midpoint(block, moved_space(symmetry, block, space), moved_edge(symmetry, edge))
-    == transformed(symmetry, midpoint(block, space, edge))
+// Whether every dot of the block has a color, and would land on a dot of that same color.
+pub spec fn is_symmetric(grid: Grid, block: Block, symmetry: Symmetry) -> Bool {
+  opaque
+
+  every dot: Dot {
+    every image: Dot {
+      if block.covers(dot.space) and lands_on(symmetry, block, dot, image) {
+        color(grid, dot) is not none and color(grid, dot) == color(grid, image)
+      }
+    }
+  }
 }
 
-// The middle of a patch's edge, in half patches to the right of the block's center and above it.
-spec fn midpoint(block: Block, space: Space, edge: Edge) -> (Int, Int) {
-  x = 2 * (space.column - block.left) + 1 - block.size
-  y = block.size - 1 - 2 * (space.row - block.top)
-  match edge {
-    :top => (x, y + 1)
-    :right => (x + 1, y)
-    :bottom => (x, y - 1)
-    :left => (x - 1, y)
-  }
+// A point in a space, to the right of its center and above it. A space is 200 wide. The points on
+// its diagonals are left out, since a seam has no color.
+data Dot { space: Space, x: Offset, y: Offset } where x != y and x != -y
+
+type Offset = Int where -100 < it < 100
+
+spec fn color(grid: Grid, dot: Dot) -> Fabric? {
+  design = try grid.get(dot.space)?.design
+  is_above_seam = if design.cut == :rising { dot.y > dot.x } else { dot.y > -dot.x }
+  if is_above_seam { design.upper } else { design.lower }
+}
+
+spec fn lands_on(symmetry: Symmetry, block: Block, dot: Dot, image: Dot) -> Bool {
+  position(block, image) == transformed(symmetry, position(block, dot))
+}
+
+// How far a dot is to the right of the block's center, and above it.
+spec fn position(block: Block, dot: Dot) -> (Int, Int) {
+  x = 200 * (dot.space.column - block.left) + 100 - 100 * block.size
+  y = 100 * block.size - 100 - 200 * (dot.space.row - block.top)
+  (x + dot.x, y + dot.y)
 }
 
 spec fn transformed(symmetry: Symmetry, point: (Int, Int)) -> (Int, Int) {
