@@ -33,15 +33,19 @@ pub fn Block.covers(self, space: Space) -> Bool {
 
 pub fn Block.spaces(self) -> List<Space> {
   claim every space: Space { result.has(space) == @covers(space) }
+  claim result.all_distinct(space => space) and result.size == @size * @size
 
   var spaces = List<Space>()
   for row in @top..@top + @size {
     invariant every space: Space { spaces.has(space) == (@covers(space) and space.row < row) }
+    invariant spaces.size == (row - @top) * @size
 
     for column in @left..@left + @size {
       invariant every space: Space {
         spaces.has(space) == (@covers(space) and space.is_before(row, column))
       }
+
+      invariant spaces.size == (row - @top) * @size + column - @left
 
       spaces.push(Space { row, column })
     }
@@ -76,6 +80,7 @@ pub fn Block.is_finished(self, grid: Grid) -> Bool {
 // those that hang over the edge are simply never finished.
 pub fn blocks_around(space: Space) -> List<Block> {
   claim every block: Block { result.has(block) == block.covers(space) }
+  claim result.all_distinct(block => block)
 
   var blocks = List<Block>()
   for size in 2..=max_side {
