@@ -19,5 +19,10 @@ pub fn patterns_of(history: [Entry]) -> List<Pattern> { history.flat_map(entry =
 
 // The name of everyone who has sewn, by id.
 pub fn names_in(history: [Entry]) -> Map<Text, Text> {
+  claim every entry in history { result.has(entry.piece.quilter_id) }
+  claim every id, name in result {
+    history.any(entry => entry.piece.quilter_id == id and entry.quilter == name)
+  }
+
   Map.of(history, entry => (entry.piece.quilter_id, entry.quilter))
 }
