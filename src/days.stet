@@ -4,7 +4,15 @@ import tzdata
 import zone { Zone }
 import ../share/plans { Plan }
 
-pub fn day_at(plan: Plan, moment: Moment) -> time.Date { zone_of(plan).to_local(moment).date }
+pub fn day_at(plan: Plan, moment: Moment) -> time.Date {
+  // Sewing and its rule both call this. The limits are the years 0 and 9999.
+  claim if time.min_millis <= moment.ms() <= time.max_millis {
+    tzdata.load(plan.time_zone) is some(there)
+      and result == time.date(moment + 1s * there.offset_at(moment).seconds)
+  }
+
+  zone_of(plan).to_local(moment).date
+}
 
 pub fn next_midnight(plan: Plan, now: Moment) -> Moment {
   tomorrow = day_at(plan, now).plus_days(1) else panic("the calendar runs to the year 9999")

@@ -72,18 +72,39 @@ pub type State {
 
 pub State is store.Tables
 
+// The rules and the mutations both read patches through these two, so only their claims would
+// notice a slip in one.
+
 pub fn State.sewn_on(self, quilt_id: Str, quilter_id: Str, day: time.Date) -> Int {
+  spec sewn = @patches.contents().filter((place, patch) => {
+    place.0 == quilt_id and patch.quilter_id == quilter_id and patch.day == day
+  })
+
+  claim result == min(sewn.size(), 1 << 50)  // The store counts no higher.
+
   @patches.count_by(it => it.daily, (quilt_id, quilter_id, day))
 }
 
 pub fn State.grid(self, quilt_id: Str) -> Grid {
+  claim every space: Space { result.get(space) == @piece_at(quilt_id, space) }
+
   var grid = Grid()
   for row in @patches.all().under(quilt_id) {
+    invariant every space: Space {
+      is_to_come = _rest.rows_left().has((quilt_id, space))
+      grid.get(space) == if is_to_come { none } else { @piece_at(quilt_id, space) }
+    }
+
     Patch { design, quilter_id, .. } = row.value()
     grid[row.key().1] = Piece { design, quilter_id }
   }
 
   grid
+}
+
+spec fn State.piece_at(self, quilt_id: Str, space: Space) -> Piece? {
+  patch = try @patches.row((quilt_id, space))
+  Piece { design: patch.design, quilter_id: patch.quilter_id }
 }
 
 pub const database = saved_state.Database<State>.new()
