@@ -79,6 +79,7 @@ pub fn patterns_around(grid: Grid, space: Space) -> List<Pattern> {
   }
 
   claim every pattern in result { is_scored_fairly(grid, pattern) }
+  claim every pattern in result { identical(pattern_in(grid, pattern.block), some(pattern)) }
   claim result.all_distinct(pattern => pattern.block)
 
   claim every block: Block {

@@ -120,6 +120,24 @@ test "a pattern scores what it has earned, and can't be skipped" {
   expect skipped == "no pattern is missed"
 }
 
+type Forgery = shares | stranger | symmetries | earlier_patch | outside_patch
+
+test "a score has the right shares and symmetries, and goes with the patch that finished it" {
+  forgery = each(Forgery.all)
+  forged = broken(begun(), "bo", :member, db => {
+    finish_corner(edit db)
+    _ = db.scores.update(("spring", corner), score => match forgery {
+      :shares => score.pattern.shares["bo"] = 3
+      :stranger => score.pattern.shares["cy"] = 1
+      :symmetries => score.pattern.symmetries = [:top_bottom]
+      :earlier_patch => score.last_space = Space { row: 0, column: 0 }
+      :outside_patch => score.last_space = Space { row: 3, column: 3 }
+    })
+  })
+
+  expect forged == "only a newly finished pattern scores"
+}
+
 test "a score isn't removed, or copied to another block" {
   var before = begun()
   finish_corner(edit before)

@@ -3,12 +3,12 @@ import calls
 import time
 import server/backend { Now, Tx, User }
 import ../share/designs { Design }
-import ../share/grids { Space }
+import ../share/grids { Block, Space }
 import ../share/patterns { Pattern, patterns_around }
 import ./access
 import ./account
 import ./days
-import ./state { Patch, Quilt, Score, State }
+import ./state { Patch, Quilt, Score, Scores, State }
 
 pub type Note = state.Note
 
@@ -52,11 +52,40 @@ export mutation sew(
   if not note.is_blank() { db.notes.insert((id, space), note) }
 
   finished = patterns_around(db.grid(id), space)
-  for pattern in finished {
-    db.scores.insert((id, pattern.block), Score { pattern, last_space: space })
-  }
-
+  save_scores(edit db.scores, id, space, finished)
   finished
+}
+
+// The proofs of the rules about scores rest on these claims.
+fn save_scores(edit scores: Scores, id: Str, last_space: Space, finished: [Pattern]) {
+  claim scores.has_same_origin(old scores)
+  claim every pattern in finished { scores.row((id, pattern.block)) is not none }
+  claim only_adds(old scores, scores, id, last_space, finished)
+
+  for done, pattern in finished {
+    invariant scores.has_same_origin(old scores)
+    invariant every i in 0..done { scores.row((id, finished[i].block)) is not none }
+    invariant only_adds(old scores, scores, id, last_space, finished)
+
+    scores.insert((id, pattern.block), Score { pattern, last_space })
+  }
+}
+
+// Whether every row is either as it was, or new and for one of these patterns.
+spec fn only_adds(
+  before: Scores,
+  after: Scores,
+  id: Str,
+  last_space: Space,
+  finished: [Pattern],
+) -> Bool {
+  every place: (Text, Block) {
+    identical(after.row(place), before.row(place))
+      or (before.row(place) is none and any pattern in finished {
+        place == (id, pattern.block)
+          and identical(after.row(place), some(Score { pattern, last_space }))
+      })
+  }
 }
 
 // The rules would all hold if every patch were refused, so this claims exactly when one is taken.

@@ -51,8 +51,12 @@ pub PatchIndexes is store.Indexes<(Text, Space), Patch> {
   }
 }
 
+pub type Patches = store.Table<(Text, Space), Patch, store.InMemory, PatchIndexes>
+
 // A pattern is saved with its points, so a later change to the scoring won't rewrite the gallery.
 pub data Score { pattern: Pattern, last_space: Space }
+
+pub type Scores = store.Table<(Text, Block), Score>
 
 // Every member may see all of these rows, so none is private.
 pub type State {
@@ -61,10 +65,10 @@ pub type State {
   pub quilts: store.Table<Text, Quilt, store.InMemory, QuiltIndexes> = store.Table(),  // by id
 
   // By quilt and space, so a space can't hold two.
-  pub patches: store.Table<(Text, Space), Patch, store.InMemory, PatchIndexes> = store.Table(),
+  pub patches: Patches = store.Table(),
 
   // By quilt and block, so a block can't score twice.
-  pub scores: store.Table<(Text, Block), Score> = store.Table(),
+  pub scores: Scores = store.Table(),
 
   // By quilt and space. They're kept apart from the patches, which can never change.
   pub notes: store.Table<(Text, Space), Note> = store.Table(),
@@ -85,14 +89,17 @@ pub fn State.sewn_on(self, quilt_id: Str, quilter_id: Str, day: time.Date) -> In
   @patches.count_by(it => it.daily, (quilt_id, quilter_id, day))
 }
 
-pub fn State.grid(self, quilt_id: Str) -> Grid {
-  claim every space: Space { result.get(space) == @piece_at(quilt_id, space) }
+pub fn State.grid(self, quilt_id: Str) -> Grid { grid_in(@patches, quilt_id) }
+
+// This is given just the patches, so a proof can tell that saving a score doesn't change the grid.
+fn grid_in(patches: Patches, quilt_id: Str) -> Grid {
+  claim every space: Space { result.get(space) == piece_at(patches, quilt_id, space) }
 
   var grid = Grid()
-  for row in @patches.all().under(quilt_id) {
+  for row in patches.all().under(quilt_id) {
     invariant every space: Space {
       is_to_come = _rest.rows_left().has((quilt_id, space))
-      grid.get(space) == if is_to_come { none } else { @piece_at(quilt_id, space) }
+      grid.get(space) == if is_to_come { none } else { piece_at(patches, quilt_id, space) }
     }
 
     Patch { design, quilter_id, .. } = row.value()
@@ -102,8 +109,8 @@ pub fn State.grid(self, quilt_id: Str) -> Grid {
   grid
 }
 
-spec fn State.piece_at(self, quilt_id: Str, space: Space) -> Piece? {
-  patch = try @patches.row((quilt_id, space))
+spec fn piece_at(patches: Patches, quilt_id: Str, space: Space) -> Piece? {
+  patch = try patches.row((quilt_id, space))
   Piece { design: patch.design, quilter_id: patch.quilter_id }
 }
 
@@ -181,7 +188,11 @@ pub State is saved_state.Stored {
     kept_scores = tx.keeps_rule("a score never changes", rules.scores_stay(before, after))
     proved require kept_scores
 
-    tx.guard_rule("only a newly finished pattern scores", rules.scores_are_earned(before, after))
-    tx.guard_rule("no pattern is missed", rules.no_pattern_is_missed(before, after))
+    kept_earnings =
+      tx.keeps_rule("only a newly finished pattern scores", rules.scores_are_earned(before, after))
+    proved require kept_earnings
+
+    kept_patterns = tx.keeps_rule("no pattern is missed", rules.no_pattern_is_missed(before, after))
+    proved require kept_patterns
   }
 }
