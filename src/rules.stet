@@ -19,7 +19,8 @@ pub fn curators_start(before: State, after: State, tx: Tx) -> Bool {
 
 pub fn terms_stay(before: State, after: State) -> Bool {
   after.quilts.all_changes(before.quilts, (_, old_quilt, new_quilt) => {
-    old_quilt is none or new_quilt is none or old_quilt?.plan == new_quilt?.plan
+    (some(was), some(now)) = (old_quilt, new_quilt) else return true
+    was.plan == now.plan and was.curator_id == now.curator_id and was.started_at == now.started_at
   })
 }
 
@@ -30,6 +31,24 @@ pub fn curators_manage(before: State, after: State, tx: Tx) -> Bool {
 // access.stet decides this too. They're written separately, so that one slip can't change both.
 fn is_in_charge(tx: Tx, quilt: Quilt) -> Bool {
   tx.role >= if quilt.curator_id == tx.user_id { Role.curator.rank() } else { Role.admin.rank() }
+}
+
+pub fn bindings_are_signed(before: State, after: State, tx: Tx) -> Bool {
+  after.quilts.all_new_values(
+    before.quilts,
+    quilt => quilt.binding,
+    new_binding => {
+      binding = new_binding else return true
+      binding.binder_id == tx.user_id and binding.bound_at == tx.now
+    },
+  )
+}
+
+// `patches_stay` sees to it that the patch isn't removed later.
+pub fn bound_quilts_have_patches(before: State, after: State) -> Bool {
+  after.quilts.all_changes(before.quilts, (id, _, _) => {
+    not is_bound(after, id) or after.patches.count_under(id) > 0
+  })
 }
 
 pub fn bound_quilts_stay(before: State, after: State) -> Bool {
@@ -56,7 +75,17 @@ pub fn patches_stay(before: State, after: State) -> Bool {
 
 pub fn patches_are_signed(before: State, after: State, tx: Tx) -> Bool {
   all_new_patches(before, after, (_, quilt, _, patch) => {
-    patch.quilter_id == tx.user_id and patch.day == days.day_at(quilt.plan, tx.now)
+    patch.quilter_id == tx.user_id
+      and patch.sewn_at == tx.now
+      and patch.day == days.day_at(quilt.plan, tx.now)
+  })
+}
+
+// Two patches that came in one change would have no order, so a quilt gets one at a time.
+pub fn patches_are_numbered(before: State, after: State) -> Bool {
+  all_new_patches(before, after, (id, _, _, patch) => {
+    patch.number == before.patches.count_under(id) + 1
+      and patch.number == after.patches.count_under(id)
   })
 }
 

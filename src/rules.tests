@@ -46,6 +46,12 @@ test "a quilt's terms never change" {
     == "a quilt's terms never change"
 }
 
+test "not even an admin takes over a quilt, or moves its start" {
+  changed = each(quilt_of("di"), Quilt { ..quilt_of("cora"), started_at: Moment.epoch() + 1s })
+  expect broken(started(), "di", :admin, db => db.quilts.put("spring", changed))
+    == "a quilt's terms never change"
+}
+
 // Saves a patch without any of the mutation's checks.
 fn force_patch(
   edit db: State,
@@ -55,7 +61,7 @@ fn force_patch(
   sketch: Str = "L",
   sewn_at: Moment = Moment.epoch(),
 ) {
-  number = db.patches.size() + 1
+  number = db.patches.count_under("spring") + 1
   patch = Patch { design: design(sketch), quilter_id, sewn_at, day: time.date(sewn_at), number }
   db.patches.put(("spring", Space { row, column }), patch)
 }
@@ -86,6 +92,34 @@ test "nobody sews in another's name, or on another day" {
     == rule
 }
 
+test "a patch can't give another time on the same day" {
+  later = Moment.epoch() + 1h
+  expect broken(begun(), "bo", :member, db => force_patch(edit db, "bo", 3, 4, sewn_at: later))
+    == "a patch has its quilter's name and today's date"
+}
+
+// Bo sews a patch with each of these numbers, all in one change.
+fn force_numbers(edit db: State, quilt_id: Str, numbers: [Int]) {
+  (sewn_at, day) = (Moment.epoch(), time.date(Moment.epoch()))
+  for column, number in numbers {
+    patch = Patch { design: design("L"), quilter_id: "bo", sewn_at, day, number }
+    db.patches.put((quilt_id, Space { row: 3, column }), patch)
+  }
+}
+
+test "a patch takes the next number in its own quilt" {
+  var before = begun()
+  before.quilts.insert("fall", quilt_of("cora"))
+  expect broken(before, "bo", :member, db => force_numbers(edit db, "spring", [3])) is none
+  expect broken(before, "bo", :member, db => force_numbers(edit db, "fall", [1])) is none
+
+  wrong_numbers: List<List<Int>> = [[2], [4], [3, 3], [4, 4]]
+  for numbers in wrong_numbers {
+    expect broken(before, "bo", :member, db => force_numbers(edit db, "spring", numbers))
+      == "patches are numbered in the order of sewing"
+  }
+}
+
 test "a patch is inside its quilt, and in its colors" {
   (row, column, sketch) = each((4, 0, "L"), (0, 5, "L"), (3, 4, "L/C"), (3, 4, "C%L"))
   expect broken(begun(), "bo", :member, db => force_patch(edit db, "bo", row, column, sketch))
@@ -100,19 +134,25 @@ test "nobody goes over their allowance" {
 
 const corner = Block { top: 0, left: 0, size: 2 }
 
+fn corner_begun() -> State {
+  var db = begun()
+  force_patch(edit db, "bo", 1, 0, "I")
+  db
+}
+
 // Bo finishes the corner block, which then mirrors left to right.
 fn finish_corner(edit db: State, rate: Int = 1) {
-  for column in 0..2 { force_patch(edit db, "bo", 1, column, "I") }
+  force_patch(edit db, "bo", 1, 1, "I")
   var pattern = pattern_in(db.grid("spring"), corner) else never
   pattern.rate = rate
   db.scores.put(("spring", corner), Score { pattern, last_space: Space { row: 1, column: 1 } })
 }
 
 test "a pattern scores what it has earned, and can't be skipped" {
-  expect broken(begun(), "bo", :member, db => finish_corner(edit db)) is none
-  expect broken(begun(), "bo", :member, db => finish_corner(edit db, rate: 2))
+  expect broken(corner_begun(), "bo", :member, db => finish_corner(edit db)) is none
+  expect broken(corner_begun(), "bo", :member, db => finish_corner(edit db, rate: 2))
     == "only a newly finished pattern scores"
-  skipped = broken(begun(), "bo", :member, db => {
+  skipped = broken(corner_begun(), "bo", :member, db => {
     finish_corner(edit db)
     db.scores.remove(("spring", corner))
   })
@@ -124,7 +164,7 @@ type Forgery = shares | stranger | symmetries | earlier_patch | outside_patch
 
 test "a score has the right shares and symmetries, and goes with the patch that finished it" {
   forgery = each(Forgery.all)
-  forged = broken(begun(), "bo", :member, db => {
+  forged = broken(corner_begun(), "bo", :member, db => {
     finish_corner(edit db)
     _ = db.scores.update(("spring", corner), score => match forgery {
       :shares => score.pattern.shares["bo"] = 3
@@ -139,7 +179,7 @@ test "a score has the right shares and symmetries, and goes with the patch that 
 }
 
 test "a score isn't removed, or copied to another block" {
-  var before = begun()
+  var before = corner_begun()
   finish_corner(edit before)
   score = before.scores.get(("spring", corner)) else never
   expect broken(before, "bo", :admin, db => db.scores.remove(("spring", corner)))
@@ -152,23 +192,35 @@ test "a score isn't removed, or copied to another block" {
   ) == "only a newly finished pattern scores"
 }
 
-fn force_binding(edit db: State) {
-  binding = Binding { binder_id: "cora", bound_at: Moment.epoch(), dedication: "" }
+fn force_binding(edit db: State, binder_id: Str, bound_at: Moment = Moment.epoch()) {
+  binding = Binding { binder_id, bound_at, dedication: "" }
   db.quilts.put("spring", Quilt { ..quilt_of("cora"), binding })
 }
 
 test "only its own curator or an admin changes a quilt" {
   rule = "only its curator or an admin changes a quilt"
-  expect broken(begun(), "cora", :curator, force_binding) is none
-  expect broken(begun(), "di", :admin, force_binding) is none
-  expect broken(begun(), "di", :curator, force_binding) == rule
-  expect broken(begun(), "cora", :member, force_binding) == rule
+  expect broken(begun(), "cora", :curator, db => force_binding(edit db, "cora")) is none
+  expect broken(begun(), "di", :admin, db => force_binding(edit db, "di")) is none
+  expect broken(begun(), "di", :curator, db => force_binding(edit db, "di")) == rule
+  expect broken(begun(), "cora", :member, db => force_binding(edit db, "cora")) == rule
+}
+
+test "nobody binds a quilt in another's name, or at another time" {
+  rule = "a binding says who bound the quilt, and when"
+  later = Moment.epoch() + 1s
+  expect broken(begun(), "di", :admin, db => force_binding(edit db, "cora")) == rule
+  expect broken(begun(), "di", :admin, db => force_binding(edit db, "di", bound_at: later)) == rule
+}
+
+test "an empty quilt isn't bound, even as it's started" {
+  expect broken(each(started(), State {}), "cora", :curator, db => force_binding(edit db, "cora"))
+    == "a bound quilt has a patch"
 }
 
 test "a bound quilt isn't reopened, removed or sewn into" {
   rule = "a bound quilt never changes"
   var bound = begun()
-  force_binding(edit bound)
+  force_binding(edit bound, "cora")
   expect broken(bound, "cora", :admin, db => db.quilts.put("spring", quilt_of("cora"))) == rule
   expect broken(bound, "cora", :admin, db => db.quilts.remove("spring")) == rule
   expect broken(bound, "cora", :admin, db => force_patch(edit db, "cora", 3, 4)) == rule

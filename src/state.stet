@@ -160,6 +160,12 @@ pub State is saved_state.Stored {
       tx.keeps_rule("a bound quilt never changes", rules.bound_quilts_stay(before, after))
     proved require kept_gallery
 
+    kept_bindings = tx.keeps_rule(
+      "a binding says who bound the quilt, and when",
+      rules.bindings_are_signed(before, after, tx),
+    )
+    proved require kept_bindings
+
     kept_work =
       tx.keeps_rule("a quilt with a patch isn't discarded", rules.sewn_quilts_stay(before, after))
     proved require kept_work
@@ -181,6 +187,12 @@ pub State is saved_state.Stored {
       tx.keeps_rule("nobody goes over their allowance", rules.within_allowance(before, after))
     proved require kept_allowances
 
+    kept_numbers = tx.keeps_rule(
+      "patches are numbered in the order of sewing",
+      rules.patches_are_numbered(before, after),
+    )
+    proved require kept_numbers
+
     kept_notes =
       tx.keeps_rule("nobody tampers with a note", rules.notes_are_genuine(before, after, tx))
     proved require kept_notes
@@ -194,5 +206,12 @@ pub State is saved_state.Stored {
 
     kept_patterns = tx.keeps_rule("no pattern is missed", rules.no_pattern_is_missed(before, after))
     proved require kept_patterns
+  }
+
+  // This runs after the rules. A new release also runs it on all the rows that it starts with.
+  fn invariants(before: State, after: State, edit checks: saved_state.Checks) {
+    kept_exhibits =
+      checks.keeps_rule("a bound quilt has a patch", rules.bound_quilts_have_patches(before, after))
+    proved require kept_exhibits
   }
 }
