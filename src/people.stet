@@ -64,6 +64,7 @@ Invitation is backend.Change {
     if @role is not :member { roles.check_at_least(staff.role, :admin) }
     member = password_reset.invite(edit tx, @email, members.as_staff(staff), database)
     members.set_role(edit tx, member.id, @role.rank(), members.as_staff(staff), database)
+    check_uncredited(db, member.id)
     db.names.put(member.id, @name)
   }
 }
@@ -71,7 +72,14 @@ Invitation is backend.Change {
 // Removes someone who hasn't accepted, which ends their link and frees their address.
 export mutation withdraw(staff: Staff, edit db: State, edit tx: Tx, id: Text) {
   members.withdraw_invitation(edit tx, id, members.as_staff(staff), database)
+  check_uncredited(db, id)
   db.names.remove(id)
+}
+
+fn check_uncredited(db: State, invitee_id: Str) {
+  if db.is_credited(invitee_id) {
+    panic("an invitee has never signed in, so they're in no quilt")
+  }
 }
 
 export mutation set_role(staff: Staff, edit _db: State, edit tx: Tx, id: Text, role: Role) {

@@ -1,5 +1,6 @@
+import tasks
 import test_tabs { open_tab }
-import server/scenarios { TestClient, anonymous, checkpoint }
+import server/scenarios { TestClient, anonymous, checkpoint, wait }
 import ./account { mailed_code, signed_in }
 import ./main { play }
 import ./people
@@ -57,5 +58,52 @@ test "an admin can disable another, even the first, but not themselves" with sce
     ann.send(Server.people.set_disabled(id_of(ann, "admin"), true))
     expect first.send(Server.people.list()) fails e and e.kind is :signed_out
     expect ann.send(Server.people.set_disabled(ann_id, true)) fails e and e.kind is :forbidden
+  })
+}
+
+fn names_listed(staff: TestClient) -> List<Text> {
+  staff.send(Server.people.list()).map(it => it.name).sorted()
+}
+
+test "a curator can correct an invitee's name, or withdraw them and end their link" with scenarios {
+  play(() => {
+    (cora, _) = invited("Cora", :curator)
+    cora.send(Server.people.invite("Amy", "ann@example.com", :member))
+    wait(1m)
+    since = checkpoint()
+    cora.send(Server.people.invite("Ann", "ann@example.com", :member))
+    expect names_listed(cora) == ["Admin", "Ann", "Cora"]
+
+    code = mailed_code("ann", since)
+    cora.send(Server.people.withdraw(id_of(cora, "ann")))
+    expect names_listed(cora) == ["Admin", "Cora"]
+    expect anonymous().send(Server.reset.set_password(code, "a-password")) fails e
+      and e.kind is :invalid
+  })
+}
+
+test "once someone has accepted, inviting or withdrawing them leaves their name" with scenarios {
+  play(() => {
+    ((_, id), admin) = (invited("Ann"), signed_in("admin"))
+    expect admin.post_call(Server.people.invite("Amy", "ann@example.com", :member)).status() == 409
+    expect admin.post_call(Server.people.withdraw(id)).status() == 409
+    expect names_listed(admin) == ["Admin", "Ann"]
+  })
+}
+
+test "if someone accepts just as they're withdrawn, they keep both account and name, or neither"
+    with scenarios {
+  play(() => {
+    (admin, since) = (signed_in("admin"), checkpoint())
+    admin.send(Server.people.invite("Ann", "ann@example.com", :member))
+    accepting = Server.reset.set_password(mailed_code("ann", since), "a-password")
+    withdrawing = Server.people.withdraw(id_of(admin, "ann"))
+    replies = simulate(only: [], () => tasks.map_index(2, i => {
+      if i == 0 { anonymous().post_call(accepting) } else { admin.post_call(withdrawing) }
+    }))
+
+    has_accepted = replies[0].status() == 200
+    expect replies[1].status() == if has_accepted { 409 } else { 200 }
+    expect names_listed(admin).join(" ") == if has_accepted { "Admin Ann" } else { "Admin" }
   })
 }

@@ -7,6 +7,29 @@ import ./days
 import ./roles { Role }
 import ./state { Patch, Quilt, State }
 
+// ## Names
+
+pub fn credited_names_stay(before: State, after: State, tx: Tx) -> Bool {
+  after.names.all_changes(before.names, (id, old_name, new_name) => {
+    old_name is none or not after.is_credited(id) or (id == tx.user_id and new_name is not none)
+  })
+}
+
+pub fn curators_name_others(before: State, after: State, tx: Tx) -> Bool {
+  after.names.all_changes(before.names, (id, _, _) => {
+    id == tx.user_id or tx.role >= Role.curator.rank()
+  })
+}
+
+// Others can name someone only until they accept their invitation, and a name is only removed
+// along with its account.
+pub fn names_follow_accounts(before: State, after: State, tx: Tx) -> Bool {
+  after.names.all_changes(before.names, (id, _, new_name) => {
+    account = tx.members.get(id)
+    if new_name is none { account is none } else { id == tx.user_id or account?.invited == true }
+  })
+}
+
 // ## Quilts
 
 pub fn curators_start(before: State, after: State, tx: Tx) -> Bool {

@@ -1,9 +1,11 @@
 // These tests break each rule on purpose. The mutations never do, so nothing else would notice if a
 // rule were weakened or removed.
+import system { FakeDisk, FakeEnv }
 import time
+import server/members
 import ../share/grids { Block, design }
 import ../share/plans { Plan }
-import ./state { Binding, Score }
+import ./state { Binding, database, Score, UserName }
 
 fn quilt_of(curator_id: Str) -> Quilt {
   plan = Plan { rows: 4, columns: 5, palette: [:linen, :indigo], allowance: 2, time_zone: "UTC" }
@@ -23,13 +25,6 @@ fn broken(before: State, user_id: Str, role: Role, make_edit: fn(edit State)) ->
   make_edit(edit after)
   saved_state.run_rules(before, after, edit tx)
   tx.broken_rule.map(rule => "{rule.text()}")
-}
-
-test "only a curator can set someone else's name" {
-  expect broken(started(), "ann", :member, db => db.names.put("ann", "Ann")) is none
-  expect broken(started(), "cora", :curator, db => db.names.put("ann", "Ann")) is none
-  expect broken(started(), "bo", :member, db => db.names.put("ann", "Ann"))
-    == "only a curator can set someone else's name"
 }
 
 test "only a curator starts a quilt, and in their own name" {
@@ -241,4 +236,61 @@ test "nobody rewords a note, adds one later, or removes one that isn't theirs to
   expect broken(before, "ann", :admin, db => db.notes.put(bare, "Hello")) == rule
   expect broken(before, "di", :curator, db => db.notes.remove(noted)) == rule
   expect broken(before, each("ann", "cora"), :curator, db => db.notes.remove(noted)) is none
+}
+
+// What has become of someone's account by the end of a change.
+type Account = invited | active | removed
+
+// Returns the first rule that's broken if Ann is given this name, or with none loses her name.
+fn broken_by_naming(role: Role, account: Account, name: UserName?, by_ann: Bool = false) -> Text? {
+  var before = State {}, tx = saved_state.fake_tx("cora", Moment.epoch(), role.rank())
+  id: Text = match account {
+    :invited => members.add_account(edit tx, "ann", members.no_password(), database).id
+    :active => members.add_account(edit tx, "ann", some_password(), database).id
+    :removed => "ann"
+  }
+
+  if by_ann { saved_state.act_as(edit tx, id) }
+  before.names.put(id, "Ann")
+  var after = copy before
+  if name is some(new_name) { after.names.put(id, new_name) } else { after.names.remove(id) }
+  saved_state.run_rules(before, after, edit tx)
+  tx.broken_rule.map(rule => "{rule.text()}")
+}
+
+// Hashing a password reads an open store's settings.
+fn some_password() -> members.PasswordHash {
+  with Fs, Disk, FileInfo, FileControl = FakeDisk.new(), Env = FakeEnv.new() {
+    with saved_state.Store = database.open() { members.hash_password("a-password", database) }
+  }
+}
+
+test broken_by_naming {
+  :curator, :invited, "Amy" => none
+  :curator, :removed, none  => none
+  :member, :invited, "Amy"  => "only a curator can set someone else's name"
+  :member, :removed, none   => "only a curator can set someone else's name"
+  :admin, :active, "Amy"    => "a member keeps their name unless they change it"
+  :admin, :active, none     => "a member keeps their name unless they change it"
+  :admin, :invited, none    => "a member keeps their name unless they change it"
+}
+
+test "people set their own names, but can't go without one" {
+  expect broken(started(), "ann", :member, db => db.names.put("ann", "Ann")) is none
+  expect broken(started(), "bo", :member, db => db.names.put("ann", "Ann"))
+    == "only a curator can set someone else's name"
+  expect broken_by_naming(:member, :active, none, by_ann: true)
+    == "a member keeps their name unless they change it"
+}
+
+test "not even an admin changes or removes the name of a quilter, a curator or a binder" {
+  (rule, id) = ("a name in a quilt stays, and only its owner changes it", each("ann", "cora", "di"))
+  var before = begun()
+  force_binding(edit before, "di")
+  before.names.put(id, "Sam")
+  expect broken(before, id, :member, db => db.names.put(id, "Max")) is none
+  expect broken(before, "bo", :admin, db => db.names.put(id, "Max")) == rule
+  for remover in ["bo", id] {
+    expect broken(before, remover, :admin, db => db.names.remove(id)) == rule
+  }
 }

@@ -27,27 +27,32 @@ pub data Quilt {
 
 pub data Binding { binder_id: Text, bound_at: Moment, dedication: Dedication }
 
-// A quilt is in one of these or the other.
-pub data QuiltIndexes { open_since: store.Index<Moment>, bound_at: store.Index<Moment> }
+// A quilt is in just one of the first two. `credited` has the ids of its curator and its binder.
+pub data QuiltIndexes {
+  open_since: store.Index<Moment>,
+  bound_at: store.Index<Moment>,
+  credited: store.Index<Text>,
+}
 
 pub QuiltIndexes is store.Indexes<Text, Quilt> {
   fn add_keys(edit self, _id: Text, quilt: Quilt) {
-    match quilt.binding {
-      none => @open_since.add(quilt.started_at)
-      some(binding) => @bound_at.add(binding.bound_at)
-    }
+    @credited.add(quilt.curator_id)
+    binding = quilt.binding else return @open_since.add(quilt.started_at)
+    @bound_at.add(binding.bound_at)
+    @credited.add(binding.binder_id)
   }
 }
 
 // `day` is the date in the quilt's time zone, and `number` is 1 for the quilt's first patch.
 pub data Patch { design: Design, quilter_id: Text, sewn_at: Moment, day: time.Date, number: Int }
 
-// By quilt, quilter and day.
-pub data PatchIndexes { daily: store.Index<(Text, Text, time.Date)> }
+// `daily` is by quilt, quilter and day.
+pub data PatchIndexes { daily: store.Index<(Text, Text, time.Date)>, quilter: store.Index<Text> }
 
 pub PatchIndexes is store.Indexes<(Text, Space), Patch> {
   fn add_keys(edit self, place: (Text, Space), patch: Patch) {
     @daily.add((place.0, patch.quilter_id, patch.day))
+    @quilter.add(patch.quilter_id)
   }
 }
 
@@ -76,8 +81,22 @@ pub type State {
 
 pub State is store.Tables
 
-// The rules and the mutations both read patches through these two, so only their claims would
-// notice a slip in one.
+// ## Reading
+// The rules and the mutations both read through these, so only their claims would notice a slip.
+
+// Whether some quilt shows this person's name.
+pub fn State.is_credited(self, user_id: Str) -> Bool {
+  spec has_sewn = any place: (Text, Space) { @patches.row(place)?.quilter_id == user_id }
+  spec has_curated = any id: Text {
+    @quilts.row(id) is some(quilt)
+      and (quilt.curator_id == user_id or quilt.binding?.binder_id == user_id)
+  }
+
+  claim result == (has_sewn or has_curated)
+
+  @patches.count_by(it => it.quilter, user_id) > 0
+    or @quilts.count_by(it => it.credited, user_id) > 0
+}
 
 pub fn State.sewn_on(self, quilt_id: Str, quilter_id: Str, day: time.Date) -> Int {
   spec sewn = @patches.contents().filter((place, patch) => {
@@ -114,6 +133,8 @@ spec fn piece_at(patches: Patches, quilt_id: Str, space: Space) -> Piece? {
   Piece { design: patch.design, quilter_id: patch.quilter_id }
 }
 
+// ## Saving
+
 pub const database = saved_state.Database<State>.new()
 
 // Users sign in with an email address that they've shown is theirs. Their session is in a cookie.
@@ -135,12 +156,24 @@ pub State is saved_state.Stored {
   // nothing is saved. A rule that has a `proved require` is also proved for every mutation.
   fn rules(before: State, after: State, edit tx: saved_state.Tx) {
     // A new table won't compile until it's listed here, as a reminder to give it rules.
-    State { names, quilts: _, patches: _, scores: _, notes: _ } = after
+    State { names: _, quilts: _, patches: _, scores: _, notes: _ } = after
 
-    only_own_name = names.all_changes(before.names, (member_id, _, _) => member_id == tx.user_id)
-    tx.guard_rule(
+    kept_credits = tx.keeps_rule(
+      "a name in a quilt stays, and only its owner changes it",
+      rules.credited_names_stay(before, after, tx),
+    )
+    proved require kept_credits
+
+    kept_namers = tx.keeps_rule(
       "only a curator can set someone else's name",
-      only_own_name or tx.role >= Role.curator.rank(),
+      rules.curators_name_others(before, after, tx),
+    )
+    proved require kept_namers
+
+    // This one depends on what the library does to accounts, which a proof can't follow.
+    tx.guard_rule(
+      "a member keeps their name unless they change it",
+      rules.names_follow_accounts(before, after, tx),
     )
 
     kept_starters =
