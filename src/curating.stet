@@ -51,6 +51,12 @@ export mutation bind(
   seen_patches: Seen<Int>,
   dedication: Dedication,
 ) {
+  // The quilt goes to the gallery as it was, with just this label added.
+  claim if succeeds {
+    binding = Binding { binder_id: tx.user_id, bound_at: tx.now, dedication }
+    (old db).quilts.row(id) is some(open) and db.quilts.row(id) == Quilt { ..open, binding }
+  }
+
   var quilt = access.quilt_to_manage(db, tx, id)
   patch_count = db.patches.count_under(id)
   seen_patches.check_unchanged(patch_count)

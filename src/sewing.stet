@@ -37,6 +37,15 @@ export mutation sew(
   design: Design,
   note: Note = "",
 ) -> List<Pattern> {
+  // The rules would all hold if every patch were refused, or saved as some other patch.
+  claim succeeds == is_fair(old db, id, space, design, tx.user_id, tx.now)
+  claim if succeeds { db.patches.row((id, space))?.design == design }
+  claim if succeeds and not note.is_blank() { db.notes.row((id, space)) == note }
+
+  // A patch costs one of the allowance, and a refusal costs nothing.
+  claim if succeeds { db.patches.differs_only_at(old db.patches, (id, space)) }
+  claim if fails { identical(db, old db) }
+
   quilt = access.quilt_to_sew(db, user, id)
   day = days.day_at(quilt.plan, tx.now)
   patch = Patch {
@@ -54,6 +63,16 @@ export mutation sew(
   finished = patterns_around(db.grid(id), space)
   save_scores(edit db.scores, id, space, finished)
   finished
+}
+
+spec fn is_fair(db: State, id: Str, space: Space, design: Design, quilter_id: Str, now: Moment) -> Bool {
+  Quilt { plan, binding, .. } = db.quilts.row(id) else return false
+  binding is none
+    and space.row < plan.rows
+    and space.column < plan.columns
+    and design.is_made_of(plan.palette)
+    and db.patches.row((id, space)) is none
+    and db.sewn_on(id, quilter_id, days.day_at(plan, now)) < plan.allowance
 }
 
 // The proofs of the rules about scores rest on these claims.
@@ -88,7 +107,6 @@ spec fn only_adds(
   }
 }
 
-// The rules would all hold if every patch were refused, so this claims exactly when one is taken.
 fn check_patch(db: State, id: Str, quilt: Quilt, space: Space, patch: Patch) {
   claim succeeds
     == (space.row < quilt.plan.rows
