@@ -1,0 +1,147 @@
+// Plays generated games on the server, beside a plain list of what has been sewn. This covers what
+// lies between the proofs: the routes, the basket, the lists of quilts, and a restart.
+import server/scenarios { kill, start, TestClient, wait }
+import ../share/grids { Block, design, Grid, Piece, Space }
+import ../share/history { grid_of }
+import ../share/patterns { would_finish }
+import ../share/symmetry { seen_by_eye }
+import ./account { joined }
+import ./curating { binding_of, curator, small_plan }
+import ./main { play }
+import ./quilts
+import ./sewing { left_for }
+
+with scenarios
+
+const names: List<Text> = ["Ann", "Bo", "Cy"]
+const allowance = 3
+
+// There are few choices, so that blocks are often finished and symmetric.
+type Three = Int where 0 <= it < 3
+type Move = sew(who: Three, row: Three, column: Three, look: Three) | sleep | crash | bind
+
+data Sewn { space: Space, piece: Piece, day: Int }  // A piece has its quilter's name for an id.
+data Model { sewn: List<Sewn> = [], day: Int = 0, is_bound: Bool = false }
+
+fn Model.left_for(self, name: Str) -> Int {
+  allowance - @sewn.count(it => it.piece.quilter_id == name and it.day == @day)
+}
+
+// This looks at every block of the finished picture, and not at the order of sewing.
+fn Model.points_for(self, name: Str) -> Int {
+  grid: Grid = Map.of(@sewn, it => (it.space, it.piece))
+  var points = 0
+  for (top, left, size) in [(0, 0, 2), (0, 1, 2), (1, 0, 2), (1, 1, 2), (0, 0, 3)] {
+    pieces = @sewn
+      .filter(it => 0 <= it.space.row - top < size and 0 <= it.space.column - left < size)
+      .map(it => it.piece)
+    own = pieces.count(piece => piece.quilter_id == name)
+    if pieces.size < size * size or own == pieces.size { continue }
+    colors = Set.of(pieces.flat_map(piece => [piece.design.upper, piece.design.lower]))
+    points += own
+      * if colors.size == 1 { 1 } else { seen_by_eye(grid, Block { top, left, size }).size }
+  }
+
+  points
+}
+
+fn sew_in_both(edit model: Model, member: TestClient, id: Str, space: Space, piece: Piece) {
+  sewing = Server.sewing.sew(id, space, piece.design)
+  is_taken = model.sewn.any(it => it.space == space)
+  if model.is_bound or is_taken or model.left_for(piece.quilter_id) == 0 {
+    expect member.send(sewing) fails e and e.kind is :invalid
+    return
+  }
+
+  own_piece = Piece { ..piece, quilter_id: member.send(Server.account.my_id()) }
+  preview = would_finish(grid_of(member.send(Server.quilts.one(id)).history), space, own_piece)
+  expect member.send(sewing) == preview
+  model.sewn.push(Sewn { space, piece, day: model.day })
+}
+
+fn compare(model: Model, members: [TestClient], id: Str) {
+  expect members.map(member => left_for(member, id)) == names.map(name => model.left_for(name))
+
+  history = members[0].send(Server.quilts.one(id)).history
+  expect history.map(it => it.number) == List.filled_by(model.sewn.size, i => i + 1)
+  expect history.map(it => (it.space, Piece { ..it.piece, quilter_id: it.quilter }))
+    == model.sewn.map(it => (it.space, it.piece))
+
+  open = members[0].send(Server.quilts.in_progress()).filter(it => it.id == id)
+  bound = members[0].send(Server.quilts.gallery(none)).quilts
+  expect (open.size, bound.size) == if model.is_bound { (0, 1) } else { (1, 0) }
+  summary = (open + bound)[0]
+  expect summary.pieces == history.map(it => (it.space, it.piece))
+  expect names.map(name => summary.standings.filter(it => it.name == name).sum(it => it.points))
+    == names.map(name => model.points_for(name))
+}
+
+// Returns each person's points.
+fn play_game(moves: [Move]) -> List<Int> {
+  (cora, members) = (curator("Cora"), names.map(name => joined(name)))
+  [id, other_id] = ["Spring", "Fall"].map(
+    title => cora.send(Server.curating.start(title, small_plan(allowance)))
+  ) else never
+
+  // Nothing in another quilt may make a difference.
+  sewing.sew_all(members, other_id, ["aC bC", "cC aC"])
+
+  var model = Model {}
+  for move in moves {
+    match move {
+      :sew(who, row, column, look) => {
+        piece = Piece { design: design(["L", "I", "L/I"][look]), quilter_id: names[who] }
+        sew_in_both(edit model, members[who], id, Space { row, column }, piece)
+      }
+      :sleep => {
+        wait(24h)
+        model.day += 1
+      }
+      :crash => {
+        kill()
+        start([])
+      }
+      :bind => if model.is_bound or model.sewn.is_empty() {
+        expect cora.send(binding_of(id, model.sewn.size)) fails e and e.kind is :invalid
+      } else {
+        cora.send(binding_of(id, model.sewn.size))
+        model.is_bound = true
+      }
+    }
+
+    compare(model, members, id)
+  }
+
+  names.map(name => model.points_for(name))
+}
+
+// Each turn is for one space of nine, and they're taken in the order of `when`.
+data Turn { when: u8, who: Three, look: Three, before: Interruption }
+type Interruption = nothing | night | crash | rival(Three)
+
+test "the server agrees with a plain list of patches" (turns: [Turn; 9]) {
+  set_time_limit(3m)
+  var moves = List<Move>()
+  for i in List.filled_by(9, i => i).sorted_by(i => turns[i].when) {
+    Turn { who, look, before, .. } = turns[i]
+    match before {
+      :nothing => {}
+      :night => moves.push(:sleep)
+      :crash => moves.push(:crash)
+      :rival(other) => moves.push(:sew(other, i / 3, i % 3, 0))
+    }
+
+    moves.push(:sew(who, i / 3, i % 3, look))
+  }
+
+  play(() => _ = play_game(moves + [:bind, :sleep] + moves[moves.size - 1..]))
+}
+
+test "the model and the server both give the points that were worked out by hand" {
+  // Each person sews a row of linen, but Bo's has indigo in the middle. The whole has six
+  // symmetries, and each quarter of it has one.
+  moves = List.filled_by(9, i => Move.sew(i / 3, i / 3, i % 3, if i == 4 { 1 } else { 0 }))
+  play(() => {
+    expect play_game([Move.bind] + moves) == [18 + 4, 18 + 8, 18 + 4]
+  })
+}
