@@ -29,8 +29,10 @@ pub fn quilt_to_sew(db: State, _user: User, id: Str) -> Quilt { find_open(db, id
 
 pub fn quilt_to_manage(db: State, tx: Tx, id: Str) -> Quilt {
   // Nobody who should get it is refused. The saved ranks are 1 for a curator and 5 for an admin.
-  claim succeeds == (db.quilts.row(id) is some(saved) and saved.binding is none
-    and tx.role >= if saved.curator_id == tx.user_id { 1 } else { 5 })
+  claim succeeds
+    == (db.quilts.row(id) is some(saved)
+      and saved.binding is none
+      and tx.role >= if saved.curator_id == tx.user_id { 1 } else { 5 })
 
   found = find_open(db, id)
   if not may_manage(tx.user_id, tx.role, found) {

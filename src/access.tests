@@ -1,13 +1,15 @@
+import calls { Edit }
 import server/access_test { Customer }
-import server/scenarios { anonymous }
+import server/scenarios { anonymous, checkpoint, Reply, TestClient }
 import server/two_worlds
 import ../share/grids { design, Space }
-import ./account { joined, signed_in }
-import ./curating { small_plan }
+import ./account { joined, mailed_code, signed_in }
+import ./curating { begun_by, binding_of, small_plan }
 import ./main { play }
 import ./notes
 import ./people { invited }
-import ./sewing { sew_one }
+import ./sewing { sew_one, sewing_of }
+import ./reset
 
 // This finds each export by itself, and fails if a member can see or change what's another's, or
 // use what's only for curators. Quilts are meant for every member to see and sew.
@@ -38,6 +40,57 @@ test "only curators can tell what a member's email address is" with scenarios {
     starting = Server.curating.start("Spring", small_plan())
     _ = bo.post_call(starting)
     sew_one(bo, admin.send(starting), 0, 0)
+  })
+}
+
+// Ann accepts an invitation to this address. She binds a quilt of her own, and sews into this one.
+fn take_part(admin: TestClient, address: Str, id: Str) -> Reply {
+  since = checkpoint()
+  admin.send(Server.people.invite("Ann", "{address}@example.com", :curator))
+  anonymous().send(Server.reset.set_password(mailed_code(address, since), "a-password"))
+  ann = signed_in(address)
+  ann.send(binding_of(begun_by(ann, "Fall"), 1))
+  ann.post_call(Server.sewing.sew(id, Space { row: 0, column: 0 }, design("L"), "Hello"))
+}
+
+// An invitee is in no quilt, so the test above would miss an address that's shown beside a name.
+// Signing in is left to that one, since here the test would give Bo the password that Ann chose.
+test "a quilt doesn't give away the address of its quilter, curator or binder" with scenarios {
+  set_time_limit(5m)
+  two_worlds.run(
+    play,
+    worlds => {
+      (admin, (bo, _)) = (signed_in("admin"), invited("bo"))
+      starting = Server.curating.start("Spring", small_plan())
+      id = admin.send(starting)
+      _ = worlds.secretly_either(
+        owner: admin,
+        outsiders: [bo],
+        () => take_part(admin, "ann", id),
+        () => take_part(admin, "amy", id),
+      )
+
+      _ = bo.post_call(starting)
+      expect bo.post_call(sewing_of(id, 0, 0)).contains("already sewed")
+      expect bo.post_call(Server.notes.remove(id, Space { row: 0, column: 0 })).status() == 403
+      sew_one(bo, id, 0, 1)
+    },
+    except: ["POST /_calls/account/sign_in"],
+  )
+}
+
+test "a visitor can't tell anything about a name, an open quilt or a bound one" with scenarios {
+  set_time_limit(5m)
+  two_worlds.run(play, worlds => {
+    admin = signed_in("admin")
+    _ = worlds.secretly(owner: admin, outsiders: [anonymous()], () => {
+      _ = admin.send(Server.account.rename(Edit.of("Admin", "Cora")))
+      admin.send(binding_of(begun_by(admin, "Fall"), 1))
+      id = admin.send(Server.curating.start("Spring", small_plan()))
+      admin.post_call(Server.sewing.sew(id, Space { row: 0, column: 0 }, design("L"), "Hello"))
+    })
+
+    _ = anonymous().post_call(Server.reset.set_password("a-guess", "a-password"))
   })
 }
 
