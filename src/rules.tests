@@ -35,9 +35,16 @@ test "only a curator starts a quilt, and in their own name" {
 }
 
 test "a quilt's terms never change" {
-  var generous = quilt_of("cora")
-  generous.plan.allowance = 3
-  expect broken(started(), "cora", :admin, db => db.quilts.put("spring", generous))
+  var changed = quilt_of("cora")
+  match each(0..5) {
+    0 => changed.plan.allowance = 3
+    1 => changed.plan.rows = 5
+    2 => changed.plan.columns = 4
+    3 => changed.plan.palette = [:linen, :cherry]
+    else => changed.plan.time_zone = "Asia/Tokyo"
+  }
+
+  expect broken(started(), "cora", :admin, db => db.quilts.put("spring", changed))
     == "a quilt's terms never change"
 }
 
@@ -87,10 +94,16 @@ test "nobody sews in another's name, or on another day" {
     == rule
 }
 
-test "a patch can't give another time on the same day" {
-  later = Moment.epoch() + 1h
-  expect broken(begun(), "bo", :member, db => force_patch(edit db, "bo", 3, 4, sewn_at: later))
-    == "a patch has its quilter's name and today's date"
+test "a patch's time and its day each have to be right" {
+  (now, tomorrow) = (Moment.epoch(), Moment.epoch() + 24h)
+  (sewn_at, day) = each((now + 1h, time.date(now)), (now, time.date(tomorrow)))
+  patch = Patch { design: design("L"), quilter_id: "bo", sewn_at, day, number: 3 }
+  expect broken(
+    begun(),
+    "bo",
+    :member,
+    db => db.patches.put(("spring", Space { row: 3, column: 4 }), patch),
+  ) == "a patch has its quilter's name and today's date"
 }
 
 // Bo sews a patch with each of these numbers, all in one change.
@@ -113,6 +126,11 @@ test "a patch takes the next number in its own quilt" {
     expect broken(before, "bo", :member, db => force_numbers(edit db, "spring", numbers))
       == "patches are numbered in the order of sewing"
   }
+}
+
+test "a patch needs a quilt" {
+  expect broken(begun(), "bo", :member, db => force_numbers(edit db, "nowhere", [1]))
+    == "a patch has its quilter's name and today's date"
 }
 
 test "a patch is inside its quilt, and in its colors" {
@@ -187,6 +205,31 @@ test "a score isn't removed, or copied to another block" {
   ) == "only a newly finished pattern scores"
 }
 
+test "a score isn't raised later" {
+  var before = corner_begun()
+  finish_corner(edit before)
+  raised = broken(before, "bo", :admin, db => {
+    _ = db.scores.update(("spring", corner), score => score.pattern.rate += 1)
+  })
+
+  expect raised == "a score never changes"
+}
+
+test "when a patch finishes patterns of two sizes, neither can be skipped" {
+  var before = started()
+  for i in 0..8 { force_patch(edit before, "ann", i / 3, i % 3) }
+  (last_space, skipped_size) = (Space { row: 2, column: 2 }, each(0, 2, 3))
+  outcome = broken(before, "bo", :member, db => {
+    force_patch(edit db, "bo", 2, 2)
+    for pattern in patterns_around(db.grid("spring"), last_space) {
+      if pattern.block.size == skipped_size { continue }
+      db.scores.put(("spring", pattern.block), Score { pattern, last_space })
+    }
+  })
+
+  expect outcome == if skipped_size == 0 { none } else { some("no pattern is missed") }
+}
+
 fn force_binding(edit db: State, binder_id: Str, bound_at: Moment = Moment.epoch()) {
   binding = Binding { binder_id, bound_at, dedication: "" }
   db.quilts.put("spring", Quilt { ..quilt_of("cora"), binding })
@@ -221,6 +264,16 @@ test "a bound quilt isn't reopened, removed or sewn into" {
   expect broken(bound, "cora", :admin, db => force_patch(edit db, "cora", 3, 4)) == rule
 }
 
+test "a bound quilt gets no more points, even for a pattern that it has" {
+  var bound = corner_begun()
+  finish_corner(edit bound)
+  force_binding(edit bound, "cora")
+  score = bound.scores.get(("spring", corner)) else never
+  bound.scores.remove(("spring", corner))
+  expect broken(bound, "cora", :admin, db => db.scores.put(("spring", corner), score))
+    == "a bound quilt never changes"
+}
+
 test "a quilt can only be discarded before its first patch" {
   expect broken(started(), "cora", :curator, db => db.quilts.remove("spring")) is none
   expect broken(begun(), "cora", :admin, db => db.quilts.remove("spring"))
@@ -236,6 +289,12 @@ test "nobody rewords a note, adds one later, or removes one that isn't theirs to
   expect broken(before, "ann", :admin, db => db.notes.put(bare, "Hello")) == rule
   expect broken(before, "di", :curator, db => db.notes.remove(noted)) == rule
   expect broken(before, each("ann", "cora"), :curator, db => db.notes.remove(noted)) is none
+}
+
+test "nobody leaves a note in an empty space, where it would seem to be the next quilter's" {
+  place = (Text("spring"), Space { row: 3, column: 4 })
+  expect broken(begun(), "bo", :admin, db => db.notes.put(place, "Hello"))
+    == "nobody tampers with a note"
 }
 
 // What has become of someone's account by the end of a change.
