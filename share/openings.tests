@@ -1,15 +1,12 @@
 import ./grids { sketched }
+import ./patterns { Alteration, altered, Near, would_finish }
+
+fn plan_of(rows: Int) -> Plan {
+  Plan { rows, columns: 5, palette: [:linen, :indigo, :cherry], allowance: 3, time_zone: "UTC" }
+}
 
 fn places(rows: [Str], quilter_id: Str) -> List<Text> {
-  plan = Plan {
-    rows: 4,
-    columns: 5,
-    palette: [:linen, :indigo, :cherry],
-    allowance: 3,
-    time_zone: "UTC",
-  }
-
-  openings(plan, sketched(rows), quilter_id).map(space => "{space.row} {space.column}")
+  openings(plan_of(4), sketched(rows), quilter_id).map(space => "{space.row} {space.column}")
 }
 
 test "a block that one person began is an opening only for others" {
@@ -25,4 +22,23 @@ test "a block with two gaps, or one that no patch can balance, isn't an opening"
 
 test "three colors make three squares and twelve pairs of triangles" {
   expect Set.of(designs_in([:linen, :indigo, :cherry])).size == 15
+}
+
+test "the hints are just the spaces where some patch would score" (
+  alterations: List<(Near, Near, Alteration)>,
+  gap: (Near, Near),
+  is_newcomer: Bool,
+) {
+  (plan, grid) = (plan_of(5), altered(alterations + [(gap.0, gap.1, :hole)]))
+  quilter_id = if is_newcomer { "d" } else { "a" }
+  pieces = List.filled_by(3 * 3 * 3, i => {
+    Piece {
+      design: pieced(Cut.all[i / 9], plan.palette[i / 3 % 3], plan.palette[i % 3]),
+      quilter_id,
+    }
+  })
+
+  spaces = List.filled_by(5 * 5, i => Space { row: i / 5, column: i % 5 })
+  expect openings(plan, grid, quilter_id)
+    == spaces.filter(space => pieces.any(piece => not would_finish(grid, space, piece).is_empty()))
 }

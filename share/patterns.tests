@@ -38,11 +38,11 @@ test "the whole of the largest quilt can be a pattern" {
   expect patterns_around(grid, Space { row: 15, column: 15 }).last()?.points() == 256
 }
 
-type Near = Int where 0 <= it < 5
-type Alteration = hole | other_hand | indigo | triangles(Cut, Bool)
+pub type Near = Int where 0 <= it < 5
+pub type Alteration = hole | other_hand | indigo | triangles(Cut, Bool)
 
 // This begins with one person's linen quilt, since a random one has hardly any large patterns.
-fn altered(alterations: [(Near, Near, Alteration)]) -> Grid {
+pub fn altered(alterations: [(Near, Near, Alteration)]) -> Grid {
   var grid = sketched(List.filled(5, "aL aL aL aL aL"))
   for (row, column, alteration) in alterations {
     space = Space { row, column }
