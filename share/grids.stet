@@ -37,15 +37,12 @@ pub fn Block.spaces(self) -> List<Space> {
 
   var spaces = List<Space>()
   for row in @top..@top + @size {
-    invariant every space: Space { spaces.has(space) == (@covers(space) and space.row < row) }
     invariant spaces.size == (row - @top) * @size
 
     for column in @left..@left + @size {
       invariant every space: Space {
         spaces.has(space) == (@covers(space) and space.is_before(row, column))
       }
-
-      invariant spaces.size == (row - @top) * @size + column - @left
 
       spaces.push(Space { row, column })
     }
@@ -60,10 +57,6 @@ pub fn Block.is_finished(self, grid: Grid) -> Bool {
   })
 
   for row in @top..@top + @size {
-    invariant every space: Space {
-      if @covers(space) and space.row < row { grid.has(space) }
-    }
-
     for column in @left..@left + @size {
       invariant every space: Space {
         if @covers(space) and space.is_before(row, column) { grid.has(space) }
@@ -84,11 +77,7 @@ pub fn blocks_around(space: Space) -> List<Block> {
 
   var blocks = List<Block>()
   for size in 2..=max_side {
-    invariant lists_up_to(blocks, space, size, 0, 0)
-
     for top in max(0, space.row - size + 1)..=min(space.row, max_side - size) {
-      invariant lists_up_to(blocks, space, size, top, 0)
-
       for left in max(0, space.column - size + 1)..=min(space.column, max_side - size) {
         invariant lists_up_to(blocks, space, size, top, left)
 

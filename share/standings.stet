@@ -27,7 +27,11 @@ pub fn standings(history: [Entry]) -> List<Standing> {
 
   scored = patterns_of(history)
   quilters = names_in(history).map((id, name) => totals_of(history, scored, id, name))
+
+  // Everyone is here at most once, since a Map's keys differ.
   prove quilters.all_distinct(one => one.id)
+
+  // Nobody is missing either, and ranking keeps both of those true.
   prove every entry in history { quilters.any(one => one.id == entry.piece.quilter_id) }
   ranked(quilters)
 }

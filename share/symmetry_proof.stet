@@ -37,7 +37,7 @@ proof fn edges_match(grid: Grid, block: Block, symmetry: Symmetry, space: Space)
   edge_matches(grid, block, symmetry, space, :top)
   edge_matches(grid, block, symmetry, space, :right)
   edge_matches(grid, block, symmetry, space, :bottom)
-  edge_matches(grid, block, symmetry, space, :left)
+  edge_matches(grid, block, symmetry, space, :left)  // Three would do, as they fix the fourth.
 }
 
 proof fn edge_matches(grid: Grid, block: Block, symmetry: Symmetry, space: Space, edge: Edge) {
@@ -46,12 +46,7 @@ proof fn edge_matches(grid: Grid, block: Block, symmetry: Symmetry, space: Space
   claim grid.get(space)?.design.along(edge)
     == grid.get(moved_space(symmetry, block, space))?.design.along(moved_edge(symmetry, edge))
 
-  dot = dot_near(space, edge)
-  image = dot_near(moved_space(symmetry, block, space), moved_edge(symmetry, edge))
   moves_match_geometry(symmetry, block, space, edge)
-  prove color(grid, dot) is not none and color(grid, dot) == color(grid, image)
-  has_color_of_nearest_edge(grid, dot)
-  has_color_of_nearest_edge(grid, image)
 }
 
 pub proof fn moves_match_geometry(symmetry: Symmetry, block: Block, space: Space, edge: Edge) {
@@ -82,21 +77,13 @@ proof fn dots_match(grid: Grid, block: Block, symmetry: Symmetry, dot: Dot, imag
   require looks_same(grid, block, symmetry)
   claim color(grid, dot) is not none and color(grid, dot) == color(grid, image)
 
-  prove matches_image(grid, block, symmetry, Space { row: dot.space.row, column: dot.space.column })
-
   dots_follow_edges(symmetry, block, dot, image)
-  has_color_of_nearest_edge(grid, dot)
-  has_color_of_nearest_edge(grid, image)
 }
 
 proof fn dots_follow_edges(symmetry: Symmetry, block: Block, dot: Dot, image: Dot) {
   require block.covers(dot.space), lands_on(symmetry, block, dot, image)
   claim image.space == moved_space(symmetry, block, dot.space)
   claim nearest_edge(image) == moved_edge(symmetry, nearest_edge(dot))
-}
-
-proof fn has_color_of_nearest_edge(grid: Grid, dot: Dot) {
-  claim color(grid, dot) == grid.get(dot.space)?.design.along(nearest_edge(dot))
 }
 
 spec fn nearest_edge(dot: Dot) -> Edge {

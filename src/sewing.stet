@@ -65,7 +65,14 @@ export mutation sew(
   finished
 }
 
-spec fn is_fair(db: State, id: Str, space: Space, design: Design, quilter_id: Str, now: Moment) -> Bool {
+spec fn is_fair(
+  db: State,
+  id: Str,
+  space: Space,
+  design: Design,
+  quilter_id: Str,
+  now: Moment,
+) -> Bool {
   Quilt { plan, binding, .. } = db.quilts.row(id) else return false
   binding is none
     and space.row < plan.rows
