@@ -5,6 +5,7 @@
 - **Should a block of one color score?** It does look the same when it's mirrored, so it scores, but at the lowest rate. Otherwise the best play would be a blank sheet. A checkerboard still scores very highly, since every block of it is a pattern. Scoring each design only once would stop that.
 - **Whose day is "each day", for people in several time zones?** Each quilt has one time zone, which its curator chooses, and its days end at midnight there.
 - **Who is a colleague?** Anyone who can reach the server and confirm an email address. So someone with two addresses counts as two people. To go by invitation only, set `anyone_may_join` to false in share/joining.stet.
+- **Should an admin be able to change an offensive name, or erase that of someone who has left?** Here nobody can, since a quilt's credits belong to its makers. An admin can only disable the account.
 
 ## Rules that must always hold
 
@@ -15,13 +16,19 @@
 - Only a quilt's own curator may rename, bind or discard it. So may an admin, in case that curator has left.
 - Only curators and admins see other people's email addresses.
 
+### Names
+- Only its owner changes a member's name. A curator can set an invitee's, until they accept.
+- A name is only removed along with its account, as when an invitation is withdrawn.
+- The name of someone who has sewn into a quilt, started one or bound one is never removed.
+
 ### Sewing
 - Nobody sews in someone else's name.
 - A patch is a plain square or two triangles, in the quilt's own colors, and it lies inside the quilt.
 - The first person to sew into a space keeps it. A patch is never changed or removed.
 - Someone who loses a space, or is refused for any other reason, keeps their allowance.
 - Nobody sews more patches into a quilt in a day than it allows.
-- A quilt's size, colors, allowance and time zone never change.
+- A quilt's patches are numbered from 1 in the order of sewing, and each has the time that it was sewn.
+- A quilt's size, colors, allowance, time zone and curator never change.
 
 ### Scoring
 - Every finished square block that looks the same when it's mirrored or turned scores as its last patch is sewn, if at least two people contributed to it. Nothing else scores.
@@ -33,6 +40,8 @@
 - Only its writer, the quilt's curator or an admin can remove a note. They can even once the quilt is bound.
 
 ### Binding
+- A quilt's label says who really bound it, and when.
+- A bound quilt has at least one patch.
 - A bound quilt stays in the gallery as it was. It gets no more patches or points, and can't be renamed, reopened or discarded.
 - Nobody's work is thrown away: a quilt that has a patch can't be discarded.
 
@@ -41,7 +50,7 @@
 - Each quilt has its own allowance, and what isn't used in a day is lost.
 - A title has up to 60 characters, a note 140 and a dedication 200.
 - The two triangles of a patch have different colors, since otherwise it's a plain square.
-- A quilt can be bound while it has empty spaces, but not before its first patch. A full one waits for its curator.
+- A quilt can be bound while it has empty spaces. A full one waits for its curator.
 - Binding is refused once if a patch has come since the curator opened the dialog.
 - Five patterns are outlined at first: the newest on an open quilt, and the best on a bound one. The reader can ask for all or none.
 - People with the same points share a place.

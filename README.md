@@ -18,28 +18,47 @@ Admins make people curators on the People screen. Any admin can demote or disabl
     stet accept                       # records the saved types, after they change
 
 ## What's proved and what's tested
-**Proved for every mutation,** in src/rules.stet:
+**Proved for every mutation,** including any that's added later, in src/rules.stet:
 - A patch is never replaced or removed, so the first person to sew into a space keeps it.
-- A patch is in its maker's own name, inside its quilt, and in that quilt's colors.
-- Nobody sews more than a quilt's allowance in one of its days. Working out the day from the time zone, and counting the right patches, are only tested.
+- A patch is in its maker's own name, inside its quilt, and in that quilt's colors. It has the time that it was sewn, and its quilt's next number.
+- Nobody sews more than a quilt's allowance in one day of that quilt's time zone.
+- A patch saves a score for each pattern that it finishes, with just the points that were earned. Nothing else scores.
 - A block's score is never changed or removed, and a block has room for only one.
-- Only a curator or an admin starts a quilt, and only its own curator or an admin changes it. Its size, colors, allowance and time zone never change.
+- Only a curator or an admin starts a quilt, and only its own curator or an admin changes it. Its size, colors, allowance, time zone and curator never change.
+- A binding says who bound the quilt and when, and a bound quilt has a patch.
 - A bound quilt, its patches and its scores never change, and a quilt with a patch isn't discarded.
 - A note only comes with its writer's patch, and only they, the quilt's curator or an admin can remove it.
+- Only a curator or an admin sets or removes someone else's name.
+- The name of a quilt's quilter, curator or binder is never removed, and only they change it. Inviting and withdrawing check that on every call, and would panic.
 
-**Proved of the scoring code,** in share/:
-- The patterns found for a patch are exactly the blocks around it that are full, have two or more contributors, and pass the test of symmetry.
-- That test moves each edge of a patch to where plane geometry says. That it then compares the right colors is only tested, against a model that paints the block and flips the picture.
-- Everyone with a patch in a pattern gets some points, and nobody else does. How many is only tested.
+**Proved of the scoring,** in share/:
+- The patterns found for a patch are exactly the blocks around it that are full, have two or more contributors, and have a symmetry. Each is found once.
+- A block has a symmetry just when that mirror or turn takes every dot of its picture to a dot of the same color.
+- A pattern lists just the symmetries that it has, and how many of its patches each person sewed. Each patch earns a point for each symmetry, or one point in a block of one color.
+- Everyone who has sewn is listed once, with the right totals of patches, patterns and points. Their place is one more than the number of people who have more points.
 
-**Checked on every save, and not proved:** that the scores which are saved are those that the scoring code finds, with none missed. Reading the saved patches for that code is only tested.
+**Proved of single functions,** in src/:
+- Sewing takes a patch just when the quilt is open, the space is inside it and empty, the colors are its own, and some allowance is left. It saves the design and the note that were asked for. A refusal changes nothing, so it costs no allowance.
+- The test of who may manage an open quilt never turns away an admin, or its curator while they have that role. Binding changes nothing about a quilt but its label.
+- A quilt's history has each saved patch once, in the order of their numbers, with its quilter's name, its note and the patterns that it finished. Its label has the saved binder's name, time and dedication.
 
-**Only tested:** that a fair patch is saved, that a refusal costs no allowance, that visitors see no quilts and members see no addresses, and everything that the page shows, including totals, places, previews and hints. The tests include races, lost replies, crashes and restarts, and test/largest_quilt.py has 22 people fill the largest quilt on the built server.
+**Where the proofs stop.** They cover calls that return, so they don't rule out a panic. They trust Stet's store, its sign-in and its table of time zones. The rules are about changes, so they say nothing of rows that another release saved. The one exception is that a bound quilt has a patch, which a new release checks on all the rows as it starts.
+
+**Checked on every save, and not proved:** that someone else's name is only set while they're an invitee, and that a name is only removed along with its account.
+
+**Only tested:**
+- That the queries pass on the right history, label and totals, that each quilt is in the right list, and what the basket says is left and when it refills. src/whole_game.tests plays generated games against a plain model.
+- That a fair request to start, rename, bind or discard a quilt, to remove a note or to change an account succeeds.
+- That visitors learn nothing of quilts or names, and members nothing of addresses, even from a count or a refusal.
+- Everything that the page shows, including previews, hints and the replay.
+- Races, lost replies, crashes and restarts. test/largest_quilt.py also has 22 people fill the largest quilt on the built server.
+- That each rule refuses what it should. src/rules.tests breaks them all on purpose.
 
 ## Reading the code
-- share/ has the game, which both sides use. Read designs, grids, symmetry and patterns.stet in that order.
+- share/ has the game, which both sides use. Read designs, grids, symmetry and patterns.stet in that order. symmetry_proof.stet has only lemmas.
 - src/ is the server. state.stet has what's saved, rules.stet how it may change, and access.stet who may do what. No table is private, since every member may see every quilt.
 - site/ is the page, which starts in site/src/app.stet.
+- proofs/ has the proofs that took a long search. `stet prove` writes it.
 
 The page uses Stet's look, data table, dialogs, tabs, toasts, tooltips, combobox, icons and avatars. It leaves out extra/zoomable, since the whole quilt fits the screen and the arrow keys already move between its spaces, and widgets/shortcuts, since those arrows are its only keys.
 
