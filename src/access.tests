@@ -90,7 +90,8 @@ test "a visitor can't tell anything about a name, an open quilt or a bound one" 
       admin.post_call(Server.sewing.sew(id, Space { row: 0, column: 0 }, design("L"), "Hello"))
     })
 
-    _ = anonymous().post_call(Server.reset.set_password("a-guess", "a-password"))
+    // This shows the test how a visitor sets a password, which it can't work out by itself.
+    _ = invited("bo")
   })
 }
 
