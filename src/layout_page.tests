@@ -1,7 +1,8 @@
 // What the screens share, through the page.
-import test_tabs { css }
+import test_tabs { BrowserTab, css, open_tab }
 import server/scenarios
-import ./account { joined }
+import ./account { joined, signed_in }
+import ./curating { begun_by, binding_of }
 import ./main { play }
 import ./sewing { new_quilt }
 
@@ -13,4 +14,42 @@ test "the first link in the header leads back to the open quilts" {
     tab.click("On the frame")
     expect tab.address() == "/" and tab.texts(css("nav [aria-current]")) == ["On the frame"]
   })
+}
+
+// An address with a hole that doesn't fit still compiles, and only fails when it's clicked.
+test "every link on every screen leads to a screen" {
+  play(() => {
+    admin = signed_in("admin")
+    (open, bound) = (begun_by(admin, "Spring"), begun_by(admin, "Fall"))
+    admin.send(binding_of(bound, 1))
+    screens: List<Text> = [
+      "/",
+      "/gallery",
+      "/guide",
+      "/people",
+      "/account",
+      "/start",
+      "/quilts/{open}",
+      "/quilts/{bound}",
+    ]
+
+    follow_links(admin.open_tab("/"), screens + ["/nowhere"], screens)
+    lobby: List<Text> = ["/", "/forgot-password", "/reset"]
+    follow_links(open_tab("/", browser: "visitor"), lobby, lobby)
+  })
+}
+
+fn follow_links(tab: BrowserTab, starts: [Text], screens: [Text]) {
+  for start in starts {
+    tab.visit(start)
+    links = tab.texts(css("a"))
+    expect not links.is_empty()
+    for text in links {
+      link = css("a", text: text)
+      address = tab.attribute(link, "href")
+      tab.click(link)
+      expect tab.address() == address and screens.has(tab.address())
+      tab.visit(start)
+    }
+  }
 }
