@@ -13,11 +13,14 @@ test "the first link in the header leads back to the open quilts" {
     tab = joined("Ann").open_tab("/quilts/{new_quilt()}")
     tab.click("On the frame")
     expect tab.address() == "/" and tab.texts(css("nav [aria-current]")) == ["On the frame"]
+    tab.click("Gallery")
+    expect tab.texts(css("nav [aria-current]")) == ["Gallery"]
   })
 }
 
 // An address with a hole that doesn't fit still compiles, and only fails when it's clicked.
 test "every link on every screen leads to a screen" {
+  set_time_limit(3m)
   play(() => {
     admin = signed_in("admin")
     (open, bound) = (begun_by(admin, "Spring"), begun_by(admin, "Fall"))

@@ -38,11 +38,11 @@ pub view Shell(children: view()) in Layout {
         <img src="/icon.svg" alt="" width="24" height="24"/>"The Traveling Quilt"
       </a>
       <nav>
-        <NavLink section="" icon={icons.scissors}>"On the frame"</NavLink>
-        <NavLink section="gallery" icon={icons.images}>"Gallery"</NavLink>
-        <NavLink section="guide" icon={icons.book_open}>"How to play"</NavLink>
+        <NavLink to="/" icon={icons.scissors}>"On the frame"</NavLink>
+        <NavLink to="/gallery" icon={icons.images}>"Gallery"</NavLink>
+        <NavLink to="/guide" icon={icons.book_open}>"How to play"</NavLink>
         if @is_curator {
-          <NavLink section="people" icon={icons.users}>"People"</NavLink>
+          <NavLink to="/people" icon={icons.users}>"People"</NavLink>
         }
       </nav>
       <div class="row">
@@ -59,10 +59,10 @@ pub view Shell(children: view()) in Layout {
   <tooltips.Tooltips/>
 }
 
-view NavLink(section: Str, icon: icons.Drawing, children: view()) {
-  live is_current = (router.segments().first() else "") == section
+view NavLink(to: Href, icon: icons.Drawing, children: view()) {
+  live is_current = "{to}" == "/{router.segments().first() else ""}"
 
-  <a href="/{section}" aria-current={if @is_current { "page" }}>
+  <a href={to} aria-current={if @is_current { "page" }}>
     <Icon name={icon}/>children()
   </a>
 }
