@@ -5,7 +5,7 @@ import ../share/grids { Space }
 import ../share/patterns { pattern_in, patterns_around }
 import ./days
 import ./roles { Role }
-import ./state { Patch, Quilt, State }
+import ./state { can_reorder_its_line, Patch, Quilt, State }
 
 // ## Names
 
@@ -18,6 +18,13 @@ pub fn credited_names_stay(before: State, after: State, tx: Tx) -> Bool {
 pub fn curators_name_others(before: State, after: State, tx: Tx) -> Bool {
   after.names.all_changes(before.names, (id, _, _) => {
     id == tx.user_id or tx.role >= Role.curator.rank()
+  })
+}
+
+pub fn names_keep_to_themselves(before: State, after: State) -> Bool {
+  after.names.all_changes(before.names, (_, _, new_name) => {
+    name = new_name else return true
+    not can_reorder_its_line(name)
   })
 }
 

@@ -342,6 +342,19 @@ test "people set their own names, but can't go without one" {
     == "a member keeps their name unless they change it"
 }
 
+test "no name has a character that reorders its line" {
+  c = Char(each(0x202a, 0x202b, 0x202c, 0x202d, 0x202e, 0x2066, 0x2067, 0x2068, 0x2069))
+  name: UserName = each("{c}Ann", "A{c}nn", "Ann{c}")
+  expect broken(started(), "ann", :admin, db => db.names.put("ann", name))
+    == "a name can't reorder the text beside it"
+}
+
+test "a name may be in any script, with the joiners and marks that it needs" {
+  name: UserName =
+    each("שרה\u{200f}", "علی\u{200c}رضا", "山田\u{3000}花子", "J.\u{202f}Zoë 👩\u{200d}🎨")
+  expect broken(started(), "ann", :member, db => db.names.put("ann", name)) is none
+}
+
 test "not even an admin changes or removes the name of a quilter, a curator or a binder" {
   (rule, id) = ("a name in a quilt stays, and only its owner changes it", each("ann", "cora", "di"))
   var before = begun()
