@@ -10,11 +10,20 @@ pub type UserName = state.UserName
 
 pub fn name_of(db: State, user_id: Str) -> Text { db.names.get(user_id) else "" }
 
+pub fn check_name(name: Str) {
+  claim succeeds == not state.can_reorder_its_line(name)
+
+  if state.can_reorder_its_line(name) {
+    fail calls.invalid("That name has a hidden character. Type it afresh.", field: "name")
+  }
+}
+
 export query my_id(user: User, _db: State) -> Text { user.id }
 export query my_name(user: User, db: State) -> Text { name_of(db, user.id) }
 
 export mutation rename(user: User, edit db: State, name: Edit<UserName>) -> UserName {
   new_name = name.over(db.names.get(user.id) else panic("every account has a name"))
+  check_name(new_name)
   db.names.put(user.id, new_name)
   new_name
 }
@@ -36,6 +45,7 @@ export mutation join(
   safe to repeat
 
   if not anyone_may_join { fail calls.forbidden("You need an invitation to join.") }
+  check_name(name)
   account_mail.check_can_send()
   backend.sign_up_with_code(edit session, email, password, code, database, (draft, user) => {
     draft.state.names.insert(user.id, name)

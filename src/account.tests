@@ -90,5 +90,12 @@ test "nobody takes a name that would turn round the points beside it" with scena
     tab.click("Change name")
     expect ann.send(Server.account.my_name()) == "Ann"
     expect tab.has_text(css("form", showing: "Change name"), "hidden character")
+
+    for call in [
+      Server.account.join("Bo\u{2067}", "bo@example.com", "a-password", none),
+      Server.people.invite("Bo\u{2067}", "bo@example.com", :member),
+    ] {
+      expect signed_in("admin").send(call) fails e and e.message.contains("hidden character")
+    }
   })
 }

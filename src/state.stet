@@ -15,15 +15,12 @@ import ./rules
 pub type UserName = Text
   where not it.is_blank() and it.char_count() <= 100, "Enter a name of up to 100 characters."
 
-// A name is shown in the same line as points and addresses. These are Unicode's embeddings, overrides
-// and isolates, whose effect on the direction of writing runs on past the name's end. This isn't in
-// UserName's `where`, so that a name that an earlier release saved can still be read and changed.
+// A name is shown in the same line as points and addresses. These are Unicode's embeddings,
+// overrides and isolates, whose effect on the direction of writing runs on past the name's end.
+// This isn't in UserName's `where`, so that a name that an earlier release saved can still be read
+// and changed.
 pub fn can_reorder_its_line(name: Str) -> Bool {
-  for c in name.chars {
-    if c is '\u{202a}'..='\u{202e}' | '\u{2066}'..='\u{2069}' { return true }
-  }
-
-  false
+  name.chars.any(c => c is '\u{202a}'..='\u{202e}' | '\u{2066}'..='\u{2069}')
 }
 
 pub type Note = Text where it.char_count() <= 140, "Keep your note to 140 characters."
