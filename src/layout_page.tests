@@ -1,4 +1,5 @@
 // What the screens share, through the page.
+import calls { Edit }
 import test_tabs { BrowserTab, css, open_tab }
 import server/scenarios
 import ./account { joined, signed_in }
@@ -55,4 +56,16 @@ fn follow_links(tab: BrowserTab, starts: [Text], screens: [Text]) {
       tab.visit(start)
     }
   }
+}
+
+// These tests measure the page, so they run in Chromium.
+test "a curator's long name doesn't make a quilt wider than a phone" {
+  set_time_limit(3m)
+  play(() => {
+    admin = signed_in("admin")
+    _ = admin.send(Server.account.rename(Edit.of("Admin", "W".repeat(100))))
+    tab = admin.open_tab("/quilts/{begun_by(admin)}")
+    tab.resize(390, 800)
+    expect not tab.overflows_horizontally(css("html"))
+  })
 }
