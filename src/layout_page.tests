@@ -1,9 +1,10 @@
 // What the screens share, through the page.
-import calls { Edit }
-import test_tabs { BrowserTab, css, open_tab }
+import calls { Edit, Seen }
+import test_tabs { BrowserTab, css, open_tab, role }
 import server/scenarios
+import ../share/grids { design, Space }
 import ./account { joined, signed_in }
-import ./curating { begun_by, binding_of }
+import ./curating { begun_by, binding_of, small_plan }
 import ./main { play }
 import ./sewing { new_quilt }
 
@@ -68,4 +69,47 @@ test "a curator's long name doesn't make a quilt wider than a phone" {
     tab.resize(390, 800)
     expect not tab.overflows_horizontally(css("html"))
   })
+}
+
+test "every screen fits a phone, with the longest of everything that people can write" {
+  set_time_limit(3m)
+  play(() => {
+    (admin, ann) = (signed_in("admin"), joined("Ann"))
+    for (person, name) in [(copy admin, "Admin"), (copy ann, "Ann")] {
+      _ = person.send(Server.account.rename(Edit.of(name, "W".repeat(100))))
+    }
+
+    [empty, full] = [0, 1].map(
+      _ => admin.send(Server.curating.start("W".repeat(60), small_plan(allowance: 12)))
+    ) else never
+    for i in 0..20 {
+      (member, space) = (if i % 2 == 0 { admin } else { ann }, Space { row: i / 5, column: i % 5 })
+      _ = member.send(Server.sewing.sew(full, space, design("L"), "W".repeat(140)))
+    }
+
+    tab = admin.open_tab("/")
+    tab.resize(390, 800)
+    var too_wide = too_wide_on(tab, "/quilts/{empty}", ["Discard"])
+    too_wide += too_wide_on(tab, "/quilts/{full}", ["Journal", "Find patch 1", "Bind the quilt"])
+    admin.send(Server.curating.bind(full, Seen.of(20), "W".repeat(200)))
+    too_wide += too_wide_on(tab, "/quilts/{full}", [role(:tab, "Patterns")])
+    for screen in ["/", "/gallery", "/people", "/account"] {
+      too_wide += too_wide_on(tab, screen, [])
+    }
+
+    expect too_wide == []
+  })
+}
+
+// Opens a screen and makes these clicks, and returns the steps after which something didn't fit.
+fn too_wide_on(tab: BrowserTab, screen: Str, clicks: [Text]) -> List<Text> {
+  var steps = List<Text>()
+  tab.visit(screen)
+  if tab.overflows_horizontally(css("html")) { steps.push(screen) }
+  for target in clicks {
+    tab.click(target)
+    if tab.overflows_horizontally(css("html, dialog")) { steps.push(target) }
+  }
+
+  steps
 }
