@@ -15,6 +15,9 @@
   :root { --backing: #100e0d; --basting: #57504a; --wood: #6b5036; --highlight: #40351a }
 }
 
+/* Any of these may hold a name or a title, which can be one long word. */
+h1, h2, p, small { overflow-wrap: anywhere }
+
 h1 { font-size: 2.25rem }
 h2 { font: 600 1.4rem/1.2 var(--font-heading) }
 q { font: italic 1.05rem var(--font-heading) }

@@ -1,4 +1,3 @@
-h1 { overflow-wrap: anywhere }
 .totals { display: flex; gap: 1.75rem; margin: 0 }
 .totals:not(:last-child) { margin-inline-end: 1.5rem }
 .totals div { display: block }
