@@ -35,6 +35,12 @@ export mutation rename(
   id: Text,
   title: Edit<Title>,
 ) -> Title {
+  claim if succeeds {
+    (old db).quilts.row(id) is some(was) and db.quilts.row(id) == Quilt { ..was, title: result }
+  }
+
+  claim only_this_row_differs(old db, db, id)
+
   var quilt = access.quilt_to_manage(db, tx, id)
   quilt.title = title.over(quilt.title)
   db.quilts.put(id, quilt)
@@ -57,6 +63,8 @@ export mutation bind(
     (old db).quilts.row(id) is some(open) and db.quilts.row(id) == Quilt { ..open, binding }
   }
 
+  claim only_this_row_differs(old db, db, id)
+
   var quilt = access.quilt_to_manage(db, tx, id)
   patch_count = db.patches.count_under(id)
   seen_patches.check_unchanged(patch_count)
@@ -70,10 +78,18 @@ export mutation bind(
 
 // For a quilt that was started by mistake.
 export mutation discard(_curator: Staff, edit db: State, edit tx: Tx, id: Text) {
+  claim only_this_row_differs(old db, db, id)
+
   _ = access.quilt_to_manage(db, tx, id)
   if db.patches.count_under(id) > 0 {
     fail calls.invalid("Someone has sewn into this quilt, so it can't be discarded.")
   }
 
   db.quilts.remove(id)
+}
+
+// The rules would let a curator remove notes, or change another quilt of theirs, at the same time.
+spec fn only_this_row_differs(before: State, after: State, id: Text) -> Bool {
+  after.quilts.differs_only_at(before.quilts, id)
+    and identical(after, State { ..before, quilts: after.quilts })
 }

@@ -41,6 +41,8 @@ export mutation sew(
   claim succeeds == is_fair(old db, id, space, design, tx.user_id, tx.now)
   claim if succeeds { db.patches.row((id, space))?.design == design }
   claim if succeeds and not note.is_blank() { db.notes.row((id, space)) == note }
+  claim if note.is_blank() { identical(db.notes, old db.notes) }
+  claim db.notes.differs_only_at(old db.notes, (id, space))
 
   // A patch costs one of the allowance, and a refusal costs nothing.
   claim if succeeds { db.patches.differs_only_at(old db.patches, (id, space)) }
