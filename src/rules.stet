@@ -1,5 +1,6 @@
 // The rules of the game, which `State.rules` applies to every change. Each compares the saved rows
 // as they were before the change with how they are after it.
+import tzdata
 import server/saved_state { Tx }
 import ../share/grids { Space }
 import ../share/patterns { pattern_in, patterns_around }
@@ -45,6 +46,14 @@ pub fn curators_start(before: State, after: State, tx: Tx) -> Bool {
     quilt => quilt.curator_id,
     id => id == tx.user_id and tx.role >= Role.curator.rank(),
   )
+}
+
+// Without its time zone a quilt has no days, so its screen couldn't be opened.
+pub fn starts_are_real(before: State, after: State, tx: Tx) -> Bool {
+  after.quilts.all_changes(before.quilts, (_, old_quilt, new_quilt) => {
+    (none, some(quilt)) = (old_quilt, new_quilt) else return true
+    quilt.started_at == tx.now and tzdata.load(quilt.plan.time_zone) is not none
+  })
 }
 
 pub fn terms_stay(before: State, after: State) -> Bool {
@@ -109,6 +118,11 @@ pub fn patches_are_signed(before: State, after: State, tx: Tx) -> Bool {
       and patch.sewn_at == tx.now
       and patch.day == days.day_at(quilt.plan, tx.now)
   })
+}
+
+// In a job, or a mutation that's open to visitors, the user's id is "".
+pub fn quilters_are_signed_in(before: State, after: State) -> Bool {
+  all_new_patches(before, after, (_, _, _, patch) => patch.quilter_id != "")
 }
 
 // Two patches that came in one change would have no order, so a quilt gets one at a time.

@@ -34,6 +34,13 @@ test "only a curator starts a quilt, and in their own name" {
   expect broken(started(), "di", :admin, db => db.quilts.put("new", quilt_of("cora"))) == rule
 }
 
+test "a quilt starts now, in a time zone that exists" {
+  var quilt = quilt_of("di")
+  if each(true, false) { quilt.started_at += 1s } else { quilt.plan.time_zone = "Mars/Olympus" }
+  expect broken(started(), "di", :admin, db => db.quilts.put("new", quilt))
+    == "a quilt starts now, in a time zone that exists"
+}
+
 test "a quilt's terms never change" {
   var changed = quilt_of("cora")
   match each(0..5) {
@@ -92,6 +99,11 @@ test "nobody sews in another's name, or on another day" {
   expect broken(begun(), "ann", :member, db => force_patch(edit db, "bo", 3, 4)) == rule
   expect broken(begun(), "ann", :member, db => force_patch(edit db, "ann", 3, 4, sewn_at: tomorrow))
     == rule
+}
+
+test "a visitor or a job can't sew, and so be a pattern's second quilter" {
+  expect broken(begun(), "", :member, db => force_patch(edit db, "", 3, 4))
+    == "only someone who is signed in sews"
 }
 
 test "a patch's time and its day each have to be right" {

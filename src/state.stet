@@ -194,6 +194,12 @@ pub State is saved_state.Stored {
       tx.keeps_rule("only a curator starts a quilt", rules.curators_start(before, after, tx))
     proved require kept_starters
 
+    kept_starts = tx.keeps_rule(
+      "a quilt starts now, in a time zone that exists",
+      rules.starts_are_real(before, after, tx),
+    )
+    proved require kept_starts
+
     kept_plans = tx.keeps_rule("a quilt's terms never change", rules.terms_stay(before, after))
     proved require kept_plans
 
@@ -226,6 +232,9 @@ pub State is saved_state.Stored {
       rules.patches_are_signed(before, after, tx),
     )
     proved require kept_signatures
+
+    // A proof doesn't know that a `User` has an id.
+    tx.guard_rule("only someone who is signed in sews", rules.quilters_are_signed_in(before, after))
 
     kept_fit = tx.keeps_rule("a patch fits its quilt", rules.patches_fit(before, after))
     proved require kept_fit
