@@ -2,7 +2,9 @@ import calls { Edit }
 import server/access_test { Customer }
 import server/scenarios { anonymous, checkpoint, Reply, TestClient }
 import server/two_worlds
+import ../share/fabrics { Fabric }
 import ../share/grids { design, Space }
+import ../share/plans { Plan }
 import ./account { joined, mailed_code, signed_in }
 import ./curating { begun_by, binding_of, small_plan }
 import ./main { play }
@@ -109,6 +111,13 @@ fn set_up_users(name: Str) -> Customer {
   ((curator, _), (leaver, leaver_id)) =
     (invited("curator-{name}", :curator), invited("left-{name}", :curator))
   id = curator.send(Server.curating.start("Spring", small_plan()))
+
+  // The test wants to see each fabric accepted, and only looks at a palette's first.
+  for fabric in Fabric.all {
+    palette: List<Fabric> = [fabric, if fabric == :linen { :indigo } else { :linen }]
+    _ = curator.send(Server.curating.start("Colors", Plan { ..small_plan(), palette }))
+  }
+
   for column in 0..2 {
     _ = user.send(Server.sewing.sew(id, Space { row: 0, column }, design("L"), "From {name}"))
   }
