@@ -5,7 +5,7 @@ A slow patchwork game for remote colleagues. A curator starts a quilt, and each 
 Each patch in a pattern earns its maker a point for each of the block's symmetries. There are six: four mirrors, a half turn and a quarter turn. A block of one color earns just one point a patch. NOTES.md has the other rules.
 
 ## Starting it
-It's written in Stet, and its tests and `stet run --watch` need Node 22.15 or later.
+It's written in Stet, and its tests and `stet run --watch` need Node 22.15 or later. A few tests measure the page in Chromium.
 
     ADMIN_EMAIL=you@example.com ADMIN_PASSWORD=choose-a-password stet run --watch
 
@@ -14,7 +14,7 @@ Open http://127.0.0.1:8081, sign in with those details, and start a quilt. Colle
 Admins make people curators on the People screen. Any admin can demote or disable any other.
 
     stet prove --thorough             # proves the claims
-    stet test --thorough --scripts    # runs every test; the scripts need Python 3 and Chromium
+    stet test --thorough --scripts    # runs every test; the scripts need Python 3
     stet accept                       # records the saved types, after they change
 
 ## What's proved and what's tested
@@ -25,10 +25,12 @@ Admins make people curators on the People screen. Any admin can demote or disabl
 - A patch saves a score for each pattern that it finishes, with just the points that were earned. Nothing else scores.
 - A block's score is never changed or removed, and a block has room for only one.
 - Only a curator or an admin starts a quilt, and only its own curator or an admin changes it. Its size, colors, allowance, time zone and curator never change.
+- A new quilt has the time that it was started, and a time zone that exists.
 - A binding says who bound the quilt and when, and a bound quilt has a patch.
 - A bound quilt, its patches and its scores never change, and a quilt with a patch isn't discarded.
 - A note only comes with its writer's patch, and only they, the quilt's curator or an admin can remove it.
 - Only a curator or an admin sets or removes someone else's name.
+- A new name has none of Unicode's direction overrides, embeddings or isolates. That the list of those is right is only tested.
 - The name of a quilt's quilter, curator or binder is never removed, and only they change it. Inviting and withdrawing check that on every call, and would panic.
 
 **Proved of the scoring,** in share/:
@@ -38,19 +40,21 @@ Admins make people curators on the People screen. Any admin can demote or disabl
 - Everyone who has sewn is listed once, with the right totals of patches, patterns and points. Their place is one more than the number of people who have more points.
 
 **Proved of single functions,** in src/:
-- Sewing takes a patch just when the quilt is open, the space is inside it and empty, the colors are its own, and some allowance is left. It saves the design and the note that were asked for. A refusal changes nothing, so it costs no allowance.
-- The test of who may manage an open quilt never turns away an admin, or its curator while they have that role. Binding changes nothing about a quilt but its label.
+- Sewing takes a patch just when the quilt is open, the space is inside it and empty, the colors are its own, and some allowance is left. It saves the design and the note that were asked for, and touches no other note. A refusal changes nothing, so it costs no allowance.
+- The test of who may manage an open quilt never turns away an admin, or its curator while they have that role.
+- Binding changes nothing but that quilt's label, renaming nothing but its title, and discarding nothing but that quilt. Removing a note removes just that one.
 - A quilt's history has each saved patch once, in the order of their numbers, with its quilter's name, its note and the patterns that it finished. Its label has the saved binder's name, time and dedication.
 
 **Where the proofs stop.** They cover calls that return, so they don't rule out a panic. They trust Stet's store, its sign-in and its table of time zones. The rules are about changes, so they say nothing of rows that another release saved. The one exception is that a bound quilt has a patch, which a new release checks on all the rows as it starts.
 
-**Checked on every save, and not proved:** that someone else's name is only set while they're an invitee, and that a name is only removed along with its account.
+**Checked on every save, and not proved:** that someone else's name is only set while they're an invitee, that a name is only removed along with its account, and that only someone who is signed in sews.
 
 **Only tested:**
 - That the queries pass on the right history, label and totals, that each quilt is in the right list, and what the basket says is left and when it refills. src/whole_game.tests plays generated games against a plain model.
 - That a fair request to start, rename, bind or discard a quilt, to remove a note or to change an account succeeds.
+- That a new quilt has the title and the terms that were asked for, that sewing reports the patterns that it saved, and that binding is refused if the curator hasn't seen every patch.
 - That visitors learn nothing of quilts or names, and members nothing of addresses, even from a count or a refusal.
-- Everything that the page shows, including previews, hints and the replay.
+- Everything that the page shows, including previews, hints and the replay. src/layout_page.tests follows the links, and fits the longest texts on a phone.
 - Races, lost replies, crashes and restarts. test/largest_quilt.py also has 22 people fill the largest quilt on the built server.
 - That each rule refuses what it should. src/rules.tests breaks them all on purpose.
 
