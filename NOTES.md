@@ -2,12 +2,7 @@
 
 ## Open questions
 - **Who is a colleague? Decide this before the app goes on the internet.** Here it's anyone who can reach the server and confirm an email address. Each address counts as a person, even eve+1@ and eve+2@ of one mailbox. So a stranger can read every quilt and note, score alone, or fill a quilt in seconds, and patches can't be removed. To go by invitation only, set `anyone_may_join` to false in share/joining.stet.
-- **What is "a pattern", when it scores only once?** Here it's one block: a size, at one place in one quilt. So the same design sewn somewhere else scores again, and so does a larger block around one that has scored.
-- **Should a block of one color score?** It does look the same when it's mirrored, so it scores, but at the lowest rate. Otherwise the best play would be a blank sheet. A checkerboard still scores very highly, since every block of it is a pattern. Scoring each design only once would stop that.
-- **Whose day is "each day", for people in several time zones?** Each quilt has one time zone, which its curator chooses, and its days end at midnight there.
-- **Should an admin be able to change an offensive name, or erase that of someone who has left?** Here nobody can, since a quilt's credits belong to its makers. An admin can only disable the account, which leaves the name in the gallery for good.
 - **May two people have the same name?** Here they may, so a member can pass as a colleague or as "Admin", even in a bound quilt. A name can also be one that looks blank, such as the Hangul filler. Points stay with the right account. Names could be made unique instead.
-- **Should a bound quilt's title or dedication be correctable?** Here nobody can change or remove either, even if it's wrong or offensive. An admin could be allowed to, as with notes.
 
 ## Rules that must always hold
 
@@ -20,6 +15,8 @@
 
 ### Names
 - Only its owner changes a member's name. A curator can set an invitee's, until they accept.
+- The one exception is that an admin can clear the name of someone who is disabled. It becomes "Former quilter" everywhere, even in a bound quilt. Several people may have that name, and nobody can choose it.
+- Clearing a name changes only that name. Every patch, note, credit and score stays its maker's.
 - A new name has none of the hidden characters that reorder a line, so it can't turn round the points or the address beside it.
 - A name is only removed along with its account, as when an invitation is withdrawn.
 - The name of someone who has sewn into a quilt, started one or bound one is never removed.
@@ -30,13 +27,16 @@
 - The first person to sew into a space keeps it. A patch is never changed or removed.
 - Someone who loses a space, or is refused for any other reason, keeps their allowance.
 - Nobody sews more patches into a quilt in a day than it allows.
+- A quilt's days end at midnight in its own time zone.
 - A quilt's patches are numbered from 1 in the order of sewing, and each has the time that it was sewn.
 - A quilt has the time that it was really started, and a time zone that exists.
 - A quilt's size, colors, allowance, time zone and curator never change.
 
 ### Scoring
 - Every finished square block that looks the same when it's mirrored or turned scores as its last patch is sewn, if at least two people contributed to it. Nothing else scores.
+- A pattern is one block, of one size at one place in one quilt. So the same design sewn somewhere else scores again, and so does a larger block around one that has scored.
 - A pattern scores only once, and its points never change.
+- A block of one color scores at the lowest rate.
 - Everyone who has a patch in a pattern is credited, and nobody else is.
 
 ### Notes
@@ -46,7 +46,8 @@
 ### Binding
 - A quilt's label says who really bound it, and when.
 - A bound quilt has at least one patch.
-- A bound quilt stays in the gallery as it was. It gets no more patches or points, and can't be renamed, reopened or discarded.
+- A bound quilt stays in the gallery as it was. It gets no more patches or points, and can't be reopened or discarded.
+- A bound quilt's title and dedication never change.
 - Nobody's work is thrown away: a quilt that has a patch can't be discarded.
 
 ## Other rules
