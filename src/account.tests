@@ -1,10 +1,14 @@
 // Scenes get their users from `joined`, `signed_in` and `join_by_form`, and from people.tests.
 import test_tabs { BrowserTab, css, open_tab }
 import server/scenarios {
-  Checkpoint, Reply, TestClient, anonymous, as_user, becomes_true, checkpoint, last_as_reply,
+  Checkpoint, Reply, TestClient, anonymous, as_user, becomes_true, checkpoint, last_as_reply, wait,
 }
+import ./curating { small_plan }
 import ./main { play }
-import ./people { invited }
+import ./people { invited, names_listed, team }
+import ./sewing { sew_one }
+import ./reset
+import ./quilts
 
 // `Server.FILE.NAME(…)` makes the call that the page would. A client's `send` sends it and returns
 // the result, or fails as it would on the page. `post_call` returns the whole reply.
@@ -78,6 +82,36 @@ test "nobody joins without the code that was mailed to their address" with scena
     refusal = if anyone_may_join { "That code is wrong" } else { "You need an invitation" }
     expect post_join("bo", code).contains(refusal)
     expect anonymous().send(Server.account.sign_in("bo@example.com", "a-password")) fails _
+  })
+}
+
+test "a stranger can't join, or tell who has, until a curator invites them" with scenarios {
+  play(() => {
+    ((_, cora, _, _), since) = (team(), checkpoint())
+    [as_stranger, as_member] = ["eve@elsewhere.example", "ann@example.com"].map(email => {
+      anonymous().post_call(Server.account.join("Eve", email, "a-password", none))
+    }) else never
+
+    expect (as_stranger.status(), as_member.status()) == (403, 403)
+    expect as_stranger.contains("invitation") and as_stranger.body == as_member.body
+    wait(1m)
+    expect since.outgoing_calls("MAIL").is_empty()
+    expect names_listed(cora) == ["Admin", "Ann", "Bo", "Cora"]
+
+    cora.send(Server.people.invite("Eve", "eve@example.com", :member))
+    anonymous().send(Server.reset.set_password(mailed_code("eve", since), "a-password"))
+    id = cora.send(Server.curating.start("Spring", small_plan()))
+    sew_one(signed_in("eve"), id, 0, 0)
+    expect cora.send(Server.quilts.one(id)).history.map(entry => entry.quilter) == ["Eve"]
+  })
+}
+
+test "the sign-in screen says to ask for an invitation, and offers no other way in"
+    with scenarios, test_tabs {
+  play(() => {
+    tab = open_tab("/")
+    expect tab.texts(css("button")) == ["Sign in"]
+    expect tab.is_visible("New here? Ask a curator for an invitation.")
   })
 }
 

@@ -15,6 +15,11 @@ pub fn invited(name: Str, role: Role = :member) -> (TestClient, Text) {
   (signed_in(name), id_of(admin, name))
 }
 
+// The admin, the curator Cora, and the members Ann and Bo.
+pub fn team() -> (TestClient, TestClient, TestClient, TestClient) {
+  (signed_in("admin"), invited("Cora", :curator).0, invited("Ann").0, invited("Bo").0)
+}
+
 fn id_of(staff: TestClient, name: Str) -> Text {
   everyone = staff.send(Server.people.list())
   copy (everyone.first_where(it => it.email == "{name.lower_ascii()}@example.com")
@@ -61,7 +66,7 @@ test "an admin can disable another, even the first, but not themselves" with sce
   })
 }
 
-fn names_listed(staff: TestClient) -> List<Text> {
+pub fn names_listed(staff: TestClient) -> List<Text> {
   staff.send(Server.people.list()).map(it => it.name).sorted()
 }
 
