@@ -10,6 +10,14 @@ import ./state { can_reorder_its_line, Patch, Quilt, State }
 
 // ## Names
 
+// An account gets its first name as it's made. An admin who is added at the start passes too, since
+// that change counts as their own.
+pub fn curators_add_people(before: State, after: State, tx: Tx) -> Bool {
+  after.names.all_changes(before.names, (_, old_name, _) => {
+    old_name is not none or tx.role >= Role.curator.rank()
+  })
+}
+
 pub fn credited_names_stay(before: State, after: State, tx: Tx) -> Bool {
   after.names.all_changes(before.names, (id, old_name, new_name) => {
     old_name is none or not after.is_credited(id) or (id == tx.user_id and new_name is not none)

@@ -346,8 +346,21 @@ test broken_by_naming {
   :admin, :invited, none    => "a member keeps their name unless they change it"
 }
 
+// Ann has an account, and so a name.
+fn with_ann() -> State {
+  var db = started()
+  db.names.insert("ann", "Annie")
+  db
+}
+
+test "nobody lets themselves in" {
+  expect broken(started(), "eve", :member, db => db.names.put("eve", "Eve"))
+    == "nobody lets themselves in"
+  expect broken(started(), "di", :admin, db => db.names.put("di", "Admin")) is none
+}
+
 test "people set their own names, but can't go without one" {
-  expect broken(started(), "ann", :member, db => db.names.put("ann", "Ann")) is none
+  expect broken(with_ann(), "ann", :member, db => db.names.put("ann", "Ann")) is none
   expect broken(started(), "bo", :member, db => db.names.put("ann", "Ann"))
     == "only a curator can set someone else's name"
   expect broken_by_naming(:member, :active, none, by_ann: true)
@@ -364,7 +377,7 @@ test "no name has a character that reorders its line" {
 test "a name may be in any script, with the joiners and marks that it needs" {
   name: UserName =
     each("שרה\u{200f}", "علی\u{200c}رضا", "山田\u{3000}花子", "J.\u{202f}Zoë 👩\u{200d}🎨")
-  expect broken(started(), "ann", :member, db => db.names.put("ann", name)) is none
+  expect broken(with_ann(), "ann", :member, db => db.names.put("ann", name)) is none
 }
 
 test "not even an admin changes or removes the name of a quilter, a curator or a binder" {

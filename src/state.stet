@@ -184,6 +184,9 @@ pub State is saved_state.Stored {
     )
     proved require kept_lines
 
+    kept_door = tx.keeps_rule("nobody lets themselves in", rules.curators_add_people(before, after, tx))
+    proved require kept_door
+
     // This one depends on what the library does to accounts, which a proof can't follow.
     tx.guard_rule(
       "a member keeps their name unless they change it",
