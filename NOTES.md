@@ -1,12 +1,12 @@
 # Notes
 
 ## Open questions
-- **Who is a colleague? Decide this before the app goes on the internet.** Here it's anyone who can reach the server and confirm an email address. Each address counts as a person, even eve+1@ and eve+2@ of one mailbox. So a stranger can read every quilt and note, score alone, or fill a quilt in seconds, and patches can't be removed. To go by invitation only, set `anyone_may_join` to false in share/joining.stet.
 - **May two people have the same name?** Here they may, so a member can pass as a colleague or as "Admin", even in a bound quilt. A name can also be one that looks blank, such as the Hangul filler. Points stay with the right account. Names could be made unique instead.
 
 ## Rules that must always hold
 
 ### Who may see and do what
+- People join only by invitation, apart from an admin who is added as the server starts. Any other attempt is refused and mails nothing, with the same answer whether or not the address has an account.
 - A visitor who hasn't signed in sees no quilt and no name, and changes nothing.
 - A member sees every quilt, who sewed each patch, and the scores. They may sew into any quilt that isn't bound.
 - A curator is a member who may also start quilts, invite members and disable them. An admin is a curator who also gives out roles.

@@ -9,7 +9,7 @@ It's written in Stet, and its tests and `stet run --watch` need Node 22.15 or la
 
     ADMIN_EMAIL=you@example.com ADMIN_PASSWORD=choose-a-password stet run --watch
 
-Open http://127.0.0.1:8081, sign in with those details, and start a quilt. Colleagues join with a mailed code, which is printed in the terminal until you set up mail. The server also starts with no settings, but then nobody can start a quilt.
+Open http://127.0.0.1:8081, sign in with those details, and start a quilt. Colleagues join only by invitation, from the People screen. Each is mailed a link, which is printed in the terminal until you set up mail. The server also starts with no settings, but then nobody can sign in.
 
 Admins make people curators on the People screen. Any admin can demote or disable any other.
 

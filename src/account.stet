@@ -1,8 +1,6 @@
-// Joining, signing in, and a user's own account.
+// Signing in, and a user's own account.
 import calls { Edit }
 import server/backend { Password, Session, User }
-import ../share/joining { anyone_may_join }
-import ./account_mail
 import ./roles { Role }
 import ./state { database, State }
 
@@ -31,25 +29,19 @@ export mutation rename(user: User, edit db: State, name: Edit<UserName>) -> User
 export query is_curator(user: User) -> Bool { user.role >= Role.curator.rank() }
 export query is_admin(user: User) -> Bool { user.role >= Role.admin.rank() }
 
-// The page calls this twice: the first call mails a code, and the second brings it. Without that, a
-// stranger could take someone's address, and be given their records by staff who go by it. The
-// function that's passed last runs in the transaction that adds the user. It can refuse them or
-// save rows.
+// People join only by invitation (people.stet). The page doesn't call this, but one from an earlier
+// release may still be open, so it keeps the parameters that such a page sends.
 export mutation join(
-  edit session: Session,
-  name: UserName,
+  edit _session: Session,
+  name: Text,
   email: Text,
   password: Password,
   code: Text?,
 ) by anyone {
   safe to repeat
 
-  if not anyone_may_join { fail calls.forbidden("You need an invitation to join.") }
-  check_name(name)
-  account_mail.check_can_send()
-  backend.sign_up_with_code(edit session, email, password, code, database, (draft, user) => {
-    draft.state.names.insert(user.id, name)
-  })
+  _ = (name, email, password, code)
+  fail calls.forbidden("You need an invitation to join. Ask a curator for one.")
 }
 
 export mutation sign_in(edit session: Session, email: Text, password: Password) by anyone {

@@ -1,6 +1,6 @@
 import test_tabs { BrowserTab, css, in_row, open_tab, role }
 import server/scenarios { anonymous, TestClient }
-import ./account { join_by_form, joined }
+import ./account { joined, sign_in_by_form }
 import ./main { play }
 import ./sewing { new_quilt, sew_all }
 
@@ -9,8 +9,8 @@ with scenarios, test_tabs
 test "a newcomer is told that there's no quilt yet, and a visitor sees nothing" {
   play(() => {
     expect anonymous().send(Server.quilts.in_progress()) fails e and e.kind is :signed_out
-    tab = open_tab("/")
-    join_by_form(tab, "Ann")
+    (_, tab) = (joined("Ann"), open_tab("/"))
+    sign_in_by_form(tab, "Ann", "a-password")
     expect tab.is_visible("Nothing is on the frame")
     open_tab("/").click("Sign out")
     expect tab.is_visible("Sign in")

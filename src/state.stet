@@ -184,7 +184,8 @@ pub State is saved_state.Stored {
     )
     proved require kept_lines
 
-    kept_door = tx.keeps_rule("nobody lets themselves in", rules.curators_add_people(before, after, tx))
+    kept_door =
+      tx.keeps_rule("nobody lets themselves in", rules.curators_add_people(before, after, tx))
     proved require kept_door
 
     // This one depends on what the library does to accounts, which a proof can't follow.
