@@ -20,7 +20,7 @@ pub fn team() -> (TestClient, TestClient, TestClient, TestClient) {
   (signed_in("admin"), invited("Cora", :curator).0, invited("Ann").0, invited("Bo").0)
 }
 
-fn id_of(staff: TestClient, name: Str) -> Text {
+pub fn id_of(staff: TestClient, name: Str) -> Text {
   everyone = staff.send(Server.people.list())
   copy (everyone.first_where(it => it.email == "{name.lower_ascii()}@example.com")
     else panic("not listed")).id
