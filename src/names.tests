@@ -1,4 +1,3 @@
-// Choosing a name, for oneself or for an invitee.
 import calls { Edit, ExportCall }
 import tasks
 import test_tabs { css }
@@ -7,6 +6,60 @@ import ./account { mailed_code, signed_in }
 import ./main { play }
 import ./people { id_of, names_listed, team }
 import ./reset
+
+// The rules and the mutations share `key` and `is_readable`, so only these tests would notice a
+// slip in either.
+
+// Spaces, controls, format characters, fillers, a variation selector, a tag and the inkless
+// symbols.
+const unseen = " \t\n\u{0}\u{7f}\u{85}\u{a0}\u{ad}\u{34f}\u{115f}\u{1160}\u{17b4}\u{180e}\u{2003}"
+  + "\u{200b}\u{200d}\u{200f}\u{2028}\u{2060}\u{2800}\u{3000}\u{3164}\u{fe0f}\u{feff}\u{ffa0}\u{fff9}"
+  + "\u{fffc}\u{13441}\u{13442}\u{16fe4}\u{1d159}\u{e0041}"
+
+test "a character that can't be seen neither makes a name nor changes one" {
+  for c in unseen.chars {
+    expect not is_readable("{c}") and not is_readable("?{c}\u{301}")
+    expect is_readable("{c}A") and key("{c}A{c}\u{308}n{c}{c}n{c}") == key("Änn")
+  }
+}
+
+test "nothing unseen disguises any name" (before: Text, after: Text, pick: u8) {
+  choices = unseen.chars.list()
+  disguised: Text = "{before}{choices[Int(pick) % choices.size]}{after}"
+  expect key(disguised) == key(before + after)
+  expect is_readable(disguised) == is_readable(before + after)
+}
+
+fn are_same(a: Str, b: Str) -> Bool { key(a) == key(b) }
+
+test are_same {
+  "Ann B", "annb"                          => true
+  "Strauß", "STRAUSS"                      => true
+  "Οδυσσέας", "ΟΔΥΣΣΈΑΣ"                   => true
+  "Zoë", "ZOE\u{308}"                      => true
+  "한", "\u{1112}\u{1161}\u{3164}\u{11ab}" => true
+  "Ann", "Änn"                             => false
+  "Ann", "Ann."                            => false
+  "Ann 1", "Ann 2"                         => false
+  "रानी", "रीना"                           => false
+  "रानी", "रान"                            => false
+  "มีนา", "มานา"                            => false
+  "李明", "李朋"                           => false
+}
+
+test is_readable {
+  "7"       => true
+  "٣"       => true
+  "李"      => true
+  "ש"       => true
+  "한"      => true
+  ""        => false
+  "-_."     => false
+  "🧵"      => false
+  "\u{93e}" => false
+}
+
+// ## Choosing a name, for oneself or for an invitee
 
 pub fn name_of(member: TestClient) -> Text { member.send(Server.account.my_name()) }
 

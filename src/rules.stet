@@ -5,6 +5,7 @@ import server/saved_state { Tx }
 import ../share/grids { Space }
 import ../share/patterns { pattern_in, patterns_around }
 import ./days
+import ./names
 import ./roles { Role }
 import ./state { can_reorder_its_line, Patch, Quilt, State }
 
@@ -34,6 +35,28 @@ pub fn names_keep_to_themselves(before: State, after: State) -> Bool {
   after.names.all_changes(before.names, (_, _, new_name) => {
     name = new_name else return true
     not can_reorder_its_line(name)
+  })
+}
+
+pub fn names_are_readable(before: State, after: State) -> Bool {
+  after.names.all_changes(before.names, (_, _, new_name) => {
+    name = new_name else return true
+    names.is_readable(name)
+  })
+}
+
+pub fn names_are_not_taken(before: State, after: State, tx: Tx) -> Bool {
+  after.names.all_changes(before.names, (id, old_name, new_name) => {
+    name = new_name else return true
+    is_new_admin = old_name is none and id == tx.user_id and tx.role >= Role.admin.rank()
+    (is_new_admin and name == names.for_new_admin) or not after.is_anothers_name(id, name)
+  })
+}
+
+pub fn cleared_name_is_reserved(before: State, after: State) -> Bool {
+  after.names.all_changes(before.names, (_, _, new_name) => {
+    name = new_name else return true
+    names.key(name) != names.key(names.cleared)
   })
 }
 

@@ -391,3 +391,38 @@ test "not even an admin changes or removes the name of a quilter, a curator or a
     expect broken(before, remover, :admin, db => db.names.remove(id)) == rule
   }
 }
+
+test "a new name has a visible letter or digit" {
+  name: UserName = each("\u{3164}", "\u{2800}", "???")
+  expect broken(with_ann(), "ann", :admin, db => db.names.put("ann", name))
+    == "a name has a visible letter or digit"
+}
+
+test "nobody takes another's name, and two people don't take one together" {
+  rule = "nobody takes a name that another account has"
+  var before = with_ann()
+  before.names.insert("bo", "Bo")
+  expect broken(before, "ann", :member, db => db.names.put("ann", "ANNIE")) is none
+  expect broken(before, "bo", :admin, db => db.names.put("bo", "an nie")) == rule
+  expect broken(before, "bo", :admin, db => db.names.put("invitee", "Annie")) == rule
+  expect broken(before, "bo", :admin, db => {
+    for id in ["ann", "bo"] { db.names.put(id, "Sam") }
+  }) == rule
+}
+
+test "only an admin who has just been added shares the name Admin, and no other name" {
+  rule = "nobody takes a name that another account has"
+  var before = with_ann()
+  before.names.insert("first", "Admin")
+  expect broken(before, "new", :admin, db => db.names.put("new", "Admin")) is none
+  expect broken(before, "new", :admin, db => db.names.put("new", "Annie")) == rule
+  expect broken(before, "new", :curator, db => db.names.put("new", "Admin")) == rule
+  expect broken(before, "ann", :admin, db => db.names.put("ann", "Admin")) == rule
+  expect broken(before, "first", :admin, db => db.names.put("invitee", "Admin")) == rule
+}
+
+test "nobody chooses the name of a former quilter" {
+  name: UserName = each("Former quilter", "FORMERQUILTER")
+  expect broken(with_ann(), "ann", :admin, db => db.names.put("ann", name))
+    == "nobody chooses the name of a former quilter"
+}

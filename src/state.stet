@@ -8,6 +8,7 @@ import ../share/designs { Design }
 import ../share/grids { Block, Grid, Piece, Space }
 import ../share/patterns { Pattern }
 import ../share/plans { Dedication, Plan, Title }
+import ./names
 import ./roles { Role }
 import ./rules
 
@@ -21,6 +22,14 @@ pub type UserName = Text
 // and changed.
 pub fn can_reorder_its_line(name: Str) -> Bool {
   name.chars.any(c => c is '\u{202a}'..='\u{202e}' | '\u{2066}'..='\u{2069}')
+}
+
+// This isn't a unique index. Names from an earlier release may be shared, and so may the two in
+// names.stet that the server gives out.
+pub data NameIndexes { by_key: store.Index<Text> }
+
+pub NameIndexes is store.Indexes<Text, UserName> {
+  fn add_keys(edit self, _id: Text, name: UserName) { @by_key.add(names.key(name)) }
 }
 
 pub type Note = Text where it.char_count() <= 140, "Keep your note to 140 characters."
@@ -74,7 +83,7 @@ pub type Scores = store.Table<(Text, Block), Score>
 // Every member may see all of these rows, so none is private.
 pub type State {
   // By user id. These are shown to others, and email addresses aren't.
-  pub names: store.Table<Text, UserName> = store.Table(),
+  pub names: store.Table<Text, UserName, store.InMemory, NameIndexes> = store.Table(),
   pub quilts: store.Table<Text, Quilt, store.InMemory, QuiltIndexes> = store.Table(),  // by id
 
   // By quilt and space, so a space can't hold two.
@@ -91,6 +100,15 @@ pub State is store.Tables
 
 // ## Reading
 // The rules and the mutations both read through these, so only their claims would notice a slip.
+
+// Whether any account but this one has the name, however it's spelled.
+pub fn State.is_anothers_name(self, user_id: Str, name: Str) -> Bool {
+  claim result == any id: Text {
+    id != user_id and @names.row(id) is some(theirs) and names.key(theirs) == names.key(name)
+  }
+
+  @names.all_with_key(it => it.by_key, names.key(name)).keys().any(id => id != user_id)
+}
 
 // Whether some quilt shows this person's name.
 pub fn State.is_credited(self, user_id: Str) -> Bool {
@@ -183,6 +201,15 @@ pub State is saved_state.Stored {
       rules.names_keep_to_themselves(before, after),
     )
     proved require kept_lines
+
+    kept_letters = tx.keeps_rule("a name has a visible letter or digit", rules.names_are_readable(before, after))
+    proved require kept_letters
+
+    kept_identities = tx.keeps_rule("nobody takes a name that another account has", rules.names_are_not_taken(before, after, tx))
+    proved require kept_identities
+
+    kept_reserve = tx.keeps_rule("nobody chooses the name of a former quilter", rules.cleared_name_is_reserved(before, after))
+    proved require kept_reserve
 
     kept_door =
       tx.keeps_rule("nobody lets themselves in", rules.curators_add_people(before, after, tx))
