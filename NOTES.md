@@ -1,7 +1,7 @@
 # Notes
 
 ## Open questions
-- **May two people have the same name?** Here they may, so a member can pass as a colleague or as "Admin", even in a bound quilt. A name can also be one that looks blank, such as the Hangul filler. Points stay with the right account. Names could be made unique instead.
+- **May someone respell a name that they already share?** Two members may both be "Alex" from an earlier release, and two admins may both be "Admin". Anyone may respell their own name, but nobody may choose one that another account has. Here the second rule wins, so "ALEX" is refused until the other Alex changes theirs. Each may keep their name exactly as it is, and so an invitee can still be invited again under it.
 
 ## Rules that must always hold
 
@@ -17,6 +17,11 @@
 - Only its owner changes a member's name. A curator can set an invitee's, until they accept.
 - The one exception is that an admin can clear the name of someone who is disabled. It becomes "Former quilter" everywhere, even in a bound quilt. Several people may have that name, and nobody can choose it.
 - Clearing a name changes only that name. Every patch, note, credit and score stays its maker's.
+- Nobody can choose, for themselves or an invitee, a name that another account has, counting invitees and disabled members. Case, spaces and invisible characters are ignored, and accents and vowel signs count. A name is free once nobody has it.
+- An admin who is added as the server starts is called "Admin", even if someone else is.
+- A new name has a visible letter or digit, in any script.
+- A name that's refused gets its reason at the name's field, changes nothing and mails nothing.
+- Names that an earlier release saved stay, even if they're shared or look blank.
 - A new name has none of the hidden characters that reorder a line, so it can't turn round the points or the address beside it.
 - A name is only removed along with its account, as when an invitation is withdrawn.
 - The name of someone who has sewn into a quilt, started one or bound one is never removed.

@@ -75,8 +75,8 @@ test "every screen fits a phone, with the longest of everything that people can 
   set_time_limit(3m)
   play(() => {
     (admin, ann) = (signed_in("admin"), joined("Ann"))
-    for (person, name) in [(copy admin, "Admin"), (copy ann, "Ann")] {
-      _ = person.send(Server.account.rename(Edit.of(name, "W".repeat(100))))
+    for (person, name, letter) in [(copy admin, "Admin", "W"), (copy ann, "Ann", "Ŵ")] {
+      _ = person.send(Server.account.rename(Edit.of(name, letter.repeat(100))))
     }
 
     [empty, full] = [0, 1].map(

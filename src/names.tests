@@ -165,10 +165,21 @@ test "each form shows why a name is refused, at its field" with scenarios, test_
   play(() => {
     (_, cora, _, _) = team()
     tab = cora.open_tab("/account")
-    tab.type("The name on your patches", "ann")
-    tab.click("Change name")
-    expect tab.is_visible(taken)
-    expect tab.attribute("The name on your patches", "aria-invalid") == "true"
+    for (name, reason) in [
+      ("ann", taken),
+      ("W".repeat(101), "Enter a name of up to 100 characters."),
+    ] {
+      tab.type("The name on your patches", name)
+      tab.click("Change name")
+      expect tab.texts(css(".field-error")) == [reason]
+      expect tab.count(css("[name=name][aria-invalid], [name=name] [aria-invalid]")) == 1
+    }
+
+    for name in ["Coral", "Cora B"] {
+      tab.type("The name on your patches", name)
+      tab.click("Change name")
+      expect name_of(cora) == name and tab.count(css(".field-error, .form-error")) == 0
+    }
 
     tab.click("People")
     tab.type("Their name", "???")

@@ -10,6 +10,7 @@ import server/password_reset
 import ./account
 import ./account { UserName }
 import ./account_mail
+import ./names
 import ./roles
 import ./roles { Role }
 import ./state { database, State }
@@ -22,7 +23,11 @@ pub fn add_first_admin() {
     "ADMIN_PASSWORD",
     database,
     Role.admin.rank(),
-    (draft, admin) => { draft.state.names.insert(admin.id, "Admin") },
+    (draft, admin) => {
+      // A proof can't see this inside the library.
+      if draft.tx.role < Role.admin.rank() { panic("this change counts as the new admin's own") }
+      draft.state.names.insert(admin.id, names.for_new_admin)
+    },
   )
 }
 
@@ -62,10 +67,13 @@ data Invitation { name: UserName, email: Text, role: Role }
 Invitation is backend.Change {
   fn save(self, staff: Staff, edit db: State, edit tx: Tx) {
     if @role is not :member { roles.check_at_least(staff.role, :admin) }
-    account.check_name(@name)
     member = password_reset.invite(edit tx, @email, members.as_staff(staff), database)
     members.set_role(edit tx, member.id, @role.rank(), members.as_staff(staff), database)
     check_uncredited(db, member.id)
+
+    // Only now is it known whether they were already invited. A refusal undoes all of the above,
+    // including the mail.
+    account.check_name(db, member.id, @name)
     db.names.put(member.id, @name)
   }
 }

@@ -146,13 +146,13 @@ test "the guide works out its examples" {
   })
 }
 
-test "someone who changes their name keeps their own points, even if a colleague has that name" {
+test "someone who changes their name keeps their own points" {
   play(() => {
     (members, id) = quilt_under_way()
     tab = members[1].open_tab("/account")
-    tab.type("The name on your patches", "Ann")
+    tab.type("The name on your patches", "Ann B")
     tab.click("Change name")
     tab.visit("/quilts/{id}")
-    expect tab.texts(css("tbody tr")) == ["1 A Ann 3 2 19", "2 A Ann 3 2 9", "3 C Cy 1 0 0"]
+    expect tab.texts(css("tbody tr")) == ["1 A Ann 3 2 19", "2 AB Ann B 3 2 9", "3 C Cy 1 0 0"]
   })
 }

@@ -7,7 +7,7 @@ import ../share/patterns { pattern_in, patterns_around }
 import ./days
 import ./names
 import ./roles { Role }
-import ./state { can_reorder_its_line, Patch, Quilt, State }
+import ./state { can_reorder_its_line, Patch, Quilt, State, UserName }
 
 // ## Names
 
@@ -48,16 +48,23 @@ pub fn names_are_readable(before: State, after: State) -> Bool {
 pub fn names_are_not_taken(before: State, after: State, tx: Tx) -> Bool {
   after.names.all_changes(before.names, (id, old_name, new_name) => {
     name = new_name else return true
-    is_new_admin = old_name is none and id == tx.user_id and tx.role >= Role.admin.rank()
-    (is_new_admin and name == names.for_new_admin) or not after.is_anothers_name(id, name)
+    is_new_admin(tx, id, old_name, name) or not after.is_anothers_name(id, name)
   })
 }
 
-pub fn cleared_name_is_reserved(before: State, after: State) -> Bool {
-  after.names.all_changes(before.names, (_, _, new_name) => {
+pub fn cleared_name_is_reserved(before: State, after: State, tx: Tx) -> Bool {
+  after.names.all_changes(before.names, (id, old_name, new_name) => {
     name = new_name else return true
-    names.key(name) != names.key(names.cleared)
+    is_new_admin(tx, id, old_name, name) or names.key(name) != names.key(names.cleared)
   })
+}
+
+// An admin who is added as the server starts doesn't choose their name.
+fn is_new_admin(tx: Tx, id: Str, old_name: UserName?, name: Str) -> Bool {
+  old_name is none
+    and id == tx.user_id
+    and tx.role >= Role.admin.rank()
+    and name == names.for_new_admin
 }
 
 // Others can name someone only until they accept their invitation, and a name is only removed

@@ -5,7 +5,7 @@ import time
 import server/members
 import ../share/grids { Block, design }
 import ../share/plans { Plan }
-import ./state { Binding, database, Score, UserName }
+import ./state { Binding, database, Score }
 
 fn quilt_of(curator_id: Str) -> Quilt {
   plan = Plan { rows: 4, columns: 5, palette: [:linen, :indigo], allowance: 2, time_zone: "UTC" }

@@ -202,13 +202,20 @@ pub State is saved_state.Stored {
     )
     proved require kept_lines
 
-    kept_letters = tx.keeps_rule("a name has a visible letter or digit", rules.names_are_readable(before, after))
+    kept_letters =
+      tx.keeps_rule("a name has a visible letter or digit", rules.names_are_readable(before, after))
     proved require kept_letters
 
-    kept_identities = tx.keeps_rule("nobody takes a name that another account has", rules.names_are_not_taken(before, after, tx))
+    kept_identities = tx.keeps_rule(
+      "nobody takes a name that another account has",
+      rules.names_are_not_taken(before, after, tx),
+    )
     proved require kept_identities
 
-    kept_reserve = tx.keeps_rule("nobody chooses the name of a former quilter", rules.cleared_name_is_reserved(before, after))
+    kept_reserve = tx.keeps_rule(
+      "nobody chooses the name of a former quilter",
+      rules.cleared_name_is_reserved(before, after, tx),
+    )
     proved require kept_reserve
 
     kept_door =

@@ -1,4 +1,5 @@
 // A user's own account.
+import calls { Edit }
 import editing { Draft }
 import widgets/toasts
 import ../../src/account
@@ -16,16 +17,22 @@ view AccountScreen() at "/account" in Shell {
 view NameForm(name: account.UserName) {
   var draft = Draft.of(name)
 
+  // A refusal that names the Edit's own parameter is shown at the form's end. So here that isn't
+  // called `name`, and the fieldset gets the refusal.
+  fn rename(change: Edit<account.UserName>) { _ = await Server.account.rename(change) }
+
   <form
     class="card short-form"
     edits={edit @draft}
     key={1}
     on.submit={
-      await Server.account.rename(form)
+      await rename(form)
       toasts.show("Your name has been changed.", kind: :success)
     }
   >
-    <Field label="The name on your patches" value={edit @draft} required autocomplete="name"/>
+    <fieldset name="name">
+      <Field label="The name on your patches" value={edit @draft} required autocomplete="name"/>
+    </fieldset>
     <button>"Change name"</button>
   </form>
 }
