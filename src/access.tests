@@ -1,4 +1,4 @@
-import calls { Edit }
+import calls { Edit, Seen }
 import server/access_test { Customer }
 import server/scenarios { anonymous, checkpoint, Reply, TestClient }
 import server/two_worlds
@@ -123,6 +123,11 @@ fn set_up_users(name: Str) -> Customer {
   }
 
   user.send(Server.notes.remove(id, Space { row: 0, column: 0 }))
+
+  (_, gone_id) = invited("gone-{name}")
+  admin.send(Server.people.set_disabled(gone_id, true))
+  admin.send(Server.people.clear_name(gone_id, Seen.of("gone-{name}")))
+
   Customer {
     people: [user],
     staff: [copy admin, copy curator],  // They may see every user's data.

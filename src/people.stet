@@ -4,6 +4,7 @@
 //
 // Nothing here sets a password or an address, since whoever can do that can sign in as anyone, and
 // read what's private to them. People choose their own passwords, by a link that's mailed to them.
+import calls { Seen }
 import server/backend { After, Staff, Tx }
 import server/members
 import server/password_reset
@@ -109,4 +110,25 @@ export mutation set_disabled(
   } else {
     members.enable(edit tx, id, members.as_staff(staff), database)
   }
+}
+
+// For someone who has left behind a name that shouldn't stay. Their rows go by their id, so
+// whatever they made is still theirs.
+export mutation clear_name(_: Staff, edit db: State, edit tx: Tx, id: Text, seen_name: Seen<Text>) {
+  claim if succeeds { db.names.row(id) == names.cleared }
+  claim if succeeds {
+    tx.role >= Role.admin.rank() and tx.members.get(id)?.disabled == true
+  }
+
+  claim db.names.differs_only_at(old db.names, id)
+  claim identical(db, State { ..old db, names: db.names })
+
+  roles.check_at_least(tx.role, :admin)
+  member = tx.members.get(id) else fail calls.not_found()
+  if not member.disabled {
+    fail calls.invalid("A name can only be cleared while its owner is disabled.")
+  }
+
+  seen_name.check_unchanged(account.name_of(db, id))
+  db.names.put(id, names.cleared)
 }

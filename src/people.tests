@@ -1,8 +1,10 @@
+import calls { ExportCall, Seen }
 import tasks
 import test_tabs { open_tab }
 import server/scenarios { TestClient, anonymous, checkpoint, wait }
 import ./account { mailed_code, signed_in }
 import ./main { play }
+import ./names { name_of, refusal, rename, renaming, reserved, taken }
 import ./people
 import ./reset
 import ./roles { Role }
@@ -110,5 +112,69 @@ test "if someone accepts just as they're withdrawn, they keep both account and n
     has_accepted = replies[0].status() == 200
     expect replies[1].status() == if has_accepted { 409 } else { 200 }
     expect names_listed(admin).join(" ") == if has_accepted { "Admin Ann" } else { "Admin" }
+  })
+}
+
+// ## Clearing a name
+
+fn clearing(id: Str, seen_name: Str) -> ExportCall<()> {
+  Server.people.clear_name(id, Seen.of(seen_name))
+}
+
+test "only an admin clears a name, and only once its owner is disabled" with scenarios {
+  play(() => {
+    (admin, cora, _, bo) = team()
+    id = id_of(admin, "ann")
+    expect admin.send(clearing(id, "Ann")) fails e and e.message.contains("disabled")
+    expect admin.send(clearing(id_of(admin, "admin"), "Admin")) fails e and e.kind is :invalid
+    expect admin.send(clearing("nobody", "")) fails e and e.kind is :not_found
+
+    cora.send(Server.people.set_disabled(id, true))
+    expect refusal(bo, renaming(bo, "Ann")) == taken
+    for other in [copy cora, copy bo] {
+      expect other.send(clearing(id, "Ann")) fails e and e.kind is :forbidden
+    }
+
+    expect names_listed(admin) == ["Admin", "Ann", "Bo", "Cora"]
+    admin.send(clearing(id, "Ann"))
+    expect names_listed(admin) == ["Admin", "Bo", "Cora", "Former quilter"]
+    rename(bo, "Ann")
+
+    admin.send(Server.people.set_disabled(id, false))
+    ann = signed_in("ann")
+    expect name_of(ann) == "Former quilter"
+    expect refusal(ann, renaming(ann, "FORMER QUILTER")) == reserved
+    expect refusal(ann, renaming(ann, "Ann")) == taken
+    rename(ann, "Ann B")
+  })
+}
+
+test "a name that the admin hasn't seen isn't cleared" with scenarios {
+  play(() => {
+    ((ann, id), admin) = (invited("Ann"), signed_in("admin"))
+    rename(ann, "Annie")
+    admin.send(Server.people.set_disabled(id, true))
+    expect admin.send(clearing(id, "Ann")) fails e and e.code == "changed_elsewhere"
+    expect names_listed(admin) == ["Admin", "Annie"]
+  })
+}
+
+test "if someone is enabled just as their name is cleared, it's only cleared if that came first"
+    with scenarios {
+  play(() => {
+    (admin, cora, _, _) = team()
+    id = id_of(admin, "ann")
+    admin.send(Server.people.set_disabled(id, true))
+    replies = simulate(only: [], () => tasks.map_index(2, i => {
+      if i == 0 {
+        admin.post_call(clearing(id, "Ann"))
+      } else {
+        cora.post_call(Server.people.set_disabled(id, false))
+      }
+    }))
+
+    expect replies[0].status() is 200 | 400 and replies[1].status() == 200
+    expect name_of(signed_in("ann"))
+      == if replies[0].status() == 200 { "Former quilter" } else { "Ann" }
   })
 }

@@ -21,7 +21,10 @@ pub fn curators_add_people(before: State, after: State, tx: Tx) -> Bool {
 
 pub fn credited_names_stay(before: State, after: State, tx: Tx) -> Bool {
   after.names.all_changes(before.names, (id, old_name, new_name) => {
-    old_name is none or not after.is_credited(id) or (id == tx.user_id and new_name is not none)
+    old_name is none
+      or not after.is_credited(id)
+      or (id == tx.user_id and new_name is not none)
+      or is_clearing(tx, id, new_name)
   })
 }
 
@@ -48,14 +51,18 @@ pub fn names_are_readable(before: State, after: State) -> Bool {
 pub fn names_are_not_taken(before: State, after: State, tx: Tx) -> Bool {
   after.names.all_changes(before.names, (id, old_name, new_name) => {
     name = new_name else return true
-    is_new_admin(tx, id, old_name, name) or not after.is_anothers_name(id, name)
+    is_new_admin(tx, id, old_name, name)
+      or is_clearing(tx, id, new_name)
+      or not after.is_anothers_name(id, name)
   })
 }
 
 pub fn cleared_name_is_reserved(before: State, after: State, tx: Tx) -> Bool {
   after.names.all_changes(before.names, (id, old_name, new_name) => {
     name = new_name else return true
-    is_new_admin(tx, id, old_name, name) or names.key(name) != names.key(names.cleared)
+    is_new_admin(tx, id, old_name, name)
+      or is_clearing(tx, id, new_name)
+      or names.key(name) != names.key(names.cleared)
   })
 }
 
@@ -67,12 +74,19 @@ fn is_new_admin(tx: Tx, id: Str, old_name: UserName?, name: Str) -> Bool {
     and name == names.for_new_admin
 }
 
-// Others can name someone only until they accept their invitation, and a name is only removed
-// along with its account.
+fn is_clearing(tx: Tx, id: Str, new_name: UserName?) -> Bool {
+  new_name == names.cleared
+    and tx.role >= Role.admin.rank()
+    and tx.members.get(id)?.disabled == true
+}
+
+// Apart from clearing a name, others can set one only until its owner accepts their invitation. A
+// name is only removed along with its account.
 pub fn names_follow_accounts(before: State, after: State, tx: Tx) -> Bool {
   after.names.all_changes(before.names, (id, _, new_name) => {
     account = tx.members.get(id)
-    if new_name is none { account is none } else { id == tx.user_id or account?.invited == true }
+    if new_name is none { return account is none }
+    id == tx.user_id or account?.invited == true or is_clearing(tx, id, new_name)
   })
 }
 

@@ -310,18 +310,30 @@ test "nobody leaves a note in an empty space, where it would seem to be the next
 }
 
 // What has become of someone's account by the end of a change.
-type Account = invited | active | removed
+type Account = invited | active | disabled | disabled_invitee | removed
 
 // Returns the first rule that's broken if Ann is given this name, or with none loses her name.
-fn broken_by_naming(role: Role, account: Account, name: UserName?, by_ann: Bool = false) -> Text? {
+fn broken_by_naming(
+  role: Role,
+  account: Account,
+  name: UserName?,
+  by_ann: Bool = false,
+  has_sewn: Bool = false,
+) -> Text? {
   var before = State {}, tx = saved_state.fake_tx("cora", Moment.epoch(), role.rank())
   id: Text = match account {
-    :invited => members.add_account(edit tx, "ann", members.no_password(), database).id
-    :active => members.add_account(edit tx, "ann", some_password(), database).id
+    :invited | :disabled_invitee =>
+      members.add_account(edit tx, "ann", members.no_password(), database).id
+    :active | :disabled => members.add_account(edit tx, "ann", some_password(), database).id
     :removed => "ann"
   }
 
+  if account is :disabled | :disabled_invitee {
+    members.disable(edit tx, id, members.allowed_by_app(), database)
+  }
+
   if by_ann { saved_state.act_as(edit tx, id) }
+  if has_sewn { force_patch(edit before, id, 0, 0) }
   before.names.put(id, "Ann")
   var after = copy before
   if name is some(new_name) { after.names.put(id, new_name) } else { after.names.remove(id) }
@@ -344,6 +356,20 @@ test broken_by_naming {
   :admin, :active, "Amy"    => "a member keeps their name unless they change it"
   :admin, :active, none     => "a member keeps their name unless they change it"
   :admin, :invited, none    => "a member keeps their name unless they change it"
+}
+
+test "only an admin clears a name, and only that of someone who is disabled" {
+  (role, has_sewn) = (each(Role.all), each(false, true))
+  account: Account = each(:invited, :active, :disabled, :disabled_invitee)
+  outcome = broken_by_naming(role, account, "Former quilter", has_sewn: has_sewn)
+  expect (outcome is none) == (role is :admin and account is :disabled | :disabled_invitee)
+}
+
+test "not even an admin does anything else to the name of someone who is disabled" {
+  name: UserName? = each(some("Amy"), some("former quilter"), none)
+  expect broken_by_naming(:admin, :disabled, name) is not none
+  expect broken_by_naming(:admin, :disabled, name, has_sewn: true)
+    == "a name in a quilt stays, and only its owner changes it"
 }
 
 // Ann has an account, and so a name.
