@@ -6,6 +6,7 @@ import ../share/grids { design, Space }
 import ./account { joined, signed_in }
 import ./curating { begun_by, binding_of, small_plan }
 import ./main { play }
+import ./people { id_of }
 import ./sewing { new_quilt }
 
 with scenarios, test_tabs
@@ -96,6 +97,9 @@ test "every screen fits a phone, with the longest of everything that people can 
     for screen in ["/", "/gallery", "/people", "/account"] {
       too_wide += too_wide_on(tab, screen, [])
     }
+
+    admin.send(Server.people.set_disabled(id_of(admin, "ann"), true))
+    too_wide += too_wide_on(tab, "/people", ["Clear name of ann@example.com"])
 
     expect too_wide == []
   })

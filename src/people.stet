@@ -40,6 +40,7 @@ pub data Person {
   is_invited: Bool,
   is_disabled: Bool,
   may_change: Bool,
+  may_clear_name: Bool,
 }
 
 export query list(staff: Staff) -> List<Person> {
@@ -52,6 +53,9 @@ export query list(staff: Staff) -> List<Person> {
     is_disabled: member.disabled,
     may_change: member.role < staff.role
       or (member.role == staff.role and staff.role >= Role.admin.rank() and member.id != staff.id),
+    may_clear_name: staff.role >= Role.admin.rank()
+      and member.disabled
+      and account.name_of(database.state(), member.id) != names.cleared,
   })
 }
 

@@ -1,5 +1,7 @@
 // The curators' list of accounts. For anyone else the query is refused, and they get the error
 // page.
+import calls
+import widgets/dialog
 import ../../src/account
 import ../../src/people { Person }
 import ../../src/roles { Role }
@@ -40,6 +42,19 @@ view PeopleScreen() at "/people" in Shell {
 }
 
 view PersonRow(person: Person, is_admin: Bool) {
+  live decision = calls.deciding_on(person.name)
+
+  fn clear_name() {
+    if await dialog.confirm(
+      "Clear the name of {person.email}?",
+      detail: "It will say “Former quilter” everywhere, even in bound quilts. Their patches, notes and points stay theirs.",
+      accept: "Clear it",
+      is_destructive: true,
+    ) {
+      await Server.people.clear_name(person.id, @decision.seen)
+    }
+  }
+
   <li tabindex="-1">
     <div>
       "{person.name} ({person.email})"
@@ -64,6 +79,9 @@ view PersonRow(person: Person, is_admin: Bool) {
       >
         {verb}
       </button>
+      if person.may_clear_name {
+        <button aria-label="Clear name of {person.email}" on.click={await clear_name()}>"Clear name"</button>
+      }
       if person.is_invited {
         <button
           aria-label="Delete {person.email}"

@@ -1,0 +1,96 @@
+// Clearing a name, through the page.
+import test_tabs { BrowserTab, css, role, wait }
+import server/scenarios { kill, start, TestClient }
+import ../share/grids { design, Space }
+import ../share/plans { Plan }
+import ./account { signed_in }
+import ./curating { binding_of, small_plan }
+import ./main { play }
+import ./names { rename }
+import ./people { team }
+import ./quilts
+import ./sewing { sew_all }
+
+with scenarios, test_tabs
+
+// Cora binds a quilt whose one pattern has earned Ann 3 points and Bo 1. Ann has left a note.
+fn bound_quilt(cora: TestClient, ann: TestClient, bo: TestClient) -> Text {
+  id = cora.send(Server.curating.start("Spring", Plan { ..small_plan(), columns: 4 }))
+  _ = ann.send(Server.sewing.sew(id, Space { row: 0, column: 0 }, design("L"), "Hello"))
+  sew_all([copy ann, copy bo], id, [". aL", "aL bL"])
+  cora.send(binding_of(id, 4))
+  id
+}
+
+fn disable_and_clear(office: BrowserTab, email: Str) {
+  office.click("Disable {email}")
+  office.click("Clear name of {email}")
+  office.click("Clear it")
+}
+
+test "only an admin is offered to clear a name, once its owner is disabled, and is asked first" {
+  play(() => {
+    (admin, cora, _, _) = team()
+    (office, offers) = (admin.open_tab("/people"), css("button", text: "Clear name"))
+    expect office.count(offers) == 0
+    office.click("Disable ann@example.com")
+    expect (office.count(offers), cora.open_tab("/people").count(offers)) == (1, 0)
+
+    office.click("Clear name of ann@example.com")
+    office.click("Cancel")
+    expect office.has_text(css("main ul"), "Ann (ann@example.com)")
+    office.click("Clear name of ann@example.com")
+    office.click("Clear it")
+    expect office.has_text(css("main ul"), "Former quilter (ann@example.com)")
+    expect office.count(offers) == 0
+  })
+}
+
+test "a cleared name is gone from a bound quilt, and nothing else is, even after a restart" {
+  play(() => {
+    (admin, cora, ann, bo) = team()
+    id = bound_quilt(cora, ann, bo)
+    var expected = bo.send(Server.quilts.one(id))
+    for edit entry in expected.history[..3] { entry.quilter = "Former quilter" }
+    disable_and_clear(admin.open_tab("/people"), "ann@example.com")
+    if each(false, true) {
+      kill()
+      start([])
+    }
+
+    expect bo.send(Server.quilts.one(id)) == expected
+    tab = bo.open_tab("/gallery")
+    expect tab.is_visible("Top score: Former quilter, with 3 points")
+    tab.click("Spring")
+    expect tab.texts(css("tbody tr")) == ["1 Fq Former quilter 3 1 3", "2 B Bo 1 1 1"]
+    tab.click(role(:tab, "Patterns"))
+    expect tab.is_visible("Former quilter +3 and Bo +1")
+    tab.click("Journal")
+    expect tab.texts(css(".journal strong"))
+      == ["Bo", "Former quilter", "Former quilter", "Former quilter"]
+    expect tab.texts(css(".journal q")) == ["Hello"]
+    tab.click("Replay")
+    tab.type("Patches shown", "2")
+    wait(1s)
+    expect tab.is_visible("Patch 2 of 4, by Former quilter on Mar 1, 2027")
+  })
+}
+
+test "two former quilters keep their own points, and one who comes back can be named again" {
+  play(() => {
+    (admin, cora, ann, bo) = team()
+    (id, office) = (bound_quilt(cora, ann, bo), admin.open_tab("/people"))
+    for email in ["ann@example.com", "bo@example.com"] { disable_and_clear(office, email) }
+    tab = cora.open_tab("/quilts/{id}")
+    expect tab.texts(css("tbody tr")) == ["1 Fq Former quilter 3 1 3", "2 Fq Former quilter 1 1 1"]
+
+    office.click("Enable ann@example.com")
+    rename(signed_in("ann"), "Ann")
+    tab.reload()
+    expect tab.texts(css("tbody tr")) == ["1 A Ann 3 1 3", "2 Fq Former quilter 1 1 1"]
+
+    disable_and_clear(office, "cora@example.com")
+    office.visit("/quilts/{id}")
+    expect office.is_visible("Sewn by 2 quilters, and bound by Former quilter on Mar 1, 2027.")
+  })
+}
