@@ -80,7 +80,9 @@ view PersonRow(person: Person, is_admin: Bool) {
         {verb}
       </button>
       if person.may_clear_name {
-        <button aria-label="Clear name of {person.email}" on.click={await clear_name()}>"Clear name"</button>
+        <button aria-label="Clear name of {person.email}" on.click={await clear_name()}>
+          "Clear name"
+        </button>
       }
       if person.is_invited {
         <button
