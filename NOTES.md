@@ -65,3 +65,7 @@
 - Five patterns are outlined at first: the newest on an open quilt, and the best on a bound one. The reader can ask for all or none.
 - People with the same points share a place.
 - People can change their name, and every quilt then shows the new one, even if it's bound.
+- Case is ignored by Unicode's default rules, so ß matches SS, but the Turkish ı and İ don't match I and i. Punctuation counts, so "Ann." isn't "Ann".
+- A cleared name is free at once. Someone who is enabled again stays "Former quilter" until they choose a name.
+- A disabled invitee's name can be cleared too, and so can a disabled curator's or admin's.
+- Clearing is refused once if the name has changed since the admin saw it.

@@ -11,7 +11,9 @@ It's written in Stet, and its tests and `stet run --watch` need Node 22.15 or la
 
 Open http://127.0.0.1:8081, sign in with those details, and start a quilt. Colleagues join only by invitation, from the People screen. Each is mailed a link, which is printed in the terminal until you set up mail. The server also starts with no settings, but then nobody can sign in.
 
-Admins make people curators on the People screen. Any admin can demote or disable any other.
+Admins make people curators on the People screen. Any admin can demote or disable any other. An admin can also clear a disabled member's name there, which makes it "Former quilter" everywhere.
+
+Nobody can choose a name that another account has, whatever its case, spaces or invisible characters. Letters that merely look alike aren't caught, so "Ann" with a Cyrillic А counts as another name. Accounts and names from an earlier release stay as they were, so after upgrading, look through the People screen for strangers and shared names.
 
     stet prove --thorough             # proves the claims
     stet test --thorough --scripts    # runs every test; the scripts need Python 3
@@ -31,7 +33,10 @@ Admins make people curators on the People screen. Any admin can demote or disabl
 - A note only comes with its writer's patch, and only they, the quilt's curator or an admin can remove it.
 - Only a curator or an admin sets or removes someone else's name.
 - A new name has none of Unicode's direction overrides, embeddings or isolates. That the list of those is right is only tested.
-- The name of a quilt's quilter, curator or binder is never removed, and only they change it. Inviting and withdrawing check that on every call, and would panic.
+- A new name has a visible letter or digit, and no other account has it. The exceptions to the second are "Former quilter", and "Admin" for an admin who is added at the start. Which characters are visible, and which spellings are one name, is only tested.
+- Nobody is given the name "Former quilter", except by an admin while they're disabled.
+- The name of a quilt's quilter, curator or binder is never removed, and only they change it, unless it's cleared in that way. Inviting and withdrawing check that on every call, and would panic.
+- Only a curator or an admin gives an account its first name. The compiler also checks, in src/main.stet, that nothing calls the library's ways to make an account, apart from an invitation and the adding of an admin at the start.
 
 **Proved of the scoring,** in share/:
 - The patterns found for a patch are exactly the blocks around it that are full, have two or more contributors, and have a symmetry. Each is found once.
@@ -43,15 +48,19 @@ Admins make people curators on the People screen. Any admin can demote or disabl
 - Sewing takes a patch just when the quilt is open, the space is inside it and empty, the colors are its own, and some allowance is left. It saves the design and the note that were asked for, and touches no other note. A refusal changes nothing, so it costs no allowance.
 - The test of who may manage an open quilt never turns away an admin, or its curator while they have that role.
 - Binding changes nothing but that quilt's label, renaming nothing but its title, and discarding nothing but that quilt. Removing a note removes just that one.
+- The test of a name accepts it just when it's free or unchanged, has a visible letter or digit, can't reorder its line, and isn't "Former quilter".
+- Clearing a name changes that name and no other, and no quilt, patch, note or score.
 - A quilt's history has each saved patch once, in the order of their numbers, with its quilter's name, its note and the patterns that it finished. Its label has the saved binder's name, time and dedication.
 
 **Where the proofs stop.** They cover calls that return, so they don't rule out a panic. They trust Stet's store, its sign-in and its table of time zones. The rules are about changes, so they say nothing of rows that another release saved. The one exception is that a bound quilt has a patch, which a new release checks on all the rows as it starts.
 
-**Checked on every save, and not proved:** that someone else's name is only set while they're an invitee, that a name is only removed along with its account, and that only someone who is signed in sews.
+**Checked on every save, and not proved:** that someone else's name is only set while they're an invitee or to clear it, that a name is only removed along with its account, and that only someone who is signed in sews.
 
 **Only tested:**
 - That the queries pass on the right history, label and totals, that each quilt is in the right list, and what the basket says is left and when it refills. src/whole_game.tests plays generated games against a plain model.
-- That a fair request to start, rename, bind or discard a quilt, to remove a note or to change an account succeeds.
+- That a fair request to start, rename, bind or discard a quilt, to remove a note, to change an account or to clear a name succeeds.
+- That an attempt to join gets one answer for every address, and that neither it nor a refused name mails anything.
+- That uninvited accounts, and shared or blank names, from an earlier release still work.
 - That a new quilt has the title and the terms that were asked for, that sewing reports the patterns that it saved, and that binding is refused if the curator hasn't seen every patch.
 - That visitors learn nothing of quilts or names, and members nothing of addresses, even from a count or a refusal.
 - Everything that the page shows, including previews, hints and the replay. src/layout_page.tests follows the links, and fits the longest texts on a phone.
@@ -60,7 +69,7 @@ Admins make people curators on the People screen. Any admin can demote or disabl
 
 ## Reading the code
 - share/ has the game, which both sides use. Read designs, grids, symmetry and patterns.stet in that order. symmetry_proof.stet has only lemmas.
-- src/ is the server. state.stet has what's saved, rules.stet how it may change, and access.stet who may do what. No table is private, since every member may see every quilt.
+- src/ is the server. state.stet has what's saved, rules.stet how it may change, and access.stet who may do what. names.stet says when two names are the same. No table is private, since every member may see every quilt.
 - site/ is the page, which starts in site/src/app.stet.
 - proofs/ has the proofs that took a long search. `stet prove` writes it.
 
