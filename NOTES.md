@@ -1,13 +1,13 @@
 # Notes
 
 ## Open questions
-- **May someone respell a name that they already share?** Two members may both be "Alex" from an earlier release, and two admins may both be "Admin". Anyone may respell their own name, but nobody may choose one that another account has. Here the second rule wins, so "ALEX" is refused until the other Alex changes theirs. Each may keep their name exactly as it is, and so an invitee can still be invited again under it.
+None.
 
 ## Rules that must always hold
 
 ### Who may see and do what
 - People join only by invitation, apart from an admin who is added as the server starts. Any other attempt is refused and mails nothing, with the same answer whether or not the address has an account.
-- A visitor who hasn't signed in sees no quilt and no name, and changes nothing.
+- A visitor who hasn't signed in sees no quilt, sketch or name, and changes nothing.
 - A member sees every quilt, who sewed each patch, and the scores. They may sew into any quilt that isn't bound.
 - A curator is a member who may also start quilts, invite members and disable them. An admin is a curator who also gives out roles.
 - Only a quilt's own curator may rename, bind or discard it. So may an admin, in case that curator has left.
@@ -16,8 +16,9 @@
 ### Names
 - Only its owner changes a member's name. A curator can set an invitee's, until they accept.
 - The one exception is that an admin can clear the name of someone who is disabled. It becomes "Former quilter" everywhere, even in a bound quilt. Several people may have that name, and nobody can choose it.
-- Clearing a name changes only that name. Every patch, note, credit and score stays its maker's.
+- Clearing a name changes only that name. Every patch, note, sketch, credit and score stays its maker's.
 - Nobody can choose, for themselves or an invitee, a name that another account has, counting invitees and disabled members. Case, spaces and invisible characters are ignored, and accents and vowel signs count. A name is free once nobody has it.
+- Anyone may respell their own name, unless another account shares it. So if two members are both "Alex" from an earlier release, "ALEX" is refused until the other changes theirs. Each may keep the name exactly as it is.
 - An admin who is added as the server starts is called "Admin", even if someone else is.
 - A new name has a visible letter or digit, in any script.
 - A name that's refused gets its reason at the name's field, changes nothing and mails nothing.
@@ -25,6 +26,7 @@
 - A new name has none of the hidden characters that reorder a line, so it can't turn round the points or the address beside it.
 - A name is only removed along with its account, as when an invitation is withdrawn.
 - The name of someone who has sewn into a quilt, started one or bound one is never removed.
+- The name of a sketch's author follows the same rules as a quilter's.
 
 ### Sewing
 - Nobody sews in someone else's name.
@@ -44,6 +46,20 @@
 - A block of one color scores at the lowest rate.
 - Everyone who has a patch in a pattern is credited, and nobody else is.
 
+### Sketches
+- Every open sketch can still be finished as drawn: it has an empty space, and agrees with every sewn patch and every other open sketch.
+- Sketches never change who may sew what, anyone's allowance, or any score. Sketching earns no points and no row in the scores.
+- Any member may pin a sketch, even with no patches left today. Nobody pins in another's name.
+- A sketch is a square block, 2 by 2 or larger, inside an open quilt. It has a patch in the quilt's colors for every space, and at least one symmetry.
+- Sketches that agree may overlap, or lie one inside another, but no two open ones have the same place and size.
+- Nobody has more than two sketches open in one quilt.
+- A sketch that's refused gets its reason and changes nothing, and its author keeps the drawing.
+- A sketch can't be edited, and once it has ended it never reopens.
+- A sketch is finished when its last space is sewn as drawn, and spoiled when a different patch is sewn into it. The journal says which patch did that, and whose sketch it was.
+- If a finished sketch's own block scores, that pattern says who sketched it, for good.
+- Only its author, the quilt's curator or an admin can take down an open sketch. That leaves no trace, and nor does one that's still open when its quilt is bound.
+- A bound quilt's record of its sketches never changes.
+
 ### Notes
 - A note can only be left with a patch, as it's sewn, and nobody can reword it.
 - Only its writer, the quilt's curator or an admin can remove a note. They can even once the quilt is bound.
@@ -53,7 +69,7 @@
 - A bound quilt has at least one patch.
 - A bound quilt stays in the gallery as it was. It gets no more patches or points, and can't be reopened or discarded.
 - A bound quilt's title and dedication never change.
-- Nobody's work is thrown away: a quilt that has a patch can't be discarded.
+- Nobody's work is thrown away: a quilt that has a patch can't be discarded. One that only has sketches can, and they go with it.
 
 ## Other rules
 - A quilt has 4 to 16 rows and columns, 2 to 6 colors, and an allowance of 1 to 12 patches a day.
@@ -63,6 +79,15 @@
 - A quilt can be bound while it has empty spaces. A full one waits for its curator.
 - Binding is refused once if a patch has come since the curator opened the dialog.
 - Five patterns are outlined at first: the newest on an open quilt, and the best on a bound one. The reader can ask for all or none.
+- Outlines are clear on every fabric. Those that overlap get different threads and run side by side, which is certain for up to five.
+- On a phone of 390 by 800, choosing an empty space brings it, the picker and "Sew it in" into view together.
+- A sketch is worth the points that its own block would score if two people sewed it.
+- A drawing starts from what's sewn or sketched in its block. Each patch that's drawn is repeated wherever the symmetries that are then chosen take it, even over those, and a space that then differs from them is marked.
+- A patch that lies on a mirror or at the center of a turn stays as it was drawn, even if that breaks the symmetry.
+- What someone has drawn moves with its block, and is kept until they pin it, start over or leave the screen.
+- Choosing a sketched space sets the reader's patch to the one that's sketched there. Before a different patch is sewn, the page says whose sketches it would spoil, and asks. A sketch that the page doesn't have yet is spoiled without asking.
+- Hiding sketches only takes them off the board, for a screen reader too. They're still listed, still set the patch and are still warned of.
+- Someone's open sketches stay open when they're disabled.
 - People with the same points share a place.
 - People can change their name, and every quilt then shows the new one, even if it's bound.
 - Case is ignored by Unicode's default rules, so ß matches SS, but the Turkish ı and İ don't match I and i. Punctuation counts, so "Ann." isn't "Ann".
