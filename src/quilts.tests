@@ -56,8 +56,10 @@ test "a quilt's screen draws its patches, outlines its patterns and adds them up
     }
 
     expect tab.count(css(".outline")) == 2
-    expect drawn_at(tab, ".outline .thread[x='44']") == "44 4 72"
-    expect drawn_at(tab, ".outline .thread[x='84']") == "84 4 72"
+
+    // They overlap, so the second has another thread, and runs further in.
+    expect drawn_at(tab, ".outline .thread-0") == "43 3 74"
+    expect drawn_at(tab, ".outline .thread-1") == "87 7 66"
   })
 }
 
@@ -124,7 +126,7 @@ test "the five newest patterns are outlined, unless the reader asks for others" 
     // The diamond comes first. Then there's a mirror at its side, and five blocks of cherry.
     sew_all(members, id, ["aL/I aL%I aC bC aC", "aI%L bI/L aC bC aC", ". . bC bC aC"])
     tab = members[0].open_tab("/quilts/{id}")
-    diamond = css(".outline .thread[x='4'][y='4']")
+    diamond = css(".outline .thread[x='3'][y='3']")
     expect tab.count(css(".outline")) == 5 and tab.count(diamond) == 0
     for (choice, outlines, diamonds) in [("Best", 5, 1), ("All", 7, 1), ("Off", 0, 0)] {
       tab.click(choice)

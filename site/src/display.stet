@@ -4,7 +4,7 @@ import ../../share/history { Entry, grid_of, patterns_of }
 import ../../share/plans { Plan }
 import ./board { Board }
 import ./ledger { Ledger }
-import ./marks { Outline }
+import ./marks { Outlines }
 import ./outlining { Outlining, OutliningChoice }
 import ./patch_label { PatchLabel }
 import ./spotlight { Beam, Spotlight }
@@ -47,9 +47,7 @@ pub view Display(
         on.choose={choose(value)}
       >
         if @spotlight is none {
-          for pattern in @outlined.pick(patterns_of(history)) key pattern.block {
-            <Outline block={pattern.block}/>
-          }
+          <Outlines blocks={@outlined.pick(patterns_of(history)).map(it => it.block)}/>
         }
         overlay()
         if @spotlight is some(spotlight) {

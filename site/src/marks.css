@@ -1,6 +1,11 @@
-.shadow, .thread { fill: none; vector-effect: non-scaling-stroke }
-.shadow { stroke: #2b1a0e; stroke-opacity: .6; stroke-width: 3px }
-.thread { stroke: #fffdf5; stroke-width: 1.5px; stroke-dasharray: 5 4; stroke-linecap: round }
-.preview-outline .shadow { stroke-opacity: .85; stroke-width: 6px }
-.preview-outline .thread { stroke: #ffd75e; stroke-width: 3px; stroke-dasharray: none }
+.tape, .thread { fill: none; vector-effect: non-scaling-stroke }
+.tape { stroke: #1d1209; stroke-width: 4.2px }
+.thread { stroke-width: 2.2px; stroke-dasharray: 9 2 }
+.thread-0 { stroke: #fffdf5 }
+.thread-1 { stroke: #4fe0ff }
+.thread-2 { stroke: #ff9be0 }
+.thread-3 { stroke: #9cf25a }
+.thread-4 { stroke: #ffab5c }
+.preview .tape { stroke-width: 6px }
+.preview .thread { stroke: #ffd75e; stroke-width: 3px; stroke-dasharray: none }
 .sparkle { fill: #ffd75e; stroke: #7a5410; stroke-width: .8; stroke-linejoin: round }

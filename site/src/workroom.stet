@@ -8,7 +8,7 @@ import ../../src/sewing { Basket }
 import ./cloth { PatchShape }
 import ./cutting { Cutting }
 import ./display { Display }
-import ./marks { Outline, Sparkle }
+import ./marks { Outlines, Sparkle }
 import ./outlining { Outlining }
 import ./sewing_table { SewingTable }
 import ./wording
@@ -39,9 +39,7 @@ pub view Workroom(quilt: ShownQuilt, basket: Basket, my_id: Str) {
     view overlay() {
       for space in @hints key space { <Sparkle space={space}/> }
       if @trial is some(space) { <PatchShape design={@piece.design} space={space}/> }
-      for pattern in Outlining.best.pick(@preview) key pattern.block {
-        <Outline block={pattern.block} is_preview={true}/>
-      }
+      <Outlines blocks={Outlining.best.pick(@preview).map(it => it.block)} is_preview={true}/>
     }
     if quilt.history.size == quilt.plan.space_count() {
       <p class="alert success">"Every space is filled. Now {quilt.curator} can bind the quilt."</p>
