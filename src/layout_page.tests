@@ -1,9 +1,11 @@
 // What the screens share, through the page.
 import calls { Edit, Seen }
-import test_tabs { BrowserTab, css, open_tab, role }
+import test_tabs { BrowserTab, css, open_blank_tab, open_tab, role }
 import server/scenarios
+import ../share/fabrics { Fabric }
 import ../share/grids { design, Space }
-import ./account { joined, signed_in }
+import ../share/plans { Plan }
+import ./account { joined, sign_in_by_form, signed_in }
 import ./curating { begun_by, binding_of, small_plan }
 import ./main { play }
 import ./people { id_of }
@@ -116,4 +118,41 @@ fn too_wide_on(tab: BrowserTab, screen: Str, clicks: [Text]) -> List<Text> {
   }
 
   steps
+}
+
+pub fn six_color_plan(rows: Int, columns: Int) -> Plan {
+  palette: List<Fabric> = [:linen, :indigo, :cherry, :sage, :teal, :marigold]
+  Plan { rows, columns, palette, allowance: 12, time_zone: "UTC" }
+}
+
+// A touch screen makes the controls taller.
+pub fn phone_of(name: Str, address: Str) -> BrowserTab {
+  tab = open_blank_tab("phone")
+  tab.add_touch_screen()
+  tab.resize(390, 800)
+  tab.visit(address)
+  sign_in_by_form(tab, name, "a-password")
+  tab
+}
+
+// Those of the targets that aren't wholly between a phone's bars.
+pub fn out_of_view(tab: BrowserTab, targets: [Text]) -> List<Text> {
+  (header, nav) = (tab.bounding_box(css(".shell > header")), tab.bounding_box(css("nav")))
+  targets.filter(target => tab.bounding_boxes(target).any(box => {
+    box.y < max(header.y + header.height, 0.0) or box.y + box.height > nav.y
+  }))
+}
+
+test "on a phone, the chosen space, the picker and the button are in view together" {
+  set_time_limit(3m)
+  play(() => {
+    (_, columns) = (joined("Ann"), each(16, 4))
+    id = signed_in("admin").send(Server.curating.start("Spring", six_color_plan(16, columns)))
+    tab = phone_of("Ann", "/quilts/{id}")
+    spaces: List<Text> = ["Row 1, column 1: empty", "Row 16, column {columns}: empty"]
+    for space in spaces + spaces {
+      tab.click(space)
+      expect out_of_view(tab, [space, css(".choices"), "Sew it in"]) == []
+    }
+  })
 }

@@ -15,10 +15,10 @@ pub view Board(plan: Plan, history: [Entry], chosen: Space?, on.choose: Space, c
   fn press(key: KeyEvent) {
     next = neighbor(plan, @cursor, key.key) else return
     key.prevent_default()
-    Window.focus("space-{next.row}-{next.column}")
+    Window.focus(id_of(next))
   }
 
-  <div class="board" style.--columns={plan.columns} style.--rows={plan.rows}>
+  <div id="board" class="board" style.--columns={plan.columns} style.--rows={plan.rows}>
     <Cloth grid={@grid} rows={plan.rows} columns={plan.columns}>children()</Cloth>
     <div role="grid" aria-label="The quilt" on.keydown={press(event)}>
       for row in 0..plan.rows {
@@ -27,7 +27,7 @@ pub view Board(plan: Plan, history: [Entry], chosen: Space?, on.choose: Space, c
             space = Space { row, column }
             <div role="gridcell" aria-selected={chosen == space}>
               <button
-                id="space-{row}-{column}"
+                id={id_of(space)}
                 class="plain"
                 tabindex={if space == @cursor { 0 } else { -1 }}
                 aria-label="{wording.place(space)}: {contents(@entries.get(space))}"
@@ -41,6 +41,8 @@ pub view Board(plan: Plan, history: [Entry], chosen: Space?, on.choose: Space, c
     </div>
   </div>
 }
+
+pub fn id_of(space: Space) -> HtmlName { "space-{space.row}-{space.column}" }
 
 fn contents(found: Entry?) -> Text {
   entry = found else return "empty"

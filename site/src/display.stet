@@ -14,7 +14,7 @@ pub view Display(
   quilt_id: Str,
   plan: Plan,
   history: [Entry],
-  first_outlining: Outlining,
+  is_open: Bool,
   on.choose: Space,
   overlay: view(),
   controls: view(),
@@ -23,7 +23,7 @@ pub view Display(
 ) {
   var chosen: Space? = none
   var spotlight: Spotlight? = none
-  var outlined = first_outlining
+  var outlined: Outlining = if is_open { :newest } else { :best }
 
   fn choose(space: Space) {
     @chosen = space
@@ -35,11 +35,11 @@ pub view Display(
   task reveal_spotlight {
     restart on @spotlight
 
-    if @spotlight is not none { Window.scroll_into_view("frame") }
+    if @spotlight is not none { Window.scroll_into_view("board") }
   }
 
-  <div class="display" ...>
-    <div id="frame">
+  <div class="display" class.open={is_open} ...>
+    <div class="frame">
       <Board
         plan={plan}
         history={history}
@@ -64,14 +64,16 @@ pub view Display(
     </div>
     <div class="beside">
       children()
-      <Ledger
-        history={history}
-        spotlight={edit @spotlight}
-        on.choose={
-          choose(value)
-          Window.scroll_into_view("frame")
-        }
-      />
+      <div class="lists">
+        <Ledger
+          history={history}
+          spotlight={edit @spotlight}
+          on.choose={
+            choose(value)
+            Window.scroll_into_view("board")
+          }
+        />
+      </div>
     </div>
   </div>
 }

@@ -16,7 +16,7 @@ pub view Exhibit(quilt: ShownQuilt, label: Label) {
     quilt_id={quilt.id}
     plan={quilt.plan}
     history={quilt.history[..@shown]}
-    first_outlining={:best}
+    is_open={false}
     style.--binding={binding_color(quilt.plan.palette)}
   >
     view controls() { <Replay history={quilt.history} shown={edit @shown}/> }

@@ -11,3 +11,9 @@
 .forecast { display: flex; align-items: center; min-height: 3.6rem; padding: .4rem .75rem; border: 1px dashed var(--input); border-radius: var(--radius); overflow-wrap: anywhere }
 .forecast.scoring { background: var(--highlight); font-weight: 600 }
 input[name=note] { width: 100% }
+
+@media (width < 56rem) {
+  .sewing-table { gap: .5rem; padding: .6rem .75rem; scroll-margin-bottom: 3.75rem }
+  .choices { grid-template-columns: 2.75rem repeat(6, minmax(0, 2.25rem)) }
+  .forecast { min-height: 3.1rem; padding-block: .2rem }
+}

@@ -32,7 +32,7 @@ pub view SewingTable(
     await on.sewn(space)
   }
 
-  <div class="card sewing-table">
+  <div id="sewing-table" class="card sewing-table">
     <div class="row">
       <h2>"Your patch"</h2>
       <span class="badge end" class.primary={basket.left > 0}>

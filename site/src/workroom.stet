@@ -5,6 +5,7 @@ import ../../share/openings { openings }
 import ../../share/patterns { would_finish }
 import ../../src/quilts { ShownQuilt }
 import ../../src/sewing { Basket }
+import ./board
 import ./cloth { PatchShape }
 import ./cutting { Cutting }
 import ./display { Display }
@@ -28,12 +29,21 @@ pub view Workroom(quilt: ShownQuilt, basket: Basket, my_id: Str) {
 
   fn may_sew(space: Space) -> Bool { basket.left > 0 and not @grid.has(space) }
 
+  fn choose(space: Space) {
+    @pinned = if may_sew(space) { space } else { none }
+    if @pinned is none { return }
+
+    // The space comes last, since it matters more in a window that hasn't room for both.
+    Window.scroll_into_view("sewing-table")
+    Window.scroll_into_view(board.id_of(space))
+  }
+
   <Display
     quilt_id={quilt.id}
     plan={quilt.plan}
     history={quilt.history}
-    first_outlining={:newest}
-    on.choose={@pinned = if may_sew(value) { value } else { none }}
+    is_open={true}
+    on.choose={choose(value)}
   >
     view controls() { <HintSwitch is_on={edit @wants_hints} hints={@hints}/> }
     view overlay() {
