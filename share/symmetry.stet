@@ -1,7 +1,7 @@
 // The ways in which a square block can look the same when it's mirrored or turned.
 part symmetry_proof
 
-import ./designs { Edge }
+import ./designs { Design, Edge, pieced }
 import ./fabrics { Fabric }
 import ./grids { Block, Grid, Space }
 
@@ -73,6 +73,45 @@ fn moved_edge(symmetry: Symmetry, edge: Edge) -> Edge {
   }
 
   destinations[Int(edge)]
+}
+
+// ## Drawing with symmetries
+
+// A patch, and its image wherever these symmetries take it, one after another. A space gets the
+// first image that reaches it, so a patch that doesn't match its own image stays as it was drawn.
+pub fn repeated(
+  block: Block,
+  symmetries: [Symmetry],
+  space: Space,
+  design: Design,
+) -> Map<Space, Design> {
+  require block.covers(space)
+
+  var images = Map<Space, Design>(), to_move = Deque<(Space, Design)>()
+  to_move.push_back((space, design))
+  while to_move.pop_front() is some((place, image)) {
+    if images.has(place) { continue }
+    images[place] = image
+    for symmetry in symmetries {
+      to_move.push_back((moved_space(symmetry, block, place), moved_design(symmetry, image)))
+    }
+  }
+
+  images
+}
+
+fn moved_design(symmetry: Symmetry, design: Design) -> Design {
+  claim every edge: Edge {
+    result.along(moved_edge(symmetry, edge)) == design.along(edge)
+  }
+
+  var fabrics = [design.upper; 4]
+  for edge in Edge.all {
+    fabrics[Int(moved_edge(symmetry, edge))] = design.along(edge)
+  }
+
+  [top, _, bottom, left] = fabrics
+  pieced(if left == top { :rising } else { :falling }, top, bottom)
 }
 
 // ## What a symmetry means

@@ -1,6 +1,7 @@
 import ./designs { Cut, Design, pieced }
+import ./drawings { diamond, Drawing, drawn }
 import ./fabrics { Fabric }
-import ./grids { Piece, sketched }
+import ./grids { design, Piece, sketched }
 
 fn found_in(rows: [Str]) -> List<Symmetry> {
   symmetries_of(sketched(rows), Block { top: 0, left: 0, size: rows.size })
@@ -82,4 +83,48 @@ test "every 2 by 2 block of two colors has the symmetries that its picture has" 
     grid = sketched(["aC", ". aC {a} {b}", ". . {c} {d}"])
     expect symmetries_of(grid, block) == seen_by_eye(grid, block)
   }
+}
+
+// ## Drawing with symmetries
+
+test repeats_as {
+  [], 0, 0, "L/I", ["L/I .", ". ."]                                        => true
+  [:quarter_turn], 0, 0, "L/I", diamond                                    => true
+  [:left_right, :top_bottom], 1, 1, "I/L", diamond                         => true
+  [:quarter_turn], 0, 0, "I%L", ["I%L L/I", "I/L L%I"]                     => true
+  [:half_turn], 0, 1, "L%I", [". L%I", "I%L ."]                            => true
+  [:falling_diagonal], 0, 1, "L%I", [". L%I .", "I%L . .", ". . ."]        => true
+  [:rising_diagonal], 0, 0, "L/I", ["L/I . .", ". . .", ". . I/L"]         => true
+  [:quarter_turn, :left_right], 1, 1, "L/I", [". . .", ". L/I .", ". . ."] => true
+}
+
+// The block is away from the quilt's corner, where a slip in its place would show.
+fn repeats_as(symmetries: [Symmetry], down: Int, across: Int, patch: Str, rows: [Str]) -> Bool {
+  Drawing { block, designs } = drawn(rows, 2, 4)
+  repeated(block, symmetries, Space { row: 1 + down, column: 3 + across }, design(patch)) == designs
+}
+
+type Few = Int where 0 <= it < 6
+
+test "a block that's drawn with some symmetries looks as if it has them" (
+  chosen: List<Symmetry>,
+  strokes: List<(Few, Few, Design)>,
+) {
+  block = Block { top: 3, left: 1, size: each(5, 6) }
+  var grid =
+    Grid.of(block.spaces(), space => (space, Piece { design: design("L"), quilter_id: "" }))
+  for (down, across, patch) in strokes {
+    (row, column, last) = (down % block.size, across % block.size, block.size - 1)
+
+    // Only a plain square is sure to match its own image.
+    is_on_axis = row == column or row + column == last or row * 2 == last or column * 2 == last
+    space = Space { row: block.top + row, column: block.left + column }
+    stroke = if is_on_axis { pieced(:plain, patch.upper, patch.upper) } else { patch }
+    images = repeated(block, chosen, space, stroke)
+    expect images.get(space) == stroke
+    for place, image in images { grid[place] = Piece { design: image, quilter_id: "" } }
+  }
+
+  seen = seen_by_eye(grid, block)
+  expect chosen.all(symmetry => seen.has(symmetry))
 }
