@@ -20,12 +20,20 @@ pub data Piece { design: Design, quilter_id: Text }
 // An empty space has no entry.
 pub type Grid = Map<Space, Piece>
 
-pub type BlockSize = Int where 2 <= it <= max_side
+pub type BlockSize = Int where 2 <= it <= max_side, "A block is from 2 by 2 to 16 by 16."
 
 pub data Block { top: Position, left: Position, size: BlockSize }
-  where top + size <= max_side and left + size <= max_side
+  where top + size <= max_side and left + size <= max_side, "That block isn't inside this quilt."
 
 pub Block is Json, Ordered
+
+pub fn Block.is_inside(self, plan: Plan) -> Bool {
+  claim result == (every space: Space {
+    if @covers(space) { space.is_inside(plan) }
+  })
+
+  @top + @size <= plan.rows and @left + @size <= plan.columns
+}
 
 pub fn Block.covers(self, space: Space) -> Bool {
   @top <= space.row < @top + @size and @left <= space.column < @left + @size

@@ -24,7 +24,7 @@ pub fn bound_quilts(db: State, _user: User, cursor: Str) -> store.Page<(Text, Qu
 
 // ## Changing
 
-// Every member may sew into a quilt until it's bound.
+// Every member may sew into a quilt, or pin a sketch to it, until it's bound.
 pub fn quilt_to_sew(db: State, _user: User, id: Str) -> Quilt { find_open(db, id) }
 
 pub fn quilt_to_manage(db: State, tx: Tx, id: Str) -> Quilt {

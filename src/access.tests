@@ -2,6 +2,7 @@ import calls { Edit, Seen }
 import server/access_test { Customer }
 import server/scenarios { anonymous, checkpoint, Reply, TestClient }
 import server/two_worlds
+import ../share/drawings { diamond, drawn }
 import ../share/fabrics { Fabric }
 import ../share/grids { design, Space }
 import ../share/plans { Plan }
@@ -12,6 +13,7 @@ import ./notes
 import ./people { invited }
 import ./sewing { sew_one, sewing_of }
 import ./reset
+import ./sketching
 
 // This finds each export by itself, and fails if a member can see or change what's another's, or
 // use what's only for curators. Quilts are meant for every member to see and sew.
@@ -22,6 +24,7 @@ test "each route keeps users apart" with scenarios {
     :shared("/_calls/reset/*"),
     :shared("/_calls/quilts/*"),
     :shared("/_calls/sewing/*"),
+    :shared("/_calls/sketching/pin"),
   ])
 }
 
@@ -41,23 +44,28 @@ test "only curators can tell what a member's email address is" with scenarios {
     // The test can't make up arguments for these by itself.
     starting = Server.curating.start("Spring", small_plan())
     _ = bo.post_call(starting)
-    sew_one(bo, admin.send(starting), 0, 0)
+    id = admin.send(starting)
+    sew_one(bo, id, 0, 0)
+    _ = bo.send(Server.sketching.pin(id, drawn(diamond, 3)))
   })
 }
 
-// Ann accepts an invitation to this address. She binds a quilt of her own, and sews into this one.
+// Ann accepts an invitation to this address. She binds a quilt of her own, and in this one she
+// pins a sketch and sews.
 fn take_part(admin: TestClient, address: Str, id: Str) -> Reply {
   since = checkpoint()
   admin.send(Server.people.invite("Ann", "{address}@example.com", :curator))
   anonymous().send(Server.reset.set_password(mailed_code(address, since), "a-password"))
   ann = signed_in(address)
   ann.send(binding_of(begun_by(ann, "Fall"), 1))
+  _ = ann.send(Server.sketching.pin(id, drawn(diamond, 3)))
   ann.post_call(Server.sewing.sew(id, Space { row: 0, column: 0 }, design("L"), "Hello"))
 }
 
 // An invitee is in no quilt, so the test above would miss an address that's shown beside a name.
 // Signing in is left to that one, since here the test would give Bo the password that Ann chose.
-test "a quilt doesn't give away the address of its quilter, curator or binder" with scenarios {
+test "a quilt doesn't give away the address of its quilter, sketcher, curator or binder"
+    with scenarios {
   set_time_limit(5m)
   two_worlds.run(
     play,
@@ -76,6 +84,8 @@ test "a quilt doesn't give away the address of its quilter, curator or binder" w
       expect bo.post_call(sewing_of(id, 0, 0)).contains("already sewed")
       expect bo.post_call(Server.notes.remove(id, Space { row: 0, column: 0 })).status() == 403
       sew_one(bo, id, 0, 1)
+      expect bo.post_call(Server.sketching.pin(id, drawn(diamond, 3))).contains("already sketched")
+      _ = bo.send(Server.sketching.pin(id, drawn(diamond, 3, 3)))
     },
     except: ["POST /_calls/account/sign_in"],
   )
@@ -89,6 +99,7 @@ test "a visitor can't tell anything about a name, an open quilt or a bound one" 
       _ = admin.send(Server.account.rename(Edit.of("Admin", "Cora")))
       admin.send(binding_of(begun_by(admin, "Fall"), 1))
       id = admin.send(Server.curating.start("Spring", small_plan()))
+      _ = admin.send(Server.sketching.pin(id, drawn(diamond, 3)))
       admin.post_call(Server.sewing.sew(id, Space { row: 0, column: 0 }, design("L"), "Hello"))
     })
 
@@ -123,6 +134,7 @@ fn set_up_users(name: Str) -> Customer {
   }
 
   user.send(Server.notes.remove(id, Space { row: 0, column: 0 }))
+  _ = user.send(Server.sketching.pin(id, drawn(diamond, 3)))
 
   (_, gone_id) = invited("gone-{name}")
   admin.send(Server.people.set_disabled(gone_id, true))

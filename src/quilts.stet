@@ -1,5 +1,6 @@
 // The quilts, as every member sees them.
 import server/backend { User }
+import ../share/designs { Design }
 import ../share/grids { Block, Piece, Space }
 import ../share/history { Entry, patterns_of }
 import ../share/patterns { Pattern }
@@ -17,7 +18,13 @@ pub data ShownQuilt {
   started_at: Moment,
   label: Label?,
   history: List<Entry>,
+
+  // The open sketches, newest first. They agree, so one map has the patches of them all.
+  sketches: List<ShownSketch>,
+  sketched: Map<Space, Design>,
 }
+
+pub data ShownSketch { key id: Text, author_id: Text, author: Text, block: Block, worth: Int }
 
 // A quilt gets its label when it's bound.
 pub data Label { binder: Text, bound_at: Moment, dedication: Text }
@@ -54,6 +61,12 @@ export query one(user: User, db: State, id: Text) -> ShownQuilt {
 }
 
 fn shown(db: State, id: Str, quilt: state.Quilt) -> ShownQuilt {
+  open = db.open_sketches(id)
+  var sketched = Map<Space, Design>()
+  for (_, sketch) in open {
+    for space, design in sketch.drawing.designs { sketched[space] = design }
+  }
+
   ShownQuilt {
     id,
     title: quilt.title,
@@ -62,6 +75,14 @@ fn shown(db: State, id: Str, quilt: state.Quilt) -> ShownQuilt {
     started_at: quilt.started_at,
     label: label_of(db, quilt),
     history: history_of(db, id),
+    sketches: open.reversed().map(((place, sketch)) => ShownSketch {
+      id: place.1,
+      author_id: sketch.author_id,
+      author: account.name_of(db, sketch.author_id),
+      block: sketch.drawing.block,
+      worth: sketch.drawing.worth(),
+    }),
+    sketched,
   }
 }
 

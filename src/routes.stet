@@ -9,6 +9,7 @@ import ./people
 import ./quilts
 import ./reset
 import ./sewing
+import ./sketching
 import ./state { database }
 
 // To keep one user from filling the server, add `calls_per_tenant` (`stet doc OVERLOAD`).
@@ -27,6 +28,7 @@ pub fn add(edit router: backend.Router) {
   quilts.add_routes(edit router)
   reset.add_routes(edit router)
   sewing.add_routes(edit router)
+  sketching.add_routes(edit router)
   backend.add_sign_out(edit router, database)
   router.background(() => account_mail.send_links(database))
 }

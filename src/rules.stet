@@ -7,7 +7,7 @@ import ../share/patterns { pattern_in, patterns_around }
 import ./days
 import ./names
 import ./roles { Role }
-import ./state { can_reorder_its_line, Patch, Quilt, State, UserName }
+import ./state { can_reorder_its_line, Patch, Quilt, Sketch, State, UserName }
 
 // ## Names
 
@@ -146,6 +146,7 @@ pub fn bound_quilts_stay(before: State, after: State) -> Bool {
   after.quilts.all_old_rows(before.quilts, quilt => quilt.binding is none)
     and after.patches.all_changes(before.patches, ((id, _), _, _) => not is_bound(before, id))
     and after.scores.all_changes(before.scores, ((id, _), _, _) => not is_bound(before, id))
+    and after.sketches.all_changes(before.sketches, ((id, _), _, _) => not is_bound(before, id))
 }
 
 fn is_bound(db: State, id: Str) -> Bool {
@@ -237,5 +238,36 @@ pub fn scores_are_earned(before: State, after: State) -> Bool {
 pub fn no_pattern_is_missed(before: State, after: State) -> Bool {
   all_new_patches(before, after, (id, _, space, _) => {
     patterns_around(after.grid(id), space).all(pattern => after.scores.has((id, pattern.block)))
+  })
+}
+
+// ## Sketches
+
+pub fn sketches_are_signed(before: State, after: State, tx: Tx) -> Bool {
+  all_new_sketches(before, after, (_, sketch) => sketch.author_id == tx.user_id)
+}
+
+pub fn authors_are_signed_in(before: State, after: State) -> Bool {
+  all_new_sketches(before, after, (_, sketch) => sketch.author_id != "")
+}
+
+pub fn sketches_fit(before: State, after: State) -> Bool {
+  all_new_sketches(before, after, (id, sketch) => {
+    (plan, drawing) = (after.quilts.get(id)?.plan else return false, sketch.drawing)
+    drawing.is_complete()
+      and drawing.designs.all((space, it) => space.is_inside(plan) and it.is_made_of(plan.palette))
+      and not drawing.symmetries().is_empty()
+  })
+}
+
+pub fn two_sketches_each(before: State, after: State) -> Bool {
+  all_new_sketches(before, after, (id, sketch) => after.open_by(id, sketch.author_id) <= 2)
+}
+
+// `is_allowed` is given the quilt's id first.
+fn all_new_sketches(before: State, after: State, is_allowed: fn(Text, Sketch) -> Bool) -> Bool {
+  after.sketches.all_changes(before.sketches, ((id, _), old_sketch, new_sketch) => {
+    (none, some(sketch)) = (old_sketch, new_sketch) else return true
+    is_allowed(id, sketch)
   })
 }

@@ -3,6 +3,7 @@
 import system { FakeDisk, FakeEnv }
 import time
 import server/members
+import ../share/drawings { diamond, Drawing, drawn }
 import ../share/grids { Block, design }
 import ../share/plans { Plan }
 import ./state { Binding, database, Score }
@@ -451,4 +452,55 @@ test "nobody chooses the name of a former quilter" {
   name: UserName = each("Former quilter", "FORMERQUILTER")
   expect broken(with_ann(), "ann", :admin, db => db.names.put("ann", name))
     == "nobody chooses the name of a former quilter"
+}
+
+// ## Sketches
+
+// Saves a sketch without any of the mutation's checks.
+fn force_sketch(edit db: State, author_id: Str, drawing: Drawing, id: Str = "new") {
+  db.sketches.put(("spring", id), Sketch { author_id, drawing })
+}
+
+test "nobody pins in another's name, or without signing in" {
+  expect broken(started(), "ann", :member, db => force_sketch(edit db, "ann", drawn(diamond)))
+    is none
+  expect broken(started(), "di", :admin, db => force_sketch(edit db, "ann", drawn(diamond)))
+    == "nobody pins in another's name"
+  expect broken(started(), "", :member, db => force_sketch(edit db, "", drawn(diamond)))
+    == "only someone who is signed in pins"
+}
+
+test "a sketch is a whole, symmetric block inside a quilt, and in its colors" {
+  rule = "a sketch is a whole, symmetric block that fits its quilt"
+  drawing = each(
+    drawn(diamond, 4, 1),
+    drawn(diamond, 1, 5),
+    drawn(["L L", "L ."]),
+    drawn(["L L L", "L L"]),
+    drawn(["C C", "L L"]),
+    drawn(["L/I L/I", "L L"]),
+  )
+
+  expect broken(started(), "ann", :member, db => force_sketch(edit db, "ann", drawing)) == rule
+  expect broken(State {}, "ann", :member, db => force_sketch(edit db, "ann", drawn(diamond)))
+    == rule
+}
+
+test "nobody has a third sketch open" {
+  var before = started()
+  for left in [1, 3] {
+    force_sketch(edit before, "ann", drawn(diamond, 1, left), "at {left}")
+  }
+
+  expect broken(before, "bo", :member, db => force_sketch(edit db, "bo", drawn(diamond, 3))) is none
+  expect broken(before, "ann", :member, db => force_sketch(edit db, "ann", drawn(diamond, 3)))
+    == "nobody has over two sketches open in a quilt"
+}
+
+test "not even an admin changes or removes the name of a sketch's author" {
+  var before = with_ann()
+  force_sketch(edit before, "ann", drawn(diamond))
+  expect broken(before, "di", :admin, db => {
+    if each(true, false) { db.names.put("ann", "Max") } else { db.names.remove("ann") }
+  }) == "a name in a quilt stays, and only its owner changes it"
 }

@@ -5,6 +5,7 @@ import server/members
 import server/saved_state
 import server/store
 import ../share/designs { Design }
+import ../share/drawings { Drawing }
 import ../share/grids { Block, Grid, Piece, Space }
 import ../share/patterns { Pattern }
 import ../share/plans { Dedication, Plan, Title }
@@ -80,6 +81,25 @@ pub data Score { pattern: Pattern, last_space: Space }
 
 pub type Scores = store.Table<(Text, Block), Score>
 
+pub data Sketch { author_id: Text, drawing: Drawing }
+
+// `open` is by quilt, and `open_by` by quilt and author.
+pub data SketchIndexes {
+  open: store.Index<Text>,
+  open_by: store.Index<(Text, Text)>,
+  author: store.Index<Text>,
+}
+
+pub SketchIndexes is store.Indexes<(Text, Text), Sketch> {
+  fn add_keys(edit self, place: (Text, Text), sketch: Sketch) {
+    @author.add(sketch.author_id)
+    @open.add(place.0)
+    @open_by.add((place.0, sketch.author_id))
+  }
+}
+
+pub type Sketches = store.Table<(Text, Text), Sketch, store.InMemory, SketchIndexes>
+
 // Every member may see all of these rows, so none is private.
 pub type State {
   // By user id. These are shown to others, and email addresses aren't.
@@ -94,6 +114,9 @@ pub type State {
 
   // By quilt and space. They're kept apart from the patches, which can never change.
   pub notes: store.Table<(Text, Space), Note> = store.Table(),
+
+  // By quilt and id, so a quilt's are in the order of pinning.
+  pub sketches: Sketches = store.Table(),
 }
 
 pub State is store.Tables
@@ -118,10 +141,12 @@ pub fn State.is_credited(self, user_id: Str) -> Bool {
       and (quilt.curator_id == user_id or quilt.binding?.binder_id == user_id)
   }
 
-  claim result == (has_sewn or has_curated)
+  spec has_sketched = any place: (Text, Text) { @sketches.row(place)?.author_id == user_id }
+  claim result == (has_sewn or has_curated or has_sketched)
 
   @patches.count_by(it => it.quilter, user_id) > 0
     or @quilts.count_by(it => it.credited, user_id) > 0
+    or @sketches.count_by(it => it.author, user_id) > 0
 }
 
 pub fn State.sewn_on(self, quilt_id: Str, quilter_id: Str, day: time.Date) -> Int {
@@ -132,6 +157,14 @@ pub fn State.sewn_on(self, quilt_id: Str, quilter_id: Str, day: time.Date) -> In
   claim result == min(sewn.size(), 1 << 50)  // The store counts no higher.
 
   @patches.count_by(it => it.daily, (quilt_id, quilter_id, day))
+}
+
+pub fn State.open_sketches(self, quilt_id: Str) -> List<((Text, Text), Sketch)> {
+  @sketches.all_with_key(it => it.open, quilt_id).to_list()
+}
+
+pub fn State.open_by(self, quilt_id: Str, author_id: Str) -> Int {
+  @sketches.count_by(it => it.open_by, (quilt_id, author_id))
 }
 
 pub fn State.grid(self, quilt_id: Str) -> Grid { grid_in(@patches, quilt_id) }
@@ -182,7 +215,7 @@ pub State is saved_state.Stored {
   // nothing is saved. A rule that has a `proved require` is also proved for every mutation.
   fn rules(before: State, after: State, edit tx: saved_state.Tx) {
     // A new table won't compile until it's listed here, as a reminder to give it rules.
-    State { names: _, quilts: _, patches: _, scores: _, notes: _ } = after
+    State { names: _, quilts: _, patches: _, scores: _, notes: _, sketches: _ } = after
 
     kept_credits = tx.keeps_rule(
       "a name in a quilt stays, and only its owner changes it",
@@ -300,6 +333,24 @@ pub State is saved_state.Stored {
 
     kept_patterns = tx.keeps_rule("no pattern is missed", rules.no_pattern_is_missed(before, after))
     proved require kept_patterns
+
+    kept_authors =
+      tx.keeps_rule("nobody pins in another's name", rules.sketches_are_signed(before, after, tx))
+    proved require kept_authors
+
+    tx.guard_rule("only someone who is signed in pins", rules.authors_are_signed_in(before, after))
+
+    kept_drawings = tx.keeps_rule(
+      "a sketch is a whole, symmetric block that fits its quilt",
+      rules.sketches_fit(before, after),
+    )
+    proved require kept_drawings
+
+    kept_pairs = tx.keeps_rule(
+      "nobody has over two sketches open in a quilt",
+      rules.two_sketches_each(before, after),
+    )
+    proved require kept_pairs
   }
 
   // This runs after the rules. A new release also runs it on all the rows that it starts with.
