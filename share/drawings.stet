@@ -57,3 +57,11 @@ pub fn Drawing.clash_with(self, other: Drawing) -> Space? {
     other.designs.get(space) is some(theirs) and theirs != @designs.get(space)
   })
 }
+
+pub type Outcome = finished | spoiled
+
+// What the patch that has just been sewn into this space does to an open sketch.
+pub fn Drawing.outcome(self, grid: Grid, space: Space) -> Outcome? {
+  if grid.get(space)?.design != try @designs.get(space) { return :spoiled }
+  if @designs.all((other, _) => grid.has(other)) { :finished } else { none }
+}

@@ -1,6 +1,7 @@
 // A quilt's history is its patches, in the order that they were sewn. The picture and the scores
 // are both worked out from that, so the start of a history gives the quilt as it was then.
-import ./grids { Grid, Piece, Space }
+import ./drawings { Outcome }
+import ./grids { Block, Grid, Piece, Space }
 import ./patterns { Pattern }
 
 // `quilter` is a name, and `patterns` are those that this patch finished.
@@ -12,10 +13,20 @@ pub data Entry {
   sewn_at: Moment,
   note: Text? = none,
   patterns: List<Pattern>,
+  sketches: List<EndedSketch> = [],
 }
+
+// A sketch that a patch finished or spoiled. `author` is a name.
+pub data EndedSketch { author: Text, block: Block, outcome: Outcome }
 
 pub fn grid_of(history: [Entry]) -> Grid { Map.of(history, entry => (entry.space, entry.piece)) }
 pub fn patterns_of(history: [Entry]) -> List<Pattern> { history.flat_map(entry => entry.patterns) }
+
+// The name of whoever sketched each block that was finished as drawn.
+pub fn sketchers_in(history: [Entry]) -> Map<Block, Text> {
+  finished = history.flat_map(entry => entry.sketches).filter(it => it.outcome == :finished)
+  Map.of(finished, it => (it.block, it.author))
+}
 
 // The name of everyone who has sewn, by id.
 pub fn names_in(history: [Entry]) -> Map<Text, Text> {

@@ -2,7 +2,7 @@
 import server/backend { User }
 import ../share/designs { Design }
 import ../share/grids { Block, Piece, Space }
-import ../share/history { Entry, patterns_of }
+import ../share/history { EndedSketch, Entry, patterns_of }
 import ../share/patterns { Pattern }
 import ../share/plans { Plan, Title }
 import ../share/standings { Standing, standings }
@@ -163,7 +163,16 @@ fn entry_of(db: State, id: Str, space: Space, patch: Patch, take patterns: List<
     sewn_at: patch.sewn_at,
     note: db.notes.get((id, space)),
     patterns,
+    sketches: ended_at(db, id, space),
   }
+}
+
+fn ended_at(db: State, id: Str, space: Space) -> List<EndedSketch> {
+  db.sketches.all_with_key(it => it.ended_at, (id, space)).values().map(sketch => EndedSketch {
+    author: account.name_of(db, sketch.author_id),
+    block: sketch.drawing.block,
+    outcome: (sketch.ending else panic("only a sketch that has ended is in this index")).outcome,
+  })
 }
 
 spec fn is_as_saved(db: State, id: Str, entry: Entry) -> Bool {

@@ -7,7 +7,7 @@ import ../share/patterns { pattern_in, patterns_around }
 import ./days
 import ./names
 import ./roles { Role }
-import ./state { can_reorder_its_line, Patch, Quilt, Sketch, State, UserName }
+import ./state { can_reorder_its_line, Ending, Patch, Quilt, Sketch, State, UserName }
 
 // ## Names
 
@@ -270,4 +270,53 @@ fn all_new_sketches(before: State, after: State, is_allowed: fn(Text, Sketch) ->
     (none, some(sketch)) = (old_sketch, new_sketch) else return true
     is_allowed(id, sketch)
   })
+}
+
+pub fn sketches_stay(before: State, after: State) -> Bool {
+  after.sketches.all_changes(before.sketches, (_, old_sketch, new_sketch) => {
+    was = old_sketch else return true
+    now = new_sketch else return was.ending is none
+    was.ending is none and was.author_id == now.author_id and was.drawing == now.drawing
+  })
+}
+
+pub fn endings_are_true(before: State, after: State) -> Bool {
+  after.sketches.all_changes(before.sketches, ((id, _), old_sketch, new_sketch) => {
+    sketch = new_sketch else return true
+    Ending { outcome, space } = sketch.ending else return true
+    drawn = sketch.drawing.designs.get(space) else return false
+    patch = after.patches.get((id, space)) else return false
+    old_sketch is not none and not before.patches.has((id, space)) and match outcome {
+      :finished => patch.design == drawn and not has_room(after, id, sketch)
+      :spoiled => patch.design != drawn
+    }
+  })
+}
+
+pub fn new_sketches_can_be_finished(before: State, after: State) -> Bool {
+  after.sketches.all_changes(before.sketches, (place, _, new_sketch) => {
+    sketch = new_sketch else return true
+    if sketch.ending is not none { return true }
+    (id, drawing) = (place.0, sketch.drawing)
+    has_room(after, id, sketch)
+      and drawing.clash_with_patches(after.grid(id)) is none
+      and after.open_sketches(id).all(((other_place, other)) => {
+        other_place == place
+          or (other.drawing.block != drawing.block and drawing.clash_with(other.drawing) is none)
+      })
+  })
+}
+
+pub fn no_ending_is_missed(before: State, after: State) -> Bool {
+  after.patches.all_changes(before.patches, ((id, space), _, new_patch) => {
+    patch = new_patch else return true
+    after.open_sketches(id).all(((_, sketch)) => {
+      drawn = sketch.drawing.designs.get(space) else return true
+      patch.design == drawn and has_room(after, id, sketch)
+    })
+  })
+}
+
+fn has_room(db: State, id: Str, sketch: Sketch) -> Bool {
+  sketch.drawing.designs.any((space, _) => not db.patches.has((id, space)))
 }

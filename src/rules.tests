@@ -3,7 +3,7 @@
 import system { FakeDisk, FakeEnv }
 import time
 import server/members
-import ../share/drawings { diamond, Drawing, drawn }
+import ../share/drawings { diamond, Drawing, drawn, Outcome }
 import ../share/grids { Block, design }
 import ../share/plans { Plan }
 import ./state { Binding, database, Score }
@@ -503,4 +503,92 @@ test "not even an admin changes or removes the name of a sketch's author" {
   expect broken(before, "di", :admin, db => {
     if each(true, false) { db.names.put("ann", "Max") } else { db.names.remove("ann") }
   }) == "a name in a quilt stays, and only its owner changes it"
+}
+
+test "a sketch starts out with an empty space, and agrees with the patches and the sketches" {
+  var before = begun()
+  for column in 0..2 { force_patch(edit before, "bo", 1, column) }
+  force_sketch(edit before, "bo", drawn(diamond, 3, 3), "bo's")
+  drawing = each(
+    drawn(["L L", "L L"]),
+    drawn(["I I", "I I"], 1, 2),
+    drawn(["L L", "L L"], 2, 4),
+    drawn(diamond, 3, 3),
+  )
+
+  expect broken(before, "ann", :member, db => force_sketch(edit db, "ann", drawing))
+    == "a sketch starts out agreeing with the quilt and its sketches"
+}
+
+const anns_sketch = (Text("spring"), Text("ann's"))
+
+// Ann has sketched the corner block in linen, and its top row is sewn.
+fn corner_sketched() -> State {
+  var db = begun()
+  force_sketch(edit db, "ann", drawn(["L L", "L L"]), anns_sketch.1)
+  db
+}
+
+fn force_ending(edit db: State, outcome: Outcome, row: Int, column: Int) {
+  _ = db.sketches.update(anns_sketch, it => it.ending = Ending {
+    outcome,
+    space: Space { row, column },
+  })
+}
+
+// Returns the first rule that's broken if Ann sews into the bottom row of that block, the next day,
+// and her sketch gets this ending. Nothing scores, since all of the patches are hers.
+fn broken_by_ending(is_last: Bool, sewn: Str, outcome: Outcome?, column: Int = 1) -> Text? {
+  var before = started()
+  for i in 0..if is_last { 3 } else { 2 } {
+    force_patch(edit before, "ann", i / 2, i % 2, sewn_at: Moment.epoch() - 24h)
+  }
+
+  force_sketch(edit before, "ann", drawn(["L L", "L L"]), anns_sketch.1)
+  broken(before, "ann", :member, db => {
+    force_patch(edit db, "ann", 1, 1, sewn)
+    if outcome is some(given) { force_ending(edit db, given, 1, column) }
+  })
+}
+
+test broken_by_ending {
+  false, "L", none, 1      => none
+  true, "L", :finished, 1  => none
+  true, "I", :spoiled, 1   => none
+  false, "I", :spoiled, 1  => none
+  true, "L", none, 1       => "a sketch doesn't stay open once it's finished or spoiled"
+  false, "I", none, 1      => "a sketch doesn't stay open once it's finished or spoiled"
+  false, "L", :finished, 1 => "only the patch that finishes or spoils a sketch ends it"
+  false, "L", :spoiled, 1  => "only the patch that finishes or spoils a sketch ends it"
+  true, "I", :finished, 1  => "only the patch that finishes or spoils a sketch ends it"
+  true, "L", :finished, 0  => "only the patch that finishes or spoils a sketch ends it"
+}
+
+test "a sketch isn't pinned with an ending" {
+  expect broken(begun(), "bo", :member, db => {
+    force_sketch(edit db, "bo", drawn(["L L", "L L"]), anns_sketch.1)
+    force_patch(edit db, "bo", 1, 1, "I")
+    force_ending(edit db, :spoiled, 1, 1)
+  }) == "only the patch that finishes or spoils a sketch ends it"
+}
+
+test "a sketch isn't redrawn or given away, and once it has ended, isn't reopened or removed" {
+  rule = "a sketch isn't edited, and one that has ended never changes"
+  var before = corner_sketched()
+  (author_id, rows) = each(("bo", ["L L", "L L"]), ("ann", ["L L", "I I"]))
+  expect broken(
+    before,
+    "ann",
+    :admin,
+    db => force_sketch(edit db, author_id, drawn(rows), anns_sketch.1),
+  ) == rule
+
+  force_ending(edit before, :spoiled, 0, 0)
+  expect broken(before, "ann", :admin, db => db.sketches.remove(anns_sketch)) == rule
+  expect broken(
+    before,
+    "ann",
+    :admin,
+    db => _ = db.sketches.update(anns_sketch, it => it.ending = none),
+  ) == rule
 }

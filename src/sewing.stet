@@ -3,12 +3,12 @@ import calls
 import time
 import server/backend { Now, Tx, User }
 import ../share/designs { Design }
-import ../share/grids { Block, Space }
+import ../share/grids { Block, Grid, Space }
 import ../share/patterns { Pattern, patterns_around }
 import ./access
 import ./account
 import ./days
-import ./state { Patch, Quilt, Score, Scores, State }
+import ./state { Ending, Patch, Quilt, Score, Scores, Sketch, Sketches, State }
 
 pub type Note = state.Note
 
@@ -62,8 +62,10 @@ export mutation sew(
   db.patches.insert((id, space), patch)
   if not note.is_blank() { db.notes.insert((id, space), note) }
 
-  finished = patterns_around(db.grid(id), space)
+  grid = db.grid(id)
+  finished = patterns_around(grid, space)
   save_scores(edit db.scores, id, space, finished)
+  end_sketches(edit db.sketches, id, grid, space)
   finished
 }
 
@@ -113,6 +115,13 @@ spec fn only_adds(
         place == (id, pattern.block)
           and identical(after.row(place), some(Score { pattern, last_space }))
       })
+  }
+}
+
+fn end_sketches(edit sketches: Sketches, id: Str, grid: Grid, space: Space) {
+  for (place, sketch) in sketches.all_with_key(it => it.open, id).to_list() {
+    outcome = sketch.drawing.outcome(grid, space) else continue
+    sketches.put(place, Sketch { ..sketch, ending: Ending { outcome, space } })
   }
 }
 

@@ -2,12 +2,14 @@ import calls { ExportCall }
 import tasks
 import server/scenarios { anonymous, kill, start, TestClient }
 import ../share/designs { plain }
-import ../share/drawings { cherry, diamond, drawn, hourglass }
+import ../share/drawings { bordered_diamond, cherry, diamond, drawn, hourglass }
+import ../share/history { patterns_of, sketchers_in }
+import ../share/standings { standings }
 import ./account { joined, signed_in }
 import ./curating { curator, small_plan }
 import ./main { play }
 import ./quilts
-import ./sewing { left_for, sew_one }
+import ./sewing { left_for, sew_all, sew_one, sewing_of }
 
 with scenarios
 
@@ -100,6 +102,10 @@ test "a sketch has to agree with the patches, and each person has two in each qu
     pin_one(ann, signed_in("cora").send(Server.curating.start("Fall", small_plan())), diamond)
     pin_one(dee, id, diamond, 5, 1)
     expect open_in(ann, id) == ["Ann (1, 1) 4", "Ann (3, 3) 24", "Dee (5, 1) 24"]
+
+    sew_all([ann, bo], id, [". bC", "bC bC"])
+    pin_one(ann, id, diamond, 5, 5)
+    expect reason(dee, id, drawn(cherry)).starts_with("That block has no empty space")
   })
 }
 
@@ -139,5 +145,103 @@ test "sending three sketches at once doesn't get past the limit of two" {
       () => tasks.map_index(3, i => ann.post_call(pinning(id, diamond, 1, 1 + 2 * i))),
     )
     expect open_in(ann, id).size == 2
+  })
+}
+
+// ## Finishing and spoiling
+
+// What each patch did to a sketch, oldest first.
+fn endings_in(member: TestClient, id: Str) -> List<Text> {
+  member.send(Server.quilts.one(id)).history.flat_map(entry => {
+    entry.sketches.map(it => "{entry.number}: {entry.quilter} {it.outcome.name} {it.author}'s")
+  })
+}
+
+test "a patch spoils just the sketches that it differs from, and only in its own quilt" {
+  play(() => {
+    (ann, bo, dee, id) = circle()
+    other_id = signed_in("cora").send(Server.curating.start("Fall", small_plan()))
+    for quilt_id in [id, other_id] {
+      pin_one(ann, quilt_id, diamond)
+      pin_one(bo, quilt_id, hourglass, 1, 2)
+    }
+
+    sew_one(dee, id, 0, 0, "C")
+    expect open_in(ann, id) == ["Bo (1, 2) 12"] and open_in(ann, other_id).size == 2
+    expect ann.send(Server.quilts.one(id)).sketched == drawn(hourglass, 1, 2).designs
+
+    // Ann's is over, so only Bo's is spoiled here.
+    for quilt_id in [id, other_id] { sew_one(dee, quilt_id, 0, 1, "C") }
+    expect endings_in(ann, id) == ["1: Dee spoiled Ann's", "2: Dee spoiled Bo's"]
+    expect endings_in(ann, other_id) == ["1: Dee spoiled Ann's", "1: Dee spoiled Bo's"]
+  })
+}
+
+test "a different last patch spoils a sketch, though the block scores" {
+  play(() => {
+    (ann, bo, dee, id) = circle()
+    pin_one(dee, id, cherry)
+    sew_all([ann, bo], id, ["aC aC", "aC bL"])
+    history = ann.send(Server.quilts.one(id)).history
+    expect endings_in(ann, id) == ["4: Bo spoiled Dee's"]
+    expect patterns_of(history).size == 1 and sketchers_in(history).size == 0
+  })
+}
+
+test "sketches, one inside another, are each finished, and the scores are as without them" {
+  play(() => {
+    ((ann, bo, dee, id), is_sketched) = (circle(), each(true, false))
+    if is_sketched {
+      pin_one(dee, id, bordered_diamond)
+      pin_one(ann, id, diamond, 2, 2)
+      expect open_in(ann, id) == ["Dee (1, 1) 96", "Ann (2, 2) 24"]
+    }
+
+    members = [copy ann, bo, signed_in("cora")]
+    sew_all(members, id, ["", ". aL/I aL%I", ". aI%L aI/L"])
+    expect patterns_of(ann.send(Server.quilts.one(id)).history).is_empty()
+    if is_sketched { expect open_in(ann, id) == ["Dee (1, 1) 96"] }
+    sew_all(members, id, ["bC bC bC bC", "bC . . bC", "cC . . cC", "cC cC cC cC"])
+
+    history = ann.send(Server.quilts.one(id)).history
+    (patterns, sketchers) = (patterns_of(history), sketchers_in(history))
+    expect patterns.size == 13
+    expect standings(history).map(it => "{it.name} {it.points}") == ["Bo 56", "Cora 56", "Ann 52"]
+    if is_sketched {
+      expect endings_in(ann, id) == ["4: Ann finished Ann's", "16: Cora finished Dee's"]
+      expect patterns.filter_map(it => sketchers.get(it.block).map(name => "{name} {it.points()}"))
+        == ["Dee 96"]
+    }
+  })
+}
+
+test "if a sketch and a different patch come at once, the patch is sewn and no sketch stays open" {
+  play(() => {
+    (ann, _, dee, id) = circle()
+    replies = simulate(only: [], () => tasks.map_index(2, i => {
+      if i == 0 {
+        ann.post_call(pinning(id, diamond, 5, 5))
+      } else {
+        dee.post_call(sewing_of(id, 4, 4, "C"))
+      }
+    }))
+
+    expect replies[1].status() == 200 and open_in(ann, id) == []
+    if replies[0].status() == 200 {
+      expect endings_in(ann, id) == ["1: Dee spoiled Ann's"]
+    } else {
+      expect replies[0].contains("differs from the patch") and endings_in(ann, id) == []
+    }
+  })
+}
+
+test "a patch and the sketch's ending are saved together, even if the server crashes" {
+  play(() => {
+    (ann, _, dee, id) = circle()
+    pin_one(ann, id, diamond)
+    same_call = dee.with_header("idempotency-key", "spoiler")
+    _ = simulate(() => same_call.post_call(sewing_of(id, 0, 0, "C")))
+    sew_one(same_call, id, 0, 0, "C")
+    expect endings_in(ann, id) == ["1: Dee spoiled Ann's"] and open_in(ann, id) == []
   })
 }

@@ -5,7 +5,7 @@ import server/members
 import server/saved_state
 import server/store
 import ../share/designs { Design }
-import ../share/drawings { Drawing }
+import ../share/drawings { Drawing, Outcome }
 import ../share/grids { Block, Grid, Piece, Space }
 import ../share/patterns { Pattern }
 import ../share/plans { Dedication, Plan, Title }
@@ -81,18 +81,24 @@ pub data Score { pattern: Pattern, last_space: Space }
 
 pub type Scores = store.Table<(Text, Block), Score>
 
-pub data Sketch { author_id: Text, drawing: Drawing }
+// A sketch is open until it has an ending, and then it's kept for good.
+pub data Sketch { author_id: Text, drawing: Drawing, ending: Ending? = none }
 
-// `open` is by quilt, and `open_by` by quilt and author.
+// `space` has the patch that ended it.
+pub data Ending { outcome: Outcome, space: Space }
+
+// `open` is by quilt, `open_by` by quilt and author, and `ended_at` by quilt and space.
 pub data SketchIndexes {
   open: store.Index<Text>,
   open_by: store.Index<(Text, Text)>,
+  ended_at: store.Index<(Text, Space)>,
   author: store.Index<Text>,
 }
 
 pub SketchIndexes is store.Indexes<(Text, Text), Sketch> {
   fn add_keys(edit self, place: (Text, Text), sketch: Sketch) {
     @author.add(sketch.author_id)
+    if sketch.ending is some(ending) { return @ended_at.add((place.0, ending.space)) }
     @open.add(place.0)
     @open_by.add((place.0, sketch.author_id))
   }
@@ -351,6 +357,18 @@ pub State is saved_state.Stored {
       rules.two_sketches_each(before, after),
     )
     proved require kept_pairs
+
+    kept_sketches = tx.keeps_rule(
+      "a sketch isn't edited, and one that has ended never changes",
+      rules.sketches_stay(before, after),
+    )
+    proved require kept_sketches
+
+    kept_endings = tx.keeps_rule(
+      "only the patch that finishes or spoils a sketch ends it",
+      rules.endings_are_true(before, after),
+    )
+    proved require kept_endings
   }
 
   // This runs after the rules. A new release also runs it on all the rows that it starts with.
@@ -358,5 +376,17 @@ pub State is saved_state.Stored {
     kept_exhibits =
       checks.keeps_rule("a bound quilt has a patch", rules.bound_quilts_have_patches(before, after))
     proved require kept_exhibits
+
+    kept_prospects = checks.keeps_rule(
+      "a sketch starts out agreeing with the quilt and its sketches",
+      rules.new_sketches_can_be_finished(before, after),
+    )
+    proved require kept_prospects
+
+    kept_agreement = checks.keeps_rule(
+      "a sketch doesn't stay open once it's finished or spoiled",
+      rules.no_ending_is_missed(before, after),
+    )
+    proved require kept_agreement
   }
 }
