@@ -5,7 +5,7 @@ import server/backend { Tx, User }
 import server/store
 import ../share/grids { Space }
 import ./roles { Role }
-import ./state { Quilt, State }
+import ./state { Quilt, Sketch, State }
 
 // ## Seeing
 // Every member may see every quilt, so having a `User` is enough.
@@ -49,7 +49,23 @@ pub fn check_may_remove_note(db: State, tx: Tx, id: Str, space: Space) {
   }
 }
 
-// Managing a quilt is renaming, binding or discarding it, or removing other people's notes.
+pub fn sketch_to_take_down(db: State, tx: Tx, id: Str, sketch_id: Str) -> Sketch {
+  found = find_open(db, id)
+  sketch =
+    db.sketches.get((id, sketch_id)) else fail calls.not_found("That sketch is no longer up.")
+  if not may_take_down(tx.user_id, tx.role, found, sketch) {
+    fail calls.forbidden("Only its author, the quilt's curator or an admin can take down a sketch.")
+  }
+
+  sketch
+}
+
+pub fn may_take_down(user_id: Str, rank: Int, pinned_to: Quilt, sketch: Sketch) -> Bool {
+  sketch.author_id == user_id or may_manage(user_id, rank, pinned_to)
+}
+
+// Managing a quilt is renaming, binding or discarding it, or removing other people's notes and
+// sketches.
 pub fn may_manage(user_id: Str, rank: Int, managed: Quilt) -> Bool {
   rank >= Role.admin.rank() or (rank >= Role.curator.rank() and managed.curator_id == user_id)
 }

@@ -134,7 +134,8 @@ fn set_up_users(name: Str) -> Customer {
   }
 
   user.send(Server.notes.remove(id, Space { row: 0, column: 0 }))
-  _ = user.send(Server.sketching.pin(id, drawn(diamond, 3)))
+  sketch_ids = [1, 3].map(left => user.send(Server.sketching.pin(id, drawn(diamond, 3, left))))
+  user.send(Server.sketching.take_down(id, sketch_ids[0]))
 
   (_, gone_id) = invited("gone-{name}")
   admin.send(Server.people.set_disabled(gone_id, true))

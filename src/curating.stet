@@ -4,6 +4,7 @@ import tzdata
 import server/backend { Staff, Tx }
 import ../share/plans { Dedication, Plan, Title }
 import ./access
+import ./sketching
 import ./state { Binding, Quilt, State }
 
 // Returns the new quilt's id.
@@ -63,7 +64,7 @@ export mutation bind(
     (old db).quilts.row(id) is some(open) and db.quilts.row(id) == Quilt { ..open, binding }
   }
 
-  claim only_this_row_differs(old db, db, id)
+  claim if succeeds { is_closed(old db, db, id) } else { identical(db, old db) }
 
   var quilt = access.quilt_to_manage(db, tx, id)
   patch_count = db.patches.count_under(id)
@@ -74,11 +75,12 @@ export mutation bind(
 
   quilt.binding = Binding { binder_id: tx.user_id, bound_at: tx.now, dedication }
   db.quilts.put(id, quilt)
+  sketching.drop_open(edit db.sketches, id)
 }
 
 // For a quilt that was started by mistake.
 export mutation discard(_curator: Staff, edit db: State, edit tx: Tx, id: Text) {
-  claim only_this_row_differs(old db, db, id)
+  claim if succeeds { is_closed(old db, db, id) } else { identical(db, old db) }
 
   _ = access.quilt_to_manage(db, tx, id)
   if db.patches.count_under(id) > 0 {
@@ -86,10 +88,23 @@ export mutation discard(_curator: Staff, edit db: State, edit tx: Tx, id: Text) 
   }
 
   db.quilts.remove(id)
+  sketching.drop_open(edit db.sketches, id)
 }
 
 // The rules would let a curator remove notes, or change another quilt of theirs, at the same time.
 spec fn only_this_row_differs(before: State, after: State, id: Text) -> Bool {
   after.quilts.differs_only_at(before.quilts, id)
     and identical(after, State { ..before, quilts: after.quilts })
+}
+
+// Whether nothing has changed but the quilt's own row, and that its open sketches have gone.
+spec fn is_closed(before: State, after: State, id: Text) -> Bool {
+  only_this_row_differs(before, State { ..after, sketches: before.sketches }, id)
+    and every place: (Text, Text) {
+      is_dropped = place.0 == id and before.open_sketch(place) is not none
+      identical(
+        after.sketches.row(place),
+        if is_dropped { none } else { before.sketches.row(place) },
+      )
+    }
 }

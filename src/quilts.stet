@@ -24,7 +24,14 @@ pub data ShownQuilt {
   sketched: Map<Space, Design>,
 }
 
-pub data ShownSketch { key id: Text, author_id: Text, author: Text, block: Block, worth: Int }
+pub data ShownSketch {
+  key id: Text,
+  author_id: Text,
+  author: Text,
+  block: Block,
+  worth: Int,
+  may_take_down: Bool,
+}
 
 // A quilt gets its label when it's bound.
 pub data Label { binder: Text, bound_at: Moment, dedication: Text }
@@ -57,10 +64,10 @@ export query may_manage(user: User, db: State, id: Text) -> Bool {
 }
 
 export query one(user: User, db: State, id: Text) -> ShownQuilt {
-  shown(db, id, access.quilt(db, user, id))
+  shown(db, user, id, access.quilt(db, user, id))
 }
 
-fn shown(db: State, id: Str, quilt: state.Quilt) -> ShownQuilt {
+fn shown(db: State, user: User, id: Str, quilt: state.Quilt) -> ShownQuilt {
   open = db.open_sketches(id)
   var sketched = Map<Space, Design>()
   for (_, sketch) in open {
@@ -81,6 +88,7 @@ fn shown(db: State, id: Str, quilt: state.Quilt) -> ShownQuilt {
       author: account.name_of(db, sketch.author_id),
       block: sketch.drawing.block,
       worth: sketch.drawing.worth(),
+      may_take_down: access.may_take_down(user.id, user.role, quilt, sketch),
     }),
     sketched,
   }

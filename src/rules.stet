@@ -280,6 +280,15 @@ pub fn sketches_stay(before: State, after: State) -> Bool {
   })
 }
 
+// This covers binding and discarding too, which only the same curator or an admin can do.
+pub fn authors_take_down(before: State, after: State, tx: Tx) -> Bool {
+  after.sketches.all_changes(before.sketches, ((id, _), old_sketch, new_sketch) => {
+    (some(sketch), none) = (old_sketch, new_sketch) else return true
+    sketch.author_id == tx.user_id
+      or (before.quilts.get(id) is some(quilt) and is_in_charge(tx, quilt))
+  })
+}
+
 pub fn endings_are_true(before: State, after: State) -> Bool {
   after.sketches.all_changes(before.sketches, ((id, _), old_sketch, new_sketch) => {
     sketch = new_sketch else return true
@@ -315,6 +324,18 @@ pub fn no_ending_is_missed(before: State, after: State) -> Bool {
       patch.design == drawn and has_room(after, id, sketch)
     })
   })
+}
+
+pub fn open_sketches_have_open_quilts(before: State, after: State) -> Bool {
+  after.quilts.all_changes(before.quilts, (id, _, _) => has_no_stray_sketch(after, id))
+    and after.sketches.all_changes(
+      before.sketches,
+      ((id, _), _, _) => has_no_stray_sketch(after, id),
+    )
+}
+
+fn has_no_stray_sketch(db: State, id: Str) -> Bool {
+  (db.quilts.has(id) and not is_bound(db, id)) or db.open_sketches(id).is_empty()
 }
 
 fn has_room(db: State, id: Str, sketch: Sketch) -> Bool {

@@ -592,3 +592,38 @@ test "a sketch isn't redrawn or given away, and once it has ended, isn't reopene
     db => _ = db.sketches.update(anns_sketch, it => it.ending = none),
   ) == rule
 }
+
+test "only its author, its quilt's curator or an admin takes down a sketch" {
+  (user_id, role) = (each("ann", "cora", "di"), each(Role.all))
+  is_allowed = user_id == "ann" or role is :admin or (user_id == "cora" and role is :curator)
+  expect broken(corner_sketched(), user_id, role, db => db.sketches.remove(anns_sketch))
+    == if is_allowed {
+      none
+    } else {
+      some("only its author, its quilt's curator or an admin takes down a sketch")
+    }
+}
+
+test "a quilt that's bound or discarded keeps no open sketch, and gets none" {
+  rule = "only an open quilt has open sketches"
+  expect broken(corner_sketched(), "cora", :curator, db => force_binding(edit db, "cora")) == rule
+  expect broken(begun(), "cora", :curator, db => {
+    force_sketch(edit db, "cora", drawn(diamond, 3))
+    force_binding(edit db, "cora")
+  }) == rule
+
+  var unsewn = started()
+  force_sketch(edit unsewn, "ann", drawn(diamond))
+  expect broken(unsewn, "cora", :curator, db => db.quilts.remove("spring")) == rule
+}
+
+test "a bound quilt's record of its sketches never changes" {
+  var bound = corner_sketched()
+  force_ending(edit bound, :spoiled, 0, 0)
+  force_binding(edit bound, "cora")
+  expect broken(bound, "ann", :admin, db => match each(0..3) {
+    0 => db.sketches.remove(anns_sketch)
+    1 => force_ending(edit db, :finished, 0, 0)
+    else => force_sketch(edit db, "ann", drawn(diamond, 3))
+  }) == "a bound quilt never changes"
+}

@@ -6,7 +6,7 @@ import ../share/grids { Space }
 import ../share/plans { Plan }
 import ./access
 import ./account
-import ./state { Sketch, State }
+import ./state { Sketch, Sketches, State }
 
 // Returns the sketch's id. Changes are made one at a time, so of two sketches that differ, the
 // second finds the first.
@@ -23,6 +23,20 @@ export mutation pin(user: User, edit db: State, edit tx: Tx, id: Text, drawing: 
   sketch_id = tx.new_id()
   db.sketches.insert((id, sketch_id), Sketch { author_id: tx.user_id, drawing })
   sketch_id
+}
+
+// A sketch never changes while it's open, so its id is enough to say what was seen.
+export mutation take_down(edit db: State, edit tx: Tx, id: Text, sketch_id: Text) {
+  if access.sketch_to_take_down(db, tx, id, sketch_id).ending is some(ending) {
+    fail calls.invalid("That sketch has been {ending.outcome.name}, so it stays in the journal.")
+  }
+
+  db.sketches.remove((id, sketch_id))
+}
+
+// For when a quilt is bound or discarded.
+pub fn drop_open(edit sketches: Sketches, id: Str) {
+  for place in sketches.all_with_key(it => it.open, id).keys() { sketches.remove(place) }
 }
 
 fn check_drawing(plan: Plan, drawing: Drawing) {

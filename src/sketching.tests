@@ -6,7 +6,7 @@ import ../share/drawings { bordered_diamond, cherry, diamond, drawn, hourglass }
 import ../share/history { patterns_of, sketchers_in }
 import ../share/standings { standings }
 import ./account { joined, signed_in }
-import ./curating { curator, small_plan }
+import ./curating { binding_of, curator, small_plan }
 import ./main { play }
 import ./quilts
 import ./sewing { left_for, sew_all, sew_one, sewing_of }
@@ -243,5 +243,71 @@ test "a patch and the sketch's ending are saved together, even if the server cra
     _ = simulate(() => same_call.post_call(sewing_of(id, 0, 0, "C")))
     sew_one(same_call, id, 0, 0, "C")
     expect endings_in(ann, id) == ["1: Dee spoiled Ann's"] and open_in(ann, id) == []
+  })
+}
+
+// ## Taking down, discarding and binding
+
+test "only its author, the quilt's curator or an admin takes down a sketch, which leaves no trace" {
+  play(() => {
+    ((ann, bo, _, id), cy) = (circle(), curator("Cy"))
+    unsketched = ann.send(Server.quilts.one(id))
+    for remover in [copy ann, signed_in("cora"), signed_in("admin")] {
+      taking_down = Server.sketching.take_down(id, ann.send(pinning(id, diamond)))
+      expect anonymous().send(taking_down) fails e and e.kind is :signed_out
+      for other in [copy bo, copy cy] {
+        expect not other.send(Server.quilts.one(id)).sketches[0].may_take_down
+        expect other.send(taking_down) fails e and e.kind is :forbidden
+      }
+
+      expect remover.send(Server.quilts.one(id)).sketches[0].may_take_down
+      remover.send(taking_down)
+      expect ann.send(Server.quilts.one(id)) == unsketched
+    }
+
+    pin_one(ann, id, diamond)
+    signed_in("cora").send(Server.curating.discard(id))
+    expect ann.send(Server.quilts.in_progress()).is_empty()
+  })
+}
+
+test "taking down a sketch that has ended doesn't touch its record, or the next one in its place" {
+  play(() => {
+    (ann, bo, _, id) = circle()
+    gone = Server.sketching.take_down(id, ann.send(pinning(id, diamond)))
+    ann.send(gone)
+    spoiled = Server.sketching.take_down(id, ann.send(pinning(id, diamond)))
+    sew_one(bo, id, 0, 0, "C")
+    pin_one(ann, id, cherry)
+    expect ann.send(gone) fails e and e.kind is :not_found
+    expect ann.send(spoiled) fails e and e.message.contains("has been spoiled")
+    expect endings_in(ann, id) == ["1: Bo spoiled Ann's"] and open_in(ann, id) == ["Ann (1, 1) 4"]
+  })
+}
+
+test "binding drops that quilt's open sketches, keeps the record of the rest, and refuses more" {
+  play(() => {
+    ((ann, bo, _, id), cora) = (circle(), signed_in("cora"))
+    other_id = cora.send(Server.curating.start("Fall", small_plan()))
+    for quilt_id in [id, other_id] { pin_one(ann, quilt_id, diamond) }
+    pin_one(bo, id, diamond, 3, 3)
+    sew_all([ann, bo], id, ["bL/I", "", ". . aC"])
+    cora.send(binding_of(id, 2))
+    expect open_in(ann, id) == [] and ann.send(Server.quilts.one(id)).sketched.size == 0
+    expect endings_in(ann, id) == ["2: Ann spoiled Bo's"] and open_in(ann, other_id).size == 1
+    expect reason(ann, id, drawn(diamond)).starts_with("This quilt has been bound")
+  })
+}
+
+test "if a sketch and the binding come at once, the quilt is bound with no sketch" {
+  play(() => {
+    ((ann, _, _, id), cora) = (circle(), signed_in("cora"))
+    sew_one(ann, id, 5, 5)
+    replies = simulate(only: [], () => tasks.map_index(2, i => {
+      if i == 0 { ann.post_call(pinning(id, diamond)) } else { cora.post_call(binding_of(id, 1)) }
+    }))
+
+    expect replies[0].status() == 200 or replies[0].contains("has been bound")
+    expect ann.send(Server.quilts.one(id)).label is not none and open_in(ann, id) == []
   })
 }

@@ -165,6 +165,11 @@ pub fn State.sewn_on(self, quilt_id: Str, quilter_id: Str, day: time.Date) -> In
   @patches.count_by(it => it.daily, (quilt_id, quilter_id, day))
 }
 
+pub spec fn State.open_sketch(self, place: (Text, Text)) -> Sketch? {
+  sketch = try @sketches.row(place)
+  if sketch.ending is none { sketch } else { none }
+}
+
 pub fn State.open_sketches(self, quilt_id: Str) -> List<((Text, Text), Sketch)> {
   @sketches.all_with_key(it => it.open, quilt_id).to_list()
 }
@@ -369,6 +374,12 @@ pub State is saved_state.Stored {
       rules.endings_are_true(before, after),
     )
     proved require kept_endings
+
+    kept_pins = tx.keeps_rule(
+      "only its author, its quilt's curator or an admin takes down a sketch",
+      rules.authors_take_down(before, after, tx),
+    )
+    proved require kept_pins
   }
 
   // This runs after the rules. A new release also runs it on all the rows that it starts with.
@@ -388,5 +399,11 @@ pub State is saved_state.Stored {
       rules.no_ending_is_missed(before, after),
     )
     proved require kept_agreement
+
+    kept_frames = checks.keeps_rule(
+      "only an open quilt has open sketches",
+      rules.open_sketches_have_open_quilts(before, after),
+    )
+    proved require kept_frames
   }
 }
