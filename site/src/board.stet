@@ -7,7 +7,15 @@ import ./cloth { Cloth }
 import ./wording
 
 // The children are drawn over the patches. Tab stops at one space, and the arrows reach the rest.
-pub view Board(plan: Plan, history: [Entry], chosen: Space?, on.choose: Space, children: view()) {
+// `remarks` has whatever else a screen reader should say of a space.
+pub view Board(
+  plan: Plan,
+  history: [Entry],
+  remarks: Map<Space, Text>,
+  chosen: Space?,
+  on.choose: Space,
+  children: view(),
+) {
   live entries = Map.of(history, entry => (entry.space, entry))
   live grid = grid_of(history)
   var cursor = Space { row: 0, column: 0 }
@@ -25,12 +33,13 @@ pub view Board(plan: Plan, history: [Entry], chosen: Space?, on.choose: Space, c
         <div role="row">
           for column in 0..plan.columns {
             space = Space { row, column }
+            remark = remarks.get(space).map(it => ", {it}") else ""
             <div role="gridcell" aria-selected={chosen == space}>
               <button
                 id={id_of(space)}
                 class="plain"
                 tabindex={if space == @cursor { 0 } else { -1 }}
-                aria-label="{wording.place(space)}: {contents(@entries.get(space))}"
+                aria-label="{wording.place(space)}: {contents(@entries.get(space))}{remark}"
                 on.focus={@cursor = space}
                 on.click={on.choose(space)}
               ></button>

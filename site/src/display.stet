@@ -9,20 +9,23 @@ import ./outlining { Outlining, OutliningChoice }
 import ./patch_label { PatchLabel }
 import ./spotlight { Beam, Spotlight }
 
-// `overlay` is drawn on the quilt, `controls` under it, and the children at the top of the column.
+// `overlay` is drawn on the quilt, `controls` under it, the children at the top of the column, and
+// `lists` after them.
 pub view Display(
   quilt_id: Str,
   plan: Plan,
   history: [Entry],
   is_open: Bool,
+  edit spotlight: Spotlight?,
+  remarks: Map<Space, Text> = Map(),
   on.choose: Space,
   overlay: view(),
   controls: view(),
+  lists: view(),
   children: view(),
   ...div,
 ) {
   var chosen: Space? = none
-  var spotlight: Spotlight? = none
   var outlined: Outlining = if is_open { :newest } else { :best }
 
   fn choose(space: Space) {
@@ -43,6 +46,7 @@ pub view Display(
       <Board
         plan={plan}
         history={history}
+        remarks={remarks}
         chosen={if @spotlight is none { @chosen } else { none }}
         on.choose={choose(value)}
       >
@@ -65,6 +69,7 @@ pub view Display(
     <div class="beside">
       children()
       <div class="lists">
+        lists()
         <Ledger
           history={history}
           spotlight={edit @spotlight}

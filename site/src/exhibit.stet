@@ -6,17 +6,20 @@ import ../../share/standings { standings }
 import ../../src/quilts { Label, ShownQuilt }
 import ./cloth { binding_color }
 import ./display { Display }
+import ./spotlight { Spotlight }
 import ./wording
 
 pub view Exhibit(quilt: ShownQuilt, label: Label) {
   live scores = standings(quilt.history)
   var shown: Int = quilt.history.size
+  var spotlight: Spotlight? = none
 
   <Display
     quilt_id={quilt.id}
     plan={quilt.plan}
     history={quilt.history[..@shown]}
     is_open={false}
+    spotlight={edit @spotlight}
     style.--binding={binding_color(quilt.plan.palette)}
   >
     view controls() { <Replay history={quilt.history} shown={edit @shown}/> }

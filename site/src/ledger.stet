@@ -3,7 +3,7 @@ import locale
 import widgets/relative_time { RelativeTime }
 import widgets/tabs
 import ../../share/grids { Grid, Space }
-import ../../share/history { Entry, grid_of, names_in, patterns_of }
+import ../../share/history { Entry, grid_of, names_in, patterns_of, sketchers_in }
 import ../../share/patterns { Pattern }
 import ./cloth { BlockPicture, Swatch }
 import ./demonstration { SymmetryButtons }
@@ -46,6 +46,7 @@ pub view Ledger(history: [Entry], edit spotlight: Spotlight?, on.choose: Space) 
 view PatternList(history: [Entry], edit spotlight: Spotlight?) {
   live grid = grid_of(history)
   live names = names_in(history)
+  live sketchers = sketchers_in(history)
   live newest_first = patterns_of(history).reversed()
 
   // A large quilt can have over a thousand, and each row has a picture.
@@ -56,7 +57,13 @@ view PatternList(history: [Entry], edit spotlight: Spotlight?) {
   }
   <ul class="list patterns">
     for pattern in @newest_first[..min(@limit, @newest_first.size)] key pattern.block {
-      <PatternRow pattern={pattern} grid={@grid} names={@names} spotlight={edit @spotlight}/>
+      <PatternRow
+        pattern={pattern}
+        grid={@grid}
+        names={@names}
+        sketcher={@sketchers.get(pattern.block)}
+        spotlight={edit @spotlight}
+      />
     }
     if @newest_first.size > @limit {
       <li><button class="link" on.click={@limit += 20}>"Show older patterns"</button></li>
@@ -64,9 +71,14 @@ view PatternList(history: [Entry], edit spotlight: Spotlight?) {
   </ul>
 }
 
-view PatternRow(pattern: Pattern, grid: Grid, names: Map<Text, Text>, edit spotlight: Spotlight?) {
+view PatternRow(
+  pattern: Pattern,
+  grid: Grid,
+  names: Map<Text, Text>,
+  sketcher: Text?,
+  edit spotlight: Spotlight?,
+) {
   block = pattern.block
-  corner = wording.place(Space { row: block.top, column: block.left }).lower_ascii()
   credits = pattern.shares.keys()
     .sorted_by(id => -pattern.points_for(id))
     .map(id => "{names.get(id) else ""} +{pattern.points_for(id)}")
@@ -74,14 +86,15 @@ view PatternRow(pattern: Pattern, grid: Grid, names: Map<Text, Text>, edit spotl
   <li>
     <button
       class="plain"
-      aria-label="Show the {wording.size(block)} at {corner}"
+      aria-label="Show the {wording.block_at(block)}"
       on.click={@spotlight = toggled(@spotlight, :pattern(block, pattern.symmetries[0]))}
     >
       <BlockPicture grid={grid} block={block}/>
     </button>
     <div>
-      <strong>"{wording.size(block)} at {corner}"</strong>
+      <strong>{wording.block_at(block)}</strong>
       <small>{locale.list(credits)}</small>
+      if sketcher is some(name) { <small>"Sketched by {name}"</small> }
       <SymmetryButtons
         symmetries={pattern.symmetries}
         shown={
@@ -113,6 +126,11 @@ view Journal(history: [Entry], on.choose: Space) {
           <p>
             <strong>{entry.quilter}</strong> " sewed {wording.place(entry.space).lower_ascii()}"
           </p>
+          for sketch in entry.sketches key sketch.block {
+            <p class="ending">
+              "It {sketch.outcome.name} {sketch.author}'s {wording.size(sketch.block)} sketch."
+            </p>
+          }
           if entry.note is some(note) { <q>{note}</q> }
           <small><RelativeTime at={entry.sewn_at} is_past={true}/></small>
         </div>

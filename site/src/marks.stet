@@ -1,6 +1,7 @@
 // What's drawn over a quilt's patches.
+import ../../share/designs { Design }
 import ../../share/grids { Block, Space }
-import ./cloth { unit }
+import ./cloth { PatchShape, unit }
 
 // There are this many colors of thread, and this many lanes inside a block's edge for it to run in.
 const choices = 5
@@ -68,6 +69,17 @@ fn have_sides_in_line(a: Block, b: Block) -> Bool {
     or a.left == b.left
     or a.top + a.size == b.top + b.size
     or a.left + a.size == b.left + b.size
+}
+
+// A sketched patch is a scrap on a slip of paper. It has its true colors, but it's too small to
+// pass for one that's sewn.
+pub view Scrap(design: Design, space: Space) {
+  <g class="scrap" transform="translate({space.column * unit} {space.row * unit})">
+    <rect class="paper" x="6" y="6" width="28" height="28" rx="3"/>
+    <g transform="translate(9 9) scale(.55)">
+      <PatchShape design={design} space={Space { row: 0, column: 0 }}/>
+    </g>
+  </g>
 }
 
 pub view Sparkle(space: Space) {

@@ -12,21 +12,21 @@ import ./cloth { Swatch }
 import ./cutting { Cutting, Shape }
 import ./wording
 
-// `pinned` is where they mean to sew, and `preview` is what that would finish.
+// `target` is where they mean to sew, and `preview` is what that would finish.
 pub view SewingTable(
   quilt: ShownQuilt,
   basket: Basket,
   my_id: Str,
   edit cutting: Cutting,
-  pinned: Space?,
+  target: Space?,
   preview: [Pattern],
   on.sewn: Space,
 ) {
-  live occupant = quilt.history.first_where(entry => entry.space == pinned)
-  live is_ready = pinned is not none and @occupant is none
+  live occupant = quilt.history.first_where(entry => entry.space == target)
+  live is_ready = target is not none and @occupant is none
 
   fn sew(note: Note) {
-    space = pinned else return
+    space = target else return
     finished = await Server.sewing.sew(quilt.id, space, @cutting.design(), note)
     toasts.show(confirmation(finished, my_id), kind: :success)
     await on.sewn(space)

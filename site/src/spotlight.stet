@@ -5,7 +5,7 @@ import ../../share/symmetry { Symmetry }
 import ./cloth { unit }
 import ./demonstration { Demonstration }
 
-pub type Spotlight = quilter(id: Text) | pattern(Block, Symmetry)
+pub type Spotlight = quilter(id: Text) | pattern(Block, Symmetry) | sketch(Block)
 
 // Picking what's already lit turns the light off.
 pub fn toggled(current: Spotlight?, picked: Spotlight) -> Spotlight? {
@@ -18,6 +18,7 @@ pub view Beam(spotlight: Spotlight, plan: Plan, grid: Grid) {
       plan={plan}
       lit={grid.keys().filter(it => grid.get(it)?.quilter_id == id)}
     />
+    :sketch(block) => <Shade plan={plan} lit={block.spaces()}/>
     :pattern(block, symmetry) => {
       <Shade plan={plan} lit={block.spaces()}/>
       <Demonstration key={(block, symmetry)} grid={grid} block={block} symmetry={symmetry}/>

@@ -10,6 +10,10 @@ pub fn quilters(count: Int) -> Text { count.with_noun("quilter", "quilters") }
 pub fn place(space: Space) -> Text { "Row {space.row + 1}, column {space.column + 1}" }
 pub fn size(block: Block) -> Text { "{block.size}×{block.size}" }
 
+pub fn block_at(block: Block) -> Text {
+  "{size(block)} at {place(Space { row: block.top, column: block.left }).lower_ascii()}"
+}
+
 pub fn top_score(standings: [Standing]) -> Text {
   leaders = standings.filter(quilter => quilter.place == 1 and quilter.points > 0)
   best = leaders.first() else return "Nobody scored"

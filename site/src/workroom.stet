@@ -9,9 +9,11 @@ import ./board
 import ./cloth { PatchShape }
 import ./cutting { Cutting }
 import ./display { Display }
-import ./marks { Outlines, Sparkle }
+import ./marks { Outlines, Scrap, Sparkle }
 import ./outlining { Outlining }
 import ./sewing_table { SewingTable }
+import ./sketch_list { SketchList }
+import ./spotlight { Spotlight, toggled }
 import ./wording
 
 pub view Workroom(quilt: ShownQuilt, basket: Basket, my_id: Str) {
@@ -20,18 +22,24 @@ pub view Workroom(quilt: ShownQuilt, basket: Basket, my_id: Str) {
   live piece = Piece { design: @cutting.design(), quilter_id: my_id }
 
   // Where they mean to sew. It was empty when they chose it, but someone may have filled it since.
-  var pinned: Space? = none
-  live trial = if @pinned is some(space) and may_sew(space) { @pinned } else { none }
+  var target: Space? = none
+  live trial = if @target is some(space) and may_sew(space) { @target } else { none }
   live preview = if @trial is some(space) { would_finish(@grid, space, @piece) } else { [] }
 
   var wants_hints = false
   live hints = if @wants_hints { openings(quilt.plan, @grid, my_id) } else { [] }
 
+  var shows_sketches = true
+  live scraps = quilt.sketched.filter((space, _) => @shows_sketches and not @grid.has(space))
+  live remarks =
+    Map.of(@scraps.map((space, it) => (space, "sketched as {it.description()}")), it => it)
+  var spotlight: Spotlight? = none
+
   fn may_sew(space: Space) -> Bool { basket.left > 0 and not @grid.has(space) }
 
   fn choose(space: Space) {
-    @pinned = if may_sew(space) { space } else { none }
-    if @pinned is none { return }
+    @target = if may_sew(space) { space } else { none }
+    if @target is none { return }
 
     // The space comes last, since it matters more in a window that hasn't room for both.
     Window.scroll_into_view("sewing-table")
@@ -43,10 +51,27 @@ pub view Workroom(quilt: ShownQuilt, basket: Basket, my_id: Str) {
     plan={quilt.plan}
     history={quilt.history}
     is_open={true}
+    spotlight={edit @spotlight}
+    remarks={@remarks}
     on.choose={choose(value)}
   >
-    view controls() { <HintSwitch is_on={edit @wants_hints} hints={@hints}/> }
+    view controls() {
+      <label>
+        <input type="checkbox" role="switch" checked={edit @shows_sketches}/>"Show sketches"
+      </label>
+      <HintSwitch is_on={edit @wants_hints} hints={@hints}/>
+    }
+    view lists() {
+      <SketchList
+        quilt={quilt}
+        on.pick={
+          @shows_sketches = true
+          @spotlight = toggled(@spotlight, :sketch(value.block))
+        }
+      />
+    }
     view overlay() {
+      for space, design in @scraps key space { <Scrap design={design} space={space}/> }
       for space in @hints key space { <Sparkle space={space}/> }
       if @trial is some(space) { <PatchShape design={@piece.design} space={space}/> }
       <Outlines blocks={Outlining.best.pick(@preview).map(it => it.block)} is_preview={true}/>
@@ -59,9 +84,9 @@ pub view Workroom(quilt: ShownQuilt, basket: Basket, my_id: Str) {
         basket={basket}
         my_id={my_id}
         cutting={edit @cutting}
-        pinned={@pinned}
+        target={@target}
         preview={@preview}
-        on.sewn={if @pinned == value { @pinned = none }}
+        on.sewn={if @target == value { @target = none }}
       />
     }
   </Display>

@@ -1,0 +1,97 @@
+// Following sketches, through the page.
+import calls { Seen }
+import test_tabs { becomes_true, BrowserTab, css, role }
+import server/scenarios { kill, start }
+import ../share/drawings { bordered_diamond, cherry, diamond }
+import ./account { signed_in }
+import ./curating { binding_of }
+import ./main { play }
+import ./people { id_of }
+import ./sewing { sew_all }
+import ./sketching { circle, pin_one }
+
+with scenarios, test_tabs
+
+pub fn listed(tab: BrowserTab) -> List<Text> { tab.texts(css(".sketches li > div")) }
+
+test "sketches show in the empty spaces and in a list as they change, and a reader can hide them" {
+  play(() => {
+    (ann, bo, dee, id) = circle()
+    tab = bo.open_tab("/quilts/{id}")
+    expect tab.has_text(css(".sketches"), "None is open")
+    pin_one(dee, id, bordered_diamond)
+    pin_one(ann, id, diamond, 2, 2)
+    sew_all([ann], id, ["aC", ". aL/I", "", "", ". . . . aC"])
+    expect becomes_true(
+      3s,
+      () => listed(tab) == [
+        "Ann's 2×2 at row 2, column 2 Worth 24 points · 1 of 4 sewn",
+        "Dee's 4×4 at row 1, column 1 Worth 96 points · 2 of 16 sewn",
+      ],
+    )
+
+    expect tab.count(css(".scrap")) == 14 and tab.count(css(".board .patch")) == 3
+    expect tab.attribute(css(".scrap[transform='translate(80 40)'] polygon"), "points")
+      == "0,0 40,0 40,40"
+    expect tab.is_visible("Row 2, column 3: empty, sketched as linen top right, indigo bottom left")
+    expect tab.is_visible("Row 1, column 1: plain cherry, by Ann")
+
+    tab.click("Show sketches")
+    expect tab.count(css(".scrap")) == 0 and tab.is_visible("Row 2, column 3: empty")
+    tab.click("Show Ann's 2×2 at row 2, column 2")
+    expect tab.count(css(".scrap")) == 14 and tab.count(css(".shade")) == 1
+
+    sew_all([ann], id, ["", ". . aL%I", ". aI%L aI/L"])
+    expect becomes_true(3s, () => {
+      listed(tab) == ["Dee's 4×4 at row 1, column 1 Worth 96 points · 5 of 16 sewn"]
+    })
+  })
+}
+
+test "a sketch is taken down from the list, by those who may" {
+  play(() => {
+    (ann, bo, _, id) = circle()
+    pin_one(ann, id, diamond)
+    button = "Take down Ann's 2×2 at row 1, column 1"
+    (onlooker, tab) =
+      (bo.open_tab("/quilts/{id}"), each(ann, signed_in("cora")).open_tab("/quilts/{id}"))
+    expect listed(onlooker).size == 1 and not onlooker.is_visible(button)
+    tab.click(button)
+    tab.click("Take it down")
+    expect becomes_true(
+      3s,
+      () => listed(onlooker).is_empty() and onlooker.count(css(".scrap")) == 0,
+    )
+  })
+}
+
+test "a bound quilt says who sketched a pattern, by their name now, and shows no open sketch" {
+  play(() => {
+    ((ann, bo, dee, id), admin) = (circle(), signed_in("admin"))
+    pin_one(dee, id, diamond)
+    pin_one(ann, id, cherry, 5, 5)
+    pin_one(bo, id, diamond, 5, 1)
+    sew_all([ann, bo], id, ["aL/I aL%I aC", "aI%L bI/L aC", "", "", "bL/I . . . bL"])
+    signed_in("cora").send(binding_of(id, 8))
+    admin.send(Server.people.set_disabled(id_of(admin, "dee"), true))
+    admin.send(Server.people.clear_name(id_of(admin, "dee"), Seen.of("Dee")))
+    kill()
+    start([])
+
+    tab = ann.open_tab("/quilts/{id}")
+    expect tab.count(css(".scrap, .sketches")) == 0 and tab.count(css(".board .patch")) == 8
+    tab.click("Journal")
+    expect tab.texts(css(".journal .ending"))
+      == ["It spoiled Ann's 2×2 sketch.", "It finished Former quilter's 2×2 sketch."]
+    tab.click(role(:tab, "Patterns"))
+    expect tab.texts(css(".patterns li")) == [
+      "2×2 at row 1, column 2 Ann +3 and Bo +1 4 points",
+      "2×2 at row 1, column 1 Ann +18 and Bo +6 Sketched by Former quilter 24 points",
+    ]
+
+    tab.type("Patches shown", "2")
+    expect tab.count(css(".scrap")) == 0 and not tab.has_text(css("main"), "Sketched by")
+    tab.visit("/gallery")
+    expect tab.count(css(".quilt-card .patch")) == 8 and tab.count(css(".scrap")) == 0
+  })
+}
