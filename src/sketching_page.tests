@@ -1,13 +1,13 @@
 // Following sketches, through the page.
 import calls { Seen }
-import test_tabs { becomes_true, BrowserTab, css, role }
+import test_tabs { becomes_true, BrowserTab, css, role, wait }
 import server/scenarios { kill, start }
-import ../share/drawings { bordered_diamond, cherry, diamond }
+import ../share/drawings { bordered_diamond, cherry, diamond, hourglass }
 import ./account { signed_in }
 import ./curating { binding_of }
 import ./main { play }
 import ./people { id_of }
-import ./sewing { sew_all }
+import ./sewing { left_for, sew_all }
 import ./sketching { circle, pin_one }
 
 with scenarios, test_tabs
@@ -93,5 +93,106 @@ test "a bound quilt says who sketched a pattern, by their name now, and shows no
     expect tab.count(css(".scrap")) == 0 and not tab.has_text(css("main"), "Sketched by")
     tab.visit("/gallery")
     expect tab.count(css(".quilt-card .patch")) == 8 and tab.count(css(".scrap")) == 0
+  })
+}
+
+// The button over a space, whatever is in it. The place counts from 1.
+pub fn space_at(row: Int, column: Int) -> Text { css("#space-{row - 1}-{column - 1}") }
+
+test "choosing a sketched space sets the patch, so two people finish a sketch without the picker" {
+  play(() => {
+    (ann, bo, dee, id) = circle()
+    (anns, bos) = (ann.open_tab("/quilts/{id}"), bo.open_tab("/quilts/{id}"))
+    pin_one(dee, id, diamond)
+    pin_one(dee, id, cherry, 5, 5)
+    expect becomes_true(3s, () => listed(anns).size == 2)
+    anns.click(space_at(5, 5))
+    expect anns.is_checked("Plain square") and anns.is_checked("Cherry")
+
+    for (tab, row, column) in [(anns, 1, 1), (anns, 1, 2), (anns, 2, 1), (bos, 2, 2)] {
+      tab.click(space_at(row, column))
+      tab.click("Sew it in")
+      wait(2s)
+    }
+
+    expect listed(anns) == ["Dee's 2×2 at row 5, column 5 Worth 4 points · 0 of 4 sewn"]
+    expect anns.texts(css("tbody tr")) == ["1 A Ann 3 1 18", "2 B Bo 1 1 6"]
+    anns.click(role(:tab, "Patterns"))
+    expect anns.texts(css(".patterns li"))
+      == ["2×2 at row 1, column 1 Ann +18 and Bo +6 Sketched by Dee 24 points"]
+  })
+}
+
+fn try_cherry(tab: BrowserTab, row: Int, column: Int) {
+  for target in [space_at(row, column), "Plain square", "Cherry", "Sew it in"] { tab.click(target) }
+}
+
+test "a different patch is only sewn after a warning of whose sketches it spoils" {
+  play(() => {
+    (ann, bo, dee, id) = circle()
+    pin_one(ann, id, diamond)
+    pin_one(bo, id, hourglass, 1, 2)
+    (tab, hides) = (dee.open_tab("/quilts/{id}"), each(false, true))
+    if hides { tab.click("Show sketches") }
+    tab.type("Note", "Sorry")
+    try_cherry(tab, 1, 2)
+    expect tab.is_visible("It would spoil Ann's 2×2 sketch and Bo's 2×2 sketch, for good.")
+    tab.click("Go back")
+    expect left_for(dee, id) == 8 and tab.value("Note") == "Sorry"
+    expect tab.has_text(css(".forecast"), "would spoil 2 sketches")
+
+    try_cherry(tab, 1, 1)
+    expect tab.is_visible("It would spoil Ann's 2×2 sketch, for good.")
+    tab.click("Sew it anyway")
+    if hides { tab.click("Show sketches") }
+    expect tab.is_visible("Row 2, column 1: empty") and tab.count(css(".scrap")) == 4
+    expect listed(tab) == ["Bo's 2×2 at row 1, column 2 Worth 12 points · 0 of 4 sewn"]
+    tab.click("Journal")
+    expect tab.texts(css(".journal p, .journal q"))
+      == ["Dee sewed row 1, column 1", "It spoiled Ann's 2×2 sketch.", "Sorry"]
+  })
+}
+
+test "a sketch that comes while someone is being warned is warned of too" {
+  play(() => {
+    (ann, bo, _, id) = circle()
+    pin_one(ann, id, diamond)
+    tab = ann.open_tab("/quilts/{id}")
+    try_cherry(tab, 1, 2)
+    pin_one(bo, id, hourglass, 1, 2)
+    expect becomes_true(3s, () => tab.count(css(".scrap")) == 6)
+    tab.click("Sew it anyway")
+    expect tab.is_visible("It would spoil your own 2×2 sketch and Bo's 2×2 sketch, for good.")
+    expect left_for(ann, id) == 8
+  })
+}
+
+test "a patch is sewn without a question if its page didn't have the sketch" {
+  play(() => {
+    (ann, _, dee, id) = circle()
+    tab = dee.open_tab("/quilts/{id}")
+    tab.set_network(:late_request(2s))
+    try_cherry(tab, 5, 5)
+    pin_one(ann, id, diamond, 5, 5)
+    tab.set_network(:ok)
+    wait(10s)
+    tab.click("Journal")
+    expect tab.texts(css(".journal p"))
+      == ["Dee sewed row 5, column 5", "It spoiled Ann's 2×2 sketch."]
+  })
+}
+
+test "a curator is told of the sketches that would go with discarding or binding" {
+  play(() => {
+    (ann, _, _, id) = circle()
+    pin_one(ann, id, diamond)
+    tab = signed_in("cora").open_tab("/quilts/{id}")
+    tab.click("Discard")
+    expect tab.has_text(css("dialog"), "1 open sketch will be taken down.")
+    tab.press("escape")
+    sew_all([ann], id, ["aL/I"])
+    wait(3s)
+    tab.click("Bind the quilt")
+    expect tab.has_text(css("dialog"), "1 open sketch will be taken down.")
   })
 }

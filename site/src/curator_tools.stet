@@ -16,7 +16,7 @@ pub view CuratorTools(quilt: ShownQuilt) {
   fn discard() {
     if await dialog.confirm(
       "Discard {quilt.title}?",
-      detail: "Nobody has sewn into it yet.",
+      detail: "Nobody has sewn into it yet. {sketches_lost(quilt) else ""}".trim(),
       accept: "Discard it",
       is_destructive: true,
     ) {
@@ -79,6 +79,7 @@ view BindDialog(quilt: ShownQuilt, on.close) {
       if @empty > 0 {
         <p class="alert warning">"{@empty.with_noun("space", "spaces")} will stay empty."</p>
       }
+      if sketches_lost(quilt) is some(warning) { <p class="alert warning">{warning}</p> }
       <div>
         <label>
           "Dedication (optional)"
@@ -91,4 +92,9 @@ view BindDialog(quilt: ShownQuilt, on.close) {
       </footer>
     </form>
   </dialog.Dialog>
+}
+
+fn sketches_lost(quilt: ShownQuilt) -> Text? {
+  if quilt.sketches.is_empty() { return none }
+  "{quilt.sketches.size.with_noun("open sketch", "open sketches")} will be taken down."
 }

@@ -37,3 +37,16 @@ pub fn Cutting.choose_second(edit self, fabric: Fabric) {
   if fabric == @main { @main = @second }
   @second = fabric
 }
+
+pub fn Cutting.copy_design(edit self, design: Design) {
+  claim @design() == design
+
+  match design.cut {
+    :plain => {
+      @shape = :square
+      @choose_main(design.upper)
+    }
+    :rising => self = Cutting { shape: :top_left, main: design.upper, second: design.lower }
+    :falling => self = Cutting { shape: :top_right, main: design.upper, second: design.lower }
+  }
+}

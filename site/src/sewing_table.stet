@@ -1,12 +1,13 @@
 // Where a member cuts a patch, sees what it would score, and sews it.
 import locale
+import widgets/dialog
 import widgets/relative_time { RelativeTime }
 import widgets/toasts
 import ../../share/designs { Design, plain }
 import ../../share/fabrics { Fabric }
 import ../../share/grids { Space }
 import ../../share/patterns { Pattern }
-import ../../src/quilts { ShownQuilt }
+import ../../src/quilts { ShownQuilt, ShownSketch }
 import ../../src/sewing { Basket, Note }
 import ./cloth { Swatch }
 import ./cutting { Cutting, Shape }
@@ -24,6 +25,12 @@ pub view SewingTable(
 ) {
   live occupant = quilt.history.first_where(entry => entry.space == target)
   live is_ready = target is not none and @occupant is none
+
+  // The sketches over a space agree, so a patch follows all of them or spoils all of them.
+  live sketches = quilt.sketches.filter(it => target is some(space) and it.block.covers(space))
+  live spoils = target is some(space)
+    and quilt.sketched.get(space) is some(drawn)
+    and drawn != @cutting.design()
 
   fn sew(note: Note) {
     space = target else return
@@ -51,23 +58,62 @@ pub view SewingTable(
           "{first.quilter} got there first. You keep your patch, so pick another space."
         } else if not @is_ready {
           "Pick an empty space on the quilt to try this patch there."
-        } else if preview.is_empty() {
-          "It won't score here yet, but someone could build on it."
-        } else {
+        } else if not preview.is_empty() {
           "Here it finishes {haul(preview, my_id)}."
+          if @spoils { " It differs from the sketch." }
+        } else if @spoils {
+          "It differs from what's sketched here, so it would spoil {@sketches.size.with_noun("sketch", "sketches")}."
+        } else if not @sketches.is_empty() {
+          "It's just as it's sketched here, though it won't score yet."
+        } else {
+          "It won't score here yet, but someone could build on it."
         }
       </p>
-      <SewingForm is_ready={@is_ready} on.sew={await sew(value.note)}/>
+      <SewingForm
+        is_ready={@is_ready}
+        warning={if @spoils { whose(@sketches, my_id) } else { none }}
+        on.sew={await sew(value.note)}
+      />
     }
   </div>
 }
 
 data Message { note: Note }
 
-view SewingForm(is_ready: Bool, on.sew: Message) {
+// `warning` says whose sketches the patch would spoil.
+view SewingForm(is_ready: Bool, warning: Text?, on.sew: Message) {
+  // A handler that has waited still sees the parameters that it began with, so this needs a var.
+  var at_risk = warning
+
+  task follow_warning {
+    restart on warning
+
+    @at_risk = warning
+  }
+
+  // This asks again if those have changed by the time of the answer.
+  fn is_confirmed() -> Bool {
+    var accepted: Text? = none
+    while @at_risk is some(spoiled) and accepted != spoiled {
+      accepted = spoiled
+      if not await dialog.confirm(
+        "Sew a different patch?",
+        detail: "It would spoil {spoiled}, for good.",
+        accept: "Sew it anyway",
+        decline: "Go back",
+        is_destructive: true,
+      ) {
+        return false
+      }
+    }
+
+    true
+  }
+
   <form
     class="row"
     on.submit={
+      if not await is_confirmed() { return }
       await on.sew(form)
       form.reset()
     }
@@ -82,6 +128,13 @@ view SewingForm(is_ready: Bool, on.sew: Message) {
     </div>
     <button class="primary" disabled={not is_ready}>"Sew it in"</button>
   </form>
+}
+
+fn whose(sketches: [ShownSketch], my_id: Str) -> Text {
+  locale.list(sketches.reversed().map(sketch => {
+    owner: Text = if sketch.author_id == my_id { "your own" } else { "{sketch.author}'s" }
+    "{owner} {wording.size(sketch.block)} sketch"
+  }))
 }
 
 fn confirmation(finished: [Pattern], my_id: Str) -> Text {

@@ -40,6 +40,7 @@ pub view Workroom(quilt: ShownQuilt, basket: Basket, my_id: Str) {
   fn choose(space: Space) {
     @target = if may_sew(space) { space } else { none }
     if @target is none { return }
+    if quilt.sketched.get(space) is some(design) { @cutting.copy_design(design) }
 
     // The space comes last, since it matters more in a window that hasn't room for both.
     Window.scroll_into_view("sewing-table")
