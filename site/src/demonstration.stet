@@ -17,14 +17,15 @@ pub view Demonstration(grid: Grid, block: Block, symmetry: Symmetry) {
   </svg>
 }
 
-pub view SymmetryButtons(symmetries: [Symmetry], shown: Symmetry?, on.pick: Symmetry) {
+pub view SymmetryButtons(symmetries: [Symmetry], pressed: [Symmetry], on.pick: Symmetry) {
   <div class="symmetries">
     for symmetry in symmetries {
       <button
+        type="button"
         class="ghost icon small"
         aria-label={symmetry.label}
         data-tip={symmetry.label}
-        aria-pressed={shown == symmetry}
+        aria-pressed={pressed.has(symmetry)}
         on.click={on.pick(symmetry)}
       >
         <SymmetryIcon symmetry={symmetry}/>

@@ -16,6 +16,7 @@ pub view Display(
   plan: Plan,
   history: [Entry],
   is_open: Bool,
+  chosen: Space?,
   edit spotlight: Spotlight?,
   remarks: Map<Space, Text> = Map(),
   on.choose: Space,
@@ -25,11 +26,9 @@ pub view Display(
   children: view(),
   ...div,
 ) {
-  var chosen: Space? = none
   var outlined: Outlining = if is_open { :newest } else { :best }
 
   fn choose(space: Space) {
-    @chosen = space
     @spotlight = none
     on.choose(space)
   }
@@ -47,7 +46,7 @@ pub view Display(
         plan={plan}
         history={history}
         remarks={remarks}
-        chosen={if @spotlight is none { @chosen } else { none }}
+        chosen={if @spotlight is none { chosen } else { none }}
         on.choose={choose(value)}
       >
         if @spotlight is none {
@@ -62,7 +61,7 @@ pub view Display(
         <OutliningChoice chosen={edit @outlined}/>
         controls()
       </div>
-      if history.first_where(it => it.space == @chosen) is some(entry) {
+      if history.first_where(it => it.space == chosen) is some(entry) {
         <PatchLabel quilt_id={quilt_id} entry={entry}/>
       }
     </div>

@@ -1,6 +1,7 @@
 // A bound quilt, with its label and a replay of how it grew.
 import icons { Icon }
 import locale
+import ../../share/grids { Space }
 import ../../share/history { Entry }
 import ../../share/standings { standings }
 import ../../src/quilts { Label, ShownQuilt }
@@ -12,6 +13,7 @@ import ./wording
 pub view Exhibit(quilt: ShownQuilt, label: Label) {
   live scores = standings(quilt.history)
   var shown: Int = quilt.history.size
+  var chosen: Space? = none
   var spotlight: Spotlight? = none
 
   <Display
@@ -19,7 +21,9 @@ pub view Exhibit(quilt: ShownQuilt, label: Label) {
     plan={quilt.plan}
     history={quilt.history[..@shown]}
     is_open={false}
+    chosen={@chosen}
     spotlight={edit @spotlight}
+    on.choose={@chosen = value}
     style.--binding={binding_color(quilt.plan.palette)}
   >
     view controls() { <Replay history={quilt.history} shown={edit @shown}/> }

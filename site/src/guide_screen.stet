@@ -60,7 +60,7 @@ view Example(sample: Sample) {
     <p>"= {wording.points(pattern.points())}"</p>
     <SymmetryButtons
       symmetries={pattern.symmetries}
-      shown={@shown}
+      pressed={pattern.symmetries.filter(it => it == @shown)}
       on.pick={@shown = if @shown == value { none } else { value }}
     />
   </li>

@@ -97,9 +97,7 @@ view PatternRow(
       if sketcher is some(name) { <small>"Sketched by {name}"</small> }
       <SymmetryButtons
         symmetries={pattern.symmetries}
-        shown={
-          if @spotlight is some(:pattern(lit, symmetry)) and lit == block { symmetry } else { none }
-        }
+        pressed={pattern.symmetries.filter(it => @spotlight == Spotlight.pattern(block, it))}
         on.pick={@spotlight = toggled(@spotlight, :pattern(block, value))}
       />
     </div>

@@ -146,7 +146,7 @@ fn haul(patterns: [Pattern], my_id: Str) -> Text {
   "{wording.patterns(patterns.size)} worth {wording.points(total)}, {mine.with_commas()} of them yours"
 }
 
-view Choices(palette: [Fabric], edit cutting: Cutting) {
+pub view Choices(palette: [Fabric], edit cutting: Cutting) {
   <ChoiceRow label="Shape">
     for shape in Shape.all {
       <Choice

@@ -26,7 +26,7 @@ pub view Beam(spotlight: Spotlight, plan: Plan, grid: Grid) {
   }
 }
 
-view Shade(plan: Plan, lit: [Space]) {
+pub view Shade(plan: Plan, lit: [Space]) {
   holes = lit.map(it => "M{it.column * unit} {it.row * unit}h{unit}v{unit}h-{unit}z").join("")
 
   <path class="shade" d="M0 0H{plan.columns * unit}V{plan.rows * unit}H0z{holes}"/>

@@ -1,4 +1,7 @@
-// A quilt that's still on the frame, with the means to sew into it.
+// A quilt that's still on the frame, with the means to sew into it and to sketch on it.
+import icons { Icon }
+import ../../share/designs { Design }
+import ../../share/drawings { Drawing }
 import ../../share/grids { Piece, Space }
 import ../../share/history { grid_of }
 import ../../share/openings { openings }
@@ -9,10 +12,12 @@ import ./board
 import ./cloth { PatchShape }
 import ./cutting { Cutting }
 import ./display { Display }
+import ./draft { Draft, Ground }
 import ./marks { Outlines, Scrap, Sparkle }
 import ./outlining { Outlining }
 import ./sewing_table { SewingTable }
 import ./sketch_list { SketchList }
+import ./sketch_pad { remarks_on, Sheet, SketchPad }
 import ./spotlight { Spotlight, toggled }
 import ./wording
 
@@ -20,6 +25,10 @@ pub view Workroom(quilt: ShownQuilt, basket: Basket, my_id: Str) {
   live grid = grid_of(quilt.history)
   var cutting = Cutting(quilt.plan.palette)
   live piece = Piece { design: @cutting.design(), quilter_id: my_id }
+
+  live is_full = quilt.history.size == quilt.plan.space_count()
+  var chosen: Space? = none
+  var spotlight: Spotlight? = none
 
   // Where they mean to sew. It was empty when they chose it, but someone may have filled it since.
   var target: Space? = none
@@ -31,13 +40,17 @@ pub view Workroom(quilt: ShownQuilt, basket: Basket, my_id: Str) {
 
   var shows_sketches = true
   live scraps = quilt.sketched.filter((space, _) => @shows_sketches and not @grid.has(space))
-  live remarks =
-    Map.of(@scraps.map((space, it) => (space, "sketched as {it.description()}")), it => it)
-  var spotlight: Spotlight? = none
+
+  var is_drawing = false
+  var draft = Draft()
+  live ground = ground_of(quilt)
+  live drawing = if @is_drawing { @draft.drawing(@ground) } else { none }
+  live remarks = remarks_for(@scraps, @drawing, @ground)
 
   fn may_sew(space: Space) -> Bool { basket.left > 0 and not @grid.has(space) }
 
   fn choose(space: Space) {
+    @chosen = space
     @target = if may_sew(space) { space } else { none }
     if @target is none { return }
     if quilt.sketched.get(space) is some(design) { @cutting.copy_design(design) }
@@ -47,14 +60,46 @@ pub view Workroom(quilt: ShownQuilt, basket: Basket, my_id: Str) {
     Window.scroll_into_view(board.id_of(space))
   }
 
+  // A drawing that was closed is picked up where it was left.
+  fn start_drawing() {
+    if @draft.is_untouched() { place_at(@chosen else Space { row: 0, column: 0 }) }
+    @is_drawing = true
+    @chosen = none
+    @target = none
+    @spotlight = none
+    Window.focus("sketch-pad")
+    Window.scroll_into_view("sketch-pad")
+    Window.scroll_into_view("board")
+  }
+
+  fn place_at(corner: Space) {
+    @draft.place(quilt.plan, @ground, corner.row, corner.column, @draft.block.size)
+  }
+
+  // Once there's a drawing, a stray tap beside it doesn't move it.
+  fn draw(space: Space) {
+    if @draft.block.covers(space) {
+      @draft.draw(space, @cutting.design())
+    } else if @draft.is_untouched() {
+      place_at(space)
+    }
+  }
+
+  fn stop_drawing() {
+    @is_drawing = false
+    Window.focus("start-drawing")
+    Window.scroll_into_view("board")
+  }
+
   <Display
     quilt_id={quilt.id}
     plan={quilt.plan}
     history={quilt.history}
     is_open={true}
+    chosen={@chosen}
     spotlight={edit @spotlight}
     remarks={@remarks}
-    on.choose={choose(value)}
+    on.choose={if @is_drawing { draw(value) } else { choose(value) }}
   >
     view controls() {
       <label>
@@ -69,15 +114,38 @@ pub view Workroom(quilt: ShownQuilt, basket: Basket, my_id: Str) {
           @shows_sketches = true
           @spotlight = toggled(@spotlight, :sketch(value.block))
         }
-      />
+      >
+        if not @is_drawing and not @is_full {
+          <button id="start-drawing" class="end" on.click={start_drawing()}>
+            <Icon name={icons.pencil_ruler}/>"Sketch a block"
+          </button>
+        }
+      </SketchList>
     }
     view overlay() {
       for space, design in @scraps key space { <Scrap design={design} space={space}/> }
       for space in @hints key space { <Sparkle space={space}/> }
       if @trial is some(space) { <PatchShape design={@piece.design} space={space}/> }
       <Outlines blocks={Outlining.best.pick(@preview).map(it => it.block)} is_preview={true}/>
+      if @drawing is some(drawing) {
+        <Sheet plan={quilt.plan} drawing={drawing} sewn={@grid} ground={@ground}/>
+      }
     }
-    if quilt.history.size == quilt.plan.space_count() {
+    if @is_drawing {
+      <SketchPad
+        quilt_id={quilt.id}
+        plan={quilt.plan}
+        ground={@ground}
+        draft={edit @draft}
+        cutting={edit @cutting}
+        on.pinned={
+          @draft = Draft()
+          @shows_sketches = true
+          stop_drawing()
+        }
+        on.close={stop_drawing()}
+      />
+    } else if @is_full {
       <p class="alert success">"Every space is filled. Now {quilt.curator} can bind the quilt."</p>
     } else {
       <SewingTable
@@ -91,6 +159,21 @@ pub view Workroom(quilt: ShownQuilt, basket: Basket, my_id: Str) {
       />
     }
   </Display>
+}
+
+fn ground_of(quilt: ShownQuilt) -> Ground {
+  var ground = copy quilt.sketched
+  for entry in quilt.history { ground[entry.space] = entry.piece.design }
+  ground
+}
+
+fn remarks_for(scraps: Map<Space, Design>, drawing: Drawing?, ground: Ground) -> Map<Space, Text> {
+  var remarks = if drawing is some(own) { remarks_on(own, ground) } else { Map<Space, Text>() }
+  for space, design in scraps {
+    if not remarks.has(space) { remarks[space] = "sketched as {design.description()}" }
+  }
+
+  remarks
 }
 
 view HintSwitch(edit is_on: Bool, hints: [Space]) {
