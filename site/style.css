@@ -31,3 +31,8 @@ q { font: italic 1.05rem var(--font-heading) }
 .sign-in-again[open] { display: grid; gap: 1rem }
 .sign-in-again > .row { order: -1 }
 .sign-in-again::backdrop { background: var(--background) }
+
+/* On a phone, a toast at the foot of the window would cover "Sew it in". */
+@media (width < 56rem) {
+  body:has(#sewing-table) .toasts { --toasts-inset: .25rem 1rem auto auto }
+}

@@ -1,7 +1,8 @@
 // What the screens share, through the page.
 import calls { Edit, Seen }
-import test_tabs { BrowserTab, css, open_blank_tab, open_tab, role }
+import test_tabs { BrowserTab, css, open_blank_tab, open_tab, role, wait }
 import server/scenarios
+import ../share/drawings { diamond }
 import ../share/fabrics { Fabric }
 import ../share/grids { design, Space }
 import ../share/plans { Plan }
@@ -9,7 +10,8 @@ import ./account { joined, sign_in_by_form, signed_in }
 import ./curating { begun_by, binding_of, small_plan }
 import ./main { play }
 import ./people { id_of }
-import ./sewing { new_quilt }
+import ./sewing { new_quilt, sew_all }
+import ./sketching { pin_one }
 
 with scenarios, test_tabs
 
@@ -85,6 +87,9 @@ test "every screen fits a phone, with the longest of everything that people can 
     [empty, full] = [0, 1].map(
       _ => admin.send(Server.curating.start("W".repeat(60), small_plan(allowance: 12)))
     ) else never
+    pin_one(ann, empty, diamond)
+    pin_one(ann, full, ["L L", "L L"], 3, 4)
+    pin_one(ann, full, diamond)
     for i in 0..20 {
       (member, space) = (if i % 2 == 0 { admin } else { ann }, Space { row: i / 5, column: i % 5 })
       _ = member.send(Server.sewing.sew(full, space, design("L"), "W".repeat(140)))
@@ -93,10 +98,16 @@ test "every screen fits a phone, with the longest of everything that people can 
     tab = admin.open_tab("/")
     tab.resize(390, 800)
     var too_wide = too_wide_on(tab, "/quilts/{empty}", ["Discard"])
+    corner = css("#space-0-0")
+    for clicks in [[corner, "Cherry", "Sew it in"], ["Sketch a block", "Pin it", "Close"]] {
+      too_wide += too_wide_on(tab, "/quilts/{empty}", clicks)
+    }
+
+    too_wide += too_wide_on(tab, "/quilts/{empty}", [css("button", text: "Take down")])
     too_wide += too_wide_on(tab, "/quilts/{full}", ["Journal", "Find patch 1", "Bind the quilt"])
     admin.send(Server.curating.bind(full, Seen.of(20), "W".repeat(200)))
     too_wide += too_wide_on(tab, "/quilts/{full}", [role(:tab, "Patterns")])
-    for screen in ["/", "/gallery", "/people", "/account"] {
+    for screen in ["/", "/gallery", "/guide", "/people", "/account"] {
       too_wide += too_wide_on(tab, screen, [])
     }
 
@@ -146,7 +157,7 @@ pub fn out_of_view(tab: BrowserTab, targets: [Text]) -> List<Text> {
 test "on a phone, the chosen space, the picker and the button are in view together" {
   set_time_limit(3m)
   play(() => {
-    (_, columns) = (joined("Ann"), each(16, 4))
+    (ann, columns) = (joined("Ann"), each(16, 4))
     id = signed_in("admin").send(Server.curating.start("Spring", six_color_plan(16, columns)))
     tab = phone_of("Ann", "/quilts/{id}")
     spaces: List<Text> = ["Row 1, column 1: empty", "Row 16, column {columns}: empty"]
@@ -154,5 +165,14 @@ test "on a phone, the chosen space, the picker and the button are in view togeth
       tab.click(space)
       expect out_of_view(tab, [space, css(".choices"), "Sew it in"]) == []
     }
+
+    // The news of one patch doesn't cover the button for the next, even if it takes two lines.
+    sew_all([ann, joined("Bo")], id, [". bL%I", "bI%L bI/L"])
+    wait(3s)
+    for target in [spaces[0], "Sew it in", "Row 1, column 3: empty"] { tab.click(target) }
+    toast = tab.bounding_box(css(".toast", showing: "You finished"))
+    expect not ["Sew it in", "Row 1, column 3: empty"].any(
+      it => tab.bounding_box(it).overlaps(toast)
+    )
   })
 }

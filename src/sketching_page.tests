@@ -196,3 +196,12 @@ test "a curator is told of the sketches that would go with discarding or binding
     expect tab.has_text(css("dialog"), "1 open sketch will be taken down.")
   })
 }
+
+test "the guide explains sketches" {
+  play(() => {
+    tab = signed_in("admin").open_tab("/guide")
+    expect tab.is_visible("Sketch something bigger")
+    expect tab.texts(css("section .steps h2"))
+      == ["Draw it", "Pin it", "Sew it together", "Finish it"]
+  })
+}

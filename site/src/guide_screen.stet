@@ -37,6 +37,28 @@ view GuideScreen() at "/guide" in Shell {
       for sample in Sample.all { <Example sample={sample}/> }
     </ul>
   </section>
+  <section>
+    <hgroup>
+      <h2>"Sketch something bigger"</h2>
+      <p>
+        "A large pattern takes several people several days. A sketch shows them what you're aiming at."
+      </p>
+    </hgroup>
+    <ol class="steps">
+      <Step title="Draw it">
+        "Press “Sketch a block”, and pick its size, its place and any symmetries. Each patch that you draw is repeated wherever those take it. A sketch needs a patch in every space and at least one symmetry, and has to agree with what's already sewn or sketched."
+      </Step>
+      <Step title="Pin it">
+        "Pinning costs no patches and earns no points. You can have two sketches open in each quilt. They can't be edited, but you, the curator or an admin can take one down."
+      </Step>
+      <Step title="Sew it together">
+        "Sketches show as small scraps in the empty spaces. Choose one, and your patch is set to match. A sketch reserves nothing, so you can sew a different patch, after a warning. That spoils the sketch for good."
+      </Step>
+      <Step title="Finish it">
+        "A sketch is finished when its last space is sewn as drawn. Its block scores as any other would, and that pattern says who sketched it. Sketches that are still open go when the quilt is bound."
+      </Step>
+    </ol>
+  </section>
 }
 
 view Step(title: Str, children: view()) { <li><h2>{title}</h2><p>children()</p></li> }

@@ -10,3 +10,8 @@
 .preview .thread { stroke: #ffd75e; stroke-width: 3px; stroke-dasharray: none }
 .sparkle { fill: #ffd75e; stroke: #7a5410; stroke-width: .8; stroke-linejoin: round }
 .paper { fill: #fff; stroke: #4a443e; stroke-width: .8; stroke-dasharray: 2.5 1.5 }
+
+@media (min-width: 56rem) {
+  .tape { stroke-width: 5.2px }
+  .thread { stroke-width: 3px }
+}
