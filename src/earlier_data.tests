@@ -1,9 +1,14 @@
 // An earlier release let anyone join, under any name. What it saved has to go on working.
+import time
 import server/members
 import server/rules
 import server/saved_state
 import server/scenarios { main_host, start }
 import server/store
+import ../share/drawings { diamond }
+import ../share/grids { Block, sketched, Space }
+import ../share/patterns { pattern_in }
+import ../share/standings { standings }
 import ./account { signed_in }
 import ./curating { small_plan }
 import ./main { play }
@@ -11,12 +16,18 @@ import ./names { refusal, rename, renaming, taken }
 import ./people { names_listed }
 import ./quilts
 import ./sewing { sew_one }
-import ./state { store_options, UserName }
+import ./sketching { pin_one }
+import ./state { Binding, Patch, Quilt, Score, store_options, UserName }
 
 with scenarios
 
-// Its table of names, with no index and no rules.
-type EarlierState { names: store.Table<Text, UserName> = store.Table() }
+// Its tables, with no sketches, no indexes and no rules.
+type EarlierState {
+  names: store.Table<Text, UserName> = store.Table(),
+  quilts: store.Table<Text, Quilt> = store.Table(),
+  patches: store.Table<(Text, Space), Patch> = store.Table(),
+  scores: store.Table<(Text, Block), Score> = store.Table(),
+}
 
 EarlierState is store.Tables
 
@@ -28,7 +39,7 @@ EarlierState is saved_state.Stored {
 }
 
 // Gives these people accounts that nobody invited, and then starts the server on that data.
-fn start_with_uninvited(people: [(Str, Str)]) {
+fn start_with_uninvited(people: [(Str, Str)], has_quilts: Bool = false) {
   earlier = saved_state.Database<EarlierState>.new()
   main_host().run_function(() => {
     with saved_state.Store = earlier.open_in("data", store_options) {
@@ -41,11 +52,59 @@ fn start_with_uninvited(people: [(Str, Str)]) {
         })
       }
 
+      if has_quilts {
+        earlier.change(rules.no_caller(), (db, _) => add_quilts(edit db))
+      }
+
       earlier.close()
     }
   })
 
   start([])
+}
+
+// An open quilt and a bound one, in each of which a and b have sewn a diamond.
+fn add_quilts(edit db: EarlierState) {
+  (grid, block, then) =
+    (sketched(["aL/I aL%I", "aI%L bI/L"]), Block { top: 0, left: 0, size: 2 }, Moment.epoch())
+  bound = Binding { binder_id: "a", bound_at: then, dedication: "" }
+  for (id, binding) in [("open", none), ("bound", some(bound))] {
+    db.quilts.insert(id, Quilt {
+      title: id,
+      plan: small_plan(),
+      curator_id: "a",
+      started_at: then,
+      binding,
+    })
+
+    for space, piece in grid {
+      (design, quilter_id, number) =
+        (piece.design, piece.quilter_id, db.patches.count_under(id) + 1)
+      db.patches.insert((id, space), Patch {
+        design,
+        quilter_id,
+        sewn_at: then,
+        day: time.date(then),
+        number,
+      })
+    }
+
+    pattern = pattern_in(grid, block) else never
+    db.scores.insert((id, block), Score { pattern, last_space: Space { row: 1, column: 1 } })
+  }
+}
+
+test "quilts from before there were sketches keep their scores, and an open one can be sketched on" {
+  play(autostart: false, () => {
+    start_with_uninvited([("eve", "Eve")], has_quilts: true)
+    eve = signed_in("eve")
+    pin_one(eve, "open", diamond, 3, 3)
+    for (id, sketch_count) in [("open", 1), ("bound", 0)] {
+      quilt = eve.send(Server.quilts.one(id))
+      expect standings(quilt.history).map(it => it.points) == [18, 6]
+      expect quilt.sketches.size == sketch_count
+    }
+  })
 }
 
 test "people who joined uninvited, or have a shared or blank name, carry on as they were" {

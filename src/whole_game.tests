@@ -1,6 +1,8 @@
-// Plays generated games on the server, beside a plain list of what has been sewn. This covers what
-// lies between the proofs: the routes, the basket, the lists of quilts, and a restart.
+// Plays generated games on the server, beside plain lists of what has been sewn and sketched. This
+// covers what lies between the proofs: the routes, the basket, the lists of quilts, and a restart.
 import server/scenarios { kill, start, TestClient, wait }
+import ../share/designs { Design }
+import ../share/drawings { Drawing }
 import ../share/grids { Block, design, Grid, Piece, Space }
 import ../share/history { grid_of }
 import ../share/patterns { would_finish }
@@ -10,6 +12,7 @@ import ./curating { binding_of, curator, small_plan }
 import ./main { play }
 import ./quilts
 import ./sewing { left_for }
+import ./sketching
 
 with scenarios
 
@@ -18,10 +21,32 @@ const allowance = 3
 
 // There are few choices, so that blocks are often finished and symmetric.
 type Three = Int where 0 <= it < 3
-type Move = sew(who: Three, row: Three, column: Three, look: Three) | sleep | crash | bind
+type Five = Int where 0 <= it < 5
+
+type Move =
+  | sew(who: Three, row: Three, column: Three, look: Three)
+  | pin(who: Three, block: Five, looks: [Three; 9])
+  | take_down(who: Three)
+  | sleep
+  | crash
+  | bind
+
+// The top, left and size of each block in the nine spaces.
+const blocks = [(0, 0, 2), (0, 1, 2), (1, 0, 2), (1, 1, 2), (0, 0, 3)]
+
+fn design_of(look: Three) -> Design { design(["L", "I", "L/I"][look]) }
 
 data Sewn { space: Space, piece: Piece, day: Int }  // A piece has its quilter's name for an id.
-data Model { sewn: List<Sewn> = [], day: Int = 0, is_bound: Bool = false }
+data Pinned { id: Text, author: Text, drawing: Drawing, worth: Int }
+
+// `endings` has a line for each sketch that a patch has ended.
+data Model {
+  sewn: List<Sewn> = [],
+  open: List<Pinned> = [],
+  endings: List<Text> = [],
+  day: Int = 0,
+  is_bound: Bool = false,
+}
 
 fn Model.left_for(self, name: Str) -> Int {
   allowance - @sewn.count(it => it.piece.quilter_id == name and it.day == @day)
@@ -31,7 +56,7 @@ fn Model.left_for(self, name: Str) -> Int {
 fn Model.points_for(self, name: Str) -> Int {
   grid: Grid = Map.of(@sewn, it => (it.space, it.piece))
   var points = 0
-  for (top, left, size) in [(0, 0, 2), (0, 1, 2), (1, 0, 2), (1, 1, 2), (0, 0, 3)] {
+  for (top, left, size) in blocks {
     pieces = @sewn
       .filter(it => 0 <= it.space.row - top < size and 0 <= it.space.column - left < size)
       .map(it => it.piece)
@@ -57,12 +82,77 @@ fn sew_in_both(edit model: Model, member: TestClient, id: Str, space: Space, pie
   preview = would_finish(grid_of(member.send(Server.quilts.one(id)).history), space, own_piece)
   expect member.send(sewing) == preview
   model.sewn.push(Sewn { space, piece, day: model.day })
+
+  // This looks at the whole of each sketch, and not just at the new patch.
+  for sketch in replace(edit model.open, []) {
+    designs = sketch.drawing.designs
+    inside = model.sewn.filter(it => designs.has(it.space))
+    if inside.any(it => designs.get(it.space) != it.piece.design) {
+      model.endings.push("{model.sewn.size} spoiled {sketch.author}")
+    } else if inside.size == designs.size {
+      model.endings.push("{model.sewn.size} finished {sketch.author}")
+    } else {
+      model.open.push(sketch)
+    }
+  }
+}
+
+fn pin_in_both(edit model: Model, member: TestClient, id: Str, author: Str, drawing: Drawing) {
+  Drawing { block, designs } = drawing
+  grid: Grid =
+    Map.of(designs.map((space, it) => (space, Piece { design: it, quilter_id: "" })), it => it)
+  symmetries = seen_by_eye(grid, block).size
+  inside = model.sewn.filter(it => designs.has(it.space))
+  is_refused = model.is_bound
+    or symmetries == 0
+    or inside.any(it => designs.get(it.space) != it.piece.design)
+    or inside.size == designs.size
+    or model.open.any(other => other.drawing.block == block)
+    or model.open.any(
+      other => other.drawing.designs.any(
+        (space, it) => designs.has(space) and designs.get(space) != it
+      )
+    )
+    or model.open.count(other => other.author == author) == 2
+
+  pinning = Server.sketching.pin(id, drawing)
+  if is_refused {
+    expect member.send(pinning) fails e and e.kind is :invalid
+    return
+  }
+
+  colors = Set.of(designs.values().flat_map(it => [it.upper, it.lower]))
+  worth = designs.size * if colors.size == 1 { 1 } else { symmetries }
+  model.open.push(Pinned { id: member.send(pinning), author, drawing, worth })
+}
+
+// They try the oldest sketch, which may not be theirs.
+fn take_down_in_both(edit model: Model, member: TestClient, id: Str, name: Str) {
+  oldest = model.open.first() else return
+  taking_down = Server.sketching.take_down(id, oldest.id)
+  if oldest.author == name {
+    member.send(taking_down)
+    _ = model.open.remove(0)
+  } else {
+    expect member.send(taking_down) fails e and e.kind is :forbidden
+  }
 }
 
 fn compare(model: Model, members: [TestClient], id: Str) {
   expect members.map(member => left_for(member, id)) == names.map(name => model.left_for(name))
 
-  history = members[0].send(Server.quilts.one(id)).history
+  quilt = members[0].send(Server.quilts.one(id))
+  expect quilt.sketches.reversed().map(it => (it.id, it.author, it.block, it.worth))
+    == model.open.map(it => (it.id, it.author, it.drawing.block, it.worth))
+  expect quilt.sketched == Map.of(
+    model.open.flat_map(it => it.drawing.designs.map((space, drawn) => (space, drawn))),
+    it => it,
+  )
+
+  history = quilt.history
+  expect history.flat_map(
+    it => it.sketches.map(ended => "{it.number} {ended.outcome.name} {ended.author}")
+  ) == model.endings
   expect history.map(it => it.number) == List.filled_by(model.sewn.size, i => i + 1)
   expect history.map(it => (it.space, Piece { ..it.piece, quilter_id: it.quilter }))
     == model.sewn.map(it => (it.space, it.piece))
@@ -90,9 +180,16 @@ fn play_game(moves: [Move]) -> List<Int> {
   for move in moves {
     match move {
       :sew(who, row, column, look) => {
-        piece = Piece { design: design(["L", "I", "L/I"][look]), quilter_id: names[who] }
+        piece = Piece { design: design_of(look), quilter_id: names[who] }
         sew_in_both(edit model, members[who], id, Space { row, column }, piece)
       }
+      :pin(who, which, looks) => {
+        (top, left, size) = blocks[which]
+        block = Block { top, left, size }
+        designs = Map.of(block.spaces(), it => (it, design_of(looks[it.row * 3 + it.column])))
+        pin_in_both(edit model, members[who], id, names[who], Drawing { block, designs })
+      }
+      :take_down(who) => take_down_in_both(edit model, members[who], id, names[who])
       :sleep => {
         wait(24h)
         model.day += 1
@@ -106,6 +203,7 @@ fn play_game(moves: [Move]) -> List<Int> {
       } else {
         cora.send(binding_of(id, model.sewn.size))
         model.is_bound = true
+        model.open = []
       }
     }
 
@@ -116,14 +214,25 @@ fn play_game(moves: [Move]) -> List<Int> {
 }
 
 // Each turn is for one space of nine, and they're taken in the order of `when`.
-data Turn { when: u8, who: Three, look: Three, before: Interruption }
+data Turn { when: u8, who: Three, look: Three, before: Interruption, sketching: Sketching }
 type Interruption = nothing | night | crash | rival(Three)
 
-test "the server agrees with a plain list of patches" (turns: [Turn; 9]) {
+// A sketch shows either what the turns will sew, or plain linen.
+type Sketching = nothing | plan(Five) | linen(Five) | take_down
+
+test "the server agrees with plain lists of patches and sketches" (turns: [Turn; 9]) {
   set_time_limit(3m)
-  var moves = List<Move>()
+  var moves = List<Move>(), planned: [Three; 9] = [0; 9]
+  for i, turn in turns { planned[i] = turn.look }
   for i in List.filled_by(9, i => i).sorted_by(i => turns[i].when) {
-    Turn { who, look, before, .. } = turns[i]
+    Turn { who, look, before, sketching, .. } = turns[i]
+    match sketching {
+      :nothing => {}
+      :plan(block) => moves.push(:pin(who, block, planned))
+      :linen(block) => moves.push(:pin(who, block, [0; 9]))
+      :take_down => moves.push(:take_down(who))
+    }
+
     match before {
       :nothing => {}
       :night => moves.push(:sleep)
@@ -142,6 +251,9 @@ test "the model and the server both give the points that were worked out by hand
   // symmetries, and each quarter of it has one.
   moves = List.filled_by(9, i => Move.sew(i / 3, i / 3, i % 3, if i == 4 { 1 } else { 0 }))
   play(() => {
-    expect play_game([Move.bind] + moves) == [18 + 4, 18 + 8, 18 + 4]
+    // The first two sketches are finished, and the third is refused. None changes the points.
+    looks: [Three; 9] = [0, 0, 0, 0, 1, 0, 0, 0, 0]
+    sketches: List<Move> = [:pin(0, 4, looks), :pin(0, 0, looks), :pin(0, 1, looks)]
+    expect play_game([Move.bind] + sketches[..each(0, 3)] + moves) == [18 + 4, 18 + 8, 18 + 4]
   })
 }

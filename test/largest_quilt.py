@@ -2,6 +2,7 @@
 """Has 22 people sew the largest quilt on the built server, all at once, and checks its scores.
 
 It's a checkerboard, which is the most work there can be, since every block of it is a pattern.
+Each of them first pins two sketches of it, and those are the largest blocks that there are.
 """
 import json
 import os
@@ -16,6 +17,13 @@ from pathlib import Path
 URL = os.environ["URL"]
 SIDE, PEOPLE, PASSWORD = 16, 22, "a-long-password"
 LOG = Path("server.log")
+
+
+def square(side):
+    return [(down, across) for down in range(side) for across in range(side)]
+
+
+BLOCKS = [(*corner, size) for size in range(SIDE, 1, -1) for corner in square(SIDE + 1 - size)]
 
 
 class Browser:
@@ -59,12 +67,27 @@ def invited(admin, number):
     return signed_in(email)
 
 
+def patch_at(row, column):
+    fabric = ["linen", "indigo"][(row + column) % 2]
+    return {"row": row, "column": column}, {"cut": "plain", "upper": fabric, "lower": fabric}
+
+
+def pin_share(member, number, quilt_id):
+    for top, left, size in BLOCKS[2 * number : 2 * number + 2]:
+        designs = [patch_at(top + down, left + across) for down, across in square(size)]
+        drawing = {"block": {"top": top, "left": left, "size": size}, "designs": designs}
+        member.call("sketching/pin", id=quilt_id, drawing=drawing)
+
+
 def sew_share(member, number, quilt_id):
     for index in range(number, SIDE * SIDE, PEOPLE):
-        row, column = divmod(index, SIDE)
-        fabric = ["linen", "indigo"][(row + column) % 2]
-        design = {"cut": "plain", "upper": fabric, "lower": fabric}
-        member.call("sewing/sew", id=quilt_id, space={"row": row, "column": column}, design=design)
+        space, design = patch_at(*divmod(index, SIDE))
+        member.call("sewing/sew", id=quilt_id, space=space, design=design)
+
+
+def check_sketches(quilt):
+    outcomes = [ended["outcome"] for entry in quilt["history"] for ended in entry["sketches"]]
+    assert (quilt["sketches"], outcomes) == ([], ["finished"] * 2 * PEOPLE), outcomes
 
 
 def check_scores(history):
@@ -85,11 +108,15 @@ def play():
     plan = dict(rows=SIDE, columns=SIDE, palette=["linen", "indigo"], allowance=12, time_zone="UTC")
     quilt_id = admin.call("curating/start", title="Checkerboard", plan=plan)
 
-    began = time.monotonic()
-    with ThreadPoolExecutor(PEOPLE) as pool:
-        list(pool.map(lambda number: sew_share(members[number], number, quilt_id), range(PEOPLE)))
-    print(f"Sewing {SIDE * SIDE} patches took {time.monotonic() - began:.1f} s.")
-    check_scores(admin.call("quilts/one", id=quilt_id)["history"])
+    for work, share in [("Pinning", pin_share), ("Sewing", sew_share)]:
+        began = time.monotonic()
+        with ThreadPoolExecutor(PEOPLE) as pool:
+            list(pool.map(lambda number: share(members[number], number, quilt_id), range(PEOPLE)))
+        print(f"{work} took {time.monotonic() - began:.1f} s.")
+
+    quilt = admin.call("quilts/one", id=quilt_id)
+    check_scores(quilt["history"])
+    check_sketches(quilt)
 
 
 settings = dict(os.environ, ADMIN_EMAIL="admin@example.com", ADMIN_PASSWORD=PASSWORD, SMTP="log")
