@@ -62,6 +62,11 @@ pub type Outcome = finished | spoiled
 
 // What the patch that has just been sewn into this space does to an open sketch.
 pub fn Drawing.outcome(self, grid: Grid, space: Space) -> Outcome? {
+  spec is_as_drawn = grid.get(space)?.design == @designs.get(space)
+  spec is_full = every other, _ in @designs { grid.has(other) }
+  claim (result == Outcome.spoiled) == (@designs.has(space) and not is_as_drawn)
+  claim (result == Outcome.finished) == (@designs.has(space) and is_as_drawn and is_full)
+
   if grid.get(space)?.design != try @designs.get(space) { return :spoiled }
   if @designs.all((other, _) => grid.has(other)) { :finished } else { none }
 }

@@ -32,7 +32,7 @@ pub fn Block.is_inside(self, plan: Plan) -> Bool {
     if @covers(space) { space.is_inside(plan) }
   })
 
-  @top + @size <= plan.rows and @left + @size <= plan.columns
+  Space { row: @top + @size - 1, column: @left + @size - 1 }.is_inside(plan)
 }
 
 pub fn Block.covers(self, space: Space) -> Bool {

@@ -305,25 +305,67 @@ pub fn endings_are_true(before: State, after: State) -> Bool {
 pub fn new_sketches_can_be_finished(before: State, after: State) -> Bool {
   after.sketches.all_changes(before.sketches, (place, _, new_sketch) => {
     sketch = new_sketch else return true
-    if sketch.ending is not none { return true }
-    (id, drawing) = (place.0, sketch.drawing)
-    has_room(after, id, sketch)
-      and drawing.clash_with_patches(after.grid(id)) is none
-      and after.open_sketches(id).all(((other_place, other)) => {
-        other_place == place
-          or (other.drawing.block != drawing.block and drawing.clash_with(other.drawing) is none)
-      })
+    is_ended_or_sound(after, place, sketch)
+  })
+}
+
+pub fn all_sketches_can_be_finished(db: State) -> Bool {
+  claim if result { db.is_valid() }
+
+  for row in db.sketches.all() {
+    invariant every place: (Text, Text) {
+      if not _rest.rows_left().has(place) and db.open_sketch(place) is some(sketch) {
+        db.fits_patches(place.0, sketch.drawing) and db.fits_others(place, sketch.drawing)
+      }
+    }
+
+    if not is_ended_or_sound(db, row.key(), row.value()) { return false }
+  }
+
+  true
+}
+
+fn is_ended_or_sound(db: State, place: (Text, Text), sketch: Sketch) -> Bool {
+  sketch.ending is not none
+    or (suits_patches(db, place.0, sketch) and suits_other_sketches(db, place, sketch))
+}
+
+fn suits_patches(db: State, id: Str, sketch: Sketch) -> Bool {
+  claim result == db.fits_patches(id, sketch.drawing)
+
+  has_room(db, id, sketch) and sketch.drawing.clash_with_patches(db.grid(id)) is none
+}
+
+fn suits_other_sketches(db: State, place: (Text, Text), sketch: Sketch) -> Bool {
+  claim result == db.fits_others(place, sketch.drawing)
+
+  drawing = sketch.drawing
+  db.open_sketches(place.0).all(((other_place, other)) => {
+    other_place == place
+      or (other.drawing.block != drawing.block and drawing.clash_with(other.drawing) is none)
   })
 }
 
 pub fn no_ending_is_missed(before: State, after: State) -> Bool {
   after.patches.all_changes(before.patches, ((id, space), _, new_patch) => {
     patch = new_patch else return true
-    after.open_sketches(id).all(((_, sketch)) => {
-      drawn = sketch.drawing.designs.get(space) else return true
-      patch.design == drawn and has_room(after, id, sketch)
-    })
+    leaves_sketches_open(after, id, space, patch)
   })
+}
+
+fn leaves_sketches_open(db: State, id: Str, space: Space, patch: Patch) -> Bool {
+  claim result == every place: (Text, Text) {
+    if place.0 == id and db.open_sketch(place) is some(sketch) {
+      goes_on(db, id, sketch, space, patch)
+    }
+  }
+
+  db.open_sketches(id).all(((_, sketch)) => goes_on(db, id, sketch, space, patch))
+}
+
+fn goes_on(db: State, id: Str, sketch: Sketch, space: Space, patch: Patch) -> Bool {
+  drawn = sketch.drawing.designs.get(space) else return true
+  patch.design == drawn and has_room(db, id, sketch)
 }
 
 pub fn open_sketches_have_open_quilts(before: State, after: State) -> Bool {
@@ -339,5 +381,9 @@ fn has_no_stray_sketch(db: State, id: Str) -> Bool {
 }
 
 fn has_room(db: State, id: Str, sketch: Sketch) -> Bool {
+  claim result == any space: Space {
+    sketch.drawing.designs.has(space) and db.patches.row((id, space)) is none
+  }
+
   sketch.drawing.designs.any((space, _) => not db.patches.has((id, space)))
 }

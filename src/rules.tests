@@ -518,6 +518,11 @@ test "a sketch starts out with an empty space, and agrees with the patches and t
 
   expect broken(before, "ann", :member, db => force_sketch(edit db, "ann", drawing))
     == "a sketch starts out agreeing with the quilt and its sketches"
+
+  // A new release tests the rows that it starts with in this way too.
+  var saved = copy before
+  force_sketch(edit saved, "ann", drawing)
+  expect all_sketches_can_be_finished(before) and not all_sketches_can_be_finished(saved)
 }
 
 const anns_sketch = (Text("spring"), Text("ann's"))

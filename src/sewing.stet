@@ -48,6 +48,9 @@ export mutation sew(
   claim if succeeds { db.patches.differs_only_at(old db.patches, (id, space)) }
   claim if fails { identical(db, old db) }
 
+  // The rules would let a quilter's own sketch go without a trace, in place of ending.
+  claim every place: (Text, Text) { db.sketches.has(place) == (old db).sketches.has(place) }
+
   quilt = access.quilt_to_sew(db, user, id)
   day = days.day_at(quilt.plan, tx.now)
   patch = Patch {
@@ -119,9 +122,36 @@ spec fn only_adds(
 }
 
 fn end_sketches(edit sketches: Sketches, id: Str, grid: Grid, space: Space) {
-  for (place, sketch) in sketches.all_with_key(it => it.open, id).to_list() {
+  claim sketches.has_same_origin(old sketches)
+  claim every place: (Text, Text) {
+    was = (old sketches).row(place)
+    identical(sketches.row(place), if place.0 == id { after_patch(was, grid, space) } else { was })
+  }
+
+  open = sketches.all_with_key(it => it.open, id).keys()
+  for done, place in open {
+    invariant sketches.has_same_origin(old sketches)
+    invariant every other: (Text, Text) {
+      was = (old sketches).row(other)
+      identical(
+        sketches.row(other),
+        if open[..done].has(other) { after_patch(was, grid, space) } else { was },
+      )
+    }
+
+    sketch = sketches.get(place) else never
     outcome = sketch.drawing.outcome(grid, space) else continue
     sketches.put(place, Sketch { ..sketch, ending: Ending { outcome, space } })
+  }
+}
+
+spec fn after_patch(row: Sketch?, grid: Grid, space: Space) -> Sketch? {
+  sketch = try row
+  outcome = sketch.drawing.outcome(grid, space) else return sketch
+  if sketch.ending is none {
+    Sketch { ..sketch, ending: Ending { outcome, space } }
+  } else {
+    sketch
   }
 }
 

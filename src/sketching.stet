@@ -4,14 +4,25 @@ import server/backend { Tx, User }
 import ../share/drawings { Drawing }
 import ../share/grids { Space }
 import ../share/plans { Plan }
+import ../share/symmetry { is_symmetric, Symmetry }
 import ./access
 import ./account
-import ./state { Sketch, Sketches, State }
+import ./state { can_share_a_quilt, Quilt, Sketch, Sketches, State }
 
 // Returns the sketch's id. Changes are made one at a time, so of two sketches that differ, the
 // second finds the first.
 // allow(mass-assignment): The author chooses all of the drawing.
 export mutation pin(user: User, edit db: State, edit tx: Tx, id: Text, drawing: Drawing) -> Text {
+  // Neither a patch nor an allowance comes into it, and nothing changes but the one new sketch.
+  claim succeeds == is_fair(old db, id, drawing, tx.user_id)
+  claim if succeeds {
+    identical(db.sketches.row((id, result)), some(Sketch { author_id: tx.user_id, drawing }))
+      and db.sketches.differs_only_at(old db.sketches, (id, result))
+  }
+
+  claim identical(db, State { ..old db, sketches: db.sketches })
+  claim if fails { identical(db, old db) }
+
   quilt = access.quilt_to_sew(db, user, id)
   check_drawing(quilt.plan, drawing)
   check_against_patches(db, id, drawing)
@@ -25,8 +36,49 @@ export mutation pin(user: User, edit db: State, edit tx: Tx, id: Text, drawing: 
   sketch_id
 }
 
+spec fn is_fair(db: State, id: Str, drawing: Drawing, author_id: Str) -> Bool {
+  Quilt { plan, binding, .. } = db.quilts.row(id) else return false
+  binding is none
+    and is_a_sketch(plan, drawing)
+    and db.fits_patches(id, drawing)
+    and fits_sketches(db, id, drawing)
+    and db.open_by(id, author_id) < 2
+}
+
+spec fn is_a_sketch(plan: Plan, drawing: Drawing) -> Bool {
+  is_whole = every space: Space { drawing.designs.has(space) == drawing.block.covers(space) }
+  fits = every space, design in drawing.designs {
+    space.is_inside(plan) and design.is_made_of(plan.palette)
+  }
+
+  is_whole
+    and fits
+    and any symmetry: Symmetry { is_symmetric(drawing.as_sewn(), drawing.block, symmetry) }
+}
+
+spec fn fits_sketches(db: State, id: Str, drawing: Drawing) -> Bool {
+  every place: (Text, Text) {
+    if place.0 == id and db.open_sketch(place) is some(other) {
+      can_share_a_quilt(drawing, other.drawing)
+    }
+  }
+}
+
 // A sketch never changes while it's open, so its id is enough to say what was seen.
 export mutation take_down(edit db: State, edit tx: Tx, id: Text, sketch_id: Text) {
+  // Nobody who may is refused. The saved ranks are 1 for a curator and 5 for an admin.
+  claim succeeds
+    == ((old db).quilts.row(id) is some(quilt)
+      and quilt.binding is none
+      and (old db).open_sketch((id, sketch_id)) is some(sketch)
+      and (sketch.author_id == tx.user_id
+        or tx.role >= if quilt.curator_id == tx.user_id { 1 } else { 5 }))
+
+  // The rules would let a curator take down every sketch in the quilt.
+  claim if succeeds { db.sketches.row((id, sketch_id)) is none }
+  claim db.sketches.differs_only_at(old db.sketches, (id, sketch_id))
+  claim identical(db, State { ..old db, sketches: db.sketches })
+
   if access.sketch_to_take_down(db, tx, id, sketch_id).ending is some(ending) {
     fail calls.invalid("That sketch has been {ending.outcome.name}, so it stays in the journal.")
   }
@@ -36,10 +88,29 @@ export mutation take_down(edit db: State, edit tx: Tx, id: Text, sketch_id: Text
 
 // For when a quilt is bound or discarded.
 pub fn drop_open(edit sketches: Sketches, id: Str) {
-  for place in sketches.all_with_key(it => it.open, id).keys() { sketches.remove(place) }
+  claim sketches.has_same_origin(old sketches)
+  claim every place: (Text, Text) {
+    was = (old sketches).row(place)
+    identical(sketches.row(place), if place.0 == id and was?.ending is none { none } else { was })
+  }
+
+  open = sketches.all_with_key(it => it.open, id).keys()
+  for done, place in open {
+    invariant sketches.has_same_origin(old sketches)
+    invariant every other: (Text, Text) {
+      identical(
+        sketches.row(other),
+        if open[..done].has(other) { none } else { (old sketches).row(other) },
+      )
+    }
+
+    sketches.remove(place)
+  }
 }
 
 fn check_drawing(plan: Plan, drawing: Drawing) {
+  claim succeeds == is_a_sketch(plan, drawing)
+
   if not drawing.block.is_inside(plan) { fail calls.invalid("That block isn't inside this quilt.") }
   if not drawing.is_complete() {
     fail calls.invalid("Draw a patch in every space of the block.")
@@ -55,6 +126,9 @@ fn check_drawing(plan: Plan, drawing: Drawing) {
 }
 
 fn check_against_patches(db: State, id: Str, drawing: Drawing) {
+  proved require drawing.is_complete()
+  claim succeeds == db.fits_patches(id, drawing)
+
   grid = db.grid(id)
   if drawing.clash_with_patches(grid) is some(space) {
     fail calls.invalid("It differs from the patch that's sewn at {place(space)}.")
@@ -66,6 +140,8 @@ fn check_against_patches(db: State, id: Str, drawing: Drawing) {
 }
 
 fn check_against_sketches(db: State, id: Str, drawing: Drawing) {
+  claim succeeds == fits_sketches(db, id, drawing)
+
   for (_, other) in db.open_sketches(id) {
     if drawing.clash_with(other.drawing) is some(space) {
       author = account.name_of(db, other.author_id)

@@ -171,10 +171,24 @@ pub spec fn State.open_sketch(self, place: (Text, Text)) -> Sketch? {
 }
 
 pub fn State.open_sketches(self, quilt_id: Str) -> List<((Text, Text), Sketch)> {
+  claim every (place, sketch) in result {
+    place.0 == quilt_id and identical(@open_sketch(place), some(sketch))
+  }
+
+  claim every place: (Text, Text) {
+    if place.0 == quilt_id and @open_sketch(place) is not none { result.any(it => it.0 == place) }
+  }
+
   @sketches.all_with_key(it => it.open, quilt_id).to_list()
 }
 
 pub fn State.open_by(self, quilt_id: Str, author_id: Str) -> Int {
+  spec open = @sketches.contents().filter((place, sketch) => {
+    place.0 == quilt_id and sketch.author_id == author_id and sketch.ending is none
+  })
+
+  claim result == min(open.size(), 1 << 50)
+
   @sketches.count_by(it => it.open_by, (quilt_id, author_id))
 }
 
@@ -202,6 +216,41 @@ spec fn piece_at(patches: Patches, quilt_id: Str, space: Space) -> Piece? {
   patch = try patches.row((quilt_id, space))
   Piece { design: patch.design, quilter_id: patch.quilter_id }
 }
+
+// ## What's true of all the rows
+
+// Every open sketch can still be finished as drawn.
+pub spec fn State.is_valid(self) -> Bool {
+  every place: (Text, Text) {
+    if @open_sketch(place) is some(sketch) {
+      @fits_patches(place.0, sketch.drawing) and @fits_others(place, sketch.drawing)
+    }
+  }
+}
+
+pub spec fn State.fits_others(self, place: (Text, Text), drawing: Drawing) -> Bool {
+  every other: (Text, Text) {
+    if other.0 == place.0 and other != place and @open_sketch(other) is some(theirs) {
+      can_share_a_quilt(drawing, theirs.drawing)
+    }
+  }
+}
+
+// Whether it has an empty space, and agrees with every patch that's sewn.
+pub spec fn State.fits_patches(self, quilt_id: Str, drawing: Drawing) -> Bool {
+  has_room = any space, _ in drawing.designs { @patches.row((quilt_id, space)) is none }
+  has_room and every space, design in drawing.designs {
+    if @patches.row((quilt_id, space)) is some(patch) { patch.design == design }
+  }
+}
+
+pub spec fn can_share_a_quilt(one: Drawing, other: Drawing) -> Bool {
+  one.block != other.block and every space: Space {
+    if (one.designs.get(space), other.designs.get(space)) is (some(a), some(b)) { a == b }
+  }
+}
+
+pub proof fn new_state_is_valid() { claim State {}.is_valid() }
 
 // ## Saving
 
@@ -405,5 +454,10 @@ pub State is saved_state.Stored {
       rules.open_sketches_have_open_quilts(before, after),
     )
     proved require kept_frames
+
+    // A start has no rows `before`. For its proof, this goes through all of the saved ones.
+    is_sound = before.sketches.size() > 0 or rules.all_sketches_can_be_finished(after)
+    checks.guard_rule("every open sketch can be finished", is_sound)
+    proved require if before.is_valid() and is_sound and checks.have_passed() { after.is_valid() }
   }
 }
