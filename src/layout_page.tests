@@ -154,6 +154,22 @@ pub fn out_of_view(tab: BrowserTab, targets: [Text]) -> List<Text> {
   }))
 }
 
+test "on a phone, the longest forecast doesn't push the button out of view" {
+  set_time_limit(3m)
+  play(() => {
+    (ann, bo) = (joined("Ann"), joined("Bo"))
+    id = signed_in("admin").send(Server.curating.start("Spring", six_color_plan(16, 16)))
+    sew_all([ann, bo], id, [". bL bL", "bL bL aL", "aL aL bL"])
+    pin_one(bo, id, ["L L", "L L"])
+    tab = phone_of("Ann", "/quilts/{id}")
+    for target in [css("#space-0-0"), "Cherry"] { tab.click(target) }
+    expect tab.is_visible(
+      "Here it finishes 2 patterns worth 13 points, 5 of them yours. It differs from the sketch."
+    )
+    expect out_of_view(tab, [css("#space-0-0"), css(".choices"), "Sew it in"]) == []
+  })
+}
+
 test "on a phone, the chosen space, the picker and the button are in view together" {
   set_time_limit(3m)
   play(() => {

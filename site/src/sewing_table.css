@@ -15,5 +15,5 @@ input[name=note] { width: 100% }
 @media (width < 56rem) {
   .sewing-table { gap: .5rem; padding: .6rem .75rem; scroll-margin-bottom: 3.75rem }
   .choices { grid-template-columns: 2.75rem repeat(6, minmax(0, 2.25rem)) }
-  .forecast { min-height: 3.1rem; padding-block: .2rem }
+  .forecast { min-height: 3.75rem; padding-block: .1rem; font-size: .875rem; line-height: 1.25 }
 }
