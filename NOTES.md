@@ -84,9 +84,11 @@ None.
 - A sketch is worth the points that its own block would score if two people sewed it.
 - A drawing starts from what's sewn or sketched in its block. Each patch that's drawn is repeated wherever the symmetries that are then chosen take it, even over those, and a space that then differs from them is marked.
 - A patch that lies on a mirror or at the center of a turn stays as it was drawn, even if that breaks the symmetry.
+- Choosing a space outside the block moves it there, until something is drawn. After that only its row and column do.
 - What someone has drawn moves with its block, and is kept until they pin it, start over or leave the screen.
 - Choosing a sketched space sets the reader's patch to the one that's sketched there. Before a different patch is sewn, the page says whose sketches it would spoil, and asks. A sketch that the page doesn't have yet is spoiled without asking.
 - Hiding sketches only takes them off the board, for a screen reader too. They're still listed, still set the patch and are still warned of.
+- A curator who binds or discards a quilt is first told how many open sketches will go.
 - Someone's open sketches stay open when they're disabled.
 - People with the same points share a place.
 - People can change their name, and every quilt then shows the new one, even if it's bound.

@@ -2,7 +2,8 @@
 
 A slow patchwork game for remote colleagues. A curator starts a quilt, and each day everyone may sew a few squares or pairs of triangles into it, with a note if they like. A square block that looks the same when it's mirrored or turned scores for the people who made it, as long as there were at least two. In the end the curator binds the quilt, and it hangs in the gallery with its scores and a replay.
 
-Each patch in a pattern earns its maker a point for each of the block's symmetries. There are six: four mirrors, a half turn and a quarter turn. A block of one color earns just one point a patch. NOTES.md has the other rules.
+Each patch in a pattern earns its maker a point for each of the block's symmetries. There are six: four mirrors, a half turn and a quarter turn. A block of one color earns just one point a patch.
+To aim at something larger, a member draws a symmetric block and pins it to the quilt as a sketch, for anyone to follow. A sketch reserves nothing and earns nothing, but the pattern that finishes it says who sketched it. NOTES.md has the other rules.
 
 ## Starting it
 It's written in Stet, and its tests and `stet run --watch` need Node 22.15 or later. A few tests measure the page in Chromium.
@@ -29,13 +30,17 @@ Nobody can choose a name that another account has, whatever its case, spaces or 
 - Only a curator or an admin starts a quilt, and only its own curator or an admin changes it. Its size, colors, allowance, time zone and curator never change.
 - A new quilt has the time that it was started, and a time zone that exists.
 - A binding says who bound the quilt and when, and a bound quilt has a patch.
-- A bound quilt, its patches and its scores never change, and a quilt with a patch isn't discarded.
+- A bound quilt, its patches, its scores and its record of sketches never change, and a quilt with a patch isn't discarded.
 - A note only comes with its writer's patch, and only they, the quilt's curator or an admin can remove it.
+- Every open sketch can still be finished as drawn. It has an empty space, and agrees with every sewn patch and every other open sketch, none of which has the same block. Only an open quilt has open sketches.
+- A sketch is pinned in its author's own name, and they have at most two open in a quilt. It fills its block, lies inside its quilt, is in that quilt's colors and has a symmetry.
+- A sketch's author and drawing never change. It's only recorded as finished by its last patch, sewn as drawn, and as spoiled by a different patch. That record is never changed or removed.
+- Only its author, the quilt's curator or an admin removes an open sketch.
 - Only a curator or an admin sets or removes someone else's name.
 - A new name has none of Unicode's direction overrides, embeddings or isolates. That the list of those is right is only tested.
 - A new name has a visible letter or digit, and no other account has it. The exceptions to the second are "Former quilter", and "Admin" for an admin who is added at the start. Which characters are visible, and which spellings are one name, is only tested.
 - Nobody is given the name "Former quilter", except by an admin while they're disabled.
-- The name of a quilt's quilter, curator or binder is never removed, and only they change it, unless it's cleared in that way. Inviting and withdrawing check that on every call, and would panic.
+- The name of a quilt's quilter, sketcher, curator or binder is never removed, and only they change it, unless it's cleared in that way. Inviting and withdrawing check that on every call, and would panic.
 - Only a curator or an admin gives an account its first name. The compiler also checks, in src/main.stet, that nothing calls the library's ways to make an account, apart from an invitation and the adding of an admin at the start.
 
 **Proved of the scoring,** in share/:
@@ -45,37 +50,43 @@ Nobody can choose a name that another account has, whatever its case, spaces or 
 - Everyone who has sewn is listed once, with the right totals of patches, patterns and points. Their place is one more than the number of people who have more points.
 
 **Proved of single functions,** in src/:
-- Sewing takes a patch just when the quilt is open, the space is inside it and empty, the colors are its own, and some allowance is left. It saves the design and the note that were asked for, and touches no other note. A refusal changes nothing, so it costs no allowance.
+- Sewing takes a patch just when the quilt is open, the space is inside it and empty, the colors are its own, and some allowance is left, whatever is sketched there. It removes no sketch. It saves the design and the note that were asked for, and touches no other note. A refusal changes nothing, so it costs no allowance.
+- Pinning takes a sketch just when the quilt is open and the sketch would keep the rules above. It saves the drawing that was sent and changes nothing else, so it touches no allowance or score. A refusal changes nothing.
+- Taking down succeeds just for an open sketch in an open quilt, by its author, an admin, or that quilt's curator while they have the role. It removes that sketch and nothing else.
 - The test of who may manage an open quilt never turns away an admin, or its curator while they have that role.
-- Binding changes nothing but that quilt's label, renaming nothing but its title, and discarding nothing but that quilt. Removing a note removes just that one.
+- Binding changes nothing but that quilt's label, renaming nothing but its title, and discarding nothing but that quilt, except that binding and discarding also remove its open sketches. Removing a note removes just that one.
 - The test of a name accepts it just when it's free or unchanged, has a visible letter or digit, can't reorder its line, and isn't "Former quilter".
-- Clearing a name changes that name and no other, and no quilt, patch, note or score.
+- Clearing a name changes that name and no other, and no quilt, patch, note, sketch or score.
 - A quilt's history has each saved patch once, in the order of their numbers, with its quilter's name, its note and the patterns that it finished. Its label has the saved binder's name, time and dedication.
 
-**Where the proofs stop.** They cover calls that return, so they don't rule out a panic. They trust Stet's store, its sign-in and its table of time zones. The rules are about changes, so they say nothing of rows that another release saved. The one exception is that a bound quilt has a patch, which a new release checks on all the rows as it starts.
+**Where the proofs stop.** They cover calls that return, so they don't rule out a panic. They trust Stet's store, its sign-in and its table of time zones. The rules are about changes, so they say nothing of rows that another release saved. The exceptions are that a bound quilt has a patch, and that open sketches are in open quilts and can be finished. A new release checks those on all the rows as it starts.
 
-**Checked on every save, and not proved:** that someone else's name is only set while they're an invitee or to clear it, that a name is only removed along with its account, and that only someone who is signed in sews.
+**Checked on every save, and not proved:** that someone else's name is only set while they're an invitee or to clear it, that a name is only removed along with its account, and that only someone who is signed in sews or pins.
 
 **Only tested:**
 - That the queries pass on the right history, label and totals, that each quilt is in the right list, and what the basket says is left and when it refills. src/whole_game.tests plays generated games against a plain model.
+- What the queries say of sketches: which are open, what each is worth, whose a patch finished or spoiled, and who sketched a pattern. Those games have sketches too.
+- Where a drawing's symmetries repeat a patch, and the reason that's given when a sketch is refused.
 - That a fair request to start, rename, bind or discard a quilt, to remove a note, to change an account or to clear a name succeeds.
 - That an attempt to join gets one answer for every address, and that neither it nor a refused name mails anything.
 - That uninvited accounts, and shared or blank names, from an earlier release still work.
 - That a new quilt has the title and the terms that were asked for, that sewing reports the patterns that it saved, and that binding is refused if the curator hasn't seen every patch.
-- That visitors learn nothing of quilts or names, and members nothing of addresses, even from a count or a refusal.
-- Everything that the page shows, including previews, hints and the replay. src/layout_page.tests follows the links, and fits the longest texts on a phone.
-- Races, lost replies, crashes and restarts. test/largest_quilt.py also has 22 people fill the largest quilt on the built server.
+- That visitors learn nothing of quilts, sketches or names, and members nothing of addresses, even from a count or a refusal.
+- Everything that the page shows, including previews, hints, the replay and the warning before a sketch is spoiled. src/layout_page.tests follows the links, and measures what fits on a phone. That outlines and sketches are clear on the fabrics was only judged by eye.
+- Races, lost replies, crashes and restarts. test/largest_quilt.py also has 22 people sketch and fill the largest quilt on the built server.
 - That each rule refuses what it should. src/rules.tests breaks them all on purpose.
 
 ## Reading the code
-- share/ has the game, which both sides use. Read designs, grids, symmetry and patterns.stet in that order. symmetry_proof.stet has only lemmas.
+- share/ has the game, which both sides use. Read designs, grids, symmetry, patterns and drawings.stet in that order. symmetry_proof.stet has only lemmas.
 - src/ is the server. state.stet has what's saved, rules.stet how it may change, and access.stet who may do what. names.stet says when two names are the same. No table is private, since every member may see every quilt.
 - site/ is the page, which starts in site/src/app.stet.
 - proofs/ has the proofs that took a long search. `stet prove` writes it.
 
-The page uses Stet's look, data table, dialogs, tabs, toasts, tooltips, combobox, icons and avatars. It leaves out extra/zoomable, since the whole quilt fits the screen and the arrow keys already move between its spaces, and widgets/shortcuts, since those arrows are its only keys.
+The page uses Stet's look, data table, dialogs, tabs, toasts, tooltips, combobox, icons and avatars. It leaves out extra/zoomable, since the whole quilt fits the screen and the arrow keys already move between its spaces, widgets/shortcuts, since those arrows are its only keys, and extra/undo, since a slip in a drawing is mended by drawing over it.
 
 ## Putting it online
+Once a sketch has been saved, a release from before sketches won't start on that data, so take a backup before upgrading.
+
 Stet's pages are experimental, and `stet doc KNOWN.pages` lists their known bugs.
 
 For a hosting service, run `stet release --verify --target x86_64-linux-gnu` and then `stet deploy docker`, which adds a Dockerfile and out/backup. Ship everything in out/, and give it these settings. `stet doc DEPLOY BACKUPS` has the rest.
