@@ -34,5 +34,5 @@ q { font: italic 1.05rem var(--font-heading) }
 
 /* On a phone, a toast at the foot of the window would cover "Sew it in". */
 @media (width < 56rem) {
-  body:has(#sewing-table) .toasts { --toasts-inset: .25rem 1rem auto auto }
+  .over-quilt .toasts { --toasts-inset: .25rem 1rem auto auto }
 }

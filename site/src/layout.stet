@@ -55,7 +55,7 @@ pub view Shell(children: view()) in Layout {
     <main class="flow">children()</main>
   </div>
   <dialog.ConfirmDialog/>
-  <toasts.ToastList/>
+  <div class.over-quilt={router.segments().first() == "quilts"}><toasts.ToastList/></div>
   <tooltips.Tooltips/>
 }
 
