@@ -1,7 +1,7 @@
 # Notes
 
 ## Open questions
-None.
+- What should "Sew the rest" do when a sketch has more empty spaces than the member has patches left today? Its ticket doesn't mention the allowance, which has to hold. For now it sews as many as they have left, in the usual order, and says so before it does. The other choice is to refuse.
 
 ## Rules that must always hold
 
@@ -60,6 +60,12 @@ None.
 - Only its author, the quilt's curator or an admin can take down an open sketch. That leaves no trace, and nor does one that's still open when its quilt is bound.
 - A bound quilt's record of its sketches never changes.
 
+### Sewing the rest of a sketch
+- Any member may sew the rest of any open sketch. That sews its empty spaces as drawn, in their name, row by row from the top left, with no notes.
+- It never spoils a sketch, and never sews outside the one that was chosen.
+- The scores, the journal and the replay are just as if the same patches had been sewn one by one, in that order. So each costs one of the day's allowance, and sewing stops when that runs out.
+- If the sketch has ended, been taken down or gone with its quilt, nothing is sewn, and the member is told so.
+
 ### Notes
 - A note can only be left with a patch, as it's sewn, and nobody can reword it.
 - Only its writer, the quilt's curator or an admin can remove a note. They can even once the quilt is bound.
@@ -88,8 +94,11 @@ None.
 - What someone has drawn moves with its block, and is kept until they pin it, start over or leave the screen.
 - Choosing a sketched space sets the reader's patch to the one that's sketched there. Before a different patch is sewn, the page says whose sketches it would spoil, and asks. A sketch that the page doesn't have yet is spoiled without asking.
 - Hiding sketches only takes them off the board, for a screen reader too. They're still listed, still set the patch and are still warned of.
+- "Sew the rest" first says how many patches it would sew and what they'd score, in all and for the reader. It also says if the allowance would leave spaces empty, or if the block would be finished with only the reader's patches and so not score. With no patches left today, it just says that.
+- If the quilt changes while that question is open, "Sew the rest" sews what's then empty, but never more patches than it asked about, even if a new day has begun. One message gives what was really sewn and scored.
 - A curator who binds or discards a quilt is first told how many open sketches will go.
 - Someone's open sketches stay open when they're disabled.
+- The People screen says "Disabled" beside the name of anyone who is.
 - People with the same points share a place.
 - People can change their name, and every quilt then shows the new one, even if it's bound.
 - Case is ignored by Unicode's default rules, so ß matches SS, but the Turkish ı and İ don't match I and i. Punctuation counts, so "Ann." isn't "Ann".
