@@ -1,4 +1,4 @@
-// Clearing a name, through the page.
+// Disabling someone and clearing their name, through the page.
 import test_tabs { BrowserTab, css, role, wait }
 import server/scenarios { kill, start, TestClient }
 import ../share/grids { design, Space }
@@ -26,6 +26,27 @@ fn disable_and_clear(office: BrowserTab, email: Str) {
   office.click("Disable {email}")
   office.click("Clear name of {email}")
   office.click("Clear it")
+}
+
+fn marked_disabled(tab: BrowserTab) -> List<Text> {
+  tab.texts(css("main li > div")).filter(row => row.contains("Disabled"))
+}
+
+test "the list says who is disabled until they're enabled, even to a curator who can't do that" {
+  play(() => {
+    (admin, cora, _, _) = team()
+    office = admin.open_tab("/people")
+    expect marked_disabled(office) == []
+    office.click("Disable bo@example.com")
+    expect marked_disabled(office) == ["Bo (bo@example.com) Disabled member"]
+
+    office.click("Make bo@example.com curator")
+    onlooker = cora.open_tab("/people")
+    expect marked_disabled(onlooker) == ["Bo (bo@example.com) Disabled curator"]
+    expect not onlooker.is_visible("Enable bo@example.com")
+    office.click("Enable bo@example.com")
+    expect marked_disabled(office) == []
+  })
 }
 
 test "only an admin is offered to clear a name, once its owner is disabled, and is asked first" {

@@ -58,6 +58,7 @@ view PersonRow(person: Person, is_admin: Bool) {
   <li tabindex="-1">
     <div>
       "{person.name} ({person.email})"
+      if person.is_disabled { " " <span class="badge warning">"Disabled"</span> }
       <small>
         {person.role.name}
         if person.is_invited { ", invited" }
