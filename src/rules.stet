@@ -178,11 +178,11 @@ pub fn quilters_are_signed_in(before: State, after: State) -> Bool {
   all_new_patches(before, after, (_, _, _, patch) => patch.quilter_id != "")
 }
 
-// Two patches that came in one change would have no order, so a quilt gets one at a time.
+// Patches that come in one change take the next numbers, one each, which gives them their order.
 pub fn patches_are_numbered(before: State, after: State) -> Bool {
-  all_new_patches(before, after, (id, _, _, patch) => {
-    patch.number == before.patches.count_under(id) + 1
-      and patch.number == after.patches.count_under(id)
+  all_new_patches(before, after, (id, _, space, patch) => {
+    before.patches.count_under(id) < patch.number <= after.patches.count_under(id)
+      and all_sewn_with(before, after, id, space, (_, other) => other.number != patch.number)
   })
 }
 
@@ -210,6 +210,20 @@ fn all_new_patches(
   })
 }
 
+// Tests the other patches that this change sews into the same quilt.
+fn all_sewn_with(
+  before: State,
+  after: State,
+  id: Str,
+  space: Space,
+  is_allowed: fn(Space, Patch) -> Bool,
+) -> Bool {
+  after.patches.all_changes(before.patches, ((other_id, other_space), _, new_patch) => {
+    other = new_patch else return true
+    other_id != id or other_space == space or is_allowed(other_space, other)
+  })
+}
+
 // ## Notes
 
 // A note comes with its writer's patch. Only they, the quilt's curator or an admin can remove it.
@@ -231,7 +245,12 @@ pub fn scores_are_earned(before: State, after: State) -> Bool {
   after.scores.all_changes(before.scores, ((id, block), _, new_score) => {
     score = new_score else return true
     is_new = block.covers(score.last_space) and not before.patches.has((id, score.last_space))
-    is_new and pattern_in(after.grid(id), block) == score.pattern
+    last = after.patches.get((id, score.last_space)) else return false
+    is_last = all_sewn_with(before, after, id, score.last_space, (space, other) => {
+      not block.covers(space) or other.number < last.number
+    })
+
+    is_new and is_last and pattern_in(after.grid(id), block) == score.pattern
   })
 }
 
@@ -295,7 +314,15 @@ pub fn endings_are_true(before: State, after: State) -> Bool {
     Ending { outcome, space } = sketch.ending else return true
     drawn = sketch.drawing.designs.get(space) else return false
     patch = after.patches.get((id, space)) else return false
-    old_sketch is not none and not before.patches.has((id, space)) and match outcome {
+
+    // It wasn't spoiled by an earlier patch, and if it's finished, it has no later one.
+    is_in_turn = all_sewn_with(before, after, id, space, (other_space, other) => {
+      wanted = sketch.drawing.designs.get(other_space) else return true
+      if other.number < patch.number { other.design == wanted } else { outcome is :spoiled }
+    })
+
+    is_new = not before.patches.has((id, space))
+    old_sketch is not none and is_new and is_in_turn and match outcome {
       :finished => patch.design == drawn and not has_room(after, id, sketch)
       :spoiled => patch.design != drawn
     }

@@ -133,8 +133,9 @@ test "a patch takes the next number in its own quilt" {
   before.quilts.insert("fall", quilt_of("cora"))
   expect broken(before, "bo", :member, db => force_numbers(edit db, "spring", [3])) is none
   expect broken(before, "bo", :member, db => force_numbers(edit db, "fall", [1])) is none
+  expect broken(before, "bo", :member, db => force_numbers(edit db, "spring", [3, 4])) is none
 
-  wrong_numbers: List<List<Int>> = [[2], [4], [3, 3], [4, 4]]
+  wrong_numbers: List<List<Int>> = [[2], [4], [3, 3], [4, 4], [2, 4], [3, 5]]
   for numbers in wrong_numbers {
     expect broken(before, "bo", :member, db => force_numbers(edit db, "spring", numbers))
       == "patches are numbered in the order of sewing"
@@ -155,6 +156,8 @@ test "a patch is inside its quilt, and in its colors" {
 test "nobody goes over their allowance" {
   expect broken(begun(), "bo", :member, db => force_patch(edit db, "bo", 3, 4)) is none
   expect broken(begun(), "ann", :member, db => force_patch(edit db, "ann", 3, 4))
+    == "nobody goes over their allowance"
+  expect broken(begun(), "bo", :member, db => force_numbers(edit db, "spring", [3, 4, 5]))
     == "nobody goes over their allowance"
 }
 
@@ -202,6 +205,17 @@ test "a score has the right shares and symmetries, and goes with the patch that 
   })
 
   expect forged == "only a newly finished pattern scores"
+}
+
+test "of two patches in one change, a score goes with the later" {
+  column = each(0, 1)
+  outcome = broken(begun(), "bo", :member, db => {
+    force_patch(edit db, "bo", 1, 0, "I")
+    finish_corner(edit db)
+    _ = db.scores.update(("spring", corner), score => score.last_space = Space { row: 1, column })
+  })
+
+  expect outcome == if column == 1 { none } else { some("only a newly finished pattern scores") }
 }
 
 test "a score isn't removed, or copied to another block" {
@@ -567,6 +581,33 @@ test broken_by_ending {
   false, "L", :spoiled, 1  => "only the patch that finishes or spoils a sketch ends it"
   true, "I", :finished, 1  => "only the patch that finishes or spoils a sketch ends it"
   true, "L", :finished, 0  => "only the patch that finishes or spoils a sketch ends it"
+}
+
+// Whether the sketch may get this ending if Ann sews both of its bottom row in one change.
+fn may_end_by_pair(first: Str, second: Str, outcome: Outcome, column: Int) -> Bool {
+  var before = started()
+  for i in 0..2 {
+    force_patch(edit before, "ann", 0, i, sewn_at: Moment.epoch() - 24h)
+  }
+
+  force_sketch(edit before, "ann", drawn(["L L", "L L"]), anns_sketch.1)
+  rule = broken(before, "ann", :member, db => {
+    for i, sewn in [first, second] { force_patch(edit db, "ann", 1, i, sewn) }
+    force_ending(edit db, outcome, 1, column)
+  })
+
+  expect rule is none or rule == "only the patch that finishes or spoils a sketch ends it"
+  rule is none
+}
+
+test may_end_by_pair {
+  "L", "L", :finished, 1 => true
+  "L", "L", :finished, 0 => false
+  "I", "L", :finished, 1 => false
+  "L", "I", :finished, 0 => false
+  "L", "I", :spoiled, 1  => true
+  "I", "I", :spoiled, 0  => true
+  "I", "I", :spoiled, 1  => false
 }
 
 test "a sketch isn't pinned with an ending" {
