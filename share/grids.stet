@@ -59,6 +59,11 @@ pub fn Block.spaces(self) -> List<Space> {
   spaces
 }
 
+// They come row by row, from the top left.
+pub fn Block.empty_spaces(self, grid: Grid) -> List<Space> {
+  @spaces().filter(space => not grid.has(space))
+}
+
 pub fn Block.is_finished(self, grid: Grid) -> Bool {
   claim result == (every space: Space {
     if @covers(space) { grid.has(space) }

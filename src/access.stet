@@ -27,6 +27,11 @@ pub fn bound_quilts(db: State, _user: User, cursor: Str) -> store.Page<(Text, Qu
 // Every member may sew into a quilt, or pin a sketch to it, until it's bound.
 pub fn quilt_to_sew(db: State, _user: User, id: Str) -> Quilt { find_open(db, id) }
 
+// Every member may follow any sketch, whoever pinned it.
+pub fn sketch_to_follow(db: State, _user: User, id: Str, sketch_id: Str) -> Sketch {
+  find_sketch(db, id, sketch_id)
+}
+
 pub fn quilt_to_manage(db: State, tx: Tx, id: Str) -> Quilt {
   // Nobody who should get it is refused. The saved ranks are 1 for a curator and 5 for an admin.
   claim succeeds
@@ -51,8 +56,7 @@ pub fn check_may_remove_note(db: State, tx: Tx, id: Str, space: Space) {
 
 pub fn sketch_to_take_down(db: State, tx: Tx, id: Str, sketch_id: Str) -> Sketch {
   found = find_open(db, id)
-  sketch =
-    db.sketches.get((id, sketch_id)) else fail calls.not_found("That sketch is no longer up.")
+  sketch = find_sketch(db, id, sketch_id)
   if not may_take_down(tx.user_id, tx.role, found, sketch) {
     fail calls.forbidden("Only its author, the quilt's curator or an admin can take down a sketch.")
   }
@@ -81,4 +85,8 @@ fn find_open(db: State, id: Str) -> Quilt {
   }
 
   found
+}
+
+fn find_sketch(db: State, id: Str, sketch_id: Str) -> Sketch {
+  db.sketches.get((id, sketch_id)) else fail calls.not_found("That sketch is no longer up.")
 }

@@ -46,7 +46,8 @@ test "only curators can tell what a member's email address is" with scenarios {
     _ = bo.post_call(starting)
     id = admin.send(starting)
     sew_one(bo, id, 0, 0)
-    _ = bo.send(Server.sketching.pin(id, drawn(diamond, 3)))
+    sketch_id = bo.send(Server.sketching.pin(id, drawn(diamond, 3)))
+    _ = bo.send(Server.sewing.sew_the_rest(id, sketch_id, 1))
   })
 }
 
@@ -85,7 +86,8 @@ test "a quilt doesn't give away the address of its quilter, sketcher, curator or
       expect bo.post_call(Server.notes.remove(id, Space { row: 0, column: 0 })).status() == 403
       sew_one(bo, id, 0, 1)
       expect bo.post_call(Server.sketching.pin(id, drawn(diamond, 3))).contains("already sketched")
-      _ = bo.send(Server.sketching.pin(id, drawn(diamond, 3, 3)))
+      sketch_id = bo.send(Server.sketching.pin(id, drawn(diamond, 3, 3)))
+      _ = bo.send(Server.sewing.sew_the_rest(id, sketch_id, 1))
     },
     except: ["POST /_calls/account/sign_in"],
   )

@@ -5,6 +5,7 @@ import server/backend { Now, Tx, User }
 import ../share/designs { Design }
 import ../share/grids { Block, Grid, Space }
 import ../share/patterns { Pattern, patterns_around }
+import ../share/plans { Allowance }
 import ./access
 import ./account
 import ./days
@@ -52,19 +53,61 @@ export mutation sew(
   claim every place: (Text, Text) { db.sketches.has(place) == (old db).sketches.has(place) }
 
   quilt = access.quilt_to_sew(db, user, id)
-  day = days.day_at(quilt.plan, tx.now)
+  check_patch(db, tx, id, quilt, space, design)
+  if not note.is_blank() { db.notes.insert((id, space), note) }
+  add_patch(edit db, tx, id, quilt, space, design)
+}
+
+// How many patches were sewn, and the patterns that they finished.
+pub data Sewn { patches: Int = 0, patterns: List<Pattern> = [] }
+
+// Sews a sketch's empty spaces as drawn, for as long as the allowance lasts. `at_most` is how many
+// patches the quilter agreed to, since a new day may have brought them more.
+//
+// It's all one change, so nobody else's patch or sketch can come between two of these.
+export mutation sew_the_rest(
+  user: User,
+  edit db: State,
+  edit tx: Tx,
+  id: Text,
+  sketch_id: Text,
+  at_most: Allowance,
+) -> Sewn {
+  quilt = access.quilt_to_sew(db, user, id)
+  Sketch { drawing, ending, .. } = access.sketch_to_follow(db, user, id, sketch_id)
+  if ending is some(ended) {
+    fail calls.invalid("That sketch has been {ended.outcome.name}.")
+  }
+
+  left = check_allowance(db, tx, id, quilt)
+  empty = drawing.block.empty_spaces(db.grid(id))
+  var sewn = Sewn { patches: min(empty.size, min(left, at_most)) }
+  for space in empty[..sewn.patches] {
+    design = drawing.designs.get(space) else panic("a sketch has a patch for every space")
+    sewn.patterns += add_patch(edit db, tx, id, quilt, space, design)
+  }
+
+  sewn
+}
+
+// Saves a patch with all that it brings about, and returns the patterns that it has finished.
+fn add_patch(
+  edit db: State,
+  tx: Tx,
+  id: Str,
+  quilt: Quilt,
+  space: Space,
+  design: Design,
+) -> List<Pattern> {
   patch = Patch {
     design,
     quilter_id: tx.user_id,
     sewn_at: tx.now,
-    day,
+    day: days.day_at(quilt.plan, tx.now),
     number: db.patches.count_under(id) + 1,
   }
 
-  check_patch(db, id, quilt, space, patch)
   db.patches.insert((id, space), patch)
-  if not note.is_blank() { db.notes.insert((id, space), note) }
-
   grid = db.grid(id)
   finished = patterns_around(grid, space)
   save_scores(edit db.scores, id, space, finished)
@@ -155,30 +198,34 @@ spec fn after_patch(row: Sketch?, grid: Grid, space: Space) -> Sketch? {
   }
 }
 
-fn check_patch(db: State, id: Str, quilt: Quilt, space: Space, patch: Patch) {
+fn check_patch(db: State, tx: Tx, id: Str, quilt: Quilt, space: Space, design: Design) {
   claim succeeds
     == (space.row < quilt.plan.rows
       and space.column < quilt.plan.columns
-      and patch.design.is_made_of(quilt.plan.palette)
+      and design.is_made_of(quilt.plan.palette)
       and not db.patches.has((id, space))
-      and db.sewn_on(id, patch.quilter_id, patch.day) < quilt.plan.allowance)
+      and db.sewn_on(id, tx.user_id, days.day_at(quilt.plan, tx.now)) < quilt.plan.allowance)
 
   if not space.is_inside(quilt.plan) { fail calls.invalid("That space isn't in this quilt.") }
-  if not patch.design.is_made_of(quilt.plan.palette) {
+  if not design.is_made_of(quilt.plan.palette) {
     fail calls.invalid("Use only this quilt's colors.")
   }
 
   if db.patches.get((id, space)) is some(first) {
-    who = if first.quilter_id == patch.quilter_id {
-      "You"
-    } else {
-      account.name_of(db, first.quilter_id)
-    }
+    who = if first.quilter_id == tx.user_id { "You" } else { account.name_of(db, first.quilter_id) }
 
     fail calls.invalid("{who} already sewed into that space. You keep your patch, so pick another.")
   }
 
-  if db.sewn_on(id, patch.quilter_id, patch.day) >= quilt.plan.allowance {
+  _ = check_allowance(db, tx, id, quilt)
+}
+
+// Returns how many patches are left today, and fails if there are none.
+fn check_allowance(db: State, tx: Tx, id: Str, quilt: Quilt) -> Int {
+  left = quilt.plan.allowance - db.sewn_on(id, tx.user_id, days.day_at(quilt.plan, tx.now))
+  if left <= 0 {
     fail calls.invalid("You've sewn all of today's patches into this quilt. Come back tomorrow.")
   }
+
+  left
 }

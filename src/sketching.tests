@@ -1,9 +1,10 @@
 import calls { ExportCall }
 import tasks
-import server/scenarios { anonymous, kill, start, TestClient }
+import server/scenarios { anonymous, kill, start, TestClient, wait }
 import ../share/designs { plain }
 import ../share/drawings { bordered_diamond, cherry, diamond, drawn, hourglass }
 import ../share/history { patterns_of, sketchers_in }
+import ../share/plans { Allowance }
 import ../share/standings { standings }
 import ./account { joined, signed_in }
 import ./curating { binding_of, curator, small_plan }
@@ -14,8 +15,8 @@ import ./sewing { left_for, sew_all, sew_one, sewing_of }
 with scenarios
 
 // Returns Ann, Bo and Dee, and the id of an empty 6 by 6 quilt that Cora has started.
-pub fn circle() -> (TestClient, TestClient, TestClient, Text) {
-  plan = Plan { ..small_plan(allowance: 8), rows: 6, columns: 6 }
+pub fn circle(allowance: Int = 8) -> (TestClient, TestClient, TestClient, Text) {
+  plan = Plan { ..small_plan(allowance), rows: 6, columns: 6 }
   id = curator("Cora").send(Server.curating.start("Spring", plan))
   (joined("Ann"), joined("Bo"), joined("Dee"), id)
 }
@@ -309,5 +310,162 @@ test "if a sketch and the binding come at once, the quilt is bound with no sketc
 
     expect replies[0].status() == 200 or replies[0].contains("has been bound")
     expect ann.send(Server.quilts.one(id)).label is not none and open_in(ann, id) == []
+  })
+}
+
+// ## Sewing the rest
+
+fn rest_of(id: Str, sketch_id: Str, at_most: Allowance = 12) -> ExportCall<sewing.Sewn> {
+  Server.sewing.sew_the_rest(id, sketch_id, at_most)
+}
+
+// Each patch's number, quilter and place, and the points of each pattern that it finished.
+pub fn journal_of(member: TestClient, id: Str) -> List<Text> {
+  member.send(Server.quilts.one(id)).history.map(entry => {
+    points = entry.patterns.map(it => " +{it.points()}").join("")
+    "{entry.number}: {entry.quilter} ({entry.space.row + 1}, {entry.space.column + 1}){points}"
+  })
+}
+
+fn points_in(member: TestClient, id: Str) -> List<Text> {
+  standings(member.send(Server.quilts.one(id)).history).map(it => "{it.name} {it.points}")
+}
+
+test "the rest of a sketch is sewn row by row, and each pattern and sketch ends at its own patch" {
+  play(() => {
+    (ann, bo, dee, id) = circle(allowance: 12)
+    sketch_id = dee.send(pinning(id, bordered_diamond))
+    pin_one(ann, id, diamond, 2, 2)
+    sew_all([ann, bo], id, ["bC bC bC bC", "bC bL/I"])
+    sewn = ann.send(rest_of(id, sketch_id))
+    expect (sewn.patches, sewn.patterns.sum(it => it.points()), left_for(ann, id)) == (10, 168, 2)
+
+    signed_in("cora").send(binding_of(id, 16))
+    kill()
+    start([])
+    expect journal_of(bo, id)[6..] == [
+      "7: Ann (2, 3) +4",
+      "8: Ann (2, 4) +4",
+      "9: Ann (3, 1)",
+      "10: Ann (3, 2) +4",
+      "11: Ann (3, 3) +24 +9",
+      "12: Ann (3, 4) +9",
+      "13: Ann (4, 1)",
+      "14: Ann (4, 2)",
+      "15: Ann (4, 3) +9",
+      "16: Ann (4, 4) +9 +96",
+    ]
+
+    history = bo.send(Server.quilts.one(id)).history
+    expect patterns_of(history).size == 9 and history.all(it => it.note is none)
+    expect endings_in(bo, id) == ["11: Ann finished Ann's", "16: Ann finished Dee's"]
+    expect points_in(bo, id) == ["Ann 107", "Bo 61"]
+  })
+}
+
+test "sewing the rest of a sketch leaves one that overlaps it open, and sews nothing else of it" {
+  play(() => {
+    (ann, bo, dee, id) = circle(allowance: 12)
+    (anns, bos) = (ann.send(pinning(id, diamond)), bo.send(pinning(id, hourglass, 1, 2)))
+    sew_one(bo, id, 0, 0, "L/I")
+    expect dee.send(rest_of(id, anns)).patches == 3 and open_in(ann, id) == ["Bo (1, 2) 12"]
+    expect journal_of(ann, id)
+      == ["1: Bo (1, 1)", "2: Dee (1, 2)", "3: Dee (2, 1)", "4: Dee (2, 2) +24"]
+    expect ann.send(rest_of(id, bos)).patches == 2
+    expect points_in(ann, id) == ["Dee 24", "Bo 6", "Ann 6"]
+  })
+}
+
+test "sewing the rest stops at the day's allowance, or at as many patches as were agreed to" {
+  play(() => {
+    (ann, _, dee, id) = circle(allowance: 3)
+    sketch_id = dee.send(pinning(id, diamond))
+    sew_one(ann, id, 5, 5)
+    expect ann.send(rest_of(id, sketch_id)).patches == 2 and left_for(ann, id) == 0
+    expect ann.send(rest_of(id, sketch_id)) fails e and e.message.contains("all of today's patches")
+
+    wait(24h)
+    expect ann.send(rest_of(id, sketch_id, at_most: 1)).patches == 1 and left_for(ann, id) == 2
+    expect journal_of(ann, id)[1..] == ["2: Ann (1, 1)", "3: Ann (1, 2)", "4: Ann (2, 1)"]
+    expect open_in(ann, id) == ["Dee (1, 1) 24"]
+  })
+}
+
+test "nothing is sewn for a visitor, in another quilt, or of a sketch that took an old one's place" {
+  play(() => {
+    (ann, bo, dee, id) = circle()
+    other_id = signed_in("cora").send(Server.curating.start("Fall", small_plan()))
+    gone = dee.send(pinning(id, diamond))
+    expect anonymous().send(rest_of(id, gone)) fails e and e.kind is :signed_out
+    expect ann.send(rest_of(other_id, gone)) fails e and e.kind is :not_found
+
+    dee.send(Server.sketching.take_down(id, gone))
+    spoiled = dee.send(pinning(id, diamond))
+    sew_one(bo, id, 1, 1, "C")
+    pin_one(dee, id, cherry)
+    expect ann.send(rest_of(id, gone)) fails e and e.message == "That sketch is no longer up."
+    expect ann.send(rest_of(id, spoiled)) fails e and e.message == "That sketch has been spoiled."
+    expect journal_of(ann, id) == ["1: Bo (2, 2)"] and left_for(ann, id) == 8
+  })
+}
+
+test "of two people who sew the rest at once, the second gets only what the first has left" {
+  play(() => {
+    (ann, bo, dee, id) = circle(allowance: each(3, 4))
+    (members, sketch_id) = ([copy ann, bo], dee.send(pinning(id, diamond)))
+    allowance = left_for(ann, id)
+    replies = simulate(
+      only: [],
+      () => tasks.map_index(2, i => members[i].post_call(rest_of(id, sketch_id))),
+    )
+    quilters = ann.send(Server.quilts.one(id)).history.map(it => it.quilter)
+    expect quilters.size == 4 and quilters[..allowance].all(it => it == quilters[0])
+    expect replies.count(reply => reply.contains("has been finished")) == allowance - 3
+    expect points_in(ann, id).map(it => it.cut(' ').1 else "")
+      == if allowance == 3 { ["18", "6"] } else { ["0"] }
+  })
+}
+
+test "if a different patch comes at the same time, all of the rest is sewn or none of it" {
+  play(() => {
+    (ann, bo, dee, id) = circle()
+    sketch_id = dee.send(pinning(id, diamond))
+    statuses = simulate(only: [], () => tasks.map_index(2, i => {
+      if i == 0 {
+        ann.post_call(rest_of(id, sketch_id)).status()
+      } else {
+        bo.post_call(sewing_of(id, 1, 1, "C")).status()
+      }
+    }))
+
+    expect statuses.count(it => it == 200) == 1
+    expect (endings_in(ann, id), left_for(ann, id))
+      == if statuses[0] == 200 {
+        (["4: Ann finished Dee's"], 4)
+      } else {
+        (["1: Bo spoiled Dee's"], 8)
+      }
+  })
+}
+
+test "sewing the rest of two sketches at once doesn't get past the allowance" {
+  play(() => {
+    (ann, _, dee, id) = circle(allowance: 5)
+    ids = [1, 4].map(left => dee.send(pinning(id, diamond, 1, left)))
+    _ = simulate(only: [], () => tasks.map_index(2, i => ann.post_call(rest_of(id, ids[i]))))
+    expect journal_of(ann, id).size == 5 and open_in(ann, id).size == 1
+  })
+}
+
+test "the rest of a sketch is saved whole and once, even if the server crashes" {
+  play(() => {
+    (ann, bo, dee, id) = circle(allowance: 12)
+    sketch_id = dee.send(pinning(id, diamond))
+    sew_one(bo, id, 0, 1, "L%I")
+    same_call = ann.with_header("idempotency-key", "the-rest")
+    _ = simulate(() => same_call.post_call(rest_of(id, sketch_id)))
+    expect journal_of(bo, id).size is 1 | 4
+    expect same_call.send(rest_of(id, sketch_id)).patches == 3
+    expect points_in(bo, id) == ["Ann 18", "Bo 6"] and left_for(ann, id) == 9
   })
 }
