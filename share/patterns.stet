@@ -113,6 +113,17 @@ pub fn would_finish(grid: Grid, space: Space, piece: Piece) -> List<Pattern> {
   patterns_around(sewn, space)
 }
 
+// What sewing these pieces into empty spaces would score, one after another.
+pub fn would_finish_in_turn(grid: Grid, pieces: [(Space, Piece)]) -> List<Pattern> {
+  var sewn = copy grid, finished = List<Pattern>()
+  for (space, piece) in pieces {
+    sewn[space] = piece
+    finished += patterns_around(sewn, space)
+  }
+
+  finished
+}
+
 pub fn pattern_in(grid: Grid, block: Block) -> Pattern? {
   claim (result is not none) == deserves_to_score(grid, block)
   claim if result is some(pattern) { pattern.block == block and is_scored_fairly(grid, pattern) }

@@ -142,8 +142,7 @@ fn confirmation(finished: [Pattern], my_id: Str) -> Text {
 }
 
 fn haul(patterns: [Pattern], my_id: Str) -> Text {
-  (total, mine) = (patterns.sum(it => it.points()), patterns.sum(it => it.points_for(my_id)))
-  "{wording.patterns(patterns.size)} worth {wording.points(total)}, {mine.with_commas()} of them yours"
+  "{wording.patterns(patterns.size)} worth {wording.share_of(patterns, my_id)}"
 }
 
 pub view Choices(palette: [Fabric], edit cutting: Cutting) {

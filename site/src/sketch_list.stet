@@ -8,7 +8,12 @@ import ./cloth { BlockPicture }
 import ./wording
 
 // The children go beside the heading.
-pub view SketchList(quilt: ShownQuilt, on.pick: ShownSketch, children: view()) {
+pub view SketchList(
+  quilt: ShownQuilt,
+  on.pick: ShownSketch,
+  on.sew: ShownSketch,
+  children: view(),
+) {
   live sewn = grid_of(quilt.history)
   live drawn = Map.of(
     quilt.sketched.map((space, design) => (space, Piece { design, quilter_id: "" })),
@@ -28,6 +33,7 @@ pub view SketchList(quilt: ShownQuilt, on.pick: ShownSketch, children: view()) {
             drawn={@drawn}
             sewn={@sewn}
             on.pick={on.pick(sketch)}
+            on.sew={on.sew(sketch)}
           />
         }
       </ul>
@@ -35,8 +41,8 @@ pub view SketchList(quilt: ShownQuilt, on.pick: ShownSketch, children: view()) {
   </div>
 }
 
-view SketchRow(quilt_id: Str, sketch: ShownSketch, drawn: Grid, sewn: Grid, on.pick) {
-  live title = "{sketch.author}'s {wording.block_at(sketch.block)}"
+view SketchRow(quilt_id: Str, sketch: ShownSketch, drawn: Grid, sewn: Grid, on.pick, on.sew) {
+  live title = wording.sketch_title(sketch)
   live spaces = sketch.block.spaces()
 
   fn take_down() {
@@ -60,10 +66,15 @@ view SketchRow(quilt_id: Str, sketch: ShownSketch, drawn: Grid, sewn: Grid, on.p
         "Worth {wording.points(sketch.worth)} · {@spaces.count(it => sewn.has(it))} of {@spaces.size} sewn"
       </small>
     </div>
-    if sketch.may_take_down {
-      <button class="ghost small" aria-label="Take down {@title}" on.click={await take_down()}>
-        "Take down"
+    <span class="actions">
+      <button class="small" aria-label="Sew the rest of {@title}" on.click={on.sew()}>
+        "Sew the rest"
       </button>
-    }
+      if sketch.may_take_down {
+        <button class="ghost small" aria-label="Take down {@title}" on.click={await take_down()}>
+          "Take down"
+        </button>
+      }
+    </span>
   </li>
 }

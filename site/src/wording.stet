@@ -1,7 +1,9 @@
 // Phrases that several screens use.
 import locale
 import ../../share/grids { Block, Space }
+import ../../share/patterns { Pattern }
 import ../../share/standings { Standing }
+import ../../src/quilts { ShownSketch }
 
 pub fn points(count: Int) -> Text { count.with_noun("point", "points") }
 pub fn patches(count: Int) -> Text { count.with_noun("patch", "patches") }
@@ -12,6 +14,13 @@ pub fn size(block: Block) -> Text { "{block.size}×{block.size}" }
 
 pub fn block_at(block: Block) -> Text {
   "{size(block)} at {place(Space { row: block.top, column: block.left }).lower_ascii()}"
+}
+
+pub fn sketch_title(sketch: ShownSketch) -> Text { "{sketch.author}'s {block_at(sketch.block)}" }
+
+pub fn share_of(finished: [Pattern], my_id: Str) -> Text {
+  (total, mine) = (finished.sum(it => it.points()), finished.sum(it => it.points_for(my_id)))
+  "{points(total)}, {mine.with_commas()} of them yours"
 }
 
 pub fn top_score(standings: [Standing]) -> Text {

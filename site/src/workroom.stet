@@ -6,7 +6,7 @@ import ../../share/grids { Piece, Space }
 import ../../share/history { grid_of }
 import ../../share/openings { openings }
 import ../../share/patterns { would_finish }
-import ../../src/quilts { ShownQuilt }
+import ../../src/quilts { ShownQuilt, ShownSketch }
 import ../../src/sewing { Basket }
 import ./board
 import ./cloth { PatchShape }
@@ -21,7 +21,7 @@ import ./sketch_pad { remarks_on, Sheet, SketchPad }
 import ./spotlight { Spotlight, toggled }
 import ./wording
 
-pub view Workroom(quilt: ShownQuilt, basket: Basket, my_id: Str) {
+pub view Workroom(quilt: ShownQuilt, basket: Basket, my_id: Str, on.sew_the_rest: ShownSketch) {
   live grid = grid_of(quilt.history)
   var cutting = Cutting(quilt.plan.palette)
   live piece = Piece { design: @cutting.design(), quilter_id: my_id }
@@ -114,6 +114,7 @@ pub view Workroom(quilt: ShownQuilt, basket: Basket, my_id: Str) {
           @shows_sketches = true
           @spotlight = toggled(@spotlight, :sketch(value.block))
         }
+        on.sew={on.sew_the_rest(value)}
       >
         if not @is_drawing and not @is_full {
           <button id="start-drawing" class="end" on.click={start_drawing()}>
