@@ -154,7 +154,7 @@ test "a sketch is drawn and pinned on a phone, and then followed with everything
   })
 }
 
-fn tab_to(tab: BrowserTab, key: Str, target: Str) {
+pub fn tab_to(tab: BrowserTab, key: Str, target: Str) {
   for _ in 0..40 {
     if tab.is_focused(target) { return }
     tab.press(key)

@@ -103,7 +103,10 @@ test "every screen fits a phone, with the longest of everything that people can 
       too_wide += too_wide_on(tab, "/quilts/{empty}", clicks)
     }
 
-    too_wide += too_wide_on(tab, "/quilts/{empty}", [css("button", text: "Take down")])
+    for text in ["Take down", "Sew the rest"] {
+      too_wide += too_wide_on(tab, "/quilts/{empty}", [css("button", text: text)])
+    }
+
     too_wide += too_wide_on(tab, "/quilts/{full}", ["Journal", "Find patch 1", "Bind the quilt"])
     admin.send(Server.curating.bind(full, Seen.of(20), "W".repeat(200)))
     too_wide += too_wide_on(tab, "/quilts/{full}", [role(:tab, "Patterns")])

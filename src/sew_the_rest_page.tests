@@ -4,6 +4,8 @@ import server/scenarios { TestClient }
 import ../share/drawings { bordered_diamond, diamond }
 import ./account { signed_in }
 import ./curating { binding_of }
+import ./drawing_page { tab_to }
+import ./layout_page { out_of_view, phone_of }
 import ./main { play }
 import ./sewing { left_for, sew_all, sew_one }
 import ./sketching { circle, journal_of, pin_one, pinning }
@@ -205,5 +207,36 @@ test "the rest is sewn once, and announced once, whatever the network does" {
 
     expect announced.flat_map(it => it) == [success]
     expect tab.texts(css(".totals dd")) == ["4 of 36", "1", "24"]
+  })
+}
+
+test "the rest is sewn on a phone, where nothing runs off the side" {
+  set_time_limit(3m)
+  play(() => {
+    (ann, _, _, id, _) = diamond_begun()
+    tab = phone_of("Ann", "/quilts/{id}")
+    for target in [button, "Go back", button, "Sew 3 patches"] {
+      tab.tap(target)
+      expect not tab.overflows_horizontally(css("html, dialog, .sketches ul"))
+      if target == button { expect out_of_view(tab, [css("dialog")]) == [] }
+    }
+
+    expect messages(tab) == [success] and left_for(ann, id) == 9
+  })
+}
+
+test "the rest is sewn with the keyboard alone, and the focus stays with the sketches" {
+  set_time_limit(3m)
+  play(() => {
+    (ann, _, _, id, _) = diamond_begun()
+    tab = ann.open_tab("/quilts/{id}")
+    tab_to(tab, "tab", button)
+    for key in ["enter", "escape"] { tab.press(key) }
+    expect tab.is_focused(button) and left_for(ann, id) == 12
+
+    tab.press("enter")
+    expect tab.is_focused("Go back")
+    for key in ["tab", "enter"] { tab.press(key) }
+    expect messages(tab) == [success] and tab.is_focused(css(".sketches"))
   })
 }

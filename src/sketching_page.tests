@@ -200,7 +200,7 @@ test "a curator is told of the sketches that would go with discarding or binding
 test "the guide explains sketches" {
   play(() => {
     tab = signed_in("admin").open_tab("/guide")
-    expect tab.is_visible("Sketch something bigger")
+    expect tab.is_visible("Sketch something bigger") and tab.has_text(css("main"), "“Sew the rest”")
     expect tab.texts(css("section .steps h2"))
       == ["Draw it", "Pin it", "Sew it together", "Finish it"]
   })

@@ -55,7 +55,7 @@ view GuideScreen() at "/guide" in Shell {
         "Sketches show as small scraps in the empty spaces. Choose one, and your patch is set to match. A sketch reserves nothing, so you can sew a different patch, after a warning. That spoils the sketch for good."
       </Step>
       <Step title="Finish it">
-        "A sketch is finished when its last space is sewn as drawn. Its block scores as any other would, and that pattern says who sketched it. Sketches that are still open go when the quilt is bound."
+        "“Sew the rest” fills a sketch's empty spaces in one go, as far as today's patches allow. A sketch is finished when its last space is sewn as drawn. Its block scores as any other would, and that pattern says who sketched it. Sketches that are still open go when the quilt is bound."
       </Step>
     </ol>
   </section>
