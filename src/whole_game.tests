@@ -5,7 +5,7 @@ import ../share/designs { Design }
 import ../share/drawings { Drawing }
 import ../share/grids { Block, design, Grid, Piece, Space }
 import ../share/history { grid_of }
-import ../share/patterns { would_finish }
+import ../share/patterns { Pattern, would_finish, would_finish_in_turn }
 import ../share/symmetry { seen_by_eye }
 import ./account { joined }
 import ./curating { binding_of, curator, small_plan }
@@ -27,6 +27,7 @@ type Move =
   | sew(who: Three, row: Three, column: Three, look: Three)
   | pin(who: Three, block: Five, looks: [Three; 9])
   | take_down(who: Three)
+  | sew_the_rest(who: Three)
   | sleep
   | crash
   | bind
@@ -81,6 +82,40 @@ fn sew_in_both(edit model: Model, member: TestClient, id: Str, space: Space, pie
   own_piece = Piece { ..piece, quilter_id: member.send(Server.account.my_id()) }
   preview = would_finish(grid_of(member.send(Server.quilts.one(id)).history), space, own_piece)
   expect member.send(sewing) == preview
+  add_to(edit model, space, piece)
+}
+
+// They follow the newest sketch, and the model sews one patch at a time for as long as it may.
+fn sew_the_rest_in_both(edit model: Model, member: TestClient, id: Str, name: Str) {
+  sketch = copy (model.open.last() else return)
+  sewing = Server.sewing.sew_the_rest(id, sketch.id, 12)
+  if model.left_for(name) == 0 {
+    expect member.send(sewing) fails e and e.kind is :invalid
+    return
+  }
+
+  before = grid_of(member.send(Server.quilts.one(id)).history)
+  quilter_id = member.send(Server.account.my_id())
+  var grid = copy before, pieces = List<(Space, Piece)>(), one_by_one = List<List<Pattern>>()
+  for i in 0..9 {
+    space = Space { row: i / 3, column: i % 3 }
+    drawn = sketch.drawing.designs.get(space) else continue
+    if grid.has(space) or model.left_for(name) == 0 { continue }
+    piece = Piece { design: drawn, quilter_id }
+    one_by_one.push(would_finish(grid, space, piece))
+    pieces.push((space, piece))
+    grid[space] = piece
+    add_to(edit model, space, Piece { ..piece, quilter_id: name })
+  }
+
+  sewn = member.send(sewing)
+  expect sewn.patches == pieces.size and sewn.patterns == one_by_one.flat_map(it => it)
+  expect sewn.patterns == would_finish_in_turn(before, pieces)
+  expect member.send(Server.quilts.one(id)).history[before.size..].map(it => it.patterns)
+    == one_by_one
+}
+
+fn add_to(edit model: Model, space: Space, piece: Piece) {
   model.sewn.push(Sewn { space, piece, day: model.day })
 
   // This looks at the whole of each sketch, and not just at the new patch.
@@ -190,6 +225,7 @@ fn play_game(moves: [Move]) -> List<Int> {
         pin_in_both(edit model, members[who], id, names[who], Drawing { block, designs })
       }
       :take_down(who) => take_down_in_both(edit model, members[who], id, names[who])
+      :sew_the_rest(who) => sew_the_rest_in_both(edit model, members[who], id, names[who])
       :sleep => {
         wait(24h)
         model.day += 1
@@ -215,7 +251,7 @@ fn play_game(moves: [Move]) -> List<Int> {
 
 // Each turn is for one space of nine, and they're taken in the order of `when`.
 data Turn { when: u8, who: Three, look: Three, before: Interruption, sketching: Sketching }
-type Interruption = nothing | night | crash | rival(Three)
+type Interruption = nothing | night | crash | rival(Three) | follower(Three)
 
 // A sketch shows either what the turns will sew, or plain linen.
 type Sketching = nothing | plan(Five) | linen(Five) | take_down
@@ -237,6 +273,7 @@ test "the server agrees with plain lists of patches and sketches" (turns: [Turn;
       :nothing => {}
       :night => moves.push(:sleep)
       :crash => moves.push(:crash)
+      :follower(other) => moves.push(:sew_the_rest(other))
       :rival(other) => moves.push(:sew(other, i / 3, i % 3, 0))
     }
 
@@ -255,5 +292,15 @@ test "the model and the server both give the points that were worked out by hand
     looks: [Three; 9] = [0, 0, 0, 0, 1, 0, 0, 0, 0]
     sketches: List<Move> = [:pin(0, 4, looks), :pin(0, 0, looks), :pin(0, 1, looks)]
     expect play_game([Move.bind] + sketches[..each(0, 3)] + moves) == [18 + 4, 18 + 8, 18 + 4]
+  })
+}
+
+test "three people who each sew the rest of a sketch get the same points as they would by hand" {
+  // This is the picture above, and an allowance lasts for just one row of it.
+  looks: [Three; 9] = [0, 0, 0, 0, 1, 0, 0, 0, 0]
+  moves: List<Move> = [:pin(0, 0, looks), :pin(0, 4, looks)]
+  followers = [0, 0, 1, 2].map(who => Move.sew_the_rest(who))
+  play(() => {
+    expect play_game(moves + followers) == [18 + 4, 18 + 8, 18 + 4]
   })
 }

@@ -3,6 +3,7 @@
 
 It's a checkerboard, which is the most work there can be, since every block of it is a pattern.
 Each of them first pins two sketches of it, and those are the largest blocks that there are.
+They do it twice: a patch at a time, and then by each sewing the rest of the sketch of all of it.
 """
 import json
 import os
@@ -85,6 +86,12 @@ def sew_share(member, number, quilt_id):
         member.call("sewing/sew", id=quilt_id, space=space, design=design)
 
 
+def follow_share(member, _number, quilt_id):
+    sketches = member.call("quilts/one", id=quilt_id)["sketches"]
+    whole = next(sketch for sketch in sketches if sketch["block"]["size"] == SIDE)
+    member.call("sewing/sew_the_rest", id=quilt_id, sketch_id=whole["id"], at_most=12)
+
+
 def check_sketches(quilt):
     outcomes = [ended["outcome"] for entry in quilt["history"] for ended in entry["sketches"]]
     assert (quilt["sketches"], outcomes) == ([], ["finished"] * 2 * PEOPLE), outcomes
@@ -101,14 +108,11 @@ def check_scores(history):
     assert (len(patterns), points) == (sum(counts.values()), expected), (len(patterns), points)
 
 
-def play():
-    eventually(lambda: urllib.request.urlopen(f"{URL}/healthz", timeout=5).close())
-    admin = signed_in("admin@example.com")
-    members = [invited(admin, number) for number in range(PEOPLE)]
+def fill_a_quilt(admin, members, sewing):
     plan = dict(rows=SIDE, columns=SIDE, palette=["linen", "indigo"], allowance=12, time_zone="UTC")
     quilt_id = admin.call("curating/start", title="Checkerboard", plan=plan)
 
-    for work, share in [("Pinning", pin_share), ("Sewing", sew_share)]:
+    for work, share in [("Pinning", pin_share), sewing]:
         began = time.monotonic()
         with ThreadPoolExecutor(PEOPLE) as pool:
             list(pool.map(lambda number: share(members[number], number, quilt_id), range(PEOPLE)))
@@ -117,6 +121,14 @@ def play():
     quilt = admin.call("quilts/one", id=quilt_id)
     check_scores(quilt["history"])
     check_sketches(quilt)
+
+
+def play():
+    eventually(lambda: urllib.request.urlopen(f"{URL}/healthz", timeout=5).close())
+    admin = signed_in("admin@example.com")
+    members = [invited(admin, number) for number in range(PEOPLE)]
+    for sewing in [("Sewing", sew_share), ("Sewing the rest", follow_share)]:
+        fill_a_quilt(admin, members, sewing)
 
 
 settings = dict(os.environ, ADMIN_EMAIL="admin@example.com", ADMIN_PASSWORD=PASSWORD, SMTP="log")
