@@ -42,6 +42,7 @@ pub fn Block.covers(self, space: Space) -> Bool {
 pub fn Block.spaces(self) -> List<Space> {
   claim every space: Space { result.has(space) == @covers(space) }
   claim result.all_distinct(space => space) and result.size == @size * @size
+  claim is_row_by_row(result)
 
   var spaces = List<Space>()
   for row in @top..@top + @size {
@@ -59,8 +60,16 @@ pub fn Block.spaces(self) -> List<Space> {
   spaces
 }
 
-// They come row by row, from the top left.
+spec fn is_row_by_row(spaces: [Space]) -> Bool {
+  every i, later in spaces {
+    every j in 0..i { spaces[j].is_before(later.row, later.column) }
+  }
+}
+
 pub fn Block.empty_spaces(self, grid: Grid) -> List<Space> {
+  claim every space: Space { result.has(space) == (@covers(space) and not grid.has(space)) }
+  claim is_row_by_row(result)
+
   @spaces().filter(space => not grid.has(space))
 }
 

@@ -2,7 +2,7 @@
 import ./designs { Cut }
 import ./fabrics { Fabric }
 import ./grids { Block, blocks_around, Grid, Piece, Space }
-import ./symmetry { is_symmetric, symmetries_of, Symmetry }
+import ./symmetry { is_symmetric, symmetries_are_local, symmetries_of, Symmetry }
 
 // `shares` has the number of patches that each contributor sewed, by their id, and each of those
 // earns `rate` points.
@@ -56,6 +56,10 @@ pub spec fn is_scored_fairly(grid: Grid, pattern: Pattern) -> Bool {
       pattern.shares.has(id) == contributed(grid, block, id)
         and (pattern.shares.get(id) else 0) == patches_by(grid, block, id)
     }
+}
+
+pub spec fn is_pattern_in(grid: Grid, block: Block, pattern: Pattern) -> Bool {
+  pattern.block == block and deserves_to_score(grid, block) and is_scored_fairly(grid, pattern)
 }
 
 spec fn has_one_color(grid: Grid, block: Block) -> Bool {
@@ -127,6 +131,11 @@ pub fn would_finish_in_turn(grid: Grid, pieces: [(Space, Piece)]) -> List<Patter
 pub fn pattern_in(grid: Grid, block: Block) -> Pattern? {
   claim (result is not none) == deserves_to_score(grid, block)
   claim if result is some(pattern) { pattern.block == block and is_scored_fairly(grid, pattern) }
+  claim every fair: Pattern {
+    if is_pattern_in(grid, block, fair) { result == fair }
+  } by {
+    if result is some(pattern) { a_block_has_one_pattern(grid, pattern, fair) }
+  }
 
   // Nobody who helped goes without points, and nobody else gets any.
   claim if result is some(pattern) {
@@ -147,6 +156,38 @@ pub fn pattern_in(grid: Grid, block: Block) -> Pattern? {
   // A block of one color has every symmetry, without anyone having tried.
   rate = if is_one_color(grid, block) { 1 } else { symmetries.size }
   Pattern { block, symmetries, rate, shares }
+}
+
+pub spec fn score_alike(one: Grid, other: Grid, block: Block) -> Bool {
+  deserves_to_score(one, block) == deserves_to_score(other, block) and every pattern: Pattern {
+    is_pattern_in(one, block, pattern) == is_pattern_in(other, block, pattern)
+  }
+}
+
+// What's sewn outside a block makes no difference to it.
+pub proof fn patterns_are_local(one: Grid, other: Grid, block: Block) {
+  require every space: Space {
+    if block.covers(space) { one.get(space) == other.get(space) }
+  }
+
+  claim score_alike(one, other, block)
+
+  prove every symmetry: Symmetry {
+    is_symmetric(one, block, symmetry) == is_symmetric(other, block, symmetry)
+  } by {
+    symmetries_are_local(one, other, block, symmetry)
+  }
+
+  prove every id: Text { contributed(one, block, id) == contributed(other, block, id) }
+  prove every id: Text { patches_by(one, block, id) == patches_by(other, block, id) }
+  prove has_one_color(one, block) == has_one_color(other, block)
+}
+
+proof fn a_block_has_one_pattern(grid: Grid, one: Pattern, other: Pattern) {
+  require one.block == other.block, is_scored_fairly(grid, one), is_scored_fairly(grid, other)
+  claim one == other
+
+  prove every id: Text { one.shares.get(id) == other.shares.get(id) }
 }
 
 fn shares_of(grid: Grid, block: Block) -> Map<Text, Int> {

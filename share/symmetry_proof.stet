@@ -94,3 +94,13 @@ spec fn nearest_edge(dot: Dot) -> Edge {
     (true, false) => :left
   }
 }
+
+// ## What a symmetry depends on
+
+pub proof fn symmetries_are_local(one: Grid, other: Grid, block: Block, symmetry: Symmetry) {
+  require every space: Space {
+    if block.covers(space) { one.get(space) == other.get(space) }
+  }
+
+  claim is_symmetric(one, block, symmetry) == is_symmetric(other, block, symmetry)
+}

@@ -383,7 +383,7 @@ pub fn no_ending_is_missed(before: State, after: State) -> Bool {
 fn leaves_sketches_open(db: State, id: Str, space: Space, patch: Patch) -> Bool {
   claim result == every place: (Text, Text) {
     if place.0 == id and db.open_sketch(place) is some(sketch) {
-      goes_on(db, id, sketch, space, patch)
+      db.can_go_on(id, sketch.drawing, space, patch.design)
     }
   }
 
@@ -391,6 +391,8 @@ fn leaves_sketches_open(db: State, id: Str, space: Space, patch: Patch) -> Bool 
 }
 
 fn goes_on(db: State, id: Str, sketch: Sketch, space: Space, patch: Patch) -> Bool {
+  claim result == db.can_go_on(id, sketch.drawing, space, patch.design)
+
   drawn = sketch.drawing.designs.get(space) else return true
   patch.design == drawn and has_room(db, id, sketch)
 }

@@ -1,15 +1,21 @@
 // Sewing patches, and the daily allowance of them.
+part sewing_proof
+
 import calls
 import time
 import server/backend { Now, Tx, User }
 import ../share/designs { Design }
+import ../share/drawings { Drawing, Outcome }
 import ../share/grids { Block, Grid, Space }
-import ../share/patterns { Pattern, patterns_around }
-import ../share/plans { Allowance }
+import ../share/patterns {
+  deserves_to_score, is_pattern_in, Pattern, patterns_are_local, patterns_around, score_alike,
+}
+import ../share/plans { Allowance, Plan }
 import ./access
 import ./account
 import ./days
-import ./state { Ending, Patch, Quilt, Score, Scores, Sketch, Sketches, State }
+import ./sketching
+import ./state { Ending, Patch, Patches, Quilt, Score, Scores, Sketch, Sketches, State }
 
 pub type Note = state.Note
 
@@ -52,66 +58,22 @@ export mutation sew(
   // The rules would let a quilter's own sketch go without a trace, in place of ending.
   claim every place: (Text, Text) { db.sketches.has(place) == (old db).sketches.has(place) }
 
-  quilt = access.quilt_to_sew(db, user, id)
-  check_patch(db, tx, id, quilt, space, design)
+  // The proofs of the rules about sketches rest on these.
+  claim if succeeds {
+    every place: (Text, Text) {
+      if place.0 == id and db.open_sketch(place) is some(sketch) {
+        db.can_go_on(id, sketch.drawing, space, design)
+      }
+    }
+  }
+
+  claim if succeeds and (old db).is_valid() { db.is_valid() }
+
+  turn = turn_in(db, user, tx, id)
+  finished = add_patch(edit db, turn, space, design)
+  proof run_goes_on(old db, old db, db, turn, space, design)
+  proof run_keeps_sketches_sound(old db, db, turn)
   if not note.is_blank() { db.notes.insert((id, space), note) }
-  add_patch(edit db, tx, id, quilt, space, design)
-}
-
-// How many patches were sewn, and the patterns that they finished.
-pub data Sewn { patches: Int = 0, patterns: List<Pattern> = [] }
-
-// Sews a sketch's empty spaces as drawn, for as long as the allowance lasts. `at_most` is how many
-// patches the quilter agreed to, since a new day may have brought them more.
-//
-// It's all one change, so nobody else's patch or sketch can come between two of these.
-export mutation sew_the_rest(
-  user: User,
-  edit db: State,
-  edit tx: Tx,
-  id: Text,
-  sketch_id: Text,
-  at_most: Allowance,
-) -> Sewn {
-  quilt = access.quilt_to_sew(db, user, id)
-  Sketch { drawing, ending, .. } = access.sketch_to_follow(db, user, id, sketch_id)
-  if ending is some(ended) {
-    fail calls.invalid("That sketch has been {ended.outcome.name}.")
-  }
-
-  left = check_allowance(db, tx, id, quilt)
-  empty = drawing.block.empty_spaces(db.grid(id))
-  var sewn = Sewn { patches: min(empty.size, min(left, at_most)) }
-  for space in empty[..sewn.patches] {
-    design = drawing.designs.get(space) else panic("a sketch has a patch for every space")
-    sewn.patterns += add_patch(edit db, tx, id, quilt, space, design)
-  }
-
-  sewn
-}
-
-// Saves a patch with all that it brings about, and returns the patterns that it has finished.
-fn add_patch(
-  edit db: State,
-  tx: Tx,
-  id: Str,
-  quilt: Quilt,
-  space: Space,
-  design: Design,
-) -> List<Pattern> {
-  patch = Patch {
-    design,
-    quilter_id: tx.user_id,
-    sewn_at: tx.now,
-    day: days.day_at(quilt.plan, tx.now),
-    number: db.patches.count_under(id) + 1,
-  }
-
-  db.patches.insert((id, space), patch)
-  grid = db.grid(id)
-  finished = patterns_around(grid, space)
-  save_scores(edit db.scores, id, space, finished)
-  end_sketches(edit db.sketches, id, grid, space)
   finished
 }
 
@@ -130,6 +92,173 @@ spec fn is_fair(
     and design.is_made_of(plan.palette)
     and db.patches.row((id, space)) is none
     and db.sewn_on(id, quilter_id, days.day_at(plan, now)) < plan.allowance
+}
+
+// ## Sewing the rest of a sketch
+
+// How many patches were sewn, and the patterns that they finished.
+pub data Sewn { patches: Int, patterns: List<Pattern> }
+
+// Sews a sketch's empty spaces as drawn, for as long as the allowance lasts. `at_most` is how many
+// patches the quilter agreed to, since a new day may have brought them more.
+//
+// It's all one change, so nobody else's patch or sketch can come between two of these.
+export mutation sew_the_rest(
+  user: User,
+  edit db: State,
+  edit tx: Tx,
+  id: Text,
+  sketch_id: Text,
+  at_most: Allowance,
+) -> Sewn {
+  spec chosen = (old db).open_sketch((id, sketch_id))
+  claim if is_fair_to_follow(old db, id, sketch_id, tx.user_id, tx.now) { succeeds }
+  claim if chosen is none { fails and identical(db, old db) }
+
+  // It sews the first of the empty spaces, in their order, and as many of them as it may.
+  claim if succeeds and (chosen, (old db).quilts.row(id)) is (some(sketch), some(open)) {
+    rest = sketch.drawing.block.empty_spaces((old db).grid(id))
+    used = (old db).sewn_on(id, tx.user_id, days.day_at(open.plan, tx.now))
+    result.patches == min(rest.size, min(open.plan.allowance - used, at_most))
+      and has_sewn((old db).patches, db.patches, id, sketch.drawing, rest[..result.patches])
+  }
+
+  // Nothing is sewn outside the sketch, no sketch is spoiled, and no note is left.
+  claim if succeeds {
+    every place: (Text, Space) {
+      identical(db.patches.row(place), (old db).patches.row(place))
+        or (place.0 == id and chosen is some(sketch) and sketch.drawing.block.covers(place.1))
+    }
+  }
+
+  claim if succeeds and (old db).is_valid() { only_finishes(old db, db) }
+  claim if succeeds { identical(db.notes, old db.notes) }
+
+  turn = turn_in(db, user, tx, id)
+  Sketch { drawing, ending, .. } = access.sketch_to_follow(db, user, id, sketch_id)
+  if ending is some(ended) {
+    fail calls.invalid("That sketch has been {ended.outcome.name}.")
+  }
+
+  left = check_allowance(db, turn)
+  sewn = fill(edit db, turn, drawing, min(left, at_most))
+  proof run_keeps_the_rules(old db, db, db.grid(id), turn)
+  proof run_keeps_sketches_sound(old db, db, turn)
+  proof spoils_nothing(old db, db, id, sketch_id)
+  sewn
+}
+
+// A sketch that was pinned has a patch for each space of its block, and those fit the quilt.
+spec fn is_fair_to_follow(
+  db: State,
+  id: Str,
+  sketch_id: Str,
+  quilter_id: Str,
+  now: Moment,
+) -> Bool {
+  Quilt { plan, binding, .. } = db.quilts.row(id) else return false
+  Sketch { drawing, .. } = db.open_sketch((id, sketch_id)) else return false
+  binding is none
+    and sketching.is_a_sketch(plan, drawing)
+    and db.sewn_on(id, quilter_id, days.day_at(plan, now)) < plan.allowance
+}
+
+spec fn only_finishes(before: State, after: State) -> Bool {
+  every place: (Text, Text) {
+    identical(after.sketches.row(place), before.sketches.row(place))
+      or after.sketches.row(place)?.ending?.outcome == Outcome.finished
+  }
+}
+
+// Whether the only new patches are in these spaces, as drawn, and numbered in this order.
+spec fn has_sewn(
+  before: Patches,
+  after: Patches,
+  id: Text,
+  drawing: Drawing,
+  spaces: [Space],
+) -> Bool {
+  count = before.count_in(:under(id))
+  are_sewn = every i, space in spaces {
+    after.row((id, space)) is some(patch)
+      and patch.design == drawing.designs.get(space)
+      and patch.number == count + i + 1
+  }
+
+  are_sewn and after.count_in(:under(id)) == count + spaces.size and every place: (Text, Space) {
+    identical(after.row(place), before.row(place)) or (place.0 == id and spaces.has(place.1))
+  }
+}
+
+// Sews up to `limit` of a drawing's empty spaces.
+fn fill(edit db: State, turn: Turn, drawing: Drawing, limit: Int) -> Sewn {
+  proved require 0 <= limit <= turn.plan.allowance - used_in(db.patches, turn)
+  claim if sketching.is_a_sketch(turn.plan, drawing) { succeeds }
+  claim if succeeds {
+    rest = drawing.block.empty_spaces((old db).grid(turn.id))
+    result.patches == min(rest.size, limit)
+      and has_sewn((old db).patches, db.patches, turn.id, drawing, rest[..result.patches])
+  }
+
+  claim if succeeds {
+    is_run(old db, db, turn) and keeps_to(old db, db, turn.id, drawing)
+  }
+
+  claim if succeeds { used_in(db.patches, turn) <= turn.plan.allowance }
+
+  empty = drawing.block.empty_spaces(db.grid(turn.id))
+  spaces = empty[..min(empty.size, limit)]
+  var finished = List<Pattern>()
+  for done, space in spaces {
+    invariant has_sewn((old db).patches, db.patches, turn.id, drawing, spaces[..done])
+    invariant is_run(old db, db, turn) and keeps_to(old db, db, turn.id, drawing)
+    invariant used_in(db.patches, turn) + limit - done <= turn.plan.allowance
+
+    spec before = db
+    design = drawing.designs.get(space) else panic("a sketch has a patch for every space")
+    prove drawing.block.covers(space) and (old db).patches.row((turn.id, space)) is none
+    prove not spaces[..done].has(space) and db.patches.row((turn.id, space)) is none
+    finished += add_patch(edit db, turn, space, design)
+    proof run_goes_on(old db, before, db, turn, space, design)
+  }
+
+  Sewn { patches: spaces.size, patterns: finished }
+}
+
+// ## Each patch
+
+// Who is sewing, into which quilt, and when.
+data Turn { id: Text, plan: Plan, quilter_id: Text, now: Moment, day: time.Date }
+
+fn turn_in(db: State, user: User, tx: Tx, id: Str) -> Turn {
+  plan = access.quilt_to_sew(db, user, id).plan
+  Turn { id, plan, quilter_id: tx.user_id, now: tx.now, day: days.day_at(plan, tx.now) }
+}
+
+fn Turn.used(self, db: State) -> Int { db.sewn_on(@id, @quilter_id, @day) }
+
+// Saves a patch with all that it brings about, and returns the patterns that it has finished.
+fn add_patch(edit db: State, turn: Turn, space: Space, design: Design) -> List<Pattern> {
+  claim succeeds == fits(old db, turn, space, design)
+  claim if succeeds {
+    any picture: Grid { is_step(old db, db, picture, turn, space, design) }
+  }
+
+  claim if succeeds {
+    used_in(db.patches, turn) <= used_in((old db).patches, turn) + 1
+  }
+
+  check_patch(db, turn, space, design)
+  Turn { id, quilter_id, now, day, .. } = turn
+  number = db.patches.count_under(id) + 1
+  db.patches.insert((id, space), Patch { design, quilter_id, sewn_at: now, day, number })
+
+  grid = db.grid(id)
+  finished = patterns_around(grid, space)
+  save_scores(edit db.scores, id, space, finished)
+  end_sketches(edit db.sketches, id, grid, space)
+  prove is_step(old db, db, grid, turn, space, design)
+  finished
 }
 
 // The proofs of the rules about scores rest on these claims.
@@ -198,31 +327,38 @@ spec fn after_patch(row: Sketch?, grid: Grid, space: Space) -> Sketch? {
   }
 }
 
-fn check_patch(db: State, tx: Tx, id: Str, quilt: Quilt, space: Space, design: Design) {
-  claim succeeds
-    == (space.row < quilt.plan.rows
-      and space.column < quilt.plan.columns
-      and design.is_made_of(quilt.plan.palette)
-      and not db.patches.has((id, space))
-      and db.sewn_on(id, tx.user_id, days.day_at(quilt.plan, tx.now)) < quilt.plan.allowance)
+spec fn fits(db: State, turn: Turn, space: Space, design: Design) -> Bool {
+  space.row < turn.plan.rows
+    and space.column < turn.plan.columns
+    and design.is_made_of(turn.plan.palette)
+    and db.patches.row((turn.id, space)) is none
+    and turn.used(db) < turn.plan.allowance
+}
 
-  if not space.is_inside(quilt.plan) { fail calls.invalid("That space isn't in this quilt.") }
-  if not design.is_made_of(quilt.plan.palette) {
+fn check_patch(db: State, turn: Turn, space: Space, design: Design) {
+  claim succeeds == fits(db, turn, space, design)
+
+  if not space.is_inside(turn.plan) { fail calls.invalid("That space isn't in this quilt.") }
+  if not design.is_made_of(turn.plan.palette) {
     fail calls.invalid("Use only this quilt's colors.")
   }
 
-  if db.patches.get((id, space)) is some(first) {
-    who = if first.quilter_id == tx.user_id { "You" } else { account.name_of(db, first.quilter_id) }
+  if db.patches.get((turn.id, space)) is some(first) {
+    who = if first.quilter_id == turn.quilter_id {
+      "You"
+    } else {
+      account.name_of(db, first.quilter_id)
+    }
 
     fail calls.invalid("{who} already sewed into that space. You keep your patch, so pick another.")
   }
 
-  _ = check_allowance(db, tx, id, quilt)
+  _ = check_allowance(db, turn)
 }
 
 // Returns how many patches are left today, and fails if there are none.
-fn check_allowance(db: State, tx: Tx, id: Str, quilt: Quilt) -> Int {
-  left = quilt.plan.allowance - db.sewn_on(id, tx.user_id, days.day_at(quilt.plan, tx.now))
+fn check_allowance(db: State, turn: Turn) -> Int {
+  left = turn.plan.allowance - turn.used(db)
   if left <= 0 {
     fail calls.invalid("You've sewn all of today's patches into this quilt. Come back tomorrow.")
   }

@@ -45,7 +45,7 @@ spec fn is_fair(db: State, id: Str, drawing: Drawing, author_id: Str) -> Bool {
     and db.open_by(id, author_id) < 2
 }
 
-spec fn is_a_sketch(plan: Plan, drawing: Drawing) -> Bool {
+pub spec fn is_a_sketch(plan: Plan, drawing: Drawing) -> Bool {
   is_whole = every space: Space { drawing.designs.has(space) == drawing.block.covers(space) }
   fits = every space, design in drawing.designs {
     space.is_inside(plan) and design.is_made_of(plan.palette)

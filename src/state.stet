@@ -212,7 +212,7 @@ fn grid_in(patches: Patches, quilt_id: Str) -> Grid {
   grid
 }
 
-spec fn piece_at(patches: Patches, quilt_id: Str, space: Space) -> Piece? {
+pub spec fn piece_at(patches: Patches, quilt_id: Str, space: Space) -> Piece? {
   patch = try patches.row((quilt_id, space))
   Piece { design: patch.design, quilter_id: patch.quilter_id }
 }
@@ -242,6 +242,12 @@ pub spec fn State.fits_patches(self, quilt_id: Str, drawing: Drawing) -> Bool {
   has_room and every space, design in drawing.designs {
     if @patches.row((quilt_id, space)) is some(patch) { patch.design == design }
   }
+}
+
+// Whether the patch that's just been sewn in this space has neither spoiled nor finished it.
+pub spec fn State.can_go_on(self, quilt_id: Str, drawing: Drawing, space: Space, design: Design) -> Bool {
+  drawn = drawing.designs.get(space) else return true
+  design == drawn and any other: Space { drawing.designs.has(other) and @patches.row((quilt_id, other)) is none }
 }
 
 pub spec fn can_share_a_quilt(one: Drawing, other: Drawing) -> Bool {
