@@ -67,7 +67,10 @@ spec fn is_row_by_row(spaces: [Space]) -> Bool {
 }
 
 pub fn Block.empty_spaces(self, grid: Grid) -> List<Space> {
-  claim every space: Space { result.has(space) == (@covers(space) and not grid.has(space)) }
+  claim every space: Space {
+    result.has(space) == (@covers(space) and not grid.has(space))
+  }
+
   claim is_row_by_row(result)
 
   @spaces().filter(space => not grid.has(space))

@@ -42,7 +42,6 @@ proof fn run_goes_on(
   prove every grid: Grid {
     if is_step(before, after, grid, turn, space, design) { is_run(start, after, turn) }
   } by {
-    patches_go_on(start.patches, before.patches, after.patches, turn, space, design)
     scores_go_on(start, before, after, grid, turn.id, space)
     endings_go_on(start, before, after, grid, turn.id, space)
   }
@@ -119,18 +118,6 @@ spec fn is_latest(start: Patches, before: Patches, after: Patches, id: Text, spa
           earlier.number < patch.number
         })
   }
-}
-
-proof fn patches_go_on(
-  start: Patches,
-  before: Patches,
-  after: Patches,
-  turn: Turn,
-  space: Space,
-  design: Design,
-) {
-  require has_fair_patches(start, before, turn), adds_patch(before, after, turn, space, design)
-  claim has_fair_patches(start, after, turn) and is_latest(start, before, after, turn.id, space)
 }
 
 // ## Scores
@@ -242,20 +229,6 @@ proof fn scores_go_on(
         or shows(picture, before.patches, id, block) == shows(picture, after.patches, id, block)
     }
   }
-
-  prove every block: Block {
-    if block.covers(space) and deserves_to_score(grid, block) {
-      is_last_in(start.patches, after.patches, id, block, space)
-    }
-  }
-
-  prove every block: Block {
-    every last: Space {
-      if is_last_in(start.patches, before.patches, id, block, last) {
-        not block.covers(space) and is_last_in(start.patches, after.patches, id, block, last)
-      }
-    }
-  }
 }
 
 // ## Sketches
@@ -353,8 +326,6 @@ proof fn run_keeps_the_rules(start: State, db: State, grid: Grid, turn: Turn) {
       }
     }
   }
-
-  prove every block: Block { shows(grid, db.patches, turn.id, block) }
 }
 
 proof fn run_keeps_sketches_sound(start: State, db: State, turn: Turn) {

@@ -245,9 +245,17 @@ pub spec fn State.fits_patches(self, quilt_id: Str, drawing: Drawing) -> Bool {
 }
 
 // Whether the patch that's just been sewn in this space has neither spoiled nor finished it.
-pub spec fn State.can_go_on(self, quilt_id: Str, drawing: Drawing, space: Space, design: Design) -> Bool {
+pub spec fn State.can_go_on(
+  self,
+  quilt_id: Str,
+  drawing: Drawing,
+  space: Space,
+  design: Design,
+) -> Bool {
   drawn = drawing.designs.get(space) else return true
-  design == drawn and any other: Space { drawing.designs.has(other) and @patches.row((quilt_id, other)) is none }
+  design == drawn and any other: Space {
+    drawing.designs.has(other) and @patches.row((quilt_id, other)) is none
+  }
 }
 
 pub spec fn can_share_a_quilt(one: Drawing, other: Drawing) -> Bool {
