@@ -3,7 +3,7 @@
 A slow patchwork game for remote colleagues. A curator starts a quilt, and each day everyone may sew a few squares or pairs of triangles into it, with a note if they like. A square block that looks the same when it's mirrored or turned scores for the people who made it, as long as there were at least two. In the end the curator binds the quilt, and it hangs in the gallery with its scores and a replay.
 
 Each patch in a pattern earns its maker a point for each of the block's symmetries. There are six: four mirrors, a half turn and a quarter turn. A block of one color earns just one point a patch.
-To aim at something larger, a member draws a symmetric block and pins it to the quilt as a sketch, for anyone to follow. A sketch reserves nothing and earns nothing, but the pattern that finishes it says who sketched it. NOTES.md has the other rules.
+To aim at something larger, a member draws a symmetric block and pins it to the quilt as a sketch, for anyone to follow. A sketch reserves nothing and earns nothing, but the pattern that finishes it says who sketched it. "Sew the rest" fills a sketch's empty spaces in one go, as far as the day's allowance lasts. NOTES.md has the other rules.
 
 ## Starting it
 It's written in Stet, and its tests and `stet run --watch` need Node 22.15 or later. A few tests measure the page in Chromium.
@@ -23,9 +23,9 @@ Nobody can choose a name that another account has, whatever its case, spaces or 
 ## What's proved and what's tested
 **Proved for every mutation,** including any that's added later, in src/rules.stet:
 - A patch is never replaced or removed, so the first person to sew into a space keeps it.
-- A patch is in its maker's own name, inside its quilt, and in that quilt's colors. It has the time that it was sewn, and its quilt's next number.
+- A patch is in its maker's own name, inside its quilt, and in that quilt's colors. It has the time that it was sewn, and its quilt's next number. Patches that are sewn together take the next numbers, one each.
 - Nobody sews more than a quilt's allowance in one day of that quilt's time zone.
-- A patch saves a score for each pattern that it finishes, with just the points that were earned. Nothing else scores.
+- A patch saves a score for each pattern that it finishes, with just the points that were earned. Of patches that are sewn together, it's the block's last that gets the score. Nothing else scores.
 - A block's score is never changed or removed, and a block has room for only one.
 - Only a curator or an admin starts a quilt, and only its own curator or an admin changes it. Its size, colors, allowance, time zone and curator never change.
 - A new quilt has the time that it was started, and a time zone that exists.
@@ -34,7 +34,7 @@ Nobody can choose a name that another account has, whatever its case, spaces or 
 - A note only comes with its writer's patch, and only they, the quilt's curator or an admin can remove it.
 - Every open sketch can still be finished as drawn. It has an empty space, and agrees with every sewn patch and every other open sketch, none of which has the same block. Only an open quilt has open sketches.
 - A sketch is pinned in its author's own name, and they have at most two open in a quilt. It fills its block, lies inside its quilt, is in that quilt's colors and has a symmetry.
-- A sketch's author and drawing never change. It's only recorded as finished by its last patch, sewn as drawn, and as spoiled by a different patch. That record is never changed or removed.
+- A sketch's author and drawing never change. It's only recorded as finished by its last patch, sewn as drawn, and as spoiled by the first patch that differs. That record is never changed or removed.
 - Only its author, the quilt's curator or an admin removes an open sketch.
 - Only a curator or an admin sets or removes someone else's name.
 - A new name has none of Unicode's direction overrides, embeddings or isolates. That the list of those is right is only tested.
@@ -51,6 +51,7 @@ Nobody can choose a name that another account has, whatever its case, spaces or 
 
 **Proved of single functions,** in src/:
 - Sewing takes a patch just when the quilt is open, the space is inside it and empty, the colors are its own, and some allowance is left, whatever is sketched there. It removes no sketch. It saves the design and the note that were asked for, and touches no other note. A refusal changes nothing, so it costs no allowance.
+- Sewing the rest of a sketch sews its empty spaces as drawn, row by row from the top left, and stops only at the day's allowance or the number that was agreed to. It reports how many it sewed. It sews nothing outside that sketch, spoils no sketch and leaves no note. If the sketch has ended or gone, it's refused and changes nothing. Nobody with a patch left is refused an open sketch that's as pinning saves them.
 - Pinning takes a sketch just when the quilt is open and the sketch would keep the rules above. It saves the drawing that was sent and changes nothing else, so it touches no allowance or score. A refusal changes nothing.
 - Taking down succeeds just for an open sketch in an open quilt, by its author, an admin, or that quilt's curator while they have the role. It removes that sketch and nothing else.
 - The test of who may manage an open quilt never turns away an admin, or its curator while they have that role.
@@ -66,6 +67,7 @@ Nobody can choose a name that another account has, whatever its case, spaces or 
 **Only tested:**
 - That the queries pass on the right history, label and totals, that each quilt is in the right list, and what the basket says is left and when it refills. src/whole_game.tests plays generated games against a plain model.
 - What the queries say of sketches: which are open, what each is worth, whose a patch finished or spoiled, and who sketched a pattern. Those games have sketches too.
+- That sewing the rest gives the same journal as sewing one by one, and that the points in its question and its message are the ones that are saved. Those games check that too.
 - Where a drawing's symmetries repeat a patch, and the reason that's given when a sketch is refused.
 - That a fair request to start, rename, bind or discard a quilt, to remove a note, to change an account or to clear a name succeeds.
 - That an attempt to join gets one answer for every address, and that neither it nor a refused name mails anything.
@@ -73,12 +75,12 @@ Nobody can choose a name that another account has, whatever its case, spaces or 
 - That a new quilt has the title and the terms that were asked for, that sewing reports the patterns that it saved, and that binding is refused if the curator hasn't seen every patch.
 - That visitors learn nothing of quilts, sketches or names, and members nothing of addresses, even from a count or a refusal.
 - Everything that the page shows, including previews, hints, the replay and the warning before a sketch is spoiled. src/layout_page.tests follows the links, and measures what fits on a phone. That outlines and sketches are clear on the fabrics was only judged by eye.
-- Races, lost replies, crashes and restarts. test/largest_quilt.py also has 22 people sketch and fill the largest quilt on the built server.
+- Races, lost replies, crashes and restarts. test/largest_quilt.py also has 22 people sketch and fill the largest quilt on the built server, both a patch at a time and by sewing the rest.
 - That each rule refuses what it should. src/rules.tests breaks them all on purpose.
 
 ## Reading the code
 - share/ has the game, which both sides use. Read designs, grids, symmetry, patterns and drawings.stet in that order. symmetry_proof.stet has only lemmas.
-- src/ is the server. state.stet has what's saved, rules.stet how it may change, and access.stet who may do what. names.stet says when two names are the same. No table is private, since every member may see every quilt.
+- src/ is the server. state.stet has what's saved, rules.stet how it may change, and access.stet who may do what. names.stet says when two names are the same, and sewing_proof.stet has only lemmas and what they speak of. No table is private, since every member may see every quilt.
 - site/ is the page, which starts in site/src/app.stet.
 - proofs/ has the proofs that took a long search. `stet prove` writes it.
 
