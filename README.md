@@ -21,27 +21,38 @@ Nobody can choose a name that another account has, whatever its case, spaces or 
     stet accept                       # records the saved types, after they change
 
 ## What's proved and what's tested
-**Proved for every mutation,** including any that's added later, in src/rules.stet:
+**Proved of every change to the saved data,** even one that's added later, in src/rules.stet:
+
+*Patches and scores*
 - A patch is never replaced or removed, so the first person to sew into a space keeps it.
-- A patch is in its maker's own name, inside its quilt, and in that quilt's colors. It has the time that it was sewn, and its quilt's next number. Patches that are sewn together take the next numbers, one each.
+- A patch is in its maker's own name, inside its quilt, and in that quilt's colors.
+- A patch has the time that it was sewn. A quilt's patches are numbered in order, with no gap or repeat.
 - Nobody sews more than a quilt's allowance in one day of that quilt's time zone.
-- A patch saves a score for each pattern that it finishes, with just the points that were earned. Of patches that are sewn together, it's the block's last that gets the score. Nothing else scores.
-- A block's score is never changed or removed, and a block has room for only one.
-- Only a curator or an admin starts a quilt, and only its own curator or an admin changes it. Its size, colors, allowance, time zone and curator never change.
+- Every pattern scores as its last patch is sewn, with just the points that were earned. Nothing else scores.
+- A block scores only once, and its score is never changed or removed.
+- A note can only be left with its writer's patch. Only they, the quilt's curator or an admin can remove it.
+
+*Quilts*
+- Only a curator or an admin starts a quilt, and only its own curator or an admin renames, binds or discards it. Its size, colors, allowance, time zone and curator never change.
 - A new quilt has the time that it was started, and a time zone that exists.
-- A binding says who bound the quilt and when, and a bound quilt has a patch.
-- A bound quilt, its patches, its scores and its record of sketches never change, and a quilt with a patch isn't discarded.
-- A note only comes with its writer's patch, and only they, the quilt's curator or an admin can remove it.
-- Every open sketch can still be finished as drawn. It has an empty space, and agrees with every sewn patch and every other open sketch, none of which has the same block. Only an open quilt has open sketches.
+- A bound quilt has at least one patch, and says who really bound it, and when.
+- A bound quilt's title, dedication, patches, scores and record of sketches never change. Its notes can still be removed, and the names in it can change.
+- A quilt with a patch is never discarded.
+
+*Sketches*
+- Every open sketch can still be finished as drawn. It has an empty space, and agrees with every sewn patch and every other open sketch.
+- No two open sketches have the same block, and only an open quilt has any.
 - A sketch is pinned in its author's own name, and they have at most two open in a quilt. It fills its block, lies inside its quilt, is in that quilt's colors and has a symmetry.
-- A sketch's author and drawing never change. It's only recorded as finished by its last patch, sewn as drawn, and as spoiled by the first patch that differs. That record is never changed or removed.
+- A sketch's author and drawing never change.
+- A sketch is only marked finished by its last patch, sewn as drawn, and spoiled by the first patch that differs. That record is never changed or removed.
 - Only its author, the quilt's curator or an admin removes an open sketch.
-- Only a curator or an admin sets or removes someone else's name.
-- A new name has none of Unicode's direction overrides, embeddings or isolates. That the list of those is right is only tested.
-- A new name has a visible letter or digit, and no other account has it. The exceptions to the second are "Former quilter", and "Admin" for an admin who is added at the start. Which characters are visible, and which spellings are one name, is only tested.
-- Nobody is given the name "Former quilter", except by an admin while they're disabled.
-- The name of a quilt's quilter, sketcher, curator or binder is never removed, and only they change it, unless it's cleared in that way. Inviting and withdrawing check that on every call, and would panic.
-- Only a curator or an admin gives an account its first name. The compiler also checks, in src/main.stet, that nothing calls the library's ways to make an account, apart from an invitation and the adding of an admin at the start.
+
+*Names and accounts*
+- Only a curator or an admin adds a person, or sets or removes someone else's name. The compiler also checks, in src/main.stet, that an account is only made by an invitation, or for an admin as the server starts.
+- A new name has a visible letter or digit, and no other account has it. Only "Former quilter", and the "Admin" who is added as the server starts, can be given out twice.
+- A name only becomes "Former quilter" when an admin clears it, while its owner is disabled.
+- Once someone has sewn, sketched, started or bound a quilt, their name is never removed. Apart from clearing it, only they can change it. For inviting someone or withdrawing an invitation, this is checked on every call.
+- A new name shouldn't turn round the text beside it. The proof covers just nine hidden characters: Unicode's direction overrides, embeddings and isolates. Right-to-left marks are accepted, and can still garble the points beside a name (see REVIEWS.md).
 
 **Proved of the scoring,** in share/:
 - The patterns found for a patch are exactly the blocks around it that are full, have two or more contributors, and have a symmetry. Each is found once.
@@ -49,20 +60,30 @@ Nobody can choose a name that another account has, whatever its case, spaces or 
 - A pattern lists just the symmetries that it has, and how many of its patches each person sewed. Each patch earns a point for each symmetry, or one point in a block of one color.
 - Everyone who has sewn is listed once, with the right totals of patches, patterns and points. Their place is one more than the number of people who have more points.
 
-**Proved of single functions,** in src/:
-- Sewing takes a patch just when the quilt is open, the space is inside it and empty, the colors are its own, and some allowance is left, whatever is sketched there. It removes no sketch. It saves the design and the note that were asked for, and touches no other note. A refusal changes nothing, so it costs no allowance.
-- Sewing the rest of a sketch sews its empty spaces as drawn, row by row from the top left, and stops only at the day's allowance or the number that was agreed to. It reports how many it sewed. It sews nothing outside that sketch, spoils no sketch and leaves no note. If the sketch has ended or gone, it's refused and changes nothing. Nobody with a patch left is refused an open sketch that's as pinning saves them.
-- Pinning takes a sketch just when the quilt is open and the sketch would keep the rules above. It saves the drawing that was sent and changes nothing else, so it touches no allowance or score. A refusal changes nothing.
-- Taking down succeeds just for an open sketch in an open quilt, by its author, an admin, or that quilt's curator while they have the role. It removes that sketch and nothing else.
-- The test of who may manage an open quilt never turns away an admin, or its curator while they have that role.
-- Binding changes nothing but that quilt's label, renaming nothing but its title, and discarding nothing but that quilt, except that binding and discarding also remove its open sketches. Removing a note removes just that one.
-- The test of a name accepts it just when it's free or unchanged, has a visible letter or digit, can't reorder its line, and isn't "Former quilter".
+**Proved of each action,** in src/:
+- A patch is accepted just when the quilt is open, the space is inside it and empty, the colors are its own, and some allowance is left, whatever is sketched there. A refusal changes nothing, so it costs no allowance.
+- Sewing saves the design and the note that were sent. It touches no other note, and removes no sketch.
+- "Sew the rest" sews a sketch's empty spaces as drawn, row by row from the top left, and reports how many it sewed. It only stops early if the day's allowance runs out, or it has sewn as many as were agreed to.
+- "Sew the rest" sews nothing outside that sketch, spoils no sketch and leaves no note. Anyone with a patch left can use it on any open sketch. If the sketch has ended or gone, it changes nothing.
+- A sketch is pinned just when the quilt is open and the sketch keeps the rules above. Pinning saves the drawing that was sent, and touches no allowance or score. A refusal changes nothing.
+- An open sketch can always be taken down by its author, an admin, or the quilt's curator while they have that role. Nothing else is removed.
+- An admin is never refused permission to rename, bind or discard an open quilt. Nor is its curator, while they have that role.
+- Renaming changes only the quilt's title. Binding only adds its label and removes its open sketches. Discarding touches only that quilt and its open sketches. Removing a note removes just that one.
+- The check on a name refuses it only if it breaks one of the rules above. It doesn't call a name taken when its owner keeps it exactly as it is.
 - Clearing a name changes that name and no other, and no quilt, patch, note, sketch or score.
-- A quilt's history has each saved patch once, in the order of their numbers, with its quilter's name, its note and the patterns that it finished. Its label has the saved binder's name, time and dedication.
+- A quilt's history has each saved patch once, in order, with its quilter's name, its note and the patterns that it finished. Its label has the saved binder's name, time and dedication.
 
-**Where the proofs stop.** They cover calls that return, so they don't rule out a panic. They trust Stet's store, its sign-in and its table of time zones. The rules are about changes, so they say nothing of rows that another release saved. The exceptions are that a bound quilt has a patch, and that open sketches are in open quilts and can be finished. A new release checks those on all the rows as it starts.
+**Where the proofs stop.**
+- They don't rule out a panic, which ends that call and saves nothing.
+- They trust Stet's store, its sign-in and its table of time zones.
+- They take each person's role as it's saved. Who may give out roles, and who may disable whom, is only tested.
+- Which characters count as visible, and which spellings count as the same name, is only tested.
+- They say nothing of what another release saved, with two exceptions. As a new release starts, it checks that every bound quilt has a patch, and that every open sketch is in an open quilt and can be finished.
 
-**Checked on every save, and not proved:** that someone else's name is only set while they're an invitee or to clear it, that a name is only removed along with its account, and that only someone who is signed in sews or pins.
+**Checked on every save, and not proved:**
+- Someone else's name is only set while they're an invitee, or to clear it.
+- A name is only removed along with its account.
+- Only someone who is signed in sews or pins.
 
 **Only tested:**
 - That the queries pass on the right history, label and totals, that each quilt is in the right list, and what the basket says is left and when it refills. src/whole_game.tests plays generated games against a plain model.
@@ -74,7 +95,7 @@ Nobody can choose a name that another account has, whatever its case, spaces or 
 - That uninvited accounts, and shared or blank names, from an earlier release still work.
 - That a new quilt has the title and the terms that were asked for, that sewing reports the patterns that it saved, and that binding is refused if the curator hasn't seen every patch.
 - That visitors learn nothing of quilts, sketches or names, and members nothing of addresses, even from a count or a refusal.
-- Everything that the page shows, including previews, hints, the replay and the warning before a sketch is spoiled. src/layout_page.tests follows the links, and measures what fits on a phone. That outlines and sketches are clear on the fabrics was only judged by eye.
+- Everything that the page shows, including previews, hints, the replay and its warnings, and that it sends the patch, drawing or number of patches that the person chose. src/layout_page.tests follows the links, and measures what fits on a phone. That outlines and sketches are clear on the fabrics was only judged by eye.
 - Races, lost replies, crashes and restarts. test/largest_quilt.py also has 22 people sketch and fill the largest quilt on the built server, both a patch at a time and by sewing the rest.
 - That each rule refuses what it should. src/rules.tests breaks them all on purpose.
 
