@@ -1,7 +1,7 @@
 # Notes
 
 ## Open questions
-- What should "Sew the rest" do when a sketch has more empty spaces than the member has patches left today? Its ticket doesn't mention the allowance, which has to hold. For now it sews as many as they have left, in the usual order, and says so before it does. The other choice is to refuse.
+None.
 
 ## Rules that must always hold
 
@@ -10,6 +10,8 @@
 - A visitor who hasn't signed in sees no quilt, sketch or name, and changes nothing.
 - A member sees every quilt, who sewed each patch, and the scores. They may sew into any quilt that isn't bound.
 - A curator is a member who may also start quilts, invite members and disable them. An admin is a curator who also gives out roles.
+- A curator may enable any member, whoever disabled them.
+- Invitations outlast their sender's disabling, until they're withdrawn. The link in one still only works for a week.
 - Only a quilt's own curator may rename, bind or discard it. So may an admin, in case that curator has left.
 - Only curators and admins see other people's email addresses.
 
@@ -64,6 +66,7 @@
 - Any member may sew the rest of any open sketch. That sews its empty spaces as drawn, in their name, row by row from the top left, with no notes.
 - It never spoils a sketch, and never sews outside the one that was chosen.
 - The scores, the journal and the replay are just as if the same patches had been sewn one by one, in that order. So each costs one of the day's allowance, and sewing stops when that runs out.
+- With too few patches left, it sews as many as there are, and says so first.
 - If the sketch has ended, been taken down or gone with its quilt, nothing is sewn, and the member is told so.
 
 ### Notes

@@ -89,6 +89,31 @@ test "a curator can correct an invitee's name, or withdraw them and end their li
   })
 }
 
+test "a curator enables a member whom an admin disabled" with scenarios {
+  play(() => {
+    (admin, cora, _, _) = team()
+    admin.send(Server.people.set_disabled(id_of(admin, "ann"), true))
+    cora.send(Server.people.set_disabled(id_of(cora, "ann"), false))
+    expect name_of(signed_in("ann")) == "Ann"
+  })
+}
+
+test "an invitation outlasts its sender's disabling, until it's withdrawn" with scenarios {
+  play(() => {
+    ((admin, cora, _, _), since) = (team(), checkpoint())
+    cora.send(Server.people.invite("Dee", "dee@example.com", :member))
+    accepting = Server.reset.set_password(mailed_code("dee", since), "a-password")
+    admin.send(Server.people.set_disabled(id_of(admin, "cora"), true))
+    if each(false, true) {
+      admin.send(Server.people.withdraw(id_of(admin, "dee")))
+      expect anonymous().send(accepting) fails e and e.kind is :invalid
+    } else {
+      anonymous().send(accepting)
+      expect name_of(signed_in("dee")) == "Dee"
+    }
+  })
+}
+
 test "once someone has accepted, inviting or withdrawing them leaves their name" with scenarios {
   play(() => {
     ((_, id), admin) = (invited("Ann"), signed_in("admin"))
