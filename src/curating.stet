@@ -50,6 +50,9 @@ export mutation rename(
 
 // Binding is final, so it's refused if a patch has come that the curator hasn't seen. Patches are
 // only ever added, so their count is enough to tell.
+//
+// Here and in `discard`, `told` is how many open sketches the question said would go. A page from
+// an earlier release doesn't send it.
 export mutation bind(
   _curator: Staff,
   edit db: State,
@@ -57,7 +60,10 @@ export mutation bind(
   id: Text,
   seen_patches: Seen<Int>,
   dedication: Dedication,
+  told: Size? = none,
 ) {
+  claim sketches_lost(old db, db) <= (told else 0)
+
   // The quilt goes to the gallery as it was, with just this label added.
   claim if succeeds {
     binding = Binding { binder_id: tx.user_id, bound_at: tx.now, dedication }
@@ -79,7 +85,14 @@ export mutation bind(
 }
 
 // For a quilt that was started by mistake.
-export mutation discard(_curator: Staff, edit db: State, edit tx: Tx, id: Text) {
+export mutation discard(
+  _curator: Staff,
+  edit db: State,
+  edit tx: Tx,
+  id: Text,
+  told: Size? = none,
+) {
+  claim sketches_lost(old db, db) <= (told else 0)
   claim if succeeds { is_closed(old db, db, id) } else { identical(db, old db) }
 
   _ = access.quilt_to_manage(db, tx, id)
@@ -89,6 +102,10 @@ export mutation discard(_curator: Staff, edit db: State, edit tx: Tx, id: Text) 
 
   db.quilts.remove(id)
   sketching.drop_open(edit db.sketches, id)
+}
+
+spec fn sketches_lost(before: State, after: State) -> Int {
+  before.sketches.contents().filter((place, _) => after.sketches.row(place) is none).size()
 }
 
 // The rules would let a curator remove notes, or change another quilt of theirs, at the same time.
