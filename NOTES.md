@@ -78,6 +78,7 @@ None.
 - A bound quilt has at least one patch.
 - A bound quilt stays in the gallery as it was. It gets no more patches or points, and can't be reopened or discarded.
 - A bound quilt's title and dedication never change.
+- Discarding or binding never takes more open sketches than the curator was told of.
 - Nobody's work is thrown away: a quilt that has a patch can't be discarded. One that only has sketches can, and they go with it.
 
 ## Other rules
@@ -99,7 +100,8 @@ None.
 - Hiding sketches only takes them off the board, for a screen reader too. They're still listed, still set the patch and are still warned of.
 - "Sew the rest" first says how many patches it would sew and what they'd score, in all and for the reader. It also says if the allowance would leave spaces empty, or if the block would be finished with only the reader's patches and so not score. With no patches left today, it just says that.
 - If the quilt changes while that question is open, "Sew the rest" sews what's then empty, but never more patches than it asked about, even if a new day has begun. One message gives what was really sewn and scored.
-- A curator who binds or discards a quilt is first told how many open sketches will go.
+- A curator who binds or discards a quilt is first told how many open sketches will go, and the question keeps that number up to date. If there are more than it showed when they confirmed, nothing changes, they're told the new number, and they can confirm again. Fewer don't stop them.
+- A page that's still open from a release that didn't send that number has to be reloaded before it can bind or discard a quilt with open sketches.
 - Someone's open sketches stay open when they're disabled.
 - The People screen says "Disabled" beside the name of anyone who is.
 - People with the same points share a place.

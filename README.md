@@ -69,6 +69,7 @@ Nobody can choose a name that another account has, whatever its case, spaces or 
 - An open sketch can always be taken down by its author, an admin, or the quilt's curator while they have that role. Nothing else is removed.
 - An admin is never refused permission to rename, bind or discard an open quilt. Nor is its curator, while they have that role.
 - Renaming changes only the quilt's title. Binding only adds its label and removes its open sketches. Discarding touches only that quilt and its open sketches. Removing a note removes just that one.
+- Binding or discarding never removes more sketches than the number that the curator's page sent with it. That this is the number in the question is only tested.
 - The check on a name refuses it only if it breaks one of the rules above. It doesn't call a name taken when its owner keeps it exactly as it is.
 - Clearing a name changes that name and no other, and no quilt, patch, note, sketch or score.
 - A quilt's history has each saved patch once, in order, with its quilter's name, its note and the patterns that it finished. Its label has the saved binder's name, time and dedication.
@@ -90,7 +91,7 @@ Nobody can choose a name that another account has, whatever its case, spaces or 
 - What the queries say of sketches: which are open, what each is worth, whose a patch finished or spoiled, and who sketched a pattern. Those games have sketches too.
 - That sewing the rest gives the same journal as sewing one by one, and that the points in its question and its message are the ones that are saved. Those games check that too.
 - Where a drawing's symmetries repeat a patch, and the reason that's given when a sketch is refused.
-- That a fair request to start, rename, bind or discard a quilt, to remove a note, to change an account or to clear a name succeeds.
+- That a fair request to start, rename, bind or discard a quilt, to remove a note, to change an account or to clear a name succeeds, even if there are fewer sketches than the curator was told of.
 - That an attempt to join gets one answer for every address, and that neither it nor a refused name mails anything.
 - That uninvited accounts, and shared or blank names, from an earlier release still work.
 - That a new quilt has the title and the terms that were asked for, that sewing reports the patterns that it saved, and that binding is refused if the curator hasn't seen every patch.

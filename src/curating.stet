@@ -79,9 +79,9 @@ export mutation bind(
     fail calls.invalid("There's nothing to bind until someone sews a patch.")
   }
 
+  sketching.drop_open(edit db.sketches, id, told)
   quilt.binding = Binding { binder_id: tx.user_id, bound_at: tx.now, dedication }
   db.quilts.put(id, quilt)
-  sketching.drop_open(edit db.sketches, id)
 }
 
 // For a quilt that was started by mistake.
@@ -100,8 +100,8 @@ export mutation discard(
     fail calls.invalid("Someone has sewn into this quilt, so it can't be discarded.")
   }
 
+  sketching.drop_open(edit db.sketches, id, told)
   db.quilts.remove(id)
-  sketching.drop_open(edit db.sketches, id)
 }
 
 spec fn sketches_lost(before: State, after: State) -> Int {

@@ -71,8 +71,8 @@ test "a member can't start a quilt" with scenarios, test_tabs {
 
 // ## Binding, renaming and discarding
 
-pub fn binding_of(id: Str, seen_patches: Int) -> ExportCall<()> {
-  Server.curating.bind(id, Seen.of(seen_patches), "")
+pub fn binding_of(id: Str, seen_patches: Int, told: Size? = 0) -> ExportCall<()> {
+  Server.curating.bind(id, Seen.of(seen_patches), "", told: told)
 }
 
 // Returns the id of a new quilt that has one patch.

@@ -165,7 +165,7 @@ test "if the sketch ends during the question, nothing is sewn and the page says 
       :spoiled => sew_one(bo, id, 1, 1, "C")
       :finished => sew_all([bo], id, ["aL/I", "aI%L aI/L"])
       :taken_down => dee.send(Server.sketching.take_down(id, sketch_id))
-      :bound => signed_in("cora").send(binding_of(id, 1))
+      :bound => signed_in("cora").send(binding_of(id, 1, told: 1))
     }
 
     // Her page may or may not have heard by then.
@@ -181,7 +181,7 @@ test "if the quilt is discarded during the question, the page says so" {
     pin_one(dee, id, diamond)
     tab = ann.open_tab("/quilts/{id}")
     tab.click(button)
-    signed_in("cora").send(Server.curating.discard(id))
+    signed_in("cora").send(Server.curating.discard(id, told: 1))
     wait(5s)
     expect question(tab) == []
       and tab.is_visible("There's no such quilt. It may have been discarded.")

@@ -267,7 +267,7 @@ test "only its author, the quilt's curator or an admin takes down a sketch, whic
     }
 
     pin_one(ann, id, diamond)
-    signed_in("cora").send(Server.curating.discard(id))
+    signed_in("cora").send(Server.curating.discard(id, told: 1))
     expect ann.send(Server.quilts.in_progress()).is_empty()
   })
 }
@@ -293,19 +293,64 @@ test "binding drops that quilt's open sketches, keeps the record of the rest, an
     for quilt_id in [id, other_id] { pin_one(ann, quilt_id, diamond) }
     pin_one(bo, id, diamond, 3, 3)
     sew_all([ann, bo], id, ["bL/I", "", ". . aC"])
-    cora.send(binding_of(id, 2))
+    cora.send(binding_of(id, 2, told: 1))
     expect open_in(ann, id) == [] and ann.send(Server.quilts.one(id)).sketched.size == 0
     expect endings_in(ann, id) == ["2: Ann spoiled Bo's"] and open_in(ann, other_id).size == 1
     expect reason(ann, id, drawn(diamond)).starts_with("This quilt has been bound")
   })
 }
 
-test "if a sketch and the binding come at once, the quilt is bound with no sketch" {
+test "discarding and binding are refused just when more sketches would go than were told of" {
+  play(() => {
+    ((ann, bo, _, id), cora) = (circle(), signed_in("cora"))
+    (is_binding, enough) = (each(false, true), each(2, 3))
+    if is_binding { sew_one(ann, id, 5, 5) }
+    pin_one(ann, id, diamond)
+    pin_one(bo, id, diamond, 3, 3)
+    before = ann.send(Server.quilts.one(id))
+    too_many =
+      "Nothing has changed, since the quilt now has 2 open sketches. Confirm again to go ahead."
+    out_of_date = "This page is out of date. Reload it, and try again."
+    refusals: [(Size?, Str)] = [(0, too_many), (1, too_many), (none, out_of_date)]
+    for (told, reason) in refusals {
+      expect cora.send(closing(id, is_binding, told)) fails e and e.message == reason
+      expect ann.send(Server.quilts.one(id)) == before
+    }
+
+    cora.send(closing(id, is_binding, Size(enough)))
+    expect ann.send(Server.quilts.in_progress()).is_empty()
+  })
+}
+
+fn closing(id: Str, is_binding: Bool, told: Size?) -> ExportCall<()> {
+  if is_binding { binding_of(id, 1, told: told) } else { Server.curating.discard(id, told: told) }
+}
+
+test "if a sketch comes at once with binding or discarding, just one of them is saved" {
+  play(() => {
+    ((ann, _, _, id), cora, is_binding) = (circle(), signed_in("cora"), each(false, true))
+    if is_binding { sew_one(ann, id, 5, 5) }
+    replies = simulate(only: [], () => tasks.map_index(2, i => {
+      if i == 0 {
+        ann.post_call(pinning(id, diamond))
+      } else {
+        cora.post_call(closing(id, is_binding, 0))
+      }
+    }))
+
+    is_open = not ann.send(Server.quilts.in_progress()).is_empty()
+    expect replies.map(reply => reply.status() == 200) == [is_open, not is_open]
+    if is_open { expect open_in(ann, id) == ["Ann (1, 1) 24"] }
+  })
+}
+
+test "if a sketch comes at once with a binding that allows for one, the quilt is bound with none" {
   play(() => {
     ((ann, _, _, id), cora) = (circle(), signed_in("cora"))
     sew_one(ann, id, 5, 5)
+    binding = binding_of(id, 1, told: 1)
     replies = simulate(only: [], () => tasks.map_index(2, i => {
-      if i == 0 { ann.post_call(pinning(id, diamond)) } else { cora.post_call(binding_of(id, 1)) }
+      if i == 0 { ann.post_call(pinning(id, diamond)) } else { cora.post_call(binding) }
     }))
 
     expect replies[0].status() == 200 or replies[0].contains("has been bound")

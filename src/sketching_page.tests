@@ -72,7 +72,7 @@ test "a bound quilt says who sketched a pattern, by their name now, and shows no
     pin_one(ann, id, cherry, 5, 5)
     pin_one(bo, id, diamond, 5, 1)
     sew_all([ann, bo], id, ["aL/I aL%I aC", "aI%L bI/L aC", "", "", "bL/I . . . bL"])
-    signed_in("cora").send(binding_of(id, 8))
+    signed_in("cora").send(binding_of(id, 8, told: 1))
     admin.send(Server.people.set_disabled(id_of(admin, "dee"), true))
     admin.send(Server.people.clear_name(id_of(admin, "dee"), Seen.of("Dee")))
     kill()

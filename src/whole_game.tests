@@ -237,7 +237,13 @@ fn play_game(moves: [Move]) -> List<Int> {
       :bind => if model.is_bound or model.sewn.is_empty() {
         expect cora.send(binding_of(id, model.sewn.size)) fails e and e.kind is :invalid
       } else {
-        cora.send(binding_of(id, model.sewn.size))
+        if not model.open.is_empty() {
+          expect cora.send(binding_of(id, model.sewn.size, told: model.open.size - 1)) fails e
+            and e.kind is :invalid
+          compare(model, members, id)
+        }
+
+        cora.send(binding_of(id, model.sewn.size, told: model.open.size))
         model.is_bound = true
         model.open = []
       }

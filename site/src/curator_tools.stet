@@ -4,6 +4,7 @@ import editing { Draft }
 import icons { Icon }
 import router
 import widgets/dialog
+import ../../share/plans { Dedication }
 import ../../src/curating
 import ../../src/quilts { ShownQuilt }
 import ./layout { Field }
@@ -12,25 +13,14 @@ import ./wording
 pub view CuratorTools(quilt: ShownQuilt) {
   var is_renaming = false
   var is_binding = false
-
-  fn discard() {
-    if await dialog.confirm(
-      "Discard {quilt.title}?",
-      detail: "Nobody has sewn into it yet. {sketches_lost(quilt) else ""}".trim(),
-      accept: "Discard it",
-      is_destructive: true,
-    ) {
-      await Server.curating.discard(quilt.id)
-      router.replace("/")
-    }
-  }
+  var is_discarding = false
 
   <div class="row">
     <button class="ghost" on.click={@is_renaming = true}>
       <Icon name={icons.pencil}/>"Rename"
     </button>
     if quilt.history.is_empty() {
-      <button on.click={await discard()}><Icon name={icons.trash_2}/>"Discard"</button>
+      <button on.click={@is_discarding = true}><Icon name={icons.trash_2}/>"Discard"</button>
     } else {
       <button on.click={@is_binding = true}><Icon name={icons.frame}/>"Bind the quilt"</button>
     }
@@ -39,6 +29,9 @@ pub view CuratorTools(quilt: ShownQuilt) {
     }
     if @is_binding {
       <BindDialog quilt={quilt} on.close={@is_binding = false}/>
+    }
+    if @is_discarding {
+      <DiscardDialog quilt={quilt} on.close={@is_discarding = false}/>
     }
   </div>
 }
@@ -70,8 +63,12 @@ view BindDialog(quilt: ShownQuilt, on.close) {
   live decision = calls.deciding_on(@sewn)
   live empty = quilt.plan.space_count() - @sewn
 
+  fn bind(dedication: Dedication) {
+    await Server.curating.bind(quilt.id, @decision.seen, dedication, told: quilt.sketches.size)
+  }
+
   <dialog.Dialog aria-label="Bind {quilt.title}?" on.close={on.close()}>
-    <form on.submit={await Server.curating.bind(quilt.id, @decision.seen, form)}>
+    <form on.submit={await bind(form)}>
       <h2>"Bind {quilt.title}?"</h2>
       <p>
         "It goes to the gallery with its {wording.patches(@sewn)} and its scores, and nobody can sew into it again. This can't be undone."
@@ -92,6 +89,30 @@ view BindDialog(quilt: ShownQuilt, on.close) {
       </footer>
     </form>
   </dialog.Dialog>
+}
+
+// This isn't a `dialog.confirm`, whose words wouldn't follow the quilt.
+view DiscardDialog(quilt: ShownQuilt, on.close) {
+  live title = "Discard {quilt.title}?"
+
+  <dialog.AlertDialog aria-label={@title} aria-describedby="discard-detail" on.close={on.close()}>
+    <form
+      on.submit={
+        await Server.curating.discard(quilt.id, told: quilt.sketches.size)
+        router.replace("/")
+      }
+    >
+      <h2>{@title}</h2>
+      <div id="discard-detail" class="stack" aria-live="polite">
+        if quilt.history.is_empty() { <p>"Nobody has sewn into it yet."</p> }
+        if sketches_lost(quilt) is some(warning) { <p class="alert warning">{warning}</p> }
+      </div>
+      <footer>
+        <button type="button" on.click={on.close()}>"Cancel"</button>
+        <button class="danger">"Discard it"</button>
+      </footer>
+    </form>
+  </dialog.AlertDialog>
 }
 
 fn sketches_lost(quilt: ShownQuilt) -> Text? {
