@@ -1,7 +1,7 @@
 // Drawing and pinning a sketch, through the page.
 import test_tabs { becomes_true, BrowserTab, css, role, wait }
 import server/scenarios
-import ../share/drawings { bordered_diamond, diamond, drawn }
+import ../share/drawings { bordered_diamond, cherry, diamond, drawn }
 import ./account { joined, signed_in }
 import ./layout_page { out_of_view, phone_of, six_color_plan }
 import ./main { play }
@@ -115,6 +115,30 @@ test "a new block starts at the chosen space, and moves to another until it's dr
     expect tab.has_text(css(".advice"), "35 are")
     tab.click("Start over")
     expect tab.has_text(css(".advice"), "36 are")
+  })
+}
+
+fn place_of_block(tab: BrowserTab) -> List<Text> {
+  ["Size", "Row", "Column"].map(field => tab.value(field))
+}
+
+test "finding a patch from the journal points out its space, and neither moves a block nor draws" {
+  play(() => {
+    (ann, bo, _, id) = circle(12)
+    for i in [0, 4] { sew_one(bo, id, i, i, "C") }
+    tab = ann.open_tab("/quilts/{id}")
+    pointed_out = css(".board [aria-selected=true] button")
+    for target in ["Sketch a block", "Journal", "Find patch 2"] { tab.click(target) }
+    expect place_of_block(tab) == ["2", "1", "1"]
+    expect tab.name_of(pointed_out) == "Row 5, column 5: plain cherry, by Bo"
+
+    for target in ["Plain square", "Cherry", quarter_turn, space_at(1, 2)] { tab.click(target) }
+    expect tab.count(pointed_out) == 0
+    for target in ["Indigo", "Find patch 1"] { tab.click(target) }
+    expect tab.name_of(pointed_out) == "Row 1, column 1: plain cherry, by Bo, drawn as plain cherry"
+    tab.click("Pin it")
+    expect listed(tab) == ["Ann's 2×2 at row 1, column 1 Worth 4 points · 1 of 4 sewn"]
+    expect ann.send(Server.quilts.one(id)).sketched == drawn(cherry).designs
   })
 }
 
