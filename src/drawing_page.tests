@@ -142,6 +142,45 @@ test "finding a patch from the journal points out its space, and neither moves a
   })
 }
 
+// Where the block is, and what's drawn in the four spaces where it starts.
+fn work_in_hand(tab: BrowserTab) -> List<Text> {
+  spaces = List.filled_by(4, i => tab.name_of(space_at(1 + i / 2, 1 + i % 2)))
+  place_of_block(tab) + spaces
+}
+
+// This presses whatever buttons it finds, so it also covers one that's added later.
+test "nothing that's looked up in a list changes a drawing, or the place of an empty block" {
+  set_time_limit(3m)
+  play(() => {
+    (ann, bo, dee, id) = circle(12)
+    sew_all([ann, bo], id, ["aC", "", "", ". . . . aC bC", ". . . . aC bL"])
+    sew_all([ann, bo], id, ["", "", "", "aL aC", "bL bC"])
+    pin_one(dee, id, ["C C", "C C"], 1, 4)
+    tab = ann.open_tab("/quilts/{id}")
+    for target in ["Sketch a block", "Plain square", "Cherry"] { tab.click(target) }
+    if each(true, false) { tab.click(space_at(1, 2)) }
+    tab.click("Indigo")
+    before = work_in_hand(tab)
+    for list in tab.texts(role(:tab)) {
+      tab.click(role(:tab, list))
+      tab.focus(css(".sketches"))
+      tab.press("tab")
+      var pressed = 0
+      while tab.count(css(".lists :focus")) == 1 {
+        if tab.count(css(".actions :focus")) == 0 {
+          tab.press("enter")
+          pressed += 1
+          expect work_in_hand(tab) == before
+        }
+
+        tab.press("tab")
+      }
+
+      expect pressed >= 4
+    }
+  })
+}
+
 test "a sketch is pinned once, whatever the network does" {
   set_time_limit(3m)
   play(() => {
