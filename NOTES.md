@@ -56,6 +56,7 @@ None.
 - Sketches that agree may overlap, or lie one inside another, but no two open ones have the same place and size.
 - Nobody has more than two sketches open in one quilt.
 - A sketch that's refused gets its reason and changes nothing, and its author keeps the drawing.
+- Looking something up in a list never changes the reader's drawing, or its place.
 - A sketch can't be edited, and once it has ended it never reopens.
 - A sketch is finished when its last space is sewn as drawn, and spoiled when a different patch is sewn into it. The journal says which patch did that, and whose sketch it was.
 - If a finished sketch's own block scores, that pattern says who sketched it, for good.
@@ -95,6 +96,7 @@ None.
 - A drawing starts from what's sewn or sketched in its block. Each patch that's drawn is repeated wherever the symmetries that are then chosen take it, even over those, and a space that then differs from them is marked.
 - A patch that lies on a mirror or at the center of a turn stays as it was drawn, even if that breaks the symmetry.
 - Choosing a space outside the block moves it there, until something is drawn. After that only its row and column do.
+- Finding a patch from the journal only points out its space. While someone is drawing, that lasts until they next press the quilt or close the drawing.
 - What someone has drawn moves with its block, and is kept until they pin it, start over or leave the screen.
 - Choosing a sketched space sets the reader's patch to the one that's sketched there. Before a different patch is sewn, the page says whose sketches it would spoil, and asks. A sketch that the page doesn't have yet is spoiled without asking.
 - Hiding sketches only takes them off the board, for a screen reader too. They're still listed, still set the patch and are still warned of.

@@ -10,7 +10,8 @@ import ./patch_label { PatchLabel }
 import ./spotlight { Beam, Spotlight }
 
 // `overlay` is drawn on the quilt, `controls` under it, the children at the top of the column, and
-// `lists` after them.
+// `lists` after them. `on.choose` is a press on the quilt itself, and `on.find` only asks where a
+// patch is.
 pub view Display(
   quilt_id: Str,
   plan: Plan,
@@ -20,6 +21,7 @@ pub view Display(
   edit spotlight: Spotlight?,
   remarks: Map<Space, Text> = Map(),
   on.choose: Space,
+  on.find: Space,
   overlay: view(),
   controls: view(),
   lists: view(),
@@ -72,8 +74,9 @@ pub view Display(
         <Ledger
           history={history}
           spotlight={edit @spotlight}
-          on.choose={
-            choose(value)
+          on.find={
+            @spotlight = none
+            on.find(value)
             Window.scroll_into_view("board")
           }
         />

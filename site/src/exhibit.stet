@@ -24,6 +24,7 @@ pub view Exhibit(quilt: ShownQuilt, label: Label) {
     chosen={@chosen}
     spotlight={edit @spotlight}
     on.choose={@chosen = value}
+    on.find={@chosen = value}
     style.--binding={binding_color(quilt.plan.palette)}
   >
     view controls() { <Replay history={quilt.history} shown={edit @shown}/> }

@@ -17,7 +17,7 @@ table Tab  | label: Str {
   journal  | "Journal"
 }
 
-pub view Ledger(history: [Entry], edit spotlight: Spotlight?, on.choose: Space) {
+pub view Ledger(history: [Entry], edit spotlight: Spotlight?, on.find: Space) {
   var selected = Tab.scores
 
   <div class="ledger">
@@ -37,7 +37,7 @@ pub view Ledger(history: [Entry], edit spotlight: Spotlight?, on.choose: Space) 
       match @selected {
         :scores => <Scoreboard history={history} spotlight={edit @spotlight}/>
         :patterns => <PatternList history={history} spotlight={edit @spotlight}/>
-        :journal => <Journal history={history} on.choose={on.choose(value)}/>
+        :journal => <Journal history={history} on.find={on.find(value)}/>
       }
     </tabs.Panel>
   </div>
@@ -105,7 +105,7 @@ view PatternRow(
   </li>
 }
 
-view Journal(history: [Entry], on.choose: Space) {
+view Journal(history: [Entry], on.find: Space) {
   if history.is_empty() {
     <p class="empty">"Each patch will be listed here as it's sewn."</p>
   }
@@ -116,7 +116,7 @@ view Journal(history: [Entry], on.choose: Space) {
           class="plain"
           aria-label="Find patch {entry.number}"
           data-tip="Find it on the quilt"
-          on.click={on.choose(entry.space)}
+          on.click={on.find(entry.space)}
         >
           <Swatch design={entry.piece.design}/>
         </button>

@@ -60,6 +60,11 @@ pub view Workroom(quilt: ShownQuilt, basket: Basket, my_id: Str, on.sew_the_rest
     Window.scroll_into_view(board.id_of(space))
   }
 
+  fn point_out(space: Space) {
+    @chosen = space
+    @target = none
+  }
+
   // A drawing that was closed is picked up where it was left.
   fn start_drawing() {
     if @draft.is_untouched() { place_at(@chosen else Space { row: 0, column: 0 }) }
@@ -78,6 +83,7 @@ pub view Workroom(quilt: ShownQuilt, basket: Basket, my_id: Str, on.sew_the_rest
 
   // Once there's a drawing, a stray tap beside it doesn't move it.
   fn draw(space: Space) {
+    @chosen = none
     if @draft.block.covers(space) {
       @draft.draw(space, @cutting.design())
     } else if @draft.is_untouched() {
@@ -87,6 +93,7 @@ pub view Workroom(quilt: ShownQuilt, basket: Basket, my_id: Str, on.sew_the_rest
 
   fn stop_drawing() {
     @is_drawing = false
+    @chosen = none
     Window.focus("start-drawing")
     Window.scroll_into_view("board")
   }
@@ -100,6 +107,7 @@ pub view Workroom(quilt: ShownQuilt, basket: Basket, my_id: Str, on.sew_the_rest
     spotlight={edit @spotlight}
     remarks={@remarks}
     on.choose={if @is_drawing { draw(value) } else { choose(value) }}
+    on.find={point_out(value)}
   >
     view controls() {
       <label>
