@@ -128,6 +128,14 @@ test "people who joined uninvited, or have a shared or blank name, carry on as t
   })
 }
 
+test "a name that was saved with a character that reorders its line is shown without it" {
+  play(autostart: false, () => {
+    start_with_uninvited([("eve", "Eve\u{2069}\u{202e}")])
+    name = signed_in("eve").send(Server.account.my_name())
+    expect ("{name}", Text(name)) == ("Eve", "Eve\u{2069}\u{202e}")
+  })
+}
+
 test "a shared name can be kept, but isn't respelled or free until just one or nobody has it" {
   play(autostart: false, () => {
     start_with_uninvited([("eve", "Eve"), ("alex1", "Alex"), ("alex2", "Alex")])

@@ -61,7 +61,7 @@ test is_readable {
 
 // ## Choosing a name, for oneself or for an invitee
 
-pub fn name_of(member: TestClient) -> Text { member.send(Server.account.my_name()) }
+pub fn name_of(member: TestClient) -> Text { Text(member.send(Server.account.my_name())) }
 
 pub fn renaming(member: TestClient, name: Str) -> ExportCall<account.UserName> {
   Server.account.rename(Edit.of(name_of(member), name))

@@ -2,13 +2,16 @@
 //
 // A test can't measure where a word is drawn. So these look for the two characters between which a
 // browser lays out text in its own direction, with no effect on the rest of the line.
-import test_tabs { css, role }
+import test_tabs { BrowserTab, css, role }
 import server/scenarios
+import ../share/drawings { cherry, diamond }
 import ./account { signed_in }
+import ./curating { binding_of }
 import ./main { play }
 import ./names { rename }
-import ./sewing { sew_all, sew_one }
-import ./sketching { circle }
+import ./sewing { sew_all, sew_one, sewing_of }
+import ./sketching { circle, pin_one, pinning }
+import ./sketching_page { space_at }
 
 with scenarios, test_tabs
 
@@ -36,5 +39,42 @@ test "a name doesn't turn round the points or the address beside it" {
       expect office.has_text(css("main ul"), "{shown} (ann@example.com)")
       expect office.has_text(css("main ul"), "{apart(bos)} (bo@example.com)")
     }
+  })
+}
+
+// Makes these clicks, and checks all that the page shows after each.
+fn check_sarah_is_apart(tab: BrowserTab, clicks: [Text]) {
+  for target in clicks {
+    tab.click(target)
+    expect tab.has_text(css("main"), apart(sarah))
+    expect tab.screen().lines().filter(it => it.replace(apart(sarah), "").contains(sarah)) == []
+  }
+}
+
+test "a name is kept apart on every screen, and in every question and refusal" {
+  set_time_limit(3m)
+  play(() => {
+    ((_, bo, _, id), cora) = (circle(12), signed_in("cora"))
+    rename(cora, sarah)
+    pin_one(cora, id, diamond)
+    pin_one(cora, id, cherry, 4, 4)
+    sew_all([cora, bo], id, ["aL/I aL%I", "aI%L bI/L"])
+    for rows in [cherry, diamond] {
+      expect bo.send(pinning(id, rows, 4, 4)) fails e and e.message.contains(apart(sarah))
+    }
+
+    expect bo.send(sewing_of(id, 0, 0)) fails e and e.message.starts_with(apart(sarah))
+
+    lists: List<Text> = [role(:tab, "Patterns"), "Journal", "Find patch 1", "Scores"]
+    tab = signed_in("admin").open_tab("/quilts/{id}")
+    check_sarah_is_apart(tab, lists)
+    check_sarah_is_apart(tab, [css("button", text: "Sew the rest"), "Go back"])
+    check_sarah_is_apart(tab, [css("button", text: "Take down"), "Cancel"])
+    check_sarah_is_apart(tab, [space_at(4, 4), "Indigo", "Sew it in", "Go back"])
+
+    cora.send(binding_of(id, 4, told: 1))
+    own = cora.open_tab("/quilts/{id}")
+    own.type("Patches shown", "1")
+    check_sarah_is_apart(own, ["Scores", "People", "Gallery", "Spring"] + lists)
   })
 }

@@ -8,6 +8,7 @@ import calls { Seen }
 import server/backend { After, Staff, Tx }
 import server/members
 import server/password_reset
+import ../share/naming { Name }
 import ./account
 import ./account { UserName }
 import ./account_mail
@@ -34,7 +35,7 @@ pub fn add_first_admin() {
 
 pub data Person {
   key id: Text,
-  name: Text,
+  name: Name,
   email: Text,
   role: Role,
   is_invited: Bool,
@@ -55,7 +56,7 @@ export query list(staff: Staff) -> List<Person> {
       or (member.role == staff.role and staff.role >= Role.admin.rank() and member.id != staff.id),
     may_clear_name: staff.role >= Role.admin.rank()
       and member.disabled
-      and account.name_of(database.state(), member.id) != names.cleared,
+      and Text(account.name_of(database.state(), member.id)) != names.cleared,
   })
 }
 
@@ -133,6 +134,6 @@ export mutation clear_name(_: Staff, edit db: State, edit tx: Tx, id: Text, seen
     fail calls.invalid("A name can only be cleared while its owner is disabled.")
   }
 
-  seen_name.check_unchanged(account.name_of(db, id))
+  seen_name.check_unchanged(Text(account.name_of(db, id)))
   db.names.put(id, names.cleared)
 }

@@ -69,7 +69,7 @@ test "an admin can disable another, even the first, but not themselves" with sce
 }
 
 pub fn names_listed(staff: TestClient) -> List<Text> {
-  staff.send(Server.people.list()).map(it => it.name).sorted()
+  staff.send(Server.people.list()).map(it => Text(it.name)).sorted()
 }
 
 test "a curator can correct an invitee's name, or withdraw them and end their link" with scenarios {

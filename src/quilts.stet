@@ -3,6 +3,7 @@ import server/backend { User }
 import ../share/designs { Design }
 import ../share/grids { Block, Piece, Space }
 import ../share/history { EndedSketch, Entry, patterns_of }
+import ../share/naming { Name }
 import ../share/patterns { Pattern }
 import ../share/plans { Plan, Title }
 import ../share/standings { Standing, standings }
@@ -14,7 +15,7 @@ pub data ShownQuilt {
   key id: Text,
   title: Title,
   plan: Plan,
-  curator: Text,
+  curator: Name,
   started_at: Moment,
   label: Label?,
   history: List<Entry>,
@@ -27,14 +28,14 @@ pub data ShownQuilt {
 pub data ShownSketch {
   key id: Text,
   author_id: Text,
-  author: Text,
+  author: Name,
   block: Block,
   worth: Int,
   may_take_down: Bool,
 }
 
 // A quilt gets its label when it's bound.
-pub data Label { binder: Text, bound_at: Moment, dedication: Text }
+pub data Label { binder: Name, bound_at: Moment, dedication: Text }
 
 // As much of a quilt as a list needs.
 pub data Summary {
@@ -111,7 +112,7 @@ fn label_of(db: State, quilt: state.Quilt) -> Label? {
   claim (result is none) == (quilt.binding is none)
   claim if (result, quilt.binding) is (some(label), some(binding)) {
     (label.bound_at, label.dedication) == (binding.bound_at, binding.dedication)
-      and label.binder == (db.names.row(binding.binder_id) else "")
+      and Str(label.binder) == (db.names.row(binding.binder_id) else "")
   }
 
   state.Binding { binder_id, bound_at, dedication } = try quilt.binding
@@ -189,7 +190,7 @@ spec fn is_as_saved(db: State, id: Str, entry: Entry) -> Bool {
   patch = db.patches.row((id, entry.space)) else return false
   entry.piece == Piece { design: patch.design, quilter_id: patch.quilter_id }
     and (entry.number, entry.sewn_at) == (patch.number, patch.sewn_at)
-    and entry.quilter == (db.names.row(patch.quilter_id) else "")
+    and Str(entry.quilter) == (db.names.row(patch.quilter_id) else "")
     and entry.note == db.notes.row((id, entry.space))
 }
 

@@ -177,7 +177,7 @@ fn compare(model: Model, members: [TestClient], id: Str) {
   expect members.map(member => left_for(member, id)) == names.map(name => model.left_for(name))
 
   quilt = members[0].send(Server.quilts.one(id))
-  expect quilt.sketches.reversed().map(it => (it.id, it.author, it.block, it.worth))
+  expect quilt.sketches.reversed().map(it => (it.id, Text(it.author), it.block, it.worth))
     == model.open.map(it => (it.id, it.author, it.drawing.block, it.worth))
   expect quilt.sketched == Map.of(
     model.open.flat_map(it => it.drawing.designs.map((space, drawn) => (space, drawn))),
@@ -189,7 +189,7 @@ fn compare(model: Model, members: [TestClient], id: Str) {
     it => it.sketches.map(ended => "{it.number} {ended.outcome.name} {ended.author}")
   ) == model.endings
   expect history.map(it => it.number) == List.filled_by(model.sewn.size, i => i + 1)
-  expect history.map(it => (it.space, Piece { ..it.piece, quilter_id: it.quilter }))
+  expect history.map(it => (it.space, Piece { ..it.piece, quilter_id: Text(it.quilter) }))
     == model.sewn.map(it => (it.space, it.piece))
 
   open = members[0].send(Server.quilts.in_progress()).filter(it => it.id == id)
@@ -197,7 +197,7 @@ fn compare(model: Model, members: [TestClient], id: Str) {
   expect (open.size, bound.size) == if model.is_bound { (0, 1) } else { (1, 0) }
   summary = (open + bound)[0]
   expect summary.pieces == history.map(it => (it.space, it.piece))
-  expect names.map(name => summary.standings.filter(it => it.name == name).sum(it => it.points))
+  expect names.map(name => summary.standings.filter(it => Text(it.name) == name).sum(it => it.points))
     == names.map(name => model.points_for(name))
 }
 

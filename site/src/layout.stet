@@ -47,7 +47,7 @@ pub view Shell(children: view()) in Layout {
       </nav>
       <div class="row">
         <a href="/account" aria-label="Your account" class="account-link">
-          <Avatar name={@name}/><span class="wide-only">{@name}</span>
+          <Avatar name={Str(@name)}/><span class="wide-only">{@name}</span>
         </a>
         <button class="ghost small" on.click={Server.sign_out("/")}>"Sign out"</button>
       </div>

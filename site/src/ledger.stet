@@ -4,6 +4,7 @@ import widgets/relative_time { RelativeTime }
 import widgets/tabs
 import ../../share/grids { Grid, Space }
 import ../../share/history { Entry, grid_of, names_in, patterns_of, sketchers_in }
+import ../../share/naming { Name }
 import ../../share/patterns { Pattern }
 import ./cloth { BlockPicture, Swatch }
 import ./demonstration { SymmetryButtons }
@@ -74,8 +75,8 @@ view PatternList(history: [Entry], edit spotlight: Spotlight?) {
 view PatternRow(
   pattern: Pattern,
   grid: Grid,
-  names: Map<Text, Text>,
-  sketcher: Text?,
+  names: Map<Text, Name>,
+  sketcher: Name?,
   edit spotlight: Spotlight?,
 ) {
   block = pattern.block

@@ -42,7 +42,7 @@ view PeopleScreen() at "/people" in Shell {
 }
 
 view PersonRow(person: Person, is_admin: Bool) {
-  live decision = calls.deciding_on(person.name)
+  live decision = calls.deciding_on(Text(person.name))
 
   fn clear_name() {
     if await dialog.confirm(

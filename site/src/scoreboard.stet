@@ -27,7 +27,7 @@ pub view Scoreboard(history: [Entry], edit spotlight: Spotlight?) {
             on.click={@spotlight = toggled(@spotlight, :quilter(row.id))}
           >
             <span class="place">{row.place}</span>
-            <Avatar name={row.name}/>
+            <Avatar name={Str(row.name)}/>
             <span class="name">{row.name}</span>
           </button>
         } else if field == "points" {

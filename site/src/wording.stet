@@ -26,5 +26,5 @@ pub fn share_of(finished: [Pattern], my_id: Str) -> Text {
 pub fn top_score(standings: [Standing]) -> Text {
   leaders = standings.filter(quilter => quilter.place == 1 and quilter.points > 0)
   best = leaders.first() else return "Nobody scored"
-  "Top score: {locale.list(leaders.map(leader => leader.name))}, with {points(best.points)}"
+  "Top score: {locale.list(leaders.map(leader => "{leader.name}"))}, with {points(best.points)}"
 }
