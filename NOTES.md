@@ -25,7 +25,8 @@ None.
 - A new name has a visible letter or digit, in any script.
 - A name that's refused gets its reason at the name's field, changes nothing and mails nothing.
 - Names that an earlier release saved stay, even if they're shared or look blank.
-- A new name has none of the hidden characters that reorder a line, so it can't turn round the points or the address beside it.
+- No name changes how the text or the points beside it read. Wherever it's shown it reads in its own direction, and the words, numbers and other names around it keep their order. That goes for names that are already saved.
+- A new name has none of Unicode's nine direction overrides, embeddings and isolates. One that was saved with them is shown without them. Right-to-left letters and marks are accepted.
 - A name is only removed along with its account, as when an invitation is withdrawn.
 - The name of someone who has sewn into a quilt, started one or bound one is never removed.
 - The name of a sketch's author follows the same rules as a quilter's.

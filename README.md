@@ -52,7 +52,7 @@ Nobody can choose a name that another account has, whatever its case, spaces or 
 - A new name has a visible letter or digit, and no other account has it. Only "Former quilter", and the "Admin" who is added as the server starts, can be given out twice.
 - A name only becomes "Former quilter" when an admin clears it, while its owner is disabled.
 - Once someone has sewn, sketched, started or bound a quilt, their name is never removed. Apart from clearing it, only they can change it. For inviting someone or withdrawing an invitation, this is checked on every call.
-- A new name shouldn't turn round the text beside it. The proof covers just nine hidden characters: Unicode's direction overrides, embeddings and isolates. Right-to-left marks are accepted, and can still garble the points beside a name (see REVIEWS.md).
+- A new name has none of nine hidden characters: Unicode's direction overrides, embeddings and isolates. That no name turns round the text beside it is only tested.
 
 **Proved of the scoring,** in share/:
 - The patterns found for a patch are exactly the blocks around it that are full, have two or more contributors, and have a symmetry. Each is found once.
@@ -93,6 +93,7 @@ Nobody can choose a name that another account has, whatever its case, spaces or 
 - Where a drawing's symmetries repeat a patch, and the reason that's given when a sketch is refused.
 - That a fair request to start, rename, bind or discard a quilt, to remove a note, to change an account or to clear a name succeeds, even if there are fewer sketches than the curator was told of.
 - That an attempt to join gets one answer for every address, and that neither it nor a refused name mails anything.
+- That a name, new or already saved, is set apart from its line wherever it's shown, if it has anything right to left in it. The tests read the characters that do this. That Chromium then draws the line in order was measured by hand.
 - That uninvited accounts, and shared or blank names, from an earlier release still work.
 - That a new quilt has the title and the terms that were asked for, that sewing reports the patterns that it saved, and that binding is refused if the curator hasn't seen every patch.
 - That visitors learn nothing of quilts, sketches or names, and members nothing of addresses, even from a count or a refusal.
@@ -101,7 +102,7 @@ Nobody can choose a name that another account has, whatever its case, spaces or 
 - That each rule refuses what it should. src/rules.tests breaks them all on purpose.
 
 ## Reading the code
-- share/ has the game, which both sides use. Read designs, grids, symmetry, patterns and drawings.stet in that order. symmetry_proof.stet has only lemmas.
+- share/ has the game, which both sides use. Read designs, grids, symmetry, patterns and drawings.stet in that order. symmetry_proof.stet has only lemmas, and naming.stet says how a name is shown.
 - src/ is the server. state.stet has what's saved, rules.stet how it may change, and access.stet who may do what. names.stet says when two names are the same, and sewing_proof.stet has only lemmas and what they speak of. No table is private, since every member may see every quilt.
 - site/ is the page, which starts in site/src/app.stet.
 - proofs/ has the proofs that took a long search. `stet prove` writes it.

@@ -7,6 +7,7 @@ import server/store
 import ../share/designs { Design }
 import ../share/drawings { Drawing, Outcome }
 import ../share/grids { Block, Grid, Piece, Space }
+import ../share/naming
 import ../share/patterns { Pattern }
 import ../share/plans { Dedication, Plan, Title }
 import ./names
@@ -17,13 +18,9 @@ import ./rules
 pub type UserName = Text
   where not it.is_blank() and it.char_count() <= 100, "Enter a name of up to 100 characters."
 
-// A name is shown in the same line as points and addresses. These are Unicode's embeddings,
-// overrides and isolates, whose effect on the direction of writing runs on past the name's end.
 // This isn't in UserName's `where`, so that a name that an earlier release saved can still be read
 // and changed.
-pub fn can_reorder_its_line(name: Str) -> Bool {
-  name.chars.any(c => c is '\u{202a}'..='\u{202e}' | '\u{2066}'..='\u{2069}')
-}
+pub fn can_reorder_its_line(name: Str) -> Bool { name.chars.any(naming.runs_on) }
 
 // This isn't a unique index. Names from an earlier release may be shared, and so may the two in
 // names.stet that the server gives out.
