@@ -1,0 +1,104 @@
+// Showing a sketch, a pattern or a quilter on the quilt, while the lists change.
+import test_tabs { BrowserTab, css, role, wait }
+import server/scenarios { TestClient }
+import ../share/drawings { diamond }
+import ./account { signed_in }
+import ./curating { binding_of }
+import ./main { play }
+import ./sewing { sew_all, sew_one }
+import ./sketching { circle, pinning }
+
+with scenarios, test_tabs
+
+const the_sketch = "Show Dee's 2×2 at row 1, column 1"
+const the_diamond = "Show the 2×2 at row 1, column 1"
+
+// Ann and Bo sew a cherry block at (4, 1). Dee pins the diamond, and Bo sews its top right. The
+// sketch's id is last.
+fn diamond_begun() -> (TestClient, TestClient, TestClient, Text, Text) {
+  (ann, bo, dee, id) = circle(12)
+  sew_all([ann, bo], id, ["", "", "", "aC bC", "aC bC"])
+  sketch_id = dee.send(pinning(id, diamond))
+  sew_one(bo, id, 0, 1, "L%I")
+  (ann, bo, dee, id, sketch_id)
+}
+
+// The cherry block is finished by patch 4 and the diamond by patch 8. Patch 9 is Dee's only one.
+fn bound_quilt() -> BrowserTab {
+  (ann, _, dee, id, _) = diamond_begun()
+  sew_all([ann], id, ["aL/I", "aI%L aI/L"])
+  sew_one(dee, id, 5, 5)
+  signed_in("cora").send(binding_of(id, 9))
+  ann.open_tab("/quilts/{id}")
+}
+
+// What's over the patches. An outline is given by its top row, counted from 1.
+fn marks(tab: BrowserTab) -> List<Text> {
+  var found = List<Text>()
+  if tab.count(css(".board .shade")) > 0 { found.push("fading") }
+  if tab.count(css(".board .sign, .board .gap")) > 0 { found.push("symmetry") }
+  for row in 1..=5 {
+    for _ in 0..tab.count(css(".outline .thread[y='{row * 40 - 37}']")) {
+      found.push("outline {row}")
+    }
+  }
+
+  found
+}
+
+test "the fading goes when the rest of the sketch that's shown is sewn" {
+  play(() => {
+    (ann, _, _, id, _) = diamond_begun()
+    tab = ann.open_tab("/quilts/{id}")
+    tab.click(the_sketch)
+    expect marks(tab) == ["fading"]
+    for target in ["Sew the rest of Dee's 2×2 at row 1, column 1", "Sew 3 patches"] {
+      tab.click(target)
+    }
+
+    expect marks(tab) == ["outline 1", "outline 4"]
+    expect tab.texts(css("tbody tr")) == ["1 A Ann 5 2 20", "2 B Bo 3 2 8"]
+  })
+}
+
+type Event = spoiled | taken_down | followed
+
+test "a sketch stays shown until someone spoils it or takes it down" {
+  set_time_limit(3m)
+  play(() => {
+    (ann, bo, dee, id, sketch_id) = diamond_begun()
+    (tab, event) = (ann.open_tab("/quilts/{id}"), each(Event.all))
+    tab.click(the_sketch)
+    match event {
+      :spoiled => sew_one(bo, id, 0, 0, "C")
+      :taken_down => dee.send(Server.sketching.take_down(id, sketch_id))
+      :followed => sew_one(bo, id, 0, 0, "L/I")
+    }
+
+    wait(3s)
+    expect marks(tab) == [if event == :followed { "fading" } else { "outline 4" }]
+  })
+}
+
+test "a pattern stays shown until the replay is wound back past it" {
+  play(() => {
+    tab = bound_quilt()
+    for target in [role(:tab, "Patterns"), the_diamond] { tab.click(target) }
+    tab.type("Patches shown", "8")
+    expect marks(tab) == ["fading", "symmetry"]
+    tab.type("Patches shown", "5")
+    expect marks(tab) == ["outline 4"]
+    tab.type("Patches shown", "9")
+    expect marks(tab) == ["outline 1", "outline 4"]
+  })
+}
+
+test "a quilter stays shown until the replay is wound back past their first patch" {
+  play(() => {
+    tab = bound_quilt()
+    tab.click("Show Dee's patches")
+    expect marks(tab) == ["fading"]
+    tab.type("Patches shown", "8")
+    expect marks(tab) == ["outline 1", "outline 4"]
+  })
+}
