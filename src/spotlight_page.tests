@@ -6,7 +6,7 @@ import ./account { signed_in }
 import ./curating { binding_of }
 import ./main { play }
 import ./sewing { sew_all, sew_one }
-import ./sketching { circle, pinning }
+import ./sketching { circle, pin_one, pinning }
 
 with scenarios, test_tabs
 
@@ -100,5 +100,65 @@ test "a quilter stays shown until the replay is wound back past their first patc
     expect marks(tab) == ["fading"]
     tab.type("Patches shown", "8")
     expect marks(tab) == ["outline 1", "outline 4"]
+  })
+}
+
+// ## The quilt is faded just while there's a button to turn that off
+
+// The labels of the buttons that show something, in the list that's open.
+fn pictures(tab: BrowserTab) -> List<Text> {
+  rows = tab.count(css(".ledger :is(li, tbody tr) .plain"))
+  List.filled_by(rows, i => tab.name_of(css(".ledger :is(li, tbody tr):nth-child({i + 1}) .plain")))
+}
+
+test "whatever is shown at one point of a replay is shown at another just if it's listed there" {
+  set_time_limit(3m)
+  play(() => {
+    // This has more patterns than their list shows at first.
+    (ann, bo, dee, id) = circle(12)
+    sew_all([ann, bo, dee], id, ["aL aL aL aL", "bL bL bL bL", "aL aL aL aL", "cL cL cL cL"])
+    signed_in("cora").send(binding_of(id, 16))
+    (tab, list) = (ann.open_tab("/quilts/{id}"), each("Scores", "Patterns"))
+    tab.click(role(:tab, list))
+    stops = [0, 6, 11, 16]
+    var listed = Map<Int, List<Text>>()
+    for stop in stops {
+      tab.type("Patches shown", "{stop}")
+      listed[stop] = pictures(tab)
+    }
+
+    for start, choices in listed {
+      for picture in choices {
+        for end in stops {
+          tab.type("Patches shown", "{start}")
+          tab.click(picture)
+          tab.type("Patches shown", "{end}")
+          is_there = end >= start or listed.get(end)?.has(picture) == true
+          expect marks(tab).has("fading") == is_there and pictures(tab).has(picture) == is_there
+          tab.click(css("#space-5-5"))
+        }
+      }
+    }
+  })
+}
+
+test "a sketch is shown while it's listed, whatever becomes of others, even in its place" {
+  play(() => {
+    (ann, bo, dee, id, sketch_id) = diamond_begun()
+    tab = ann.open_tab("/quilts/{id}")
+    tab.click(the_sketch)
+    other = bo.send(pinning(id, diamond, 1, 4))
+    wait(3s)
+    bo.send(Server.sketching.take_down(id, other))
+    wait(3s)
+    expect marks(tab) == ["fading"]
+
+    // Her page hears of both at once.
+    tab.set_network(:offline)
+    dee.send(Server.sketching.take_down(id, sketch_id))
+    pin_one(bo, id, diamond)
+    tab.set_network(:ok)
+    wait(10s)
+    expect marks(tab) == ["outline 4"] and tab.is_visible("Show Bo's 2×2 at row 1, column 1")
   })
 }
