@@ -91,6 +91,8 @@ None.
 - A quilt can be bound while it has empty spaces. A full one waits for its curator.
 - Binding is refused once if a patch has come since the curator opened the dialog.
 - Five patterns are outlined at first: the newest on an open quilt, and the best on a bound one. The reader can ask for all or none.
+- Showing a sketch, a pattern or a quilter fades the rest of the quilt. Once it's no longer in its list, the fading and its marks go, and the reader's outlines are back. It doesn't come back if the replay moves on again.
+- While it's still listed it stays shown, until the reader presses it again, shows something else, chooses a space, changes tab or starts drawing. A pattern that's shown keeps its row, even if newer ones would push it among the older patterns.
 - Outlines are clear on every fabric. Those that overlap get different threads and run side by side, which is certain for up to five.
 - On a phone of 390 by 800, choosing an empty space brings it, the picker and "Sew it in" into view together.
 - A sketch is worth the points that its own block would score if two people sewed it.

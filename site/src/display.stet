@@ -2,6 +2,7 @@
 import ../../share/grids { Space }
 import ../../share/history { Entry, grid_of, patterns_of }
 import ../../share/plans { Plan }
+import ../../src/quilts { ShownSketch }
 import ./board { Board }
 import ./ledger { Ledger }
 import ./marks { Outlines }
@@ -16,6 +17,7 @@ pub view Display(
   quilt_id: Str,
   plan: Plan,
   history: [Entry],
+  sketches: [ShownSketch] = [],
   is_open: Bool,
   chosen: Space?,
   edit spotlight: Spotlight?,
@@ -33,6 +35,13 @@ pub view Display(
   fn choose(space: Space) {
     @spotlight = none
     on.choose(space)
+  }
+
+  // The button that would turn the light off goes with its row.
+  task end_spotlight {
+    run while @spotlight is some(lit) and not lit.is_listed(history, sketches)
+
+    @spotlight = none
   }
 
   // On a phone, the quilt may have been scrolled away to reach the lists.

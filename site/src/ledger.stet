@@ -53,11 +53,16 @@ view PatternList(history: [Entry], edit spotlight: Spotlight?) {
   // A large quilt can have over a thousand, and each row has a picture.
   var limit = 10
 
+  // One that's being shown keeps its row, even if newer ones push it past the limit.
+  fn has_row(index: Int, pattern: Pattern) -> Bool {
+    index < @limit or (@spotlight is some(:pattern(block, _)) and block == pattern.block)
+  }
+
   if @newest_first.is_empty() {
     <p class="empty">"No patterns yet. It takes two people and a 2×2 block to make the first."</p>
   }
   <ul class="list patterns">
-    for pattern in @newest_first[..min(@limit, @newest_first.size)] key pattern.block {
+    for index, pattern in @newest_first if has_row(index, pattern) key pattern.block {
       <PatternRow
         pattern={pattern}
         grid={@grid}

@@ -1,11 +1,22 @@
 // Picks out part of a quilt, by dimming the rest.
 import ../../share/grids { Block, Grid, Space }
+import ../../share/history { Entry }
 import ../../share/plans { Plan }
 import ../../share/symmetry { Symmetry }
+import ../../src/quilts { ShownSketch }
 import ./cloth { unit }
 import ./demonstration { Demonstration }
 
-pub type Spotlight = quilter(id: Text) | pattern(Block, Symmetry) | sketch(Block)
+pub type Spotlight = quilter(id: Text) | pattern(Block, Symmetry) | sketch(id: Text, Block)
+
+// Whether what it shows is in the scores, the patterns or the open sketches.
+pub fn Spotlight.is_listed(self, history: [Entry], sketches: [ShownSketch]) -> Bool {
+  match self {
+    :quilter(id) => history.any(entry => entry.piece.quilter_id == id)
+    :pattern(block, _) => history.any(entry => entry.patterns.any(it => it.block == block))
+    :sketch(id, _) => sketches.any(it => it.id == id)
+  }
+}
 
 // Picking what's already lit turns the light off.
 pub fn toggled(current: Spotlight?, picked: Spotlight) -> Spotlight? {
@@ -18,7 +29,7 @@ pub view Beam(spotlight: Spotlight, plan: Plan, grid: Grid) {
       plan={plan}
       lit={grid.keys().filter(it => grid.get(it)?.quilter_id == id)}
     />
-    :sketch(block) => <Shade plan={plan} lit={block.spaces()}/>
+    :sketch(_, block) => <Shade plan={plan} lit={block.spaces()}/>
     :pattern(block, symmetry) => {
       <Shade plan={plan} lit={block.spaces()}/>
       <Demonstration key={(block, symmetry)} grid={grid} block={block} symmetry={symmetry}/>

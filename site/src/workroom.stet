@@ -102,6 +102,7 @@ pub view Workroom(quilt: ShownQuilt, basket: Basket, my_id: Str, on.sew_the_rest
     quilt_id={quilt.id}
     plan={quilt.plan}
     history={quilt.history}
+    sketches={quilt.sketches}
     is_open={true}
     chosen={@chosen}
     spotlight={edit @spotlight}
@@ -120,7 +121,7 @@ pub view Workroom(quilt: ShownQuilt, basket: Basket, my_id: Str, on.sew_the_rest
         quilt={quilt}
         on.pick={
           @shows_sketches = true
-          @spotlight = toggled(@spotlight, :sketch(value.block))
+          @spotlight = toggled(@spotlight, :sketch(value.id, value.block))
         }
         on.sew={on.sew_the_rest(value)}
       >
