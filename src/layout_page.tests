@@ -7,8 +7,9 @@ import ../share/fabrics { Fabric }
 import ../share/grids { design, Space }
 import ../share/plans { Plan }
 import ./account { joined, sign_in_by_form, signed_in }
-import ./curating { begun_by, binding_of, small_plan }
+import ./curating { begun_by, binding_of, curator, small_plan }
 import ./main { play }
+import ./names { rename }
 import ./people { id_of }
 import ./sewing { new_quilt, sew_all }
 import ./sketching { pin_one }
@@ -73,6 +74,19 @@ test "a curator's long name doesn't make a quilt wider than a phone" {
     tab = admin.open_tab("/quilts/{begun_by(admin)}")
     tab.resize(390, 800)
     expect not tab.overflows_horizontally(css("html"))
+  })
+}
+
+test "on a tablet, a curator's name leaves the link to the People screen clear" {
+  set_time_limit(3m)
+  play(() => {
+    cora = curator("Cora")
+    rename(cora, "Cora Fitzgerald")
+    tab = cora.open_tab("/")
+    tab.resize(820, 1180)
+    expect not tab.bounding_box("People").overlaps(tab.bounding_box("Your account"))
+    tab.click("People")
+    expect tab.address() == "/people"
   })
 }
 
