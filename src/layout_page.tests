@@ -90,6 +90,64 @@ test "on a tablet, a curator's name leaves the link to the People screen clear" 
   })
 }
 
+// What's wrong with the top bar at this width. It measures every link and button that's there.
+fn faults_in_bar(tab: BrowserTab, width: Int) -> List<Text> {
+  tab.resize(width, 1180)
+  controls = css(".shell > header :is(a, button)")
+  (bar, boxes) = (tab.bounding_box(css(".shell > header")), tab.bounding_boxes(controls))
+  var faults = List<Text>()
+  if tab.overflows_horizontally(controls) { faults.push("{width}: one spills out of its box") }
+  for i, box in boxes {
+    if box.x < 0.0 or box.x + box.width > F64(width) { faults.push("{width}: {i} is off the side") }
+    if box.overlaps(bar) and box.height > bar.height {
+      faults.push("{width}: {i} is taller than the bar")
+    }
+
+    if box.width < 24.0 { faults.push("{width}: {i} is too narrow to press") }
+    if boxes[..i].any(other => other.overlaps(box)) { faults.push("{width}: {i} covers another") }
+  }
+
+  faults
+}
+
+test "nothing in the top bar covers anything or runs off the side, whatever the name and width" {
+  set_time_limit(5m)
+  play(() => {
+    cora = curator("Cora")
+    names: List<Text> = [
+      "Cora Fitzgerald",
+      "Christopher Montgomery",
+      "W".repeat(100),
+      "ש".repeat(100),
+      "Cora",
+    ]
+    rename(cora, each(names))
+    tab = if each(false, true) { phone_of("Cora", "/") } else { cora.open_tab("/") }
+    widths = [390, 769, 820, 844, 900, 1024] + List.filled_by(31, i => 320 + 32 * i)
+    expect widths.flat_map(width => faults_in_bar(tab, width)) == []
+  })
+}
+
+test "each link in the top bar can be pressed at any width, beside the longest name" {
+  set_time_limit(5m)
+  play(() => {
+    cora = curator("Cora")
+    rename(cora, "W".repeat(100))
+    tab = cora.open_tab("/")
+    for width in [320, 390, 769, 820, 844, 900, 1024, 1280] {
+      tab.resize(width, 1180)
+      for (link, address) in [("People", "/people"), ("Your account", "/account")] {
+        tab.click(link)
+        expect tab.address() == address
+      }
+    }
+
+    tab.resize(769, 1180)
+    tab.click("Sign out")
+    expect tab.is_visible("Sign in")
+  })
+}
+
 test "every screen fits a phone, with the longest of everything that people can write" {
   set_time_limit(3m)
   play(() => {
