@@ -95,6 +95,7 @@ None.
 - While it's still listed it stays shown, until the reader presses it again, shows something else, chooses a space, changes tab or starts drawing. A pattern that's shown keeps its row, even if newer ones would push it among the older patterns.
 - Outlines are clear on every fabric. Those that overlap get different threads and run side by side, which is certain for up to five.
 - On a phone of 390 by 800, choosing an empty space brings it, the picker and "Sew it in" into view together.
+- At every width from 320 to 1280, nothing in the top bar covers anything else or runs off the side. A long name is shortened there. Below 1024 a tablet's links have no icons, and below 800 only the avatar stands for the name.
 - A sketch is worth the points that its own block would score if two people sewed it.
 - A drawing starts from what's sewn or sketched in its block. Each patch that's drawn is repeated wherever the symmetries that are then chosen take it, even over those, and a space that then differs from them is marked.
 - A patch that lies on a mirror or at the center of a turn stays as it was drawn, even if that breaks the symmetry.

@@ -1,2 +1,11 @@
-.account-link { display: flex; align-items: center; gap: .5rem; color: inherit; text-decoration: none }
+/* The bar's links keep their width, and the name takes what's left. */
+nav { flex: none }
+.account { flex: 1 1 0; flex-wrap: nowrap; justify-content: end; min-width: min-content }
+.account button { flex: none }
+.account-link { display: grid; grid-auto-flow: column; grid-template-columns: max-content; grid-auto-columns: minmax(0, auto); align-items: center; gap: .5rem; color: inherit; text-decoration: none }
 .account-link .wide-only { max-width: 10rem; overflow: hidden; text-overflow: ellipsis; white-space: nowrap }
+
+/* Hardly a letter of it would fit. */
+@media (width < 50rem) {
+  .account-link .wide-only { display: none }
+}

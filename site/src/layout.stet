@@ -45,9 +45,9 @@ pub view Shell(children: view()) in Layout {
           <NavLink to="/people" icon={icons.users}>"People"</NavLink>
         }
       </nav>
-      <div class="row">
+      <div class="row account">
         <a href="/account" aria-label="Your account" class="account-link">
-          <Avatar name={Str(@name)}/><span class="wide-only">{@name}</span>
+          <Avatar name={Str(@name)}/><span class="wide-only" dir="auto">{@name}</span>
         </a>
         <button class="ghost small" on.click={Server.sign_out("/")}>"Sign out"</button>
       </div>
