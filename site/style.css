@@ -32,6 +32,9 @@ q { font: italic 1.05rem var(--font-heading) }
 .sign-in-again > .row { order: -1 }
 .sign-in-again::backdrop { background: var(--background) }
 
+/* Some letters are far wider than its circle. */
+.shell > header .avatar { overflow: hidden }
+
 /* On a tablet, the top bar hasn't room for its links' icons. */
 @media (48rem < width < 64rem) {
   .shell > header nav svg { display: none }
