@@ -98,6 +98,7 @@ Nobody can choose a name that another account has, whatever its case, spaces or 
 - That a new quilt has the title and the terms that were asked for, that sewing reports the patterns that it saved, and that binding is refused if the curator hasn't seen every patch.
 - That visitors learn nothing of quilts, sketches or names, and members nothing of addresses, even from a count or a refusal.
 - Everything that the page shows, including previews, hints, the replay and its warnings, and that it sends the patch, drawing or number of patches that the person chose. src/layout_page.tests follows the links, and measures what fits on a phone, and the top bar at widths from 320 to 1280. That outlines and sketches are clear on the fabrics was only judged by eye.
+- That looking something up in a list leaves a drawing alone, and that the quilt is only faded for something that's still listed.
 - Races, lost replies, crashes and restarts. test/largest_quilt.py also has 22 people sketch and fill the largest quilt on the built server, both a patch at a time and by sewing the rest.
 - That each rule refuses what it should. src/rules.tests breaks them all on purpose.
 
