@@ -82,6 +82,9 @@ export mutation bind(
   sketching.drop_open(edit db.sketches, id, told)
   quilt.binding = Binding { binder_id: tx.user_id, bound_at: tx.now, dedication }
   db.quilts.put(id, quilt)
+
+  // The rules ask this of a bound quilt.
+  prove db.open_sketches(id).is_empty()
 }
 
 // For a quilt that was started by mistake.
