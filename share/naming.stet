@@ -14,7 +14,9 @@ pub Name is Shown {
     // Whatever could end the isolate early, or keep it from ending, goes first.
     var tamed = ""
     for c in Str(self).chars {
-      if not runs_on(c) { tamed.push_char(if ends_a_paragraph(c) { ' ' } else { c }) }
+      if not runs_on(c) {
+        tamed.push_char(if ends_a_paragraph(c) { ' ' } else { c })
+      }
     }
 
     if tamed.chars.any(is_right_to_left) { "{isolate}{tamed}{end_of_isolate}" } else { tamed }

@@ -197,8 +197,9 @@ fn compare(model: Model, members: [TestClient], id: Str) {
   expect (open.size, bound.size) == if model.is_bound { (0, 1) } else { (1, 0) }
   summary = (open + bound)[0]
   expect summary.pieces == history.map(it => (it.space, it.piece))
-  expect names.map(name => summary.standings.filter(it => Text(it.name) == name).sum(it => it.points))
-    == names.map(name => model.points_for(name))
+  expect names.map(
+    name => summary.standings.filter(it => Text(it.name) == name).sum(it => it.points)
+  ) == names.map(name => model.points_for(name))
 }
 
 // Returns each person's points.

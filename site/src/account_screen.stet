@@ -31,7 +31,13 @@ view NameForm(name: account.UserName) {
     }
   >
     <fieldset name="name">
-      <Field label="The name on your patches" value={edit @draft} required autocomplete="name" dir="auto"/>
+      <Field
+        label="The name on your patches"
+        value={edit @draft}
+        required
+        autocomplete="name"
+        dir="auto"
+      />
     </fieldset>
     <button>"Change name"</button>
   </form>
