@@ -1,4 +1,4 @@
-import ./grids { design, sketched }
+import ./grids { design, grid_from }
 
 pub const diamond: List<Str> = ["L/I L%I", "I%L I/L"]
 pub const hourglass: List<Str> = ["L%I L/I", "I/L I%L"]
@@ -34,6 +34,6 @@ test "drawings only clash in a space that they share" {
   expect drawn(diamond).clash_with(drawn(hourglass, 1, 2)) is none
   expect drawn(diamond).clash_with(drawn(cherry, 1, 3)) is none
   expect drawn(diamond).clash_with(drawn(cherry, 2, 2)) == Space { row: 1, column: 1 }
-  expect drawn(diamond).clash_with_patches(sketched(["aL/I . aC"])) is none
-  expect drawn(diamond).clash_with_patches(sketched(["aL/I aC"])) == Space { row: 0, column: 1 }
+  expect drawn(diamond).clash_with_patches(grid_from(["aL/I . aC"])) is none
+  expect drawn(diamond).clash_with_patches(grid_from(["aL/I aC"])) == Space { row: 0, column: 1 }
 }

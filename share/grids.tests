@@ -3,9 +3,13 @@ import ./fabrics { Fabric }
 
 // Reads a design such as "L", "L/I" or "L%I". The letters are linen, indigo and cherry, with the
 // upper one first. A / is a rising seam, and a % is a falling one.
-pub fn design(sketch: Str) -> Design {
-  if sketch.size == 1 { return plain(fabric(sketch[0])) }
-  pieced(if sketch[1] == '/' { :rising } else { :falling }, fabric(sketch[0]), fabric(sketch[2]))
+pub fn design(notation: Str) -> Design {
+  if notation.size == 1 { return plain(fabric(notation[0])) }
+  pieced(
+    if notation[1] == '/' { :rising } else { :falling },
+    fabric(notation[0]),
+    fabric(notation[2]),
+  )
 }
 
 fn fabric(letter: u8) -> Fabric {
@@ -19,7 +23,7 @@ fn fabric(letter: u8) -> Fabric {
 
 // Reads rows such as "aL bL/I .". Each patch is its quilter's initial and a design, and a dot is an
 // empty space.
-pub fn sketched(rows: [Str]) -> Grid {
+pub fn grid_from(rows: [Str]) -> Grid {
   var grid = Grid()
   for row, line in rows {
     for column, word in line.words().list() {
@@ -37,7 +41,7 @@ test "a corner is in one block of each size, and the next space along is in two"
 }
 
 test "a block is finished once it has no empty space" {
-  grid = sketched(["aL aL aL", "aL aL ."])
+  grid = grid_from(["aL aL aL", "aL aL ."])
   expect Block { top: 0, left: 0, size: 2 }.is_finished(grid)
   expect not Block { top: 0, left: 1, size: 2 }.is_finished(grid)
 }

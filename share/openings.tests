@@ -1,4 +1,4 @@
-import ./grids { sketched }
+import ./grids { grid_from }
 import ./patterns { Alteration, altered, Near, would_finish }
 
 fn plan_of(rows: Int) -> Plan {
@@ -6,7 +6,7 @@ fn plan_of(rows: Int) -> Plan {
 }
 
 fn places(rows: [Str], quilter_id: Str) -> List<Text> {
-  openings(plan_of(4), sketched(rows), quilter_id).map(space => "{space.row} {space.column}")
+  openings(plan_of(4), grid_from(rows), quilter_id).map(space => "{space.row} {space.column}")
 }
 
 test "a block that one person began is an opening only for others" {

@@ -1,9 +1,9 @@
 import ./designs { pieced }
-import ./grids { sketched }
+import ./grids { grid_from }
 import ./symmetry { seen_by_eye }
 
 fn whole(rows: [Str]) -> Pattern? {
-  pattern_in(sketched(rows), Block { top: 0, left: 0, size: rows.size })
+  pattern_in(grid_from(rows), Block { top: 0, left: 0, size: rows.size })
 }
 
 test "each patch earns its quilter a point for each symmetry" {
@@ -17,7 +17,7 @@ test "each patch earns its quilter a point for each symmetry" {
 test "a block of one color earns a point a patch, unlike one that repeats a pair of triangles" {
   expect whole(["aL aL", "bL bL"])?.points() == 4
   expect whole(["aL aL aL", "bL bI bL", "aL aL aL"])?.points() == 54
-  expect not is_one_color(sketched(["aL/I aL/I", "bL/I bL/I"]), Block { top: 0, left: 0, size: 2 })
+  expect not is_one_color(grid_from(["aL/I aL/I", "bL/I bL/I"]), Block { top: 0, left: 0, size: 2 })
 }
 
 test "a block doesn't score if it's one person's, unfinished or lopsided" {
@@ -27,14 +27,14 @@ test "a block doesn't score if it's one person's, unfinished or lopsided" {
 }
 
 test "one patch can finish patterns of several sizes, but none that it's outside" {
-  grid = sketched(["aL bI aL aL", "bI aC bI bI", "aL bI aL"])
+  grid = grid_from(["aL bI aL aL", "bI aC bI bI", "aL bI aL"])
   found = patterns_around(grid, Space { row: 1, column: 1 })
   expect found.map(it => (it.block.top, it.block.left, it.block.size, it.points()))
     == [(0, 0, 2, 4), (0, 1, 2, 4), (1, 0, 2, 4), (1, 1, 2, 4), (0, 0, 3, 54)]
 }
 
 test "the whole of the largest quilt can be a pattern" {
-  grid = sketched(List.filled(16, "aL bL ".repeat(8)).map(row => row[..]))
+  grid = grid_from(List.filled(16, "aL bL ".repeat(8)).map(row => row[..]))
   expect patterns_around(grid, Space { row: 15, column: 15 }).last()?.points() == 256
 }
 
@@ -43,7 +43,7 @@ pub type Alteration = hole | other_hand | indigo | triangles(Cut, Bool)
 
 // This begins with one person's linen quilt, since a random one has hardly any large patterns.
 pub fn altered(alterations: [(Near, Near, Alteration)]) -> Grid {
-  var grid = sketched(List.filled(5, "aL aL aL aL aL"))
+  var grid = grid_from(List.filled(5, "aL aL aL aL aL"))
   for (row, column, alteration) in alterations {
     space = Space { row, column }
     var piece = grid.swap_remove(space) else continue

@@ -1,10 +1,10 @@
-import ./grids { Grid, sketched }
+import ./grids { Grid, grid_from }
 import ./patterns { would_finish }
 
 // Everyone has the same name, so only their ids tell them apart.
 fn played(rows: [Str]) -> List<Entry> {
   var grid = Grid(), entries = List<Entry>()
-  for space, piece in sketched(rows) {
+  for space, piece in grid_from(rows) {
     finished = would_finish(grid, space, piece)
     grid[space] = piece
     entries.push(Entry {

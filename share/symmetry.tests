@@ -1,10 +1,10 @@
 import ./designs { Cut, Design, pieced }
 import ./drawings { diamond, Drawing, drawn }
 import ./fabrics { Fabric }
-import ./grids { design, Piece, sketched }
+import ./grids { design, Piece, grid_from }
 
 fn found_in(rows: [Str]) -> List<Symmetry> {
-  symmetries_of(sketched(rows), Block { top: 0, left: 0, size: rows.size })
+  symmetries_of(grid_from(rows), Block { top: 0, left: 0, size: rows.size })
 }
 
 test "a diamond has every symmetry, and a pinwheel only turns" {
@@ -80,7 +80,7 @@ test "every 2 by 2 block of two colors has the symmetries that its picture has" 
   block = Block { top: 1, left: 2, size: 2 }
   for number in 0..6 * 6 * 6 * 6 {
     [a, b, c, d] = [1, 6, 36, 216].map(unit => choices[number / unit % 6]) else never
-    grid = sketched(["aC", ". aC {a} {b}", ". . {c} {d}"])
+    grid = grid_from(["aC", ". aC {a} {b}", ". . {c} {d}"])
     expect symmetries_of(grid, block) == seen_by_eye(grid, block)
   }
 }

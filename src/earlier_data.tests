@@ -6,7 +6,7 @@ import server/saved_state
 import server/scenarios { main_host, start }
 import server/store
 import ../share/drawings { diamond }
-import ../share/grids { Block, sketched, Space }
+import ../share/grids { Block, grid_from, Space }
 import ../share/patterns { pattern_in }
 import ../share/standings { standings }
 import ./account { signed_in }
@@ -66,7 +66,7 @@ fn start_with_uninvited(people: [(Str, Str)], has_quilts: Bool = false) {
 // An open quilt and a bound one, in each of which a and b have sewn a diamond.
 fn add_quilts(edit db: EarlierState) {
   (grid, block, then) =
-    (sketched(["aL/I aL%I", "aI%L bI/L"]), Block { top: 0, left: 0, size: 2 }, Moment.epoch())
+    (grid_from(["aL/I aL%I", "aI%L bI/L"]), Block { top: 0, left: 0, size: 2 }, Moment.epoch())
   bound = Binding { binder_id: "a", bound_at: then, dedication: "" }
   for (id, binding) in [("open", none), ("bound", some(bound))] {
     db.quilts.insert(id, Quilt {

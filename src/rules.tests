@@ -68,11 +68,11 @@ fn force_patch(
   quilter_id: Str,
   row: Int,
   column: Int,
-  sketch: Str = "L",
+  notation: Str = "L",
   sewn_at: Moment = Moment.epoch(),
 ) {
   number = db.patches.count_under("spring") + 1
-  patch = Patch { design: design(sketch), quilter_id, sewn_at, day: time.date(sewn_at), number }
+  patch = Patch { design: design(notation), quilter_id, sewn_at, day: time.date(sewn_at), number }
   db.patches.put(("spring", Space { row, column }), patch)
 }
 
@@ -148,8 +148,8 @@ test "a patch needs a quilt" {
 }
 
 test "a patch is inside its quilt, and in its colors" {
-  (row, column, sketch) = each((4, 0, "L"), (0, 5, "L"), (3, 4, "L/C"), (3, 4, "C%L"))
-  expect broken(begun(), "bo", :member, db => force_patch(edit db, "bo", row, column, sketch))
+  (row, column, notation) = each((4, 0, "L"), (0, 5, "L"), (3, 4, "L/C"), (3, 4, "C%L"))
+  expect broken(begun(), "bo", :member, db => force_patch(edit db, "bo", row, column, notation))
     == "a patch fits its quilt"
 }
 

@@ -2,7 +2,7 @@ import calls { ExportCall }
 import tasks
 import server/scenarios { anonymous, kill, start, TestClient, wait }
 import ../share/designs { plain }
-import ../share/grids { design, sketched }
+import ../share/grids { design, grid_from }
 import ../share/history { patterns_of }
 import ./account { joined }
 import ./curating { curator, small_plan }
@@ -16,17 +16,17 @@ pub fn new_quilt(allowance: Int = 3, time_zone: Str = "UTC") -> Text {
   curator("Cora").send(Server.curating.start("Spring", small_plan(allowance, time_zone)))
 }
 
-pub fn sewing_of(id: Str, row: Int, column: Int, sketch: Str = "L") -> ExportCall<List<Pattern>> {
-  Server.sewing.sew(id, Space { row, column }, design(sketch))
+pub fn sewing_of(id: Str, row: Int, column: Int, notation: Str = "L") -> ExportCall<List<Pattern>> {
+  Server.sewing.sew(id, Space { row, column }, design(notation))
 }
 
-pub fn sew_one(member: TestClient, id: Str, row: Int, column: Int, sketch: Str = "L") {
-  _ = member.send(sewing_of(id, row, column, sketch))
+pub fn sew_one(member: TestClient, id: Str, row: Int, column: Int, notation: Str = "L") {
+  _ = member.send(sewing_of(id, row, column, notation))
 }
 
-// Sews a sketch in reading order. Its quilters a, b and c are the first three of `members`.
+// Sews rows such as "aL bL/I .", in reading order. Their a, b and c are the first three `members`.
 pub fn sew_all(members: [TestClient], id: Str, rows: [Str]) {
-  for space, piece in sketched(rows) {
+  for space, piece in grid_from(rows) {
     _ = members[piece.quilter_id[0] - 'a'].send(Server.sewing.sew(id, space, piece.design))
   }
 }
