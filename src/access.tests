@@ -6,13 +6,16 @@ import ../share/drawings { diamond, drawn }
 import ../share/fabrics { Fabric }
 import ../share/grids { design, Space }
 import ../share/plans { Plan }
-import ./account { joined, mailed_code, signed_in }
-import ./curating { begun_by, binding_of, small_plan }
+import ./account
+import ./curating
+import ./helpers/accounts { invited, joined, mailed_code, signed_in }
+import ./helpers/quilting { binding_of, sew_one, sewing_of, small_plan }
+import ./helpers/scenes { begun_by }
 import ./main { play }
 import ./notes
-import ./people { invited }
-import ./sewing { sew_one, sewing_of }
+import ./people
 import ./reset
+import ./sewing
 import ./sketching
 
 // This finds each export by itself, and fails if a member can see or change what's another's, or

@@ -2,17 +2,11 @@ import calls { ExportCall }
 import tasks
 import test_tabs { css }
 import server/scenarios { TestClient }
-import ./account { joined, signed_in }
+import ./helpers/accounts { curator, joined, signed_in }
+import ./helpers/quilting { binding_of, left_for, sewing_of, small_plan }
+import ./helpers/scenes { begun_by }
 import ./main { play }
-import ./people { invited }
 import ./quilts
-import ./sewing { left_for, sew_one, sewing_of }
-
-pub fn curator(name: Str) -> TestClient { invited(name, :curator).0 }
-
-pub fn small_plan(allowance: Int = 3, time_zone: Str = "UTC") -> Plan {
-  Plan { rows: 4, columns: 5, palette: [:linen, :indigo, :cherry], allowance, time_zone }
-}
 
 test "a curator starts a quilt with a size, colors, an allowance and a time zone"
     with scenarios, test_tabs {
@@ -70,17 +64,6 @@ test "a member can't start a quilt" with scenarios, test_tabs {
 }
 
 // ## Binding, renaming and discarding
-
-pub fn binding_of(id: Str, seen_patches: Int, told: Size? = 0) -> ExportCall<()> {
-  Server.curating.bind(id, Seen.of(seen_patches), "", told: told)
-}
-
-// Returns the id of a new quilt that has one patch.
-pub fn begun_by(cora: TestClient, title: Title = "Spring") -> Text {
-  id = cora.send(Server.curating.start(title, small_plan()))
-  sew_one(cora, id, 0, 0)
-  id
-}
 
 test "only its own curator or an admin manages a quilt" with scenarios {
   play(() => {

@@ -2,11 +2,12 @@
 import test_tabs { becomes_true, BrowserTab, css, wait }
 import server/scenarios { TestClient }
 import ../share/drawings { diamond }
-import ./account { signed_in }
+import ./helpers/accounts { signed_in }
+import ./helpers/quilting { pin_one, pinning, sew_one }
+import ./helpers/scenes { circle }
 import ./main { play }
 import ./quilts
-import ./sewing { sew_one }
-import ./sketching { circle, pin_one, pinning }
+import ./sketching
 
 with scenarios, test_tabs
 

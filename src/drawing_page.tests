@@ -2,14 +2,13 @@
 import test_tabs { becomes_true, BrowserTab, css, role, wait }
 import server/scenarios
 import ../share/drawings { bordered_diamond, cherry, diamond, drawn }
-import ./account { joined, signed_in }
-import ./layout_page { out_of_view, phone_of, six_color_plan }
+import ./curating
+import ./helpers/accounts { joined, signed_in }
+import ./helpers/quilting { pin_one, sew_all, sew_one, six_color_plan }
+import ./helpers/scenes { circle }
+import ./helpers/tabs { listed, out_of_view, phone_of, space_at, tab_to }
 import ./main { play }
 import ./quilts
-import ./curating
-import ./sewing { sew_all, sew_one }
-import ./sketching { circle, pin_one }
-import ./sketching_page { listed, space_at }
 
 with scenarios, test_tabs
 
@@ -215,15 +214,6 @@ test "a sketch is drawn and pinned on a phone, and then followed with everything
     for target in [space_at(16, 16), "Teal"] { tab.tap(target) }
     expect out_of_view(tab, [css(".board"), css(".choices"), "Sew it in"]) == []
   })
-}
-
-pub fn tab_to(tab: BrowserTab, key: Str, target: Str) {
-  for _ in 0..40 {
-    if tab.is_focused(target) { return }
-    tab.press(key)
-  }
-
-  panic("the focus never got there")
 }
 
 test "a sketch is drawn and pinned with the keyboard alone" {

@@ -9,14 +9,12 @@ import ../share/drawings { diamond }
 import ../share/grids { Block, grid_from, Space }
 import ../share/patterns { pattern_in }
 import ../share/standings { standings }
-import ./account { signed_in }
-import ./curating { small_plan }
+import ./account
+import ./curating
+import ./helpers/accounts { names_listed, refusal, rename, renaming, signed_in, taken }
+import ./helpers/quilting { pin_one, sew_one, small_plan }
 import ./main { play }
-import ./names { refusal, rename, renaming, taken }
-import ./people { names_listed }
 import ./quilts
-import ./sewing { sew_one }
-import ./sketching { pin_one }
 import ./state { Binding, Patch, Quilt, Score, store_options, UserName }
 
 with scenarios

@@ -1,11 +1,10 @@
 // A curator's tools and the gallery, through the page.
 import test_tabs { becomes_true, css, role, wait }
 import server/scenarios { kill, start }
-import ./account { joined, signed_in }
-import ./curating { begun_by, binding_of, curator }
+import ./helpers/accounts { curator, joined, signed_in }
+import ./helpers/quilting { binding_of, sew_all, sew_one }
+import ./helpers/scenes { begun_by, new_quilt, quilt_under_way }
 import ./main { play }
-import ./quilts { quilt_under_way }
-import ./sewing { new_quilt, sew_all, sew_one }
 
 with scenarios, test_tabs
 

@@ -3,16 +3,16 @@ import calls { Edit, Seen }
 import test_tabs { BrowserTab, css, open_blank_tab, open_tab, role, wait }
 import server/scenarios
 import ../share/drawings { diamond }
-import ../share/fabrics { Fabric }
 import ../share/grids { design, Space }
-import ../share/plans { Plan }
-import ./account { joined, sign_in_by_form, signed_in }
-import ./curating { begun_by, binding_of, curator, small_plan }
+import ./account
+import ./curating
+import ./helpers/accounts { curator, id_of, joined, rename, signed_in }
+import ./helpers/quilting { binding_of, pin_one, sew_all, six_color_plan, small_plan }
+import ./helpers/scenes { begun_by, new_quilt }
+import ./helpers/tabs { out_of_view, phone_of }
 import ./main { play }
-import ./names { rename }
-import ./people { id_of }
-import ./sewing { new_quilt, sew_all }
-import ./sketching { pin_one }
+import ./people
+import ./sewing
 
 with scenarios, test_tabs
 
@@ -204,29 +204,6 @@ fn too_wide_on(tab: BrowserTab, screen: Str, clicks: [Text]) -> List<Text> {
   }
 
   steps
-}
-
-pub fn six_color_plan(rows: Int, columns: Int) -> Plan {
-  palette: List<Fabric> = [:linen, :indigo, :cherry, :sage, :teal, :marigold]
-  Plan { rows, columns, palette, allowance: 12, time_zone: "UTC" }
-}
-
-// A touch screen makes the controls taller.
-pub fn phone_of(name: Str, address: Str) -> BrowserTab {
-  tab = open_blank_tab("phone")
-  tab.add_touch_screen()
-  tab.resize(390, 800)
-  tab.visit(address)
-  sign_in_by_form(tab, name, "a-password")
-  tab
-}
-
-// Those of the targets that aren't wholly between a phone's bars.
-pub fn out_of_view(tab: BrowserTab, targets: [Text]) -> List<Text> {
-  (header, nav) = (tab.bounding_box(css(".shell > header")), tab.bounding_box(css("nav")))
-  targets.filter(target => tab.bounding_boxes(target).any(box => {
-    box.y < max(header.y + header.height, 0.0) or box.y + box.height > nav.y
-  }))
 }
 
 test "on a phone, the longest forecast doesn't push the button out of view" {

@@ -2,9 +2,13 @@ import calls { Edit, ExportCall }
 import tasks
 import test_tabs { css }
 import server/scenarios { anonymous, checkpoint, TestClient, wait }
-import ./account { mailed_code, signed_in }
+import ./helpers/accounts {
+  blank, id_of, mailed_code, name_of, names_listed, refusal, rename, renaming, reserved, signed_in,
+  taken,
+}
+import ./helpers/scenes { team }
 import ./main { play }
-import ./people { id_of, names_listed, team }
+import ./people
 import ./reset
 
 // The rules and the mutations share `key` and `is_readable`, so only these tests would notice a
@@ -60,27 +64,6 @@ test is_readable {
 }
 
 // ## Choosing a name, for oneself or for an invitee
-
-pub fn name_of(member: TestClient) -> Text { Text(member.send(Server.account.my_name())) }
-
-pub fn renaming(member: TestClient, name: Str) -> ExportCall<account.UserName> {
-  Server.account.rename(Edit.of(name_of(member), name))
-}
-
-pub fn rename(member: TestClient, name: Str) {
-  expect member.send(renaming(member, name)) == name and name_of(member) == name
-}
-
-// Returns the reason, which has to be given at the name's field.
-pub fn refusal<T: Owned>(caller: TestClient, call: ExportCall<T>) -> Text {
-  reply = caller.post_call(call)
-  expect reply.status() == 400 and reply.text_at("field") == "name"
-  reply.text_at("message")
-}
-
-pub const taken = "Someone else already has that name."
-pub const reserved = "That name is kept for people who have left."
-pub const blank = "A name needs a letter or a digit that people can see."
 
 test "nobody passes as a colleague, or as nobody" with scenarios {
   play(() => {

@@ -5,13 +5,11 @@
 import test_tabs { BrowserTab, css, role }
 import server/scenarios
 import ../share/drawings { cherry, diamond }
-import ./account { signed_in }
-import ./curating { binding_of }
+import ./helpers/accounts { rename, signed_in }
+import ./helpers/quilting { binding_of, pin_one, pinning, sew_all, sew_one, sewing_of }
+import ./helpers/scenes { circle }
+import ./helpers/tabs { space_at }
 import ./main { play }
-import ./names { rename }
-import ./sewing { sew_all, sew_one, sewing_of }
-import ./sketching { circle, pin_one, pinning }
-import ./sketching_page { space_at }
 
 with scenarios, test_tabs
 

@@ -1,11 +1,12 @@
 import test_tabs { css }
 import server/scenarios { wait }
 import ../share/grids { design }
-import ./account { joined, signed_in }
-import ./curating { binding_of, curator }
+import ./helpers/accounts { curator, joined, signed_in }
+import ./helpers/quilting { binding_of, left_for }
+import ./helpers/scenes { new_quilt }
 import ./main { play }
 import ./quilts
-import ./sewing { left_for, new_quilt }
+import ./sewing
 
 with scenarios, test_tabs
 

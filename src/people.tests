@@ -2,31 +2,14 @@ import calls { ExportCall, Seen }
 import tasks
 import test_tabs { open_tab }
 import server/scenarios { TestClient, anonymous, checkpoint, wait }
-import ./account { mailed_code, signed_in }
+import ./helpers/accounts {
+  id_of, invited, mailed_code, name_of, names_listed, refusal, rename, renaming, reserved,
+  signed_in, taken,
+}
+import ./helpers/scenes { team }
 import ./main { play }
-import ./names { name_of, refusal, rename, renaming, reserved, taken }
 import ./people
 import ./reset
-import ./roles { Role }
-
-// Returns someone whom the admin has invited, and their account's id.
-pub fn invited(name: Str, role: Role = :member) -> (TestClient, Text) {
-  (admin, since) = (signed_in("admin"), checkpoint())
-  admin.send(Server.people.invite(name, "{name.lower_ascii()}@example.com", role))
-  anonymous().send(Server.reset.set_password(mailed_code(name, since), "a-password"))
-  (signed_in(name), id_of(admin, name))
-}
-
-// The admin, the curator Cora, and the members Ann and Bo.
-pub fn team() -> (TestClient, TestClient, TestClient, TestClient) {
-  (signed_in("admin"), invited("Cora", :curator).0, invited("Ann").0, invited("Bo").0)
-}
-
-pub fn id_of(staff: TestClient, name: Str) -> Text {
-  everyone = staff.send(Server.people.list())
-  copy (everyone.first_where(it => it.email == "{name.lower_ascii()}@example.com")
-    else panic("not listed")).id
-}
 
 test "an admin invites someone as a curator, demotes them, and disables them"
     with scenarios, test_tabs {
@@ -66,10 +49,6 @@ test "an admin can disable another, even the first, but not themselves" with sce
     expect first.send(Server.people.list()) fails e and e.kind is :signed_out
     expect ann.send(Server.people.set_disabled(ann_id, true)) fails e and e.kind is :forbidden
   })
-}
-
-pub fn names_listed(staff: TestClient) -> List<Text> {
-  staff.send(Server.people.list()).map(it => Text(it.name)).sorted()
 }
 
 test "a curator can correct an invitee's name, or withdraw them and end their link" with scenarios {

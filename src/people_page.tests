@@ -3,13 +3,13 @@ import test_tabs { BrowserTab, css, role, wait }
 import server/scenarios { kill, start, TestClient }
 import ../share/grids { design, Space }
 import ../share/plans { Plan }
-import ./account { signed_in }
-import ./curating { binding_of, small_plan }
+import ./curating
+import ./helpers/accounts { rename, signed_in }
+import ./helpers/quilting { binding_of, sew_all, small_plan }
+import ./helpers/scenes { team }
 import ./main { play }
-import ./names { rename }
-import ./people { team }
 import ./quilts
-import ./sewing { sew_all }
+import ./sewing
 
 with scenarios, test_tabs
 

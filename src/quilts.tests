@@ -1,8 +1,10 @@
 import test_tabs { BrowserTab, css, in_row, open_tab, role }
 import server/scenarios { anonymous, TestClient }
-import ./account { joined, sign_in_by_form }
+import ./helpers/accounts { joined }
+import ./helpers/quilting { sew_all }
+import ./helpers/scenes { new_quilt, quilt_under_way }
+import ./helpers/tabs { sign_in_by_form }
 import ./main { play }
-import ./sewing { new_quilt, sew_all }
 
 with scenarios, test_tabs
 
@@ -18,16 +20,8 @@ test "a newcomer is told that there's no quilt yet, and a visitor sees nothing" 
   })
 }
 
-// Ann, Bo and Cy, and a quilt with two patterns. A diamond has earned Ann 18 points and Bo 6, and a
-// mirror to its right has earned Ann 1 and Bo 3. Cy's patch is in neither.
-pub fn quilt_under_way() -> (List<TestClient>, Text) {
-  (members, id) = (["Ann", "Bo", "Cy"].map(name => joined(name)), new_quilt(allowance: 4))
-  sew_all(members, id, [". aL/I aL%I bC", ". aI%L bI/L bC", "", "cC"])
-  (members, id)
-}
-
 // The x, y and width of a rectangle in a drawing, where a patch is 40 wide.
-pub fn drawn_at(tab: BrowserTab, selector: Str) -> Text {
+fn drawn_at(tab: BrowserTab, selector: Str) -> Text {
   ["x", "y", "width"].map(name => tab.attribute(css(selector), name) else "").join(" ")
 }
 

@@ -2,14 +2,13 @@
 import test_tabs { becomes_true, BrowserTab, css, role, wait }
 import server/scenarios { TestClient }
 import ../share/drawings { bordered_diamond, diamond }
-import ./account { signed_in }
-import ./curating { binding_of }
-import ./drawing_page { tab_to }
-import ./layout_page { out_of_view, phone_of }
+import ./curating
+import ./helpers/accounts { signed_in }
+import ./helpers/quilting { binding_of, journal_of, left_for, pin_one, pinning, sew_all, sew_one }
+import ./helpers/scenes { circle }
+import ./helpers/tabs { listed, out_of_view, phone_of, tab_to }
 import ./main { play }
-import ./sewing { left_for, sew_all, sew_one }
-import ./sketching { circle, journal_of, pin_one, pinning }
-import ./sketching_page { listed }
+import ./sketching
 
 with scenarios, test_tabs
 

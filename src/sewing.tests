@@ -4,34 +4,14 @@ import server/scenarios { anonymous, kill, start, TestClient, wait }
 import ../share/designs { plain }
 import ../share/grids { design, grid_from }
 import ../share/history { patterns_of }
-import ./account { joined }
-import ./curating { curator, small_plan }
+import ./curating
+import ./helpers/accounts { curator, joined }
+import ./helpers/quilting { left_for, sew_all, sew_one, sewing_of, small_plan }
+import ./helpers/scenes { new_quilt }
 import ./main { play }
 import ./quilts
 
 with scenarios
-
-// Returns the id of a quilt of 4 rows and 5 columns, which Cora has started.
-pub fn new_quilt(allowance: Int = 3, time_zone: Str = "UTC") -> Text {
-  curator("Cora").send(Server.curating.start("Spring", small_plan(allowance, time_zone)))
-}
-
-pub fn sewing_of(id: Str, row: Int, column: Int, notation: Str = "L") -> ExportCall<List<Pattern>> {
-  Server.sewing.sew(id, Space { row, column }, design(notation))
-}
-
-pub fn sew_one(member: TestClient, id: Str, row: Int, column: Int, notation: Str = "L") {
-  _ = member.send(sewing_of(id, row, column, notation))
-}
-
-// Sews rows such as "aL bL/I .", in reading order. Their a, b and c are the first three `members`.
-pub fn sew_all(members: [TestClient], id: Str, rows: [Str]) {
-  for space, piece in grid_from(rows) {
-    _ = members[piece.quilter_id[0] - 'a'].send(Server.sewing.sew(id, space, piece.design))
-  }
-}
-
-pub fn left_for(member: TestClient, id: Str) -> Int { member.send(Server.sewing.basket(id)).left }
 
 test "each person has their own allowance in each quilt, and it doesn't build up" {
   play(() => {

@@ -1,9 +1,10 @@
 // Sewing, through the page.
 import test_tabs { becomes_true, css, wait }
 import server/scenarios
-import ./account { joined }
+import ./helpers/accounts { joined }
+import ./helpers/quilting { left_for, sew_all, sew_one }
+import ./helpers/scenes { new_quilt }
 import ./main { play }
-import ./sewing { left_for, new_quilt, sew_all, sew_one }
 
 with scenarios, test_tabs
 

@@ -4,38 +4,18 @@ import server/scenarios { anonymous, kill, start, TestClient, wait }
 import ../share/designs { plain }
 import ../share/drawings { bordered_diamond, cherry, diamond, drawn, hourglass }
 import ../share/history { patterns_of, sketchers_in }
-import ../share/plans { Allowance }
 import ../share/standings { standings }
-import ./account { joined, signed_in }
-import ./curating { binding_of, curator, small_plan }
+import ./curating
+import ./helpers/accounts { curator, signed_in }
+import ./helpers/quilting {
+  binding_of, endings_in, journal_of, left_for, open_in, pin_one, pinning, points_in, rest_of,
+  sew_all, sew_one, sewing_of, small_plan,
+}
+import ./helpers/scenes { circle }
 import ./main { play }
 import ./quilts
-import ./sewing { left_for, sew_all, sew_one, sewing_of }
 
 with scenarios
-
-// Returns Ann, Bo and Dee, and the id of an empty 6 by 6 quilt that Cora has started.
-pub fn circle(allowance: Int = 8) -> (TestClient, TestClient, TestClient, Text) {
-  plan = Plan { ..small_plan(allowance), rows: 6, columns: 6 }
-  id = curator("Cora").send(Server.curating.start("Spring", plan))
-  (joined("Ann"), joined("Bo"), joined("Dee"), id)
-}
-
-// The place counts from 1.
-pub fn pinning(id: Str, rows: [Str], top: Int = 1, left: Int = 1) -> ExportCall<Text> {
-  Server.sketching.pin(id, drawn(rows, top, left))
-}
-
-pub fn pin_one(member: TestClient, id: Str, rows: [Str], top: Int = 1, left: Int = 1) {
-  _ = member.send(pinning(id, rows, top, left))
-}
-
-// Each open sketch's author, place and worth, oldest first.
-fn open_in(member: TestClient, id: Str) -> List<Text> {
-  member.send(Server.quilts.one(id)).sketches.reversed().map(it => {
-    "{it.author} ({it.block.top + 1}, {it.block.left + 1}) {it.worth}"
-  })
-}
 
 // Why the drawing is refused, which has to leave the quilt as it was.
 fn reason(member: TestClient, id: Str, drawing: Drawing) -> Text {
@@ -150,13 +130,6 @@ test "sending three sketches at once doesn't get past the limit of two" {
 }
 
 // ## Finishing and spoiling
-
-// What each patch did to a sketch, oldest first.
-fn endings_in(member: TestClient, id: Str) -> List<Text> {
-  member.send(Server.quilts.one(id)).history.flat_map(entry => {
-    entry.sketches.map(it => "{entry.number}: {entry.quilter} {it.outcome.name} {it.author}'s")
-  })
-}
 
 test "a patch spoils just the sketches that it differs from, and only in its own quilt" {
   play(() => {
@@ -359,22 +332,6 @@ test "if a sketch comes at once with a binding that allows for one, the quilt is
 }
 
 // ## Sewing the rest
-
-fn rest_of(id: Str, sketch_id: Str, at_most: Allowance = 12) -> ExportCall<sewing.Sewn> {
-  Server.sewing.sew_the_rest(id, sketch_id, at_most)
-}
-
-// Each patch's number, quilter and place, and the points of each pattern that it finished.
-pub fn journal_of(member: TestClient, id: Str) -> List<Text> {
-  member.send(Server.quilts.one(id)).history.map(entry => {
-    points = entry.patterns.map(it => " +{it.points()}").join("")
-    "{entry.number}: {entry.quilter} ({entry.space.row + 1}, {entry.space.column + 1}){points}"
-  })
-}
-
-fn points_in(member: TestClient, id: Str) -> List<Text> {
-  standings(member.send(Server.quilts.one(id)).history).map(it => "{it.name} {it.points}")
-}
 
 test "the rest of a sketch is sewn row by row, and each pattern and sketch ends at its own patch" {
   play(() => {

@@ -3,16 +3,14 @@ import calls { Seen }
 import test_tabs { becomes_true, BrowserTab, css, role, wait }
 import server/scenarios { kill, start }
 import ../share/drawings { bordered_diamond, cherry, diamond, hourglass }
-import ./account { signed_in }
-import ./curating { binding_of }
+import ./helpers/accounts { id_of, signed_in }
+import ./helpers/quilting { binding_of, left_for, pin_one, sew_all }
+import ./helpers/scenes { circle }
+import ./helpers/tabs { listed, space_at }
 import ./main { play }
-import ./people { id_of }
-import ./sewing { left_for, sew_all }
-import ./sketching { circle, pin_one }
+import ./people
 
 with scenarios, test_tabs
-
-pub fn listed(tab: BrowserTab) -> List<Text> { tab.texts(css(".sketches li > div")) }
 
 test "sketches show in the empty spaces and in a list as they change, and a reader can hide them" {
   play(() => {
@@ -95,9 +93,6 @@ test "a bound quilt says who sketched a pattern, by their name now, and shows no
     expect tab.count(css(".quilt-card .patch")) == 8 and tab.count(css(".scrap")) == 0
   })
 }
-
-// The button over a space, whatever is in it. The place counts from 1.
-pub fn space_at(row: Int, column: Int) -> Text { css("#space-{row - 1}-{column - 1}") }
 
 test "choosing a sketched space sets the patch, so two people finish a sketch without the picker" {
   play(() => {

@@ -2,11 +2,11 @@
 import test_tabs { BrowserTab, css, role, wait }
 import server/scenarios { TestClient }
 import ../share/drawings { diamond }
-import ./account { signed_in }
-import ./curating { binding_of }
+import ./helpers/accounts { signed_in }
+import ./helpers/quilting { binding_of, pin_one, pinning, sew_all, sew_one }
+import ./helpers/scenes { circle }
 import ./main { play }
-import ./sewing { sew_all, sew_one }
-import ./sketching { circle, pin_one, pinning }
+import ./sketching
 
 with scenarios, test_tabs
 

@@ -7,11 +7,13 @@ import ../share/grids { Block, design, Grid, Piece, Space }
 import ../share/history { grid_of }
 import ../share/patterns { Pattern, would_finish, would_finish_in_turn }
 import ../share/symmetry { seen_by_eye }
-import ./account { joined }
-import ./curating { binding_of, curator, small_plan }
+import ./account
+import ./curating
+import ./helpers/accounts { curator, joined }
+import ./helpers/quilting { binding_of, left_for, sew_all, small_plan }
 import ./main { play }
 import ./quilts
-import ./sewing { left_for }
+import ./sewing
 import ./sketching
 
 with scenarios
@@ -210,7 +212,7 @@ fn play_game(moves: [Move]) -> List<Int> {
   ) else never
 
   // Nothing in another quilt may make a difference.
-  sewing.sew_all(members, other_id, ["aC bC", "cC aC"])
+  sew_all(members, other_id, ["aC bC", "cC aC"])
 
   var model = Model {}
   for move in moves {

@@ -1,0 +1,88 @@
+// What people do to a quilt, and what they read back.
+import calls { ExportCall, Seen }
+import server/scenarios { TestClient }
+import ../../share/drawings { drawn }
+import ../../share/fabrics { Fabric }
+import ../../share/grids { design, grid_from, Space }
+import ../../share/patterns { Pattern }
+import ../../share/plans { Allowance, Plan }
+import ../../share/standings { standings }
+import ../curating
+import ../quilts
+import ../sewing
+import ../sketching
+
+// ## Plans
+
+pub fn small_plan(allowance: Int = 3, time_zone: Str = "UTC") -> Plan {
+  Plan { rows: 4, columns: 5, palette: [:linen, :indigo, :cherry], allowance, time_zone }
+}
+
+pub fn six_color_plan(rows: Int, columns: Int) -> Plan {
+  palette: List<Fabric> = [:linen, :indigo, :cherry, :sage, :teal, :marigold]
+  Plan { rows, columns, palette, allowance: 12, time_zone: "UTC" }
+}
+
+// ## Doing
+
+pub fn sewing_of(id: Str, row: Int, column: Int, notation: Str = "L") -> ExportCall<List<Pattern>> {
+  Server.sewing.sew(id, Space { row, column }, design(notation))
+}
+
+pub fn sew_one(member: TestClient, id: Str, row: Int, column: Int, notation: Str = "L") {
+  _ = member.send(sewing_of(id, row, column, notation))
+}
+
+// Sews rows such as "aL bL/I .", in reading order. Their a, b and c are the first three `members`.
+pub fn sew_all(members: [TestClient], id: Str, rows: [Str]) {
+  for space, piece in grid_from(rows) {
+    _ = members[piece.quilter_id[0] - 'a'].send(Server.sewing.sew(id, space, piece.design))
+  }
+}
+
+// The place counts from 1.
+pub fn pinning(id: Str, rows: [Str], top: Int = 1, left: Int = 1) -> ExportCall<Text> {
+  Server.sketching.pin(id, drawn(rows, top, left))
+}
+
+pub fn pin_one(member: TestClient, id: Str, rows: [Str], top: Int = 1, left: Int = 1) {
+  _ = member.send(pinning(id, rows, top, left))
+}
+
+pub fn rest_of(id: Str, sketch_id: Str, at_most: Allowance = 12) -> ExportCall<sewing.Sewn> {
+  Server.sewing.sew_the_rest(id, sketch_id, at_most)
+}
+
+pub fn binding_of(id: Str, seen_patches: Int, told: Size? = 0) -> ExportCall<()> {
+  Server.curating.bind(id, Seen.of(seen_patches), "", told: told)
+}
+
+// ## Reading back
+
+pub fn left_for(member: TestClient, id: Str) -> Int { member.send(Server.sewing.basket(id)).left }
+
+// Each patch's number, quilter and place, and the points of each pattern that it finished.
+pub fn journal_of(member: TestClient, id: Str) -> List<Text> {
+  member.send(Server.quilts.one(id)).history.map(entry => {
+    points = entry.patterns.map(it => " +{it.points()}").join("")
+    "{entry.number}: {entry.quilter} ({entry.space.row + 1}, {entry.space.column + 1}){points}"
+  })
+}
+
+pub fn points_in(member: TestClient, id: Str) -> List<Text> {
+  standings(member.send(Server.quilts.one(id)).history).map(it => "{it.name} {it.points}")
+}
+
+// Each open sketch's author, place and worth, oldest first.
+pub fn open_in(member: TestClient, id: Str) -> List<Text> {
+  member.send(Server.quilts.one(id)).sketches.reversed().map(it => {
+    "{it.author} ({it.block.top + 1}, {it.block.left + 1}) {it.worth}"
+  })
+}
+
+// What each patch did to a sketch, oldest first.
+pub fn endings_in(member: TestClient, id: Str) -> List<Text> {
+  member.send(Server.quilts.one(id)).history.flat_map(entry => {
+    entry.sketches.map(it => "{entry.number}: {entry.quilter} {it.outcome.name} {it.author}'s")
+  })
+}
