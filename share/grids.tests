@@ -1,6 +1,10 @@
 import ./designs { pieced, plain }
 import ./fabrics { Fabric }
 
+// A space by its row and column, counted from 1 as they are on the page. Every helper that takes a
+// place counts in this way.
+pub fn at(row: Int, column: Int) -> Space { Space { row: row - 1, column: column - 1 } }
+
 // Reads a design such as "L", "L/I" or "L%I". The letters are linen, indigo and cherry, with the
 // upper one first. A / is a rising seam, and a % is a falling one.
 pub fn design(notation: Str) -> Design {

@@ -4,7 +4,7 @@ import server/scenarios { anonymous, checkpoint, Reply, TestClient }
 import server/two_worlds
 import ../share/drawings { diamond, drawn }
 import ../share/fabrics { Fabric }
-import ../share/grids { design, Space }
+import ../share/grids { at, design, Space }
 import ../share/plans { Plan }
 import ./account
 import ./curating
@@ -48,7 +48,7 @@ test "only curators can tell what a member's email address is" with scenarios {
     starting = Server.curating.start("Spring", small_plan())
     _ = bo.post_call(starting)
     id = admin.send(starting)
-    sew_one(bo, id, 0, 0)
+    sew_one(bo, id, 1, 1)
     sketch_id = bo.send(Server.sketching.pin(id, drawn(diamond, 3)))
     _ = bo.send(Server.sewing.sew_the_rest(id, sketch_id, 1))
   })
@@ -63,7 +63,7 @@ fn take_part(admin: TestClient, address: Str, id: Str) -> Reply {
   ann = signed_in(address)
   ann.send(binding_of(begun_by(ann, "Fall"), 1))
   _ = ann.send(Server.sketching.pin(id, drawn(diamond, 3)))
-  ann.post_call(Server.sewing.sew(id, Space { row: 0, column: 0 }, design("L"), "Hello"))
+  ann.post_call(Server.sewing.sew(id, at(1, 1), design("L"), "Hello"))
 }
 
 // An invitee is in no quilt, so the test above would miss an address that's shown beside a name.
@@ -85,9 +85,9 @@ test "a quilt doesn't give away the address of its quilter, sketcher, curator or
       )
 
       _ = bo.post_call(starting)
-      expect bo.post_call(sewing_of(id, 0, 0)).contains("already sewed")
-      expect bo.post_call(Server.notes.remove(id, Space { row: 0, column: 0 })).status() == 403
-      sew_one(bo, id, 0, 1)
+      expect bo.post_call(sewing_of(id, 1, 1)).contains("already sewed")
+      expect bo.post_call(Server.notes.remove(id, at(1, 1))).status() == 403
+      sew_one(bo, id, 1, 2)
       expect bo.post_call(Server.sketching.pin(id, drawn(diamond, 3))).contains("already sketched")
       sketch_id = bo.send(Server.sketching.pin(id, drawn(diamond, 3, 3)))
       _ = bo.send(Server.sewing.sew_the_rest(id, sketch_id, 1))
@@ -105,7 +105,7 @@ test "a visitor can't tell anything about a name, an open quilt or a bound one" 
       admin.send(binding_of(begun_by(admin, "Fall"), 1))
       id = admin.send(Server.curating.start("Spring", small_plan()))
       _ = admin.send(Server.sketching.pin(id, drawn(diamond, 3)))
-      admin.post_call(Server.sewing.sew(id, Space { row: 0, column: 0 }, design("L"), "Hello"))
+      admin.post_call(Server.sewing.sew(id, at(1, 1), design("L"), "Hello"))
     })
 
     // This shows the test how a visitor sets a password, which it can't work out by itself.
@@ -134,11 +134,11 @@ fn set_up_users(name: Str) -> Customer {
     _ = curator.send(Server.curating.start("Colors", Plan { ..small_plan(), palette }))
   }
 
-  for column in 0..2 {
-    _ = user.send(Server.sewing.sew(id, Space { row: 0, column }, design("L"), "From {name}"))
+  for column in 1..=2 {
+    _ = user.send(Server.sewing.sew(id, at(1, column), design("L"), "From {name}"))
   }
 
-  user.send(Server.notes.remove(id, Space { row: 0, column: 0 }))
+  user.send(Server.notes.remove(id, at(1, 1)))
   sketch_ids = [1, 3].map(left => user.send(Server.sketching.pin(id, drawn(diamond, 3, left))))
   user.send(Server.sketching.take_down(id, sketch_ids[0]))
 

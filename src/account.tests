@@ -44,7 +44,7 @@ test "a stranger can't join, or tell who has, until a curator invites them" with
     cora.send(Server.people.invite("Eve", "eve@example.com", :member))
     anonymous().send(Server.reset.set_password(mailed_code("eve", since), "a-password"))
     id = cora.send(Server.curating.start("Spring", small_plan()))
-    sew_one(signed_in("eve"), id, 0, 0)
+    sew_one(signed_in("eve"), id, 1, 1)
     expect cora.send(Server.quilts.one(id)).history.map(entry => entry.quilter) == ["Eve"]
   })
 }

@@ -92,7 +92,7 @@ test "a bound quilt moves to the gallery, and refuses every change" with scenari
     expect cora.send(Server.quilts.gallery(none)).quilts.map(it => it.id) == [id]
 
     refusal = "This quilt has been bound, so it can't change any more."
-    expect cora.send(sewing_of(id, 1, 1)) fails e and e.message == refusal
+    expect cora.send(sewing_of(id, 2, 2)) fails e and e.message == refusal
     expect cora.send(binding_of(id, 1)) fails e and e.message == refusal
     expect cora.send(Server.curating.discard(id)) fails e and e.message == refusal
     expect cora.send(Server.curating.rename(id, Edit.of("Spring", "Fall"))) fails e
@@ -117,7 +117,7 @@ test "if a patch and the binding come at once, just one of them is saved" with s
     (cora, ann) = (curator("Cora"), joined("Ann"))
     id = begun_by(cora)
     replies = simulate(only: [], () => tasks.map_index(2, i => {
-      if i == 0 { ann.post_call(sewing_of(id, 1, 1)) } else { cora.post_call(binding_of(id, 1)) }
+      if i == 0 { ann.post_call(sewing_of(id, 2, 2)) } else { cora.post_call(binding_of(id, 1)) }
     }))
 
     is_bound = ann.send(Server.quilts.one(id)).label is not none

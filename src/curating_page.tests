@@ -60,7 +60,7 @@ test "a sketch that the curator's page hadn't heard of stops discarding once" {
 test "a sketch that the curator's page hadn't heard of stops binding once, and the dedication stays" {
   play(() => {
     (ann, _, dee, id) = circle(12)
-    sew_one(ann, id, 0, 0, "C")
+    sew_one(ann, id, 1, 1, "C")
     tab = ask(id, "Bind the quilt")
     tab.type("Dedication (optional)", "For Dee")
     confirm_while_offline(tab, "Bind it", () => pin_one(dee, id, diamond, 3, 3))
@@ -74,7 +74,7 @@ test "a sketch that the curator's page hadn't heard of stops binding once, and t
 test "fewer sketches than the curator was told of don't stop binding" {
   play(() => {
     (ann, _, dee, id) = circle(12)
-    sew_one(ann, id, 0, 0, "C")
+    sew_one(ann, id, 1, 1, "C")
     taking_down = Server.sketching.take_down(id, dee.send(pinning(id, diamond, 3, 3)))
     tab = ask(id, "Bind the quilt")
     expect tab.has_text(css("dialog"), one_will_go)

@@ -81,7 +81,7 @@ test "a refusal gives its reason and keeps the drawing, which can be moved and p
     tab.click("Close")
 
     draw_diamond(tab, 1, 1)
-    sew_one(bo, id, 0, 0, "C")
+    sew_one(bo, id, 1, 1, "C")
     tab.click("Pin it")
     expect tab.is_visible("It differs from the patch that's sewn at row 1, column 1.")
     expect becomes_true(3s, () => tab.count(css(".clash")) == 1)
@@ -124,7 +124,7 @@ fn place_of_block(tab: BrowserTab) -> List<Text> {
 test "finding a patch from the journal points out its space, and neither moves a block nor draws" {
   play(() => {
     (ann, bo, _, id) = circle(12)
-    for i in [0, 4] { sew_one(bo, id, i, i, "C") }
+    for i in [1, 5] { sew_one(bo, id, i, i, "C") }
     tab = ann.open_tab("/quilts/{id}")
     pointed_out = css(".board [aria-selected=true] button")
     for target in ["Sketch a block", "Journal", "Find patch 2"] { tab.click(target) }

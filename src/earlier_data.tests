@@ -6,7 +6,7 @@ import server/saved_state
 import server/scenarios { main_host, start }
 import server/store
 import ../share/drawings { diamond }
-import ../share/grids { Block, grid_from, Space }
+import ../share/grids { at, Block, grid_from, Space }
 import ../share/patterns { pattern_in }
 import ../share/standings { standings }
 import ./account
@@ -88,7 +88,7 @@ fn add_quilts(edit db: EarlierState) {
     }
 
     pattern = pattern_in(grid, block) else never
-    db.scores.insert((id, block), Score { pattern, last_space: Space { row: 1, column: 1 } })
+    db.scores.insert((id, block), Score { pattern, last_space: at(2, 2) })
   }
 }
 
@@ -119,7 +119,7 @@ test "people who joined uninvited, or have a shared or blank name, carry on as t
     expect names_listed(admin) == ["Admin", "Admin", "Alex", "Alex", "Eve", "\u{3164}"]
 
     id = admin.send(Server.curating.start("Spring", small_plan()))
-    for column, (login, _) in people { sew_one(signed_in(login), id, 0, column) }
+    for i, (login, _) in people { sew_one(signed_in(login), id, 1, i + 1) }
     expect admin.send(Server.quilts.one(id)).history.map(entry => entry.quilter)
       == ["Eve", "Alex", "Alex", "\u{3164}"]
     rename(signed_in("ghost"), "Gus")

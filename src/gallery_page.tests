@@ -36,7 +36,7 @@ test "a curator is stopped once if a patch comes while they're deciding to bind"
     (members, id) = quilt_under_way()
     tab = signed_in("cora").open_tab("/quilts/{id}")
     tab.click("Bind the quilt")
-    sew_one(members[2], id, 3, 4)
+    sew_one(members[2], id, 4, 5)
     wait(3s)
     tab.click("Bind it")
     expect tab.has_text(css("dialog"), "has changed since")

@@ -3,13 +3,13 @@ import calls { Edit, Seen }
 import test_tabs { BrowserTab, css, open_blank_tab, open_tab, role, wait }
 import server/scenarios
 import ../share/drawings { diamond }
-import ../share/grids { design, Space }
+import ../share/grids { at, design, Space }
 import ./account
 import ./curating
 import ./helpers/accounts { curator, id_of, joined, rename, signed_in }
 import ./helpers/quilting { binding_of, pin_one, sew_all, six_color_plan, small_plan }
 import ./helpers/scenes { begun_by, new_quilt }
-import ./helpers/tabs { out_of_view, phone_of }
+import ./helpers/tabs { out_of_view, phone_of, space_at }
 import ./main { play }
 import ./people
 import ./sewing
@@ -163,14 +163,14 @@ test "every screen fits a phone, with the longest of everything that people can 
     pin_one(ann, full, ["L L", "L L"], 3, 4)
     pin_one(ann, full, diamond)
     for i in 0..20 {
-      (member, space) = (if i % 2 == 0 { admin } else { ann }, Space { row: i / 5, column: i % 5 })
+      (member, space) = (if i % 2 == 0 { admin } else { ann }, at(1 + i / 5, 1 + i % 5))
       _ = member.send(Server.sewing.sew(full, space, design("L"), "W".repeat(140)))
     }
 
     tab = admin.open_tab("/")
     tab.resize(390, 800)
     var too_wide = too_wide_on(tab, "/quilts/{empty}", ["Discard"])
-    corner = css("#space-0-0")
+    corner = space_at(1, 1)
     for clicks in [[corner, "Cherry", "Sew it in"], ["Sketch a block", "Pin it", "Close"]] {
       too_wide += too_wide_on(tab, "/quilts/{empty}", clicks)
     }
@@ -214,11 +214,11 @@ test "on a phone, the longest forecast doesn't push the button out of view" {
     sew_all([ann, bo], id, [". bL bL", "bL bL aL", "aL aL bL"])
     pin_one(bo, id, ["L L", "L L"])
     tab = phone_of("Ann", "/quilts/{id}")
-    for target in [css("#space-0-0"), "Cherry"] { tab.click(target) }
+    for target in [space_at(1, 1), "Cherry"] { tab.click(target) }
     expect tab.is_visible(
       "Here it finishes 2 patterns worth 13 points, 5 of them yours. It differs from the sketch."
     )
-    expect out_of_view(tab, [css("#space-0-0"), css(".choices"), "Sew it in"]) == []
+    expect out_of_view(tab, [space_at(1, 1), css(".choices"), "Sew it in"]) == []
   })
 }
 

@@ -21,7 +21,7 @@ fn apart(name: Str) -> Text { "\u{2068}{name}\u{2069}" }
 test "a name doesn't turn round the points or the address beside it" {
   play(() => {
     (ann, bo, dee, id) = circle(12)
-    sew_one(bo, id, 0, 1, "L%I")
+    sew_one(bo, id, 1, 2, "L%I")
     sew_all([ann], id, ["aL/I", "aI%L aI/L"])
     (tab, office) = (dee.open_tab("/quilts/{id}"), signed_in("cora").open_tab("/people"))
     for (anns, shown, bos) in [
@@ -61,7 +61,7 @@ test "a name is kept apart on every screen, and in every question and refusal" {
       expect bo.send(pinning(id, rows, 4, 4)) fails e and e.message.contains(apart(sarah))
     }
 
-    expect bo.send(sewing_of(id, 0, 0)) fails e and e.message.starts_with(apart(sarah))
+    expect bo.send(sewing_of(id, 1, 1)) fails e and e.message.starts_with(apart(sarah))
 
     lists: List<Text> = [role(:tab, "Patterns"), "Journal", "Find patch 1", "Scores"]
     tab = signed_in("admin").open_tab("/quilts/{id}")

@@ -1,6 +1,6 @@
 import test_tabs { css }
 import server/scenarios { wait }
-import ../share/grids { design }
+import ../share/grids { at, design }
 import ./helpers/accounts { curator, joined, signed_in }
 import ./helpers/quilting { binding_of, left_for }
 import ./helpers/scenes { new_quilt }
@@ -10,7 +10,7 @@ import ./sewing
 
 with scenarios, test_tabs
 
-const corner = Space { row: 0, column: 0 }
+const corner = at(1, 1)
 
 test "a note goes with its patch for others to read, until its writer takes it back" {
   play(() => {

@@ -1,7 +1,7 @@
 // Disabling someone and clearing their name, through the page.
 import test_tabs { BrowserTab, css, role, wait }
 import server/scenarios { kill, start, TestClient }
-import ../share/grids { design, Space }
+import ../share/grids { at, design, Space }
 import ../share/plans { Plan }
 import ./curating
 import ./helpers/accounts { rename, signed_in }
@@ -16,7 +16,7 @@ with scenarios, test_tabs
 // Cora binds a quilt whose one pattern has earned Ann 3 points and Bo 1. Ann has left a note.
 fn bound_quilt(cora: TestClient, ann: TestClient, bo: TestClient) -> Text {
   id = cora.send(Server.curating.start("Spring", Plan { ..small_plan(), columns: 4 }))
-  _ = ann.send(Server.sewing.sew(id, Space { row: 0, column: 0 }, design("L"), "Hello"))
+  _ = ann.send(Server.sewing.sew(id, at(1, 1), design("L"), "Hello"))
   sew_all([copy ann, copy bo], id, [". aL", "aL bL"])
   cora.send(binding_of(id, 4))
   id

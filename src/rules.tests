@@ -4,7 +4,7 @@ import system { FakeDisk, FakeEnv }
 import time
 import server/members
 import ../share/drawings { diamond, Drawing, drawn, Outcome }
-import ../share/grids { Block, design }
+import ../share/grids { at, Block, design }
 import ../share/plans { Plan }
 import ./state { Binding, database, Score }
 
@@ -73,37 +73,32 @@ fn force_patch(
 ) {
   number = db.patches.count_under("spring") + 1
   patch = Patch { design: design(notation), quilter_id, sewn_at, day: time.date(sewn_at), number }
-  db.patches.put(("spring", Space { row, column }), patch)
+  db.patches.put(("spring", at(row, column)), patch)
 }
 
 // Ann has sewn both of today's patches, in the top left corner.
 fn begun() -> State {
   var db = started()
-  for column in 0..2 { force_patch(edit db, "ann", 0, column) }
+  for column in 1..=2 { force_patch(edit db, "ann", 1, column) }
   db
 }
 
 test "not even an admin can replace or remove a patch" {
   rule = "the first to sew into a space keeps it"
-  expect broken(begun(), "bo", :admin, db => force_patch(edit db, "bo", 0, 0)) == rule
-  expect broken(
-    begun(),
-    "ann",
-    :admin,
-    db => db.patches.remove(("spring", Space { row: 0, column: 0 })),
-  ) == rule
+  expect broken(begun(), "bo", :admin, db => force_patch(edit db, "bo", 1, 1)) == rule
+  expect broken(begun(), "ann", :admin, db => db.patches.remove(("spring", at(1, 1)))) == rule
 }
 
 test "nobody sews in another's name, or on another day" {
   rule = "a patch has its quilter's name and today's date"
   tomorrow = Moment.epoch() + 24h
-  expect broken(begun(), "ann", :member, db => force_patch(edit db, "bo", 3, 4)) == rule
-  expect broken(begun(), "ann", :member, db => force_patch(edit db, "ann", 3, 4, sewn_at: tomorrow))
+  expect broken(begun(), "ann", :member, db => force_patch(edit db, "bo", 4, 5)) == rule
+  expect broken(begun(), "ann", :member, db => force_patch(edit db, "ann", 4, 5, sewn_at: tomorrow))
     == rule
 }
 
 test "a visitor or a job can't sew, and so be a pattern's second quilter" {
-  expect broken(begun(), "", :member, db => force_patch(edit db, "", 3, 4))
+  expect broken(begun(), "", :member, db => force_patch(edit db, "", 4, 5))
     == "only someone who is signed in sews"
 }
 
@@ -111,20 +106,16 @@ test "a patch's time and its day each have to be right" {
   (now, tomorrow) = (Moment.epoch(), Moment.epoch() + 24h)
   (sewn_at, day) = each((now + 1h, time.date(now)), (now, time.date(tomorrow)))
   patch = Patch { design: design("L"), quilter_id: "bo", sewn_at, day, number: 3 }
-  expect broken(
-    begun(),
-    "bo",
-    :member,
-    db => db.patches.put(("spring", Space { row: 3, column: 4 }), patch),
-  ) == "a patch has its quilter's name and today's date"
+  expect broken(begun(), "bo", :member, db => db.patches.put(("spring", at(4, 5)), patch))
+    == "a patch has its quilter's name and today's date"
 }
 
 // Bo sews a patch with each of these numbers, all in one change.
 fn force_numbers(edit db: State, quilt_id: Str, numbers: [Int]) {
   (sewn_at, day) = (Moment.epoch(), time.date(Moment.epoch()))
-  for column, number in numbers {
+  for i, number in numbers {
     patch = Patch { design: design("L"), quilter_id: "bo", sewn_at, day, number }
-    db.patches.put((quilt_id, Space { row: 3, column }), patch)
+    db.patches.put((quilt_id, at(4, i + 1)), patch)
   }
 }
 
@@ -148,14 +139,14 @@ test "a patch needs a quilt" {
 }
 
 test "a patch is inside its quilt, and in its colors" {
-  (row, column, notation) = each((4, 0, "L"), (0, 5, "L"), (3, 4, "L/C"), (3, 4, "C%L"))
+  (row, column, notation) = each((5, 1, "L"), (1, 6, "L"), (4, 5, "L/C"), (4, 5, "C%L"))
   expect broken(begun(), "bo", :member, db => force_patch(edit db, "bo", row, column, notation))
     == "a patch fits its quilt"
 }
 
 test "nobody goes over their allowance" {
-  expect broken(begun(), "bo", :member, db => force_patch(edit db, "bo", 3, 4)) is none
-  expect broken(begun(), "ann", :member, db => force_patch(edit db, "ann", 3, 4))
+  expect broken(begun(), "bo", :member, db => force_patch(edit db, "bo", 4, 5)) is none
+  expect broken(begun(), "ann", :member, db => force_patch(edit db, "ann", 4, 5))
     == "nobody goes over their allowance"
   expect broken(begun(), "bo", :member, db => force_numbers(edit db, "spring", [3, 4, 5]))
     == "nobody goes over their allowance"
@@ -165,16 +156,16 @@ const corner = Block { top: 0, left: 0, size: 2 }
 
 fn corner_begun() -> State {
   var db = begun()
-  force_patch(edit db, "bo", 1, 0, "I")
+  force_patch(edit db, "bo", 2, 1, "I")
   db
 }
 
 // Bo finishes the corner block, which then mirrors left to right.
 fn finish_corner(edit db: State, rate: Int = 1) {
-  force_patch(edit db, "bo", 1, 1, "I")
+  force_patch(edit db, "bo", 2, 2, "I")
   var pattern = pattern_in(db.grid("spring"), corner) else never
   pattern.rate = rate
-  db.scores.put(("spring", corner), Score { pattern, last_space: Space { row: 1, column: 1 } })
+  db.scores.put(("spring", corner), Score { pattern, last_space: at(2, 2) })
 }
 
 test "a pattern scores what it has earned, and can't be skipped" {
@@ -199,8 +190,8 @@ test "a score has the right shares and symmetries, and goes with the patch that 
       :shares => score.pattern.shares["bo"] = 3
       :stranger => score.pattern.shares["cy"] = 1
       :symmetries => score.pattern.symmetries = [:top_bottom]
-      :earlier_patch => score.last_space = Space { row: 0, column: 0 }
-      :outside_patch => score.last_space = Space { row: 3, column: 3 }
+      :earlier_patch => score.last_space = at(1, 1)
+      :outside_patch => score.last_space = at(4, 4)
     })
   })
 
@@ -208,14 +199,14 @@ test "a score has the right shares and symmetries, and goes with the patch that 
 }
 
 test "of two patches in one change, a score goes with the later" {
-  column = each(0, 1)
+  column = each(1, 2)
   outcome = broken(begun(), "bo", :member, db => {
-    force_patch(edit db, "bo", 1, 0, "I")
+    force_patch(edit db, "bo", 2, 1, "I")
     finish_corner(edit db)
-    _ = db.scores.update(("spring", corner), score => score.last_space = Space { row: 1, column })
+    _ = db.scores.update(("spring", corner), score => score.last_space = at(2, column))
   })
 
-  expect outcome == if column == 1 { none } else { some("only a newly finished pattern scores") }
+  expect outcome == if column == 2 { none } else { some("only a newly finished pattern scores") }
 }
 
 test "a score isn't removed, or copied to another block" {
@@ -244,10 +235,10 @@ test "a score isn't raised later" {
 
 test "when a patch finishes patterns of two sizes, neither can be skipped" {
   var before = started()
-  for i in 0..8 { force_patch(edit before, "ann", i / 3, i % 3) }
-  (last_space, skipped_size) = (Space { row: 2, column: 2 }, each(0, 2, 3))
+  for i in 0..8 { force_patch(edit before, "ann", 1 + i / 3, 1 + i % 3) }
+  (last_space, skipped_size) = (at(3, 3), each(0, 2, 3))
   outcome = broken(before, "bo", :member, db => {
-    force_patch(edit db, "bo", 2, 2)
+    force_patch(edit db, "bo", 3, 3)
     for pattern in patterns_around(db.grid("spring"), last_space) {
       if pattern.block.size == skipped_size { continue }
       db.scores.put(("spring", pattern.block), Score { pattern, last_space })
@@ -288,7 +279,7 @@ test "a bound quilt isn't reopened, removed or sewn into" {
   force_binding(edit bound, "cora")
   expect broken(bound, "cora", :admin, db => db.quilts.put("spring", quilt_of("cora"))) == rule
   expect broken(bound, "cora", :admin, db => db.quilts.remove("spring")) == rule
-  expect broken(bound, "cora", :admin, db => force_patch(edit db, "cora", 3, 4)) == rule
+  expect broken(bound, "cora", :admin, db => force_patch(edit db, "cora", 4, 5)) == rule
 }
 
 test "a bound quilt gets no more points, even for a pattern that it has" {
@@ -309,7 +300,7 @@ test "a quilt can only be discarded before its first patch" {
 
 test "nobody rewords a note, adds one later, or removes one that isn't theirs to remove" {
   rule = "nobody tampers with a note"
-  [noted, bare] = [0, 1].map(column => (Text("spring"), Space { row: 0, column })) else never
+  [noted, bare] = [1, 2].map(column => (Text("spring"), at(1, column))) else never
   var before = begun()
   before.notes.put(noted, "Hello")
   expect broken(before, "ann", :admin, db => db.notes.put(noted, "Goodbye")) == rule
@@ -319,7 +310,7 @@ test "nobody rewords a note, adds one later, or removes one that isn't theirs to
 }
 
 test "nobody leaves a note in an empty space, where it would seem to be the next quilter's" {
-  place = (Text("spring"), Space { row: 3, column: 4 })
+  place = (Text("spring"), at(4, 5))
   expect broken(begun(), "bo", :admin, db => db.notes.put(place, "Hello"))
     == "nobody tampers with a note"
 }
@@ -348,7 +339,7 @@ fn broken_by_naming(
   }
 
   if by_ann { saved_state.act_as(edit tx, id) }
-  if has_sewn { force_patch(edit before, id, 0, 0) }
+  if has_sewn { force_patch(edit before, id, 1, 1) }
   before.names.put(id, "Ann")
   var after = copy before
   if name is some(new_name) { after.names.put(id, new_name) } else { after.names.remove(id) }
@@ -521,7 +512,7 @@ test "not even an admin changes or removes the name of a sketch's author" {
 
 test "a sketch starts out with an empty space, and agrees with the patches and the sketches" {
   var before = begun()
-  for column in 0..2 { force_patch(edit before, "bo", 1, column) }
+  for column in 1..=2 { force_patch(edit before, "bo", 2, column) }
   force_sketch(edit before, "bo", drawn(diamond, 3, 3), "bo's")
   drawing = each(
     drawn(["L L", "L L"]),
@@ -549,51 +540,48 @@ fn corner_sketched() -> State {
 }
 
 fn force_ending(edit db: State, outcome: Outcome, row: Int, column: Int) {
-  _ = db.sketches.update(anns_sketch, it => it.ending = Ending {
-    outcome,
-    space: Space { row, column },
-  })
+  _ = db.sketches.update(anns_sketch, it => it.ending = Ending { outcome, space: at(row, column) })
 }
 
 // Returns the first rule that's broken if Ann sews into the bottom row of that block, the next day,
 // and her sketch gets this ending. Nothing scores, since all of the patches are hers.
-fn broken_by_ending(is_last: Bool, sewn: Str, outcome: Outcome?, column: Int = 1) -> Text? {
+fn broken_by_ending(is_last: Bool, sewn: Str, outcome: Outcome?, column: Int = 2) -> Text? {
   var before = started()
   for i in 0..if is_last { 3 } else { 2 } {
-    force_patch(edit before, "ann", i / 2, i % 2, sewn_at: Moment.epoch() - 24h)
+    force_patch(edit before, "ann", 1 + i / 2, 1 + i % 2, sewn_at: Moment.epoch() - 24h)
   }
 
   force_sketch(edit before, "ann", drawn(["L L", "L L"]), anns_sketch.1)
   broken(before, "ann", :member, db => {
-    force_patch(edit db, "ann", 1, 1, sewn)
-    if outcome is some(given) { force_ending(edit db, given, 1, column) }
+    force_patch(edit db, "ann", 2, 2, sewn)
+    if outcome is some(given) { force_ending(edit db, given, 2, column) }
   })
 }
 
 test broken_by_ending {
-  false, "L", none, 1      => none
-  true, "L", :finished, 1  => none
-  true, "I", :spoiled, 1   => none
-  false, "I", :spoiled, 1  => none
-  true, "L", none, 1       => "a sketch doesn't stay open once it's finished or spoiled"
-  false, "I", none, 1      => "a sketch doesn't stay open once it's finished or spoiled"
-  false, "L", :finished, 1 => "only the patch that finishes or spoils a sketch ends it"
-  false, "L", :spoiled, 1  => "only the patch that finishes or spoils a sketch ends it"
-  true, "I", :finished, 1  => "only the patch that finishes or spoils a sketch ends it"
-  true, "L", :finished, 0  => "only the patch that finishes or spoils a sketch ends it"
+  false, "L", none, 2      => none
+  true, "L", :finished, 2  => none
+  true, "I", :spoiled, 2   => none
+  false, "I", :spoiled, 2  => none
+  true, "L", none, 2       => "a sketch doesn't stay open once it's finished or spoiled"
+  false, "I", none, 2      => "a sketch doesn't stay open once it's finished or spoiled"
+  false, "L", :finished, 2 => "only the patch that finishes or spoils a sketch ends it"
+  false, "L", :spoiled, 2  => "only the patch that finishes or spoils a sketch ends it"
+  true, "I", :finished, 2  => "only the patch that finishes or spoils a sketch ends it"
+  true, "L", :finished, 1  => "only the patch that finishes or spoils a sketch ends it"
 }
 
 // Whether the sketch may get this ending if Ann sews both of its bottom row in one change.
 fn may_end_by_pair(first: Str, second: Str, outcome: Outcome, column: Int) -> Bool {
   var before = started()
-  for i in 0..2 {
-    force_patch(edit before, "ann", 0, i, sewn_at: Moment.epoch() - 24h)
+  for i in 1..=2 {
+    force_patch(edit before, "ann", 1, i, sewn_at: Moment.epoch() - 24h)
   }
 
   force_sketch(edit before, "ann", drawn(["L L", "L L"]), anns_sketch.1)
   rule = broken(before, "ann", :member, db => {
-    for i, sewn in [first, second] { force_patch(edit db, "ann", 1, i, sewn) }
-    force_ending(edit db, outcome, 1, column)
+    for i, sewn in [first, second] { force_patch(edit db, "ann", 2, i + 1, sewn) }
+    force_ending(edit db, outcome, 2, column)
   })
 
   expect rule is none or rule == "only the patch that finishes or spoils a sketch ends it"
@@ -601,20 +589,20 @@ fn may_end_by_pair(first: Str, second: Str, outcome: Outcome, column: Int) -> Bo
 }
 
 test may_end_by_pair {
-  "L", "L", :finished, 1 => true
-  "L", "L", :finished, 0 => false
-  "I", "L", :finished, 1 => false
-  "L", "I", :finished, 0 => false
-  "L", "I", :spoiled, 1  => true
-  "I", "I", :spoiled, 0  => true
-  "I", "I", :spoiled, 1  => false
+  "L", "L", :finished, 2 => true
+  "L", "L", :finished, 1 => false
+  "I", "L", :finished, 2 => false
+  "L", "I", :finished, 1 => false
+  "L", "I", :spoiled, 2  => true
+  "I", "I", :spoiled, 1  => true
+  "I", "I", :spoiled, 2  => false
 }
 
 test "a sketch isn't pinned with an ending" {
   expect broken(begun(), "bo", :member, db => {
     force_sketch(edit db, "bo", drawn(["L L", "L L"]), anns_sketch.1)
-    force_patch(edit db, "bo", 1, 1, "I")
-    force_ending(edit db, :spoiled, 1, 1)
+    force_patch(edit db, "bo", 2, 2, "I")
+    force_ending(edit db, :spoiled, 2, 2)
   }) == "only the patch that finishes or spoils a sketch ends it"
 }
 
@@ -629,7 +617,7 @@ test "a sketch isn't redrawn or given away, and once it has ended, isn't reopene
     db => force_sketch(edit db, author_id, drawn(rows), anns_sketch.1),
   ) == rule
 
-  force_ending(edit before, :spoiled, 0, 0)
+  force_ending(edit before, :spoiled, 1, 1)
   expect broken(before, "ann", :admin, db => db.sketches.remove(anns_sketch)) == rule
   expect broken(
     before,
@@ -665,11 +653,11 @@ test "a quilt that's bound or discarded keeps no open sketch, and gets none" {
 
 test "a bound quilt's record of its sketches never changes" {
   var bound = corner_sketched()
-  force_ending(edit bound, :spoiled, 0, 0)
+  force_ending(edit bound, :spoiled, 1, 1)
   force_binding(edit bound, "cora")
   expect broken(bound, "ann", :admin, db => match each(0..3) {
     0 => db.sketches.remove(anns_sketch)
-    1 => force_ending(edit db, :finished, 0, 0)
+    1 => force_ending(edit db, :finished, 1, 1)
     else => force_sketch(edit db, "ann", drawn(diamond, 3))
   }) == "a bound quilt never changes"
 }

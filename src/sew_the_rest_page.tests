@@ -20,7 +20,7 @@ const success = "You sewed 3 patches, which scored 24 points, 18 of them yours."
 fn diamond_begun(allowance: Int = 12) -> (TestClient, TestClient, TestClient, Text, Text) {
   (ann, bo, dee, id) = circle(allowance)
   sketch_id = dee.send(pinning(id, diamond))
-  sew_one(bo, id, 0, 1, "L%I")
+  sew_one(bo, id, 1, 2, "L%I")
   (ann, bo, dee, id, sketch_id)
 }
 
@@ -132,7 +132,7 @@ test "someone with too few patches is told how far they'll go, and with none isn
 test "if things change during the question, no more is sewn than was agreed, and the news is true" {
   play(() => {
     (ann, bo, _, id, _) = diamond_begun(allowance: 3)
-    sew_one(ann, id, 5, 5)
+    sew_one(ann, id, 6, 6)
     tab = ann.open_tab("/quilts/{id}")
     tab.click(button)
     is_new_day = each(false, true)
@@ -161,7 +161,7 @@ test "if the sketch ends during the question, nothing is sewn and the page says 
     (tab, ending) = (ann.open_tab("/quilts/{id}"), each(Ending.all))
     tab.click(button)
     match ending {
-      :spoiled => sew_one(bo, id, 1, 1, "C")
+      :spoiled => sew_one(bo, id, 2, 2, "C")
       :finished => sew_all([bo], id, ["aL/I", "aI%L aI/L"])
       :taken_down => dee.send(Server.sketching.take_down(id, sketch_id))
       :bound => signed_in("cora").send(binding_of(id, 1, told: 1))

@@ -2,7 +2,7 @@ import calls { ExportCall }
 import tasks
 import server/scenarios { anonymous, kill, start, TestClient, wait }
 import ../share/designs { plain }
-import ../share/grids { design, grid_from }
+import ../share/grids { at, design, grid_from }
 import ../share/history { patterns_of }
 import ./curating
 import ./helpers/accounts { curator, joined }
@@ -17,8 +17,8 @@ test "each person has their own allowance in each quilt, and it doesn't build up
   play(() => {
     (ann, bo, id) = (joined("Ann"), joined("Bo"), new_quilt(allowance: 2))
     other_id = curator("Di").send(Server.curating.start("Fall", small_plan()))
-    for column in 0..2 { sew_one(ann, id, 0, column) }
-    expect ann.send(sewing_of(id, 0, 2)) fails e and e.message.contains("all of today's patches")
+    for column in 1..=2 { sew_one(ann, id, 1, column) }
+    expect ann.send(sewing_of(id, 1, 3)) fails e and e.message.contains("all of today's patches")
     expect (left_for(ann, id), left_for(bo, id), left_for(ann, other_id)) == (0, 2, 3)
     wait(72h)
     expect (left_for(ann, id), left_for(bo, id)) == (2, 2)
@@ -29,12 +29,12 @@ test "new patches come at midnight in the quilt's time zone, and not in UTC" {
   play(() => {
     // A scene starts at 09:00 UTC, which is 18:00 in Tokyo.
     (ann, id) = (joined("Ann"), new_quilt(allowance: 1, time_zone: "Asia/Tokyo"))
-    sew_one(ann, id, 0, 0)
+    sew_one(ann, id, 1, 1)
     expect ann.send(Server.sewing.basket(id)).refills_at == time.parse("2027-03-01T15:00:00Z")
     wait(5h + 58m)
-    expect ann.send(sewing_of(id, 0, 1)) fails e and e.message.contains("all of today's patches")
+    expect ann.send(sewing_of(id, 1, 2)) fails e and e.message.contains("all of today's patches")
     wait(2m)
-    sew_one(ann, id, 0, 1)
+    sew_one(ann, id, 1, 2)
     wait(10h)
     expect left_for(ann, id) == 0
   })
@@ -48,15 +48,15 @@ test "the day that the clocks go forward is an hour short" {
 test "a patch that's refused says why, and costs nothing" {
   play(() => {
     (ann, bo, id) = (joined("Ann"), joined("Bo"), new_quilt())
-    sew_one(bo, id, 3, 4)
-    in_teal = Server.sewing.sew(id, Space { row: 0, column: 0 }, plain(:teal))
+    sew_one(bo, id, 4, 5)
+    in_teal = Server.sewing.sew(id, at(1, 1), plain(:teal))
     expect ann.send(in_teal) fails e and e.message == "Use only this quilt's colors."
-    expect ann.send(sewing_of(id, 4, 0)) fails e and e.message == "That space isn't in this quilt."
-    expect ann.send(sewing_of(id, 0, 5)) fails e and e.message == "That space isn't in this quilt."
-    expect ann.send(sewing_of(id, 3, 4)) fails e and e.message.starts_with("Bo already sewed")
-    expect bo.send(sewing_of(id, 3, 4)) fails e and e.message.starts_with("You already sewed")
-    expect ann.send(sewing_of("nothing", 0, 0)) fails e and e.kind is :not_found
-    expect anonymous().send(sewing_of(id, 0, 0)) fails e and e.kind is :signed_out
+    expect ann.send(sewing_of(id, 5, 1)) fails e and e.message == "That space isn't in this quilt."
+    expect ann.send(sewing_of(id, 1, 6)) fails e and e.message == "That space isn't in this quilt."
+    expect ann.send(sewing_of(id, 4, 5)) fails e and e.message.starts_with("Bo already sewed")
+    expect bo.send(sewing_of(id, 4, 5)) fails e and e.message.starts_with("You already sewed")
+    expect ann.send(sewing_of("nothing", 1, 1)) fails e and e.kind is :not_found
+    expect anonymous().send(sewing_of(id, 1, 1)) fails e and e.kind is :signed_out
     expect (left_for(ann, id), left_for(bo, id)) == (3, 2)
   })
 }
@@ -66,7 +66,7 @@ test "of four people who race for a space, one gets it and the rest keep their p
     id = new_quilt()
     members = ["Ann", "Bo", "Cy", "Di"].map(name => joined(name))
     replies =
-      simulate(only: [], () => tasks.map_index(4, i => members[i].post_call(sewing_of(id, 1, 1))))
+      simulate(only: [], () => tasks.map_index(4, i => members[i].post_call(sewing_of(id, 2, 2))))
     expect replies.count(reply => reply.status() == 200) == 1
     for i, member in members {
       expect left_for(member, id) == if replies[i].status() == 200 { 2 } else { 3 }
@@ -77,7 +77,8 @@ test "of four people who race for a space, one gets it and the rest keep their p
 test "sending five patches at once doesn't get past an allowance of three" {
   play(() => {
     (ann, id) = (joined("Ann"), new_quilt())
-    replies = simulate(only: [], () => tasks.map_index(5, i => ann.post_call(sewing_of(id, 0, i))))
+    replies =
+      simulate(only: [], () => tasks.map_index(5, i => ann.post_call(sewing_of(id, 1, i + 1))))
     expect replies.count(reply => reply.status() == 200) == 3
   })
 }
@@ -85,10 +86,10 @@ test "sending five patches at once doesn't get past an allowance of three" {
 test "a restart forgets neither a patch nor what it cost" {
   play(() => {
     (ann, bo, id) = (joined("Ann"), joined("Bo"), new_quilt())
-    sew_one(ann, id, 0, 0)
+    sew_one(ann, id, 1, 1)
     kill()
     start([])
-    expect bo.send(sewing_of(id, 0, 0)) fails e and e.message.starts_with("Ann already sewed")
+    expect bo.send(sewing_of(id, 1, 1)) fails e and e.message.starts_with("Ann already sewed")
     expect left_for(ann, id) == 2
   })
 }
@@ -106,12 +107,12 @@ test "a pattern scores with its last patch, and not again as the quilt grows rou
     (members, id) = ([joined("Ann"), joined("Bo")], new_quilt(allowance: 12))
     sew_all(members, id, ["aL/I aL%I", "aI%L"])
     expect scored(members[0], id).is_empty()
-    expect members[1].send(sewing_of(id, 1, 1, "I/L")).map(it => it.points()) == [24]
+    expect members[1].send(sewing_of(id, 2, 2, "I/L")).map(it => it.points()) == [24]
 
     // Two halves of the diamond now mirror too, each with the cherry patches beside it.
     sew_all(members, id, [". . aC", ". . aC", "aC aC"])
     expect scored(members[0], id) == [(2, 24), (2, 4), (2, 4)]
-    sew_one(members[0], id, 2, 2, "C")
+    sew_one(members[0], id, 3, 3, "C")
     expect scored(members[0], id) == [(2, 24), (2, 4), (2, 4), (2, 4), (3, 9)]
   })
 }
@@ -130,7 +131,10 @@ test "two people who sew a block's last two patches at once score it once" {
   play(() => {
     (members, id) = ([joined("Ann"), joined("Bo")], new_quilt())
     sew_all(members, id, ["aI aI"])
-    _ = simulate(only: [], () => tasks.map_index(2, i => members[i].post_call(sewing_of(id, 1, i))))
+    _ = simulate(
+      only: [],
+      () => tasks.map_index(2, i => members[i].post_call(sewing_of(id, 2, i + 1))),
+    )
     expect scored(members[0], id) == [(2, 4)]
   })
 }
@@ -140,8 +144,8 @@ test "a patch and its score are saved once, even if the server crashes or its di
     (members, id) = ([joined("Ann"), joined("Bo")], new_quilt())
     sew_all(members, id, ["aI aI", "aL"])
     same_call = members[1].with_header("idempotency-key", "last-patch")
-    _ = simulate(() => same_call.post_call(sewing_of(id, 1, 1)))
-    sew_one(same_call, id, 1, 1)
+    _ = simulate(() => same_call.post_call(sewing_of(id, 2, 2)))
+    sew_one(same_call, id, 2, 2)
     expect scored(members[0], id) == [(2, 4)] and left_for(members[1], id) == 2
   })
 }

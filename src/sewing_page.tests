@@ -66,7 +66,7 @@ test "someone whose space is taken first is told, and can sew that patch elsewhe
       tab.click("Sew it in")
     }
 
-    sew_one(ann, id, 0, 0)
+    sew_one(ann, id, 1, 1)
     tab.set_network(:ok)
     wait(10s)
     expect tab.has_text(css(".forecast"), "Ann got there first") and tab.is_disabled("Sew it in")
@@ -92,7 +92,7 @@ test "a patch is sewn once, whatever the network does" {
 test "a page that's left open says when new patches come, and then offers them" {
   play(() => {
     (ann, id) = (joined("Ann"), new_quilt(allowance: 1, time_zone: "Asia/Tokyo"))
-    sew_one(ann, id, 0, 0)
+    sew_one(ann, id, 1, 1)
     tab = ann.open_tab("/")
     expect tab.is_visible("You're done for today")
     tab.click("Spring")

@@ -31,7 +31,7 @@ fn reason(member: TestClient, id: Str, drawing: Drawing) -> Text {
 test "a member pins a sketch for everyone to see, even with no patches left, and it lasts" {
   play(() => {
     (ann, bo, _, id) = circle()
-    for i in 0..8 { sew_one(ann, id, 4 + i / 4, i % 4) }
+    for i in 0..8 { sew_one(ann, id, 5 + i / 4, 1 + i % 4) }
     pin_one(ann, id, diamond)
     pin_one(bo, id, hourglass, 1, 2)
     expect (left_for(ann, id), left_for(bo, id)) == (0, 8)
@@ -74,7 +74,7 @@ test "what isn't a symmetric block in the quilt and its colors is refused, with 
 test "a sketch has to agree with the patches, and each person has two in each quilt" {
   play(() => {
     (ann, bo, dee, id) = circle()
-    sew_one(bo, id, 0, 0, "C")
+    sew_one(bo, id, 1, 1, "C")
     expect reason(ann, id, drawn(diamond))
       == "It differs from the patch that's sewn at row 1, column 1."
     pin_one(ann, id, cherry)
@@ -140,12 +140,12 @@ test "a patch spoils just the sketches that it differs from, and only in its own
       pin_one(bo, quilt_id, hourglass, 1, 2)
     }
 
-    sew_one(dee, id, 0, 0, "C")
+    sew_one(dee, id, 1, 1, "C")
     expect open_in(ann, id) == ["Bo (1, 2) 12"] and open_in(ann, other_id).size == 2
     expect ann.send(Server.quilts.one(id)).sketched == drawn(hourglass, 1, 2).designs
 
     // Ann's is over, so only Bo's is spoiled here.
-    for quilt_id in [id, other_id] { sew_one(dee, quilt_id, 0, 1, "C") }
+    for quilt_id in [id, other_id] { sew_one(dee, quilt_id, 1, 2, "C") }
     expect endings_in(ann, id) == ["1: Dee spoiled Ann's", "2: Dee spoiled Bo's"]
     expect endings_in(ann, other_id) == ["1: Dee spoiled Ann's", "1: Dee spoiled Bo's"]
   })
@@ -196,7 +196,7 @@ test "if a sketch and a different patch come at once, the patch is sewn and no s
       if i == 0 {
         ann.post_call(pinning(id, diamond, 5, 5))
       } else {
-        dee.post_call(sewing_of(id, 4, 4, "C"))
+        dee.post_call(sewing_of(id, 5, 5, "C"))
       }
     }))
 
@@ -214,8 +214,8 @@ test "a patch and the sketch's ending are saved together, even if the server cra
     (ann, _, dee, id) = circle()
     pin_one(ann, id, diamond)
     same_call = dee.with_header("idempotency-key", "spoiler")
-    _ = simulate(() => same_call.post_call(sewing_of(id, 0, 0, "C")))
-    sew_one(same_call, id, 0, 0, "C")
+    _ = simulate(() => same_call.post_call(sewing_of(id, 1, 1, "C")))
+    sew_one(same_call, id, 1, 1, "C")
     expect endings_in(ann, id) == ["1: Dee spoiled Ann's"] and open_in(ann, id) == []
   })
 }
@@ -251,7 +251,7 @@ test "taking down a sketch that has ended doesn't touch its record, or the next 
     gone = Server.sketching.take_down(id, ann.send(pinning(id, diamond)))
     ann.send(gone)
     spoiled = Server.sketching.take_down(id, ann.send(pinning(id, diamond)))
-    sew_one(bo, id, 0, 0, "C")
+    sew_one(bo, id, 1, 1, "C")
     pin_one(ann, id, cherry)
     expect ann.send(gone) fails e and e.kind is :not_found
     expect ann.send(spoiled) fails e and e.message.contains("has been spoiled")
@@ -277,7 +277,7 @@ test "discarding and binding are refused just when more sketches would go than w
   play(() => {
     ((ann, bo, _, id), cora) = (circle(), signed_in("cora"))
     (is_binding, enough) = (each(false, true), each(2, 3))
-    if is_binding { sew_one(ann, id, 5, 5) }
+    if is_binding { sew_one(ann, id, 6, 6) }
     pin_one(ann, id, diamond)
     pin_one(bo, id, diamond, 3, 3)
     before = ann.send(Server.quilts.one(id))
@@ -302,7 +302,7 @@ fn closing(id: Str, is_binding: Bool, told: Size?) -> ExportCall<()> {
 test "if a sketch comes at once with binding or discarding, just one of them is saved" {
   play(() => {
     ((ann, _, _, id), cora, is_binding) = (circle(), signed_in("cora"), each(false, true))
-    if is_binding { sew_one(ann, id, 5, 5) }
+    if is_binding { sew_one(ann, id, 6, 6) }
     replies = simulate(only: [], () => tasks.map_index(2, i => {
       if i == 0 {
         ann.post_call(pinning(id, diamond))
@@ -320,7 +320,7 @@ test "if a sketch comes at once with binding or discarding, just one of them is 
 test "if a sketch comes at once with a binding that allows for one, the quilt is bound with none" {
   play(() => {
     ((ann, _, _, id), cora) = (circle(), signed_in("cora"))
-    sew_one(ann, id, 5, 5)
+    sew_one(ann, id, 6, 6)
     binding = binding_of(id, 1, told: 1)
     replies = simulate(only: [], () => tasks.map_index(2, i => {
       if i == 0 { ann.post_call(pinning(id, diamond)) } else { cora.post_call(binding) }
@@ -369,7 +369,7 @@ test "sewing the rest of a sketch leaves one that overlaps it open, and sews not
   play(() => {
     (ann, bo, dee, id) = circle(allowance: 12)
     (anns, bos) = (ann.send(pinning(id, diamond)), bo.send(pinning(id, hourglass, 1, 2)))
-    sew_one(bo, id, 0, 0, "L/I")
+    sew_one(bo, id, 1, 1, "L/I")
     expect dee.send(rest_of(id, anns)).patches == 3 and open_in(ann, id) == ["Bo (1, 2) 12"]
     expect journal_of(ann, id)
       == ["1: Bo (1, 1)", "2: Dee (1, 2)", "3: Dee (2, 1)", "4: Dee (2, 2) +24"]
@@ -382,7 +382,7 @@ test "sewing the rest stops at the day's allowance, or at as many patches as wer
   play(() => {
     (ann, _, dee, id) = circle(allowance: 3)
     sketch_id = dee.send(pinning(id, diamond))
-    sew_one(ann, id, 5, 5)
+    sew_one(ann, id, 6, 6)
     expect ann.send(rest_of(id, sketch_id)).patches == 2 and left_for(ann, id) == 0
     expect ann.send(rest_of(id, sketch_id)) fails e and e.message.contains("all of today's patches")
 
@@ -403,7 +403,7 @@ test "nothing is sewn for a visitor, in another quilt, or of a sketch that took 
 
     dee.send(Server.sketching.take_down(id, gone))
     spoiled = dee.send(pinning(id, diamond))
-    sew_one(bo, id, 1, 1, "C")
+    sew_one(bo, id, 2, 2, "C")
     pin_one(dee, id, cherry)
     expect ann.send(rest_of(id, gone)) fails e and e.message == "That sketch is no longer up."
     expect ann.send(rest_of(id, spoiled)) fails e and e.message == "That sketch has been spoiled."
@@ -436,7 +436,7 @@ test "if a different patch comes at the same time, all of the rest is sewn or no
       if i == 0 {
         ann.post_call(rest_of(id, sketch_id)).status()
       } else {
-        bo.post_call(sewing_of(id, 1, 1, "C")).status()
+        bo.post_call(sewing_of(id, 2, 2, "C")).status()
       }
     }))
 
@@ -463,7 +463,7 @@ test "the rest of a sketch is saved whole and once, even if the server crashes" 
   play(() => {
     (ann, bo, dee, id) = circle(allowance: 12)
     sketch_id = dee.send(pinning(id, diamond))
-    sew_one(bo, id, 0, 1, "L%I")
+    sew_one(bo, id, 1, 2, "L%I")
     same_call = ann.with_header("idempotency-key", "the-rest")
     _ = simulate(() => same_call.post_call(rest_of(id, sketch_id)))
     expect journal_of(bo, id).size is 1 | 4

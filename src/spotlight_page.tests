@@ -5,6 +5,7 @@ import ../share/drawings { diamond }
 import ./helpers/accounts { signed_in }
 import ./helpers/quilting { binding_of, pin_one, pinning, sew_all, sew_one }
 import ./helpers/scenes { circle }
+import ./helpers/tabs { space_at }
 import ./main { play }
 import ./sketching
 
@@ -19,7 +20,7 @@ fn diamond_begun() -> (TestClient, TestClient, TestClient, Text, Text) {
   (ann, bo, dee, id) = circle(12)
   sew_all([ann, bo], id, ["", "", "", "aC bC", "aC bC"])
   sketch_id = dee.send(pinning(id, diamond))
-  sew_one(bo, id, 0, 1, "L%I")
+  sew_one(bo, id, 1, 2, "L%I")
   (ann, bo, dee, id, sketch_id)
 }
 
@@ -27,7 +28,7 @@ fn diamond_begun() -> (TestClient, TestClient, TestClient, Text, Text) {
 fn bound_quilt() -> BrowserTab {
   (ann, _, dee, id, _) = diamond_begun()
   sew_all([ann], id, ["aL/I", "aI%L aI/L"])
-  sew_one(dee, id, 5, 5)
+  sew_one(dee, id, 6, 6)
   signed_in("cora").send(binding_of(id, 9))
   ann.open_tab("/quilts/{id}")
 }
@@ -70,9 +71,9 @@ test "a sketch stays shown until someone spoils it or takes it down" {
     (tab, event) = (ann.open_tab("/quilts/{id}"), each(Event.all))
     tab.click(the_sketch)
     match event {
-      :spoiled => sew_one(bo, id, 0, 0, "C")
+      :spoiled => sew_one(bo, id, 1, 1, "C")
       :taken_down => dee.send(Server.sketching.take_down(id, sketch_id))
-      :followed => sew_one(bo, id, 0, 0, "L/I")
+      :followed => sew_one(bo, id, 1, 1, "L/I")
     }
 
     wait(3s)
@@ -135,7 +136,7 @@ test "whatever is shown at one point of a replay is shown at another just if it'
           tab.type("Patches shown", "{end}")
           is_there = end >= start or listed.get(end)?.has(picture) == true
           expect marks(tab).has("fading") == is_there and pictures(tab).has(picture) == is_there
-          tab.click(css("#space-5-5"))
+          tab.click(space_at(6, 6))
         }
       }
     }

@@ -3,7 +3,7 @@ import calls { ExportCall, Seen }
 import server/scenarios { TestClient }
 import ../../share/drawings { drawn }
 import ../../share/fabrics { Fabric }
-import ../../share/grids { design, grid_from, Space }
+import ../../share/grids { at, design, grid_from, Space }
 import ../../share/patterns { Pattern }
 import ../../share/plans { Allowance, Plan }
 import ../../share/standings { standings }
@@ -26,7 +26,7 @@ pub fn six_color_plan(rows: Int, columns: Int) -> Plan {
 // ## Doing
 
 pub fn sewing_of(id: Str, row: Int, column: Int, notation: Str = "L") -> ExportCall<List<Pattern>> {
-  Server.sewing.sew(id, Space { row, column }, design(notation))
+  Server.sewing.sew(id, at(row, column), design(notation))
 }
 
 pub fn sew_one(member: TestClient, id: Str, row: Int, column: Int, notation: Str = "L") {
@@ -40,7 +40,6 @@ pub fn sew_all(members: [TestClient], id: Str, rows: [Str]) {
   }
 }
 
-// The place counts from 1.
 pub fn pinning(id: Str, rows: [Str], top: Int = 1, left: Int = 1) -> ExportCall<Text> {
   Server.sketching.pin(id, drawn(rows, top, left))
 }

@@ -25,7 +25,7 @@ pub fn circle(allowance: Int = 8) -> (TestClient, TestClient, TestClient, Text) 
 // Returns the id of a new quilt that has one patch.
 pub fn begun_by(cora: TestClient, title: Title = "Spring") -> Text {
   id = cora.send(Server.curating.start(title, small_plan()))
-  sew_one(cora, id, 0, 0)
+  sew_one(cora, id, 1, 1)
   id
 }
 

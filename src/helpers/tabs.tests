@@ -7,7 +7,7 @@ pub fn sign_in_by_form(tab: BrowserTab, name: Str, password: Str) {
   tab.click("Sign in")
 }
 
-// The button over a space, whatever is in it. The place counts from 1.
+// The button over a space, whatever is in it.
 pub fn space_at(row: Int, column: Int) -> Text { css("#space-{row - 1}-{column - 1}") }
 
 pub fn listed(tab: BrowserTab) -> List<Text> { tab.texts(css(".sketches li > div")) }
