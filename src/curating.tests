@@ -1,9 +1,9 @@
 import calls { ExportCall }
-import tasks
 import test_tabs { css }
 import server/scenarios { TestClient }
 import ./helpers/accounts { curator, joined, signed_in }
 import ./helpers/quilting { binding_of, left_for, sewing_of, small_plan }
+import ./helpers/races { at_once }
 import ./helpers/scenes { begun_by }
 import ./main { play }
 import ./quilts
@@ -116,10 +116,7 @@ test "if a patch and the binding come at once, just one of them is saved" with s
   play(() => {
     (cora, ann) = (curator("Cora"), joined("Ann"))
     id = begun_by(cora)
-    replies = simulate(only: [], () => tasks.map_index(2, i => {
-      if i == 0 { ann.post_call(sewing_of(id, 2, 2)) } else { cora.post_call(binding_of(id, 1)) }
-    }))
-
+    replies = at_once([ann.new_call(sewing_of(id, 2, 2)), cora.new_call(binding_of(id, 1))])
     is_bound = ann.send(Server.quilts.one(id)).label is not none
     expect replies.map(reply => reply.status() == 200) == [not is_bound, is_bound]
     expect left_for(ann, id) == if is_bound { 3 } else { 2 }

@@ -1,11 +1,11 @@
 import calls { Edit, ExportCall }
-import tasks
 import test_tabs { css }
 import server/scenarios { anonymous, checkpoint, TestClient, wait }
 import ./helpers/accounts {
   blank, id_of, mailed_code, name_of, names_listed, refusal, rename, renaming, reserved, signed_in,
   taken,
 }
+import ./helpers/races { at_once }
 import ./helpers/scenes { team }
 import ./main { play }
 import ./people
@@ -133,7 +133,7 @@ test "of those who ask for a name at the same moment, just one gets it" with sce
     ]
 
     count = each(2, 3)
-    replies = simulate(only: [], () => tasks.map_index(count, i => requests[i].send()))
+    replies = at_once(requests[..count])
     expect replies.count(reply => reply.status() == 200) == 1
     expect replies.count(reply => reply.contains(taken)) == count - 1
     expect names_listed(cora).join(" ") == match replies.find_where(it => it.status() == 200) {

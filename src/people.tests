@@ -1,11 +1,11 @@
 import calls { ExportCall, Seen }
-import tasks
 import test_tabs { open_tab }
 import server/scenarios { TestClient, anonymous, checkpoint, wait }
 import ./helpers/accounts {
   id_of, invited, mailed_code, name_of, names_listed, refusal, rename, renaming, reserved,
   signed_in, taken,
 }
+import ./helpers/races { at_once }
 import ./helpers/scenes { team }
 import ./main { play }
 import ./people
@@ -109,10 +109,7 @@ test "if someone accepts just as they're withdrawn, they keep both account and n
     admin.send(Server.people.invite("Ann", "ann@example.com", :member))
     accepting = Server.reset.set_password(mailed_code("ann", since), "a-password")
     withdrawing = Server.people.withdraw(id_of(admin, "ann"))
-    replies = simulate(only: [], () => tasks.map_index(2, i => {
-      if i == 0 { anonymous().post_call(accepting) } else { admin.post_call(withdrawing) }
-    }))
-
+    replies = at_once([anonymous().new_call(accepting), admin.new_call(withdrawing)])
     has_accepted = replies[0].status() == 200
     expect replies[1].status() == if has_accepted { 409 } else { 200 }
     expect names_listed(admin).join(" ") == if has_accepted { "Admin Ann" } else { "Admin" }
@@ -169,14 +166,10 @@ test "if someone is enabled just as their name is cleared, it's only cleared if 
     (admin, cora, _, _) = team()
     id = id_of(admin, "ann")
     admin.send(Server.people.set_disabled(id, true))
-    replies = simulate(only: [], () => tasks.map_index(2, i => {
-      if i == 0 {
-        admin.post_call(clearing(id, "Ann"))
-      } else {
-        cora.post_call(Server.people.set_disabled(id, false))
-      }
-    }))
-
+    replies = at_once([
+      admin.new_call(clearing(id, "Ann")),
+      cora.new_call(Server.people.set_disabled(id, false)),
+    ])
     expect replies[0].status() is 200 | 400 and replies[1].status() == 200
     expect name_of(signed_in("ann"))
       == if replies[0].status() == 200 { "Former quilter" } else { "Ann" }

@@ -1,5 +1,4 @@
 import calls { ExportCall }
-import tasks
 import server/scenarios { anonymous, kill, start, TestClient, wait }
 import ../share/designs { plain }
 import ../share/grids { at, design, grid_from }
@@ -7,6 +6,7 @@ import ../share/history { patterns_of }
 import ./curating
 import ./helpers/accounts { curator, joined }
 import ./helpers/quilting { left_for, sew_all, sew_one, sewing_of, small_plan }
+import ./helpers/races { at_once }
 import ./helpers/scenes { new_quilt }
 import ./main { play }
 import ./quilts
@@ -65,8 +65,7 @@ test "of four people who race for a space, one gets it and the rest keep their p
   play(() => {
     id = new_quilt()
     members = ["Ann", "Bo", "Cy", "Di"].map(name => joined(name))
-    replies =
-      simulate(only: [], () => tasks.map_index(4, i => members[i].post_call(sewing_of(id, 2, 2))))
+    replies = at_once(members.map(it => it.new_call(sewing_of(id, 2, 2))))
     expect replies.count(reply => reply.status() == 200) == 1
     for i, member in members {
       expect left_for(member, id) == if replies[i].status() == 200 { 2 } else { 3 }
@@ -77,8 +76,7 @@ test "of four people who race for a space, one gets it and the rest keep their p
 test "sending five patches at once doesn't get past an allowance of three" {
   play(() => {
     (ann, id) = (joined("Ann"), new_quilt())
-    replies =
-      simulate(only: [], () => tasks.map_index(5, i => ann.post_call(sewing_of(id, 1, i + 1))))
+    replies = at_once(List.filled_by(5, i => ann.new_call(sewing_of(id, 1, i + 1))))
     expect replies.count(reply => reply.status() == 200) == 3
   })
 }
@@ -131,10 +129,7 @@ test "two people who sew a block's last two patches at once score it once" {
   play(() => {
     (members, id) = ([joined("Ann"), joined("Bo")], new_quilt())
     sew_all(members, id, ["aI aI"])
-    _ = simulate(
-      only: [],
-      () => tasks.map_index(2, i => members[i].post_call(sewing_of(id, 2, i + 1))),
-    )
+    _ = at_once(List.filled_by(2, i => members[i].new_call(sewing_of(id, 2, i + 1))))
     expect scored(members[0], id) == [(2, 4)]
   })
 }

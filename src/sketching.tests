@@ -1,5 +1,4 @@
 import calls { ExportCall }
-import tasks
 import server/scenarios { anonymous, kill, start, TestClient, wait }
 import ../share/designs { plain }
 import ../share/drawings { bordered_diamond, cherry, diamond, drawn, hourglass }
@@ -11,6 +10,7 @@ import ./helpers/quilting {
   binding_of, endings_in, journal_of, left_for, open_in, pin_one, pinning, points_in, rest_of,
   sew_all, sew_one, sewing_of, small_plan,
 }
+import ./helpers/races { at_once }
 import ./helpers/scenes { circle }
 import ./main { play }
 import ./quilts
@@ -104,14 +104,7 @@ test "a sketch has to agree with the open ones, and have a block of its own" {
 test "of two sketches that differ and come at once, just one is pinned" {
   play(() => {
     (ann, bo, _, id) = circle()
-    replies = simulate(only: [], () => tasks.map_index(2, i => {
-      if i == 0 {
-        ann.post_call(pinning(id, diamond))
-      } else {
-        bo.post_call(pinning(id, cherry, 2, 2))
-      }
-    }))
-
+    replies = at_once([ann.new_call(pinning(id, diamond)), bo.new_call(pinning(id, cherry, 2, 2))])
     expect replies.count(reply => reply.status() == 200) == 1
     expect open_in(ann, id)
       == [if replies[0].status() == 200 { "Ann (1, 1) 24" } else { "Bo (2, 2) 4" }]
@@ -121,10 +114,7 @@ test "of two sketches that differ and come at once, just one is pinned" {
 test "sending three sketches at once doesn't get past the limit of two" {
   play(() => {
     (ann, _, _, id) = circle()
-    _ = simulate(
-      only: [],
-      () => tasks.map_index(3, i => ann.post_call(pinning(id, diamond, 1, 1 + 2 * i))),
-    )
+    _ = at_once(List.filled_by(3, i => ann.new_call(pinning(id, diamond, 1, 1 + 2 * i))))
     expect open_in(ann, id).size == 2
   })
 }
@@ -192,14 +182,8 @@ test "sketches, one inside another, are each finished, and the scores are as wit
 test "if a sketch and a different patch come at once, the patch is sewn and no sketch stays open" {
   play(() => {
     (ann, _, dee, id) = circle()
-    replies = simulate(only: [], () => tasks.map_index(2, i => {
-      if i == 0 {
-        ann.post_call(pinning(id, diamond, 5, 5))
-      } else {
-        dee.post_call(sewing_of(id, 5, 5, "C"))
-      }
-    }))
-
+    replies =
+      at_once([ann.new_call(pinning(id, diamond, 5, 5)), dee.new_call(sewing_of(id, 5, 5, "C"))])
     expect replies[1].status() == 200 and open_in(ann, id) == []
     if replies[0].status() == 200 {
       expect endings_in(ann, id) == ["1: Dee spoiled Ann's"]
@@ -303,14 +287,8 @@ test "if a sketch comes at once with binding or discarding, just one of them is 
   play(() => {
     ((ann, _, _, id), cora, is_binding) = (circle(), signed_in("cora"), each(false, true))
     if is_binding { sew_one(ann, id, 6, 6) }
-    replies = simulate(only: [], () => tasks.map_index(2, i => {
-      if i == 0 {
-        ann.post_call(pinning(id, diamond))
-      } else {
-        cora.post_call(closing(id, is_binding, 0))
-      }
-    }))
-
+    replies =
+      at_once([ann.new_call(pinning(id, diamond)), cora.new_call(closing(id, is_binding, 0))])
     is_open = not ann.send(Server.quilts.in_progress()).is_empty()
     expect replies.map(reply => reply.status() == 200) == [is_open, not is_open]
     if is_open { expect open_in(ann, id) == ["Ann (1, 1) 24"] }
@@ -322,10 +300,7 @@ test "if a sketch comes at once with a binding that allows for one, the quilt is
     ((ann, _, _, id), cora) = (circle(), signed_in("cora"))
     sew_one(ann, id, 6, 6)
     binding = binding_of(id, 1, told: 1)
-    replies = simulate(only: [], () => tasks.map_index(2, i => {
-      if i == 0 { ann.post_call(pinning(id, diamond)) } else { cora.post_call(binding) }
-    }))
-
+    replies = at_once([ann.new_call(pinning(id, diamond)), cora.new_call(binding)])
     expect replies[0].status() == 200 or replies[0].contains("has been bound")
     expect ann.send(Server.quilts.one(id)).label is not none and open_in(ann, id) == []
   })
@@ -416,10 +391,7 @@ test "of two people who sew the rest at once, the second gets only what the firs
     (ann, bo, dee, id) = circle(allowance: each(3, 4))
     (members, sketch_id) = ([copy ann, bo], dee.send(pinning(id, diamond)))
     allowance = left_for(ann, id)
-    replies = simulate(
-      only: [],
-      () => tasks.map_index(2, i => members[i].post_call(rest_of(id, sketch_id))),
-    )
+    replies = at_once(members.map(it => it.new_call(rest_of(id, sketch_id))))
     quilters = ann.send(Server.quilts.one(id)).history.map(it => it.quilter)
     expect quilters.size == 4 and quilters[..allowance].all(it => it == quilters[0])
     expect replies.count(reply => reply.contains("has been finished")) == allowance - 3
@@ -432,17 +404,10 @@ test "if a different patch comes at the same time, all of the rest is sewn or no
   play(() => {
     (ann, bo, dee, id) = circle()
     sketch_id = dee.send(pinning(id, diamond))
-    statuses = simulate(only: [], () => tasks.map_index(2, i => {
-      if i == 0 {
-        ann.post_call(rest_of(id, sketch_id)).status()
-      } else {
-        bo.post_call(sewing_of(id, 2, 2, "C")).status()
-      }
-    }))
-
-    expect statuses.count(it => it == 200) == 1
+    replies = at_once([ann.new_call(rest_of(id, sketch_id)), bo.new_call(sewing_of(id, 2, 2, "C"))])
+    expect replies.count(reply => reply.status() == 200) == 1
     expect (endings_in(ann, id), left_for(ann, id))
-      == if statuses[0] == 200 {
+      == if replies[0].status() == 200 {
         (["4: Ann finished Dee's"], 4)
       } else {
         (["1: Bo spoiled Dee's"], 8)
@@ -454,7 +419,7 @@ test "sewing the rest of two sketches at once doesn't get past the allowance" {
   play(() => {
     (ann, _, dee, id) = circle(allowance: 5)
     ids = [1, 4].map(left => dee.send(pinning(id, diamond, 1, left)))
-    _ = simulate(only: [], () => tasks.map_index(2, i => ann.post_call(rest_of(id, ids[i]))))
+    _ = at_once(ids.map(it => ann.new_call(rest_of(id, it))))
     expect journal_of(ann, id).size == 5 and open_in(ann, id).size == 1
   })
 }
