@@ -8,9 +8,10 @@ import ../share/grids { at, design, Space }
 import ../share/plans { Plan }
 import ./account
 import ./curating
-import ./helpers/accounts { invited, joined, mailed_code, signed_in }
-import ./helpers/quilting { binding_of, sew_one, sewing_of, small_plan }
-import ./helpers/scenes { begun_by }
+import ./helpers/accounts { id_of, joined, mailed_code, signed_in }
+import ./helpers/quilting {
+  binding_of, sew_one, sewing_of, small_plan, start_quilt, start_with_a_patch,
+}
 import ./main { play }
 import ./notes
 import ./people
@@ -36,7 +37,7 @@ test "each route keeps users apart" with scenarios {
 test "only curators can tell what a member's email address is" with scenarios {
   set_time_limit(5m)
   two_worlds.run(play, worlds => {
-    (admin, (bo, _)) = (signed_in("admin"), invited("bo"))
+    (admin, bo) = (signed_in("admin"), joined("bo"))
     _ = worlds.secretly_either(
       owner: admin,
       outsiders: [bo, anonymous()],
@@ -61,7 +62,7 @@ fn take_part(admin: TestClient, address: Str, id: Str) -> Reply {
   admin.send(Server.people.invite("Ann", "{address}@example.com", :curator))
   anonymous().send(Server.reset.set_password(mailed_code(address, since), "a-password"))
   ann = signed_in(address)
-  ann.send(binding_of(begun_by(ann, "Fall"), 1))
+  ann.send(binding_of(start_with_a_patch(ann, "Fall"), 1))
   _ = ann.send(Server.sketching.pin(id, drawn(diamond, 3)))
   ann.post_call(Server.sewing.sew(id, at(1, 1), design("L"), "Hello"))
 }
@@ -74,7 +75,7 @@ test "a quilt doesn't give away the address of its quilter, sketcher, curator or
   two_worlds.run(
     play,
     worlds => {
-      (admin, (bo, _)) = (signed_in("admin"), invited("bo"))
+      (admin, bo) = (signed_in("admin"), joined("bo"))
       starting = Server.curating.start("Spring", small_plan())
       id = admin.send(starting)
       _ = worlds.secretly_either(
@@ -102,14 +103,14 @@ test "a visitor can't tell anything about a name, an open quilt or a bound one" 
     admin = signed_in("admin")
     _ = worlds.secretly(owner: admin, outsiders: [anonymous()], () => {
       _ = admin.send(Server.account.rename(Edit.of("Admin", "Cora")))
-      admin.send(binding_of(begun_by(admin, "Fall"), 1))
-      id = admin.send(Server.curating.start("Spring", small_plan()))
+      admin.send(binding_of(start_with_a_patch(admin, "Fall"), 1))
+      id = start_quilt(admin, "Spring")
       _ = admin.send(Server.sketching.pin(id, drawn(diamond, 3)))
       admin.post_call(Server.sewing.sew(id, at(1, 1), design("L"), "Hello"))
     })
 
     // This shows the test how a visitor sets a password, which it can't work out by itself.
-    _ = invited("bo")
+    _ = joined("bo")
   })
 }
 
@@ -124,14 +125,14 @@ const only_for_admins = """
 fn set_up_users(name: Str) -> Customer {
   (user, signed_out, admin) = (joined(name), joined("old-{name}"), signed_in("admin"))
   expect signed_out.post("/_calls/sign_out", "").status() == 204
-  ((curator, _), (leaver, leaver_id)) =
-    (invited("curator-{name}", :curator), invited("left-{name}", :curator))
-  id = curator.send(Server.curating.start("Spring", small_plan()))
+  (curator, leaver) = (joined("curator-{name}", :curator), joined("left-{name}", :curator))
+  leaver_id = id_of(admin, "left-{name}")
+  id = start_quilt(curator, "Spring")
 
   // The test wants to see each fabric accepted, and only looks at a palette's first.
   for fabric in Fabric.all {
     palette: List<Fabric> = [fabric, if fabric == :linen { :indigo } else { :linen }]
-    _ = curator.send(Server.curating.start("Colors", Plan { ..small_plan(), palette }))
+    _ = start_quilt(curator, "Colors", Plan { ..small_plan(), palette })
   }
 
   for column in 1..=2 {
@@ -142,7 +143,8 @@ fn set_up_users(name: Str) -> Customer {
   sketch_ids = [1, 3].map(left => user.send(Server.sketching.pin(id, drawn(diamond, 3, left))))
   user.send(Server.sketching.take_down(id, sketch_ids[0]))
 
-  (_, gone_id) = invited("gone-{name}")
+  _ = joined("gone-{name}")
+  gone_id = id_of(admin, "gone-{name}")
   admin.send(Server.people.set_disabled(gone_id, true))
   admin.send(Server.people.clear_name(gone_id, Seen.of("gone-{name}")))
 

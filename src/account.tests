@@ -2,10 +2,9 @@ import test_tabs { BrowserTab, css, open_tab }
 import server/scenarios {
   Checkpoint, TestClient, anonymous, as_user, becomes_true, checkpoint, last_as_reply, wait,
 }
-import ./curating
 import ./helpers/accounts { joined, mailed_code, names_listed, signed_in }
-import ./helpers/quilting { sew_one, small_plan }
-import ./helpers/scenes { team }
+import ./helpers/quilting { sew_one }
+import ./helpers/scenes { new_scene, Scene }
 import ./helpers/tabs { sign_in_by_form }
 import ./main { play }
 import ./people
@@ -28,7 +27,8 @@ test "signing in takes the right password, which its owner can change" with scen
 
 test "a stranger can't join, or tell who has, until a curator invites them" with scenarios {
   play(() => {
-    ((_, cora, _, _), since) = (team(), checkpoint())
+    Scene { cora, id, .. } = new_scene()
+    since = checkpoint()
     code: Text? = each(none, some("k7qm-2x9d-ht4b"))
     [as_stranger, as_member] = ["eve@elsewhere.example", "ann@example.com"].map(email => {
       anonymous().post_call(Server.account.join("Eve", email, "a-password", code))
@@ -39,11 +39,10 @@ test "a stranger can't join, or tell who has, until a curator invites them" with
     expect anonymous().send(Server.account.sign_in("eve@elsewhere.example", "a-password")) fails _
     wait(1m)
     expect since.outgoing_calls("MAIL").is_empty()
-    expect names_listed(cora) == ["Admin", "Ann", "Bo", "Cora"]
+    expect names_listed(cora) == ["Admin", "Ann", "Bo", "Cora", "Dee"]
 
     cora.send(Server.people.invite("Eve", "eve@example.com", :member))
     anonymous().send(Server.reset.set_password(mailed_code("eve", since), "a-password"))
-    id = cora.send(Server.curating.start("Spring", small_plan()))
     sew_one(signed_in("eve"), id, 1, 1)
     expect cora.send(Server.quilts.one(id)).history.map(entry => entry.quilter) == ["Eve"]
   })

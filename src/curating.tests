@@ -1,17 +1,19 @@
 import calls { ExportCall }
 import test_tabs { css }
 import server/scenarios { TestClient }
-import ./helpers/accounts { curator, joined, signed_in }
-import ./helpers/quilting { binding_of, left_for, sewing_of, small_plan }
+import ./helpers/accounts { joined }
+import ./helpers/quilting {
+  binding_of, left_for, sew_one, sewing_of, small_plan, start_quilt, start_with_a_patch,
+}
 import ./helpers/races { at_once }
-import ./helpers/scenes { begun_by }
+import ./helpers/scenes { new_scene, Scene }
 import ./main { play }
 import ./quilts
 
 test "a curator starts a quilt with a size, colors, an allowance and a time zone"
     with scenarios, test_tabs {
   play(() => {
-    cora = curator("Cora")
+    cora = joined("Cora", :curator)
     tab = cora.open_tab("/")
     tab.click("Start a quilt")
     tab.type("Title", "Spring")
@@ -40,7 +42,7 @@ test "a curator starts a quilt with a size, colors, an allowance and a time zone
 
 test "a curator's mistakes are explained" with scenarios, test_tabs {
   play(() => {
-    cora = curator("Cora")
+    cora = joined("Cora", :curator)
     tab = cora.open_tab("/start")
     tab.type("Title", "Spring")
     tab.type("Rows", "17")
@@ -59,7 +61,7 @@ test "a member can't start a quilt" with scenarios, test_tabs {
   play(() => {
     ann = joined("Ann")
     expect not ann.open_tab("/").is_visible("Start a quilt")
-    expect ann.send(Server.curating.start("Mine", small_plan())) fails e and e.kind is :forbidden
+    expect start_quilt(ann, "Mine") fails e and e.kind is :forbidden
   })
 }
 
@@ -67,9 +69,9 @@ test "a member can't start a quilt" with scenarios, test_tabs {
 
 test "only its own curator or an admin manages a quilt" with scenarios {
   play(() => {
-    cora = curator("Cora")
-    id = begun_by(cora)
-    for other in [curator("Di"), joined("Ann")] {
+    Scene { admin, cora, ann, id, .. } = new_scene(small_plan())
+    sew_one(cora, id, 1, 1)
+    for other in [joined("Di", :curator), ann] {
       expect not other.send(Server.quilts.may_manage(id))
       expect other.send(binding_of(id, 1)) fails e and e.kind is :forbidden
       expect other.send(Server.curating.discard(id)) fails e and e.kind is :forbidden
@@ -77,7 +79,7 @@ test "only its own curator or an admin manages a quilt" with scenarios {
         and e.kind is :forbidden
     }
 
-    manager = if each(true, false) { cora } else { signed_in("admin") }
+    manager = if each(true, false) { cora } else { admin }
     expect manager.send(Server.quilts.may_manage(id))
     manager.send(binding_of(id, 1))
   })
@@ -85,8 +87,8 @@ test "only its own curator or an admin manages a quilt" with scenarios {
 
 test "a bound quilt moves to the gallery, and refuses every change" with scenarios {
   play(() => {
-    cora = curator("Cora")
-    id = begun_by(cora)
+    Scene { cora, id, .. } = new_scene(small_plan())
+    sew_one(cora, id, 1, 1)
     cora.send(binding_of(id, 1))
     expect cora.send(Server.quilts.in_progress()).is_empty()
     expect cora.send(Server.quilts.gallery(none)).quilts.map(it => it.id) == [id]
@@ -103,8 +105,8 @@ test "a bound quilt moves to the gallery, and refuses every change" with scenari
 test "an empty quilt can be discarded but not bound, and a begun one can't be discarded"
     with scenarios {
   play(() => {
-    cora = curator("Cora")
-    (begun, empty) = (begun_by(cora), cora.send(Server.curating.start("Oops", small_plan())))
+    cora = joined("Cora", :curator)
+    (begun, empty) = (start_with_a_patch(cora, "Spring"), start_quilt(cora, "Oops"))
     expect cora.send(binding_of(empty, 0)) fails e and e.message.contains("nothing to bind")
     expect cora.send(Server.curating.discard(begun)) fails e and e.message.contains("has sewn")
     cora.send(Server.curating.discard(empty))
@@ -114,8 +116,8 @@ test "an empty quilt can be discarded but not bound, and a begun one can't be di
 
 test "if a patch and the binding come at once, just one of them is saved" with scenarios {
   play(() => {
-    (cora, ann) = (curator("Cora"), joined("Ann"))
-    id = begun_by(cora)
+    (cora, ann) = (joined("Cora", :curator), joined("Ann"))
+    id = start_with_a_patch(cora, "Spring")
     replies = at_once([ann.new_call(sewing_of(id, 2, 2)), cora.new_call(binding_of(id, 1))])
     is_bound = ann.send(Server.quilts.one(id)).label is not none
     expect replies.map(reply => reply.status() == 200) == [not is_bound, is_bound]

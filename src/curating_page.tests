@@ -2,9 +2,8 @@
 import test_tabs { becomes_true, BrowserTab, css, wait }
 import server/scenarios { TestClient }
 import ../share/drawings { diamond }
-import ./helpers/accounts { signed_in }
 import ./helpers/quilting { pin_one, pinning, sew_one }
-import ./helpers/scenes { circle }
+import ./helpers/scenes { new_scene, Scene }
 import ./main { play }
 import ./quilts
 import ./sketching
@@ -13,8 +12,8 @@ with scenarios, test_tabs
 
 const one_will_go = "1 open sketch will be taken down"
 
-fn ask(id: Str, button: Str) -> BrowserTab {
-  tab = signed_in("cora").open_tab("/quilts/{id}")
+fn ask(curator: TestClient, id: Str, button: Str) -> BrowserTab {
+  tab = curator.open_tab("/quilts/{id}")
   tab.click(button)
   tab
 }
@@ -36,8 +35,8 @@ fn open_sketches(member: TestClient) -> List<Int> {
 
 test "the question about discarding hears of a new sketch, and one confirmation is then enough" {
   play(() => {
-    (_, _, dee, id) = circle(12)
-    tab = ask(id, "Discard")
+    Scene { cora, dee, id, .. } = new_scene()
+    tab = ask(cora, id, "Discard")
     pin_one(dee, id, diamond)
     expect becomes_true(10s, () => tab.has_text(css("dialog"), one_will_go))
     wait(1s)
@@ -48,8 +47,8 @@ test "the question about discarding hears of a new sketch, and one confirmation 
 
 test "a sketch that the curator's page hadn't heard of stops discarding once" {
   play(() => {
-    (_, _, dee, id) = circle(12)
-    tab = ask(id, "Discard")
+    Scene { cora, dee, id, .. } = new_scene()
+    tab = ask(cora, id, "Discard")
     confirm_while_offline(tab, "Discard it", () => pin_one(dee, id, diamond))
     expect open_sketches(dee) == [1] and tab.has_text(css("dialog"), one_will_go)
     tab.click("Discard it")
@@ -59,9 +58,9 @@ test "a sketch that the curator's page hadn't heard of stops discarding once" {
 
 test "a sketch that the curator's page hadn't heard of stops binding once, and the dedication stays" {
   play(() => {
-    (ann, _, dee, id) = circle(12)
+    Scene { cora, ann, dee, id, .. } = new_scene()
     sew_one(ann, id, 1, 1, "C")
-    tab = ask(id, "Bind the quilt")
+    tab = ask(cora, id, "Bind the quilt")
     tab.type("Dedication (optional)", "For Dee")
     confirm_while_offline(tab, "Bind it", () => pin_one(dee, id, diamond, 3, 3))
     expect open_sketches(dee) == [1] and tab.has_text(css("dialog"), one_will_go)
@@ -73,10 +72,10 @@ test "a sketch that the curator's page hadn't heard of stops binding once, and t
 
 test "fewer sketches than the curator was told of don't stop binding" {
   play(() => {
-    (ann, _, dee, id) = circle(12)
+    Scene { cora, ann, dee, id, .. } = new_scene()
     sew_one(ann, id, 1, 1, "C")
     taking_down = Server.sketching.take_down(id, dee.send(pinning(id, diamond, 3, 3)))
-    tab = ask(id, "Bind the quilt")
+    tab = ask(cora, id, "Bind the quilt")
     expect tab.has_text(css("dialog"), one_will_go)
     confirm_while_offline(tab, "Bind it", () => dee.send(taking_down))
     expect dee.send(Server.quilts.one(id)).label is not none

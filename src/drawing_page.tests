@@ -2,10 +2,8 @@
 import test_tabs { becomes_true, BrowserTab, css, role, wait }
 import server/scenarios
 import ../share/drawings { bordered_diamond, cherry, diamond, drawn }
-import ./curating
-import ./helpers/accounts { joined, signed_in }
-import ./helpers/quilting { pin_one, sew_all, sew_one, six_color_plan }
-import ./helpers/scenes { circle }
+import ./helpers/quilting { pin_one, sew_all, sew_one, six_color_plan, square_plan }
+import ./helpers/scenes { new_scene, Scene }
 import ./helpers/tabs { listed, out_of_view, phone_of, space_at, tab_to }
 import ./main { play }
 import ./quilts
@@ -25,7 +23,7 @@ fn draw_diamond(tab: BrowserTab, row: Int, column: Int) {
 
 test "one patch and a quarter turn draw a diamond, which is pinned for everyone to see" {
   play(() => {
-    (ann, _, dee, id) = circle()
+    Scene { ann, dee, id, .. } = new_scene(square_plan(allowance: 8))
     (anns, tab) = (ann.open_tab("/quilts/{id}"), dee.open_tab("/quilts/{id}"))
     draw_diamond(tab, 1, 1)
     expect tab.is_visible("Worth 24 points") and tab.count(css(".square polygon")) == 4
@@ -44,7 +42,7 @@ test "one patch and a quarter turn draw a diamond, which is pinned for everyone 
 
 test "a drawing starts from what's sewn and sketched, and can be pinned with no patches left" {
   play(() => {
-    (ann, _, dee, id) = circle()
+    Scene { ann, dee, id, .. } = new_scene(square_plan(allowance: 8))
     pin_one(ann, id, diamond, 2, 2)
     sew_all([dee], id, ["aC aC aC aC", "", "", "", "", "aL aL aL aL"])
     tab = dee.open_tab("/quilts/{id}")
@@ -73,7 +71,7 @@ test "a drawing starts from what's sewn and sketched, and can be pinned with no 
 
 test "a refusal gives its reason and keeps the drawing, which can be moved and pinned" {
   play(() => {
-    (ann, bo, _, id) = circle()
+    Scene { ann, bo, id, .. } = new_scene()
     tab = ann.open_tab("/quilts/{id}")
     tab.click("Sketch a block")
     tab.click("Pin it")
@@ -102,7 +100,7 @@ test "a refusal gives its reason and keeps the drawing, which can be moved and p
 
 test "a new block starts at the chosen space, and moves to another until it's drawn in" {
   play(() => {
-    (ann, _, _, id) = circle()
+    Scene { ann, id, .. } = new_scene()
     tab = ann.open_tab("/quilts/{id}")
     for target in [space_at(2, 3), "Sketch a block"] { tab.click(target) }
     expect (tab.value("Row"), tab.value("Column")) == ("2", "3")
@@ -123,7 +121,7 @@ fn place_of_block(tab: BrowserTab) -> List<Text> {
 
 test "finding a patch from the journal points out its space, and neither moves a block nor draws" {
   play(() => {
-    (ann, bo, _, id) = circle(12)
+    Scene { ann, bo, id, .. } = new_scene()
     for i in [1, 5] { sew_one(bo, id, i, i, "C") }
     tab = ann.open_tab("/quilts/{id}")
     pointed_out = css(".board [aria-selected=true] button")
@@ -151,7 +149,7 @@ fn work_in_hand(tab: BrowserTab) -> List<Text> {
 test "nothing that's looked up in a list changes a drawing, or the place of an empty block" {
   set_time_limit(3m)
   play(() => {
-    (ann, bo, dee, id) = circle(12)
+    Scene { ann, bo, dee, id, .. } = new_scene()
     sew_all([ann, bo], id, ["aC", "", "", ". . . . aC bC", ". . . . aC bL"])
     sew_all([ann, bo], id, ["", "", "", "aL aC", "bL bC"])
     pin_one(dee, id, ["C C", "C C"], 1, 4)
@@ -183,7 +181,7 @@ test "nothing that's looked up in a list changes a drawing, or the place of an e
 test "a sketch is pinned once, whatever the network does" {
   set_time_limit(3m)
   play(() => {
-    (ann, _, _, id) = circle()
+    Scene { ann, id, .. } = new_scene()
     tab = ann.open_tab("/quilts/{id}")
     draw_diamond(tab, 1, 1)
     tab.set_network(each(:lost_request(1), :lost_reply(1), :repeat(5s)))
@@ -193,14 +191,10 @@ test "a sketch is pinned once, whatever the network does" {
   })
 }
 
-fn largest_quilt() -> Text {
-  signed_in("admin").send(Server.curating.start("Spring", six_color_plan(16, 16)))
-}
-
 test "a sketch is drawn and pinned on a phone, and then followed with everything in view" {
   set_time_limit(3m)
   play(() => {
-    (_, id) = (joined("Ann"), largest_quilt())
+    Scene { id, .. } = new_scene(six_color_plan(16, 16))
     tab = phone_of("Ann", "/quilts/{id}")
     tab.click("Sketch a block")
     expect out_of_view(tab, [css(".board"), css(".place"), css(".repeats"), css(".choices")]) == []
@@ -219,7 +213,7 @@ test "a sketch is drawn and pinned on a phone, and then followed with everything
 test "a sketch is drawn and pinned with the keyboard alone" {
   set_time_limit(3m)
   play(() => {
-    (ann, id) = (joined("Ann"), largest_quilt())
+    Scene { ann, id, .. } = new_scene(six_color_plan(16, 16))
     tab = ann.open_tab("/quilts/{id}")
     tab_to(tab, "tab", "Sketch a block")
     tab.press("enter")

@@ -10,9 +10,8 @@ import ../share/grids { at, Block, grid_from, Space }
 import ../share/patterns { pattern_in }
 import ../share/standings { standings }
 import ./account
-import ./curating
 import ./helpers/accounts { names_listed, refusal, rename, renaming, signed_in, taken }
-import ./helpers/quilting { pin_one, sew_one, small_plan }
+import ./helpers/quilting { pin_one, sew_one, small_plan, start_quilt }
 import ./main { play }
 import ./quilts
 import ./state { Binding, Patch, Quilt, Score, store_options, UserName }
@@ -118,7 +117,7 @@ test "people who joined uninvited, or have a shared or blank name, carry on as t
     admin = signed_in("second")
     expect names_listed(admin) == ["Admin", "Admin", "Alex", "Alex", "Eve", "\u{3164}"]
 
-    id = admin.send(Server.curating.start("Spring", small_plan()))
+    id = start_quilt(admin, "Spring")
     for i, (login, _) in people { sew_one(signed_in(login), id, 1, i + 1) }
     expect admin.send(Server.quilts.one(id)).history.map(entry => entry.quilter)
       == ["Eve", "Alex", "Alex", "\u{3164}"]

@@ -1,42 +1,42 @@
 // A curator's tools and the gallery, through the page.
 import test_tabs { becomes_true, css, role, wait }
 import server/scenarios { kill, start }
-import ./helpers/accounts { curator, joined, signed_in }
-import ./helpers/quilting { binding_of, sew_all, sew_one }
-import ./helpers/scenes { begun_by, new_quilt, quilt_under_way }
+import ./helpers/accounts { joined }
+import ./helpers/quilting { binding_of, sew_all, sew_one, small_plan, start_with_a_patch }
+import ./helpers/scenes { new_scene, Scene, scene_under_way }
 import ./main { play }
 
 with scenarios, test_tabs
 
 test "the curator binds a quilt, which stays in the gallery with its scores after a restart" {
   play(() => {
-    (members, id) = quilt_under_way()
-    (cora, cy) = (signed_in("cora").open_tab("/quilts/{id}"), members[2].open_tab("/quilts/{id}"))
-    expect not cy.is_visible("Bind the quilt")
-    cora.click("Bind the quilt")
-    expect cora.is_visible("13 spaces will stay empty.")
-    cora.type("Dedication (optional)", "For Di")
-    cora.click("Bind it")
-    expect becomes_true(3s, () => cy.is_visible("For Di"))
-    expect not cy.is_visible("Sew it in") and not cora.is_visible("Rename")
+    Scene { cora, dee, id, .. } = scene_under_way()
+    (tab, onlooker) = (cora.open_tab("/quilts/{id}"), dee.open_tab("/quilts/{id}"))
+    expect not onlooker.is_visible("Bind the quilt")
+    tab.click("Bind the quilt")
+    expect tab.is_visible("13 spaces will stay empty.")
+    tab.type("Dedication (optional)", "For Di")
+    tab.click("Bind it")
+    expect becomes_true(3s, () => onlooker.is_visible("For Di"))
+    expect not onlooker.is_visible("Sew it in") and not tab.is_visible("Rename")
 
     kill()
     start([])
-    cy.visit("/gallery")
-    expect cy.texts(css(".quilt-card p"))
+    onlooker.visit("/gallery")
+    expect onlooker.texts(css(".quilt-card p"))
       == ["Mar 1, 2027 · 2 patterns · 3 quilters", "Top score: Ann, with 19 points"]
-    cy.click("Spring")
-    expect cy.is_visible("Sewn by 3 quilters, and bound by Cora on Mar 1, 2027.")
-    expect cy.texts(css("tbody tr")) == ["1 A Ann 3 2 19", "2 B Bo 3 2 9", "3 C Cy 1 0 0"]
+    onlooker.click("Spring")
+    expect onlooker.is_visible("Sewn by 3 quilters, and bound by Cora on Mar 1, 2027.")
+    expect onlooker.texts(css("tbody tr")) == ["1 A Ann 3 2 19", "2 B Bo 3 2 9", "3 D Dee 1 0 0"]
   })
 }
 
 test "a curator is stopped once if a patch comes while they're deciding to bind" {
   play(() => {
-    (members, id) = quilt_under_way()
-    tab = signed_in("cora").open_tab("/quilts/{id}")
+    Scene { cora, dee, id, .. } = scene_under_way()
+    tab = cora.open_tab("/quilts/{id}")
     tab.click("Bind the quilt")
-    sew_one(members[2], id, 4, 5)
+    sew_one(dee, id, 4, 5)
     wait(3s)
     tab.click("Bind it")
     expect tab.has_text(css("dialog"), "has changed since")
@@ -49,8 +49,8 @@ test "a curator is stopped once if a patch comes while they're deciding to bind"
 
 test "a curator renames a quilt, and discards it while it's empty" {
   play(() => {
-    id = new_quilt()
-    tab = signed_in("cora").open_tab("/quilts/{id}")
+    Scene { cora, id, .. } = new_scene(small_plan())
+    tab = cora.open_tab("/quilts/{id}")
     tab.click("Rename")
     tab.type("Title", "Summer")
     tab.click("Save")
@@ -65,13 +65,13 @@ test "a curator renames a quilt, and discards it while it's empty" {
 
 test "a full quilt waits for its curator, and a tie names everyone in it" {
   play(() => {
-    (members, id) = ([joined("Ann"), joined("Bo")], new_quilt(allowance: 10))
-    sew_all(members, id, ["aL aL aL aL aL", "aL aL aL aL aL", "bL bL bL bL bL", "bL bL bL bL bL"])
-    tab = members[0].open_tab("/")
+    Scene { admin, ann, bo, id, .. } = new_scene(small_plan(allowance: 10))
+    sew_all([ann, bo], id, ["aL aL aL aL aL", "aL aL aL aL aL", "bL bL bL bL bL", "bL bL bL bL bL"])
+    tab = ann.open_tab("/")
     expect tab.is_visible("Ready to be bound")
     tab.click("Spring")
     expect tab.is_visible("Every space is filled. Now Cora can bind the quilt.")
-    signed_in("admin").send(binding_of(id, 20))
+    admin.send(binding_of(id, 20))
     tab.visit("/gallery")
 
     // Across the middle lie four 2×2 blocks, six 3×3 and two 4×4, which have 102 patches in all.
@@ -86,8 +86,8 @@ test "a full quilt waits for its curator, and a tie names everyone in it" {
 
 test "the gallery is in the order of binding, and its second page starts where the first ends" {
   play(() => {
-    cora = curator("Cora")
-    ids = List.filled_by(14, number => begun_by(cora, "{number}"))
+    cora = joined("Cora", :curator)
+    ids = List.filled_by(14, number => start_with_a_patch(cora, "{number}"))
     for id in ids.reversed() {
       cora.send(binding_of(id, 1))
       wait(1s)
@@ -102,9 +102,9 @@ test "the gallery is in the order of binding, and its second page starts where t
 
 test "a replay shows the quilt and its scores as they were after each patch" {
   play(() => {
-    (members, id) = quilt_under_way()
-    signed_in("cora").send(binding_of(id, 7))
-    tab = members[0].open_tab("/quilts/{id}")
+    Scene { cora, ann, id, .. } = scene_under_way()
+    cora.send(binding_of(id, 7))
+    tab = ann.open_tab("/quilts/{id}")
     tab.click("Replay")
     wait(600ms)
     expect tab.count(css(".board .patch")) == 2

@@ -6,9 +6,11 @@ import ../share/drawings { diamond }
 import ../share/grids { at, design, Space }
 import ./account
 import ./curating
-import ./helpers/accounts { curator, id_of, joined, rename, signed_in }
-import ./helpers/quilting { binding_of, pin_one, sew_all, six_color_plan, small_plan }
-import ./helpers/scenes { begun_by, new_quilt }
+import ./helpers/accounts { id_of, joined, rename, signed_in }
+import ./helpers/quilting {
+  binding_of, pin_one, sew_all, six_color_plan, small_plan, start_quilt, start_with_a_patch,
+}
+import ./helpers/scenes { new_scene, Scene }
 import ./helpers/tabs { out_of_view, phone_of, space_at }
 import ./main { play }
 import ./people
@@ -18,7 +20,8 @@ with scenarios, test_tabs
 
 test "the first link in the header leads back to the open quilts" {
   play(() => {
-    tab = joined("Ann").open_tab("/quilts/{new_quilt()}")
+    Scene { ann, id, .. } = new_scene(small_plan())
+    tab = ann.open_tab("/quilts/{id}")
     tab.click("On the frame")
     expect tab.address() == "/" and tab.texts(css("nav [aria-current]")) == ["On the frame"]
     tab.click("Gallery")
@@ -31,7 +34,7 @@ test "every link on every screen leads to a screen" {
   set_time_limit(3m)
   play(() => {
     admin = signed_in("admin")
-    (open, bound) = (begun_by(admin, "Spring"), begun_by(admin, "Fall"))
+    (open, bound) = (start_with_a_patch(admin, "Spring"), start_with_a_patch(admin, "Fall"))
     admin.send(binding_of(bound, 1))
     screens: List<Text> = [
       "/",
@@ -71,7 +74,8 @@ test "a curator's long name doesn't make a quilt wider than a phone" {
   play(() => {
     admin = signed_in("admin")
     _ = admin.send(Server.account.rename(Edit.of("Admin", "W".repeat(100))))
-    tab = admin.open_tab("/quilts/{begun_by(admin)}")
+    id = start_with_a_patch(admin, "Spring")
+    tab = admin.open_tab("/quilts/{id}")
     tab.resize(390, 800)
     expect not tab.overflows_horizontally(css("html"))
   })
@@ -80,7 +84,7 @@ test "a curator's long name doesn't make a quilt wider than a phone" {
 test "on a tablet, a curator's name leaves the link to the People screen clear" {
   set_time_limit(3m)
   play(() => {
-    cora = curator("Cora")
+    cora = joined("Cora", :curator)
     rename(cora, "Cora Fitzgerald")
     tab = cora.open_tab("/")
     tab.resize(820, 1180)
@@ -113,7 +117,7 @@ fn faults_in_bar(tab: BrowserTab, width: Int) -> List<Text> {
 test "nothing in the top bar covers anything or runs off the side, whatever the name and width" {
   set_time_limit(5m)
   play(() => {
-    cora = curator("Cora")
+    cora = joined("Cora", :curator)
     names: List<Text> = [
       "Cora Fitzgerald",
       "Christopher Montgomery",
@@ -131,7 +135,7 @@ test "nothing in the top bar covers anything or runs off the side, whatever the 
 test "each link in the top bar can be pressed at any width, beside the longest name" {
   set_time_limit(5m)
   play(() => {
-    cora = curator("Cora")
+    cora = joined("Cora", :curator)
     rename(cora, "W".repeat(100))
     tab = cora.open_tab("/")
     for width in [320, 390, 769, 820, 844, 900, 1024, 1280] {
@@ -152,13 +156,12 @@ test "every screen fits a phone, with the longest of everything that people can 
   set_time_limit(3m)
   play(() => {
     (admin, ann) = (signed_in("admin"), joined("Ann"))
-    for (person, name, letter) in [(copy admin, "Admin", "W"), (copy ann, "Ann", "Ŵ")] {
+    for (person, name, letter) in [(copy admin, "Admin", "W"), (ann, "Ann", "Ŵ")] {
       _ = person.send(Server.account.rename(Edit.of(name, letter.repeat(100))))
     }
 
-    [empty, full] = [0, 1].map(
-      _ => admin.send(Server.curating.start("W".repeat(60), small_plan(allowance: 12)))
-    ) else never
+    [empty, full] =
+      [0, 1].map(_ => start_quilt(admin, "W".repeat(60), small_plan(allowance: 12))) else never
     pin_one(ann, empty, diamond)
     pin_one(ann, full, ["L L", "L L"], 3, 4)
     pin_one(ann, full, diamond)
@@ -209,8 +212,7 @@ fn too_wide_on(tab: BrowserTab, screen: Str, clicks: [Text]) -> List<Text> {
 test "on a phone, the longest forecast doesn't push the button out of view" {
   set_time_limit(3m)
   play(() => {
-    (ann, bo) = (joined("Ann"), joined("Bo"))
-    id = signed_in("admin").send(Server.curating.start("Spring", six_color_plan(16, 16)))
+    Scene { ann, bo, id, .. } = new_scene(six_color_plan(16, 16))
     sew_all([ann, bo], id, [". bL bL", "bL bL aL", "aL aL bL"])
     pin_one(bo, id, ["L L", "L L"])
     tab = phone_of("Ann", "/quilts/{id}")
@@ -225,8 +227,8 @@ test "on a phone, the longest forecast doesn't push the button out of view" {
 test "on a phone, the chosen space, the picker and the button are in view together" {
   set_time_limit(3m)
   play(() => {
-    (ann, columns) = (joined("Ann"), each(16, 4))
-    id = signed_in("admin").send(Server.curating.start("Spring", six_color_plan(16, columns)))
+    columns = each(16, 4)
+    Scene { ann, bo, id, .. } = new_scene(six_color_plan(16, columns))
     tab = phone_of("Ann", "/quilts/{id}")
     spaces: List<Text> = ["Row 1, column 1: empty", "Row 16, column {columns}: empty"]
     for space in spaces + spaces {
@@ -235,7 +237,7 @@ test "on a phone, the chosen space, the picker and the button are in view togeth
     }
 
     // The news of one patch doesn't cover the button for the next, even if it takes two lines.
-    sew_all([ann, joined("Bo")], id, [". bL%I", "bI%L bI/L"])
+    sew_all([ann, bo], id, [". bL%I", "bI%L bI/L"])
     wait(3s)
     for target in [spaces[0], "Sew it in", "Row 1, column 3: empty"] { tab.click(target) }
     toast = tab.bounding_box(css(".toast", showing: "You finished"))

@@ -6,7 +6,7 @@ import ./helpers/accounts {
   taken,
 }
 import ./helpers/races { at_once }
-import ./helpers/scenes { team }
+import ./helpers/scenes { new_scene, Scene }
 import ./main { play }
 import ./people
 import ./reset
@@ -67,7 +67,7 @@ test is_readable {
 
 test "nobody passes as a colleague, or as nobody" with scenarios {
   play(() => {
-    (_, cora, ann, bo) = team()
+    Scene { cora, ann, bo, .. } = new_scene()
     since = checkpoint()
     for (name, reason) in [
       ("Ann", taken),
@@ -80,12 +80,12 @@ test "nobody passes as a colleague, or as nobody" with scenarios {
       ("???", blank),
     ] {
       expect refusal(bo, renaming(bo, name)) == reason
-      expect refusal(cora, Server.people.invite(name, "dee@example.com", :member)) == reason
+      expect refusal(cora, Server.people.invite(name, "eve@example.com", :member)) == reason
     }
 
     wait(1m)
     expect since.outgoing_calls("MAIL").is_empty()
-    expect names_listed(cora) == ["Admin", "Ann", "Bo", "Cora"]
+    expect names_listed(cora) == ["Admin", "Ann", "Bo", "Cora", "Dee"]
 
     for name in ["BO", "Ann B", "Änn", "李明"] { rename(bo, name) }
     rename(ann, "रानी")
@@ -96,36 +96,37 @@ test "nobody passes as a colleague, or as nobody" with scenarios {
 
 test "an invitee's name is theirs until the invitation is withdrawn" with scenarios {
   play(() => {
-    (_, cora, _, bo) = team()
-    for name in ["Dee", "Dee", "DEE"] {
-      cora.send(Server.people.invite(name, "dee@example.com", :member))
+    Scene { cora, bo, .. } = new_scene()
+    for name in ["Eve", "Eve", "EVE"] {
+      cora.send(Server.people.invite(name, "eve@example.com", :member))
     }
 
-    expect refusal(bo, renaming(bo, "Dee")) == taken
-    expect refusal(cora, Server.people.invite("Dee", "di@example.com", :member)) == taken
-    cora.send(Server.people.withdraw(id_of(cora, "dee")))
-    rename(bo, "Dee")
+    expect refusal(bo, renaming(bo, "Eve")) == taken
+    expect refusal(cora, Server.people.invite("Eve", "evie@example.com", :member)) == taken
+    cora.send(Server.people.withdraw(id_of(cora, "eve")))
+    rename(bo, "Eve")
   })
 }
 
 test "inviting someone again under a name that's refused leaves their first link working"
     with scenarios {
   play(() => {
-    ((_, cora, _, _), since) = (team(), checkpoint())
-    cora.send(Server.people.invite("Dee", "dee@example.com", :member))
-    code = mailed_code("dee", since)
-    expect refusal(cora, Server.people.invite("ann", "dee@example.com", :member)) == taken
+    Scene { cora, .. } = new_scene()
+    since = checkpoint()
+    cora.send(Server.people.invite("Eve", "eve@example.com", :member))
+    code = mailed_code("eve", since)
+    expect refusal(cora, Server.people.invite("ann", "eve@example.com", :member)) == taken
     wait(1m)
     expect since.outgoing_calls("MAIL").size == 1
     anonymous().send(Server.reset.set_password(code, "a-password"))
-    expect name_of(signed_in("dee")) == "Dee"
+    expect name_of(signed_in("eve")) == "Eve"
   })
 }
 
 test "of those who ask for a name at the same moment, just one gets it" with scenarios {
   play(() => {
-    (_, cora, ann, bo) = team()
-    askers = [ann, bo, copy cora]
+    Scene { cora, ann, bo, .. } = new_scene()
+    askers = [ann, bo, cora]
     requests = [
       askers[0].new_call(renaming(askers[0], "Sam")),
       askers[1].new_call(renaming(askers[1], "Sam")),
@@ -137,16 +138,16 @@ test "of those who ask for a name at the same moment, just one gets it" with sce
     expect replies.count(reply => reply.status() == 200) == 1
     expect replies.count(reply => reply.contains(taken)) == count - 1
     expect names_listed(cora).join(" ") == match replies.find_where(it => it.status() == 200) {
-      some(0) => "Admin Bo Cora Sam"
-      some(1) => "Admin Ann Cora Sam"
-      else => "Admin Ann Bo Cora Sam"
+      some(0) => "Admin Bo Cora Dee Sam"
+      some(1) => "Admin Ann Cora Dee Sam"
+      else => "Admin Ann Bo Cora Dee Sam"
     }
   })
 }
 
 test "each form shows why a name is refused, at its field" with scenarios, test_tabs {
   play(() => {
-    (_, cora, _, _) = team()
+    Scene { cora, .. } = new_scene()
     tab = cora.open_tab("/account")
     for (name, reason) in [
       ("ann", taken),
@@ -166,9 +167,9 @@ test "each form shows why a name is refused, at its field" with scenarios, test_
 
     tab.click("People")
     tab.type("Their name", "???")
-    tab.type("Their email", "dee@example.com")
+    tab.type("Their email", "eve@example.com")
     tab.click("Invite")
     expect tab.is_visible(blank) and tab.attribute("Their name", "aria-invalid") == "true"
-    expect tab.count(css("main li")) == 4
+    expect tab.count(css("main li")) == 5
   })
 }

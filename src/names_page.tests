@@ -5,9 +5,9 @@
 import test_tabs { BrowserTab, css, role }
 import server/scenarios
 import ../share/drawings { cherry, diamond }
-import ./helpers/accounts { rename, signed_in }
+import ./helpers/accounts { rename }
 import ./helpers/quilting { binding_of, pin_one, pinning, sew_all, sew_one, sewing_of }
-import ./helpers/scenes { circle }
+import ./helpers/scenes { new_scene, Scene }
 import ./helpers/tabs { space_at }
 import ./main { play }
 
@@ -20,10 +20,10 @@ fn apart(name: Str) -> Text { "\u{2068}{name}\u{2069}" }
 
 test "a name doesn't turn round the points or the address beside it" {
   play(() => {
-    (ann, bo, dee, id) = circle(12)
+    Scene { cora, ann, bo, dee, id, .. } = new_scene()
     sew_one(bo, id, 1, 2, "L%I")
     sew_all([ann], id, ["aL/I", "aI%L aI/L"])
-    (tab, office) = (dee.open_tab("/quilts/{id}"), signed_in("cora").open_tab("/people"))
+    (tab, office) = (dee.open_tab("/quilts/{id}"), cora.open_tab("/people"))
     for (anns, shown, bos) in [
       (sarah, apart(sarah), muhammad),
       ("Ann", "Ann", "Bo 1\u{200f}"),
@@ -52,7 +52,7 @@ fn check_sarah_is_apart(tab: BrowserTab, clicks: [Text]) {
 test "a name is kept apart on every screen, and in every question and refusal" {
   set_time_limit(3m)
   play(() => {
-    ((_, bo, _, id), cora) = (circle(12), signed_in("cora"))
+    Scene { admin, cora, bo, id, .. } = new_scene()
     rename(cora, sarah)
     pin_one(cora, id, diamond)
     pin_one(cora, id, cherry, 4, 4)
@@ -64,7 +64,7 @@ test "a name is kept apart on every screen, and in every question and refusal" {
     expect bo.send(sewing_of(id, 1, 1)) fails e and e.message.starts_with(apart(sarah))
 
     lists: List<Text> = [role(:tab, "Patterns"), "Journal", "Find patch 1", "Scores"]
-    tab = signed_in("admin").open_tab("/quilts/{id}")
+    tab = admin.open_tab("/quilts/{id}")
     check_sarah_is_apart(tab, lists)
     check_sarah_is_apart(tab, [css("button", text: "Sew the rest"), "Go back"])
     check_sarah_is_apart(tab, [css("button", text: "Take down"), "Cancel"])

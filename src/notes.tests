@@ -1,9 +1,9 @@
 import test_tabs { css }
 import server/scenarios { wait }
 import ../share/grids { at, design }
-import ./helpers/accounts { curator, joined, signed_in }
-import ./helpers/quilting { binding_of, left_for }
-import ./helpers/scenes { new_quilt }
+import ./helpers/accounts { joined }
+import ./helpers/quilting { binding_of, left_for, small_plan }
+import ./helpers/scenes { new_scene, Scene }
 import ./main { play }
 import ./quilts
 import ./sewing
@@ -14,7 +14,7 @@ const corner = at(1, 1)
 
 test "a note goes with its patch for others to read, until its writer takes it back" {
   play(() => {
-    (ann, bo, id) = (joined("Ann"), joined("Bo"), new_quilt())
+    Scene { ann, bo, id, .. } = new_scene(small_plan())
     writer = ann.open_tab("/quilts/{id}")
     writer.click("Row 1, column 1: empty")
     writer.type("Note", "Rain in Lisbon")
@@ -35,11 +35,10 @@ test "a note goes with its patch for others to read, until its writer takes it b
 
 test "the quilt's own curator can remove a note, even after binding, and other people can't" {
   play(() => {
-    (ann, id) = (joined("Ann"), new_quilt())
+    Scene { cora, ann, bo, id, .. } = new_scene(small_plan())
     _ = ann.send(Server.sewing.sew(id, corner, design("L"), "Oops"))
-    cora = signed_in("cora")
     cora.send(binding_of(id, 1))
-    for other in [joined("Bo"), curator("Di")] {
+    for other in [bo, joined("Di", :curator)] {
       expect other.send(Server.notes.remove(id, corner)) fails e and e.kind is :forbidden
     }
 
@@ -50,7 +49,8 @@ test "the quilt's own curator can remove a note, even after binding, and other p
 
 test "a note with the day's last patch is saved, and one that's too long is explained" {
   play(() => {
-    tab = joined("Ann").open_tab("/quilts/{new_quilt(allowance: 1)}")
+    Scene { ann, id, .. } = new_scene(small_plan(allowance: 1))
+    tab = ann.open_tab("/quilts/{id}")
     tab.click("Row 1, column 1: empty")
     tab.type("Note", "a".repeat(141))
     tab.click("Sew it in")

@@ -2,11 +2,11 @@ import calls { ExportCall, Seen }
 import test_tabs { open_tab }
 import server/scenarios { TestClient, anonymous, checkpoint, wait }
 import ./helpers/accounts {
-  id_of, invited, mailed_code, name_of, names_listed, refusal, rename, renaming, reserved,
-  signed_in, taken,
+  id_of, joined, mailed_code, name_of, names_listed, refusal, rename, renaming, reserved, signed_in,
+  taken,
 }
 import ./helpers/races { at_once }
-import ./helpers/scenes { team }
+import ./helpers/scenes { new_scene, Scene }
 import ./main { play }
 import ./people
 import ./reset
@@ -33,7 +33,7 @@ test "an admin invites someone as a curator, demotes them, and disables them"
 
 test "a curator can't give a role, or change their equals or an admin" with scenarios {
   play(() => {
-    ((ann, _), _) = (invited("ann", :curator), invited("bo", :curator))
+    (ann, _) = (joined("ann", :curator), joined("bo", :curator))
     inviting = Server.people.invite("cy", "cy@example.com", :curator)
     expect ann.send(inviting) fails e and e.kind is :forbidden
     for person in ann.send(Server.people.list()) {
@@ -44,16 +44,17 @@ test "a curator can't give a role, or change their equals or an admin" with scen
 
 test "an admin can disable another, even the first, but not themselves" with scenarios {
   play(() => {
-    ((ann, ann_id), first) = (invited("ann", :admin), signed_in("admin"))
+    (ann, first) = (joined("ann", :admin), signed_in("admin"))
     ann.send(Server.people.set_disabled(id_of(ann, "admin"), true))
     expect first.send(Server.people.list()) fails e and e.kind is :signed_out
-    expect ann.send(Server.people.set_disabled(ann_id, true)) fails e and e.kind is :forbidden
+    expect ann.send(Server.people.set_disabled(id_of(ann, "ann"), true)) fails e
+      and e.kind is :forbidden
   })
 }
 
 test "a curator can correct an invitee's name, or withdraw them and end their link" with scenarios {
   play(() => {
-    (cora, _) = invited("Cora", :curator)
+    cora = joined("Cora", :curator)
     cora.send(Server.people.invite("Amy", "ann@example.com", :member))
     wait(1m)
     since = checkpoint()
@@ -70,7 +71,7 @@ test "a curator can correct an invitee's name, or withdraw them and end their li
 
 test "a curator enables a member whom an admin disabled" with scenarios {
   play(() => {
-    (admin, cora, _, _) = team()
+    Scene { admin, cora, .. } = new_scene()
     admin.send(Server.people.set_disabled(id_of(admin, "ann"), true))
     cora.send(Server.people.set_disabled(id_of(cora, "ann"), false))
     expect name_of(signed_in("ann")) == "Ann"
@@ -79,23 +80,25 @@ test "a curator enables a member whom an admin disabled" with scenarios {
 
 test "an invitation outlasts its sender's disabling, until it's withdrawn" with scenarios {
   play(() => {
-    ((admin, cora, _, _), since) = (team(), checkpoint())
-    cora.send(Server.people.invite("Dee", "dee@example.com", :member))
-    accepting = Server.reset.set_password(mailed_code("dee", since), "a-password")
+    Scene { admin, cora, .. } = new_scene()
+    since = checkpoint()
+    cora.send(Server.people.invite("Eve", "eve@example.com", :member))
+    accepting = Server.reset.set_password(mailed_code("eve", since), "a-password")
     admin.send(Server.people.set_disabled(id_of(admin, "cora"), true))
     if each(false, true) {
-      admin.send(Server.people.withdraw(id_of(admin, "dee")))
+      admin.send(Server.people.withdraw(id_of(admin, "eve")))
       expect anonymous().send(accepting) fails e and e.kind is :invalid
     } else {
       anonymous().send(accepting)
-      expect name_of(signed_in("dee")) == "Dee"
+      expect name_of(signed_in("eve")) == "Eve"
     }
   })
 }
 
 test "once someone has accepted, inviting or withdrawing them leaves their name" with scenarios {
   play(() => {
-    ((_, id), admin) = (invited("Ann"), signed_in("admin"))
+    (_, admin) = (joined("Ann"), signed_in("admin"))
+    id = id_of(admin, "ann")
     expect admin.post_call(Server.people.invite("Amy", "ann@example.com", :member)).status() == 409
     expect admin.post_call(Server.people.withdraw(id)).status() == 409
     expect names_listed(admin) == ["Admin", "Ann"]
@@ -124,24 +127,24 @@ fn clearing(id: Str, seen_name: Str) -> ExportCall<()> {
 
 test "only an admin clears a name, and only once its owner is disabled" with scenarios {
   play(() => {
-    (admin, cora, _, bo) = team()
-    id = id_of(admin, "ann")
-    expect admin.send(clearing(id, "Ann")) fails e and e.message.contains("disabled")
+    Scene { admin, cora, bo, .. } = new_scene()
+    ann_id = id_of(admin, "ann")
+    expect admin.send(clearing(ann_id, "Ann")) fails e and e.message.contains("disabled")
     expect admin.send(clearing(id_of(admin, "admin"), "Admin")) fails e and e.kind is :invalid
     expect admin.send(clearing("nobody", "")) fails e and e.kind is :not_found
 
-    cora.send(Server.people.set_disabled(id, true))
+    cora.send(Server.people.set_disabled(ann_id, true))
     expect refusal(bo, renaming(bo, "Ann")) == taken
-    for other in [copy cora, copy bo] {
-      expect other.send(clearing(id, "Ann")) fails e and e.kind is :forbidden
+    for other in [cora, bo] {
+      expect other.send(clearing(ann_id, "Ann")) fails e and e.kind is :forbidden
     }
 
-    expect names_listed(admin) == ["Admin", "Ann", "Bo", "Cora"]
-    admin.send(clearing(id, "Ann"))
-    expect names_listed(admin) == ["Admin", "Bo", "Cora", "Former quilter"]
+    expect names_listed(admin) == ["Admin", "Ann", "Bo", "Cora", "Dee"]
+    admin.send(clearing(ann_id, "Ann"))
+    expect names_listed(admin) == ["Admin", "Bo", "Cora", "Dee", "Former quilter"]
     rename(bo, "Ann")
 
-    admin.send(Server.people.set_disabled(id, false))
+    admin.send(Server.people.set_disabled(ann_id, false))
     ann = signed_in("ann")
     expect name_of(ann) == "Former quilter"
     expect refusal(ann, renaming(ann, "FORMER QUILTER")) == reserved
@@ -152,7 +155,8 @@ test "only an admin clears a name, and only once its owner is disabled" with sce
 
 test "a name that the admin hasn't seen isn't cleared" with scenarios {
   play(() => {
-    ((ann, id), admin) = (invited("Ann"), signed_in("admin"))
+    (ann, admin) = (joined("Ann"), signed_in("admin"))
+    id = id_of(admin, "ann")
     rename(ann, "Annie")
     admin.send(Server.people.set_disabled(id, true))
     expect admin.send(clearing(id, "Ann")) fails e and e.code == "changed_elsewhere"
@@ -163,12 +167,12 @@ test "a name that the admin hasn't seen isn't cleared" with scenarios {
 test "if someone is enabled just as their name is cleared, it's only cleared if that came first"
     with scenarios {
   play(() => {
-    (admin, cora, _, _) = team()
-    id = id_of(admin, "ann")
-    admin.send(Server.people.set_disabled(id, true))
+    Scene { admin, cora, .. } = new_scene()
+    ann_id = id_of(admin, "ann")
+    admin.send(Server.people.set_disabled(ann_id, true))
     replies = at_once([
-      admin.new_call(clearing(id, "Ann")),
-      cora.new_call(Server.people.set_disabled(id, false)),
+      admin.new_call(clearing(ann_id, "Ann")),
+      cora.new_call(Server.people.set_disabled(ann_id, false)),
     ])
     expect replies[0].status() is 200 | 400 and replies[1].status() == 200
     expect name_of(signed_in("ann"))

@@ -3,23 +3,23 @@ import test_tabs { BrowserTab, css, role, wait }
 import server/scenarios { kill, start, TestClient }
 import ../share/grids { at, design, Space }
 import ../share/plans { Plan }
-import ./curating
 import ./helpers/accounts { rename, signed_in }
 import ./helpers/quilting { binding_of, sew_all, small_plan }
-import ./helpers/scenes { team }
+import ./helpers/scenes { new_scene, Scene }
 import ./main { play }
 import ./quilts
 import ./sewing
 
 with scenarios, test_tabs
 
-// Cora binds a quilt whose one pattern has earned Ann 3 points and Bo 1. Ann has left a note.
-fn bound_quilt(cora: TestClient, ann: TestClient, bo: TestClient) -> Text {
-  id = cora.send(Server.curating.start("Spring", Plan { ..small_plan(), columns: 4 }))
+// Cora has bound a quilt whose one pattern earned Ann 3 points and Bo 1. Ann has left a note.
+fn bound_with_a_note() -> Scene {
+  scene = new_scene(Plan { ..small_plan(), columns: 4 })
+  Scene { cora, ann, bo, id, .. } = scene
   _ = ann.send(Server.sewing.sew(id, at(1, 1), design("L"), "Hello"))
-  sew_all([copy ann, copy bo], id, [". aL", "aL bL"])
+  sew_all([ann, bo], id, [". aL", "aL bL"])
   cora.send(binding_of(id, 4))
-  id
+  scene
 }
 
 fn disable_and_clear(office: BrowserTab, email: Str) {
@@ -34,7 +34,7 @@ fn marked_disabled(tab: BrowserTab) -> List<Text> {
 
 test "the list says who is disabled until they're enabled, even to a curator who can't do that" {
   play(() => {
-    (admin, cora, _, _) = team()
+    Scene { admin, cora, .. } = new_scene()
     office = admin.open_tab("/people")
     expect marked_disabled(office) == []
     office.click("Disable bo@example.com")
@@ -51,7 +51,7 @@ test "the list says who is disabled until they're enabled, even to a curator who
 
 test "only an admin is offered to clear a name, once its owner is disabled, and is asked first" {
   play(() => {
-    (admin, cora, _, _) = team()
+    Scene { admin, cora, .. } = new_scene()
     (office, offers) = (admin.open_tab("/people"), css("button", text: "Clear name"))
     expect office.count(offers) == 0
     office.click("Disable ann@example.com")
@@ -69,8 +69,7 @@ test "only an admin is offered to clear a name, once its owner is disabled, and 
 
 test "a cleared name is gone from a bound quilt, and nothing else is, even after a restart" {
   play(() => {
-    (admin, cora, ann, bo) = team()
-    id = bound_quilt(cora, ann, bo)
+    Scene { admin, bo, id, .. } = bound_with_a_note()
     var expected = bo.send(Server.quilts.one(id))
     for edit entry in expected.history[..3] { entry.quilter = "Former quilter" }
     disable_and_clear(admin.open_tab("/people"), "ann@example.com")
@@ -99,8 +98,8 @@ test "a cleared name is gone from a bound quilt, and nothing else is, even after
 
 test "two former quilters keep their own points, and one who comes back can be named again" {
   play(() => {
-    (admin, cora, ann, bo) = team()
-    (id, office) = (bound_quilt(cora, ann, bo), admin.open_tab("/people"))
+    Scene { admin, cora, id, .. } = bound_with_a_note()
+    office = admin.open_tab("/people")
     for email in ["ann@example.com", "bo@example.com"] { disable_and_clear(office, email) }
     tab = cora.open_tab("/quilts/{id}")
     expect tab.texts(css("tbody tr")) == ["1 Fq Former quilter 3 1 3", "2 Fq Former quilter 1 1 1"]

@@ -3,9 +3,10 @@ import test_tabs { becomes_true, BrowserTab, css, role, wait }
 import server/scenarios { TestClient }
 import ../share/drawings { bordered_diamond, diamond }
 import ./curating
-import ./helpers/accounts { signed_in }
-import ./helpers/quilting { binding_of, journal_of, left_for, pin_one, pinning, sew_all, sew_one }
-import ./helpers/scenes { circle }
+import ./helpers/quilting {
+  binding_of, journal_of, left_for, newest_sketch, pin_one, sew_all, sew_one, square_plan,
+}
+import ./helpers/scenes { new_scene, Scene }
 import ./helpers/tabs { listed, out_of_view, phone_of, tab_to }
 import ./main { play }
 import ./sketching
@@ -14,15 +15,6 @@ with scenarios, test_tabs
 
 const button = "Sew the rest of Dee's 2×2 at row 1, column 1"
 const success = "You sewed 3 patches, which scored 24 points, 18 of them yours."
-
-// As `circle`, but Dee has pinned the diamond and Bo has sewn its top right. The sketch's id is
-// last.
-fn diamond_begun(allowance: Int = 12) -> (TestClient, TestClient, TestClient, Text, Text) {
-  (ann, bo, dee, id) = circle(allowance)
-  sketch_id = dee.send(pinning(id, diamond))
-  sew_one(bo, id, 1, 2, "L%I")
-  (ann, bo, dee, id, sketch_id)
-}
 
 fn question(tab: BrowserTab) -> List<Text> { tab.texts(css("dialog p")) }
 
@@ -33,7 +25,7 @@ fn messages(tab: BrowserTab) -> List<Text> {
 
 test "a member is told what the rest would score, can back out, and sews it for everyone to see" {
   play(() => {
-    (ann, bo, _, id, _) = diamond_begun()
+    Scene { ann, bo, id, .. } = new_scene().with_diamond_begun()
     (tab, onlooker) = (ann.open_tab("/quilts/{id}"), bo.open_tab("/quilts/{id}"))
     tab.click(button)
     expect tab.is_visible("{button}?")
@@ -65,7 +57,7 @@ test "a member is told what the rest would score, can back out, and sews it for 
 
 test "someone who would have sewn the whole block is warned that it won't score" {
   play(() => {
-    (ann, bo, dee, id) = circle(allowance: 12)
+    Scene { ann, bo, dee, id, .. } = new_scene()
     pin_one(dee, id, diamond)
     tab = ann.open_tab("/quilts/{id}")
     tab.click(button)
@@ -87,7 +79,7 @@ test "someone who would have sewn the whole block is warned that it won't score"
 
 test "the points that are foretold include every pattern on the way, and the replay has each patch" {
   play(() => {
-    (ann, bo, dee, id) = circle(allowance: 12)
+    Scene { cora, ann, bo, dee, id, .. } = new_scene()
     pin_one(dee, id, bordered_diamond)
     pin_one(ann, id, diamond, 2, 2)
     sew_all([ann, bo], id, ["bC bC bC bC", "bC bL/I"])
@@ -98,7 +90,7 @@ test "the points that are foretold include every pattern on the way, and the rep
     tab.click("Sew 10 patches")
     expect messages(tab) == ["You sewed 10 patches, which scored 168 points, 107 of them yours."]
 
-    signed_in("cora").send(binding_of(id, 16))
+    cora.send(binding_of(id, 16))
     wait(3s)
     for (shown, patterns) in [(10, 3), (11, 5), (15, 7), (16, 9)] {
       tab.type("Patches shown", "{shown}")
@@ -110,7 +102,7 @@ test "the points that are foretold include every pattern on the way, and the rep
 
 test "someone with too few patches is told how far they'll go, and with none isn't asked" {
   play(() => {
-    (ann, _, dee, id) = circle(allowance: 3)
+    Scene { ann, dee, id, .. } = new_scene(square_plan(allowance: 3))
     pin_one(dee, id, diamond)
     tab = ann.open_tab("/quilts/{id}")
     tab.click(button)
@@ -131,7 +123,7 @@ test "someone with too few patches is told how far they'll go, and with none isn
 
 test "if things change during the question, no more is sewn than was agreed, and the news is true" {
   play(() => {
-    (ann, bo, _, id, _) = diamond_begun(allowance: 3)
+    Scene { ann, bo, id, .. } = new_scene(square_plan(allowance: 3)).with_diamond_begun()
     sew_one(ann, id, 6, 6)
     tab = ann.open_tab("/quilts/{id}")
     tab.click(button)
@@ -157,14 +149,14 @@ table Ending | reason: Str {
 test "if the sketch ends during the question, nothing is sewn and the page says so" {
   set_time_limit(3m)
   play(() => {
-    (ann, bo, dee, id, sketch_id) = diamond_begun()
+    Scene { cora, ann, bo, dee, id, .. } = new_scene().with_diamond_begun()
     (tab, ending) = (ann.open_tab("/quilts/{id}"), each(Ending.all))
     tab.click(button)
     match ending {
       :spoiled => sew_one(bo, id, 2, 2, "C")
       :finished => sew_all([bo], id, ["aL/I", "aI%L aI/L"])
-      :taken_down => dee.send(Server.sketching.take_down(id, sketch_id))
-      :bound => signed_in("cora").send(binding_of(id, 1, told: 1))
+      :taken_down => dee.send(Server.sketching.take_down(id, newest_sketch(dee, id)))
+      :bound => cora.send(binding_of(id, 1, told: 1))
     }
 
     // Her page may or may not have heard by then.
@@ -176,11 +168,11 @@ test "if the sketch ends during the question, nothing is sewn and the page says 
 
 test "if the quilt is discarded during the question, the page says so" {
   play(() => {
-    (ann, _, dee, id) = circle()
+    Scene { cora, ann, dee, id, .. } = new_scene()
     pin_one(dee, id, diamond)
     tab = ann.open_tab("/quilts/{id}")
     tab.click(button)
-    signed_in("cora").send(Server.curating.discard(id, told: 1))
+    cora.send(Server.curating.discard(id, told: 1))
     wait(5s)
     expect question(tab) == []
       and tab.is_visible("There's no such quilt. It may have been discarded.")
@@ -190,7 +182,7 @@ test "if the quilt is discarded during the question, the page says so" {
 test "the rest is sewn once, and announced once, whatever the network does" {
   set_time_limit(3m)
   play(() => {
-    (ann, _, _, id, _) = diamond_begun()
+    Scene { ann, id, .. } = new_scene().with_diamond_begun()
     tab = ann.open_tab("/quilts/{id}")
     tab.click(button)
     tab.set_network(each(:lost_request(1), :lost_reply(1), :repeat(5s)))
@@ -212,7 +204,7 @@ test "the rest is sewn once, and announced once, whatever the network does" {
 test "the rest is sewn on a phone, where nothing runs off the side" {
   set_time_limit(3m)
   play(() => {
-    (ann, _, _, id, _) = diamond_begun()
+    Scene { ann, id, .. } = new_scene().with_diamond_begun()
     tab = phone_of("Ann", "/quilts/{id}")
     for target in [button, "Go back", button, "Sew 3 patches"] {
       tab.tap(target)
@@ -227,7 +219,7 @@ test "the rest is sewn on a phone, where nothing runs off the side" {
 test "the rest is sewn with the keyboard alone, and the focus stays with the sketches" {
   set_time_limit(3m)
   play(() => {
-    (ann, _, _, id, _) = diamond_begun()
+    Scene { ann, id, .. } = new_scene().with_diamond_begun()
     tab = ann.open_tab("/quilts/{id}")
     tab_to(tab, "tab", button)
     for key in ["enter", "escape"] { tab.press(key) }

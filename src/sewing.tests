@@ -3,11 +3,10 @@ import server/scenarios { anonymous, kill, start, TestClient, wait }
 import ../share/designs { plain }
 import ../share/grids { at, design, grid_from }
 import ../share/history { patterns_of }
-import ./curating
-import ./helpers/accounts { curator, joined }
-import ./helpers/quilting { left_for, sew_all, sew_one, sewing_of, small_plan }
+import ./helpers/accounts { joined, signed_in }
+import ./helpers/quilting { left_for, sew_all, sew_one, sewing_of, small_plan, start_quilt }
 import ./helpers/races { at_once }
-import ./helpers/scenes { new_quilt }
+import ./helpers/scenes { new_scene, Scene }
 import ./main { play }
 import ./quilts
 
@@ -15,8 +14,8 @@ with scenarios
 
 test "each person has their own allowance in each quilt, and it doesn't build up" {
   play(() => {
-    (ann, bo, id) = (joined("Ann"), joined("Bo"), new_quilt(allowance: 2))
-    other_id = curator("Di").send(Server.curating.start("Fall", small_plan()))
+    Scene { cora, ann, bo, id, .. } = new_scene(small_plan(allowance: 2))
+    other_id = start_quilt(cora, "Fall")
     for column in 1..=2 { sew_one(ann, id, 1, column) }
     expect ann.send(sewing_of(id, 1, 3)) fails e and e.message.contains("all of today's patches")
     expect (left_for(ann, id), left_for(bo, id), left_for(ann, other_id)) == (0, 2, 3)
@@ -28,7 +27,7 @@ test "each person has their own allowance in each quilt, and it doesn't build up
 test "new patches come at midnight in the quilt's time zone, and not in UTC" {
   play(() => {
     // A scene starts at 09:00 UTC, which is 18:00 in Tokyo.
-    (ann, id) = (joined("Ann"), new_quilt(allowance: 1, time_zone: "Asia/Tokyo"))
+    Scene { ann, id, .. } = new_scene(small_plan(allowance: 1, time_zone: "Asia/Tokyo"))
     sew_one(ann, id, 1, 1)
     expect ann.send(Server.sewing.basket(id)).refills_at == time.parse("2027-03-01T15:00:00Z")
     wait(5h + 58m)
@@ -47,7 +46,7 @@ test "the day that the clocks go forward is an hour short" {
 
 test "a patch that's refused says why, and costs nothing" {
   play(() => {
-    (ann, bo, id) = (joined("Ann"), joined("Bo"), new_quilt())
+    Scene { ann, bo, id, .. } = new_scene(small_plan())
     sew_one(bo, id, 4, 5)
     in_teal = Server.sewing.sew(id, at(1, 1), plain(:teal))
     expect ann.send(in_teal) fails e and e.message == "Use only this quilt's colors."
@@ -63,11 +62,11 @@ test "a patch that's refused says why, and costs nothing" {
 
 test "of four people who race for a space, one gets it and the rest keep their patches" {
   play(() => {
-    id = new_quilt()
-    members = ["Ann", "Bo", "Cy", "Di"].map(name => joined(name))
-    replies = at_once(members.map(it => it.new_call(sewing_of(id, 2, 2))))
+    Scene { cora, ann, bo, dee, id, .. } = new_scene(small_plan())
+    racers = [ann, bo, cora, dee]
+    replies = at_once(racers.map(it => it.new_call(sewing_of(id, 2, 2))))
     expect replies.count(reply => reply.status() == 200) == 1
-    for i, member in members {
+    for i, member in racers {
       expect left_for(member, id) == if replies[i].status() == 200 { 2 } else { 3 }
     }
   })
@@ -75,7 +74,7 @@ test "of four people who race for a space, one gets it and the rest keep their p
 
 test "sending five patches at once doesn't get past an allowance of three" {
   play(() => {
-    (ann, id) = (joined("Ann"), new_quilt())
+    (ann, id) = (joined("Ann"), start_quilt(signed_in("admin"), "Spring"))
     replies = at_once(List.filled_by(5, i => ann.new_call(sewing_of(id, 1, i + 1))))
     expect replies.count(reply => reply.status() == 200) == 3
   })
@@ -83,7 +82,7 @@ test "sending five patches at once doesn't get past an allowance of three" {
 
 test "a restart forgets neither a patch nor what it cost" {
   play(() => {
-    (ann, bo, id) = (joined("Ann"), joined("Bo"), new_quilt())
+    Scene { ann, bo, id, .. } = new_scene(small_plan())
     sew_one(ann, id, 1, 1)
     kill()
     start([])
@@ -102,45 +101,45 @@ fn scored(member: TestClient, id: Str) -> List<(Int, Int)> {
 
 test "a pattern scores with its last patch, and not again as the quilt grows round it" {
   play(() => {
-    (members, id) = ([joined("Ann"), joined("Bo")], new_quilt(allowance: 12))
-    sew_all(members, id, ["aL/I aL%I", "aI%L"])
-    expect scored(members[0], id).is_empty()
-    expect members[1].send(sewing_of(id, 2, 2, "I/L")).map(it => it.points()) == [24]
+    Scene { ann, bo, id, .. } = new_scene(small_plan(allowance: 12))
+    sew_all([ann, bo], id, ["aL/I aL%I", "aI%L"])
+    expect scored(ann, id).is_empty()
+    expect bo.send(sewing_of(id, 2, 2, "I/L")).map(it => it.points()) == [24]
 
     // Two halves of the diamond now mirror too, each with the cherry patches beside it.
-    sew_all(members, id, [". . aC", ". . aC", "aC aC"])
-    expect scored(members[0], id) == [(2, 24), (2, 4), (2, 4)]
-    sew_one(members[0], id, 3, 3, "C")
-    expect scored(members[0], id) == [(2, 24), (2, 4), (2, 4), (2, 4), (3, 9)]
+    sew_all([ann, bo], id, [". . aC", ". . aC", "aC aC"])
+    expect scored(ann, id) == [(2, 24), (2, 4), (2, 4)]
+    sew_one(ann, id, 3, 3, "C")
+    expect scored(ann, id) == [(2, 24), (2, 4), (2, 4), (2, 4), (3, 9)]
   })
 }
 
 test "a block by one person doesn't score, whatever others sew in that place in another quilt" {
   play(() => {
-    (members, id) = ([joined("Ann"), joined("Bo")], new_quilt(allowance: 12))
-    other_id = curator("Di").send(Server.curating.start("Fall", small_plan()))
-    sew_all(members, other_id, ["bL/I"])
-    sew_all(members, id, ["aL/I aL%I bC", "aI%L aI/L"])
-    expect scored(members[0], id).is_empty() and scored(members[0], other_id).is_empty()
+    Scene { cora, ann, bo, id, .. } = new_scene(small_plan(allowance: 12))
+    other_id = start_quilt(cora, "Fall")
+    sew_all([ann, bo], other_id, ["bL/I"])
+    sew_all([ann, bo], id, ["aL/I aL%I bC", "aI%L aI/L"])
+    expect scored(ann, id).is_empty() and scored(ann, other_id).is_empty()
   })
 }
 
 test "two people who sew a block's last two patches at once score it once" {
   play(() => {
-    (members, id) = ([joined("Ann"), joined("Bo")], new_quilt())
-    sew_all(members, id, ["aI aI"])
-    _ = at_once(List.filled_by(2, i => members[i].new_call(sewing_of(id, 2, i + 1))))
-    expect scored(members[0], id) == [(2, 4)]
+    (ann, bo, id) = (joined("Ann"), joined("Bo"), start_quilt(signed_in("admin"), "Spring"))
+    sew_all([ann, bo], id, ["aI aI"])
+    _ = at_once([ann.new_call(sewing_of(id, 2, 1)), bo.new_call(sewing_of(id, 2, 2))])
+    expect scored(ann, id) == [(2, 4)]
   })
 }
 
 test "a patch and its score are saved once, even if the server crashes or its disk fails" {
   play(() => {
-    (members, id) = ([joined("Ann"), joined("Bo")], new_quilt())
-    sew_all(members, id, ["aI aI", "aL"])
-    same_call = members[1].with_header("idempotency-key", "last-patch")
+    (ann, bo, id) = (joined("Ann"), joined("Bo"), start_quilt(signed_in("admin"), "Spring"))
+    sew_all([ann, bo], id, ["aI aI", "aL"])
+    same_call = bo.with_header("idempotency-key", "last-patch")
     _ = simulate(() => same_call.post_call(sewing_of(id, 2, 2)))
     sew_one(same_call, id, 2, 2)
-    expect scored(members[0], id) == [(2, 4)] and left_for(members[1], id) == 2
+    expect scored(ann, id) == [(2, 4)] and left_for(bo, id) == 2
   })
 }

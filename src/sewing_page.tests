@@ -1,40 +1,40 @@
 // Sewing, through the page.
 import test_tabs { becomes_true, css, wait }
 import server/scenarios
-import ./helpers/accounts { joined }
-import ./helpers/quilting { left_for, sew_all, sew_one }
-import ./helpers/scenes { new_quilt }
+import ./helpers/quilting { left_for, sew_all, sew_one, small_plan }
+import ./helpers/scenes { new_scene, Scene }
 import ./main { play }
 
 with scenarios, test_tabs
 
 test "a member tries a patch, sees what it would score, and sews it for everyone to see" {
   play(() => {
-    (members, id) = ([joined("Ann"), joined("Bo")], new_quilt())
-    sew_all(members, id, ["aL/I aL%I", "aI%L"])
-    (ann, bo) = (members[0].open_tab("/quilts/{id}"), members[1].open_tab("/quilts/{id}"))
-    expect bo.is_disabled("Sew it in")
-    bo.click("Row 2, column 2: empty")
-    expect bo.is_visible("Here it finishes 1 pattern worth 4 points, 1 of them yours.")
-    bo.click("Top right triangle")
-    expect bo.has_text(css(".forecast"), "won't score") and bo.count(css(".preview-outline")) == 0
-    bo.click("Top left triangle")
-    bo.click("Indigo")
-    expect bo.is_visible("Here it finishes 1 pattern worth 24 points, 6 of them yours.")
-    expect bo.count(css(".preview-outline")) == 1 and left_for(members[1], id) == 3
+    Scene { ann, bo, id, .. } = new_scene(small_plan())
+    sew_all([ann, bo], id, ["aL/I aL%I", "aI%L"])
+    (anns, bos) = (ann.open_tab("/quilts/{id}"), bo.open_tab("/quilts/{id}"))
+    expect bos.is_disabled("Sew it in")
+    bos.click("Row 2, column 2: empty")
+    expect bos.is_visible("Here it finishes 1 pattern worth 4 points, 1 of them yours.")
+    bos.click("Top right triangle")
+    expect bos.has_text(css(".forecast"), "won't score") and bos.count(css(".preview-outline")) == 0
+    bos.click("Top left triangle")
+    bos.click("Indigo")
+    expect bos.is_visible("Here it finishes 1 pattern worth 24 points, 6 of them yours.")
+    expect bos.count(css(".preview-outline")) == 1 and left_for(bo, id) == 3
     tried = css(".board g[transform='translate(40 40)'] polygon")
-    expect bo.attribute(tried, "fill") == "url(#fabric-indigo)"
+    expect bos.attribute(tried, "fill") == "url(#fabric-indigo)"
 
-    bo.click("Sew it in")
-    expect bo.is_visible("You finished 1 pattern worth 24 points, 6 of them yours!")
-    expect bo.is_visible("2 of 3 left today") and bo.is_disabled("Sew it in")
-    expect becomes_true(3s, () => ann.texts(css(".totals dd")) == ["4 of 20", "1", "24"])
+    bos.click("Sew it in")
+    expect bos.is_visible("You finished 1 pattern worth 24 points, 6 of them yours!")
+    expect bos.is_visible("2 of 3 left today") and bos.is_disabled("Sew it in")
+    expect becomes_true(3s, () => anns.texts(css(".totals dd")) == ["4 of 20", "1", "24"])
   })
 }
 
 test "each shape is sewn as it's named, and picking the other triangle's color swaps them" {
   play(() => {
-    tab = joined("Ann").open_tab("/quilts/{new_quilt(allowance: 6)}")
+    Scene { ann, id, .. } = new_scene(small_plan(allowance: 6))
+    tab = ann.open_tab("/quilts/{id}")
     tab.click("With cherry")
     for i, (shape, sewn) in [
       ("Plain square", "plain linen"),
@@ -56,7 +56,7 @@ test "each shape is sewn as it's named, and picking the other triangle's color s
 
 test "someone whose space is taken first is told, and can sew that patch elsewhere" {
   play(() => {
-    (ann, bo, id) = (joined("Ann"), joined("Bo"), new_quilt(allowance: 1))
+    Scene { ann, bo, id, .. } = new_scene(small_plan(allowance: 1))
     tab = bo.open_tab("/quilts/{id}")
     tab.click("Row 1, column 1: empty")
 
@@ -80,7 +80,8 @@ test "someone whose space is taken first is told, and can sew that patch elsewhe
 
 test "a patch is sewn once, whatever the network does" {
   play(() => {
-    tab = joined("Ann").open_tab("/quilts/{new_quilt()}")
+    Scene { ann, id, .. } = new_scene(small_plan())
+    tab = ann.open_tab("/quilts/{id}")
     tab.click("Row 1, column 1: empty")
     tab.set_network(each(:lost_request(1), :lost_reply(1), :repeat(5s)))
     tab.click("Sew it in")
@@ -91,7 +92,7 @@ test "a patch is sewn once, whatever the network does" {
 
 test "a page that's left open says when new patches come, and then offers them" {
   play(() => {
-    (ann, id) = (joined("Ann"), new_quilt(allowance: 1, time_zone: "Asia/Tokyo"))
+    Scene { ann, id, .. } = new_scene(small_plan(allowance: 1, time_zone: "Asia/Tokyo"))
     sew_one(ann, id, 1, 1)
     tab = ann.open_tab("/")
     expect tab.is_visible("You're done for today")
@@ -104,12 +105,12 @@ test "a page that's left open says when new patches come, and then offers them" 
 
 test "hints mark where the reader could score" {
   play(() => {
-    (members, id) = ([joined("Ann"), joined("Bo")], new_quilt())
-    sew_all(members, id, [". aL/I aL%I", ". aI%L"])
-    (ann, bo) = (members[0].open_tab("/quilts/{id}"), members[1].open_tab("/quilts/{id}"))
-    expect bo.count(css(".sparkle")) == 0
-    for tab in [ann, bo] { tab.click("Show where I could score") }
-    expect bo.attribute(css(".sparkle"), "transform") == "translate(80 40)"
-    expect ann.count(css(".sparkle")) == 0 and ann.has_text(css(".controls"), "Nowhere yet")
+    Scene { ann, bo, id, .. } = new_scene(small_plan())
+    sew_all([ann, bo], id, [". aL/I aL%I", ". aI%L"])
+    (anns, bos) = (ann.open_tab("/quilts/{id}"), bo.open_tab("/quilts/{id}"))
+    expect bos.count(css(".sparkle")) == 0
+    for tab in [anns, bos] { tab.click("Show where I could score") }
+    expect bos.attribute(css(".sparkle"), "transform") == "translate(80 40)"
+    expect anns.count(css(".sparkle")) == 0 and anns.has_text(css(".controls"), "Nowhere yet")
   })
 }

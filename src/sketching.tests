@@ -5,13 +5,13 @@ import ../share/drawings { bordered_diamond, cherry, diamond, drawn, hourglass }
 import ../share/history { patterns_of, sketchers_in }
 import ../share/standings { standings }
 import ./curating
-import ./helpers/accounts { curator, signed_in }
+import ./helpers/accounts { joined }
 import ./helpers/quilting {
-  binding_of, endings_in, journal_of, left_for, open_in, pin_one, pinning, points_in, rest_of,
-  sew_all, sew_one, sewing_of, small_plan,
+  binding_of, endings_in, journal_of, left_for, newest_sketch, open_in, pin_one, pinning, points_in,
+  rest_of, sew_all, sew_one, sewing_of, square_plan, start_quilt,
 }
 import ./helpers/races { at_once }
-import ./helpers/scenes { circle }
+import ./helpers/scenes { new_scene, Scene }
 import ./main { play }
 import ./quilts
 
@@ -30,7 +30,7 @@ fn reason(member: TestClient, id: Str, drawing: Drawing) -> Text {
 
 test "a member pins a sketch for everyone to see, even with no patches left, and it lasts" {
   play(() => {
-    (ann, bo, _, id) = circle()
+    Scene { ann, bo, id, .. } = new_scene(square_plan(allowance: 8))
     for i in 0..8 { sew_one(ann, id, 5 + i / 4, 1 + i % 4) }
     pin_one(ann, id, diamond)
     pin_one(bo, id, hourglass, 1, 2)
@@ -47,7 +47,7 @@ test "a member pins a sketch for everyone to see, even with no patches left, and
 
 test "what isn't a symmetric block in the quilt and its colors is refused, with the reason" {
   play(() => {
-    (ann, _, _, id) = circle()
+    Scene { ann, id, .. } = new_scene()
     rose = Drawing {
       ..drawn(cherry),
       designs: Map.of(drawn(cherry).block.spaces(), it => (it, plain(:rose))),
@@ -73,14 +73,14 @@ test "what isn't a symmetric block in the quilt and its colors is refused, with 
 
 test "a sketch has to agree with the patches, and each person has two in each quilt" {
   play(() => {
-    (ann, bo, dee, id) = circle()
+    Scene { cora, ann, bo, dee, id, .. } = new_scene()
     sew_one(bo, id, 1, 1, "C")
     expect reason(ann, id, drawn(diamond))
       == "It differs from the patch that's sewn at row 1, column 1."
     pin_one(ann, id, cherry)
     pin_one(ann, id, diamond, 3, 3)
     expect reason(ann, id, drawn(diamond, 5, 5)).starts_with("You already have two sketches")
-    pin_one(ann, signed_in("cora").send(Server.curating.start("Fall", small_plan())), diamond)
+    pin_one(ann, start_quilt(cora, "Fall"), diamond)
     pin_one(dee, id, diamond, 5, 1)
     expect open_in(ann, id) == ["Ann (1, 1) 4", "Ann (3, 3) 24", "Dee (5, 1) 24"]
 
@@ -92,7 +92,7 @@ test "a sketch has to agree with the patches, and each person has two in each qu
 
 test "a sketch has to agree with the open ones, and have a block of its own" {
   play(() => {
-    (ann, bo, _, id) = circle()
+    Scene { ann, bo, id, .. } = new_scene()
     pin_one(ann, id, diamond)
     expect reason(bo, id, drawn(diamond)) == "Ann has already sketched that block."
     expect reason(bo, id, drawn(diamond, 1, 2))
@@ -103,7 +103,7 @@ test "a sketch has to agree with the open ones, and have a block of its own" {
 
 test "of two sketches that differ and come at once, just one is pinned" {
   play(() => {
-    (ann, bo, _, id) = circle()
+    Scene { ann, bo, id, .. } = new_scene()
     replies = at_once([ann.new_call(pinning(id, diamond)), bo.new_call(pinning(id, cherry, 2, 2))])
     expect replies.count(reply => reply.status() == 200) == 1
     expect open_in(ann, id)
@@ -113,7 +113,7 @@ test "of two sketches that differ and come at once, just one is pinned" {
 
 test "sending three sketches at once doesn't get past the limit of two" {
   play(() => {
-    (ann, _, _, id) = circle()
+    Scene { ann, id, .. } = new_scene()
     _ = at_once(List.filled_by(3, i => ann.new_call(pinning(id, diamond, 1, 1 + 2 * i))))
     expect open_in(ann, id).size == 2
   })
@@ -123,8 +123,8 @@ test "sending three sketches at once doesn't get past the limit of two" {
 
 test "a patch spoils just the sketches that it differs from, and only in its own quilt" {
   play(() => {
-    (ann, bo, dee, id) = circle()
-    other_id = signed_in("cora").send(Server.curating.start("Fall", small_plan()))
+    Scene { cora, ann, bo, dee, id, .. } = new_scene()
+    other_id = start_quilt(cora, "Fall")
     for quilt_id in [id, other_id] {
       pin_one(ann, quilt_id, diamond)
       pin_one(bo, quilt_id, hourglass, 1, 2)
@@ -143,7 +143,7 @@ test "a patch spoils just the sketches that it differs from, and only in its own
 
 test "a different last patch spoils a sketch, though the block scores" {
   play(() => {
-    (ann, bo, dee, id) = circle()
+    Scene { ann, bo, dee, id, .. } = new_scene()
     pin_one(dee, id, cherry)
     sew_all([ann, bo], id, ["aC aC", "aC bL"])
     history = ann.send(Server.quilts.one(id)).history
@@ -154,14 +154,15 @@ test "a different last patch spoils a sketch, though the block scores" {
 
 test "sketches, one inside another, are each finished, and the scores are as without them" {
   play(() => {
-    ((ann, bo, dee, id), is_sketched) = (circle(), each(true, false))
+    Scene { cora, ann, bo, dee, id, .. } = new_scene()
+    is_sketched = each(true, false)
     if is_sketched {
       pin_one(dee, id, bordered_diamond)
       pin_one(ann, id, diamond, 2, 2)
       expect open_in(ann, id) == ["Dee (1, 1) 96", "Ann (2, 2) 24"]
     }
 
-    members = [copy ann, bo, signed_in("cora")]
+    members = [ann, bo, cora]
     sew_all(members, id, ["", ". aL/I aL%I", ". aI%L aI/L"])
     expect patterns_of(ann.send(Server.quilts.one(id)).history).is_empty()
     if is_sketched { expect open_in(ann, id) == ["Dee (1, 1) 96"] }
@@ -181,7 +182,7 @@ test "sketches, one inside another, are each finished, and the scores are as wit
 
 test "if a sketch and a different patch come at once, the patch is sewn and no sketch stays open" {
   play(() => {
-    (ann, _, dee, id) = circle()
+    Scene { ann, dee, id, .. } = new_scene()
     replies =
       at_once([ann.new_call(pinning(id, diamond, 5, 5)), dee.new_call(sewing_of(id, 5, 5, "C"))])
     expect replies[1].status() == 200 and open_in(ann, id) == []
@@ -195,7 +196,7 @@ test "if a sketch and a different patch come at once, the patch is sewn and no s
 
 test "a patch and the sketch's ending are saved together, even if the server crashes" {
   play(() => {
-    (ann, _, dee, id) = circle()
+    Scene { ann, dee, id, .. } = new_scene()
     pin_one(ann, id, diamond)
     same_call = dee.with_header("idempotency-key", "spoiler")
     _ = simulate(() => same_call.post_call(sewing_of(id, 1, 1, "C")))
@@ -208,12 +209,13 @@ test "a patch and the sketch's ending are saved together, even if the server cra
 
 test "only its author, the quilt's curator or an admin takes down a sketch, which leaves no trace" {
   play(() => {
-    ((ann, bo, _, id), cy) = (circle(), curator("Cy"))
+    Scene { admin, cora, ann, bo, id, .. } = new_scene()
+    cy = joined("Cy", :curator)
     unsketched = ann.send(Server.quilts.one(id))
-    for remover in [copy ann, signed_in("cora"), signed_in("admin")] {
+    for remover in [ann, cora, admin] {
       taking_down = Server.sketching.take_down(id, ann.send(pinning(id, diamond)))
       expect anonymous().send(taking_down) fails e and e.kind is :signed_out
-      for other in [copy bo, copy cy] {
+      for other in [bo, cy] {
         expect not other.send(Server.quilts.one(id)).sketches[0].may_take_down
         expect other.send(taking_down) fails e and e.kind is :forbidden
       }
@@ -224,14 +226,14 @@ test "only its author, the quilt's curator or an admin takes down a sketch, whic
     }
 
     pin_one(ann, id, diamond)
-    signed_in("cora").send(Server.curating.discard(id, told: 1))
+    cora.send(Server.curating.discard(id, told: 1))
     expect ann.send(Server.quilts.in_progress()).is_empty()
   })
 }
 
 test "taking down a sketch that has ended doesn't touch its record, or the next one in its place" {
   play(() => {
-    (ann, bo, _, id) = circle()
+    Scene { ann, bo, id, .. } = new_scene()
     gone = Server.sketching.take_down(id, ann.send(pinning(id, diamond)))
     ann.send(gone)
     spoiled = Server.sketching.take_down(id, ann.send(pinning(id, diamond)))
@@ -245,8 +247,8 @@ test "taking down a sketch that has ended doesn't touch its record, or the next 
 
 test "binding drops that quilt's open sketches, keeps the record of the rest, and refuses more" {
   play(() => {
-    ((ann, bo, _, id), cora) = (circle(), signed_in("cora"))
-    other_id = cora.send(Server.curating.start("Fall", small_plan()))
+    Scene { cora, ann, bo, id, .. } = new_scene()
+    other_id = start_quilt(cora, "Fall")
     for quilt_id in [id, other_id] { pin_one(ann, quilt_id, diamond) }
     pin_one(bo, id, diamond, 3, 3)
     sew_all([ann, bo], id, ["bL/I", "", ". . aC"])
@@ -259,7 +261,7 @@ test "binding drops that quilt's open sketches, keeps the record of the rest, an
 
 test "discarding and binding are refused just when more sketches would go than were told of" {
   play(() => {
-    ((ann, bo, _, id), cora) = (circle(), signed_in("cora"))
+    Scene { cora, ann, bo, id, .. } = new_scene()
     (is_binding, enough) = (each(false, true), each(2, 3))
     if is_binding { sew_one(ann, id, 6, 6) }
     pin_one(ann, id, diamond)
@@ -285,7 +287,8 @@ fn closing(id: Str, is_binding: Bool, told: Size?) -> ExportCall<()> {
 
 test "if a sketch comes at once with binding or discarding, just one of them is saved" {
   play(() => {
-    ((ann, _, _, id), cora, is_binding) = (circle(), signed_in("cora"), each(false, true))
+    Scene { cora, ann, id, .. } = new_scene()
+    is_binding = each(false, true)
     if is_binding { sew_one(ann, id, 6, 6) }
     replies =
       at_once([ann.new_call(pinning(id, diamond)), cora.new_call(closing(id, is_binding, 0))])
@@ -297,7 +300,7 @@ test "if a sketch comes at once with binding or discarding, just one of them is 
 
 test "if a sketch comes at once with a binding that allows for one, the quilt is bound with none" {
   play(() => {
-    ((ann, _, _, id), cora) = (circle(), signed_in("cora"))
+    Scene { cora, ann, id, .. } = new_scene()
     sew_one(ann, id, 6, 6)
     binding = binding_of(id, 1, told: 1)
     replies = at_once([ann.new_call(pinning(id, diamond)), cora.new_call(binding)])
@@ -310,14 +313,14 @@ test "if a sketch comes at once with a binding that allows for one, the quilt is
 
 test "the rest of a sketch is sewn row by row, and each pattern and sketch ends at its own patch" {
   play(() => {
-    (ann, bo, dee, id) = circle(allowance: 12)
+    Scene { cora, ann, bo, dee, id, .. } = new_scene()
     sketch_id = dee.send(pinning(id, bordered_diamond))
     pin_one(ann, id, diamond, 2, 2)
     sew_all([ann, bo], id, ["bC bC bC bC", "bC bL/I"])
     sewn = ann.send(rest_of(id, sketch_id))
     expect (sewn.patches, sewn.patterns.sum(it => it.points()), left_for(ann, id)) == (10, 168, 2)
 
-    signed_in("cora").send(binding_of(id, 16))
+    cora.send(binding_of(id, 16))
     kill()
     start([])
     expect journal_of(bo, id)[6..] == [
@@ -342,7 +345,7 @@ test "the rest of a sketch is sewn row by row, and each pattern and sketch ends 
 
 test "sewing the rest of a sketch leaves one that overlaps it open, and sews nothing else of it" {
   play(() => {
-    (ann, bo, dee, id) = circle(allowance: 12)
+    Scene { ann, bo, dee, id, .. } = new_scene()
     (anns, bos) = (ann.send(pinning(id, diamond)), bo.send(pinning(id, hourglass, 1, 2)))
     sew_one(bo, id, 1, 1, "L/I")
     expect dee.send(rest_of(id, anns)).patches == 3 and open_in(ann, id) == ["Bo (1, 2) 12"]
@@ -355,7 +358,7 @@ test "sewing the rest of a sketch leaves one that overlaps it open, and sews not
 
 test "sewing the rest stops at the day's allowance, or at as many patches as were agreed to" {
   play(() => {
-    (ann, _, dee, id) = circle(allowance: 3)
+    Scene { ann, dee, id, .. } = new_scene(square_plan(allowance: 3))
     sketch_id = dee.send(pinning(id, diamond))
     sew_one(ann, id, 6, 6)
     expect ann.send(rest_of(id, sketch_id)).patches == 2 and left_for(ann, id) == 0
@@ -370,8 +373,8 @@ test "sewing the rest stops at the day's allowance, or at as many patches as wer
 
 test "nothing is sewn for a visitor, in another quilt, or of a sketch that took an old one's place" {
   play(() => {
-    (ann, bo, dee, id) = circle()
-    other_id = signed_in("cora").send(Server.curating.start("Fall", small_plan()))
+    Scene { cora, ann, bo, dee, id, .. } = new_scene(square_plan(allowance: 8))
+    other_id = start_quilt(cora, "Fall")
     gone = dee.send(pinning(id, diamond))
     expect anonymous().send(rest_of(id, gone)) fails e and e.kind is :signed_out
     expect ann.send(rest_of(other_id, gone)) fails e and e.kind is :not_found
@@ -388,8 +391,8 @@ test "nothing is sewn for a visitor, in another quilt, or of a sketch that took 
 
 test "of two people who sew the rest at once, the second gets only what the first has left" {
   play(() => {
-    (ann, bo, dee, id) = circle(allowance: each(3, 4))
-    (members, sketch_id) = ([copy ann, bo], dee.send(pinning(id, diamond)))
+    Scene { ann, bo, dee, id, .. } = new_scene(square_plan(allowance: each(3, 4)))
+    (members, sketch_id) = ([ann, bo], dee.send(pinning(id, diamond)))
     allowance = left_for(ann, id)
     replies = at_once(members.map(it => it.new_call(rest_of(id, sketch_id))))
     quilters = ann.send(Server.quilts.one(id)).history.map(it => it.quilter)
@@ -402,7 +405,7 @@ test "of two people who sew the rest at once, the second gets only what the firs
 
 test "if a different patch comes at the same time, all of the rest is sewn or none of it" {
   play(() => {
-    (ann, bo, dee, id) = circle()
+    Scene { ann, bo, dee, id, .. } = new_scene(square_plan(allowance: 8))
     sketch_id = dee.send(pinning(id, diamond))
     replies = at_once([ann.new_call(rest_of(id, sketch_id)), bo.new_call(sewing_of(id, 2, 2, "C"))])
     expect replies.count(reply => reply.status() == 200) == 1
@@ -417,7 +420,7 @@ test "if a different patch comes at the same time, all of the rest is sewn or no
 
 test "sewing the rest of two sketches at once doesn't get past the allowance" {
   play(() => {
-    (ann, _, dee, id) = circle(allowance: 5)
+    Scene { ann, dee, id, .. } = new_scene(square_plan(allowance: 5))
     ids = [1, 4].map(left => dee.send(pinning(id, diamond, 1, left)))
     _ = at_once(ids.map(it => ann.new_call(rest_of(id, it))))
     expect journal_of(ann, id).size == 5 and open_in(ann, id).size == 1
@@ -426,9 +429,8 @@ test "sewing the rest of two sketches at once doesn't get past the allowance" {
 
 test "the rest of a sketch is saved whole and once, even if the server crashes" {
   play(() => {
-    (ann, bo, dee, id) = circle(allowance: 12)
-    sketch_id = dee.send(pinning(id, diamond))
-    sew_one(bo, id, 1, 2, "L%I")
+    Scene { ann, bo, id, .. } = new_scene().with_diamond_begun()
+    sketch_id = newest_sketch(ann, id)
     same_call = ann.with_header("idempotency-key", "the-rest")
     _ = simulate(() => same_call.post_call(rest_of(id, sketch_id)))
     expect journal_of(bo, id).size is 1 | 4

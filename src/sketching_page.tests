@@ -4,8 +4,8 @@ import test_tabs { becomes_true, BrowserTab, css, role, wait }
 import server/scenarios { kill, start }
 import ../share/drawings { bordered_diamond, cherry, diamond, hourglass }
 import ./helpers/accounts { id_of, signed_in }
-import ./helpers/quilting { binding_of, left_for, pin_one, sew_all }
-import ./helpers/scenes { circle }
+import ./helpers/quilting { binding_of, left_for, pin_one, sew_all, square_plan }
+import ./helpers/scenes { new_scene, Scene }
 import ./helpers/tabs { listed, space_at }
 import ./main { play }
 import ./people
@@ -14,7 +14,7 @@ with scenarios, test_tabs
 
 test "sketches show in the empty spaces and in a list as they change, and a reader can hide them" {
   play(() => {
-    (ann, bo, dee, id) = circle()
+    Scene { ann, bo, dee, id, .. } = new_scene()
     tab = bo.open_tab("/quilts/{id}")
     expect tab.has_text(css(".sketches"), "None is open")
     pin_one(dee, id, bordered_diamond)
@@ -48,11 +48,10 @@ test "sketches show in the empty spaces and in a list as they change, and a read
 
 test "a sketch is taken down from the list, by those who may" {
   play(() => {
-    (ann, bo, _, id) = circle()
+    Scene { cora, ann, bo, id, .. } = new_scene()
     pin_one(ann, id, diamond)
     button = "Take down Ann's 2×2 at row 1, column 1"
-    (onlooker, tab) =
-      (bo.open_tab("/quilts/{id}"), each(ann, signed_in("cora")).open_tab("/quilts/{id}"))
+    (onlooker, tab) = (bo.open_tab("/quilts/{id}"), each(ann, cora).open_tab("/quilts/{id}"))
     expect listed(onlooker).size == 1 and not onlooker.is_visible(button)
     tab.click(button)
     tab.click("Take it down")
@@ -65,12 +64,12 @@ test "a sketch is taken down from the list, by those who may" {
 
 test "a bound quilt says who sketched a pattern, by their name now, and shows no open sketch" {
   play(() => {
-    ((ann, bo, dee, id), admin) = (circle(), signed_in("admin"))
+    Scene { admin, cora, ann, bo, dee, id } = new_scene()
     pin_one(dee, id, diamond)
     pin_one(ann, id, cherry, 5, 5)
     pin_one(bo, id, diamond, 5, 1)
     sew_all([ann, bo], id, ["aL/I aL%I aC", "aI%L bI/L aC", "", "", "bL/I . . . bL"])
-    signed_in("cora").send(binding_of(id, 8, told: 1))
+    cora.send(binding_of(id, 8, told: 1))
     admin.send(Server.people.set_disabled(id_of(admin, "dee"), true))
     admin.send(Server.people.clear_name(id_of(admin, "dee"), Seen.of("Dee")))
     kill()
@@ -96,7 +95,7 @@ test "a bound quilt says who sketched a pattern, by their name now, and shows no
 
 test "choosing a sketched space sets the patch, so two people finish a sketch without the picker" {
   play(() => {
-    (ann, bo, dee, id) = circle()
+    Scene { ann, bo, dee, id, .. } = new_scene()
     (anns, bos) = (ann.open_tab("/quilts/{id}"), bo.open_tab("/quilts/{id}"))
     pin_one(dee, id, diamond)
     pin_one(dee, id, cherry, 5, 5)
@@ -124,7 +123,7 @@ fn try_cherry(tab: BrowserTab, row: Int, column: Int) {
 
 test "a different patch is only sewn after a warning of whose sketches it spoils" {
   play(() => {
-    (ann, bo, dee, id) = circle()
+    Scene { ann, bo, dee, id, .. } = new_scene(square_plan(allowance: 8))
     pin_one(ann, id, diamond)
     pin_one(bo, id, hourglass, 1, 2)
     (tab, hides) = (dee.open_tab("/quilts/{id}"), each(false, true))
@@ -150,7 +149,7 @@ test "a different patch is only sewn after a warning of whose sketches it spoils
 
 test "a sketch that comes while someone is being warned is warned of too" {
   play(() => {
-    (ann, bo, _, id) = circle()
+    Scene { ann, bo, id, .. } = new_scene(square_plan(allowance: 8))
     pin_one(ann, id, diamond)
     tab = ann.open_tab("/quilts/{id}")
     try_cherry(tab, 1, 2)
@@ -164,7 +163,7 @@ test "a sketch that comes while someone is being warned is warned of too" {
 
 test "a patch is sewn without a question if its page didn't have the sketch" {
   play(() => {
-    (ann, _, dee, id) = circle()
+    Scene { ann, dee, id, .. } = new_scene()
     tab = dee.open_tab("/quilts/{id}")
     tab.set_network(:late_request(2s))
     try_cherry(tab, 5, 5)
@@ -179,9 +178,9 @@ test "a patch is sewn without a question if its page didn't have the sketch" {
 
 test "a curator is told of the sketches that would go with discarding or binding" {
   play(() => {
-    (ann, _, _, id) = circle()
+    Scene { cora, ann, id, .. } = new_scene()
     pin_one(ann, id, diamond)
-    tab = signed_in("cora").open_tab("/quilts/{id}")
+    tab = cora.open_tab("/quilts/{id}")
     tab.click("Discard")
     expect tab.has_text(css("dialog"), "1 open sketch will be taken down.")
     tab.press("escape")

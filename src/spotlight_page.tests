@@ -2,9 +2,8 @@
 import test_tabs { BrowserTab, css, role, wait }
 import server/scenarios { TestClient }
 import ../share/drawings { diamond }
-import ./helpers/accounts { signed_in }
-import ./helpers/quilting { binding_of, pin_one, pinning, sew_all, sew_one }
-import ./helpers/scenes { circle }
+import ./helpers/quilting { binding_of, newest_sketch, pin_one, pinning, sew_all, sew_one }
+import ./helpers/scenes { new_scene, Scene }
 import ./helpers/tabs { space_at }
 import ./main { play }
 import ./sketching
@@ -14,22 +13,12 @@ with scenarios, test_tabs
 const the_sketch = "Show Dee's 2×2 at row 1, column 1"
 const the_diamond = "Show the 2×2 at row 1, column 1"
 
-// Ann and Bo sew a cherry block at (4, 1). Dee pins the diamond, and Bo sews its top right. The
-// sketch's id is last.
-fn diamond_begun() -> (TestClient, TestClient, TestClient, Text, Text) {
-  (ann, bo, dee, id) = circle(12)
-  sew_all([ann, bo], id, ["", "", "", "aC bC", "aC bC"])
-  sketch_id = dee.send(pinning(id, diamond))
-  sew_one(bo, id, 1, 2, "L%I")
-  (ann, bo, dee, id, sketch_id)
-}
-
 // The cherry block is finished by patch 4 and the diamond by patch 8. Patch 9 is Dee's only one.
-fn bound_quilt() -> BrowserTab {
-  (ann, _, dee, id, _) = diamond_begun()
+fn replay_of_two_patterns() -> BrowserTab {
+  Scene { cora, ann, dee, id, .. } = new_scene().with_cherry_block().with_diamond_begun()
   sew_all([ann], id, ["aL/I", "aI%L aI/L"])
   sew_one(dee, id, 6, 6)
-  signed_in("cora").send(binding_of(id, 9))
+  cora.send(binding_of(id, 9))
   ann.open_tab("/quilts/{id}")
 }
 
@@ -49,7 +38,7 @@ fn marks(tab: BrowserTab) -> List<Text> {
 
 test "the fading goes when the rest of the sketch that's shown is sewn" {
   play(() => {
-    (ann, _, _, id, _) = diamond_begun()
+    Scene { ann, id, .. } = new_scene().with_cherry_block().with_diamond_begun()
     tab = ann.open_tab("/quilts/{id}")
     tab.click(the_sketch)
     expect marks(tab) == ["fading"]
@@ -67,12 +56,12 @@ type Event = spoiled | taken_down | followed
 test "a sketch stays shown until someone spoils it or takes it down" {
   set_time_limit(3m)
   play(() => {
-    (ann, bo, dee, id, sketch_id) = diamond_begun()
+    Scene { ann, bo, dee, id, .. } = new_scene().with_cherry_block().with_diamond_begun()
     (tab, event) = (ann.open_tab("/quilts/{id}"), each(Event.all))
     tab.click(the_sketch)
     match event {
       :spoiled => sew_one(bo, id, 1, 1, "C")
-      :taken_down => dee.send(Server.sketching.take_down(id, sketch_id))
+      :taken_down => dee.send(Server.sketching.take_down(id, newest_sketch(dee, id)))
       :followed => sew_one(bo, id, 1, 1, "L/I")
     }
 
@@ -83,7 +72,7 @@ test "a sketch stays shown until someone spoils it or takes it down" {
 
 test "a pattern stays shown until the replay is wound back past it" {
   play(() => {
-    tab = bound_quilt()
+    tab = replay_of_two_patterns()
     for target in [role(:tab, "Patterns"), the_diamond] { tab.click(target) }
     tab.type("Patches shown", "8")
     expect marks(tab) == ["fading", "symmetry"]
@@ -96,7 +85,7 @@ test "a pattern stays shown until the replay is wound back past it" {
 
 test "a quilter stays shown until the replay is wound back past their first patch" {
   play(() => {
-    tab = bound_quilt()
+    tab = replay_of_two_patterns()
     tab.click("Show Dee's patches")
     expect marks(tab) == ["fading"]
     tab.type("Patches shown", "8")
@@ -116,9 +105,9 @@ test "whatever is shown at one point of a replay is shown at another just if it'
   set_time_limit(3m)
   play(() => {
     // This has more patterns than their list shows at first.
-    (ann, bo, dee, id) = circle(12)
+    Scene { cora, ann, bo, dee, id, .. } = new_scene()
     sew_all([ann, bo, dee], id, ["aL aL aL aL", "bL bL bL bL", "aL aL aL aL", "cL cL cL cL"])
-    signed_in("cora").send(binding_of(id, 16))
+    cora.send(binding_of(id, 16))
     (tab, list) = (ann.open_tab("/quilts/{id}"), each("Scores", "Patterns"))
     tab.click(role(:tab, list))
     stops = [0, 6, 11, 16]
@@ -145,7 +134,7 @@ test "whatever is shown at one point of a replay is shown at another just if it'
 
 test "a sketch is shown while it's listed, whatever becomes of others, even in its place" {
   play(() => {
-    (ann, bo, dee, id, sketch_id) = diamond_begun()
+    Scene { ann, bo, dee, id, .. } = new_scene().with_cherry_block().with_diamond_begun()
     tab = ann.open_tab("/quilts/{id}")
     tab.click(the_sketch)
     other = bo.send(pinning(id, diamond, 1, 4))
@@ -156,7 +145,7 @@ test "a sketch is shown while it's listed, whatever becomes of others, even in i
 
     // Her page hears of both at once.
     tab.set_network(:offline)
-    dee.send(Server.sketching.take_down(id, sketch_id))
+    dee.send(Server.sketching.take_down(id, newest_sketch(dee, id)))
     pin_one(bo, id, diamond)
     tab.set_network(:ok)
     wait(10s)

@@ -8,9 +8,8 @@ import ../share/history { grid_of }
 import ../share/patterns { Pattern, would_finish, would_finish_in_turn }
 import ../share/symmetry { seen_by_eye }
 import ./account
-import ./curating
-import ./helpers/accounts { curator, joined }
-import ./helpers/quilting { binding_of, left_for, sew_all, small_plan }
+import ./helpers/accounts { joined }
+import ./helpers/quilting { binding_of, left_for, sew_all, small_plan, start_quilt }
 import ./main { play }
 import ./quilts
 import ./sewing
@@ -206,10 +205,9 @@ fn compare(model: Model, members: [TestClient], id: Str) {
 
 // Returns each person's points.
 fn play_game(moves: [Move]) -> List<Int> {
-  (cora, members) = (curator("Cora"), names.map(name => joined(name)))
-  [id, other_id] = ["Spring", "Fall"].map(
-    title => cora.send(Server.curating.start(title, small_plan(allowance)))
-  ) else never
+  (cora, members) = (joined("Cora", :curator), names.map(name => joined(name)))
+  [id, other_id] =
+    ["Spring", "Fall"].map(title => start_quilt(cora, title, small_plan(allowance))) else never
 
   // Nothing in another quilt may make a difference.
   sew_all(members, other_id, ["aC bC", "cC aC"])

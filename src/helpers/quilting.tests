@@ -5,7 +5,7 @@ import ../../share/drawings { drawn }
 import ../../share/fabrics { Fabric }
 import ../../share/grids { at, design, grid_from, Space }
 import ../../share/patterns { Pattern }
-import ../../share/plans { Allowance, Plan }
+import ../../share/plans { Allowance, Plan, Title }
 import ../../share/standings { standings }
 import ../curating
 import ../quilts
@@ -14,6 +14,11 @@ import ../sketching
 
 // ## Plans
 
+pub fn square_plan(allowance: Int = 12) -> Plan {
+  Plan { ..small_plan(allowance), rows: 6, columns: 6 }
+}
+
+// Its sides differ, so it shows if rows and columns are mixed up.
 pub fn small_plan(allowance: Int = 3, time_zone: Str = "UTC") -> Plan {
   Plan { rows: 4, columns: 5, palette: [:linen, :indigo, :cherry], allowance, time_zone }
 }
@@ -24,6 +29,19 @@ pub fn six_color_plan(rows: Int, columns: Int) -> Plan {
 }
 
 // ## Doing
+// A name that ends in `ing` or `_of` makes a call without sending it, for a test to refuse or race.
+
+// Returns the new quilt's id.
+pub fn start_quilt(curator: TestClient, title: Title, plan: Plan = small_plan()) -> Text {
+  curator.send(Server.curating.start(title, plan))
+}
+
+// Returns the id of a new quilt that's ready to be bound.
+pub fn start_with_a_patch(curator: TestClient, title: Title) -> Text {
+  id = start_quilt(curator, title)
+  sew_one(curator, id, 1, 1)
+  id
+}
 
 pub fn sewing_of(id: Str, row: Int, column: Int, notation: Str = "L") -> ExportCall<List<Pattern>> {
   Server.sewing.sew(id, at(row, column), design(notation))
@@ -59,6 +77,10 @@ pub fn binding_of(id: Str, seen_patches: Int, told: Size? = 0) -> ExportCall<()>
 // ## Reading back
 
 pub fn left_for(member: TestClient, id: Str) -> Int { member.send(Server.sewing.basket(id)).left }
+
+pub fn newest_sketch(member: TestClient, id: Str) -> Text {
+  copy member.send(Server.quilts.one(id)).sketches[0].id
+}
 
 // Each patch's number, quilter and place, and the points of each pattern that it finished.
 pub fn journal_of(member: TestClient, id: Str) -> List<Text> {

@@ -1,38 +1,48 @@
-// Where tests begin.
+// Where most tests begin. A test takes what it needs, as in `Scene { ann, id, .. } = new_scene()`.
 import server/scenarios { TestClient }
-import ../../share/plans { Plan, Title }
-import ../curating
-import ./accounts { curator, invited, joined, signed_in }
-import ./quilting { sew_all, sew_one, small_plan }
+import ../../share/drawings { diamond }
+import ../../share/plans { Plan }
+import ./accounts { invited_by, signed_in }
+import ./quilting { pin_one, sew_all, sew_one, small_plan, square_plan, start_quilt }
 
-// The admin, the curator Cora, and the members Ann and Bo.
-pub fn team() -> (TestClient, TestClient, TestClient, TestClient) {
-  (signed_in("admin"), invited("Cora", :curator).0, invited("Ann").0, invited("Bo").0)
+// An admin, the curator Cora, three members, and the id of "Spring", a quilt that Cora has started.
+pub data Scene {
+  admin: TestClient,
+  cora: TestClient,
+  ann: TestClient,
+  bo: TestClient,
+  dee: TestClient,
+  id: Text,
 }
 
-// Returns the id of a quilt of 4 rows and 5 columns, which Cora has started.
-pub fn new_quilt(allowance: Int = 3, time_zone: Str = "UTC") -> Text {
-  curator("Cora").send(Server.curating.start("Spring", small_plan(allowance, time_zone)))
+// The quilt is empty.
+pub fn new_scene(plan: Plan = square_plan()) -> Scene {
+  admin = signed_in("admin")
+  cora = invited_by(admin, "Cora", :curator)
+  [ann, bo, dee] = ["Ann", "Bo", "Dee"].map(name => invited_by(admin, name)) else never
+  id = start_quilt(cora, "Spring", plan)
+  Scene { admin, cora, ann, bo, dee, id }
 }
 
-// Returns Ann, Bo and Dee, and the id of an empty 6 by 6 quilt that Cora has started.
-pub fn circle(allowance: Int = 8) -> (TestClient, TestClient, TestClient, Text) {
-  plan = Plan { ..small_plan(allowance), rows: 6, columns: 6 }
-  id = curator("Cora").send(Server.curating.start("Spring", plan))
-  (joined("Ann"), joined("Bo"), joined("Dee"), id)
+// A small quilt with two patterns. A diamond has earned Ann 18 points and Bo 6, and a mirror to its
+// right has earned Ann 1 and Bo 3. Dee's patch is in neither.
+pub fn scene_under_way() -> Scene {
+  scene = new_scene(small_plan(allowance: 4))
+  sew_all([scene.ann, scene.bo, scene.dee], scene.id, [
+    ". aL/I aL%I bC", ". aI%L bI/L bC", "", "cC",
+  ])
+  scene
 }
 
-// Returns the id of a new quilt that has one patch.
-pub fn begun_by(cora: TestClient, title: Title = "Spring") -> Text {
-  id = cora.send(Server.curating.start(title, small_plan()))
-  sew_one(cora, id, 1, 1)
-  id
+// Dee pins the diamond at (1, 1), and Bo sews its top right.
+pub fn Scene.with_diamond_begun(self) -> Scene {
+  pin_one(@dee, @id, diamond)
+  sew_one(@bo, @id, 1, 2, "L%I")
+  self
 }
 
-// Ann, Bo and Cy, and a quilt with two patterns. A diamond has earned Ann 18 points and Bo 6, and a
-// mirror to its right has earned Ann 1 and Bo 3. Cy's patch is in neither.
-pub fn quilt_under_way() -> (List<TestClient>, Text) {
-  (members, id) = (["Ann", "Bo", "Cy"].map(name => joined(name)), new_quilt(allowance: 4))
-  sew_all(members, id, [". aL/I aL%I bC", ". aI%L bI/L bC", "", "cC"])
-  (members, id)
+// Ann and Bo sew a plain cherry 2 by 2 at (4, 1), starting with Ann's patch there.
+pub fn Scene.with_cherry_block(self) -> Scene {
+  sew_all([@ann, @bo], @id, ["", "", "", "aC bC", "aC bC"])
+  self
 }
