@@ -4,7 +4,7 @@ import server/scenarios { anonymous, checkpoint, Reply, TestClient }
 import server/two_worlds
 import ../share/drawings { diamond, drawn }
 import ../share/fabrics { Fabric }
-import ../share/grids { at, design, Space }
+import ../share/grids { at, design }
 import ../share/plans { Plan }
 import ./account
 import ./curating

@@ -1,7 +1,5 @@
-import test_tabs { BrowserTab, css, open_tab }
-import server/scenarios {
-  Checkpoint, TestClient, anonymous, as_user, becomes_true, checkpoint, last_as_reply, wait,
-}
+import test_tabs { css, open_tab }
+import server/scenarios { anonymous, checkpoint, wait }
 import ./helpers/accounts { joined, mailed_code, names_listed, signed_in }
 import ./helpers/quilting { sew_one }
 import ./helpers/scenes { new_scene, Scene }
@@ -54,20 +52,5 @@ test "the sign-in screen says to ask for an invitation, and offers no other way 
     tab = open_tab("/")
     expect tab.texts(css("button")) == ["Sign in"]
     expect tab.is_visible("New here? Ask a curator for an invitation.")
-  })
-}
-
-// After U+202E, a browser draws the rest of the line backwards, so "Ann +18" would read as 81.
-test "nobody takes a name that would turn round the points beside it" with scenarios, test_tabs {
-  play(() => {
-    ann = joined("Ann")
-    tab = ann.open_tab("/account")
-    tab.type("The name on your patches", "Ann\u{202e}")
-    tab.click("Change name")
-    expect ann.send(Server.account.my_name()) == "Ann"
-    expect tab.has_text(css("form", showing: "Change name"), "hidden character")
-
-    inviting = Server.people.invite("Bo\u{2067}", "bo@example.com", :member)
-    expect signed_in("admin").send(inviting) fails e and e.message.contains("hidden character")
   })
 }

@@ -1,73 +1,19 @@
 import calls { ExportCall }
-import test_tabs { css }
-import server/scenarios { TestClient }
+import server/scenarios
+import ../share/drawings { diamond, drawn }
 import ./helpers/accounts { joined }
 import ./helpers/quilting {
-  binding_of, left_for, sew_one, sewing_of, small_plan, start_quilt, start_with_a_patch,
+  binding_of, endings_in, left_for, open_in, pin_one, pinning, sew_all, sew_one, sewing_of,
+  small_plan, start_quilt, start_with_a_patch, why_not_pinned,
 }
 import ./helpers/races { at_once }
 import ./helpers/scenes { new_scene, Scene }
 import ./main { play }
 import ./quilts
 
-test "a curator starts a quilt with a size, colors, an allowance and a time zone"
-    with scenarios, test_tabs {
-  play(() => {
-    cora = joined("Cora", :curator)
-    tab = cora.open_tab("/")
-    tab.click("Start a quilt")
-    tab.type("Title", "Spring")
-    tab.type("Rows", "6")
-    tab.type("Columns", "9")
-    tab.type("Patches a day", "2")
-    tab.click("Cherry")
-    tab.click("Sage")
-    tab.type("Time zone", "new y")
-    tab.click("America/New York")
-    expect tab.has_text(css("figcaption"), "its 54 spaces in 6 days")
-    expect tab.count(css(".sampler .patch")) == 54
-    tab.click("Put it on the frame")
+with scenarios
 
-    [quilt] = cora.send(Server.quilts.in_progress()) else never
-    expect quilt.title == "Spring" and tab.address() == "/quilts/{quilt.id}"
-    expect quilt.plan == Plan {
-      rows: 6,
-      columns: 9,
-      palette: [:linen, :indigo, :sage],
-      allowance: 2,
-      time_zone: "America/New_York",
-    }
-  })
-}
-
-test "a curator's mistakes are explained" with scenarios, test_tabs {
-  play(() => {
-    cora = joined("Cora", :curator)
-    tab = cora.open_tab("/start")
-    tab.type("Title", "Spring")
-    tab.type("Rows", "17")
-    tab.click("Cherry")
-    tab.click("Linen")
-    tab.click("Put it on the frame")
-    expect tab.is_visible("Choose a number from 4 to 16.")
-    expect tab.is_visible("Choose from 2 to 6 different colors.")
-    expect cora.send(Server.curating.start("Mars", small_plan(time_zone: "Mars/Olympus"))) fails e
-      and e.message == "Choose a time zone from the list."
-    expect cora.send(Server.quilts.in_progress()).is_empty()
-  })
-}
-
-test "a member can't start a quilt" with scenarios, test_tabs {
-  play(() => {
-    ann = joined("Ann")
-    expect not ann.open_tab("/").is_visible("Start a quilt")
-    expect start_quilt(ann, "Mine") fails e and e.kind is :forbidden
-  })
-}
-
-// ## Binding, renaming and discarding
-
-test "only its own curator or an admin manages a quilt" with scenarios {
+test "only its own curator or an admin manages a quilt" {
   play(() => {
     Scene { admin, cora, ann, id, .. } = new_scene(small_plan())
     sew_one(cora, id, 1, 1)
@@ -85,7 +31,7 @@ test "only its own curator or an admin manages a quilt" with scenarios {
   })
 }
 
-test "a bound quilt moves to the gallery, and refuses every change" with scenarios {
+test "a bound quilt moves to the gallery, and refuses every change" {
   play(() => {
     Scene { cora, id, .. } = new_scene(small_plan())
     sew_one(cora, id, 1, 1)
@@ -102,8 +48,7 @@ test "a bound quilt moves to the gallery, and refuses every change" with scenari
   })
 }
 
-test "an empty quilt can be discarded but not bound, and a begun one can't be discarded"
-    with scenarios {
+test "an empty quilt can be discarded but not bound, and a begun one can't be discarded" {
   play(() => {
     cora = joined("Cora", :curator)
     (begun, empty) = (start_with_a_patch(cora, "Spring"), start_quilt(cora, "Oops"))
@@ -114,7 +59,7 @@ test "an empty quilt can be discarded but not bound, and a begun one can't be di
   })
 }
 
-test "if a patch and the binding come at once, just one of them is saved" with scenarios {
+test "if a patch and the binding come at once, just one of them is saved" {
   play(() => {
     (cora, ann) = (joined("Cora", :curator), joined("Ann"))
     id = start_with_a_patch(cora, "Spring")
@@ -122,5 +67,71 @@ test "if a patch and the binding come at once, just one of them is saved" with s
     is_bound = ann.send(Server.quilts.one(id)).label is not none
     expect replies.map(reply => reply.status() == 200) == [not is_bound, is_bound]
     expect left_for(ann, id) == if is_bound { 3 } else { 2 }
+  })
+}
+
+// ## The open sketches that go with a quilt
+
+test "binding drops that quilt's open sketches, keeps the record of the rest, and refuses more" {
+  play(() => {
+    Scene { cora, ann, bo, id, .. } = new_scene()
+    other_id = start_quilt(cora, "Fall")
+    for quilt_id in [id, other_id] { pin_one(ann, quilt_id, diamond) }
+    pin_one(bo, id, diamond, 3, 3)
+    sew_all([ann, bo], id, ["bL/I", "", ". . aC"])
+    cora.send(binding_of(id, 2, told: 1))
+    expect open_in(ann, id) == [] and ann.send(Server.quilts.one(id)).sketched.size == 0
+    expect endings_in(ann, id) == ["2: Ann spoiled Bo's"] and open_in(ann, other_id).size == 1
+    expect why_not_pinned(ann, id, drawn(diamond)).starts_with("This quilt has been bound")
+  })
+}
+
+fn closing(id: Str, is_binding: Bool, told: Size?) -> ExportCall<()> {
+  if is_binding { binding_of(id, 1, told: told) } else { Server.curating.discard(id, told: told) }
+}
+
+test "discarding and binding are refused just when more sketches would go than were told of" {
+  play(() => {
+    Scene { cora, ann, bo, id, .. } = new_scene()
+    (is_binding, enough) = (each(false, true), each(2, 3))
+    if is_binding { sew_one(ann, id, 6, 6) }
+    pin_one(ann, id, diamond)
+    pin_one(bo, id, diamond, 3, 3)
+    before = ann.send(Server.quilts.one(id))
+    too_many =
+      "Nothing has changed, since the quilt now has 2 open sketches. Confirm again to go ahead."
+    out_of_date = "This page is out of date. Reload it, and try again."
+    refusals: [(Size?, Str)] = [(0, too_many), (1, too_many), (none, out_of_date)]
+    for (told, reason) in refusals {
+      expect cora.send(closing(id, is_binding, told)) fails e and e.message == reason
+      expect ann.send(Server.quilts.one(id)) == before
+    }
+
+    cora.send(closing(id, is_binding, Size(enough)))
+    expect ann.send(Server.quilts.in_progress()).is_empty()
+  })
+}
+
+test "if a sketch comes at once with binding or discarding, just one of them is saved" {
+  play(() => {
+    Scene { cora, ann, id, .. } = new_scene()
+    is_binding = each(false, true)
+    if is_binding { sew_one(ann, id, 6, 6) }
+    replies =
+      at_once([ann.new_call(pinning(id, diamond)), cora.new_call(closing(id, is_binding, 0))])
+    is_open = not ann.send(Server.quilts.in_progress()).is_empty()
+    expect replies.map(reply => reply.status() == 200) == [is_open, not is_open]
+    if is_open { expect open_in(ann, id) == ["Ann (1, 1) 24"] }
+  })
+}
+
+test "if a sketch comes at once with a binding that allows for one, the quilt is bound with none" {
+  play(() => {
+    Scene { cora, ann, id, .. } = new_scene()
+    sew_one(ann, id, 6, 6)
+    binding = binding_of(id, 1, told: 1)
+    replies = at_once([ann.new_call(pinning(id, diamond)), cora.new_call(binding)])
+    expect replies[0].status() == 200 or replies[0].contains("has been bound")
+    expect ann.send(Server.quilts.one(id)).label is not none and open_in(ann, id) == []
   })
 }

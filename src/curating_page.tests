@@ -1,14 +1,109 @@
-// What a curator is told of the sketches that go with discarding or binding, through the page.
+// Starting, renaming, binding and discarding a quilt, through the page.
 import test_tabs { becomes_true, BrowserTab, css, wait }
 import server/scenarios { TestClient }
 import ../share/drawings { diamond }
-import ./helpers/quilting { pin_one, pinning, sew_one }
-import ./helpers/scenes { new_scene, Scene }
+import ../share/plans { Plan }
+import ./curating
+import ./helpers/accounts { joined }
+import ./helpers/quilting { pin_one, pinning, sew_all, sew_one, small_plan, start_quilt }
+import ./helpers/scenes { new_scene, Scene, scene_under_way }
 import ./main { play }
 import ./quilts
 import ./sketching
 
 with scenarios, test_tabs
+
+// ## Starting
+
+test "a curator starts a quilt with a size, colors, an allowance and a time zone" {
+  play(() => {
+    cora = joined("Cora", :curator)
+    tab = cora.open_tab("/")
+    tab.click("Start a quilt")
+    tab.type("Title", "Spring")
+    tab.type("Rows", "6")
+    tab.type("Columns", "9")
+    tab.type("Patches a day", "2")
+    tab.click("Cherry")
+    tab.click("Sage")
+    tab.type("Time zone", "new y")
+    tab.click("America/New York")
+    expect tab.has_text(css("figcaption"), "its 54 spaces in 6 days")
+    expect tab.count(css(".sampler .patch")) == 54
+    tab.click("Put it on the frame")
+
+    [quilt] = cora.send(Server.quilts.in_progress()) else never
+    expect quilt.title == "Spring" and tab.address() == "/quilts/{quilt.id}"
+    expect quilt.plan == Plan {
+      rows: 6,
+      columns: 9,
+      palette: [:linen, :indigo, :sage],
+      allowance: 2,
+      time_zone: "America/New_York",
+    }
+  })
+}
+
+test "a curator's mistakes are explained" {
+  play(() => {
+    cora = joined("Cora", :curator)
+    tab = cora.open_tab("/start")
+    tab.type("Title", "Spring")
+    tab.type("Rows", "17")
+    tab.click("Cherry")
+    tab.click("Linen")
+    tab.click("Put it on the frame")
+    expect tab.is_visible("Choose a number from 4 to 16.")
+    expect tab.is_visible("Choose from 2 to 6 different colors.")
+    expect cora.send(Server.curating.start("Mars", small_plan(time_zone: "Mars/Olympus"))) fails e
+      and e.message == "Choose a time zone from the list."
+    expect cora.send(Server.quilts.in_progress()).is_empty()
+  })
+}
+
+test "a member can't start a quilt" {
+  play(() => {
+    ann = joined("Ann")
+    expect not ann.open_tab("/").is_visible("Start a quilt")
+    expect start_quilt(ann, "Mine") fails e and e.kind is :forbidden
+  })
+}
+
+// ## Renaming, discarding and binding
+
+test "a curator renames a quilt, and discards it while it's empty" {
+  play(() => {
+    Scene { cora, id, .. } = new_scene(small_plan())
+    tab = cora.open_tab("/quilts/{id}")
+    tab.click("Rename")
+    tab.type("Title", "Summer")
+    tab.click("Save")
+    expect tab.texts(css("h1")) == ["Summer"]
+    tab.click("Discard")
+    tab.click("Discard it")
+    expect tab.address() == "/" and tab.is_visible("Nothing is on the frame")
+    tab.click("Gallery")
+    expect tab.is_visible("The walls are bare")
+  })
+}
+
+test "a curator is stopped once if a patch comes while they're deciding to bind" {
+  play(() => {
+    Scene { cora, dee, id, .. } = scene_under_way()
+    tab = cora.open_tab("/quilts/{id}")
+    tab.click("Bind the quilt")
+    sew_one(dee, id, 4, 5)
+    wait(3s)
+    tab.click("Bind it")
+    expect tab.has_text(css("dialog"), "has changed since")
+      and tab.is_visible("12 spaces will stay empty.")
+    wait(1s)
+    tab.click("Bind it")
+    expect tab.count(css(".quilt-label")) == 1
+  })
+}
+
+// ## What the questions say of sketches
 
 const one_will_go = "1 open sketch will be taken down"
 
@@ -31,6 +126,21 @@ fn confirm_while_offline(tab: BrowserTab, button: Str, meanwhile: fn()) {
 fn open_sketches(member: TestClient) -> List<Int> {
   member.send(Server.quilts.in_progress())
     .map(quilt => member.send(Server.quilts.one(quilt.id)).sketches.size)
+}
+
+test "a curator is told of the sketches that would go with discarding or binding" {
+  play(() => {
+    Scene { cora, ann, id, .. } = new_scene()
+    pin_one(ann, id, diamond)
+    tab = cora.open_tab("/quilts/{id}")
+    tab.click("Discard")
+    expect tab.has_text(css("dialog"), "1 open sketch will be taken down.")
+    tab.press("escape")
+    sew_all([ann], id, ["aL/I"])
+    wait(3s)
+    tab.click("Bind the quilt")
+    expect tab.has_text(css("dialog"), "1 open sketch will be taken down.")
+  })
 }
 
 test "the question about discarding hears of a new sketch, and one confirmation is then enough" {

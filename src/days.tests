@@ -21,3 +21,8 @@ test "all year round, new patches come just when the basket says" {
     expect day_at(plan, refill) == today.plus_days(1)
   }
 }
+
+test "the day that the clocks go forward is an hour short" {
+  morning = time.parse("2027-03-14T05:00:00Z") else never
+  expect next_midnight(plan_in("America/New_York"), morning) == morning + 23h
+}

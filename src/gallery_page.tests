@@ -1,8 +1,8 @@
-// A curator's tools and the gallery, through the page.
+// Bound quilts, the gallery and the replay, through the page.
 import test_tabs { becomes_true, css, role, wait }
 import server/scenarios { kill, start }
 import ./helpers/accounts { joined }
-import ./helpers/quilting { binding_of, sew_all, sew_one, small_plan, start_with_a_patch }
+import ./helpers/quilting { binding_of, sew_all, small_plan, start_with_a_patch }
 import ./helpers/scenes { new_scene, Scene, scene_under_way }
 import ./main { play }
 
@@ -28,38 +28,6 @@ test "the curator binds a quilt, which stays in the gallery with its scores afte
     onlooker.click("Spring")
     expect onlooker.is_visible("Sewn by 3 quilters, and bound by Cora on Mar 1, 2027.")
     expect onlooker.texts(css("tbody tr")) == ["1 A Ann 3 2 19", "2 B Bo 3 2 9", "3 D Dee 1 0 0"]
-  })
-}
-
-test "a curator is stopped once if a patch comes while they're deciding to bind" {
-  play(() => {
-    Scene { cora, dee, id, .. } = scene_under_way()
-    tab = cora.open_tab("/quilts/{id}")
-    tab.click("Bind the quilt")
-    sew_one(dee, id, 4, 5)
-    wait(3s)
-    tab.click("Bind it")
-    expect tab.has_text(css("dialog"), "has changed since")
-      and tab.is_visible("12 spaces will stay empty.")
-    wait(1s)
-    tab.click("Bind it")
-    expect tab.count(css(".quilt-label")) == 1
-  })
-}
-
-test "a curator renames a quilt, and discards it while it's empty" {
-  play(() => {
-    Scene { cora, id, .. } = new_scene(small_plan())
-    tab = cora.open_tab("/quilts/{id}")
-    tab.click("Rename")
-    tab.type("Title", "Summer")
-    tab.click("Save")
-    expect tab.texts(css("h1")) == ["Summer"]
-    tab.click("Discard")
-    tab.click("Discard it")
-    expect tab.address() == "/" and tab.is_visible("Nothing is on the frame")
-    tab.click("Gallery")
-    expect tab.is_visible("The walls are bare")
   })
 }
 

@@ -1,9 +1,9 @@
 // What the screens share, through the page.
 import calls { Edit, Seen }
-import test_tabs { BrowserTab, css, open_blank_tab, open_tab, role, wait }
+import test_tabs { BrowserTab, css, open_tab, role, wait }
 import server/scenarios
 import ../share/drawings { diamond }
-import ../share/grids { at, design, Space }
+import ../share/grids { at, design }
 import ./account
 import ./curating
 import ./helpers/accounts { id_of, joined, rename, signed_in }

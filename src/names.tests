@@ -1,6 +1,4 @@
-import calls { Edit, ExportCall }
-import test_tabs { css }
-import server/scenarios { anonymous, checkpoint, TestClient, wait }
+import server/scenarios { anonymous, checkpoint, wait }
 import ./helpers/accounts {
   blank, id_of, mailed_code, name_of, names_listed, refusal, rename, renaming, reserved, signed_in,
   taken,
@@ -142,34 +140,5 @@ test "of those who ask for a name at the same moment, just one gets it" with sce
       some(1) => "Admin Ann Cora Dee Sam"
       else => "Admin Ann Bo Cora Dee Sam"
     }
-  })
-}
-
-test "each form shows why a name is refused, at its field" with scenarios, test_tabs {
-  play(() => {
-    Scene { cora, .. } = new_scene()
-    tab = cora.open_tab("/account")
-    for (name, reason) in [
-      ("ann", taken),
-      ("W".repeat(101), "Enter a name of up to 100 characters."),
-    ] {
-      tab.type("The name on your patches", name)
-      tab.click("Change name")
-      expect tab.texts(css(".field-error")) == [reason]
-      expect tab.count(css("[name=name][aria-invalid], [name=name] [aria-invalid]")) == 1
-    }
-
-    for name in ["Coral", "Cora B"] {
-      tab.type("The name on your patches", name)
-      tab.click("Change name")
-      expect name_of(cora) == name and tab.count(css(".field-error, .form-error")) == 0
-    }
-
-    tab.click("People")
-    tab.type("Their name", "???")
-    tab.type("Their email", "eve@example.com")
-    tab.click("Invite")
-    expect tab.is_visible(blank) and tab.attribute("Their name", "aria-invalid") == "true"
-    expect tab.count(css("main li")) == 5
   })
 }

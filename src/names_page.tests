@@ -1,17 +1,77 @@
-// Names that are written from right to left, or that hide such a character, through the page.
-//
-// A test can't measure where a word is drawn. So these look for the two characters between which a
-// browser lays out text in its own direction, with no effect on the rest of the line.
+// Choosing and showing names, through the page.
 import test_tabs { BrowserTab, css, role }
 import server/scenarios
 import ../share/drawings { cherry, diamond }
-import ./helpers/accounts { rename }
+import ./account
+import ./helpers/accounts { blank, joined, name_of, rename, signed_in, taken }
 import ./helpers/quilting { binding_of, pin_one, pinning, sew_all, sew_one, sewing_of }
-import ./helpers/scenes { new_scene, Scene }
+import ./helpers/scenes { new_scene, Scene, scene_under_way }
 import ./helpers/tabs { space_at }
 import ./main { play }
+import ./people
 
 with scenarios, test_tabs
+
+// ## Choosing
+
+test "each form shows why a name is refused, at its field" {
+  play(() => {
+    Scene { cora, .. } = new_scene()
+    tab = cora.open_tab("/account")
+    for (name, reason) in [
+      ("ann", taken),
+      ("W".repeat(101), "Enter a name of up to 100 characters."),
+    ] {
+      tab.type("The name on your patches", name)
+      tab.click("Change name")
+      expect tab.texts(css(".field-error")) == [reason]
+      expect tab.count(css("[name=name][aria-invalid], [name=name] [aria-invalid]")) == 1
+    }
+
+    for name in ["Coral", "Cora B"] {
+      tab.type("The name on your patches", name)
+      tab.click("Change name")
+      expect name_of(cora) == name and tab.count(css(".field-error, .form-error")) == 0
+    }
+
+    tab.click("People")
+    tab.type("Their name", "???")
+    tab.type("Their email", "eve@example.com")
+    tab.click("Invite")
+    expect tab.is_visible(blank) and tab.attribute("Their name", "aria-invalid") == "true"
+    expect tab.count(css("main li")) == 5
+  })
+}
+
+// After U+202E, a browser draws the rest of the line backwards, so "Ann +18" would read as 81.
+test "nobody takes a name that would turn round the points beside it" {
+  play(() => {
+    ann = joined("Ann")
+    tab = ann.open_tab("/account")
+    tab.type("The name on your patches", "Ann\u{202e}")
+    tab.click("Change name")
+    expect ann.send(Server.account.my_name()) == "Ann"
+    expect tab.has_text(css("form", showing: "Change name"), "hidden character")
+
+    inviting = Server.people.invite("Bo\u{2067}", "bo@example.com", :member)
+    expect signed_in("admin").send(inviting) fails e and e.message.contains("hidden character")
+  })
+}
+
+test "someone who changes their name keeps their own points" {
+  play(() => {
+    Scene { bo, id, .. } = scene_under_way()
+    tab = bo.open_tab("/account")
+    tab.type("The name on your patches", "Ann B")
+    tab.click("Change name")
+    tab.visit("/quilts/{id}")
+    expect tab.texts(css("tbody tr")) == ["1 A Ann 3 2 19", "2 AB Ann B 3 2 9", "3 D Dee 1 0 0"]
+  })
+}
+
+// ## Names that are written from right to left, or that hide such a character
+// A test can't measure where a word is drawn. So these look for the two characters between which a
+// browser lays out text in its own direction, with no effect on the rest of the line.
 
 const sarah = "שרה"
 const muhammad = "محمد"

@@ -1,6 +1,6 @@
 import calls { ExportCall, Seen }
-import test_tabs { open_tab }
-import server/scenarios { TestClient, anonymous, checkpoint, wait }
+import test_tabs
+import server/scenarios { anonymous, checkpoint, wait }
 import ./helpers/accounts {
   id_of, joined, mailed_code, name_of, names_listed, refusal, rename, renaming, reserved, signed_in,
   taken,

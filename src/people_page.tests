@@ -1,7 +1,7 @@
 // Disabling someone and clearing their name, through the page.
 import test_tabs { BrowserTab, css, role, wait }
-import server/scenarios { kill, start, TestClient }
-import ../share/grids { at, design, Space }
+import server/scenarios { kill, start }
+import ../share/grids { at, design }
 import ../share/plans { Plan }
 import ./helpers/accounts { rename, signed_in }
 import ./helpers/quilting { binding_of, sew_all, small_plan }

@@ -1,6 +1,6 @@
 // Sewing the rest of a sketch, through the page.
 import test_tabs { becomes_true, BrowserTab, css, role, wait }
-import server/scenarios { TestClient }
+import server/scenarios
 import ../share/drawings { bordered_diamond, diamond }
 import ./curating
 import ./helpers/quilting {

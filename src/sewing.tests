@@ -1,7 +1,6 @@
-import calls { ExportCall }
 import server/scenarios { anonymous, kill, start, TestClient, wait }
 import ../share/designs { plain }
-import ../share/grids { at, design, grid_from }
+import ../share/grids { at }
 import ../share/history { patterns_of }
 import ./helpers/accounts { joined, signed_in }
 import ./helpers/quilting { left_for, sew_all, sew_one, sewing_of, small_plan, start_quilt }
@@ -37,11 +36,6 @@ test "new patches come at midnight in the quilt's time zone, and not in UTC" {
     wait(10h)
     expect left_for(ann, id) == 0
   })
-}
-
-test "the day that the clocks go forward is an hour short" {
-  morning = time.parse("2027-03-14T05:00:00Z") else never
-  expect days.next_midnight(small_plan(time_zone: "America/New_York"), morning) == morning + 23h
 }
 
 test "a patch that's refused says why, and costs nothing" {
@@ -135,7 +129,7 @@ test "two people who sew a block's last two patches at once score it once" {
 
 test "a patch and its score are saved once, even if the server crashes or its disk fails" {
   play(() => {
-    (ann, bo, id) = (joined("Ann"), joined("Bo"), start_quilt(signed_in("admin"), "Spring"))
+    Scene { ann, bo, id, .. } = new_scene(small_plan())
     sew_all([ann, bo], id, ["aI aI", "aL"])
     same_call = bo.with_header("idempotency-key", "last-patch")
     _ = simulate(() => same_call.post_call(sewing_of(id, 2, 2)))

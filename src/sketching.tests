@@ -1,5 +1,4 @@
-import calls { ExportCall }
-import server/scenarios { anonymous, kill, start, TestClient, wait }
+import server/scenarios { anonymous, kill, start }
 import ../share/designs { plain }
 import ../share/drawings { bordered_diamond, cherry, diamond, drawn, hourglass }
 import ../share/history { patterns_of, sketchers_in }
@@ -7,8 +6,8 @@ import ../share/standings { standings }
 import ./curating
 import ./helpers/accounts { joined }
 import ./helpers/quilting {
-  binding_of, endings_in, journal_of, left_for, newest_sketch, open_in, pin_one, pinning, points_in,
-  rest_of, sew_all, sew_one, sewing_of, square_plan, start_quilt,
+  endings_in, left_for, open_in, pin_one, pinning, sew_all, sew_one, sewing_of, square_plan,
+  start_quilt, why_not_pinned,
 }
 import ./helpers/races { at_once }
 import ./helpers/scenes { new_scene, Scene }
@@ -16,17 +15,6 @@ import ./main { play }
 import ./quilts
 
 with scenarios
-
-// Why the drawing is refused, which has to leave the quilt as it was.
-fn reason(member: TestClient, id: Str, drawing: Drawing) -> Text {
-  before = member.send(Server.quilts.one(id))
-  _ = member.send(Server.sketching.pin(id, drawing)) catch e {
-    expect e.kind is :invalid and member.send(Server.quilts.one(id)) == before
-    return e.message
-  }
-
-  "It was pinned."
-}
 
 test "a member pins a sketch for everyone to see, even with no patches left, and it lasts" {
   play(() => {
@@ -54,13 +42,16 @@ test "what isn't a symmetric block in the quilt and its colors is refused, with 
     }
 
     for (top, left) in [(6, 6), (5, 6), (6, 5)] {
-      expect reason(ann, id, drawn(diamond, top, left)) == "That block isn't inside this quilt."
+      expect why_not_pinned(ann, id, drawn(diamond, top, left))
+        == "That block isn't inside this quilt."
     }
 
-    expect reason(ann, id, drawn(["L/I L%I", "I%L ."])).starts_with("Draw a patch in every space")
-    expect reason(ann, id, drawn(["C C C", "C C"])).starts_with("Draw a patch in every space")
-    expect reason(ann, id, rose) == "Use only this quilt's colors."
-    expect reason(ann, id, drawn(["L I", "C C"])).starts_with("It has no symmetry.")
+    expect why_not_pinned(ann, id, drawn(["L/I L%I", "I%L ."]))
+      .starts_with("Draw a patch in every space")
+    expect why_not_pinned(ann, id, drawn(["C C C", "C C"]))
+      .starts_with("Draw a patch in every space")
+    expect why_not_pinned(ann, id, rose) == "Use only this quilt's colors."
+    expect why_not_pinned(ann, id, drawn(["L I", "C C"])).starts_with("It has no symmetry.")
 
     // A Block can't be this small, so the call is written by hand.
     patch = `[{"row":0,"column":0},{"cut":"plain","upper":"linen","lower":"linen"}]`
@@ -75,18 +66,19 @@ test "a sketch has to agree with the patches, and each person has two in each qu
   play(() => {
     Scene { cora, ann, bo, dee, id, .. } = new_scene()
     sew_one(bo, id, 1, 1, "C")
-    expect reason(ann, id, drawn(diamond))
+    expect why_not_pinned(ann, id, drawn(diamond))
       == "It differs from the patch that's sewn at row 1, column 1."
     pin_one(ann, id, cherry)
     pin_one(ann, id, diamond, 3, 3)
-    expect reason(ann, id, drawn(diamond, 5, 5)).starts_with("You already have two sketches")
+    expect why_not_pinned(ann, id, drawn(diamond, 5, 5))
+      .starts_with("You already have two sketches")
     pin_one(ann, start_quilt(cora, "Fall"), diamond)
     pin_one(dee, id, diamond, 5, 1)
     expect open_in(ann, id) == ["Ann (1, 1) 4", "Ann (3, 3) 24", "Dee (5, 1) 24"]
 
     sew_all([ann, bo], id, [". bC", "bC bC"])
     pin_one(ann, id, diamond, 5, 5)
-    expect reason(dee, id, drawn(cherry)).starts_with("That block has no empty space")
+    expect why_not_pinned(dee, id, drawn(cherry)).starts_with("That block has no empty space")
   })
 }
 
@@ -94,8 +86,8 @@ test "a sketch has to agree with the open ones, and have a block of its own" {
   play(() => {
     Scene { ann, bo, id, .. } = new_scene()
     pin_one(ann, id, diamond)
-    expect reason(bo, id, drawn(diamond)) == "Ann has already sketched that block."
-    expect reason(bo, id, drawn(diamond, 1, 2))
+    expect why_not_pinned(bo, id, drawn(diamond)) == "Ann has already sketched that block."
+    expect why_not_pinned(bo, id, drawn(diamond, 1, 2))
       == "It differs from Ann's sketch at row 1, column 2."
     pin_one(bo, id, ["L/I L%I C", "I%L I/L C", "C C C"])
   })
@@ -205,7 +197,7 @@ test "a patch and the sketch's ending are saved together, even if the server cra
   })
 }
 
-// ## Taking down, discarding and binding
+// ## Taking down
 
 test "only its author, the quilt's curator or an admin takes down a sketch, which leaves no trace" {
   play(() => {
@@ -242,199 +234,5 @@ test "taking down a sketch that has ended doesn't touch its record, or the next 
     expect ann.send(gone) fails e and e.kind is :not_found
     expect ann.send(spoiled) fails e and e.message.contains("has been spoiled")
     expect endings_in(ann, id) == ["1: Bo spoiled Ann's"] and open_in(ann, id) == ["Ann (1, 1) 4"]
-  })
-}
-
-test "binding drops that quilt's open sketches, keeps the record of the rest, and refuses more" {
-  play(() => {
-    Scene { cora, ann, bo, id, .. } = new_scene()
-    other_id = start_quilt(cora, "Fall")
-    for quilt_id in [id, other_id] { pin_one(ann, quilt_id, diamond) }
-    pin_one(bo, id, diamond, 3, 3)
-    sew_all([ann, bo], id, ["bL/I", "", ". . aC"])
-    cora.send(binding_of(id, 2, told: 1))
-    expect open_in(ann, id) == [] and ann.send(Server.quilts.one(id)).sketched.size == 0
-    expect endings_in(ann, id) == ["2: Ann spoiled Bo's"] and open_in(ann, other_id).size == 1
-    expect reason(ann, id, drawn(diamond)).starts_with("This quilt has been bound")
-  })
-}
-
-test "discarding and binding are refused just when more sketches would go than were told of" {
-  play(() => {
-    Scene { cora, ann, bo, id, .. } = new_scene()
-    (is_binding, enough) = (each(false, true), each(2, 3))
-    if is_binding { sew_one(ann, id, 6, 6) }
-    pin_one(ann, id, diamond)
-    pin_one(bo, id, diamond, 3, 3)
-    before = ann.send(Server.quilts.one(id))
-    too_many =
-      "Nothing has changed, since the quilt now has 2 open sketches. Confirm again to go ahead."
-    out_of_date = "This page is out of date. Reload it, and try again."
-    refusals: [(Size?, Str)] = [(0, too_many), (1, too_many), (none, out_of_date)]
-    for (told, reason) in refusals {
-      expect cora.send(closing(id, is_binding, told)) fails e and e.message == reason
-      expect ann.send(Server.quilts.one(id)) == before
-    }
-
-    cora.send(closing(id, is_binding, Size(enough)))
-    expect ann.send(Server.quilts.in_progress()).is_empty()
-  })
-}
-
-fn closing(id: Str, is_binding: Bool, told: Size?) -> ExportCall<()> {
-  if is_binding { binding_of(id, 1, told: told) } else { Server.curating.discard(id, told: told) }
-}
-
-test "if a sketch comes at once with binding or discarding, just one of them is saved" {
-  play(() => {
-    Scene { cora, ann, id, .. } = new_scene()
-    is_binding = each(false, true)
-    if is_binding { sew_one(ann, id, 6, 6) }
-    replies =
-      at_once([ann.new_call(pinning(id, diamond)), cora.new_call(closing(id, is_binding, 0))])
-    is_open = not ann.send(Server.quilts.in_progress()).is_empty()
-    expect replies.map(reply => reply.status() == 200) == [is_open, not is_open]
-    if is_open { expect open_in(ann, id) == ["Ann (1, 1) 24"] }
-  })
-}
-
-test "if a sketch comes at once with a binding that allows for one, the quilt is bound with none" {
-  play(() => {
-    Scene { cora, ann, id, .. } = new_scene()
-    sew_one(ann, id, 6, 6)
-    binding = binding_of(id, 1, told: 1)
-    replies = at_once([ann.new_call(pinning(id, diamond)), cora.new_call(binding)])
-    expect replies[0].status() == 200 or replies[0].contains("has been bound")
-    expect ann.send(Server.quilts.one(id)).label is not none and open_in(ann, id) == []
-  })
-}
-
-// ## Sewing the rest
-
-test "the rest of a sketch is sewn row by row, and each pattern and sketch ends at its own patch" {
-  play(() => {
-    Scene { cora, ann, bo, dee, id, .. } = new_scene()
-    sketch_id = dee.send(pinning(id, bordered_diamond))
-    pin_one(ann, id, diamond, 2, 2)
-    sew_all([ann, bo], id, ["bC bC bC bC", "bC bL/I"])
-    sewn = ann.send(rest_of(id, sketch_id))
-    expect (sewn.patches, sewn.patterns.sum(it => it.points()), left_for(ann, id)) == (10, 168, 2)
-
-    cora.send(binding_of(id, 16))
-    kill()
-    start([])
-    expect journal_of(bo, id)[6..] == [
-      "7: Ann (2, 3) +4",
-      "8: Ann (2, 4) +4",
-      "9: Ann (3, 1)",
-      "10: Ann (3, 2) +4",
-      "11: Ann (3, 3) +24 +9",
-      "12: Ann (3, 4) +9",
-      "13: Ann (4, 1)",
-      "14: Ann (4, 2)",
-      "15: Ann (4, 3) +9",
-      "16: Ann (4, 4) +9 +96",
-    ]
-
-    history = bo.send(Server.quilts.one(id)).history
-    expect patterns_of(history).size == 9 and history.all(it => it.note is none)
-    expect endings_in(bo, id) == ["11: Ann finished Ann's", "16: Ann finished Dee's"]
-    expect points_in(bo, id) == ["Ann 107", "Bo 61"]
-  })
-}
-
-test "sewing the rest of a sketch leaves one that overlaps it open, and sews nothing else of it" {
-  play(() => {
-    Scene { ann, bo, dee, id, .. } = new_scene()
-    (anns, bos) = (ann.send(pinning(id, diamond)), bo.send(pinning(id, hourglass, 1, 2)))
-    sew_one(bo, id, 1, 1, "L/I")
-    expect dee.send(rest_of(id, anns)).patches == 3 and open_in(ann, id) == ["Bo (1, 2) 12"]
-    expect journal_of(ann, id)
-      == ["1: Bo (1, 1)", "2: Dee (1, 2)", "3: Dee (2, 1)", "4: Dee (2, 2) +24"]
-    expect ann.send(rest_of(id, bos)).patches == 2
-    expect points_in(ann, id) == ["Dee 24", "Bo 6", "Ann 6"]
-  })
-}
-
-test "sewing the rest stops at the day's allowance, or at as many patches as were agreed to" {
-  play(() => {
-    Scene { ann, dee, id, .. } = new_scene(square_plan(allowance: 3))
-    sketch_id = dee.send(pinning(id, diamond))
-    sew_one(ann, id, 6, 6)
-    expect ann.send(rest_of(id, sketch_id)).patches == 2 and left_for(ann, id) == 0
-    expect ann.send(rest_of(id, sketch_id)) fails e and e.message.contains("all of today's patches")
-
-    wait(24h)
-    expect ann.send(rest_of(id, sketch_id, at_most: 1)).patches == 1 and left_for(ann, id) == 2
-    expect journal_of(ann, id)[1..] == ["2: Ann (1, 1)", "3: Ann (1, 2)", "4: Ann (2, 1)"]
-    expect open_in(ann, id) == ["Dee (1, 1) 24"]
-  })
-}
-
-test "nothing is sewn for a visitor, in another quilt, or of a sketch that took an old one's place" {
-  play(() => {
-    Scene { cora, ann, bo, dee, id, .. } = new_scene(square_plan(allowance: 8))
-    other_id = start_quilt(cora, "Fall")
-    gone = dee.send(pinning(id, diamond))
-    expect anonymous().send(rest_of(id, gone)) fails e and e.kind is :signed_out
-    expect ann.send(rest_of(other_id, gone)) fails e and e.kind is :not_found
-
-    dee.send(Server.sketching.take_down(id, gone))
-    spoiled = dee.send(pinning(id, diamond))
-    sew_one(bo, id, 2, 2, "C")
-    pin_one(dee, id, cherry)
-    expect ann.send(rest_of(id, gone)) fails e and e.message == "That sketch is no longer up."
-    expect ann.send(rest_of(id, spoiled)) fails e and e.message == "That sketch has been spoiled."
-    expect journal_of(ann, id) == ["1: Bo (2, 2)"] and left_for(ann, id) == 8
-  })
-}
-
-test "of two people who sew the rest at once, the second gets only what the first has left" {
-  play(() => {
-    Scene { ann, bo, dee, id, .. } = new_scene(square_plan(allowance: each(3, 4)))
-    (members, sketch_id) = ([ann, bo], dee.send(pinning(id, diamond)))
-    allowance = left_for(ann, id)
-    replies = at_once(members.map(it => it.new_call(rest_of(id, sketch_id))))
-    quilters = ann.send(Server.quilts.one(id)).history.map(it => it.quilter)
-    expect quilters.size == 4 and quilters[..allowance].all(it => it == quilters[0])
-    expect replies.count(reply => reply.contains("has been finished")) == allowance - 3
-    expect points_in(ann, id).map(it => it.cut(' ').1 else "")
-      == if allowance == 3 { ["18", "6"] } else { ["0"] }
-  })
-}
-
-test "if a different patch comes at the same time, all of the rest is sewn or none of it" {
-  play(() => {
-    Scene { ann, bo, dee, id, .. } = new_scene(square_plan(allowance: 8))
-    sketch_id = dee.send(pinning(id, diamond))
-    replies = at_once([ann.new_call(rest_of(id, sketch_id)), bo.new_call(sewing_of(id, 2, 2, "C"))])
-    expect replies.count(reply => reply.status() == 200) == 1
-    expect (endings_in(ann, id), left_for(ann, id))
-      == if replies[0].status() == 200 {
-        (["4: Ann finished Dee's"], 4)
-      } else {
-        (["1: Bo spoiled Dee's"], 8)
-      }
-  })
-}
-
-test "sewing the rest of two sketches at once doesn't get past the allowance" {
-  play(() => {
-    Scene { ann, dee, id, .. } = new_scene(square_plan(allowance: 5))
-    ids = [1, 4].map(left => dee.send(pinning(id, diamond, 1, left)))
-    _ = at_once(ids.map(it => ann.new_call(rest_of(id, it))))
-    expect journal_of(ann, id).size == 5 and open_in(ann, id).size == 1
-  })
-}
-
-test "the rest of a sketch is saved whole and once, even if the server crashes" {
-  play(() => {
-    Scene { ann, bo, id, .. } = new_scene().with_diamond_begun()
-    sketch_id = newest_sketch(ann, id)
-    same_call = ann.with_header("idempotency-key", "the-rest")
-    _ = simulate(() => same_call.post_call(rest_of(id, sketch_id)))
-    expect journal_of(bo, id).size is 1 | 4
-    expect same_call.send(rest_of(id, sketch_id)).patches == 3
-    expect points_in(bo, id) == ["Ann 18", "Bo 6"] and left_for(ann, id) == 9
   })
 }

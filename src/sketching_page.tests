@@ -3,7 +3,7 @@ import calls { Seen }
 import test_tabs { becomes_true, BrowserTab, css, role, wait }
 import server/scenarios { kill, start }
 import ../share/drawings { bordered_diamond, cherry, diamond, hourglass }
-import ./helpers/accounts { id_of, signed_in }
+import ./helpers/accounts { id_of }
 import ./helpers/quilting { binding_of, left_for, pin_one, sew_all, square_plan }
 import ./helpers/scenes { new_scene, Scene }
 import ./helpers/tabs { listed, space_at }
@@ -173,29 +173,5 @@ test "a patch is sewn without a question if its page didn't have the sketch" {
     tab.click("Journal")
     expect tab.texts(css(".journal p"))
       == ["Dee sewed row 5, column 5", "It spoiled Ann's 2×2 sketch."]
-  })
-}
-
-test "a curator is told of the sketches that would go with discarding or binding" {
-  play(() => {
-    Scene { cora, ann, id, .. } = new_scene()
-    pin_one(ann, id, diamond)
-    tab = cora.open_tab("/quilts/{id}")
-    tab.click("Discard")
-    expect tab.has_text(css("dialog"), "1 open sketch will be taken down.")
-    tab.press("escape")
-    sew_all([ann], id, ["aL/I"])
-    wait(3s)
-    tab.click("Bind the quilt")
-    expect tab.has_text(css("dialog"), "1 open sketch will be taken down.")
-  })
-}
-
-test "the guide explains sketches" {
-  play(() => {
-    tab = signed_in("admin").open_tab("/guide")
-    expect tab.is_visible("Sketch something bigger") and tab.has_text(css("main"), "“Sew the rest”")
-    expect tab.texts(css("section .steps h2"))
-      == ["Draw it", "Pin it", "Sew it together", "Finish it"]
   })
 }

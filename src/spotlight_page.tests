@@ -1,6 +1,6 @@
 // Showing a sketch, a pattern or a quilter on the quilt, while the lists change.
 import test_tabs { BrowserTab, css, role, wait }
-import server/scenarios { TestClient }
+import server/scenarios
 import ../share/drawings { diamond }
 import ./helpers/quilting { binding_of, newest_sketch, pin_one, pinning, sew_all, sew_one }
 import ./helpers/scenes { new_scene, Scene }

@@ -1,9 +1,9 @@
 // What people do to a quilt, and what they read back.
 import calls { ExportCall, Seen }
 import server/scenarios { TestClient }
-import ../../share/drawings { drawn }
+import ../../share/drawings { Drawing, drawn }
 import ../../share/fabrics { Fabric }
-import ../../share/grids { at, design, grid_from, Space }
+import ../../share/grids { at, design, grid_from }
 import ../../share/patterns { Pattern }
 import ../../share/plans { Allowance, Plan, Title }
 import ../../share/standings { standings }
@@ -106,4 +106,15 @@ pub fn endings_in(member: TestClient, id: Str) -> List<Text> {
   member.send(Server.quilts.one(id)).history.flat_map(entry => {
     entry.sketches.map(it => "{entry.number}: {entry.quilter} {it.outcome.name} {it.author}'s")
   })
+}
+
+// Why the drawing is refused, which has to leave the quilt as it was.
+pub fn why_not_pinned(member: TestClient, id: Str, drawing: Drawing) -> Text {
+  before = member.send(Server.quilts.one(id))
+  _ = member.send(Server.sketching.pin(id, drawing)) catch e {
+    expect e.kind is :invalid and member.send(Server.quilts.one(id)) == before
+    return e.message
+  }
+
+  "It was pinned."
 }

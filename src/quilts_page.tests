@@ -1,10 +1,12 @@
+// The list of open quilts, and what a quilt's screen shows, through the page.
 import test_tabs { BrowserTab, css, in_row, open_tab, role }
-import server/scenarios { anonymous, TestClient }
+import server/scenarios { anonymous }
 import ./helpers/accounts { joined, signed_in }
 import ./helpers/quilting { sew_all, sew_one, small_plan, start_quilt }
 import ./helpers/scenes { new_scene, Scene, scene_under_way }
 import ./helpers/tabs { sign_in_by_form }
 import ./main { play }
+import ./quilts
 
 with scenarios, test_tabs
 
@@ -127,29 +129,5 @@ test "the five newest patterns are outlined, unless the reader asks for others" 
       tab.click(choice)
       expect tab.count(css(".outline")) == outlines and tab.count(diamond) == diamonds
     }
-  })
-}
-
-test "the guide works out its examples" {
-  play(() => {
-    tab = joined("Ann").open_tab("/")
-    tab.click("How to play")
-    expect tab.texts(css(".examples li")) == [
-      "Cottage 1 symmetry × 4 patches = 4 points",
-      "Pinwheel 2 symmetries × 4 patches = 8 points",
-      "Bow tie 3 symmetries × 4 patches = 12 points",
-      "Diamond 6 symmetries × 4 patches = 24 points",
-    ]
-  })
-}
-
-test "someone who changes their name keeps their own points" {
-  play(() => {
-    Scene { bo, id, .. } = scene_under_way()
-    tab = bo.open_tab("/account")
-    tab.type("The name on your patches", "Ann B")
-    tab.click("Change name")
-    tab.visit("/quilts/{id}")
-    expect tab.texts(css("tbody tr")) == ["1 A Ann 3 2 19", "2 AB Ann B 3 2 9", "3 D Dee 1 0 0"]
   })
 }
