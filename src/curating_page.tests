@@ -4,12 +4,15 @@ import server/scenarios { TestClient }
 import ../share/drawings { diamond }
 import ../share/plans { Plan }
 import ./curating
-import ./helpers/accounts { joined }
-import ./helpers/quilting { pin_one, pinning, sew_all, sew_one, small_plan, start_quilt }
+import ./helpers/accounts { id_of, joined }
+import ./helpers/quilting {
+  binding_of, pin_one, pinning, sew_all, sew_one, small_plan, start_quilt,
+}
 import ./helpers/scenes { new_scene, Scene, scene_under_way }
 import ./main { play }
 import ./quilts
 import ./sketching
+import ./people
 
 with scenarios, test_tabs
 
@@ -100,6 +103,57 @@ test "a curator is stopped once if a patch comes while they're deciding to bind"
     wait(1s)
     tab.click("Bind it")
     expect tab.count(css(".quilt-label")) == 1
+  })
+}
+
+test "a patch that comes during the question stops discarding, and binding is offered in its place" {
+  play(() => {
+    Scene { cora, ann, id, .. } = new_scene()
+    tab = ask(cora, id, "Discard")
+    expect tab.is_visible("Nobody has sewn into it yet.")
+    sew_one(ann, id, 1, 1, "C")
+    expect becomes_true(10s, () => not tab.is_visible("Nobody has sewn into it yet."))
+    wait(1s)
+    tab.click("Discard it")
+    expect tab.is_visible("Someone has sewn into this quilt, so it can't be discarded.")
+    tab.click("Cancel")
+    expect tab.texts(css(".totals dd")) == ["1 of 36", "0", "0"]
+    expect tab.is_visible("Bind the quilt") and not tab.is_visible("Discard")
+  })
+}
+
+test "a dedication may have 200 characters, and no more" {
+  play(() => {
+    Scene { cora, ann, id, .. } = new_scene()
+    sew_one(ann, id, 1, 1, "C")
+    tab = ask(cora, id, "Bind the quilt")
+    tab.type("Dedication (optional)", "a".repeat(201))
+    tab.click("Bind it")
+    expect tab.is_visible("Keep it to 200 characters.")
+    expect ann.send(Server.quilts.one(id)).label is none
+    tab.type("Dedication (optional)", "a".repeat(200))
+    tab.click("Bind it")
+    expect tab.texts(css(".quilt-label .dedication")) == ["a".repeat(200)]
+  })
+}
+
+test "a curator who is made a member can only sew, until they get the role back" {
+  play(() => {
+    Scene { admin, cora, ann, dee, id, .. } = new_scene()
+    pin_one(dee, id, diamond)
+    sew_one(ann, id, 4, 1, "C")
+    tab = cora.open_tab("/quilts/{id}")
+    offers = ["Rename", "Bind the quilt", "People", "Take down Dee's 2×2 at row 1, column 1"]
+    admin.send(Server.people.set_role(id_of(admin, "cora"), :member))
+    expect becomes_true(10s, () => not offers.any(it => tab.is_visible(it)))
+    expect tab.is_visible("Plain square") and tab.is_visible("Sew it in")
+    expect cora.send(binding_of(id, 1, told: 1)) fails e and e.kind is :forbidden
+
+    admin.send(Server.people.set_role(id_of(admin, "cora"), :curator))
+    expect becomes_true(10s, () => offers.all(it => tab.is_visible(it)))
+    for target in ["Bind the quilt", "Bind it"] { tab.click(target) }
+    expect tab.texts(css(".quilt-label p"))
+      == ["Sewn by 1 quilter, and bound by Cora on Mar 1, 2027.", "Nobody scored"]
   })
 }
 

@@ -178,6 +178,29 @@ test "nothing that's looked up in a list changes a drawing, or the place of an e
   })
 }
 
+test "sewing the rest leaves a drawing open and sketches hidden, and pinning shows them again" {
+  play(() => {
+    Scene { ann, id, .. } = new_scene().with_diamond_begun()
+    tab = ann.open_tab("/quilts/{id}")
+    for target in ["Show sketches", space_at(4, 4), "Sketch a block"] { tab.click(target) }
+    for target in ["Plain square", "Cherry", quarter_turn, space_at(4, 4)] { tab.click(target) }
+    for target in ["Sew the rest of Dee's 2×2 at row 1, column 1", "Sew 3 patches"] {
+      tab.click(target)
+    }
+
+    expect tab.has_text(
+      css(".toast"),
+      "You sewed 3 patches, which scored 24 points, 18 of them yours.",
+    )
+    expect place_of_block(tab) == ["2", "4", "4"] and not tab.is_checked("Show sketches")
+
+    tab.click("Pin it")
+    expect tab.is_checked("Show sketches") and tab.is_visible("9 of 12 left today")
+    expect listed(tab) == ["Ann's 2×2 at row 4, column 4 Worth 4 points · 0 of 4 sewn"]
+    expect ann.send(Server.quilts.one(id)).sketched == drawn(cherry, 4, 4).designs
+  })
+}
+
 test "a sketch is pinned once, whatever the network does" {
   set_time_limit(3m)
   play(() => {

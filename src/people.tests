@@ -1,5 +1,5 @@
 import calls { ExportCall, Seen }
-import test_tabs
+import test_tabs { BrowserTab, open_tab }
 import server/scenarios { anonymous, checkpoint, wait }
 import ./helpers/accounts {
   id_of, joined, mailed_code, name_of, names_listed, refusal, rename, renaming, reserved, signed_in,
@@ -76,6 +76,29 @@ test "a curator enables a member whom an admin disabled" with scenarios {
     cora.send(Server.people.set_disabled(id_of(cora, "ann"), false))
     expect name_of(signed_in("ann")) == "Ann"
   })
+}
+
+test "an invitation's link works after six days, and not after eight" with scenarios, test_tabs {
+  play(() => {
+    Scene { cora, .. } = new_scene()
+    since = checkpoint()
+    cora.send(Server.people.invite("Eve", "eve@example.com", :member))
+    cora.send(Server.people.invite("Flo", "flo@example.com", :member))
+    (eves_code, flos_code) = (mailed_code("eve", since), mailed_code("flo", since))
+    wait(24h * 6)
+    expect accept_invitation(eves_code).is_visible("Your password has been set.")
+    expect name_of(signed_in("eve")) == "Eve"
+    wait(24h * 2)
+    expect accept_invitation(flos_code).is_visible("This link has been used or has expired.")
+    expect anonymous().send(Server.account.sign_in("flo@example.com", "a-password")) fails _
+  })
+}
+
+fn accept_invitation(code: Str) -> BrowserTab {
+  tab = open_tab("/reset#{code}")
+  tab.type("Password", "a-password")
+  tab.click("Set password")
+  tab
 }
 
 test "an invitation outlasts its sender's disabling, until it's withdrawn" with scenarios {

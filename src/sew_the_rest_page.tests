@@ -3,6 +3,7 @@ import test_tabs { becomes_true, BrowserTab, css, role, wait }
 import server/scenarios
 import ../share/drawings { bordered_diamond, diamond }
 import ./curating
+import ./helpers/accounts { id_of }
 import ./helpers/quilting {
   binding_of, journal_of, left_for, newest_sketch, pin_one, sew_all, sew_one, square_plan,
 }
@@ -10,6 +11,7 @@ import ./helpers/scenes { new_scene, Scene }
 import ./helpers/tabs { listed, out_of_view, phone_of, tab_to }
 import ./main { play }
 import ./sketching
+import ./people
 
 with scenarios, test_tabs
 
@@ -52,6 +54,19 @@ test "a member is told what the rest would score, can back out, and sews it for 
       "Ann sewed row 1, column 1",
       "Bo sewed row 1, column 2",
     ]
+  })
+}
+
+test "the sketch of someone who is disabled can be finished, and is still theirs" {
+  play(() => {
+    Scene { cora, ann, id, .. } = new_scene().with_diamond_begun()
+    cora.send(Server.people.set_disabled(id_of(cora, "dee"), true))
+    tab = ann.open_tab("/quilts/{id}")
+    expect listed(tab) == ["Dee's 2×2 at row 1, column 1 Worth 24 points · 1 of 4 sewn"]
+    for target in [button, "Sew 3 patches"] { tab.click(target) }
+    expect tab.texts(css("tbody tr")) == ["1 A Ann 3 1 18", "2 B Bo 1 1 6"]
+    tab.click(role(:tab, "Patterns"))
+    expect tab.is_visible("Sketched by Dee")
   })
 }
 

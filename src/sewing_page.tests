@@ -3,6 +3,7 @@ import test_tabs { becomes_true, css, wait }
 import server/scenarios
 import ./helpers/quilting { left_for, sew_all, sew_one, small_plan }
 import ./helpers/scenes { new_scene, Scene }
+import ./helpers/tabs { space_at }
 import ./main { play }
 
 with scenarios, test_tabs
@@ -28,6 +29,24 @@ test "a member tries a patch, sees what it would score, and sews it for everyone
     expect bos.is_visible("You finished 1 pattern worth 24 points, 6 of them yours!")
     expect bos.is_visible("2 of 3 left today") and bos.is_disabled("Sew it in")
     expect becomes_true(3s, () => anns.texts(css(".totals dd")) == ["4 of 20", "1", "24"])
+  })
+}
+
+test "finding a patch ends the preview, and choosing the space again brings back the same one" {
+  play(() => {
+    Scene { ann, bo, id, .. } = new_scene()
+    sew_all([ann, bo], id, ["aC bC", "aC"])
+    tab = bo.open_tab("/quilts/{id}")
+    forecast = "Here it finishes 1 pattern worth 4 points, 2 of them yours."
+    for target in [space_at(2, 2), "Plain square", "Cherry"] { tab.click(target) }
+    expect tab.is_visible(forecast) and tab.count(css(".preview-outline")) == 1
+
+    for target in ["Journal", "Find patch 1"] { tab.click(target) }
+    expect tab.count(css(".preview-outline")) == 0 and tab.is_disabled("Sew it in")
+    expect tab.has_text(css(".patch-label"), "Row 1, column 1 was sewn by Ann")
+
+    tab.click(space_at(2, 2))
+    expect tab.is_visible(forecast) and tab.is_visible("11 of 12 left today")
   })
 }
 

@@ -51,6 +51,26 @@ test "the fading goes when the rest of the sketch that's shown is sewn" {
   })
 }
 
+test "drawing ends the fading, and closing the drawing leaves nothing pointed out" {
+  play(() => {
+    Scene { ann, id, .. } = new_scene().with_cherry_block()
+    tab = ann.open_tab("/quilts/{id}")
+    tab.click("Show Bo's patches")
+    expect marks(tab) == ["fading"]
+
+    // What's faded now is all that's outside her drawing.
+    tab.click("Sketch a block")
+    expect marks(tab) == ["fading", "outline 4"] and tab.count(css(".board .shade")) == 1
+    expect tab.attribute("Show Bo's patches", "aria-pressed") == "false"
+    for target in ["Journal", "Find patch 1"] { tab.click(target) }
+    expect tab.has_text(css(".patch-label"), "Row 4, column 1 was sewn by Ann")
+
+    tab.click("Close")
+    expect marks(tab) == ["outline 4"]
+    expect tab.count(css(".board [aria-selected=true], .patch-label")) == 0
+  })
+}
+
 type Event = spoiled | taken_down | followed
 
 test "a sketch stays shown until someone spoils it or takes it down" {
