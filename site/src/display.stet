@@ -2,28 +2,24 @@
 import ../../share/grids { Space }
 import ../../share/history { Entry, grid_of, patterns_of }
 import ../../share/plans { Plan }
-import ../../src/quilts { ShownSketch }
+import ./attention { Attention }
 import ./board { Board }
 import ./ledger { Ledger }
 import ./marks { Outlines }
 import ./outlining { Outlining, OutliningChoice }
 import ./patch_label { PatchLabel }
-import ./spotlight { Beam, Spotlight }
+import ./spotlight { Beam }
 
 // `overlay` is drawn on the quilt, `controls` under it, the children at the top of the column, and
-// `lists` after them. `on.choose` is a press on the quilt itself, and `on.find` only asks where a
-// patch is.
+// `lists` after them. What a press on the quilt means is up to the caller, who gets `on.press`.
 pub view Display(
   quilt_id: Str,
   plan: Plan,
   history: [Entry],
-  sketches: [ShownSketch] = [],
   is_open: Bool,
-  chosen: Space?,
-  edit spotlight: Spotlight?,
+  edit attention: Attention,
   remarks: Map<Space, Text> = Map(),
-  on.choose: Space,
-  on.find: Space,
+  on.press: Space,
   overlay: view(),
   controls: view(),
   lists: view(),
@@ -31,18 +27,8 @@ pub view Display(
   ...div,
 ) {
   var outlined: Outlining = if is_open { :newest } else { :best }
-
-  fn choose(space: Space) {
-    @spotlight = none
-    on.choose(space)
-  }
-
-  // The button that would turn the light off goes with its row.
-  task end_spotlight {
-    run while @spotlight is some(lit) and not lit.is_listed(history, sketches)
-
-    @spotlight = none
-  }
+  live chosen = @attention.chosen()
+  live spotlight = @attention.spotlight
 
   // On a phone, the quilt may have been scrolled away to reach the lists.
   task reveal_spotlight {
@@ -57,8 +43,8 @@ pub view Display(
         plan={plan}
         history={history}
         remarks={remarks}
-        chosen={if @spotlight is none { chosen } else { none }}
-        on.choose={choose(value)}
+        chosen={if @spotlight is none { @chosen } else { none }}
+        on.choose={on.press(value)}
       >
         if @spotlight is none {
           <Outlines blocks={@outlined.pick(patterns_of(history)).map(it => it.block)}/>
@@ -72,7 +58,7 @@ pub view Display(
         <OutliningChoice chosen={edit @outlined}/>
         controls()
       </div>
-      if history.first_where(it => it.space == chosen) is some(entry) {
+      if history.first_where(it => it.space == @chosen) is some(entry) {
         <PatchLabel quilt_id={quilt_id} entry={entry}/>
       }
     </div>
@@ -82,10 +68,11 @@ pub view Display(
         lists()
         <Ledger
           history={history}
-          spotlight={edit @spotlight}
+          spotlight={@spotlight}
+          on.pick={@attention.follow(:pick(value))}
+          on.change_tab={@attention.follow(:lose_row)}
           on.find={
-            @spotlight = none
-            on.find(value)
+            @attention.follow(:point_out(value))
             Window.scroll_into_view("board")
           }
         />

@@ -1,30 +1,32 @@
 // A bound quilt, with its label and a replay of how it grew.
 import icons { Icon }
 import locale
-import ../../share/grids { Space }
 import ../../share/history { Entry }
 import ../../share/standings { standings }
 import ../../src/quilts { Label, ShownQuilt }
+import ./attention { Attention }
 import ./cloth { binding_color }
 import ./display { Display }
-import ./spotlight { Spotlight }
 import ./wording
 
 pub view Exhibit(quilt: ShownQuilt, label: Label) {
   live scores = standings(quilt.history)
   var shown: Int = quilt.history.size
-  var chosen: Space? = none
-  var spotlight: Spotlight? = none
+  var attention = Attention()
+
+  task follow_lists {
+    run while @attention.spotlight is some(lit) and not lit.is_listed(quilt.history[..@shown], [])
+
+    @attention.follow(:lose_row)
+  }
 
   <Display
     quilt_id={quilt.id}
     plan={quilt.plan}
     history={quilt.history[..@shown]}
     is_open={false}
-    chosen={@chosen}
-    spotlight={edit @spotlight}
-    on.choose={@chosen = value}
-    on.find={@chosen = value}
+    attention={edit @attention}
+    on.press={@attention.follow(:point_out(value))}
     style.--binding={binding_color(quilt.plan.palette)}
   >
     view controls() { <Replay history={quilt.history} shown={edit @shown}/> }

@@ -9,7 +9,7 @@ import ../../share/patterns { Pattern }
 import ./cloth { BlockPicture, Swatch }
 import ./demonstration { SymmetryButtons }
 import ./scoreboard { Scoreboard }
-import ./spotlight { Spotlight, toggled }
+import ./spotlight { Spotlight }
 import ./wording
 
 table Tab  | label: Str {
@@ -18,7 +18,13 @@ table Tab  | label: Str {
   journal  | "Journal"
 }
 
-pub view Ledger(history: [Entry], edit spotlight: Spotlight?, on.find: Space) {
+pub view Ledger(
+  history: [Entry],
+  spotlight: Spotlight?,
+  on.pick: Spotlight,
+  on.find: Space,
+  on.change_tab,
+) {
   var selected = Tab.scores
 
   <div class="ledger">
@@ -29,22 +35,22 @@ pub view Ledger(history: [Entry], edit spotlight: Spotlight?, on.find: Space) {
       selected={@selected}
       on.select={
         @selected = value
-        @spotlight = none
+        on.change_tab()
       }
     >
       view label(tab) { {tab.label} }
     </tabs.Tabs>
     <tabs.Panel id="ledger">
       match @selected {
-        :scores => <Scoreboard history={history} spotlight={edit @spotlight}/>
-        :patterns => <PatternList history={history} spotlight={edit @spotlight}/>
+        :scores => <Scoreboard history={history} spotlight={spotlight} on.pick={on.pick(value)}/>
+        :patterns => <PatternList history={history} spotlight={spotlight} on.pick={on.pick(value)}/>
         :journal => <Journal history={history} on.find={on.find(value)}/>
       }
     </tabs.Panel>
   </div>
 }
 
-view PatternList(history: [Entry], edit spotlight: Spotlight?) {
+view PatternList(history: [Entry], spotlight: Spotlight?, on.pick: Spotlight) {
   live grid = grid_of(history)
   live names = names_in(history)
   live sketchers = sketchers_in(history)
@@ -55,7 +61,7 @@ view PatternList(history: [Entry], edit spotlight: Spotlight?) {
 
   // One that's being shown keeps its row, even if newer ones push it past the limit.
   fn has_row(index: Int, pattern: Pattern) -> Bool {
-    index < @limit or (@spotlight is some(:pattern(block, _)) and block == pattern.block)
+    index < @limit or (spotlight is some(:pattern(block, _)) and block == pattern.block)
   }
 
   if @newest_first.is_empty() {
@@ -68,7 +74,8 @@ view PatternList(history: [Entry], edit spotlight: Spotlight?) {
         grid={@grid}
         names={@names}
         sketcher={@sketchers.get(pattern.block)}
-        spotlight={edit @spotlight}
+        spotlight={spotlight}
+        on.pick={on.pick(value)}
       />
     }
     if @newest_first.size > @limit {
@@ -82,7 +89,8 @@ view PatternRow(
   grid: Grid,
   names: Map<Text, Name>,
   sketcher: Name?,
-  edit spotlight: Spotlight?,
+  spotlight: Spotlight?,
+  on.pick: Spotlight,
 ) {
   block = pattern.block
   credits = pattern.shares.keys()
@@ -93,7 +101,7 @@ view PatternRow(
     <button
       class="plain"
       aria-label="Show the {wording.block_at(block)}"
-      on.click={@spotlight = toggled(@spotlight, :pattern(block, pattern.symmetries[0]))}
+      on.click={on.pick(:pattern(block, pattern.symmetries[0]))}
     >
       <BlockPicture grid={grid} block={block}/>
     </button>
@@ -103,8 +111,8 @@ view PatternRow(
       if sketcher is some(name) { <small>"Sketched by {name}"</small> }
       <SymmetryButtons
         symmetries={pattern.symmetries}
-        pressed={pattern.symmetries.filter(it => @spotlight == Spotlight.pattern(block, it))}
-        on.pick={@spotlight = toggled(@spotlight, :pattern(block, value))}
+        pressed={pattern.symmetries.filter(it => spotlight == Spotlight.pattern(block, it))}
+        on.pick={on.pick(:pattern(block, value))}
       />
     </div>
     <span class="badge">{wording.points(pattern.points())}</span>

@@ -3,9 +3,9 @@ import avatar { Avatar }
 import extra/data_table
 import ../../share/history { Entry }
 import ../../share/standings { standings }
-import ./spotlight { Spotlight, toggled }
+import ./spotlight { Spotlight }
 
-pub view Scoreboard(history: [Entry], edit spotlight: Spotlight?) {
+pub view Scoreboard(history: [Entry], spotlight: Spotlight?, on.pick: Spotlight) {
   live columns = [
     data_table.column("name", "Quilter", sortable: false, cell_class: "wrap"),
     data_table.column("patches", "Patches", sortable: false, cell_class: "wide-only"),
@@ -23,8 +23,8 @@ pub view Scoreboard(history: [Entry], edit spotlight: Spotlight?) {
           <button
             class="plain quilter"
             aria-label="Show {row.name}'s patches"
-            aria-pressed={@spotlight == Spotlight.quilter(row.id)}
-            on.click={@spotlight = toggled(@spotlight, :quilter(row.id))}
+            aria-pressed={spotlight == Spotlight.quilter(row.id)}
+            on.click={on.pick(:quilter(row.id))}
           >
             <span class="place">{row.place}</span>
             <Avatar name={Str(row.name)}/>

@@ -9,18 +9,14 @@ import ./demonstration { Demonstration }
 
 pub type Spotlight = quilter(id: Text) | pattern(Block, Symmetry) | sketch(id: Text, Block)
 
-// Whether what it shows is in the scores, the patterns or the open sketches.
+// Whether what it shows is in the scores, the patterns or the open sketches. The button that
+// would turn it off goes with its row, so it mustn't outlast that.
 pub fn Spotlight.is_listed(self, history: [Entry], sketches: [ShownSketch]) -> Bool {
   match self {
     :quilter(id) => history.any(entry => entry.piece.quilter_id == id)
     :pattern(block, _) => history.any(entry => entry.patterns.any(it => it.block == block))
     :sketch(id, _) => sketches.any(it => it.id == id)
   }
-}
-
-// Picking what's already lit turns the light off.
-pub fn toggled(current: Spotlight?, picked: Spotlight) -> Spotlight? {
-  if current == picked { none } else { picked }
 }
 
 pub view Beam(spotlight: Spotlight, plan: Plan, grid: Grid) {

@@ -8,6 +8,7 @@ import ../../share/openings { openings }
 import ../../share/patterns { would_finish }
 import ../../src/quilts { ShownQuilt, ShownSketch }
 import ../../src/sewing { Basket }
+import ./attention { Attention }
 import ./board
 import ./cloth { PatchShape }
 import ./cutting { Cutting }
@@ -18,7 +19,6 @@ import ./outlining { Outlining }
 import ./sewing_table { SewingTable }
 import ./sketch_list { SketchList }
 import ./sketch_pad { remarks_on, Sheet, SketchPad }
-import ./spotlight { Spotlight, toggled }
 import ./wording
 
 pub view Workroom(quilt: ShownQuilt, basket: Basket, my_id: Str, on.sew_the_rest: ShownSketch) {
@@ -27,11 +27,9 @@ pub view Workroom(quilt: ShownQuilt, basket: Basket, my_id: Str, on.sew_the_rest
   live piece = Piece { design: @cutting.design(), quilter_id: my_id }
 
   live is_full = quilt.history.size == quilt.plan.space_count()
-  var chosen: Space? = none
-  var spotlight: Spotlight? = none
 
-  // Where they mean to sew. It was empty when they chose it, but someone may have filled it since.
-  var target: Space? = none
+  var attention = Attention()
+  live target = @attention.target()
   live trial = if @target is some(space) and may_sew(space) { @target } else { none }
   live preview = if @trial is some(space) { would_finish(@grid, space, @piece) } else { [] }
 
@@ -41,18 +39,23 @@ pub view Workroom(quilt: ShownQuilt, basket: Basket, my_id: Str, on.sew_the_rest
   var shows_sketches = true
   live scraps = quilt.sketched.filter((space, _) => @shows_sketches and not @grid.has(space))
 
-  var is_drawing = false
+  live is_drawing = @attention.is_drawing()
   var draft = Draft()
   live ground = ground_of(quilt)
   live drawing = if @is_drawing { @draft.drawing(@ground) } else { none }
   live remarks = remarks_for(@scraps, @drawing, @ground)
 
+  task follow_lists {
+    run while @attention.spotlight is some(lit) and not lit.is_listed(quilt.history, quilt.sketches)
+
+    @attention.follow(:lose_row)
+  }
+
   fn may_sew(space: Space) -> Bool { basket.left > 0 and not @grid.has(space) }
 
   fn choose(space: Space) {
-    @chosen = space
-    @target = if may_sew(space) { space } else { none }
-    if @target is none { return }
+    if not may_sew(space) { return @attention.follow(:point_out(space)) }
+    @attention.follow(:aim(space))
     if quilt.sketched.get(space) is some(design) { @cutting.copy_design(design) }
 
     // The space comes last, since it matters more in a window that hasn't room for both.
@@ -60,18 +63,13 @@ pub view Workroom(quilt: ShownQuilt, basket: Basket, my_id: Str, on.sew_the_rest
     Window.scroll_into_view(board.id_of(space))
   }
 
-  fn point_out(space: Space) {
-    @chosen = space
-    @target = none
-  }
-
   // A drawing that was closed is picked up where it was left.
   fn start_drawing() {
-    if @draft.is_untouched() { place_at(@chosen else Space { row: 0, column: 0 }) }
-    @is_drawing = true
-    @chosen = none
-    @target = none
-    @spotlight = none
+    if @draft.is_untouched() {
+      place_at(@attention.chosen() else Space { row: 0, column: 0 })
+    }
+
+    @attention.follow(:draw)
     Window.focus("sketch-pad")
     Window.scroll_into_view("sketch-pad")
     Window.scroll_into_view("board")
@@ -83,7 +81,7 @@ pub view Workroom(quilt: ShownQuilt, basket: Basket, my_id: Str, on.sew_the_rest
 
   // Once there's a drawing, a stray tap beside it doesn't move it.
   fn draw(space: Space) {
-    @chosen = none
+    @attention.follow(:draw)
     if @draft.block.covers(space) {
       @draft.draw(space, @cutting.design())
     } else if @draft.is_untouched() {
@@ -92,8 +90,7 @@ pub view Workroom(quilt: ShownQuilt, basket: Basket, my_id: Str, on.sew_the_rest
   }
 
   fn stop_drawing() {
-    @is_drawing = false
-    @chosen = none
+    @attention.follow(:stop_drawing)
     Window.focus("start-drawing")
     Window.scroll_into_view("board")
   }
@@ -102,13 +99,10 @@ pub view Workroom(quilt: ShownQuilt, basket: Basket, my_id: Str, on.sew_the_rest
     quilt_id={quilt.id}
     plan={quilt.plan}
     history={quilt.history}
-    sketches={quilt.sketches}
     is_open={true}
-    chosen={@chosen}
-    spotlight={edit @spotlight}
+    attention={edit @attention}
     remarks={@remarks}
-    on.choose={if @is_drawing { draw(value) } else { choose(value) }}
-    on.find={point_out(value)}
+    on.press={if @is_drawing { draw(value) } else { choose(value) }}
   >
     view controls() {
       <label>
@@ -121,7 +115,7 @@ pub view Workroom(quilt: ShownQuilt, basket: Basket, my_id: Str, on.sew_the_rest
         quilt={quilt}
         on.pick={
           @shows_sketches = true
-          @spotlight = toggled(@spotlight, :sketch(value.id, value.block))
+          @attention.follow(:pick(:sketch(value.id, value.block)))
         }
         on.sew={on.sew_the_rest(value)}
       >
@@ -165,7 +159,7 @@ pub view Workroom(quilt: ShownQuilt, basket: Basket, my_id: Str, on.sew_the_rest
         cutting={edit @cutting}
         target={@target}
         preview={@preview}
-        on.sewn={if @target == value { @target = none }}
+        on.sewn={@attention.follow(:sewn(value))}
       />
     }
   </Display>
