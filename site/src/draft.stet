@@ -4,9 +4,16 @@ import ../../share/drawings { Drawing }
 import ../../share/grids { Block, Space }
 import ../../share/plans { Plan }
 import ../../share/symmetry { repeated, Symmetry }
+import ../../src/quilts { ShownQuilt }
 
 // What's sewn or sketched in each space of a quilt.
 pub type Ground = Map<Space, Design>
+
+pub fn ground_of(quilt: ShownQuilt) -> Ground {
+  var ground = copy quilt.sketched
+  for entry in quilt.history { ground[entry.space] = entry.piece.design }
+  ground
+}
 
 pub type Draft {
   pub readonly block: Block = Block { top: 0, left: 0, size: 2 },
@@ -20,12 +27,17 @@ pub type Draft {
 }
 
 pub fn Draft.new() -> Draft { Draft {} }
-pub fn Draft.is_untouched(self) -> Bool { @drawn.size == 0 }
+fn Draft.is_untouched(self) -> Bool { @drawn.size == 0 }
 
 // A block that would hang over the quilt's edge is moved back inside.
 pub fn Draft.place(edit self, plan: Plan, ground: Ground, top: Int, left: Int, size: Int) {
   @block = Block { top: min(top, plan.rows - size), left: min(left, plan.columns - size), size }
   @start = ground
+}
+
+// Once there's a drawing, it stays where it is, so a stray tap beside it doesn't move it.
+pub fn Draft.move_if_untouched(edit self, plan: Plan, ground: Ground, corner: Space) {
+  if @is_untouched() { @place(plan, ground, corner.row, corner.column, @block.size) }
 }
 
 pub fn Draft.start_over(edit self, ground: Ground) {

@@ -8,7 +8,6 @@
 .thread-4 { stroke: #ffab5c }
 .preview .tape { stroke-width: 6px }
 .preview .thread { stroke: #ffd75e; stroke-width: 3px; stroke-dasharray: none }
-.sparkle { fill: #ffd75e; stroke: #7a5410; stroke-width: .8; stroke-linejoin: round }
 .paper { fill: #fff; stroke: #4a443e; stroke-width: .8; stroke-dasharray: 2.5 1.5 }
 
 @media (min-width: 56rem) {

@@ -81,11 +81,3 @@ pub view Scrap(design: Design, space: Space) {
     </g>
   </g>
 }
-
-pub view Sparkle(space: Space) {
-  <path
-    class="sparkle"
-    transform="translate({space.column * unit} {space.row * unit})"
-    d="M20 9q1.5 9.5 11 11q-9.5 1.5-11 11q-1.5-9.5-11-11q9.5-1.5 11-11z"
-  />
-}

@@ -132,15 +132,3 @@ pub view Sheet(plan: Plan, drawing: Drawing, sewn: Grid, ground: Ground) {
     </g>
   }
 }
-
-// What a screen reader hears of each space in the block.
-pub fn remarks_on(drawing: Drawing, ground: Ground) -> Map<Space, Text> {
-  Map.of(drawing.block.spaces(), space => {
-    design = drawing.designs.get(space) else return (space, "blank in your drawing")
-    if ground.get(space) is some(there) and there != design {
-      return (space, "drawn as {design.description()}, but has to be {there.description()}")
-    }
-
-    (space, "drawn as {design.description()}")
-  })
-}

@@ -1,48 +1,48 @@
 // A quilt that's still on the frame, with the means to sew into it and to sketch on it.
 import icons { Icon }
-import ../../share/designs { Design }
-import ../../share/drawings { Drawing }
 import ../../share/grids { Piece, Space }
 import ../../share/history { grid_of }
 import ../../share/openings { openings }
-import ../../share/patterns { would_finish }
 import ../../src/quilts { ShownQuilt, ShownSketch }
 import ../../src/sewing { Basket }
 import ./attention { Attention }
 import ./board
-import ./cloth { PatchShape }
 import ./cutting { Cutting }
 import ./display { Display }
-import ./draft { Draft, Ground }
-import ./marks { Outlines, Scrap, Sparkle }
-import ./outlining { Outlining }
+import ./draft { Draft, ground_of }
+import ./hints { HintSwitch, Sparkles }
+import ./marks { Scrap }
+import ./remarks { remarks_for }
 import ./sewing_table { SewingTable }
 import ./sketch_list { SketchList }
-import ./sketch_pad { remarks_on, Sheet, SketchPad }
-import ./wording
+import ./sketch_pad { Sheet, SketchPad }
+import ./trial { Trial, TrialPatch }
 
+// This only joins the parts together. attention.stet says what the reader can be doing.
 pub view Workroom(quilt: ShownQuilt, basket: Basket, my_id: Str, on.sew_the_rest: ShownSketch) {
-  live grid = grid_of(quilt.history)
-  var cutting = Cutting(quilt.plan.palette)
-  live piece = Piece { design: @cutting.design(), quilter_id: my_id }
-
-  live is_full = quilt.history.size == quilt.plan.space_count()
-
   var attention = Attention()
-  live target = @attention.target()
-  live trial = if @target is some(space) and may_sew(space) { @target } else { none }
-  live preview = if @trial is some(space) { would_finish(@grid, space, @piece) } else { [] }
-
-  var wants_hints = false
-  live hints = if @wants_hints { openings(quilt.plan, @grid, my_id) } else { [] }
-
-  var shows_sketches = true
-  live scraps = quilt.sketched.filter((space, _) => @shows_sketches and not @grid.has(space))
-
-  live is_drawing = @attention.is_drawing()
+  var cutting = Cutting(quilt.plan.palette)
   var draft = Draft()
+  var shows_sketches = true
+  var wants_hints = false
+
+  live grid = grid_of(quilt.history)
   live ground = ground_of(quilt)
+  live is_full = quilt.history.size == quilt.plan.space_count()
+  live target = @attention.target()
+  live is_drawing = @attention.is_drawing()
+
+  // What's drawn over the patches, from the bottom up.
+  live scraps = quilt.sketched.filter((space, _) => @shows_sketches and not @grid.has(space))
+  live hints = if @wants_hints { openings(quilt.plan, @grid, my_id) } else { [] }
+  live trial = if @target is some(space) and may_sew(space) {
+    some(Trial(@grid, space, Piece { design: @cutting.design(), quilter_id: my_id }))
+  } else {
+    none
+  }
+
   live drawing = if @is_drawing { @draft.drawing(@ground) } else { none }
+
   live remarks = remarks_for(@scraps, @drawing, @ground)
 
   task follow_lists {
@@ -53,8 +53,17 @@ pub view Workroom(quilt: ShownQuilt, basket: Basket, my_id: Str, on.sew_the_rest
 
   fn may_sew(space: Space) -> Bool { basket.left > 0 and not @grid.has(space) }
 
-  fn choose(space: Space) {
-    if not may_sew(space) { return @attention.follow(:point_out(space)) }
+  fn press(space: Space) {
+    if @is_drawing {
+      draw_at(space)
+    } else if may_sew(space) {
+      aim_at(space)
+    } else {
+      @attention.follow(:point_out(space))
+    }
+  }
+
+  fn aim_at(space: Space) {
     @attention.follow(:aim(space))
     if quilt.sketched.get(space) is some(design) { @cutting.copy_design(design) }
 
@@ -63,30 +72,23 @@ pub view Workroom(quilt: ShownQuilt, basket: Basket, my_id: Str, on.sew_the_rest
     Window.scroll_into_view(board.id_of(space))
   }
 
+  fn draw_at(space: Space) {
+    @attention.follow(:draw)
+    if @draft.block.covers(space) {
+      @draft.draw(space, @cutting.design())
+    } else {
+      @draft.move_if_untouched(quilt.plan, @ground, space)
+    }
+  }
+
   // A drawing that was closed is picked up where it was left.
   fn start_drawing() {
-    if @draft.is_untouched() {
-      place_at(@attention.chosen() else Space { row: 0, column: 0 })
-    }
-
+    corner = @attention.chosen() else Space { row: 0, column: 0 }
+    @draft.move_if_untouched(quilt.plan, @ground, corner)
     @attention.follow(:draw)
     Window.focus("sketch-pad")
     Window.scroll_into_view("sketch-pad")
     Window.scroll_into_view("board")
-  }
-
-  fn place_at(corner: Space) {
-    @draft.place(quilt.plan, @ground, corner.row, corner.column, @draft.block.size)
-  }
-
-  // Once there's a drawing, a stray tap beside it doesn't move it.
-  fn draw(space: Space) {
-    @attention.follow(:draw)
-    if @draft.block.covers(space) {
-      @draft.draw(space, @cutting.design())
-    } else if @draft.is_untouched() {
-      place_at(space)
-    }
   }
 
   fn stop_drawing() {
@@ -102,7 +104,7 @@ pub view Workroom(quilt: ShownQuilt, basket: Basket, my_id: Str, on.sew_the_rest
     is_open={true}
     attention={edit @attention}
     remarks={@remarks}
-    on.press={if @is_drawing { draw(value) } else { choose(value) }}
+    on.press={press(value)}
   >
     view controls() {
       <label>
@@ -128,9 +130,8 @@ pub view Workroom(quilt: ShownQuilt, basket: Basket, my_id: Str, on.sew_the_rest
     }
     view overlay() {
       for space, design in @scraps key space { <Scrap design={design} space={space}/> }
-      for space in @hints key space { <Sparkle space={space}/> }
-      if @trial is some(space) { <PatchShape design={@piece.design} space={space}/> }
-      <Outlines blocks={Outlining.best.pick(@preview).map(it => it.block)} is_preview={true}/>
+      <Sparkles hints={@hints}/>
+      if @trial is some(trial) { <TrialPatch trial={trial}/> }
       if @drawing is some(drawing) {
         <Sheet plan={quilt.plan} drawing={drawing} sewn={@grid} ground={@ground}/>
       }
@@ -158,37 +159,9 @@ pub view Workroom(quilt: ShownQuilt, basket: Basket, my_id: Str, on.sew_the_rest
         my_id={my_id}
         cutting={edit @cutting}
         target={@target}
-        preview={@preview}
+        preview={@trial?.patterns else []}
         on.sewn={@attention.follow(:sewn(value))}
       />
     }
   </Display>
-}
-
-fn ground_of(quilt: ShownQuilt) -> Ground {
-  var ground = copy quilt.sketched
-  for entry in quilt.history { ground[entry.space] = entry.piece.design }
-  ground
-}
-
-fn remarks_for(scraps: Map<Space, Design>, drawing: Drawing?, ground: Ground) -> Map<Space, Text> {
-  var remarks = if drawing is some(own) { remarks_on(own, ground) } else { Map<Space, Text>() }
-  for space, design in scraps {
-    if not remarks.has(space) { remarks[space] = "sketched as {design.description()}" }
-  }
-
-  remarks
-}
-
-view HintSwitch(edit is_on: Bool, hints: [Space]) {
-  <label>
-    <input type="checkbox" role="switch" checked={edit @is_on}/>"Show where I could score"
-  </label>
-  <p role="status" class="muted" class.sr-only={not @is_on or not hints.is_empty()}>
-    if @is_on and hints.is_empty() {
-      "Nowhere yet, so set something up for a colleague."
-    } else {
-      {hints.map(space => wording.place(space)).join(". ")}
-    }
-  </p>
 }
