@@ -3,14 +3,12 @@ import locale
 import widgets/dialog
 import widgets/relative_time { RelativeTime }
 import widgets/toasts
-import ../../share/designs { Design, plain }
-import ../../share/fabrics { Fabric }
 import ../../share/grids { Space }
 import ../../share/patterns { Pattern }
 import ../../src/quilts { ShownQuilt, ShownSketch }
 import ../../src/sewing { Basket, Note }
-import ./cloth { Swatch }
-import ./cutting { Cutting, Shape }
+import ./cutting { Cutting }
+import ./patch_picker { PatchPicker }
 import ./wording
 
 // `target` is where they mean to sew, and `preview` is what that would finish.
@@ -52,7 +50,7 @@ pub view SewingTable(
         <RelativeTime at={basket.refills_at}/> "."
       </p>
     } else {
-      <Choices palette={quilt.plan.palette} cutting={edit @cutting}/>
+      <PatchPicker palette={quilt.plan.palette} cutting={edit @cutting}/>
       <p class="forecast" class.scoring={not preview.is_empty()} role="status">
         if @occupant is some(first) and first.piece.quilter_id != my_id {
           "{first.quilter} got there first. You keep your patch, so pick another space."
@@ -143,52 +141,4 @@ fn confirmation(finished: [Pattern], my_id: Str) -> Text {
 
 fn haul(patterns: [Pattern], my_id: Str) -> Text {
   "{wording.patterns(patterns.size)} worth {wording.share_of(patterns, my_id)}"
-}
-
-pub view Choices(palette: [Fabric], edit cutting: Cutting) {
-  <ChoiceRow label="Shape">
-    for shape in Shape.all {
-      <Choice
-        name="shape"
-        aria-label={shape.label}
-        design={Cutting { ..@cutting, shape }.design()}
-        checked={shape == @cutting.shape}
-        on.change={@cutting.shape = shape}
-      />
-    }
-  </ChoiceRow>
-  <ChoiceRow label="Color">
-    for fabric in palette {
-      <Choice
-        name="main"
-        aria-label={fabric.label}
-        design={plain(fabric)}
-        checked={fabric == @cutting.main}
-        on.change={@cutting.choose_main(fabric)}
-      />
-    }
-  </ChoiceRow>
-  <ChoiceRow label="With">
-    for fabric in palette {
-      <Choice
-        name="second"
-        aria-label="With {fabric.name}"
-        design={plain(fabric)}
-        checked={fabric == @cutting.second}
-        disabled={@cutting.shape == :square}
-        on.change={@cutting.choose_second(fabric)}
-      />
-    }
-  </ChoiceRow>
-}
-
-view ChoiceRow(label: Str, children: view()) {
-  <div class="choices" role="radiogroup" aria-label={label}>
-    <span class="muted">{label}</span>
-    children()
-  </div>
-}
-
-view Choice(design: Design, ...input) {
-  <div class="choice"><Swatch design={design}/><input type="radio" .../></div>
 }

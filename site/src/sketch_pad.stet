@@ -9,7 +9,7 @@ import ./cloth { PatchShape, unit }
 import ./cutting { Cutting }
 import ./demonstration { SymmetryButtons }
 import ./draft { clashes, Draft, Ground }
-import ./sewing_table { Choices }
+import ./patch_picker { PatchPicker }
 import ./spotlight { Shade }
 import ./wording
 
@@ -75,7 +75,7 @@ pub view SketchPad(
         on.pick={@draft.toggle(value)}
       />
     </div>
-    <Choices palette={plan.palette} cutting={edit @cutting}/>
+    <PatchPicker palette={plan.palette} cutting={edit @cutting}/>
     <p class="advice" role="status">{advice(@drawing, ground)}</p>
     <div class="row">
       <button class="primary">"Pin it"</button>
