@@ -73,15 +73,21 @@ pub view Swatch(design: Design, ...svg) {
   </svg>
 }
 
-pub view BlockShape(grid: Grid, block: Block) {
+pub fn designs_in(grid: Grid) -> Map<Space, Design> {
+  var designs = Map<Space, Design>()
+  for space, piece in grid { designs[space] = piece.design }
+  designs
+}
+
+pub view BlockShape(designs: Map<Space, Design>, block: Block) {
   for space in block.spaces() key space {
-    piece = grid.get(space) else continue
-    <PatchShape design={piece.design} space={space}/>
+    design = designs.get(space) else continue
+    <PatchShape design={design} space={space}/>
   }
 }
 
-// One block by itself.
-pub view BlockPicture(grid: Grid, block: Block) {
+// One block by itself, whether it's sewn or sketched.
+pub view BlockPicture(designs: Map<Space, Design>, block: Block) {
   side = block.size * unit
 
   <svg
@@ -89,7 +95,7 @@ pub view BlockPicture(grid: Grid, block: Block) {
     viewBox="{block.left * unit} {block.top * unit} {side} {side}"
     aria-hidden="true"
   >
-    <BlockShape grid={grid} block={block}/>
+    <BlockShape designs={designs} block={block}/>
   </svg>
 }
 

@@ -1,7 +1,7 @@
 // Shows what a symmetry means.
 import ../../share/grids { Block, Grid }
 import ../../share/symmetry { Symmetry }
-import ./cloth { BlockShape, unit }
+import ./cloth { BlockShape, designs_in, unit }
 
 // The block lifts off the quilt, flips or turns, and lands looking the same.
 pub view Demonstration(grid: Grid, block: Block, symmetry: Symmetry) {
@@ -9,7 +9,7 @@ pub view Demonstration(grid: Grid, block: Block, symmetry: Symmetry) {
 
   <rect class="gap" x={x} y={y} width={side} height={side}/>
   <g class="moving {symmetry.name}">
-    <BlockShape grid={grid} block={block}/>
+    <BlockShape designs={designs_in(grid)} block={block}/>
   </g>
   <svg x={x} y={y} width={side} height={side} viewBox="0 0 16 16">
     <path class="sign-shadow" d={sign(symmetry)}/>

@@ -2,11 +2,12 @@
 import locale
 import widgets/relative_time { RelativeTime }
 import widgets/tabs
-import ../../share/grids { Grid, Space }
+import ../../share/designs { Design }
+import ../../share/grids { Space }
 import ../../share/history { Entry, grid_of, names_in, patterns_of, sketchers_in }
 import ../../share/naming { Name }
 import ../../share/patterns { Pattern }
-import ./cloth { BlockPicture, Swatch }
+import ./cloth { BlockPicture, designs_in, Swatch }
 import ./demonstration { SymmetryButtons }
 import ./scoreboard { Scoreboard }
 import ./spotlight { Spotlight }
@@ -51,7 +52,7 @@ pub view Ledger(
 }
 
 view PatternList(history: [Entry], spotlight: Spotlight?, on.pick: Spotlight) {
-  live grid = grid_of(history)
+  live designs = designs_in(grid_of(history))
   live names = names_in(history)
   live sketchers = sketchers_in(history)
   live newest_first = patterns_of(history).reversed()
@@ -71,7 +72,7 @@ view PatternList(history: [Entry], spotlight: Spotlight?, on.pick: Spotlight) {
     for index, pattern in @newest_first if has_row(index, pattern) key pattern.block {
       <PatternRow
         pattern={pattern}
-        grid={@grid}
+        designs={@designs}
         names={@names}
         sketcher={@sketchers.get(pattern.block)}
         spotlight={spotlight}
@@ -86,7 +87,7 @@ view PatternList(history: [Entry], spotlight: Spotlight?, on.pick: Spotlight) {
 
 view PatternRow(
   pattern: Pattern,
-  grid: Grid,
+  designs: Map<Space, Design>,
   names: Map<Text, Name>,
   sketcher: Name?,
   spotlight: Spotlight?,
@@ -103,7 +104,7 @@ view PatternRow(
       aria-label="Show the {wording.block_at(block)}"
       on.click={on.pick(:pattern(block, pattern.symmetries[0]))}
     >
-      <BlockPicture grid={grid} block={block}/>
+      <BlockPicture designs={designs} block={block}/>
     </button>
     <div>
       <strong>{wording.block_at(block)}</strong>

@@ -1,6 +1,7 @@
 // A quilt's open sketches, and how far each has come.
 import widgets/dialog
-import ../../share/grids { Grid, Piece }
+import ../../share/designs { Design }
+import ../../share/grids { Grid, Space }
 import ../../share/history { grid_of }
 import ../../src/quilts { ShownQuilt, ShownSketch }
 import ../../src/sketching
@@ -15,10 +16,6 @@ pub view SketchList(
   children: view(),
 ) {
   live sewn = grid_of(quilt.history)
-  live drawn = Map.of(
-    quilt.sketched.map((space, design) => (space, Piece { design, quilter_id: "" })),
-    it => it,
-  )
 
   <div class="sketches" tabindex="-1">
     <div class="row"><h2>"Sketches"</h2>children()</div>
@@ -30,7 +27,7 @@ pub view SketchList(
           <SketchRow
             quilt_id={quilt.id}
             sketch={sketch}
-            drawn={@drawn}
+            sketched={quilt.sketched}
             sewn={@sewn}
             on.pick={on.pick(sketch)}
             on.sew={on.sew(sketch)}
@@ -41,7 +38,14 @@ pub view SketchList(
   </div>
 }
 
-view SketchRow(quilt_id: Str, sketch: ShownSketch, drawn: Grid, sewn: Grid, on.pick, on.sew) {
+view SketchRow(
+  quilt_id: Str,
+  sketch: ShownSketch,
+  sketched: Map<Space, Design>,
+  sewn: Grid,
+  on.pick,
+  on.sew,
+) {
   live title = wording.sketch_title(sketch)
   live spaces = sketch.block.spaces()
 
@@ -58,7 +62,7 @@ view SketchRow(quilt_id: Str, sketch: ShownSketch, drawn: Grid, sewn: Grid, on.p
 
   <li>
     <button class="plain picture" aria-label="Show {@title}" on.click={on.pick()}>
-      <BlockPicture grid={drawn} block={sketch.block}/>
+      <BlockPicture designs={sketched} block={sketch.block}/>
     </button>
     <div>
       <strong>{@title}</strong>
