@@ -21,7 +21,6 @@ h1, h2, p, small { overflow-wrap: anywhere }
 h1 { font-size: 2.25rem }
 h2 { font: 600 1.4rem/1.2 var(--font-heading) }
 q { font: italic 1.05rem var(--font-heading) }
-.brand { font-family: var(--font-heading); font-size: 1.2rem; line-height: 1.1 }
 .quilt-cards { display: grid; grid-template-columns: repeat(auto-fill, minmax(min(19rem, 100%), 1fr)); gap: 1.5rem; padding: 0; list-style: none }
 .short-form { max-width: 28rem }
 
@@ -31,14 +30,6 @@ q { font: italic 1.05rem var(--font-heading) }
 .sign-in-again[open] { display: grid; gap: 1rem }
 .sign-in-again > .row { order: -1 }
 .sign-in-again::backdrop { background: var(--background) }
-
-/* Some letters are far wider than its circle. */
-.shell > header .avatar { overflow: hidden }
-
-/* On a tablet, the top bar hasn't room for its links' icons. */
-@media (48rem < width < 64rem) {
-  .shell > header nav svg { display: none }
-}
 
 /* On a phone, a toast at the foot of the window would cover "Sew it in". */
 @media (width < 56rem) {
