@@ -21,6 +21,8 @@ view NameForm(name: account.UserName) {
   // called `name`, and the fieldset gets the refusal.
   fn rename(change: Edit<account.UserName>) { _ = await Server.account.rename(change) }
 
+  // A form's key says which record it edits, so that unsaved typing is only put back into the same
+  // one, as after a reload. This form always edits the reader's own name, so any constant will do.
   <form
     class="card short-form"
     edits={edit @draft}
