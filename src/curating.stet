@@ -48,11 +48,9 @@ export mutation rename(
   quilt.title
 }
 
-// Binding is final, so it's refused if a patch has come that the curator hasn't seen. Patches are
-// only ever added, so their count is enough to tell.
-//
-// Here and in `discard`, `told` is how many open sketches the question said would go. A page from
-// an earlier release doesn't send it.
+// Binding is final, so it's refused if a patch has come that the curator hasn't seen, or if more
+// sketches would go than they were `told` of. Patches are only ever added, so their count is enough
+// to tell.
 export mutation bind(
   _curator: Staff,
   edit db: State,
@@ -62,7 +60,7 @@ export mutation bind(
   dedication: Dedication,
   told: Size? = none,
 ) {
-  claim sketches_lost(old db, db) <= (told else 0)
+  claim lost_sketch_count(old db, db) <= (told else 0)
 
   // The quilt goes to the gallery as it was, with just this label added.
   claim if succeeds {
@@ -79,7 +77,8 @@ export mutation bind(
     fail calls.invalid("There's nothing to bind until someone sews a patch.")
   }
 
-  sketching.drop_open(edit db.sketches, id, told)
+  check_told_of_sketches(db, id, told)
+  sketching.drop_open(edit db.sketches, id)
   quilt.binding = Binding { binder_id: tx.user_id, bound_at: tx.now, dedication }
   db.quilts.put(id, quilt)
 
@@ -95,7 +94,7 @@ export mutation discard(
   id: Text,
   told: Size? = none,
 ) {
-  claim sketches_lost(old db, db) <= (told else 0)
+  claim lost_sketch_count(old db, db) <= (told else 0)
   claim if succeeds { is_closed(old db, db, id) } else { identical(db, old db) }
 
   _ = access.quilt_to_manage(db, tx, id)
@@ -103,11 +102,30 @@ export mutation discard(
     fail calls.invalid("Someone has sewn into this quilt, so it can't be discarded.")
   }
 
-  sketching.drop_open(edit db.sketches, id, told)
+  check_told_of_sketches(db, id, told)
+  sketching.drop_open(edit db.sketches, id)
   db.quilts.remove(id)
 }
 
-spec fn sketches_lost(before: State, after: State) -> Int {
+// `told` is how many open sketches the question said would go, and fewer do no harm. A page from an
+// earlier release doesn't send it.
+fn check_told_of_sketches(db: State, id: Str, told: Size?) {
+  spec doomed = db.sketches.contents().filter((place, it) => place.0 == id and it.ending is none)
+  claim succeeds == (doomed.size() <= (told else 0))
+
+  open = db.sketches.all_with_key(it => it.open, id).keys()
+  if open.size <= (told else 0) { return }
+  if told is none {
+    fail calls.invalid("This page is out of date. Reload it, and try again.")
+  }
+
+  count = open.size.with_noun("open sketch", "open sketches")
+  fail calls.invalid(
+    "Nothing has changed, since the quilt now has {count}. Confirm again to go ahead."
+  )
+}
+
+spec fn lost_sketch_count(before: State, after: State) -> Int {
   before.sketches.contents().filter((place, _) => after.sketches.row(place) is none).size()
 }
 

@@ -86,32 +86,15 @@ export mutation take_down(edit db: State, edit tx: Tx, id: Text, sketch_id: Text
   db.sketches.remove((id, sketch_id))
 }
 
-// For when a quilt is bound or discarded. It's refused if there are more than the curator was told
-// of, and fewer do no harm.
-pub fn drop_open(edit sketches: Sketches, id: Str, told: Size?) {
-  spec doomed = (old sketches).contents().filter((place, it) => place.0 == id and it.ending is none)
-  claim succeeds == (doomed.size() <= (told else 0))
-  claim if fails { identical(sketches, old sketches) }
+// For when a quilt is bound or discarded.
+pub fn drop_open(edit sketches: Sketches, id: Str) {
   claim sketches.has_same_origin(old sketches)
-  claim if succeeds {
-    every place: (Text, Text) {
-      was = (old sketches).row(place)
-      identical(sketches.row(place), if place.0 == id and was?.ending is none { none } else { was })
-    }
+  claim every place: (Text, Text) {
+    was = (old sketches).row(place)
+    identical(sketches.row(place), if place.0 == id and was?.ending is none { none } else { was })
   }
 
   open = sketches.all_with_key(it => it.open, id).keys()
-  if open.size > (told else 0) {
-    if told is none {
-      fail calls.invalid("This page is out of date. Reload it, and try again.")
-    }
-
-    count = open.size.with_noun("open sketch", "open sketches")
-    fail calls.invalid(
-      "Nothing has changed, since the quilt now has {count}. Confirm again to go ahead."
-    )
-  }
-
   for done, place in open {
     invariant sketches.has_same_origin(old sketches)
     invariant every other: (Text, Text) {

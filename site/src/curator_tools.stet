@@ -76,7 +76,7 @@ view BindDialog(quilt: ShownQuilt, on.close) {
       if @empty > 0 {
         <p class="alert warning">"{@empty.with_noun("space", "spaces")} will stay empty."</p>
       }
-      if sketches_lost(quilt) is some(warning) { <p class="alert warning">{warning}</p> }
+      if warning_of_sketches(quilt) is some(warning) { <p class="alert warning">{warning}</p> }
       <div>
         <label>
           "Dedication (optional)"
@@ -105,7 +105,7 @@ view DiscardDialog(quilt: ShownQuilt, on.close) {
       <h2>{@title}</h2>
       <div id="discard-detail" class="stack" aria-live="polite">
         if quilt.history.is_empty() { <p>"Nobody has sewn into it yet."</p> }
-        if sketches_lost(quilt) is some(warning) { <p class="alert warning">{warning}</p> }
+        if warning_of_sketches(quilt) is some(warning) { <p class="alert warning">{warning}</p> }
       </div>
       <footer>
         <button type="button" on.click={on.close()}>"Cancel"</button>
@@ -115,7 +115,7 @@ view DiscardDialog(quilt: ShownQuilt, on.close) {
   </dialog.AlertDialog>
 }
 
-fn sketches_lost(quilt: ShownQuilt) -> Text? {
+fn warning_of_sketches(quilt: ShownQuilt) -> Text? {
   if quilt.sketches.is_empty() { return none }
   "{quilt.sketches.size.with_noun("open sketch", "open sketches")} will be taken down."
 }
