@@ -103,7 +103,7 @@ Nobody can choose a name that another account has, whatever its case, spaces or 
 - That each rule refuses what it should. src/rules.tests breaks them all on purpose.
 
 ## Reading the code
-- share/ has the game, which both sides use. Read designs, grids, symmetry, patterns and drawings.stet in that order. symmetry_proof.stet has only lemmas, and naming.stet says how a name is shown.
+- share/ has the game, which both sides use. Read designs, grids, symmetry, patterns and drawings.stet in that order. symmetry_proof.stet has only lemmas, and shown_name.stet says how a name is shown.
 - src/ is the server. state.stet has what's saved, rules.stet how it may change, and access.stet who may do what. names.stet says when two names are the same, and sewing_proof.stet has only lemmas and what they speak of. No table is private, since every member may see every quilt.
 - site/ is the page, which starts in site/src/app.stet.
 - proofs/ has the proofs that took a long search. `stet prove` writes it.

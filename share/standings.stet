@@ -1,13 +1,13 @@
 // Each quilter's score in one quilt.
 import fields
 import ./history { Entry, names_in, patterns_of }
-import ./naming { Name }
 import ./patterns { Pattern }
+import ./shown_name { ShownName }
 
 pub data Standing {
   key id: Text,
   place: Int = 1,
-  name: Name,
+  name: ShownName,
   patches: Int,
   patterns: Int,
   points: Int,
@@ -61,7 +61,7 @@ spec fn only_points_matter(listed: [Standing]) -> Bool {
   }
 }
 
-fn totals_of(history: [Entry], scored: [Pattern], id: Str, name: Name) -> Standing {
+fn totals_of(history: [Entry], scored: [Pattern], id: Str, name: ShownName) -> Standing {
   proved require identical(scored, history.flat_map(entry => entry.patterns))
   claim result.id == id and result.name == name and adds_up(history, result)
 

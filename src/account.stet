@@ -1,14 +1,14 @@
 // Signing in, and a user's own account.
 import calls { Edit }
 import server/backend { Password, Session, User }
-import ../share/naming { Name }
+import ../share/shown_name { ShownName }
 import ./names
 import ./roles { Role }
 import ./state { database, State }
 
 pub type UserName = state.UserName
 
-pub fn name_of(db: State, user_id: Str) -> Name { Name(db.names.get(user_id) else "") }
+pub fn name_of(db: State, user_id: Str) -> ShownName { ShownName(db.names.get(user_id) else "") }
 
 // Refuses a name that this account may not be given. Keeping the one that it has, letter for
 // letter, takes nothing from anyone, even if an earlier release let someone else have it too.
@@ -41,7 +41,7 @@ pub fn check_name(db: State, user_id: Str, name: Str) {
 }
 
 export query my_id(user: User, _db: State) -> Text { user.id }
-export query my_name(user: User, db: State) -> Name { name_of(db, user.id) }
+export query my_name(user: User, db: State) -> ShownName { name_of(db, user.id) }
 
 export mutation rename(user: User, edit db: State, name: Edit<UserName>) -> UserName {
   new_name = name.over(db.names.get(user.id) else panic("every account has a name"))

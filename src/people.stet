@@ -8,7 +8,7 @@ import calls { Seen }
 import server/backend { After, Staff, Tx }
 import server/members
 import server/password_reset
-import ../share/naming { Name }
+import ../share/shown_name { ShownName }
 import ./account
 import ./account { UserName }
 import ./account_mail
@@ -35,7 +35,7 @@ pub fn add_first_admin() {
 
 pub data Person {
   key id: Text,
-  name: Name,
+  name: ShownName,
   email: Text,
   role: Role,
   is_invited: Bool,

@@ -3,9 +3,9 @@ import server/backend { User }
 import ../share/designs { Design }
 import ../share/grids { Block, Piece, Space }
 import ../share/history { EndedSketch, Entry, patterns_of }
-import ../share/naming { Name }
 import ../share/patterns { Pattern }
 import ../share/plans { Plan, Title }
+import ../share/shown_name { ShownName }
 import ../share/standings { Standing, standings }
 import ./access
 import ./account
@@ -15,7 +15,7 @@ pub data ShownQuilt {
   key id: Text,
   title: Title,
   plan: Plan,
-  curator: Name,
+  curator: ShownName,
   started_at: Moment,
   label: Label?,
   history: List<Entry>,
@@ -28,14 +28,14 @@ pub data ShownQuilt {
 pub data ShownSketch {
   key id: Text,
   author_id: Text,
-  author: Name,
+  author: ShownName,
   block: Block,
   worth: Int,
   may_take_down: Bool,
 }
 
 // A quilt gets its label when it's bound.
-pub data Label { binder: Name, bound_at: Moment, dedication: Text }
+pub data Label { binder: ShownName, bound_at: Moment, dedication: Text }
 
 // As much of a quilt as a list needs.
 pub data Summary {

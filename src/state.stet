@@ -7,9 +7,9 @@ import server/store
 import ../share/designs { Design }
 import ../share/drawings { Drawing, Outcome }
 import ../share/grids { Block, Grid, Piece, Space }
-import ../share/naming
 import ../share/patterns { Pattern }
 import ../share/plans { Dedication, Plan, Title }
+import ../share/shown_name
 import ./names
 import ./roles { Role }
 import ./rules
@@ -20,7 +20,7 @@ pub type UserName = Text
 
 // This isn't in UserName's `where`, so that a name that an earlier release saved can still be read
 // and changed.
-pub fn can_reorder_its_line(name: Str) -> Bool { name.chars.any(naming.runs_on) }
+pub fn can_reorder_its_line(name: Str) -> Bool { name.chars.any(shown_name.is_direction_control) }
 
 // This isn't a unique index. Names from an earlier release may be shared, and so may the two in
 // names.stet that the server gives out.

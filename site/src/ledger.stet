@@ -5,8 +5,8 @@ import widgets/tabs
 import ../../share/designs { Design }
 import ../../share/grids { Space }
 import ../../share/history { Entry, grid_of, names_in, patterns_of, sketchers_in }
-import ../../share/naming { Name }
 import ../../share/patterns { Pattern }
+import ../../share/shown_name { ShownName }
 import ./cloth { BlockPicture, designs_in, Swatch }
 import ./demonstration { SymmetryButtons }
 import ./scoreboard { Scoreboard }
@@ -88,8 +88,8 @@ view PatternList(history: [Entry], spotlight: Spotlight?, on.pick: Spotlight) {
 view PatternRow(
   pattern: Pattern,
   designs: Map<Space, Design>,
-  names: Map<Text, Name>,
-  sketcher: Name?,
+  names: Map<Text, ShownName>,
+  sketcher: ShownName?,
   spotlight: Spotlight?,
   on.pick: Spotlight,
 ) {

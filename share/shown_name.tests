@@ -69,7 +69,7 @@ fn letters(text: Str) -> List<Char> {
 
 fn check_shown(picks: [Int]) {
   spelling = picks.map(pick => "{samples[pick % samples.size].0}").join("")
-  shown: Text = "{Name(spelling)}"
+  shown: Text = "{ShownName(spelling)}"
   expect keeps_to_itself(shown) and letters(shown) == letters(spelling)
 }
 
@@ -85,5 +85,5 @@ test "nor can any name of two characters" {
 
 test "a name that's all left to right is shown just as it's spelled" {
   spelling: Text = each("Ann", "Bo 1", "Zoë (HR)", "李明", "रानी")
-  expect "{Name(spelling)}" == spelling
+  expect "{ShownName(spelling)}" == spelling
 }

@@ -1,20 +1,21 @@
-// A person's name, and how it's shown without disturbing what's beside it.
+// How a person's name is shown without disturbing what's beside it. src/names.stet says which names
+// are accepted, and when a name has which type.
 
 // Writing one in a string or in markup goes through `text`. `Text(name)` is its spelling, which is
 // for comparing or editing it.
-pub type Name = distinct Text
+pub type ShownName = distinct Text
 
 // A browser lays out what's between these in its own direction, as if it were one word of the line.
 // They're characters and not a <bdi>, so that they also work in a question, a toast or a refusal.
 const isolate = "\u{2068}"
 const end_of_isolate = "\u{2069}"
 
-pub Name is Shown {
+pub ShownName is Shown {
   fn text(self) -> Text {
     // Whatever could end the isolate early, or keep it from ending, goes first.
     var tamed = ""
     for c in Str(self).chars {
-      if not runs_on(c) {
+      if not is_direction_control(c) {
         tamed.push_char(if ends_a_paragraph(c) { ' ' } else { c })
       }
     }
@@ -25,7 +26,9 @@ pub Name is Shown {
 
 // Unicode's embeddings, overrides and isolates, whose effect on the direction of writing runs on
 // past a name's end.
-pub fn runs_on(c: Char) -> Bool { c is '\u{202a}'..='\u{202e}' | '\u{2066}'..='\u{2069}' }
+pub fn is_direction_control(c: Char) -> Bool {
+  c is '\u{202a}'..='\u{202e}' | '\u{2066}'..='\u{2069}'
+}
 
 fn ends_a_paragraph(c: Char) -> Bool {
   c is '\n' | '\r' | '\u{1c}'..='\u{1e}' | '\u{85}' | '\u{2029}'
