@@ -2,50 +2,18 @@
 import calls { Edit }
 import server/backend { Password, Session, User }
 import ../share/shown_name { ShownName }
-import ./names
+import ./names { UserName }
 import ./roles { Role }
 import ./state { database, State }
 
-pub type UserName = state.UserName
-
 pub fn name_of(db: State, user_id: Str) -> ShownName { ShownName(db.names.get(user_id) else "") }
-
-// Refuses a name that this account may not be given. Keeping the one that it has, letter for
-// letter, takes nothing from anyone, even if an earlier release let someone else have it too.
-pub fn check_name(db: State, user_id: Str, name: Str) {
-  spec is_free = every id: Text {
-    if id != user_id and db.names.row(id) is some(theirs) { names.key(theirs) != names.key(name) }
-  }
-
-  claim succeeds
-    == (not state.can_reorder_its_line(name)
-      and names.is_readable(name)
-      and names.key(name) != names.key(names.cleared)
-      and (is_free or db.names.row(user_id) == name))
-
-  if state.can_reorder_its_line(name) {
-    fail calls.invalid("That name has a hidden character. Type it afresh.", field: "name")
-  }
-
-  if not names.is_readable(name) {
-    fail calls.invalid("A name needs a letter or a digit that people can see.", field: "name")
-  }
-
-  if names.key(name) == names.key(names.cleared) {
-    fail calls.invalid("That name is kept for people who have left.", field: "name")
-  }
-
-  if db.names.get(user_id) != name and db.is_anothers_name(user_id, name) {
-    fail calls.invalid("Someone else already has that name.", field: "name")
-  }
-}
 
 export query my_id(user: User, _db: State) -> Text { user.id }
 export query my_name(user: User, db: State) -> ShownName { name_of(db, user.id) }
 
 export mutation rename(user: User, edit db: State, name: Edit<UserName>) -> UserName {
   new_name = name.over(db.names.get(user.id) else panic("every account has a name"))
-  check_name(db, user.id, new_name)
+  names.check(db, user.id, new_name)
   db.names.put(user.id, new_name)
   new_name
 }

@@ -13,8 +13,9 @@ import ./account
 import ./helpers/accounts { names_listed, refusal, rename, renaming, signed_in, taken }
 import ./helpers/quilting { pin_one, sew_one, small_plan, start_quilt }
 import ./main { play }
+import ./names { UserName }
 import ./quilts
-import ./state { Binding, Patch, Quilt, Score, store_options, UserName }
+import ./state { Binding, Patch, Quilt, Score, store_options }
 
 with scenarios
 

@@ -43,8 +43,8 @@ test "each form shows why a name is refused, at its field" {
   })
 }
 
-// After U+202E, a browser draws the rest of the line backwards, so "Ann +18" would read as 81.
-test "nobody takes a name that would turn round the points beside it" {
+// U+202E is an override, and U+2067 an isolate.
+test "a new name with one of Unicode's direction controls is refused" {
   play(() => {
     ann = joined("Ann")
     tab = ann.open_tab("/account")

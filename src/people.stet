@@ -10,9 +10,8 @@ import server/members
 import server/password_reset
 import ../share/shown_name { ShownName }
 import ./account
-import ./account { UserName }
 import ./account_mail
-import ./names
+import ./names { UserName }
 import ./roles
 import ./roles { Role }
 import ./state { database, State }
@@ -79,7 +78,7 @@ Invitation is backend.Change {
 
     // Only now is it known whether they were already invited. A refusal undoes all of the above,
     // including the mail.
-    account.check_name(db, member.id, @name)
+    names.check(db, member.id, @name)
     db.names.put(member.id, @name)
   }
 }

@@ -5,9 +5,9 @@ import server/saved_state { Tx }
 import ../share/grids { Space }
 import ../share/patterns { pattern_in, patterns_around }
 import ./days
-import ./names
+import ./names { UserName }
 import ./roles { Role }
-import ./state { can_reorder_its_line, Ending, Patch, Quilt, Sketch, State, UserName }
+import ./state { Ending, Patch, Quilt, Sketch, State }
 
 // ## Names
 
@@ -37,7 +37,7 @@ pub fn curators_name_others(before: State, after: State, tx: Tx) -> Bool {
 pub fn names_keep_to_themselves(before: State, after: State) -> Bool {
   after.names.all_changes(before.names, (_, _, new_name) => {
     name = new_name else return true
-    not can_reorder_its_line(name)
+    not names.has_direction_control(name)
   })
 }
 

@@ -9,18 +9,9 @@ import ../share/drawings { Drawing, Outcome }
 import ../share/grids { Block, Grid, Piece, Space }
 import ../share/patterns { Pattern }
 import ../share/plans { Dedication, Plan, Title }
-import ../share/shown_name
-import ./names
+import ./names { UserName }
 import ./roles { Role }
 import ./rules
-
-// A form shows the message that follows each `where`.
-pub type UserName = Text
-  where not it.is_blank() and it.char_count() <= 100, "Enter a name of up to 100 characters."
-
-// This isn't in UserName's `where`, so that a name that an earlier release saved can still be read
-// and changed.
-pub fn can_reorder_its_line(name: Str) -> Bool { name.chars.any(shown_name.is_direction_control) }
 
 // This isn't a unique index. Names from an earlier release may be shared, and so may the two in
 // names.stet that the server gives out.
@@ -30,6 +21,7 @@ pub NameIndexes is store.Indexes<Text, UserName> {
   fn add_keys(edit self, _id: Text, name: UserName) { @by_key.add(names.key(name)) }
 }
 
+// A form shows the message that follows the `where`.
 pub type Note = Text where it.char_count() <= 140, "Keep your note to 140 characters."
 
 pub data Quilt {

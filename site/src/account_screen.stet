@@ -3,6 +3,7 @@ import calls { Edit }
 import editing { Draft }
 import widgets/toasts
 import ../../src/account
+import ../../src/names { UserName }
 import ./layout { Field, Shell }
 
 view AccountScreen() at "/account" in Shell {
@@ -14,12 +15,12 @@ view AccountScreen() at "/account" in Shell {
   <PasswordForm/>
 }
 
-view NameForm(name: account.UserName) {
+view NameForm(name: UserName) {
   var draft = Draft.of(name)
 
   // A refusal that names the Edit's own parameter is shown at the form's end. So here that isn't
   // called `name`, and the fieldset gets the refusal.
-  fn rename(change: Edit<account.UserName>) { _ = await Server.account.rename(change) }
+  fn rename(change: Edit<UserName>) { _ = await Server.account.rename(change) }
 
   // A form's key says which record it edits, so that unsaved typing is only put back into the same
   // one, as after a reload. This form always edits the reader's own name, so any constant will do.

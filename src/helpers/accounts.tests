@@ -7,6 +7,7 @@ import server/scenarios {
   Checkpoint, TestClient, anonymous, as_user, becomes_true, checkpoint, last_as_reply,
 }
 import ../account
+import ../names { UserName }
 import ../people
 import ../reset
 import ../roles { Role }
@@ -51,7 +52,7 @@ pub fn names_listed(staff: TestClient) -> List<Text> {
 
 pub fn name_of(member: TestClient) -> Text { Text(member.send(Server.account.my_name())) }
 
-pub fn renaming(member: TestClient, name: Str) -> ExportCall<account.UserName> {
+pub fn renaming(member: TestClient, name: Str) -> ExportCall<UserName> {
   Server.account.rename(Edit.of(name_of(member), name))
 }
 
