@@ -1,5 +1,6 @@
 // The rules of the game, which `State.rules` applies to every change. Each compares the saved rows
-// as they were before the change with how they are after it.
+// as they were before the change with how they are after it. They're in the order of the list in
+// state_rules.stet, which has each one's sentence.
 import tzdata
 import server/saved_state { Tx }
 import ../share/grids { Space }
@@ -10,14 +11,6 @@ import ./roles { Role }
 import ./state { Ending, Patch, Quilt, Sketch, State }
 
 // ## Names
-
-// An account gets its first name as it's made. An admin who is added at the start passes too, since
-// that change counts as their own.
-pub fn curators_add_people(before: State, after: State, tx: Tx) -> Bool {
-  after.names.all_changes(before.names, (_, old_name, _) => {
-    old_name is not none or tx.role >= Role.curator.rank()
-  })
-}
 
 pub fn credited_names_stay(before: State, after: State, tx: Tx) -> Bool {
   after.names.all_changes(before.names, (id, old_name, new_name) => {
@@ -34,7 +27,7 @@ pub fn curators_name_others(before: State, after: State, tx: Tx) -> Bool {
   })
 }
 
-pub fn names_keep_to_themselves(before: State, after: State) -> Bool {
+pub fn names_have_no_direction_controls(before: State, after: State) -> Bool {
   after.names.all_changes(before.names, (_, _, new_name) => {
     name = new_name else return true
     not names.has_direction_control(name)
@@ -66,6 +59,24 @@ pub fn cleared_name_is_reserved(before: State, after: State, tx: Tx) -> Bool {
   })
 }
 
+// An account gets its first name as it's made. An admin who is added at the start passes too, since
+// that change counts as their own.
+pub fn curators_add_people(before: State, after: State, tx: Tx) -> Bool {
+  after.names.all_changes(before.names, (_, old_name, _) => {
+    old_name is not none or tx.role >= Role.curator.rank()
+  })
+}
+
+// Apart from clearing a name, others can set one only until its owner accepts their invitation. A
+// name is only removed along with its account.
+pub fn names_follow_accounts(before: State, after: State, tx: Tx) -> Bool {
+  after.names.all_changes(before.names, (id, _, new_name) => {
+    account = tx.members.get(id)
+    if new_name is none { return account is none }
+    id == tx.user_id or account?.invited == true or is_clearing(tx, id, new_name)
+  })
+}
+
 // An admin who is added as the server starts doesn't choose their name.
 fn is_new_admin(tx: Tx, id: Str, old_name: UserName?, name: Str) -> Bool {
   old_name is none
@@ -78,16 +89,6 @@ fn is_clearing(tx: Tx, id: Str, new_name: UserName?) -> Bool {
   new_name == names.cleared
     and tx.role >= Role.admin.rank()
     and tx.members.get(id)?.disabled == true
-}
-
-// Apart from clearing a name, others can set one only until its owner accepts their invitation. A
-// name is only removed along with its account.
-pub fn names_follow_accounts(before: State, after: State, tx: Tx) -> Bool {
-  after.names.all_changes(before.names, (id, _, new_name) => {
-    account = tx.members.get(id)
-    if new_name is none { return account is none }
-    id == tx.user_id or account?.invited == true or is_clearing(tx, id, new_name)
-  })
 }
 
 // ## Quilts
@@ -124,24 +125,6 @@ fn is_in_charge(tx: Tx, quilt: Quilt) -> Bool {
   tx.role >= if quilt.curator_id == tx.user_id { Role.curator.rank() } else { Role.admin.rank() }
 }
 
-pub fn bindings_are_signed(before: State, after: State, tx: Tx) -> Bool {
-  after.quilts.all_new_values(
-    before.quilts,
-    quilt => quilt.binding,
-    new_binding => {
-      binding = new_binding else return true
-      binding.binder_id == tx.user_id and binding.bound_at == tx.now
-    },
-  )
-}
-
-// `patches_stay` sees to it that the patch isn't removed later.
-pub fn bound_quilts_have_patches(before: State, after: State) -> Bool {
-  after.quilts.all_changes(before.quilts, (id, _, _) => {
-    not is_bound(after, id) or after.patches.count_under(id) > 0
-  })
-}
-
 pub fn bound_quilts_stay(before: State, after: State) -> Bool {
   after.quilts.all_old_rows(before.quilts, quilt => quilt.binding is none)
     and after.patches.all_changes(before.patches, ((id, _), _, _) => not is_bound(before, id))
@@ -151,6 +134,17 @@ pub fn bound_quilts_stay(before: State, after: State) -> Bool {
 
 fn is_bound(db: State, id: Str) -> Bool {
   db.quilts.get(id) is some(quilt) and quilt.binding is not none
+}
+
+pub fn bindings_are_signed(before: State, after: State, tx: Tx) -> Bool {
+  after.quilts.all_new_values(
+    before.quilts,
+    quilt => quilt.binding,
+    new_binding => {
+      binding = new_binding else return true
+      binding.binder_id == tx.user_id and binding.bound_at == tx.now
+    },
+  )
 }
 
 pub fn sewn_quilts_stay(before: State, after: State) -> Bool {
@@ -178,14 +172,6 @@ pub fn quilters_are_signed_in(before: State, after: State) -> Bool {
   all_new_patches(before, after, (_, _, _, patch) => patch.quilter_id != "")
 }
 
-// Patches that come in one change take the next numbers, one each, which gives them their order.
-pub fn patches_are_numbered(before: State, after: State) -> Bool {
-  all_new_patches(before, after, (id, _, space, patch) => {
-    before.patches.count_under(id) < patch.number <= after.patches.count_under(id)
-      and all_sewn_with(before, after, id, space, (_, other) => other.number != patch.number)
-  })
-}
-
 pub fn patches_fit(before: State, after: State) -> Bool {
   all_new_patches(before, after, (_, quilt, space, patch) => {
     space.is_inside(quilt.plan) and patch.design.is_made_of(quilt.plan.palette)
@@ -195,6 +181,14 @@ pub fn patches_fit(before: State, after: State) -> Bool {
 pub fn within_allowance(before: State, after: State) -> Bool {
   all_new_patches(before, after, (id, quilt, _, patch) => {
     after.sewn_on(id, patch.quilter_id, patch.day) <= quilt.plan.allowance
+  })
+}
+
+// Patches that come in one change take the next numbers, one each, which gives them their order.
+pub fn patches_are_numbered(before: State, after: State) -> Bool {
+  all_new_patches(before, after, (id, _, space, patch) => {
+    before.patches.count_under(id) < patch.number <= after.patches.count_under(id)
+      and all_sewn_with(before, after, id, space, (_, other) => other.number != patch.number)
   })
 }
 
@@ -283,28 +277,11 @@ pub fn two_sketches_each(before: State, after: State) -> Bool {
   all_new_sketches(before, after, (id, sketch) => after.open_by(id, sketch.author_id) <= 2)
 }
 
-// `is_allowed` is given the quilt's id first.
-fn all_new_sketches(before: State, after: State, is_allowed: fn(Text, Sketch) -> Bool) -> Bool {
-  after.sketches.all_changes(before.sketches, ((id, _), old_sketch, new_sketch) => {
-    (none, some(sketch)) = (old_sketch, new_sketch) else return true
-    is_allowed(id, sketch)
-  })
-}
-
 pub fn sketches_stay(before: State, after: State) -> Bool {
   after.sketches.all_changes(before.sketches, (_, old_sketch, new_sketch) => {
     was = old_sketch else return true
     now = new_sketch else return was.ending is none
     was.ending is none and was.author_id == now.author_id and was.drawing == now.drawing
-  })
-}
-
-// This covers binding and discarding too, which only the same curator or an admin can do.
-pub fn authors_take_down(before: State, after: State, tx: Tx) -> Bool {
-  after.sketches.all_changes(before.sketches, ((id, _), old_sketch, new_sketch) => {
-    (some(sketch), none) = (old_sketch, new_sketch) else return true
-    sketch.author_id == tx.user_id
-      or (before.quilts.get(id) is some(quilt) and is_in_charge(tx, quilt))
   })
 }
 
@@ -329,27 +306,45 @@ pub fn endings_are_true(before: State, after: State) -> Bool {
   })
 }
 
+// This covers binding and discarding too, which only the same curator or an admin can do.
+pub fn authors_take_down(before: State, after: State, tx: Tx) -> Bool {
+  after.sketches.all_changes(before.sketches, ((id, _), old_sketch, new_sketch) => {
+    (some(sketch), none) = (old_sketch, new_sketch) else return true
+    sketch.author_id == tx.user_id
+      or (before.quilts.get(id) is some(quilt) and is_in_charge(tx, quilt))
+  })
+}
+
+// `is_allowed` is given the quilt's id first.
+fn all_new_sketches(before: State, after: State, is_allowed: fn(Text, Sketch) -> Bool) -> Bool {
+  after.sketches.all_changes(before.sketches, ((id, _), old_sketch, new_sketch) => {
+    (none, some(sketch)) = (old_sketch, new_sketch) else return true
+    is_allowed(id, sketch)
+  })
+}
+
+fn has_room(db: State, id: Str, sketch: Sketch) -> Bool {
+  claim result == any space: Space {
+    sketch.drawing.designs.has(space) and db.patches.row((id, space)) is none
+  }
+
+  sketch.drawing.designs.any((space, _) => not db.patches.has((id, space)))
+}
+
+// ## Invariants
+
+// `patches_stay` sees to it that the patch isn't removed later.
+pub fn bound_quilts_have_patches(before: State, after: State) -> Bool {
+  after.quilts.all_changes(before.quilts, (id, _, _) => {
+    not is_bound(after, id) or after.patches.count_under(id) > 0
+  })
+}
+
 pub fn new_sketches_can_be_finished(before: State, after: State) -> Bool {
   after.sketches.all_changes(before.sketches, (place, _, new_sketch) => {
     sketch = new_sketch else return true
     is_ended_or_sound(after, place, sketch)
   })
-}
-
-pub fn all_sketches_can_be_finished(db: State) -> Bool {
-  claim if result { db.is_valid() }
-
-  for row in db.sketches.all() {
-    invariant every place: (Text, Text) {
-      if not _rest.rows_left().has(place) and db.open_sketch(place) is some(sketch) {
-        db.fits_patches(place.0, sketch.drawing) and db.fits_others(place, sketch.drawing)
-      }
-    }
-
-    if not is_ended_or_sound(db, row.key(), row.value()) { return false }
-  }
-
-  true
 }
 
 fn is_ended_or_sound(db: State, place: (Text, Text), sketch: Sketch) -> Bool {
@@ -409,10 +404,18 @@ fn has_no_stray_sketch(db: State, id: Str) -> Bool {
   (db.quilts.has(id) and not is_bound(db, id)) or db.open_sketches(id).is_empty()
 }
 
-fn has_room(db: State, id: Str, sketch: Sketch) -> Bool {
-  claim result == any space: Space {
-    sketch.drawing.designs.has(space) and db.patches.row((id, space)) is none
+pub fn all_sketches_can_be_finished(db: State) -> Bool {
+  claim if result { db.is_valid() }
+
+  for row in db.sketches.all() {
+    invariant every place: (Text, Text) {
+      if not _rest.rows_left().has(place) and db.open_sketch(place) is some(sketch) {
+        db.fits_patches(place.0, sketch.drawing) and db.fits_others(place, sketch.drawing)
+      }
+    }
+
+    if not is_ended_or_sound(db, row.key(), row.value()) { return false }
   }
 
-  sketch.drawing.designs.any((space, _) => not db.patches.has((id, space)))
+  true
 }

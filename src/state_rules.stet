@@ -1,4 +1,6 @@
-// The list of rules that every change has to pass.
+// The list of rules that every change has to pass. Each has a sentence, which the log gives if it's
+// broken, and a check. To find a rule's check in rules.stet, or its tests in rules.tests, search
+// for the check's name. All three files have the same headings, in the same order.
 part of state
 
 pub State is saved_state.Stored {
@@ -12,43 +14,45 @@ pub State is saved_state.Stored {
     // A new table won't compile until it's listed here, as a reminder to give it rules.
     State { names: _, quilts: _, patches: _, scores: _, notes: _, sketches: _ } = after
 
-    kept_credits = tx.keeps_rule(
+    // ## Names
+
+    credited_names_stay = tx.keeps_rule(
       "a name in a quilt stays, and only its owner changes it",
       rules.credited_names_stay(before, after, tx),
     )
-    proved require kept_credits
+    proved require credited_names_stay
 
-    kept_namers = tx.keeps_rule(
+    curators_name_others = tx.keeps_rule(
       "only a curator can set someone else's name",
       rules.curators_name_others(before, after, tx),
     )
-    proved require kept_namers
+    proved require curators_name_others
 
-    kept_lines = tx.keeps_rule(
-      "a name can't reorder the text beside it",
-      rules.names_keep_to_themselves(before, after),
+    names_have_no_direction_controls = tx.keeps_rule(
+      "a name has no direction control",
+      rules.names_have_no_direction_controls(before, after),
     )
-    proved require kept_lines
+    proved require names_have_no_direction_controls
 
-    kept_letters =
+    names_are_readable =
       tx.keeps_rule("a name has a visible letter or digit", rules.names_are_readable(before, after))
-    proved require kept_letters
+    proved require names_are_readable
 
-    kept_identities = tx.keeps_rule(
+    names_are_not_taken = tx.keeps_rule(
       "nobody takes a name that another account has",
       rules.names_are_not_taken(before, after, tx),
     )
-    proved require kept_identities
+    proved require names_are_not_taken
 
-    kept_reserve = tx.keeps_rule(
+    cleared_name_is_reserved = tx.keeps_rule(
       "nobody chooses the name of a former quilter",
       rules.cleared_name_is_reserved(before, after, tx),
     )
-    proved require kept_reserve
+    proved require cleared_name_is_reserved
 
-    kept_door =
+    curators_add_people =
       tx.keeps_rule("nobody lets themselves in", rules.curators_add_people(before, after, tx))
-    proved require kept_door
+    proved require curators_add_people
 
     // This one depends on what the library does to accounts, which a proof can't follow.
     tx.guard_rule(
@@ -56,139 +60,152 @@ pub State is saved_state.Stored {
       rules.names_follow_accounts(before, after, tx),
     )
 
-    kept_starters =
-      tx.keeps_rule("only a curator starts a quilt", rules.curators_start(before, after, tx))
-    proved require kept_starters
+    // ## Quilts
 
-    kept_starts = tx.keeps_rule(
+    curators_start =
+      tx.keeps_rule("only a curator starts a quilt", rules.curators_start(before, after, tx))
+    proved require curators_start
+
+    starts_are_real = tx.keeps_rule(
       "a quilt starts now, in a time zone that exists",
       rules.starts_are_real(before, after, tx),
     )
-    proved require kept_starts
+    proved require starts_are_real
 
-    kept_plans = tx.keeps_rule("a quilt's terms never change", rules.terms_stay(before, after))
-    proved require kept_plans
+    terms_stay = tx.keeps_rule("a quilt's terms never change", rules.terms_stay(before, after))
+    proved require terms_stay
 
-    kept_managers = tx.keeps_rule(
+    curators_manage = tx.keeps_rule(
       "only its curator or an admin changes a quilt",
       rules.curators_manage(before, after, tx),
     )
-    proved require kept_managers
+    proved require curators_manage
 
-    kept_gallery =
+    bound_quilts_stay =
       tx.keeps_rule("a bound quilt never changes", rules.bound_quilts_stay(before, after))
-    proved require kept_gallery
+    proved require bound_quilts_stay
 
-    kept_bindings = tx.keeps_rule(
+    bindings_are_signed = tx.keeps_rule(
       "a binding says who bound the quilt, and when",
       rules.bindings_are_signed(before, after, tx),
     )
-    proved require kept_bindings
+    proved require bindings_are_signed
 
-    kept_work =
+    sewn_quilts_stay =
       tx.keeps_rule("a quilt with a patch isn't discarded", rules.sewn_quilts_stay(before, after))
-    proved require kept_work
+    proved require sewn_quilts_stay
 
-    kept_patches =
+    // ## Patches
+
+    patches_stay =
       tx.keeps_rule("the first to sew into a space keeps it", rules.patches_stay(before, after))
-    proved require kept_patches
+    proved require patches_stay
 
-    kept_signatures = tx.keeps_rule(
+    patches_are_signed = tx.keeps_rule(
       "a patch has its quilter's name and today's date",
       rules.patches_are_signed(before, after, tx),
     )
-    proved require kept_signatures
+    proved require patches_are_signed
 
     // A proof doesn't know that a `User` has an id.
     tx.guard_rule("only someone who is signed in sews", rules.quilters_are_signed_in(before, after))
 
-    kept_fit = tx.keeps_rule("a patch fits its quilt", rules.patches_fit(before, after))
-    proved require kept_fit
+    patches_fit = tx.keeps_rule("a patch fits its quilt", rules.patches_fit(before, after))
+    proved require patches_fit
 
-    kept_allowances =
+    within_allowance =
       tx.keeps_rule("nobody goes over their allowance", rules.within_allowance(before, after))
-    proved require kept_allowances
+    proved require within_allowance
 
-    kept_numbers = tx.keeps_rule(
+    patches_are_numbered = tx.keeps_rule(
       "patches are numbered in the order of sewing",
       rules.patches_are_numbered(before, after),
     )
-    proved require kept_numbers
+    proved require patches_are_numbered
 
-    kept_notes =
+    // ## Notes
+
+    notes_are_genuine =
       tx.keeps_rule("nobody tampers with a note", rules.notes_are_genuine(before, after, tx))
-    proved require kept_notes
+    proved require notes_are_genuine
 
-    kept_scores = tx.keeps_rule("a score never changes", rules.scores_stay(before, after))
-    proved require kept_scores
+    // ## Scores
 
-    kept_earnings =
+    scores_stay = tx.keeps_rule("a score never changes", rules.scores_stay(before, after))
+    proved require scores_stay
+
+    scores_are_earned =
       tx.keeps_rule("only a newly finished pattern scores", rules.scores_are_earned(before, after))
-    proved require kept_earnings
+    proved require scores_are_earned
 
-    kept_patterns = tx.keeps_rule("no pattern is missed", rules.no_pattern_is_missed(before, after))
-    proved require kept_patterns
+    no_pattern_is_missed =
+      tx.keeps_rule("no pattern is missed", rules.no_pattern_is_missed(before, after))
+    proved require no_pattern_is_missed
 
-    kept_authors =
+    // ## Sketches
+
+    sketches_are_signed =
       tx.keeps_rule("nobody pins in another's name", rules.sketches_are_signed(before, after, tx))
-    proved require kept_authors
+    proved require sketches_are_signed
 
     tx.guard_rule("only someone who is signed in pins", rules.authors_are_signed_in(before, after))
 
-    kept_drawings = tx.keeps_rule(
+    sketches_fit = tx.keeps_rule(
       "a sketch is a whole, symmetric block that fits its quilt",
       rules.sketches_fit(before, after),
     )
-    proved require kept_drawings
+    proved require sketches_fit
 
-    kept_pairs = tx.keeps_rule(
+    two_sketches_each = tx.keeps_rule(
       "nobody has over two sketches open in a quilt",
       rules.two_sketches_each(before, after),
     )
-    proved require kept_pairs
+    proved require two_sketches_each
 
-    kept_sketches = tx.keeps_rule(
+    sketches_stay = tx.keeps_rule(
       "a sketch isn't edited, and one that has ended never changes",
       rules.sketches_stay(before, after),
     )
-    proved require kept_sketches
+    proved require sketches_stay
 
-    kept_endings = tx.keeps_rule(
+    endings_are_true = tx.keeps_rule(
       "only the patch that finishes or spoils a sketch ends it",
       rules.endings_are_true(before, after),
     )
-    proved require kept_endings
+    proved require endings_are_true
 
-    kept_pins = tx.keeps_rule(
+    authors_take_down = tx.keeps_rule(
       "only its author, its quilt's curator or an admin takes down a sketch",
       rules.authors_take_down(before, after, tx),
     )
-    proved require kept_pins
+    proved require authors_take_down
   }
+
+  // ## Invariants
 
   // This runs after the rules. A new release also runs it on all the rows that it starts with.
   fn invariants(before: State, after: State, edit checks: saved_state.Checks) {
-    kept_exhibits =
+    bound_quilts_have_patches =
       checks.keeps_rule("a bound quilt has a patch", rules.bound_quilts_have_patches(before, after))
-    proved require kept_exhibits
+    proved require bound_quilts_have_patches
 
-    kept_prospects = checks.keeps_rule(
+    new_sketches_can_be_finished = checks.keeps_rule(
       "a sketch starts out agreeing with the quilt and its sketches",
       rules.new_sketches_can_be_finished(before, after),
     )
-    proved require kept_prospects
+    proved require new_sketches_can_be_finished
 
-    kept_agreement = checks.keeps_rule(
+    no_ending_is_missed = checks.keeps_rule(
       "a sketch doesn't stay open once it's finished or spoiled",
       rules.no_ending_is_missed(before, after),
     )
-    proved require kept_agreement
+    proved require no_ending_is_missed
 
-    kept_frames = checks.keeps_rule(
+    open_sketches_have_open_quilts = checks.keeps_rule(
       "only an open quilt has open sketches",
       rules.open_sketches_have_open_quilts(before, after),
     )
-    proved require kept_frames
+    proved require open_sketches_have_open_quilts
 
     // A start has no rows `before`. For its proof, this goes through all of the saved ones.
     is_sound = before.sketches.size() > 0 or rules.all_sketches_can_be_finished(after)
