@@ -118,7 +118,7 @@ pub fn would_finish(grid: Grid, space: Space, piece: Piece) -> List<Pattern> {
 }
 
 // What sewing these pieces into empty spaces would score, one after another.
-pub fn would_finish_in_turn(grid: Grid, pieces: [(Space, Piece)]) -> List<Pattern> {
+pub fn would_finish_in_order(grid: Grid, pieces: [(Space, Piece)]) -> List<Pattern> {
   var sewn = copy grid, finished = List<Pattern>()
   for (space, piece) in pieces {
     sewn[space] = piece

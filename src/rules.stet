@@ -293,13 +293,13 @@ pub fn endings_are_true(before: State, after: State) -> Bool {
     patch = after.patches.get((id, space)) else return false
 
     // It wasn't spoiled by an earlier patch, and if it's finished, it has no later one.
-    is_in_turn = all_sewn_with(before, after, id, space, (other_space, other) => {
+    is_in_order = all_sewn_with(before, after, id, space, (other_space, other) => {
       wanted = sketch.drawing.designs.get(other_space) else return true
       if other.number < patch.number { other.design == wanted } else { outcome is :spoiled }
     })
 
     is_new = not before.patches.has((id, space))
-    old_sketch is not none and is_new and is_in_turn and match outcome {
+    old_sketch is not none and is_new and is_in_order and match outcome {
       :finished => patch.design == drawn and not has_room(after, id, sketch)
       :spoiled => patch.design != drawn
     }

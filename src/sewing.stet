@@ -45,7 +45,7 @@ export mutation sew(
   note: Note = "",
 ) -> List<Pattern> {
   // The rules would all hold if every patch were refused, or saved as some other patch.
-  claim succeeds == is_fair(old db, id, space, design, tx.user_id, tx.now)
+  claim succeeds == may_sew(old db, id, space, design, tx.user_id, tx.now)
   claim if succeeds { db.patches.row((id, space))?.design == design }
   claim if succeeds and not note.is_blank() { db.notes.row((id, space)) == note }
   claim if note.is_blank() { identical(db.notes, old db.notes) }
@@ -69,15 +69,16 @@ export mutation sew(
 
   claim if succeeds and (old db).is_valid() { db.is_valid() }
 
-  turn = turn_in(db, user, tx, id)
-  finished = add_patch(edit db, turn, space, design)
-  proof run_goes_on(old db, old db, db, turn, space, design)
-  proof run_keeps_sketches_sound(old db, db, turn)
+  sitting = sitting_at(db, user, tx, id)
+  finished = add_patch(edit db, sitting, space, design)
+  proof run_goes_on(old db, old db, db, sitting, space, design)
+  proof run_keeps_sketches_sound(old db, db, sitting)
   if not note.is_blank() { db.notes.insert((id, space), note) }
   finished
 }
 
-spec fn is_fair(
+// Whether a request for one patch is to be accepted.
+spec fn may_sew(
   db: State,
   id: Str,
   space: Space,
@@ -112,7 +113,7 @@ export mutation sew_the_rest(
   at_most: Allowance,
 ) -> Sewn {
   spec chosen = (old db).open_sketch((id, sketch_id))
-  claim if is_fair_to_follow(old db, id, sketch_id, tx.user_id, tx.now) { succeeds }
+  claim if may_sew_the_rest(old db, id, sketch_id, tx.user_id, tx.now) { succeeds }
   claim if chosen is none { fails and identical(db, old db) }
 
   // It sews the first of the empty spaces, in their order, and as many of them as it may.
@@ -134,28 +135,23 @@ export mutation sew_the_rest(
   claim if succeeds and (old db).is_valid() { only_finishes(old db, db) }
   claim if succeeds { identical(db.notes, old db.notes) }
 
-  turn = turn_in(db, user, tx, id)
+  sitting = sitting_at(db, user, tx, id)
   Sketch { drawing, ending, .. } = access.sketch_to_follow(db, user, id, sketch_id)
   if ending is some(ended) {
     fail calls.invalid("That sketch has been {ended.outcome.name}.")
   }
 
-  left = check_allowance(db, turn)
-  sewn = fill(edit db, turn, drawing, min(left, at_most))
-  proof run_keeps_the_rules(old db, db, db.grid(id), turn)
-  proof run_keeps_sketches_sound(old db, db, turn)
+  left = check_allowance(db, sitting)
+  sewn = fill(edit db, sitting, drawing, min(left, at_most))
+  proof run_keeps_the_rules(old db, db, db.grid(id), sitting)
+  proof run_keeps_sketches_sound(old db, db, sitting)
   proof spoils_nothing(old db, db, id, sketch_id)
   sewn
 }
 
-// A sketch that was pinned has a patch for each space of its block, and those fit the quilt.
-spec fn is_fair_to_follow(
-  db: State,
-  id: Str,
-  sketch_id: Str,
-  quilter_id: Str,
-  now: Moment,
-) -> Bool {
+// Whether a request to sew the rest has to be accepted. A sketch that was pinned has a patch for
+// each space of its block, and those fit the quilt.
+spec fn may_sew_the_rest(db: State, id: Str, sketch_id: Str, quilter_id: Str, now: Moment) -> Bool {
   Quilt { plan, binding, .. } = db.quilts.row(id) else return false
   Sketch { drawing, .. } = db.open_sketch((id, sketch_id)) else return false
   binding is none
@@ -191,35 +187,35 @@ spec fn has_sewn(
 }
 
 // Sews up to `limit` of a drawing's empty spaces.
-fn fill(edit db: State, turn: Turn, drawing: Drawing, limit: Int) -> Sewn {
-  proved require 0 <= limit <= turn.plan.allowance - used_in(db.patches, turn)
-  claim if sketching.is_a_sketch(turn.plan, drawing) { succeeds }
+fn fill(edit db: State, sitting: Sitting, drawing: Drawing, limit: Int) -> Sewn {
+  proved require 0 <= limit <= sitting.plan.allowance - used_in(db.patches, sitting)
+  claim if sketching.is_a_sketch(sitting.plan, drawing) { succeeds }
   claim if succeeds {
-    rest = drawing.block.empty_spaces((old db).grid(turn.id))
+    rest = drawing.block.empty_spaces((old db).grid(sitting.id))
     result.patches == min(rest.size, limit)
-      and has_sewn((old db).patches, db.patches, turn.id, drawing, rest[..result.patches])
+      and has_sewn((old db).patches, db.patches, sitting.id, drawing, rest[..result.patches])
   }
 
   claim if succeeds {
-    is_run(old db, db, turn) and keeps_to(old db, db, turn.id, drawing)
+    is_run(old db, db, sitting) and keeps_to(old db, db, sitting.id, drawing)
   }
 
-  claim if succeeds { used_in(db.patches, turn) <= turn.plan.allowance }
+  claim if succeeds { used_in(db.patches, sitting) <= sitting.plan.allowance }
 
-  empty = drawing.block.empty_spaces(db.grid(turn.id))
+  empty = drawing.block.empty_spaces(db.grid(sitting.id))
   spaces = empty[..min(empty.size, limit)]
   var finished = List<Pattern>()
   for done, space in spaces {
-    invariant has_sewn((old db).patches, db.patches, turn.id, drawing, spaces[..done])
-    invariant is_run(old db, db, turn) and keeps_to(old db, db, turn.id, drawing)
-    invariant used_in(db.patches, turn) + limit - done <= turn.plan.allowance
+    invariant has_sewn((old db).patches, db.patches, sitting.id, drawing, spaces[..done])
+    invariant is_run(old db, db, sitting) and keeps_to(old db, db, sitting.id, drawing)
+    invariant used_in(db.patches, sitting) + limit - done <= sitting.plan.allowance
 
     spec before = db
     design = drawing.designs.get(space) else panic("a sketch has a patch for every space")
-    prove drawing.block.covers(space) and (old db).patches.row((turn.id, space)) is none
-    prove not spaces[..done].has(space) and db.patches.row((turn.id, space)) is none
-    finished += add_patch(edit db, turn, space, design)
-    proof run_goes_on(old db, before, db, turn, space, design)
+    prove drawing.block.covers(space) and (old db).patches.row((sitting.id, space)) is none
+    prove not spaces[..done].has(space) and db.patches.row((sitting.id, space)) is none
+    finished += add_patch(edit db, sitting, space, design)
+    proof run_goes_on(old db, before, db, sitting, space, design)
   }
 
   Sewn { patches: spaces.size, patterns: finished }
@@ -227,29 +223,29 @@ fn fill(edit db: State, turn: Turn, drawing: Drawing, limit: Int) -> Sewn {
 
 // ## Each patch
 
-// Who is sewing, into which quilt, and when.
-data Turn { id: Text, plan: Plan, quilter_id: Text, now: Moment, day: time.Date }
+// One person's go at sewing, of one patch or several: who they are, into which quilt, and when.
+data Sitting { id: Text, plan: Plan, quilter_id: Text, now: Moment, day: time.Date }
 
-fn turn_in(db: State, user: User, tx: Tx, id: Str) -> Turn {
+fn sitting_at(db: State, user: User, tx: Tx, id: Str) -> Sitting {
   plan = access.quilt_to_sew(db, user, id).plan
-  Turn { id, plan, quilter_id: tx.user_id, now: tx.now, day: days.day_at(plan, tx.now) }
+  Sitting { id, plan, quilter_id: tx.user_id, now: tx.now, day: days.day_at(plan, tx.now) }
 }
 
-fn Turn.used(self, db: State) -> Int { db.sewn_on(@id, @quilter_id, @day) }
+fn Sitting.used(self, db: State) -> Int { db.sewn_on(@id, @quilter_id, @day) }
 
 // Saves a patch with all that it brings about, and returns the patterns that it has finished.
-fn add_patch(edit db: State, turn: Turn, space: Space, design: Design) -> List<Pattern> {
-  claim succeeds == fits(old db, turn, space, design)
+fn add_patch(edit db: State, sitting: Sitting, space: Space, design: Design) -> List<Pattern> {
+  claim succeeds == may_add_patch(old db, sitting, space, design)
   claim if succeeds {
-    any picture: Grid { is_step(old db, db, picture, turn, space, design) }
+    any picture: Grid { is_step(old db, db, picture, sitting, space, design) }
   }
 
   claim if succeeds {
-    used_in(db.patches, turn) <= used_in((old db).patches, turn) + 1
+    used_in(db.patches, sitting) <= used_in((old db).patches, sitting) + 1
   }
 
-  check_patch(db, turn, space, design)
-  Turn { id, quilter_id, now, day, .. } = turn
+  check_patch(db, sitting, space, design)
+  Sitting { id, quilter_id, now, day, .. } = sitting
   number = db.patches.count_under(id) + 1
   db.patches.insert((id, space), Patch { design, quilter_id, sewn_at: now, day, number })
 
@@ -257,7 +253,7 @@ fn add_patch(edit db: State, turn: Turn, space: Space, design: Design) -> List<P
   finished = patterns_around(grid, space)
   save_scores(edit db.scores, id, space, finished)
   end_sketches(edit db.sketches, id, grid, space)
-  prove is_step(old db, db, grid, turn, space, design)
+  prove is_step(old db, db, grid, sitting, space, design)
   finished
 }
 
@@ -327,24 +323,26 @@ spec fn after_patch(row: Sketch?, grid: Grid, space: Space) -> Sketch? {
   }
 }
 
-spec fn fits(db: State, turn: Turn, space: Space, design: Design) -> Bool {
-  space.row < turn.plan.rows
-    and space.column < turn.plan.columns
-    and design.is_made_of(turn.plan.palette)
-    and db.patches.row((turn.id, space)) is none
-    and turn.used(db) < turn.plan.allowance
+// What's left of `may_sew` once a sitting has begun, and so the quilt is known to be open. It's
+// written separately, so that one slip can't change both.
+spec fn may_add_patch(db: State, sitting: Sitting, space: Space, design: Design) -> Bool {
+  space.row < sitting.plan.rows
+    and space.column < sitting.plan.columns
+    and design.is_made_of(sitting.plan.palette)
+    and db.patches.row((sitting.id, space)) is none
+    and sitting.used(db) < sitting.plan.allowance
 }
 
-fn check_patch(db: State, turn: Turn, space: Space, design: Design) {
-  claim succeeds == fits(db, turn, space, design)
+fn check_patch(db: State, sitting: Sitting, space: Space, design: Design) {
+  claim succeeds == may_add_patch(db, sitting, space, design)
 
-  if not space.is_inside(turn.plan) { fail calls.invalid("That space isn't in this quilt.") }
-  if not design.is_made_of(turn.plan.palette) {
+  if not space.is_inside(sitting.plan) { fail calls.invalid("That space isn't in this quilt.") }
+  if not design.is_made_of(sitting.plan.palette) {
     fail calls.invalid("Use only this quilt's colors.")
   }
 
-  if db.patches.get((turn.id, space)) is some(first) {
-    who = if first.quilter_id == turn.quilter_id {
+  if db.patches.get((sitting.id, space)) is some(first) {
+    who = if first.quilter_id == sitting.quilter_id {
       "You"
     } else {
       account.name_of(db, first.quilter_id)
@@ -353,12 +351,12 @@ fn check_patch(db: State, turn: Turn, space: Space, design: Design) {
     fail calls.invalid("{who} already sewed into that space. You keep your patch, so pick another.")
   }
 
-  _ = check_allowance(db, turn)
+  _ = check_allowance(db, sitting)
 }
 
 // Returns how many patches are left today, and fails if there are none.
-fn check_allowance(db: State, turn: Turn) -> Int {
-  left = turn.plan.allowance - turn.used(db)
+fn check_allowance(db: State, sitting: Sitting) -> Int {
+  left = sitting.plan.allowance - sitting.used(db)
   if left <= 0 {
     fail calls.invalid("You've sewn all of today's patches into this quilt. Come back tomorrow.")
   }

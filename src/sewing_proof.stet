@@ -7,43 +7,43 @@ spec fn is_step(
   before: State,
   after: State,
   grid: Grid,
-  turn: Turn,
+  sitting: Sitting,
   space: Space,
   design: Design,
 ) -> Bool {
   opaque
 
   only_sews(before, after)
-    and is_grid_of(grid, after.patches, turn.id)
-    and adds_patch(before.patches, after.patches, turn, space, design)
-    and adds_scores(before.scores, after.scores, turn.id, grid, space)
-    and adds_endings(before.sketches, after.sketches, turn.id, grid, space)
+    and is_grid_of(grid, after.patches, sitting.id)
+    and step_adds_patch(before.patches, after.patches, sitting, space, design)
+    and step_adds_scores(before.scores, after.scores, sitting.id, grid, space)
+    and step_adds_endings(before.sketches, after.sketches, sitting.id, grid, space)
 }
 
-spec fn is_run(start: State, db: State, turn: Turn) -> Bool {
+spec fn is_run(start: State, db: State, sitting: Sitting) -> Bool {
   only_sews(start, db)
-    and has_fair_patches(start.patches, db.patches, turn)
-    and has_fair_scores(start, db, turn.id)
-    and has_fair_endings(start, db, turn.id)
+    and run_adds_patches(start.patches, db.patches, sitting)
+    and run_adds_scores(start, db, sitting.id)
+    and run_adds_endings(start, db, sitting.id)
 }
 
 proof fn run_goes_on(
   start: State,
   before: State,
   after: State,
-  turn: Turn,
+  sitting: Sitting,
   space: Space,
   design: Design,
 ) {
-  require is_run(start, before, turn)
-  require any grid: Grid { is_step(before, after, grid, turn, space, design) }
-  claim is_run(start, after, turn)
+  require is_run(start, before, sitting)
+  require any grid: Grid { is_step(before, after, grid, sitting, space, design) }
+  claim is_run(start, after, sitting)
 
   prove every grid: Grid {
-    if is_step(before, after, grid, turn, space, design) { is_run(start, after, turn) }
+    if is_step(before, after, grid, sitting, space, design) { is_run(start, after, sitting) }
   } by {
-    scores_go_on(start, before, after, grid, turn.id, space)
-    endings_go_on(start, before, after, grid, turn.id, space)
+    scores_go_on(start, before, after, grid, sitting.id, space)
+    endings_go_on(start, before, after, grid, sitting.id, space)
   }
 }
 
@@ -61,45 +61,47 @@ spec fn only_sews(before: State, after: State) -> Bool {
 
 // ## Patches
 
-// This is `Turn.used`, in a form that a proof knows can't panic.
-spec fn used_in(patches: Patches, turn: Turn) -> Int {
-  patches.rows_with(it => it.daily, (turn.id, turn.quilter_id, turn.day)).size()
+// This is `Sitting.used`, in a form that a proof knows can't panic.
+spec fn used_in(patches: Patches, sitting: Sitting) -> Int {
+  patches.rows_with(it => it.daily, (sitting.id, sitting.quilter_id, sitting.day)).size()
 }
 
 spec fn new_patch(start: Patches, patches: Patches, id: Text, space: Space) -> Patch? {
   if start.row((id, space)) is none { patches.row((id, space)) } else { none }
 }
 
-spec fn adds_patch(
+spec fn step_adds_patch(
   before: Patches,
   after: Patches,
-  turn: Turn,
+  sitting: Sitting,
   space: Space,
   design: Design,
 ) -> Bool {
-  patch = new_patch(before, after, turn.id, space) else return false
-  after.differs_only_at(before, (turn.id, space))
+  patch = new_patch(before, after, sitting.id, space) else return false
+  after.differs_only_at(before, (sitting.id, space))
     and patch.design == design
-    and is_fair_patch(turn, space, patch)
-    and patch.number == before.count_in(:under(turn.id)) + 1
-    and patch.number == after.count_in(:under(turn.id))
+    and is_of_sitting(sitting, space, patch)
+    and patch.number == before.count_in(:under(sitting.id)) + 1
+    and patch.number == after.count_in(:under(sitting.id))
 }
 
-spec fn is_fair_patch(turn: Turn, space: Space, patch: Patch) -> Bool {
-  (patch.quilter_id, patch.sewn_at, patch.day) == (turn.quilter_id, turn.now, turn.day)
-    and space.is_inside(turn.plan)
-    and patch.design.is_made_of(turn.plan.palette)
+// Whether a saved patch has the sitting's quilter and time, and suits its quilt.
+spec fn is_of_sitting(sitting: Sitting, space: Space, patch: Patch) -> Bool {
+  (patch.quilter_id, patch.sewn_at, patch.day) == (sitting.quilter_id, sitting.now, sitting.day)
+    and space.is_inside(sitting.plan)
+    and patch.design.is_made_of(sitting.plan.palette)
 }
 
-spec fn has_fair_patches(start: Patches, patches: Patches, turn: Turn) -> Bool {
-  id = turn.id
+// Whether no patch has changed, and the new ones belong to the sitting and take the next numbers.
+spec fn run_adds_patches(start: Patches, patches: Patches, sitting: Sitting) -> Bool {
+  id = sitting.id
   only_grows = every place: (Text, Space) {
     identical(patches.row(place), start.row(place)) or (place.0 == id and start.row(place) is none)
   }
 
   only_grows and start.count_in(:under(id)) <= patches.count_in(:under(id)) and every space: Space {
     if new_patch(start, patches, id, space) is some(patch) {
-      is_fair_patch(turn, space, patch)
+      is_of_sitting(sitting, space, patch)
         and start.count_in(:under(id)) < patch.number <= patches.count_in(:under(id))
         and every other: Space {
           other == space or new_patch(start, patches, id, other)?.number != patch.number
@@ -122,7 +124,13 @@ spec fn is_latest(start: Patches, before: Patches, after: Patches, id: Text, spa
 
 // ## Scores
 
-spec fn adds_scores(before: Scores, after: Scores, id: Text, grid: Grid, space: Space) -> Bool {
+spec fn step_adds_scores(
+  before: Scores,
+  after: Scores,
+  id: Text,
+  grid: Grid,
+  space: Space,
+) -> Bool {
   none_is_missed = every block: Block {
     if block.covers(space) and deserves_to_score(grid, block) { after.row((id, block)) is not none }
   }
@@ -139,7 +147,7 @@ spec fn adds_scores(before: Scores, after: Scores, id: Text, grid: Grid, space: 
 }
 
 // These speak of any picture of a block, so later patches outside it can't make them false.
-spec fn has_fair_scores(start: State, db: State, id: Text) -> Bool {
+spec fn run_adds_scores(start: State, db: State, id: Text) -> Bool {
   every place: (Text, Block) {
     if db.scores.row(place) is some(score) and start.scores.row(place) is none {
       place.0 == id
@@ -209,10 +217,10 @@ proof fn scores_go_on(
   id: Text,
   space: Space,
 ) {
-  require has_fair_scores(start, before, id), is_grid_of(grid, after.patches, id)
+  require run_adds_scores(start, before, id), is_grid_of(grid, after.patches, id)
   require is_latest(start.patches, before.patches, after.patches, id, space)
-  require adds_scores(before.scores, after.scores, id, grid, space)
-  claim has_fair_scores(start, after, id)
+  require step_adds_scores(before.scores, after.scores, id, grid, space)
+  claim run_adds_scores(start, after, id)
 
   prove every block: Block {
     (deserves_to_score(grid, block) or earns_nothing(after.patches, id, block))
@@ -233,7 +241,7 @@ proof fn scores_go_on(
 
 // ## Sketches
 
-spec fn adds_endings(
+spec fn step_adds_endings(
   before: Sketches,
   after: Sketches,
   id: Text,
@@ -246,7 +254,7 @@ spec fn adds_endings(
   }
 }
 
-spec fn has_fair_endings(start: State, db: State, id: Text) -> Bool {
+spec fn run_adds_endings(start: State, db: State, id: Text) -> Bool {
   every place: (Text, Text) {
     if place.0 == id and start.open_sketch(place) is some(was) {
       db.sketches.row(place) is some(sketch)
@@ -280,7 +288,7 @@ spec fn is_true_ending(
 
   (some(patch), some(drawn)) =
     (new_patch(start, patches, id, space), drawing.designs.get(space)) else return false
-  is_in_turn = every other: Space {
+  is_in_order = every other: Space {
     if other != space
         and (new_patch(start, patches, id, other), drawing.designs.get(other))
           is (some(sewn), some(wanted)) {
@@ -288,7 +296,7 @@ spec fn is_true_ending(
     }
   }
 
-  is_in_turn and match outcome {
+  is_in_order and match outcome {
     :finished => patch.design == drawn and not has_room(patches, id, drawing)
     :spoiled => patch.design != drawn
   }
@@ -302,16 +310,16 @@ proof fn endings_go_on(
   id: Text,
   space: Space,
 ) {
-  require has_fair_endings(start, before, id), is_grid_of(grid, after.patches, id)
+  require run_adds_endings(start, before, id), is_grid_of(grid, after.patches, id)
   require is_latest(start.patches, before.patches, after.patches, id, space)
-  require adds_endings(before.sketches, after.sketches, id, grid, space)
-  claim has_fair_endings(start, after, id)
+  require step_adds_endings(before.sketches, after.sketches, id, grid, space)
+  claim run_adds_endings(start, after, id)
 }
 
 // ## From a run to the rules
 
-proof fn run_keeps_the_rules(start: State, db: State, grid: Grid, turn: Turn) {
-  require is_run(start, db, turn), is_grid_of(grid, db.patches, turn.id)
+proof fn run_keeps_the_rules(start: State, db: State, grid: Grid, sitting: Sitting) {
+  require is_run(start, db, sitting), is_grid_of(grid, db.patches, sitting.id)
   claim every place: (Text, Block) {
     if db.scores.row(place) is some(score) and start.scores.row(place) is none {
       is_pattern_in(grid, place.1, score.pattern)
@@ -320,16 +328,16 @@ proof fn run_keeps_the_rules(start: State, db: State, grid: Grid, turn: Turn) {
 
   claim every block: Block {
     every space: Space {
-      is_new = new_patch(start.patches, db.patches, turn.id, space) is not none
+      is_new = new_patch(start.patches, db.patches, sitting.id, space) is not none
       if is_new and block.covers(space) and deserves_to_score(grid, block) {
-        db.scores.row((turn.id, block)) is not none
+        db.scores.row((sitting.id, block)) is not none
       }
     }
   }
 }
 
-proof fn run_keeps_sketches_sound(start: State, db: State, turn: Turn) {
-  require is_run(start, db, turn)
+proof fn run_keeps_sketches_sound(start: State, db: State, sitting: Sitting) {
+  require is_run(start, db, sitting)
   claim if start.is_valid() { db.is_valid() }
 }
 
@@ -348,6 +356,6 @@ spec fn keeps_to(start: State, db: State, id: Text, drawing: Drawing) -> Bool {
 proof fn spoils_nothing(start: State, db: State, id: Text, sketch_id: Text) {
   require start.open_sketch((id, sketch_id)) is some(chosen)
     and keeps_to(start, db, id, chosen.drawing)
-  require has_fair_endings(start, db, id)
+  require run_adds_endings(start, db, id)
   claim if start.is_valid() { only_finishes(start, db) }
 }

@@ -14,7 +14,7 @@ import ./state { can_share_a_quilt, Quilt, Sketch, Sketches, State }
 // allow(mass-assignment): The author chooses all of the drawing.
 export mutation pin(user: User, edit db: State, edit tx: Tx, id: Text, drawing: Drawing) -> Text {
   // Neither a patch nor an allowance comes into it, and nothing changes but the one new sketch.
-  claim succeeds == is_fair(old db, id, drawing, tx.user_id)
+  claim succeeds == may_pin(old db, id, drawing, tx.user_id)
   claim if succeeds {
     identical(db.sketches.row((id, result)), some(Sketch { author_id: tx.user_id, drawing }))
       and db.sketches.differs_only_at(old db.sketches, (id, result))
@@ -36,7 +36,7 @@ export mutation pin(user: User, edit db: State, edit tx: Tx, id: Text, drawing: 
   sketch_id
 }
 
-spec fn is_fair(db: State, id: Str, drawing: Drawing, author_id: Str) -> Bool {
+spec fn may_pin(db: State, id: Str, drawing: Drawing, author_id: Str) -> Bool {
   Quilt { plan, binding, .. } = db.quilts.row(id) else return false
   binding is none
     and is_a_sketch(plan, drawing)

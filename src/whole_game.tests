@@ -5,7 +5,7 @@ import ../share/designs { Design }
 import ../share/drawings { Drawing }
 import ../share/grids { Block, design, Grid, Piece, Space }
 import ../share/history { grid_of }
-import ../share/patterns { Pattern, would_finish, would_finish_in_turn }
+import ../share/patterns { Pattern, would_finish, would_finish_in_order }
 import ../share/symmetry { seen_by_eye }
 import ./account
 import ./helpers/accounts { joined }
@@ -111,7 +111,7 @@ fn sew_the_rest_in_both(edit model: Model, member: TestClient, id: Str, name: St
 
   sewn = member.send(sewing)
   expect sewn.patches == pieces.size and sewn.patterns == one_by_one.flat_map(it => it)
-  expect sewn.patterns == would_finish_in_turn(before, pieces)
+  expect sewn.patterns == would_finish_in_order(before, pieces)
   expect member.send(Server.quilts.one(id)).history[before.size..].map(it => it.patterns)
     == one_by_one
 }
@@ -256,19 +256,19 @@ fn play_game(moves: [Move]) -> List<Int> {
   names.map(name => model.points_for(name))
 }
 
-// Each turn is for one space of nine, and they're taken in the order of `when`.
-data Turn { when: u8, who: Three, look: Three, before: Interruption, sketching: Sketching }
+// Each round is for one space of nine, and they're taken in the order of `when`.
+data Round { when: u8, who: Three, look: Three, before: Interruption, sketching: Sketching }
 type Interruption = nothing | night | crash | rival(Three) | follower(Three)
 
-// A sketch shows either what the turns will sew, or plain linen.
+// A sketch shows either what the rounds will sew, or plain linen.
 type Sketching = nothing | plan(Five) | linen(Five) | take_down
 
-test "the server agrees with plain lists of patches and sketches" (turns: [Turn; 9]) {
+test "the server agrees with plain lists of patches and sketches" (rounds: [Round; 9]) {
   set_time_limit(3m)
   var moves = List<Move>(), planned: [Three; 9] = [0; 9]
-  for i, turn in turns { planned[i] = turn.look }
-  for i in List.filled_by(9, i => i).sorted_by(i => turns[i].when) {
-    Turn { who, look, before, sketching, .. } = turns[i]
+  for i, round in rounds { planned[i] = round.look }
+  for i in List.filled_by(9, i => i).sorted_by(i => rounds[i].when) {
+    Round { who, look, before, sketching, .. } = rounds[i]
     match sketching {
       :nothing => {}
       :plan(block) => moves.push(:pin(who, block, planned))

@@ -3,7 +3,7 @@ import widgets/dialog
 import widgets/toasts
 import ../../share/grids { Piece }
 import ../../share/history { grid_of }
-import ../../share/patterns { Pattern, would_finish_in_turn }
+import ../../share/patterns { Pattern, would_finish_in_order }
 import ../../share/plans { Allowance }
 import ../../src/quilts { ShownQuilt, ShownSketch }
 import ../../src/sewing
@@ -22,7 +22,7 @@ pub fn offer_for(quilt: ShownQuilt, sketch: ShownSketch, left: Int, my_id: Str) 
     (space, Piece { design, quilter_id: my_id })
   })
 
-  points = score(would_finish_in_turn(grid, pieces), my_id)
+  points = score(would_finish_in_order(grid, pieces), my_id)
   is_shared = grid.any((space, piece) => sketch.block.covers(space) and piece.quilter_id != my_id)
   warning: Text? = if patches < empty.size {
     unsewn = (empty.size - patches).with_noun("space", "spaces")
