@@ -252,7 +252,7 @@ fn add_patch(edit db: State, sitting: Sitting, space: Space, design: Design) -> 
   grid = db.grid(id)
   finished = patterns_around(grid, space)
   save_scores(edit db.scores, id, space, finished)
-  end_sketches(edit db.sketches, id, grid, space)
+  sketching.end_at(edit db.sketches, id, grid, space)
   prove is_step(old db, db, grid, sitting, space, design)
   finished
 }
@@ -286,40 +286,6 @@ spec fn only_adds(
         place == (id, pattern.block)
           and identical(after.row(place), some(Score { pattern, last_space }))
       })
-  }
-}
-
-fn end_sketches(edit sketches: Sketches, id: Str, grid: Grid, space: Space) {
-  claim sketches.has_same_origin(old sketches)
-  claim every place: (Text, Text) {
-    was = (old sketches).row(place)
-    identical(sketches.row(place), if place.0 == id { after_patch(was, grid, space) } else { was })
-  }
-
-  open = sketches.all_with_key(it => it.open, id).keys()
-  for done, place in open {
-    invariant sketches.has_same_origin(old sketches)
-    invariant every other: (Text, Text) {
-      was = (old sketches).row(other)
-      identical(
-        sketches.row(other),
-        if open[..done].has(other) { after_patch(was, grid, space) } else { was },
-      )
-    }
-
-    sketch = sketches.get(place) else never
-    outcome = sketch.drawing.outcome(grid, space) else continue
-    sketches.put(place, Sketch { ..sketch, ending: Ending { outcome, space } })
-  }
-}
-
-spec fn after_patch(row: Sketch?, grid: Grid, space: Space) -> Sketch? {
-  sketch = try row
-  outcome = sketch.drawing.outcome(grid, space) else return sketch
-  if sketch.ending is none {
-    Sketch { ..sketch, ending: Ending { outcome, space } }
-  } else {
-    sketch
   }
 }
 

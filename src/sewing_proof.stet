@@ -250,7 +250,10 @@ spec fn step_adds_endings(
 ) -> Bool {
   every place: (Text, Text) {
     was = before.row(place)
-    identical(after.row(place), if place.0 == id { after_patch(was, grid, space) } else { was })
+    identical(
+      after.row(place),
+      if place.0 == id { sketching.after_patch(was, grid, space) } else { was },
+    )
   }
 }
 

@@ -2,12 +2,14 @@
 import calls
 import server/backend { Tx, User }
 import ../share/drawings { Drawing }
-import ../share/grids { Space }
+import ../share/grids { Grid, Space }
 import ../share/plans { Plan }
 import ../share/symmetry { is_symmetric, Symmetry }
 import ./access
 import ./account
-import ./state { can_share_a_quilt, Quilt, Sketch, Sketches, State }
+import ./state { can_share_a_quilt, Ending, Quilt, Sketch, Sketches, State }
+
+// ## Pinning
 
 // Returns the sketch's id. Changes are made one at a time, so of two sketches that differ, the
 // second finds the first.
@@ -64,50 +66,6 @@ spec fn fits_sketches(db: State, id: Str, drawing: Drawing) -> Bool {
   }
 }
 
-// A sketch never changes while it's open, so its id is enough to say what was seen.
-export mutation take_down(edit db: State, edit tx: Tx, id: Text, sketch_id: Text) {
-  // Nobody who may is refused. The saved ranks are 1 for a curator and 5 for an admin.
-  claim succeeds
-    == ((old db).quilts.row(id) is some(quilt)
-      and quilt.binding is none
-      and (old db).open_sketch((id, sketch_id)) is some(sketch)
-      and (sketch.author_id == tx.user_id
-        or tx.role >= if quilt.curator_id == tx.user_id { 1 } else { 5 }))
-
-  // The rules would let a curator take down every sketch in the quilt.
-  claim if succeeds { db.sketches.row((id, sketch_id)) is none }
-  claim db.sketches.differs_only_at(old db.sketches, (id, sketch_id))
-  claim identical(db, State { ..old db, sketches: db.sketches })
-
-  if access.sketch_to_take_down(db, tx, id, sketch_id).ending is some(ending) {
-    fail calls.invalid("That sketch has been {ending.outcome.name}, so it stays in the journal.")
-  }
-
-  db.sketches.remove((id, sketch_id))
-}
-
-// For when a quilt is bound or discarded.
-pub fn drop_open(edit sketches: Sketches, id: Str) {
-  claim sketches.has_same_origin(old sketches)
-  claim every place: (Text, Text) {
-    was = (old sketches).row(place)
-    identical(sketches.row(place), if place.0 == id and was?.ending is none { none } else { was })
-  }
-
-  open = sketches.all_with_key(it => it.open, id).keys()
-  for done, place in open {
-    invariant sketches.has_same_origin(old sketches)
-    invariant every other: (Text, Text) {
-      identical(
-        sketches.row(other),
-        if open[..done].has(other) { none } else { (old sketches).row(other) },
-      )
-    }
-
-    sketches.remove(place)
-  }
-}
-
 fn check_drawing(plan: Plan, drawing: Drawing) {
   claim succeeds == is_a_sketch(plan, drawing)
 
@@ -155,3 +113,84 @@ fn check_against_sketches(db: State, id: Str, drawing: Drawing) {
 }
 
 fn place(space: Space) -> Text { "row {space.row + 1}, column {space.column + 1}" }
+
+// ## Ending and removing
+
+// Ends the open sketches that the new patch in this space has finished or spoiled.
+pub fn end_at(edit sketches: Sketches, id: Str, grid: Grid, space: Space) {
+  claim sketches.has_same_origin(old sketches)
+  claim every place: (Text, Text) {
+    was = (old sketches).row(place)
+    identical(sketches.row(place), if place.0 == id { after_patch(was, grid, space) } else { was })
+  }
+
+  open = sketches.all_with_key(it => it.open, id).keys()
+  for done, place in open {
+    invariant sketches.has_same_origin(old sketches)
+    invariant every other: (Text, Text) {
+      was = (old sketches).row(other)
+      identical(
+        sketches.row(other),
+        if open[..done].has(other) { after_patch(was, grid, space) } else { was },
+      )
+    }
+
+    sketch = sketches.get(place) else never
+    outcome = sketch.drawing.outcome(grid, space) else continue
+    sketches.put(place, Sketch { ..sketch, ending: Ending { outcome, space } })
+  }
+}
+
+pub spec fn after_patch(row: Sketch?, grid: Grid, space: Space) -> Sketch? {
+  sketch = try row
+  outcome = sketch.drawing.outcome(grid, space) else return sketch
+  if sketch.ending is none {
+    Sketch { ..sketch, ending: Ending { outcome, space } }
+  } else {
+    sketch
+  }
+}
+
+// A sketch never changes while it's open, so its id is enough to say what was seen.
+export mutation take_down(edit db: State, edit tx: Tx, id: Text, sketch_id: Text) {
+  // Nobody who may is refused. The saved ranks are 1 for a curator and 5 for an admin.
+  claim succeeds
+    == ((old db).quilts.row(id) is some(quilt)
+      and quilt.binding is none
+      and (old db).open_sketch((id, sketch_id)) is some(sketch)
+      and (sketch.author_id == tx.user_id
+        or tx.role >= if quilt.curator_id == tx.user_id { 1 } else { 5 }))
+
+  // The rules would let a curator take down every sketch in the quilt.
+  claim if succeeds { db.sketches.row((id, sketch_id)) is none }
+  claim db.sketches.differs_only_at(old db.sketches, (id, sketch_id))
+  claim identical(db, State { ..old db, sketches: db.sketches })
+
+  if access.sketch_to_take_down(db, tx, id, sketch_id).ending is some(ending) {
+    fail calls.invalid("That sketch has been {ending.outcome.name}, so it stays in the journal.")
+  }
+
+  db.sketches.remove((id, sketch_id))
+}
+
+// For when a quilt is bound or discarded.
+pub fn drop_open(edit sketches: Sketches, id: Str) {
+  claim sketches.has_same_origin(old sketches)
+  claim every place: (Text, Text) {
+    was = (old sketches).row(place)
+    identical(sketches.row(place), if place.0 == id and was?.ending is none { none } else { was })
+  }
+
+  open = sketches.all_with_key(it => it.open, id).keys()
+  for done, place in open {
+    invariant sketches.has_same_origin(old sketches)
+    invariant every other: (Text, Text) {
+      identical(
+        sketches.row(other),
+        if open[..done].has(other) { none } else { (old sketches).row(other) },
+      )
+    }
+
+    sketches.remove(place)
+  }
+}
