@@ -1,5 +1,8 @@
 // Why several patches in one change keep the rules. A *step* is what one patch does, and a *run* is
 // what the rules ask of any number of them. A run and then a step is still a run.
+//
+// The spec functions here are only stepping stones to the promises in sewing_spec.stet and the
+// rules, so a slip in one would just make a proof fail.
 part of sewing
 
 // `grid` is the quilt as it is after the step.
@@ -60,6 +63,16 @@ spec fn only_sews(before: State, after: State) -> Bool {
 }
 
 // ## Patches
+
+// What's left of `may_sew` once a sitting has begun, and so the quilt is known to be open. It's
+// written separately, so that one slip can't change both.
+spec fn may_add_patch(db: State, sitting: Sitting, space: Space, design: Design) -> Bool {
+  space.row < sitting.plan.rows
+    and space.column < sitting.plan.columns
+    and design.is_made_of(sitting.plan.palette)
+    and db.patches.row((sitting.id, space)) is none
+    and sitting.used(db) < sitting.plan.allowance
+}
 
 // This is `Sitting.used`, in a form that a proof knows can't panic.
 spec fn used_in(patches: Patches, sitting: Sitting) -> Int {
@@ -123,6 +136,23 @@ spec fn is_latest(start: Patches, before: Patches, after: Patches, id: Text, spa
 }
 
 // ## Scores
+
+// Whether every row is either as it was, or new and for one of these patterns.
+spec fn only_adds(
+  before: Scores,
+  after: Scores,
+  id: Str,
+  last_space: Space,
+  finished: [Pattern],
+) -> Bool {
+  every place: (Text, Block) {
+    identical(after.row(place), before.row(place))
+      or (before.row(place) is none and any pattern in finished {
+        place == (id, pattern.block)
+          and identical(after.row(place), some(Score { pattern, last_space }))
+      })
+  }
+}
 
 spec fn step_adds_scores(
   before: Scores,
