@@ -19,7 +19,7 @@ None.
 - A cleared name becomes "Former quilter" everywhere, and nothing else changes: every patch, note, sketch, credit and score stays its maker's. Several people may have that name, and nobody can choose it.
 - Nobody can choose, for themselves or an invitee, a name that another account has, counting invitees and disabled members. Case, spaces and invisible characters are ignored, and accents and vowel signs count. A name is free once nobody has it.
 - An admin who is added as the server starts is called "Admin", even if someone else is.
-- A new name has a visible letter or digit, in any script, and none of Unicode's nine direction overrides, embeddings and isolates. Right-to-left letters and marks are accepted.
+- A new name has a visible letter or digit, in any script, and none of Unicode's nine direction overrides, embeddings and isolates.
 - A name that's refused gets its reason at the name's field, changes nothing and mails nothing.
 - Names that an earlier release saved stay, even if they're shared or look blank. Anyone may respell their own name, unless another account shares it. So each of two members called "Alex" may keep that exactly, but "ALEX" is refused until the other changes theirs.
 - No name, new or already saved, changes how the text or the points beside it read. It's shown in its own direction, without any of those nine characters, and the words, numbers and other names around it keep their order.
