@@ -36,19 +36,19 @@ People join only by invitation. On the People screen, curators also disable memb
 ## What's proved and what's only tested
 Stet proves a claim for every possible input, whereas a test only tries some. The proofs cover the scoring and the server's changes to the saved data. `stet prove --list-claims` prints them all.
 
-**These are proved.**
+**These are the main things that are proved.**
 - **The scores are right.** Every full, symmetric block that two or more people sewed scores as its last patch is sewn, with just the points that were earned. Nothing else scores, and a saved score never changes. Given a quilt's history, each person's totals and place are right.
 - **Sewing is fair.** A patch is accepted just when the quilt is open, the space is inside it and empty, the colors are its own, and the quilter has some of the day's allowance left. It's saved as it was sent, in their name, and is never replaced or removed. A refusal costs nothing.
 - **A sketch can always be finished while it's open.** It's never edited, and is only marked finished or spoiled by the patch that did that. "Sew the rest" sews a sketch's empty spaces as drawn, and no more than the allowance and the number that the page sent. It spoils no sketch.
 - **Finished work is safe.** A quilt with a patch is never discarded, and a bound quilt's title, dedication, patches and scores never change. Binding or discarding never removes more sketches than the number that the curator's page sent.
-- **Only the right people change a quilt.** Only a curator or an admin starts one, and only its own curator or an admin renames, binds or discards it. Only they or its author can remove a note or an open sketch.
+- **Only the right people manage a quilt.** Only a curator or an admin starts one, and only its own curator or an admin renames, binds or discards it. Only they or its author can remove a note or an open sketch.
 - **Names can't be taken.** Only a curator or an admin adds a person. A new name has a visible letter or digit, and no other account has it, apart from "Former quilter" and the "Admin" who is added as the server starts. Which characters count as visible, and which spellings as the same, is only tested.
 
 The proofs trust Stet's store, its sign-in and its table of time zones, and take each person's role as it's saved. They don't rule out a panic, which ends that call and saves nothing. Nor do they cover what an earlier release saved, though a new release checks its bound quilts and open sketches as it starts.
 
 **These are checked on every save, and not proved.** Only someone who is signed in sews or pins. Someone else's name is only set while they're an invitee, or to clear it, and a name is only removed along with its account.
 
-**Everything else is only tested,** including these.
+**These are only tested.**
 - The page shows the right things, and sends the patch, drawing or number that the person chose. That covers previews, hints, warnings, the replay and what fits on a phone. That outlines are clear on each fabric was only judged by eye, and the order in which Chromium draws a right-to-left name's line was measured by hand.
 - The queries send the right lists, totals, sketches and remaining allowance, and sewing the rest gives the same journal as sewing one by one. src/whole_game.tests plays generated games against a plain model.
 - Visitors learn nothing of quilts or names, members learn nothing of addresses, and only the right people give out roles or disable others.
