@@ -12,7 +12,7 @@ import ../share/standings { standings }
 import ./account
 import ./helpers/accounts { names_listed, refusal, rename, renaming, signed_in, taken }
 import ./helpers/quilting { pin_one, sew_one, small_plan, start_quilt }
-import ./main { play }
+import ./main { play_with }
 import ./names { UserName }
 import ./quilts
 import ./state { Binding, Patch, Quilt, Score, store_options }
@@ -93,7 +93,7 @@ fn add_quilts(edit db: EarlierState) {
 }
 
 test "quilts from before there were sketches keep their scores, and an open one can be sketched on" {
-  play(autostart: false, () => {
+  play_with(autostart: false, () => {
     start_with_uninvited([("eve", "Eve")], has_quilts: true)
     eve = signed_in("eve")
     pin_one(eve, "open", diamond, 3, 3)
@@ -106,7 +106,7 @@ test "quilts from before there were sketches keep their scores, and an open one 
 }
 
 test "people who joined uninvited, or have a shared or blank name, carry on as they were" {
-  play(autostart: false, () => {
+  play_with(autostart: false, () => {
     people: [(Str, Str)] = [
       ("eve", "Eve"),
       ("alex1", "Alex"),
@@ -127,7 +127,7 @@ test "people who joined uninvited, or have a shared or blank name, carry on as t
 }
 
 test "a name that was saved with a character that reorders its line is shown without it" {
-  play(autostart: false, () => {
+  play_with(autostart: false, () => {
     start_with_uninvited([("eve", "Eve\u{2069}\u{202e}")])
     name = signed_in("eve").send(Server.account.my_name())
     expect ("{name}", Text(name)) == ("Eve", "Eve\u{2069}\u{202e}")
@@ -135,7 +135,7 @@ test "a name that was saved with a character that reorders its line is shown wit
 }
 
 test "a shared name can be kept, but isn't respelled or free until just one or nobody has it" {
-  play(autostart: false, () => {
+  play_with(autostart: false, () => {
     start_with_uninvited([("eve", "Eve"), ("alex1", "Alex"), ("alex2", "Alex")])
     (eve, first, second) = (signed_in("eve"), signed_in("alex1"), signed_in("alex2"))
     rename(first, "Alex")

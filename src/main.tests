@@ -2,8 +2,11 @@
 import server/scenarios
 import ./helpers/accounts { joined }  // so that stet eval has it
 
-// Starts the server and runs a scene.
-pub fn play(autostart: Bool = true, scene: fn()) {
+// Starts the server and runs a scene. `stet eval` only finds this if it takes nothing else.
+pub fn play(scene: fn()) { play_with(autostart: true, scene) }
+
+// Without `autostart`, the scene has to start the server itself.
+pub fn play_with(autostart: Bool, scene: fn()) {
   settings: [Str] = [
     "ADMIN_EMAIL=admin@example.com",
     "ADMIN_PASSWORD=a-password",
